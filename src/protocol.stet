@@ -1,0 +1,24 @@
+// The messages of a call. Each is one line of JSON, whose "type" says which it is.
+import json { Json }
+import ./site { Site }
+import ./survey { Batteries }
+
+pub const max_line_size = 128 << 10
+
+pub type Request = plan(Plan)
+pub Request is Json { tag = :member("type") }
+
+pub data Plan { site: Site, battery_seconds: Batteries }
+
+pub type Event = survey(Opened) | error(Problem)
+pub Event is Json { tag = :member("type") }
+
+pub data Opened { id: Text }
+pub data Problem { code: Text, message: Text }
+
+// An unknown name is an error, so that a misspelled clearance or reserve doesn't get the default.
+pub fn parse(line: [u8]) -> Request fails json.Error { json.decode_strict<Request>(line) }
+
+pub fn Event.line(self) -> Text { "{json.encode(self)}\n" }
+
+pub fn problem(code: Str, message: Str) -> Event { :error(Problem { code, message }) }
