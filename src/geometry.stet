@@ -6,5 +6,173 @@ pub const max_site_coordinate = 1_000_000
 pub const max_coordinate = 2 * max_site_coordinate
 
 pub type Coordinate = Int where -max_coordinate <= it <= max_coordinate
+pub type Clearance = Int where 0 <= it <= 10_000
+type Offset = Int where -2 * max_coordinate <= it <= 2 * max_coordinate
 
 pub data Point { x: Coordinate, y: Coordinate }
+pub data Segment { from: Point, to: Point }
+
+pub fn Point.squared_distance(self, other: Point) -> Int {
+  (other.x - @x) * (other.x - @x) + (other.y - @y) * (other.y - @y)
+}
+
+// ## Clearance
+
+// Returns whether every point of one segment is more than `clearance` from every point of the
+// other.
+pub fn are_apart(a: Segment, b: Segment, clearance: Clearance) -> Bool {
+  claim if result { never_within(a, b, clearance) }
+
+  // The first two axes settle most pairs cheaply. The rest make the answer exact, since the
+  // shortest way between two segments is square to one of them, or joins two of their ends.
+  has_gap(a, b, 1, 0, clearance)
+    or has_gap(a, b, 0, 1, clearance)
+    or has_gap(a, b, a.from.y - a.to.y, a.to.x - a.from.x, clearance)
+    or has_gap(a, b, b.from.y - b.to.y, b.to.x - b.from.x, clearance)
+    or has_gap(a, b, b.from.x - a.from.x, b.from.y - a.from.y, clearance)
+    or has_gap(a, b, b.from.x - a.to.x, b.from.y - a.to.y, clearance)
+    or has_gap(a, b, b.to.x - a.from.x, b.to.y - a.from.y, clearance)
+    or has_gap(a, b, b.to.x - a.to.x, b.to.y - a.to.y, clearance)
+}
+
+// Returns whether the segments' shadows on the axis (x, y) are more than `clearance` apart.
+inline fn has_gap(a: Segment, b: Segment, x: Offset, y: Offset, clearance: Clearance) -> Bool {
+  claim if result { never_within(a, b, clearance) }
+
+  (a_from, a_to) = (a.from.x * x + a.from.y * y, a.to.x * x + a.to.y * y)
+  (b_from, b_to) = (b.from.x * x + b.from.y * y, b.to.x * x + b.to.y * y)
+  gap = max(min(b_from, b_to) - max(a_from, a_to), min(a_from, a_to) - max(b_from, b_to))
+  if gap <= 0 or i128(gap) * gap <= i128(clearance * clearance) * (x * x + y * y) { return false }
+
+  proof gap_is_a_distance(a, b, x, y, gap, clearance)
+  true
+}
+
+// What it means to keep clear. Divide both segments into any number of equal steps, and take any
+// step of each. Those two points are more than `clearance` apart.
+pub spec fn never_within(a: Segment, b: Segment, clearance: Int) -> Bool {
+  every steps: Int, i: Int, j: Int {
+    if steps > 0 and 0 <= i <= steps and 0 <= j <= steps { are_far(a, b, steps, i, j, clearance) }
+  }
+}
+
+// Both sides are multiplied by `steps`, to keep them whole.
+spec fn are_far(a: Segment, b: Segment, steps: Int, i: Int, j: Int, clearance: Int) -> Bool {
+  east = mix(b.from.x, b.to.x, j, steps) - mix(a.from.x, a.to.x, i, steps)
+  north = mix(b.from.y, b.to.y, j, steps) - mix(a.from.y, a.to.y, i, steps)
+  east * east + north * north > (clearance * steps) * (clearance * steps)
+}
+
+spec fn mix(from: Int, to: Int, step: Int, steps: Int) -> Int { from * (steps - step) + to * step }
+
+spec fn shadow(point: Point, x: Int, y: Int) -> Int { point.x * x + point.y * y }
+
+spec fn is_beyond(a: Segment, b: Segment, x: Int, y: Int, gap: Int) -> Bool {
+  min(shadow(b.from, x, y), shadow(b.to, x, y)) - max(shadow(a.from, x, y), shadow(a.to, x, y))
+    >= gap
+}
+
+proof fn gap_is_a_distance(a: Segment, b: Segment, x: Int, y: Int, gap: Int, clearance: Int) {
+  require is_beyond(a, b, x, y, gap) or is_beyond(b, a, x, y, gap)
+  require gap > 0, gap * gap > clearance * clearance * (x * x + y * y)
+  claim never_within(a, b, clearance)
+
+  prove every steps: Int, i: Int, j: Int {
+    if steps > 0 and 0 <= i <= steps and 0 <= j <= steps { are_far(a, b, steps, i, j, clearance) }
+  } by {
+    if steps > 0 and 0 <= i <= steps and 0 <= j <= steps {
+      if is_beyond(a, b, x, y, gap) {
+        points_are_far(a, b, x, y, gap, clearance, steps, i, j)
+      } else {
+        points_are_far(b, a, x, y, gap, clearance, steps, j, i)
+      }
+    }
+  }
+}
+
+proof fn points_are_far(
+  a: Segment,
+  b: Segment,
+  x: Int,
+  y: Int,
+  gap: Int,
+  clearance: Int,
+  steps: Int,
+  i: Int,
+  j: Int,
+) {
+  require is_beyond(a, b, x, y, gap)
+  require gap > 0, gap * gap > clearance * clearance * (x * x + y * y)
+  require steps > 0, 0 <= i <= steps, 0 <= j <= steps
+  claim are_far(a, b, steps, i, j, clearance), are_far(b, a, steps, j, i, clearance)
+
+  // A point's shadow lies between those of its segment's ends, so the gap holds for these two.
+  edge = max(shadow(a.from, x, y), shadow(a.to, x, y))
+  mix_is_between(shadow(a.from, x, y), shadow(a.to, x, y), i, steps, edge)
+  mix_is_between(shadow(b.from, x, y), shadow(b.to, x, y), j, steps, edge + gap)
+  east = mix(b.from.x, b.to.x, j, steps) - mix(a.from.x, a.to.x, i, steps)
+  north = mix(b.from.y, b.to.y, j, steps) - mix(a.from.y, a.to.y, i, steps)
+  prove east * x + north * y
+    == mix(shadow(b.from, x, y), shadow(b.to, x, y), j, steps)
+      - mix(shadow(a.from, x, y), shadow(a.to, x, y), i, steps)
+  mul_monotonic(clearance * clearance * (x * x + y * y) + 1, gap * gap, steps * steps)
+  longer_than_its_shadow(east, north, x, y, gap * steps, clearance * steps)
+}
+
+proof fn mix_is_between(from: Int, to: Int, step: Int, steps: Int, bound: Int) {
+  require 0 <= step <= steps
+  claim if from <= bound and to <= bound { mix(from, to, step, steps) <= bound * steps }
+  claim if from >= bound and to >= bound { mix(from, to, step, steps) >= bound * steps }
+}
+
+// This is the Cauchy-Schwarz inequality.
+proof fn longer_than_its_shadow(east: Int, north: Int, x: Int, y: Int, gap: Int, length: Int) {
+  require 0 < gap <= east * x + north * y, gap * gap > length * length * (x * x + y * y)
+  claim east * east + north * north > length * length
+
+  (along, across) = (east * x + north * y, east * y - north * x)
+  product_grows(gap, gap, along, along)
+  prove (east * east + north * north) * (x * x + y * y) == along * along + across * across
+  prove across * across >= 0
+  if east * east + north * north <= length * length {
+    mul_monotonic(east * east + north * north, length * length, x * x + y * y)
+  }
+}
+
+// ## Outlines
+
+// One corner gives a side of no length, and two give a single side. More are joined in a ring.
+pub fn sides(corners: [Point]) -> List<Segment> {
+  count = if corners.size == 2 { 1 } else { corners.size }
+  List.filled_by(count, i => Segment {
+    from: corners[i],
+    to: corners[if i + 1 < corners.size { i + 1 } else { 0 }],
+  })
+}
+
+// Returns 1 if the point is to the segment's left, -1 if it's to the right, and 0 if it's in line.
+fn Segment.side_of(self, point: Point) -> Int {
+  ((@to.x - @from.x) * (point.y - @from.y) - (@to.y - @from.y) * (point.x - @from.x)).sign()
+}
+
+fn Segment.straddles(self, other: Segment) -> Bool { other.side_of(@from) * other.side_of(@to) < 0 }
+
+// Sides that only touch don't count.
+pub fn crosses_itself(corners: [Point]) -> Bool {
+  ring = sides(corners)
+  ring.any(a => ring.any(b => a.straddles(b) and b.straddles(a)))
+}
+
+pub fn has_area(corners: [Point]) -> Bool {
+  sides(corners).any(side => corners.any(corner => side.side_of(corner) != 0))
+}
+
+// A point that's exactly on the outline may count as either inside or outside.
+pub fn encloses(corners: [Point], point: Point) -> Bool {
+  crossings_to_the_east = sides(corners).count(side => {
+    (side.from.y > point.y) != (side.to.y > point.y)
+      and side.side_of(point) == (side.to.y - side.from.y).sign()
+  })
+
+  corners.size > 2 and crossings_to_the_east % 2 == 1
+}

@@ -57,6 +57,14 @@ test "a line that isn't a request is explained, and ends the call" {
   })
 }
 
+test "a site that can't be flown is refused, and the call stays open" {
+  with_server(() => {
+    gale = plan.replace(`"to_east_cm_s":0`, `"to_east_cm_s":1000`)
+    expect error_code(send("a", gale)) == "too_windy"
+    expect send("a", plan) is [:survey(_), ..]
+  })
+}
+
 test "a survey that can't be saved isn't opened" {
   with_server(() => {
     _ = send("a", plan)

@@ -1,5 +1,6 @@
 // The messages of a call. Each is one line of JSON, whose "type" says which it is.
 import json { Json }
+import ./refusal { Refusal }
 import ./site { Site }
 import ./survey { Batteries }
 
@@ -22,3 +23,5 @@ pub fn parse(line: [u8]) -> Request fails json.Error { json.decode_strict<Reques
 pub fn Event.line(self) -> Text { "{json.encode(self)}\n" }
 
 pub fn problem(code: Str, message: Str) -> Event { :error(Problem { code, message }) }
+
+pub fn refused(reason: Refusal) -> Event { problem(reason.name, reason.message) }

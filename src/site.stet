@@ -1,6 +1,10 @@
 // What the surveyor says about one field. None of it changes during a survey.
 import ./drone { Drone, Wind }
-import ./geometry { Point }
+import ./geometry { Point, Segment }
+import ./refusal { Refusal }
+
+pub const max_obstacles = 100
+pub const max_obstacle_corners = 400  // in all of a site's obstacles together
 
 pub type Corners = List<Point> where 1 <= it.size <= 500, "must have 1 to 500 points"
 pub type PictureWidth = Int where 100 <= it <= 100_000
@@ -12,4 +16,37 @@ pub data Site {
   wind: Wind,
   picture_width_cm: PictureWidth,
   drone: Drone = Drone {},
+}
+
+// Fails if the site can't be planned at all.
+pub fn Site.check(self) fails Refusal {
+  if @obstacles.size > max_obstacles or @obstacles.sum(it => it.size) > max_obstacle_corners {
+    fail Refusal.too_many_obstacles
+  }
+
+  if not (is_near(@launch) and @outline.all(is_near) and @obstacles.all(it => it.all(is_near))) {
+    fail Refusal.too_far
+  }
+
+  if not geometry.has_area(@outline) or geometry.crosses_itself(@outline) {
+    fail Refusal.bad_outline
+  }
+
+  if @obstacles.any(it => geometry.crosses_itself(it)) { fail Refusal.bad_obstacle }
+  if not @drone.outruns(@wind) { fail Refusal.too_windy }
+  if not @has_clear_launch() { fail Refusal.launch_blocked }
+}
+
+fn is_near(point: Point) -> Bool {
+  max(point.x.abs(), point.y.abs()) <= geometry.max_site_coordinate
+}
+
+// The sides of all the obstacles. A route that starts outside every obstacle, and keeps clear of
+// these, never enters one.
+pub fn Site.walls(self) -> List<Segment> { @obstacles.flat_map(it => geometry.sides(it)) }
+
+pub fn Site.has_clear_launch(self) -> Bool {
+  pad = Segment { from: @launch, to: @launch }
+  @walls().all(wall => geometry.are_apart(pad, wall, @drone.clearance_cm))
+    and not @obstacles.any(it => geometry.encloses(it, @launch))
 }

@@ -1,7 +1,9 @@
 // Handles one call. Nothing is sent to the tablet until it's safely on disk.
+import error
 import net
 import server/listener
 import ./protocol { Opened, Request }
+import ./refusal { Refusal }
 import ./state
 import ./survey { Survey }
 
@@ -22,8 +24,13 @@ pub fn handle_connection(edit connection: listener.Connection) {
     }
 
     reply = respond(request) catch e {
-      Log.line("can't save a change: {e}")
-      return connection.send(protocol.problem("down", "the server can't save just now").line())
+      match e {
+        Refusal(reason) => protocol.refused(reason)
+        error.Error(failure) => {
+          Log.line("can't save a change: {failure}")
+          return connection.send(protocol.problem("down", "the server can't save just now").line())
+        }
+      }
     }
 
     connection.send(reply.line())
@@ -32,7 +39,10 @@ pub fn handle_connection(edit connection: listener.Connection) {
 
 fn respond(request: Request) -> protocol.Event {
   match request {
-    :plan(plan) => :survey(Opened { id: state.add(Survey(plan.site, plan.battery_seconds)) })
+    :plan(plan) => {
+      plan.site.check()
+      :survey(Opened { id: state.add(Survey(plan.site, plan.battery_seconds)) })
+    }
   }
 }
 

@@ -1,0 +1,40 @@
+import ./model
+import ./samples { at, box }
+
+type Small = Int where -12 <= it <= 12
+data SmallSegment { x1: Small, y1: Small, x2: Small, y2: Small }
+
+fn SmallSegment.segment(self) -> Segment {
+  Segment { from: Point { x: @x1, y: @y1 }, to: Point { x: @x2, y: @y2 } }
+}
+
+test "segments are apart exactly when they're further than the clearance" (
+  a: SmallSegment,
+  b: SmallSegment,
+) {
+  distance = model.distance_between(a.segment(), b.segment())
+  for clearance in 0..20 {
+    expect are_apart(a.segment(), b.segment(), clearance) == (distance > F64(clearance) + 0.000001)
+  }
+}
+
+test "a centimetre counts, even across the whole grid" {
+  far = max_coordinate
+  diagonal = Segment { from: Point { x: -far, y: -far }, to: Point { x: far, y: far } }
+  pole = Point { x: 0, y: 1_000 }  // 707.1 cm from the diagonal
+  expect are_apart(diagonal, Segment { from: pole, to: pole }, 707)
+  expect not are_apart(diagonal, Segment { from: pole, to: pole }, 708)
+}
+
+test "an outline encloses its inside and not its nook, whichever way it's listed" {
+  ell = [at(0, 0), at(4, 0), at(4, 2), at(2, 2), at(2, 4), at(0, 4)]
+  corners = if each(true, false) { copy ell[..] } else { ell.reversed() }
+  expect encloses(corners, at(1, 1)) and encloses(corners, at(1, 2)) and encloses(corners, at(3, 1))
+  expect not encloses(corners, at(3, 3))
+  expect not encloses(corners, at(-1, 2)) and not encloses(corners, at(-1, 4))
+}
+
+expect not encloses([at(0, 0), at(0, 4)], at(-1, 2))
+expect sides([at(1, 1)]) == [Segment { from: at(1, 1), to: at(1, 1) }]
+expect sides([at(1, 1), at(2, 2)]) == [Segment { from: at(1, 1), to: at(2, 2) }]
+expect sides(box(0, 0, 1, 1)).last() == Segment { from: at(0, 1), to: at(0, 0) }

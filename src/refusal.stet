@@ -1,0 +1,9 @@
+// Why a well-formed request was refused. The tablet gets the case's name as the error's code.
+pub table Refusal    | message: Str {
+  too_many_obstacles | "a site may have 100 obstacles, with 400 points among them"
+  too_far            | "every point must be within 10 km of the origin on each axis"
+  bad_outline        | "the outline must enclose some ground, and must not cross itself"
+  bad_obstacle       | "an obstacle's outline must not cross itself"
+  too_windy          | "the wind must be slower than the drone's airspeed"
+  launch_blocked     | "the launch point is inside an obstacle, or within the clearance of one"
+}

@@ -1,0 +1,42 @@
+import ./samples { at, box, meadow }
+
+fn bow_tie() -> List<Point> { [at(50, 50), at(90, 90), at(90, 50), at(50, 90)] }
+
+test "an outline has to be a field's" {
+  meadow().check()
+  Site { ..meadow(), outline: box(0, 0, 9, 9) + [at(0, 0)] }.check()  // as GeoJSON closes a ring
+  expect Site { ..meadow(), outline: bow_tie() }.check() fails :bad_outline
+  expect Site { ..meadow(), outline: [at(0, 0), at(1, 1), at(5, 5)] }.check() fails :bad_outline
+  expect Site { ..meadow(), outline: [at(0, 0)] }.check() fails :bad_outline
+  expect Site { ..meadow(), obstacles: [bow_tie()] }.check() fails :bad_obstacle
+}
+
+test "every point has to be near the origin" {
+  Site { ..meadow(), outline: box(-10_000, -10_000, 10_000, 10_000) }.check()
+  expect Site { ..meadow(), outline: box(0, 0, 10_001, 9) }.check() fails :too_far
+  expect Site { ..meadow(), obstacles: [[at(0, -10_001)]] }.check() fails :too_far
+  expect Site { ..meadow(), launch: at(-10_001, 0) }.check() fails :too_far
+}
+
+test "the obstacles are limited" {
+  barns = List<Corners>.filled(100, box(50, 50, 60, 60))
+  Site { ..meadow(), obstacles: barns }.check()
+  poles = List<Corners>.filled(101, [at(50, 50)])
+  expect Site { ..meadow(), obstacles: poles }.check() fails :too_many_obstacles
+  expect Site {
+    ..meadow(),
+    obstacles: [List.filled(401, at(50, 50))],
+  }.check() fails :too_many_obstacles
+}
+
+test "the drone has to be faster than the wind" {
+  Site { ..meadow(), wind: Wind { to_east_cm_s: 600, to_north_cm_s: -799 } }.check()
+  gale = Wind { to_east_cm_s: 600, to_north_cm_s: -800 }
+  expect Site { ..meadow(), wind: gale }.check() fails :too_windy
+}
+
+test "the launch point has to be clear" {
+  Site { ..meadow(), obstacles: [[at(6, 0)]] }.check()
+  expect Site { ..meadow(), obstacles: [[at(5, 0)]] }.check() fails :launch_blocked
+  expect Site { ..meadow(), obstacles: [box(-50, -50, 50, 50)] }.check() fails :launch_blocked
+}
