@@ -1,6 +1,7 @@
 // A slow, plain account of the rules, for the tests to judge the real code by. It calls none of
 // that code, and works in floats where the code is exact.
 import ./geometry { Point, Segment }
+import ./site { Site }
 
 pub data Spot { x: F64, y: F64 }
 
@@ -33,4 +34,43 @@ pub fn distance_between(a: Segment, b: Segment) -> F64 {
   }
 
   distance_to_line(along(a, low), b)
+}
+
+// An outline goes once around a place that's inside it.
+pub fn is_inside(corners: [Point], place: Spot) -> Bool {
+  var turned = 0.0
+  for i, corner in corners {
+    (a, b) = (spot(corner), spot(corners[(i + 1) % corners.size]))
+    (ax, ay, bx, by) = (a.x - place.x, a.y - place.y, b.x - place.x, b.y - place.y)
+    turned += (ax * by - ay * bx).atan2(ax * bx + ay * by)
+  }
+
+  turned.abs() > 6.0
+}
+
+// The distance is 0 for a line that starts inside an obstacle.
+pub fn distance_to_obstacles(site: Site, line: Segment) -> F64 {
+  var least = F64.infinity()
+  for corners in site.obstacles {
+    if is_inside(corners, spot(line.from)) { return 0.0 }
+    for i, corner in corners {
+      least = min(least, distance_between(line, Segment {
+        from: corner,
+        to: corners[(i + 1) % corners.size],
+      }))
+    }
+  }
+
+  least
+}
+
+// A strip's pictures cover a rectangle, give or take the grid's rounding. A short strip's direction
+// is too rough to go by, so this takes the sweep's.
+pub fn covers(strip: Segment, bearing: F64, width_cm: Int, place: Spot) -> Bool {
+  (east, north) = (bearing.to_radians().sin(), bearing.to_radians().cos())
+  (from, to) = (spot(strip.from), spot(strip.to))
+  past_start = (place.x - from.x) * east + (place.y - from.y) * north
+  past_end = (place.x - to.x) * east + (place.y - to.y) * north
+  aside = (place.x - from.x) * north - (place.y - from.y) * east
+  past_start >= -2.0 and past_end <= 2.0 and aside.abs() <= F64(width_cm) / 2.0 + 2.0
 }

@@ -1,5 +1,7 @@
 // Sites for the tests. Lengths here are in metres.
-import ./drone { Wind }
+import math { tau }
+import random
+import ./drone { Drone, Wind }
 import ./geometry { Point }
 import ./site { Site }
 
@@ -20,4 +22,49 @@ pub fn meadow() -> Site {
     wind: calm,
     picture_width_cm: 2_000,
   }
+}
+
+fn between(edit rng: random.Rng, low: Int, high: Int) -> Int { low + rng.below(high - low + 1) }
+
+// A ragged ring, whose corners are up to `radius_cm` from the centre.
+fn blob(edit rng: random.Rng, centre: Point, radius_cm: Int, corners: Size) -> List<Point> {
+  List.filled_by(corners, i => {
+    angle = tau * (F64(i) + 0.4 * rng.float()) / F64(corners)
+    reach = F64(radius_cm) * (0.3 + 0.7 * rng.float())
+    Point {
+      x: centre.x + ((reach * angle.cos()).to_int() else panic("it's finite")),
+      y: centre.y + ((reach * angle.sin()).to_int() else panic("it's finite")),
+    }
+  })
+}
+
+fn anywhere(edit rng: random.Rng) -> Point {
+  Point { x: between(edit rng, -25_000, 25_000), y: between(edit rng, -25_000, 25_000) }
+}
+
+// A ragged field among poles, wires and woods, which may overlap. It passes `Site.check`.
+pub fn random_site(seed: u32) -> Site {
+  var rng = random.new(seed)
+  var site = Site {
+    outline: blob(edit rng, at(0, 0), 30_000, between(edit rng, 3, 12)),
+    obstacles: List.filled_by(between(edit rng, 0, 8), _ => {
+      blob(edit rng, anywhere(edit rng), 9_000, between(edit rng, 1, 7))
+    }),
+    launch: anywhere(edit rng),
+    wind: Wind {
+      to_east_cm_s: between(edit rng, -550, 550),
+      to_north_cm_s: between(edit rng, -550, 550),
+    },
+    picture_width_cm: between(edit rng, 1_500, 6_000),
+    drone: Drone {
+      airspeed_cm_s: between(edit rng, 800, 2_000),
+      turn_seconds: between(edit rng, 0, 5),
+      reserve_percent: between(edit rng, 0, 40),
+      clearance_cm: [0, 1, 500, 1_234][rng.below(4)],
+    },
+  }
+
+  while not site.has_clear_launch() { site.launch = anywhere(edit rng) }
+  site.check()
+  site
 }
