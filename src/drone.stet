@@ -1,9 +1,10 @@
 // The model of the aircraft: how long a leg takes in a wind, and how much of a battery it may use.
-import ./geometry { Clearance }
+import ./geometry { Clearance, Segment }
 
 pub const max_battery_seconds = 4 * 60 * 60
 
 pub type BatterySeconds = Int where 0 <= it <= max_battery_seconds
+pub type FlightMs = Int where 0 <= it <= 1_000 * max_battery_seconds
 
 type Airspeed = Int where 100 <= it <= 5_000
 type WindSpeed = Int where -5_000 <= it <= 5_000
@@ -26,4 +27,43 @@ pub data Drone {
 pub fn Drone.outruns(self, wind: Wind) -> Bool {
   wind.to_east_cm_s * wind.to_east_cm_s + wind.to_north_cm_s * wind.to_north_cm_s
     < @airspeed_cm_s * @airspeed_cm_s
+}
+
+// Returns the latest time since takeoff at which the drone may start to land, which is negative if
+// the battery is too short even for that.
+pub fn Drone.landing_deadline_ms(self, battery: BatterySeconds) -> Int {
+  10 * battery * (100 - @reserve_percent) - 1_000 * @landing_seconds
+}
+
+// Returns whether the drone can fly a leg, and turn at its end, in that time. The wind carries it
+// part of the way, and it has to cover the rest through the air.
+pub fn Drone.can_fly(self, wind: Wind, leg: Segment, ms: FlightMs) -> Bool {
+  moving_ms = ms - 1_000 * @turn_seconds
+  east = i128(1_000 * (leg.to.x - leg.from.x) - wind.to_east_cm_s * moving_ms)
+  north = i128(1_000 * (leg.to.y - leg.from.y) - wind.to_north_cm_s * moving_ms)
+  reach = i128(@airspeed_cm_s * moving_ms)
+  moving_ms >= 0 and east * east + north * north <= reach * reach
+}
+
+// Returns the time for a leg and the turn at its end, by solving `can_fly` for it. A leg of no
+// length isn't flown, and takes none. The drone has to outrun the wind.
+pub fn Drone.leg_ms(self, wind: Wind, leg: Segment) -> Int {
+  if leg.from == leg.to { return 0 }
+
+  (east, north) = (wind.to_east_cm_s, wind.to_north_cm_s)
+  tailwind = F64((leg.to.x - leg.from.x) * east + (leg.to.y - leg.from.y) * north)
+  squared_length = F64(leg.from.squared_distance(leg.to))
+  surplus = F64(@airspeed_cm_s * @airspeed_cm_s - east * east - north * north)
+  root = (tailwind * tailwind + surplus * squared_length).sqrt()
+
+  // These are equal, and each is used where it doesn't subtract two nearly equal floats.
+  seconds = if tailwind > 0.0 {
+    squared_length / (root + tailwind)
+  } else {
+    (root - tailwind) / surplus
+  }
+
+  // The extra microsecond is far more than the floats can be out by, so this never rounds down.
+  moving_ms = (1_000.0 * seconds + 0.001).ceil().to_int() else panic("the drone outruns the wind")
+  moving_ms + 1_000 * @turn_seconds
 }

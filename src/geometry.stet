@@ -141,13 +141,22 @@ proof fn longer_than_its_shadow(east: Int, north: Int, x: Int, y: Int, gap: Int,
 
 // ## Outlines
 
-// One corner gives a side of no length, and two give a single side. More are joined in a ring.
+// Joins the corners in a ring. So one corner gives a side of no length, and two give a side each
+// way.
 pub fn sides(corners: [Point]) -> List<Segment> {
-  count = if corners.size == 2 { 1 } else { corners.size }
-  List.filled_by(count, i => Segment {
+  claim result.size == corners.size
+  claim every i in 0..corners.size { result[i] == side_after(corners, i) }
+
+  List.filled_by(corners.size, i => Segment {
     from: corners[i],
-    to: corners[if i + 1 < corners.size { i + 1 } else { 0 }],
+    to: corners[(i + 1) % corners.size],
   })
+}
+
+pub spec fn side_after(corners: [Point], i: Int) -> Segment {
+  require 0 <= i < corners.size
+
+  Segment { from: corners[i], to: if i == corners.size - 1 { corners[0] } else { corners[i + 1] } }
 }
 
 // Returns 1 if the point is to the segment's left, -1 if it's to the right, and 0 if it's in line.
@@ -174,5 +183,5 @@ pub fn encloses(corners: [Point], point: Point) -> Bool {
       and side.side_of(point) == (side.to.y - side.from.y).sign()
   })
 
-  corners.size > 2 and crossings_to_the_east % 2 == 1
+  crossings_to_the_east % 2 == 1
 }

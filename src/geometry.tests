@@ -36,5 +36,8 @@ test "an outline encloses its inside and not its nook, whichever way it's listed
 
 expect not encloses([at(0, 0), at(0, 4)], at(-1, 2))
 expect sides([at(1, 1)]) == [Segment { from: at(1, 1), to: at(1, 1) }]
-expect sides([at(1, 1), at(2, 2)]) == [Segment { from: at(1, 1), to: at(2, 2) }]
+
+expect sides([at(1, 1), at(2, 2)]).map(it => (it.from, it.to))
+  == [(at(1, 1), at(2, 2)), (at(2, 2), at(1, 1))]
+
 expect sides(box(0, 0, 1, 1)).last() == Segment { from: at(0, 1), to: at(0, 0) }

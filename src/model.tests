@@ -74,3 +74,14 @@ pub fn covers(strip: Segment, bearing: F64, width_cm: Int, place: Spot) -> Bool 
   aside = (place.x - from.x) * north - (place.y - from.y) * east
   past_start >= -2.0 and past_end <= 2.0 and aside.abs() <= F64(width_cm) / 2.0 + 2.0
 }
+
+// The pilot's wind triangle: the drone heads into the crosswind, and the tailwind adds to what's
+// left.
+pub fn seconds_for(site: Site, leg: Segment) -> F64 {
+  (from, to) = (spot(leg.from), spot(leg.to))
+  (east, north) = (F64(site.wind.to_east_cm_s), F64(site.wind.to_north_cm_s))
+  off_track = north.atan2(east) - (to.y - from.y).atan2(to.x - from.x)
+  (tailwind, crosswind) = (east.hypot(north) * off_track.cos(), east.hypot(north) * off_track.sin())
+  ground_speed = tailwind + (F64(site.drone.airspeed_cm_s).powi(2) - crosswind.powi(2)).sqrt()
+  distance(from, to) / ground_speed + F64(site.drone.turn_seconds)
+}

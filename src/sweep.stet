@@ -80,7 +80,6 @@ fn blocked_spans(walls: [Line], y: F64, keep_out: F64) -> List<Span> {
   inside_spans(walls, y) + walls.filter_map(wall => wall.span_within(keep_out, y))
 }
 
-// A pole or a wire has fewer than two crossings, and so no inside.
 fn inside_spans(ring: [Line], y: F64) -> List<Span> {
   crossings = ring.filter_map(side => side.crossing(y)).sorted_by(x => x)
   List.filled_by(crossings.size / 2, i => Span {

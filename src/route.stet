@@ -1,0 +1,102 @@
+// The route of one flight, and the check that decides whether it may be flown. The check is exact,
+// and shares none of the planner's arithmetic.
+import ./drone { BatterySeconds, FlightMs }
+import ./geometry { Point, Segment }
+import ./site { Site }
+
+pub data Waypoint {
+  at: Point,
+  ms: FlightMs,        // the time since takeoff by which the drone is here, and ready to go on
+  strip: Int? = none,  // the strip that's photographed on the way here
+}
+
+pub fn leg_to(route: [Waypoint], i: Int) -> Segment {
+  require 1 <= i < route.size
+
+  Segment { from: route[i - 1].at, to: route[i].at }
+}
+
+pub fn is_safe(site: Site, battery: BatterySeconds, route: [Waypoint]) -> Bool {
+  claim if result { gets_home(site, battery, route) }
+  claim if result { avoids_obstacles(site, route) }
+
+  route.size >= 2
+    and is_round_trip(site, route)
+    and is_on_time(site, battery, route)
+    and is_clear(site, route)
+}
+
+fn is_round_trip(site: Site, route: [Waypoint]) -> Bool {
+  route.first()?.at == site.launch and route.last()?.at == site.launch
+}
+
+fn is_on_time(site: Site, battery: BatterySeconds, route: [Waypoint]) -> Bool {
+  require route.size >= 2
+
+  route[0].ms >= 1_000 * site.drone.takeoff_seconds
+    and route[route.size - 1].ms <= site.drone.landing_deadline_ms(battery)
+    and every i in 1..route.size {
+      route[i].ms >= route[i - 1].ms
+        and site.drone.can_fly(site.wind, leg_to(route, i), route[i].ms - route[i - 1].ms)
+    }
+}
+
+fn is_clear(site: Site, route: [Waypoint]) -> Bool {
+  claim if result { avoids_obstacles(site, route) }
+
+  site.has_clear_launch()
+    and site.obstacles.all(corners => is_clear_of(corners, site.drone.clearance_cm, route))
+}
+
+fn is_clear_of(corners: [Point], clearance: geometry.Clearance, route: [Waypoint]) -> Bool {
+  claim if result { avoids(corners, clearance, route) }
+
+  walls = geometry.sides(corners)
+  every i in 1..route.size {
+    walls.all(wall => geometry.are_apart(leg_to(route, i), wall, clearance))
+  }
+}
+
+// ## What safe means
+
+// The flight goes from the launch point back to it, no leg needs more than the drone's airspeed,
+// and the reserve is still in the battery after landing.
+pub spec fn gets_home(site: Site, battery: Int, route: [Waypoint]) -> Bool {
+  if route.size < 2 { return false }
+
+  (first, last) = (route[0], route[route.size - 1])
+  left_ms = 1_000 * battery - last.ms - 1_000 * site.drone.landing_seconds
+  first.at == site.launch
+    and last.at == site.launch
+    and first.ms >= 1_000 * site.drone.takeoff_seconds
+    and 100 * left_ms >= site.drone.reserve_percent * 1_000 * battery
+    and every i in 1..route.size { is_within_airspeed(site, route[i - 1], route[i]) }
+}
+
+// Velocity through the air is velocity over the ground, less the wind's. All three are multiplied
+// by the leg's time, to keep them whole.
+spec fn is_within_airspeed(site: Site, from: Waypoint, to: Waypoint) -> Bool {
+  ms = to.ms - from.ms - 1_000 * site.drone.turn_seconds
+  east = 1_000 * (to.at.x - from.at.x) - site.wind.to_east_cm_s * ms
+  north = 1_000 * (to.at.y - from.at.y) - site.wind.to_north_cm_s * ms
+  ms >= 0
+    and east * east + north * north
+      <= (site.drone.airspeed_cm_s * ms) * (site.drone.airspeed_cm_s * ms)
+}
+
+// No point of the route comes within the clearance of any point of an obstacle's outline.
+pub spec fn avoids_obstacles(site: Site, route: [Waypoint]) -> Bool {
+  every corners in site.obstacles { avoids(corners, site.drone.clearance_cm, route) }
+}
+
+spec fn avoids(corners: [Point], clearance: Int, route: [Waypoint]) -> Bool {
+  every i in 1..route.size {
+    every k in 0..corners.size {
+      geometry.never_within(
+        Segment { from: route[i - 1].at, to: route[i].at },
+        geometry.side_after(corners, k),
+        clearance,
+      )
+    }
+  }
+}
