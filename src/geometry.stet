@@ -16,6 +16,10 @@ pub fn Point.squared_distance(self, other: Point) -> Int {
   (other.x - @x) * (other.x - @x) + (other.y - @y) * (other.y - @y)
 }
 
+pub fn Segment.joins(self, a: Point, b: Point) -> Bool {
+  (@from == a and @to == b) or (@from == b and @to == a)
+}
+
 // ## Clearance
 
 // Returns whether every point of one segment is more than `clearance` from every point of the

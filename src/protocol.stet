@@ -1,5 +1,6 @@
 // The messages of a call. Each is one line of JSON, whose "type" says which it is.
 import json { Json }
+import ./geometry { Segment }
 import ./refusal { Refusal }
 import ./site { Site }
 import ./survey { Batteries }
@@ -14,7 +15,7 @@ pub data Plan { site: Site, battery_seconds: Batteries }
 pub type Event = survey(Opened) | error(Problem)
 pub Event is Json { tag = :member("type") }
 
-pub data Opened { id: Text }
+pub data Opened { id: Text, bearing_degrees: Int, strips: List<Segment> }
 pub data Problem { code: Text, message: Text }
 
 // An unknown name is an error, so that a misspelled clearance or reserve doesn't get the default.

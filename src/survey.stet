@@ -1,6 +1,9 @@
-// The plan for one field. Other modules can change it only through its methods.
+// The plan for one field. Other modules can change it only through its methods, so whatever the
+// planner proposes, the claims below hold for every survey that's saved or sent.
 import server/store
 import ./drone { BatterySeconds }
+import ./geometry { Segment }
+import ./route { Waypoint }
 import ./site { Site }
 
 pub const max_batteries = 100
@@ -8,8 +11,118 @@ pub const max_batteries = 100
 pub type Batteries = List<BatterySeconds>
   where 1 <= it.size <= max_batteries, "must have 1 to 100 batteries"
 
-pub type Survey { pub readonly site: Site, pub readonly batteries: Batteries }
+// Batteries and strips are known by their positions, from 0. Flights are numbered from 1.
+pub data Flight { number: Int, battery: Int, route: List<Waypoint> }
+
+pub type Reason =
+  | blocked           // It's within an obstacle's clearance, or there's no way to it.
+  | out_of_range      // None of the unflown batteries could photograph it and get home.
+  | out_of_batteries  // Those that could are needed for other strips.
+
+pub data Unreachable { strip: Int, reason: Reason }
+
+pub type Survey {
+  pub readonly site: Site,
+  pub readonly bearing_degrees: Int,
+  pub readonly strips: List<Segment>,
+  pub readonly batteries: Batteries,
+  pub readonly flights: List<Flight> = [],
+  pub readonly unreachable: List<Unreachable> = [],
+  pub readonly is_complete: Bool = false,  // false while there may be more flights to come
+  last_number: Size = 0,
+}
+  // Every flight is safe on its battery, and flies the whole of each strip that it's given.
+  claim every flight in @flights {
+    0 <= flight.battery < @batteries.size
+      and route.is_safe(@site, @batteries[flight.battery], flight.route)
+      and follows_strips(flight.route, @strips)
+  }
+
+  // No battery is used twice.
+  claim every battery in 0..@batteries.size { @flights.count(it => it.battery == battery) <= 1 }
+
+  // No strip is assigned twice. Once the plan is complete, just the others are listed, once each.
+  // allow(slow-guard): only the store reads a Survey, and a sweep has 2,000 strips at most.
+  claim every strip in 0..@strips.size {
+    assigned = @flights.sum(flight => flight.route.count(it => it.strip == strip))
+    listed = @unreachable.count(it => it.strip == strip)
+    if @is_complete { assigned + listed == 1 } else { assigned <= 1 and listed == 0 }
+  }
 
 pub Survey is store.Row
 
-pub fn Survey.new(site: Site, batteries: Batteries) -> Survey { Survey { site, batteries } }
+pub fn Survey.new(
+  site: Site,
+  bearing_degrees: Int,
+  strips: List<Segment>,
+  batteries: Batteries,
+) -> Survey {
+  Survey { site, bearing_degrees, strips, batteries }
+}
+
+// A strip may be flown in either direction.
+fn follows_strips(waypoints: [Waypoint], strips: [Segment]) -> Bool {
+  every i in 0..waypoints.size {
+    match waypoints[i].strip {
+      some(id) => i > 0
+        and strips.get(id) is some(strip)
+        and strip.joins(waypoints[i - 1].at, waypoints[i].at)
+      none => true
+    }
+  }
+}
+
+pub fn Survey.is_assigned(self, strip: Int) -> Bool {
+  claim result == (@flights.sum(flight => flight.route.count(it => it.strip == strip)) > 0)
+
+  @flights.any(flight => flight.route.any(it => it.strip == strip))
+}
+
+pub fn Survey.is_in_use(self, battery: Int) -> Bool { @flights.any(it => it.battery == battery) }
+
+// ## Planning
+
+pub fn Survey.accepts(self, battery: Int, waypoints: [Waypoint]) -> Bool {
+  not @is_complete
+    and 0 <= battery < @batteries.size
+    and not @is_in_use(battery)
+    and route.is_safe(@site, @batteries[battery], waypoints)
+    and follows_strips(waypoints, @strips)
+    and waypoints.all(waypoint => {
+      strip = waypoint.strip else return true
+      not @is_assigned(strip) and waypoints.count(it => it.strip == strip) == 1
+    })
+}
+
+pub fn Survey.add_flight(edit self, battery: Int, waypoints: List<Waypoint>) {
+  if not @accepts(battery, waypoints) { panic("the planner proposed a flight that breaks a rule") }
+
+  @last_number += 1
+  @flights.push(Flight { number: @last_number, battery, route: waypoints })
+}
+
+// Lists every strip that no flight has. `reasons` has one for each of the survey's strips.
+pub fn Survey.finish(edit self, reasons: [Reason]) {
+  require reasons.size == @strips.size
+  claim @is_complete and @flights == old @flights
+
+  var left = List<Unreachable>()
+  for strip, reason in reasons {
+    invariant every id in 0..@strips.size {
+      left.count(it => it.strip == id) == if id < strip and not @is_assigned(id) { 1 } else { 0 }
+    }
+
+    if not @is_assigned(strip) { left.push(Unreachable { strip, reason }) }
+  }
+
+  @unreachable = left
+  @is_complete = true
+}
+
+// The first claim on Survey, spelled out.
+pub proof fn every_flight_is_safe(survey: Survey) {
+  claim every flight in survey.flights {
+    route.gets_home(survey.site, survey.batteries[flight.battery], flight.route)
+      and route.avoids_obstacles(survey.site, flight.route)
+  }
+}

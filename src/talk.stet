@@ -6,6 +6,7 @@ import ./protocol { Opened, Request }
 import ./refusal { Refusal }
 import ./state
 import ./survey { Survey }
+import ./sweep
 
 pub const options: listener.Options = listener.Options {
   idle_timeout: 6h,  // A tablet is silent while its drone flies.
@@ -41,7 +42,9 @@ fn respond(request: Request) -> protocol.Event {
   match request {
     :plan(plan) => {
       plan.site.check()
-      :survey(Opened { id: state.add(Survey(plan.site, plan.battery_seconds)) })
+      strips = sweep.strips(plan.site, 90.0, F64.infinity()) else fail Refusal.too_many_strips
+      id = state.add(Survey(plan.site, 90, strips, plan.battery_seconds))
+      :survey(Opened { id, bearing_degrees: 90, strips })
     }
   }
 }
