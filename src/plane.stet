@@ -1,5 +1,5 @@
 // Geometry in floats, for laying out strips and detours. No safety check relies on it.
-import ./geometry { Coordinate, Point }
+import ./geometry { Coordinate, Point, Segment }
 
 // A layout keeps this much further from obstacles than it has to, so that it's still clear once
 // its points are rounded to the grid.
@@ -10,6 +10,8 @@ pub Vector is vector
 
 pub fn vector(point: Point) -> Vector { Vector { x: F64(point.x), y: F64(point.y) } }
 
+pub fn along(segment: Segment) -> Vector { vector(segment.to) - vector(segment.from) }
+
 // Returns the unit vector for a bearing, which is in degrees clockwise from north.
 pub fn heading(bearing: F64) -> Vector {
   Vector { x: bearing.to_radians().sin(), y: bearing.to_radians().cos() }
@@ -18,6 +20,9 @@ pub fn heading(bearing: F64) -> Vector {
 pub fn Vector.dot(self, other: Vector) -> F64 { @x * other.x + @y * other.y }
 
 pub fn Vector.length(self) -> F64 { @dot(self).sqrt() }
+
+// In radians, anticlockwise from east.
+pub fn Vector.angle(self) -> F64 { @y.atan2(@x) }
 
 // Returns the vector after a quarter turn to the left.
 pub fn Vector.left(self) -> Vector { Vector { x: -@y, y: @x } }

@@ -1,0 +1,211 @@
+// Finds ways around a site's obstacles.
+//
+// A detour only turns at a bend, which is a point just outside the clearance at an obstacle's
+// corner. Ways are compared by their cost, which is their length plus the distance that the drone
+// could have flown during its turns. Unlike a time in the wind, that's the same in both directions.
+import graph
+import math { pi, tau }
+import ./geometry { Point, Segment }
+import ./plane { Vector }
+import ./site { Site }
+
+// A corner is rounded in steps of at most this angle.
+const max_turn = pi / 4.0
+
+pub type Airspace {
+  pub readonly site: Site,
+  walls: List<Segment>,
+  bends: List<Bend> = [],  // The first is the launch point, and there's a way from it to the rest.
+}
+
+data Bend { at: Point, neighbors: List<Size>, from_launch: Way, out_ms: Int, home_ms: Int }
+
+// The points include both ends.
+pub data Way { points: List<Point>, cost: Int }
+
+// How to get between the launch point and one place.
+pub data Access { place: Point, last_bend: Size, cost: Int, out_ms: Int, home_ms: Int }
+
+// The site has to have passed `Site.check`.
+pub fn Airspace.new(site: Site) -> Airspace {
+  var airspace = Airspace { site, walls: site.walls() }
+  radius = F64(site.drone.clearance_cm) + plane.rounding_margin_cm
+  around = site.obstacles.flat_map(corners => bends_around(corners, radius))
+  airspace.bends = airspace.linked([site.launch] + around.filter(it => airspace.is_clear(it, it)))
+  airspace
+}
+
+pub fn Airspace.is_clear(self, from: Point, to: Point) -> Bool {
+  @walls.all(wall => geometry.are_apart(Segment { from, to }, wall, @site.drone.clearance_cm))
+}
+
+// The cost of one straight leg. No way between the two points costs less.
+pub fn Airspace.leg_cost(self, from: Point, to: Point) -> Int {
+  if from == to { return 0 }
+  from.squared_distance(to).isqrt() + 1 + @site.drone.turn_seconds * @site.drone.airspeed_cm_s
+}
+
+pub fn Airspace.leg_ms(self, from: Point, to: Point) -> Int {
+  @site.drone.leg_ms(@site.wind, Segment { from, to })
+}
+
+pub fn Airspace.ms_along(self, points: [Point]) -> Int {
+  var ms = 0
+  for i in 1..points.size { ms += @leg_ms(points[i - 1], points[i]) }
+  ms
+}
+
+// ## Laying out the bends
+
+// Returns points on the outer side of each corner, such that the legs between them stay `radius`
+// from it. Those for a hollow corner are inside the obstacle, where no way leads.
+fn bends_around(outline: [Point], radius: F64) -> List<Point> {
+  sides = geometry.sides(outline).filter(side => side.from != side.to)
+  if sides.is_empty() { return arc(outline[0], radius, 0.0, tau) }
+
+  var points = List<Point>()
+  for i, side in sides {
+    (arriving, leaving) = (plane.along(side), plane.along(sides[(i + 1) % sides.size]))
+    turn = leaving.relative_to(arriving).angle()
+    outward = if turn > 0.0 { -arriving.left() } else { arriving.left() }
+    points.append(arc(side.to, radius, outward.angle(), turn))
+  }
+
+  points
+}
+
+fn arc(centre: Point, radius: F64, start: F64, turn: F64) -> List<Point> {
+  count = (turn.abs() / max_turn).ceil().to_int(0, 8) else panic("a turn is a circle at most")
+  List.filled_by(count, i => {
+    step = turn / F64(count)
+    angle = start + step * (F64(i) + 0.5)
+    offset = Vector { x: angle.cos(), y: angle.sin() } * (radius / (step / 2.0).cos())
+    (plane.vector(centre) + offset).nearest_point()
+  })
+}
+
+// Links the points that can see each other, and keeps those that can be reached from the first.
+fn Airspace.linked(self, points: [Point]) -> List<Bend> {
+  var links = List<(Int, Int)>()
+  for i, point in points {
+    for j in 0..i {
+      if @is_clear(point, points[j]) { links.push((i, j)) }
+    }
+  }
+
+  network = graph.Network.undirected(points.size, links) else panic("each link joins two points")
+  paths = network.shortest_paths([0], links.map(((i, j)) => u32(@leg_cost(points[i], points[j]))))
+
+  var bends = List<Bend>(), positions = Map<Int, Size>()
+  for i in 0..points.size {
+    if paths.cost(i) is not none { positions[i] = positions.size }
+  }
+
+  for i, at in points {
+    path = paths.path(i) else continue
+    way = Way { points: path.nodes.map(node => points[node]), cost: path.cost }
+    bends.push(Bend {
+      at,
+      neighbors: network.successors(i)
+        .map(node => positions.get(node) else panic("it's linked to a bend")),
+      from_launch: way,
+      out_ms: @ms_along(way.points),
+      home_ms: @ms_along(way.points.reversed()),
+    })
+  }
+
+  bends
+}
+
+// ## To and from the launch point
+
+// Returns none if there's no way to the place.
+pub fn Airspace.access(self, place: Point) -> Access? {
+  if @is_clear(@site.launch, place) { return @access_by(0, place) }
+  if not @is_clear(place, place) { return none }
+
+  costs = List.filled_by(
+    @bends.size,
+    i => (@bends[i].from_launch.cost + @leg_cost(@bends[i].at, place), i),
+  )
+  var cheapest = Heap.of(costs, (a, b) => a < b)
+  while cheapest.pop((a, b) => a < b) is some((_, i)) {
+    if @is_clear(@bends[i].at, place) { return @access_by(i, place) }
+  }
+
+  none
+}
+
+fn Airspace.access_by(self, last_bend: Size, place: Point) -> Access {
+  bend = @bends[last_bend]
+  Access {
+    place,
+    last_bend,
+    cost: bend.from_launch.cost + @leg_cost(bend.at, place),
+    out_ms: bend.out_ms + @leg_ms(bend.at, place),
+    home_ms: @leg_ms(place, bend.at) + bend.home_ms,
+  }
+}
+
+// The way home is the same points in reverse.
+pub fn Airspace.way_out(self, access: Access) -> List<Point> {
+  @bends[access.last_bend].from_launch.points + [access.place]
+}
+
+// ## Between two places
+
+// A way to a bend that the search has yet to follow. `bound` is the least that it could cost in
+// all.
+data Lead { bound: Int, cost: Int, bend: Size, previous: Size? }
+
+fn is_better(a: Lead, b: Lead) -> Bool { a.bound < b.bound }
+
+// Returns the cheapest way, or none if there's none that costs less than `limit`. This is an A*
+// search, which puts off looking for obstacles on a first or a last leg until it's about to use it.
+pub fn Airspace.way(self, from: Point, to: Point, limit: Int) -> Way? {
+  if @leg_cost(from, to) >= limit { return none }
+  if @is_clear(from, to) { return Way { points: [from, to], cost: @leg_cost(from, to) } }
+
+  remaining = @bends.map(bend => @leg_cost(bend.at, to))
+  first_legs = List.filled_by(@bends.size, bend => {
+    cost = @leg_cost(from, @bends[bend].at)
+    Lead { bound: cost + remaining[bend], cost, bend, previous: none }
+  })
+
+  var leads = Heap.of(first_legs.filter(it => it.bound < limit), is_better)
+  var followed = List<Lead?>.filled(@bends.size, none)
+  var least_bounds = List.filled(@bends.size, limit)
+  while leads.pop(is_better) is some(lead) {
+    bend = @bends[lead.bend]
+    if followed[lead.bend] is not none { continue }
+    if lead.previous is none and not @is_clear(from, bend.at) { continue }
+
+    followed[lead.bend] = lead
+    if @is_clear(bend.at, to) {
+      return Way { points: [from] + @bends_up_to(lead, followed) + [to], cost: lead.bound }
+    }
+
+    for next in bend.neighbors {
+      cost = lead.cost + @leg_cost(bend.at, @bends[next].at)
+      if cost + remaining[next] < least_bounds[next] {
+        least_bounds[next] = cost + remaining[next]
+        leads.push(
+          Lead { bound: least_bounds[next], cost, bend: next, previous: lead.bend },
+          is_better,
+        )
+      }
+    }
+  }
+
+  none
+}
+
+fn Airspace.bends_up_to(self, last: Lead, followed: [Lead?]) -> List<Point> {
+  var points: List<Point> = [@bends[last.bend].at], lead = last
+  while lead.previous is some(previous) {
+    lead = followed[previous] else panic("a lead comes from one that was followed")
+    points.push(@bends[previous].at)
+  }
+
+  points.reversed()
+}

@@ -1,0 +1,83 @@
+import ./model
+import ./samples { at, box, meadow, random_site }
+
+const no_limit = Int.max_value()
+
+fn among(obstacles: List<site.Corners>) -> Airspace { Airspace(Site { ..meadow(), obstacles }) }
+
+fn metres_along(points: [Point]) -> F64 {
+  var cm = 0.0
+  for i in 1..points.size {
+    cm += model.distance(model.spot(points[i - 1]), model.spot(points[i]))
+  }
+
+  cm / 100.0
+}
+
+fn keeps_clear(site: Site, points: [Point]) -> Bool {
+  every i in 1..points.size {
+    model.distance_to_obstacles(site, Segment { from: points[i - 1], to: points[i] })
+      > F64(site.drone.clearance_cm)
+  }
+}
+
+test "an open way is straight" {
+  expect among([[at(50, 6)]]).way(at(0, 0), at(100, 0), no_limit)?.points == [at(0, 0), at(100, 0)]
+}
+
+test "a way goes around the nearer end of a wire, and is given up if it costs too much" {
+  airspace = among([[at(50, -500), at(50, 45)]])
+  way = airspace.way(at(0, 0), at(100, 0), no_limit) else panic("there's a way")
+  expect keeps_clear(airspace.site, way.points)
+  expect 141.0 < metres_along(way.points) < 147.0
+  expect airspace.way(at(0, 0), at(100, 0), way.cost) is none
+}
+
+test "a way leads into the yard of a horseshoe, whichever way its corners are listed" {
+  barn: List<Point> = [
+    at(50, -40),
+    at(150, -40),
+    at(150, -20),
+    at(70, -20),
+    at(70, 20),
+    at(150, 20),
+    at(150, 40),
+    at(50, 40),
+    at(50, -40),
+  ]
+  airspace = among([if each(true, false) { barn } else { barn.reversed() }])
+  points = airspace.way_out(airspace.access(at(90, 0)) else panic("the yard is open"))
+  expect keeps_clear(airspace.site, points)
+  expect metres_along(points) < 275.0
+}
+
+test "there's no way into an obstacle, its clearance or a pen" {
+  pen = geometry.sides(box(100, 100, 200, 200)).map(side => site.Corners([side.from, side.to]))
+  airspace = among(pen + [box(300, 0, 400, 100)])
+  place = each(at(350, 50), at(296, 50), at(150, 150))
+  expect airspace.access(place) is none
+  expect airspace.way(at(0, 0), place, no_limit) is none
+}
+
+test "a gate is used if it's wider than the clearance on both sides" {
+  half_width = each(4, 6)
+  airspace =
+    among([[at(50, -500), at(50, 100 - half_width)], [at(50, 100 + half_width), at(50, 500)]])
+  way = airspace.way(at(0, 0), at(100, 0), no_limit) else panic("there's a way around the ends")
+  expect (metres_along(way.points) < 250.0) == (half_width == 6)
+}
+
+// `access` and `way` are separate searches, so each checks the other.
+test "both searches find equally cheap ways, which keep clear" (seed: u32) {
+  airspace = Airspace(random_site(seed))
+  for place in airspace.site.outline {
+    (access, way) = (airspace.access(place), airspace.way(place, airspace.site.launch, no_limit))
+    expect access?.cost == way?.cost
+    if access is some(found) and way is some(back) {
+      points = airspace.way_out(found)
+      expect keeps_clear(airspace.site, points) and keeps_clear(airspace.site, back.points)
+      expect found.out_ms == airspace.ms_along(points)
+      expect found.home_ms == airspace.ms_along(points.reversed())
+    }
+  }
+}
