@@ -23,6 +23,10 @@ pub data Drone {
   clearance_cm: Clearance = 500,
 }
 
+pub fn longest(batteries: [BatterySeconds]) -> BatterySeconds {
+  batteries.max() else panic("a survey has a battery")
+}
+
 // A drone that's no faster than the wind can't come back from downwind.
 pub fn Drone.outruns(self, wind: Wind) -> Bool {
   wind.to_east_cm_s * wind.to_east_cm_s + wind.to_north_cm_s * wind.to_north_cm_s

@@ -2,6 +2,7 @@
 // that code, and works in floats where the code is exact.
 import ./geometry { Point, Segment }
 import ./site { Site }
+import ./survey { Flight, Survey }
 
 pub data Spot { x: F64, y: F64 }
 
@@ -84,4 +85,64 @@ pub fn seconds_for(site: Site, leg: Segment) -> F64 {
   (tailwind, crosswind) = (east.hypot(north) * off_track.cos(), east.hypot(north) * off_track.sin())
   ground_speed = tailwind + (F64(site.drone.airspeed_cm_s).powi(2) - crosswind.powi(2)).sqrt()
   distance(from, to) / ground_speed + F64(site.drone.turn_seconds)
+}
+
+// Fails the test unless a finished plan keeps the spec's rules, and its reasons are true.
+pub fn audit(survey: Survey) {
+  expect survey.is_complete
+
+  var mentions = survey.unreachable.map(it => it.strip)
+  for flight in survey.flights {
+    audit_flight(survey, flight)
+    expect survey.flights.count(it => it.battery == flight.battery or it.number == flight.number)
+      == 1
+    mentions.append(flight.route.filter_map(it => it.strip))
+  }
+
+  expect mentions.sorted() == List.filled_by(survey.strips.size, i => i)
+
+  // With nothing in the way, the quickest flight for a strip is a triangle.
+  if not survey.site.obstacles.is_empty() { return }
+  for left in survey.unreachable {
+    needed = seconds_alone(survey.site, survey.strips[left.strip])
+    for battery, seconds in survey.batteries {
+      if needed + 0.01 < usable_seconds(survey.site, seconds) {
+        expect left.reason == :out_of_batteries and survey.flights.any(it => it.battery == battery)
+      }
+    }
+
+    could_fit = survey.batteries.any(it => needed <= usable_seconds(survey.site, it))
+    expect left.reason == :out_of_range or (left.reason == :out_of_batteries and could_fit)
+  }
+}
+
+fn audit_flight(survey: Survey, flight: Flight) {
+  (site, route) = (survey.site, flight.route)
+  expect route.first()?.at == site.launch and route.last()?.at == site.launch
+  expect route.any(it => it.strip is not none)
+
+  var seconds = F64(site.drone.takeoff_seconds + site.drone.landing_seconds)
+  for i in 1..route.size {
+    leg = Segment { from: route[i - 1].at, to: route[i].at }
+    seconds += seconds_for(site, leg)
+    expect distance_to_obstacles(site, leg) > F64(site.drone.clearance_cm)
+    if route[i].strip is some(strip) {
+      expect [leg, Segment { from: leg.to, to: leg.from }].has(survey.strips[strip])
+    }
+  }
+
+  expect seconds <= usable_seconds(site, survey.batteries[flight.battery])
+}
+
+fn usable_seconds(site: Site, battery: Int) -> F64 {
+  F64(battery) * (1.0 - F64(site.drone.reserve_percent) / 100.0)
+}
+
+fn seconds_alone(site: Site, strip: Segment) -> F64 {
+  triangles = [(strip.from, strip.to), (strip.to, strip.from)].map(((start, end)) => {
+    legs = [(site.launch, start), (start, end), (end, site.launch)].filter(((a, b)) => a != b)
+    legs.sum(((from, to)) => seconds_for(site, Segment { from, to }))
+  })
+
+  F64(site.drone.takeoff_seconds + site.drone.landing_seconds) + min(triangles[0], triangles[1])
 }

@@ -16,7 +16,7 @@ pub data Flight { number: Int, battery: Int, route: List<Waypoint> }
 
 pub type Reason =
   | blocked           // It's within an obstacle's clearance, or there's no way to it.
-  | out_of_range      // None of the unflown batteries could photograph it and get home.
+  | out_of_range      // None of the batteries could photograph it and get home.
   | out_of_batteries  // Those that could are needed for other strips.
 
 pub data Unreachable { strip: Int, reason: Reason }

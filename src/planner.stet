@@ -1,0 +1,143 @@
+// Joins a sweep's strips into flights, one flight at a time. A flight starts with the strip that's
+// nearest to the launch point, and then keeps taking the nearest one that still lets it get home.
+import ./airspace { Access, Airspace }
+import ./drone { FlightMs }
+import ./geometry { Point, Segment }
+import ./route { Waypoint }
+import ./survey { Reason, Survey }
+
+// Finding a way is slow among obstacles, so only this many passes are tried for each join.
+const shortlist_size = 8
+
+pub type Planner { airspace: Frozen<Airspace>, strip_count: Size, passes: List<Pass> }
+
+// One strip, flown in one of its two directions. A strip that's blocked has no passes.
+data Pass { strip: Size, start: Access, end: Access, ms: Int }
+
+// A pass, and the way to its start from wherever the drone was.
+data Visit { way: List<Point>, pass: Pass }
+
+pub type Step = fly(battery: Int, route: List<Waypoint>) | finish(List<Reason>)
+
+pub fn Planner.new(airspace: Frozen<Airspace>, strips: [Segment]) -> Planner {
+  var passes = List<Pass>()
+  for strip, line in strips {
+    if not airspace.is_clear(line.from, line.to) { continue }
+    from = airspace.access(line.from) else continue
+    to = airspace.access(line.to) else continue
+    passes.push(Pass { strip, start: from, end: to, ms: airspace.leg_ms(line.from, line.to) })
+    passes.push(Pass { strip, start: to, end: from, ms: airspace.leg_ms(line.to, line.from) })
+  }
+
+  Planner { airspace, strip_count: strips.size, passes }
+}
+
+// Returns a flight for the first free battery that can photograph anything. If there's none, the
+// plan is finished.
+pub fn Planner.next_step(self, survey: Survey) -> Step {
+  open = @passes.filter(pass => not survey.is_assigned(pass.strip))
+  for battery, seconds in survey.batteries {
+    if survey.is_in_use(battery) { continue }
+    visits = @tour(open, survey.site.drone.landing_deadline_ms(seconds))
+    if not visits.is_empty() { return :fly(battery, @route(visits)) }
+  }
+
+  :finish(@reasons(survey.site.drone.landing_deadline_ms(drone.longest(survey.batteries))))
+}
+
+pub fn Step.apply_to(self, edit survey: Survey) {
+  match self {
+    :fly(battery, waypoints) => survey.add_flight(battery, waypoints)
+    :finish(reasons) => survey.finish(reasons)
+  }
+}
+
+// Says for each strip why it would be left out.
+fn Planner.reasons(self, best_deadline_ms: Int) -> List<Reason> {
+  var reasons = List.filled(@strip_count, Reason.blocked)
+  for pass in @passes { reasons[pass.strip] = :out_of_range }
+  for pass in @passes {
+    if @fits_alone(pass, best_deadline_ms) { reasons[pass.strip] = :out_of_batteries }
+  }
+
+  reasons
+}
+
+// ## Choosing the strips
+
+fn Planner.takeoff_ms(self) -> Int { 1_000 * @airspace.site.drone.takeoff_seconds }
+
+// Returns whether a drone that's at the pass's start at that time can fly it and get home.
+fn Pass.fits(self, start_ms: Int, deadline_ms: Int) -> Bool {
+  start_ms + @ms + @end.home_ms <= deadline_ms
+}
+
+fn Planner.fits_alone(self, pass: Pass, deadline_ms: Int) -> Bool {
+  pass.fits(@takeoff_ms() + pass.start.out_ms, deadline_ms)
+}
+
+// This is empty only if no pass fits in a flight of its own.
+fn Planner.tour(self, passes: [Pass], deadline_ms: Int) -> List<Visit> {
+  var open = passes.filter(pass => @fits_alone(pass, deadline_ms))
+  first = open.min_by(pass => pass.start.cost) else return []
+  var visits = List<Visit>(), ms = @takeoff_ms()
+  var next: Visit? = Visit { way: @airspace.way_out(first.start), pass: first }
+  while next is some(visit) {
+    ms += @airspace.ms_along(visit.way) + visit.pass.ms
+    open.retain(pass => pass.strip != visit.pass.strip)
+    visits.push(visit)
+    next = @nearest_visit(open, visit.pass.end.place, ms, deadline_ms)
+  }
+
+  visits
+}
+
+fn Planner.nearest_visit(self, open: [Pass], here: Point, ms: Int, deadline_ms: Int) -> Visit? {
+  var best: Visit? = none, least_cost = Int.max_value()
+  for pass in @shortlist(open, here, ms, deadline_ms) {
+    way = @airspace.way(here, pass.start.place, least_cost) else continue
+    if pass.fits(ms + @airspace.ms_along(way.points), deadline_ms) {
+      best = Visit { way: way.points, pass }
+      least_cost = way.cost
+    }
+  }
+
+  best
+}
+
+// Returns the nearest passes that would fit if nothing were in the way, nearest first.
+fn Planner.shortlist(self, open: [Pass], here: Point, ms: Int, deadline_ms: Int) -> List<Pass> {
+  var nearest = List<(Int, Pass)>()
+  for pass in open {
+    distance = here.squared_distance(pass.start.place)
+    if nearest.get(shortlist_size - 1) is some((furthest, _)) and distance >= furthest { continue }
+    if not pass.fits(ms + @airspace.leg_ms(here, pass.start.place), deadline_ms) { continue }
+    nearest.insert(nearest.partition_point(((other, _)) => other <= distance), (distance, pass))
+    nearest.truncate(shortlist_size)
+  }
+
+  nearest.map(((_, pass)) => pass)
+}
+
+// ## Writing the route
+
+fn Planner.route(self, visits: [Visit]) -> List<Waypoint> {
+  require not visits.is_empty()
+
+  var waypoints: List<Waypoint> = [Waypoint { at: @airspace.site.launch, ms: @takeoff_ms() }]
+  for visit in visits {
+    for point in visit.way { @fly_to(edit waypoints, point, none) }
+    @fly_to(edit waypoints, visit.pass.end.place, visit.pass.strip)
+  }
+
+  way_home = @airspace.way_out(visits[visits.size - 1].pass.end).reversed()
+  for point in way_home { @fly_to(edit waypoints, point, none) }
+  waypoints
+}
+
+fn Planner.fly_to(self, edit waypoints: List<Waypoint>, at: Point, strip: Int?) {
+  last = waypoints[waypoints.size - 1]
+  if at == last.at { return }
+  ms = FlightMs.of(last.ms + @airspace.leg_ms(last.at, at)) else panic("a tour fits in its battery")
+  waypoints.push(Waypoint { at, ms, strip })
+}

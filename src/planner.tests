@@ -1,0 +1,79 @@
+import ./drone { Wind }
+import ./model
+import ./samples { at, box, meadow, random_site }
+import ./site { Site }
+import ./survey { Batteries }
+import ./sweep
+
+fn finish_planning(edit survey: Survey) {
+  planner = Planner(Frozen.of(Airspace(survey.site)), survey.strips)
+  while not survey.is_complete { planner.next_step(survey).apply_to(edit survey) }
+  model.audit(survey)
+}
+
+fn planned(site: Site, batteries: Batteries, bearing: Int = 90) -> Survey {
+  strips = sweep.strips(site, F64(bearing), 50_000.0) else panic("there are too many strips")
+  var survey = Survey(site, bearing, strips, batteries)
+  finish_planning(edit survey)
+  survey
+}
+
+fn Survey.strips_by_battery(self) -> List<(Int, List<Int>)> {
+  @flights.map(flight => (flight.battery, flight.route.filter_map(it => it.strip)))
+}
+
+fn Survey.left_out(self) -> List<(Int, Reason)> { @unreachable.map(it => (it.strip, it.reason)) }
+
+test "a flight goes back and forth" {
+  survey = planned(Site { ..meadow(), outline: box(0, 0, 400, 60) }, [1_200, 1_200])
+  expect survey.flights.map(flight => flight.route.map(it => it.at)) == [
+    [at(0, 0), at(0, 10), at(400, 10), at(400, 30), at(0, 30), at(0, 50), at(400, 50), at(0, 0)],
+  ]
+}
+
+test "the strips are divided among the batteries, and one that's too short is passed over" {
+  survey = planned(meadow(), [300, 100, 300, 300, 300])
+  expect survey.strips_by_battery() == [(0, [0, 1]), (2, [2, 3]), (3, [4])]
+  expect survey.unreachable.is_empty()
+}
+
+test "a flight may use all of a battery but the reserve" {
+  // It takes 60 s to take off and land, and 43.001 s each way.
+  site = Site { ..meadow(), outline: box(0, -10, 400, 10) }
+  expect planned(site, [183]).strips_by_battery() == [(0, [0])]
+  expect planned(site, [182]).left_out() == [(0, :out_of_range)]
+}
+
+test "a strip that's in range in calm air may not be in a wind" {
+  site = Site { ..meadow(), outline: box(0, -10, 400, 10) }
+  westerly = Wind { to_east_cm_s: 600, to_north_cm_s: 0 }
+  expect planned(site, [230]).left_out() == []
+  expect planned(Site { ..site, wind: westerly }, [230]).left_out() == [(0, :out_of_range)]
+}
+
+test "strips are listed when the batteries run out" {
+  expect planned(meadow(), [300, 300]).left_out() == [(4, :out_of_batteries)]
+}
+
+test "only the strips at an obstacle are blocked" {
+  survey = planned(Site { ..meadow(), obstacles: [box(180, 20, 220, 60)] }, [1_200])
+  expect survey.left_out() == [(2, :blocked), (5, :blocked)]
+}
+
+test "one side of a power line is finished before the other" {
+  survey = planned(Site { ..meadow(), obstacles: [[at(200, -300), at(200, 400)]] }, [1_200])
+  expect survey.strips_by_battery() == [(0, [0, 3, 6, 9, 12, 14, 11, 8, 5, 2])]
+}
+
+type Seconds = Int where 0 <= it <= 600
+
+test "any site's plan keeps the rules" (seed: u32, bearing: u8, batteries: [Seconds; 4]) {
+  site = random_site(seed)
+  _ = planned(site, batteries.map(it => it), bearing)
+  _ = planned(Site { ..site, obstacles: [] }, batteries.map(it => it), bearing)
+}
+
+test "with battery to spare, one flight takes every strip that isn't blocked" (seed: u32) {
+  survey = planned(random_site(seed), [drone.max_battery_seconds, 600])
+  expect survey.flights.size <= 1 and survey.unreachable.all(it => it.reason is :blocked)
+}
