@@ -1,6 +1,7 @@
 // These tests run the real main on a simulated network, disk and clock.
 import json
-import server/scenarios { checkpoint, send_sigterm, set_disk_fault, write_bytes }
+import tasks
+import server/scenarios { checkpoint, send_sigterm, set_disk_fault, write_bytes, write_bytes_until }
 import ./protocol { Event }
 
 with scenarios
@@ -22,8 +23,8 @@ fn error_code(events: [Event]) -> Text? {
   if events is [:error(problem)] { problem.code } else { none }
 }
 
-// A field of 400 m by 100 m, which takes five strips.
-const plan = `{"type":"plan","battery_seconds":[250,250,250,250],"site":{`
+// A field of 400 m by 100 m, which takes five strips. A battery is enough for two of them.
+const plan = `{"type":"plan","battery_seconds":[300,300,300,300],"site":{`
   + `"outline":[{"x":0,"y":0},{"x":40000,"y":0},{"x":40000,"y":10000},{"x":0,"y":10000}],`
   + `"obstacles":[],"launch":{"x":0,"y":0},"wind":{"to_east_cm_s":0,"to_north_cm_s":0},`
   + `"picture_width_cm":2000}}`
@@ -33,8 +34,54 @@ fn id_in(events: [Event]) -> Text {
   opened.id
 }
 
-test "each field gets a survey of its own" {
-  with_server(() => { expect id_in(send("a", plan)) != id_in(send("b", plan)) })
+// Describes events briefly, as in "flight 1 on 0: [0, 1]" for strips 0 and 1 on battery 0.
+fn brief(events: [Event]) -> List<Text> {
+  events.map(event => match event {
+    :survey(opened) => "{opened.strips.size} strips"
+    :flight(flight) =>
+      "flight {flight.number} on {flight.battery}: {flight.route.filter_map(it => it.strip)}"
+    :done(done) => "done, leaving {done.unreachable.map(it => it.strip)}"
+    :error(problem) => problem.code
+  })
+}
+
+const whole_plan: List<Text> = [
+  "5 strips",
+  "flight 1 on 0: [0, 1]",
+  "flight 2 on 1: [2, 3]",
+  "flight 3 on 2: [4]",
+  "done, leaving []",
+]
+
+test "a plan is streamed in order" {
+  with_server(() => { expect brief(send("a", plan)) == whole_plan })
+}
+
+test "the first flight arrives while the rest are still to come" {
+  with_server(() => {
+    _ = send("warm-up", plan)
+    set_disk_fault(:slow(1s))
+    start = write_bytes_until("a", "{plan}\n", 1m, reply => reply.bytes().contains(`"flight"`))
+    expect brief(events_in(start.bytes())) == whole_plan[..2]
+
+    rest = write_bytes_until("a", "", 1m, reply => reply.bytes().contains(`"done"`))
+    expect brief(events_in(rest.bytes())) == whole_plan[2..]
+  })
+}
+
+test "fields that are planned at once each get a survey of their own" {
+  with_server(() => {
+    replies = simulate(only: [], () => tasks.map_index(3, i => send("field-{i}", plan)))
+    expect replies.all(events => brief(events) == whole_plan)
+    expect Set.of(replies.map(events => id_in(events))).size == 3
+  })
+}
+
+test "a call is about one field" {
+  with_server(() => {
+    _ = send("a", plan)
+    expect error_code(send("a", plan)) == "already_open"
+  })
 }
 
 test "a line that isn't a request is explained, and ends the call" {
@@ -44,8 +91,8 @@ test "a line that isn't a request is explained, and ends the call" {
       (plan.replace(`"obstacles":[],`, ""), "obstacles"),
       (plan.replace(`"launch"`, `"drone":{"clearance":900},"launch"`), "clearance"),
       (plan.replace(":2000", ":0"), "picture_width_cm"),
-      (plan.replace("[250,250,250,250]", "[]"), "battery_seconds"),
-      (plan.replace("[250,", "[-1,"), "battery_seconds"),
+      (plan.replace("[300,300,300,300]", "[]"), "battery_seconds"),
+      (plan.replace("[300,", "[-1,"), "battery_seconds"),
       (" ".repeat(protocol.max_line_size + 1), "too long"),
     ] {
       reply = write_bytes("a-{line.size}", "{line}\n{plan}\n", 10s)

@@ -3,7 +3,7 @@ import json { Json }
 import ./geometry { Segment }
 import ./refusal { Refusal }
 import ./site { Site }
-import ./survey { Batteries }
+import ./survey { Batteries, Flight, Unreachable }
 
 pub const max_line_size = 128 << 10
 
@@ -12,10 +12,11 @@ pub Request is Json { tag = :member("type") }
 
 pub data Plan { site: Site, battery_seconds: Batteries }
 
-pub type Event = survey(Opened) | error(Problem)
+pub type Event = survey(Opened) | flight(Flight) | done(Done) | error(Problem)
 pub Event is Json { tag = :member("type") }
 
 pub data Opened { id: Text, bearing_degrees: Int, strips: List<Segment> }
+pub data Done { unreachable: List<Unreachable> }
 pub data Problem { code: Text, message: Text }
 
 // An unknown name is an error, so that a misspelled clearance or reserve doesn't get the default.

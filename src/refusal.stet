@@ -7,4 +7,5 @@ pub table Refusal    | message: Str {
   too_windy          | "the wind must be slower than the drone's airspeed"
   launch_blocked     | "the launch point is inside an obstacle, or within the clearance of one"
   too_many_strips    | "the field would take more than 2,000 strips, so survey it in parts"
+  already_open       | "this call already has a survey, so open another call"
 }

@@ -22,3 +22,16 @@ pub fn add(survey: Survey) -> Text {
     id
   })
 }
+
+pub fn find(id: Str) -> Survey {
+  database.state().surveys.get(id) else panic("no survey is removed")
+}
+
+// Returns once the edit is on disk.
+pub fn change(id: Str, make_edit: pure fn(edit Survey)) {
+  database.change(rules.no_caller(), (state, _) => {
+    if not state.surveys.update(id, survey => make_edit(edit survey)) {
+      panic("no survey is removed")
+    }
+  })
+}

@@ -1,8 +1,14 @@
-// Handles one call. Nothing is sent to the tablet until it's safely on disk.
+// Handles one call, which is about one field. Nothing is sent to the tablet until it's safely on
+// disk.
+import cores
 import error
 import net
+import tasks
 import server/listener
-import ./protocol { Opened, Request }
+import ./airspace { Airspace }
+import ./news { Told }
+import ./planner { Planner }
+import ./protocol { Request }
 import ./refusal { Refusal }
 import ./state
 import ./survey { Survey }
@@ -14,8 +20,21 @@ pub const options: listener.Options = listener.Options {
   shutdown_timeout: 4s,
 }
 
+// The survey that a call has opened.
+type Call { id: Text, planner: Planner, told: Told = Told() }
+
 pub fn handle_connection(edit connection: listener.Connection) {
+  converse(edit connection) catch error.Error(failure) {
+    Log.line("can't save a change: {failure}")
+    connection.send(protocol.problem("down", "the server can't save just now").line())
+  }
+}
+
+fn converse(edit connection: listener.Connection) {
+  var call: Call? = none
   loop {
+    if edit call is some(open) { open.stream(edit connection) }
+
     connection.mark_idle()
     line = connection.read_line(protocol.max_line_size)
 
@@ -24,29 +43,45 @@ pub fn handle_connection(edit connection: listener.Connection) {
       return connection.send(protocol.problem("bad_request", e.public_message()).line())
     }
 
-    reply = respond(request) catch e {
-      match e {
-        Refusal(reason) => protocol.refused(reason)
-        error.Error(failure) => {
-          Log.line("can't save a change: {failure}")
-          return connection.send(protocol.problem("down", "the server can't save just now").line())
-        }
-      }
+    carry_out(edit call, request) catch Refusal(reason) {
+      connection.send(protocol.refused(reason).line())
     }
-
-    connection.send(reply.line())
   }
 }
 
-fn respond(request: Request) -> protocol.Event {
+fn carry_out(edit call: Call?, request: Request) {
   match request {
     :plan(plan) => {
-      plan.site.check()
-      strips = sweep.strips(plan.site, 90.0, F64.infinity()) else fail Refusal.too_many_strips
-      id = state.add(Survey(plan.site, 90, strips, plan.battery_seconds))
-      :survey(Opened { id, bearing_degrees: 90, strips })
+      if call is not none { fail Refusal.already_open }
+      call = open_new(plan)
     }
   }
+}
+
+fn open_new(plan: protocol.Plan) -> Call {
+  plan.site.check()
+  strips = sweep.strips(plan.site, 90.0, F64.infinity()) else fail Refusal.too_many_strips
+  planner = compute(() => Planner(Frozen.of(Airspace(plan.site)), strips))
+  Call { id: state.add(Survey(plan.site, 90, strips, plan.battery_seconds)), planner }
+}
+
+// Brings the tablet up to date, and plans whatever is left. Each flight is on its way before the
+// next is begun.
+fn Call.stream(edit self, edit connection: listener.Connection) {
+  loop {
+    survey = state.find(@id)
+    for event in @told.catch_up(@id, survey) { connection.send(event.line()) }
+    if survey.is_complete { return }
+
+    connection.flush()
+    step = compute(() => @planner.next_step(survey))
+    state.change(@id, saved => step.apply_to(edit saved))
+  }
+}
+
+// Does long work on another thread, so that other calls are still answered.
+inline fn compute<R: Copy + Owned>(work: pure fn() -> R) -> R {
+  cores.compute(work) else fail listener.EndReason.aborted
 }
 
 pub fn send_goodbye(socket: net.Conn, reason: listener.EndReason) {
