@@ -27,10 +27,18 @@ pub fn longest(batteries: [BatterySeconds]) -> BatterySeconds {
   batteries.max() else panic("a survey has a battery")
 }
 
+fn Wind.squared_speed(self) -> Int {
+  @to_east_cm_s * @to_east_cm_s + @to_north_cm_s * @to_north_cm_s
+}
+
 // A drone that's no faster than the wind can't come back from downwind.
 pub fn Drone.outruns(self, wind: Wind) -> Bool {
-  wind.to_east_cm_s * wind.to_east_cm_s + wind.to_north_cm_s * wind.to_north_cm_s
-    < @airspeed_cm_s * @airspeed_cm_s
+  wind.squared_speed() < @airspeed_cm_s * @airspeed_cm_s
+}
+
+// Returns the average speed over the ground of a trip downwind and back, in centimetres a second.
+pub fn Drone.round_trip_speed(self, wind: Wind) -> F64 {
+  F64(@airspeed_cm_s * @airspeed_cm_s - wind.squared_speed()) / F64(@airspeed_cm_s)
 }
 
 // Returns the latest time since takeoff at which the drone may start to land, which is negative if
@@ -57,7 +65,7 @@ pub fn Drone.leg_ms(self, wind: Wind, leg: Segment) -> Int {
   (east, north) = (wind.to_east_cm_s, wind.to_north_cm_s)
   tailwind = F64((leg.to.x - leg.from.x) * east + (leg.to.y - leg.from.y) * north)
   squared_length = F64(leg.from.squared_distance(leg.to))
-  surplus = F64(@airspeed_cm_s * @airspeed_cm_s - east * east - north * north)
+  surplus = F64(@airspeed_cm_s * @airspeed_cm_s - wind.squared_speed())
   root = (tailwind * tailwind + surplus * squared_length).sqrt()
 
   // These are equal, and each is used where it doesn't subtract two nearly equal floats.

@@ -63,6 +63,18 @@ fn Planner.reasons(self, best_deadline_ms: Int) -> List<Reason> {
   reasons
 }
 
+pub data Estimate { ms: Int, flown: List<Size> }
+
+// Times one endless flight over every strip that isn't blocked, and lists those strips.
+pub fn Planner.estimate(self) -> Estimate {
+  visits = @tour(@passes, Int.max_value())
+  home_ms = visits.last()?.pass.end.home_ms else 0
+  Estimate {
+    ms: visits.sum(visit => @airspace.ms_along(visit.way) + visit.pass.ms) + home_ms,
+    flown: visits.map(visit => visit.pass.strip),
+  }
+}
+
 // ## Choosing the strips
 
 fn Planner.takeoff_ms(self) -> Int { 1_000 * @airspace.site.drone.takeoff_seconds }

@@ -6,13 +6,14 @@ import net
 import tasks
 import server/listener
 import ./airspace { Airspace }
+import ./directions
+import ./drone
 import ./news { Told }
 import ./planner { Planner }
 import ./protocol { Request }
 import ./refusal { Refusal }
 import ./state
 import ./survey { Survey }
-import ./sweep
 
 pub const options: listener.Options = listener.Options {
   idle_timeout: 6h,  // A tablet is silent while its drone flies.
@@ -60,9 +61,12 @@ fn carry_out(edit call: Call?, request: Request) {
 
 fn open_new(plan: protocol.Plan) -> Call {
   plan.site.check()
-  strips = sweep.strips(plan.site, 90.0, F64.infinity()) else fail Refusal.too_many_strips
-  planner = compute(() => Planner(Frozen.of(Airspace(plan.site)), strips))
-  Call { id: state.add(Survey(plan.site, 90, strips, plan.battery_seconds)), planner }
+  airspace = compute(() => Frozen.of(Airspace(plan.site)))
+  sweep =
+    directions.best(airspace, drone.longest(plan.battery_seconds)) else fail Refusal.too_many_strips
+  planner = compute(() => Planner(airspace, sweep.strips))
+  survey = Survey(plan.site, sweep.bearing_degrees, sweep.strips, plan.battery_seconds)
+  Call { id: state.add(survey), planner }
 }
 
 // Brings the tablet up to date, and plans whatever is left. Each flight is on its way before the

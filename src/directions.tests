@@ -1,0 +1,65 @@
+import ./drone { Wind }
+import ./samples { at, box, meadow }
+import ./survey { Survey }
+
+fn chosen(site: Site, battery: BatterySeconds = 1_200) -> Candidate {
+  best(Frozen.of(Airspace(site)), battery) else panic("there are too many strips")
+}
+
+test "a long field is swept along its length, at whatever angle it lies" {
+  expect chosen(meadow()).bearing_degrees == 90
+  expect chosen(Site { ..meadow(), outline: box(0, 0, 100, 400) }).bearing_degrees == 0
+
+  slanted =
+    chosen(Site { ..meadow(), outline: [at(0, 0), at(300, 400), at(380, 340), at(80, -60)] })
+  expect slanted.bearing_degrees == 37 and slanted.strips.size == 5
+}
+
+test "a square field is swept across a strong wind" {
+  square = Site { ..meadow(), outline: box(0, 0, 400, 400) }
+  westerly = Wind { to_east_cm_s: 700, to_north_cm_s: 0 }
+  southerly = Wind { to_east_cm_s: 0, to_north_cm_s: 700 }
+  expect chosen(Site { ..square, wind: westerly }).bearing_degrees == 0
+  expect chosen(Site { ..square, wind: southerly }).bearing_degrees == 90
+}
+
+test "strips run beside power lines, and not into them" {
+  square = Site { ..meadow(), outline: box(0, 0, 400, 400) }
+  north_south = [100, 200, 300].map(x => site.Corners([at(x, 0), at(x, 400)]))
+  east_west = [100, 200, 300].map(y => site.Corners([at(0, y), at(400, y)]))
+  expect chosen(Site { ..square, obstacles: north_south }).bearing_degrees == 0
+  expect chosen(Site { ..square, obstacles: east_west }).bearing_degrees == 90
+}
+
+test "a sweep can't win by losing whole lanes to the wires above them" {
+  wires = [30, 70].map(y => site.Corners([at(0, y), at(400, y)]))
+  site = Site { ..meadow(), obstacles: wires }
+  expect chosen(site).bearing_degrees != 90
+}
+
+test "a barn doesn't turn the sweep from the field's length" {
+  expect chosen(Site { ..meadow(), obstacles: [box(180, 30, 220, 70)] }).bearing_degrees == 90
+}
+
+test "the near end of a field that's too long for a battery can still be flown" {
+  site = Site { ..meadow(), outline: box(0, 0, 9_000, 20) }
+  winner = chosen(site, 600)
+  expect winner.bearing_degrees == 90 and winner.strips.size == 18
+
+  step = Planner(Frozen.of(Airspace(site)), winner.strips)
+    .next_step(Survey(site, 90, winner.strips, [600]))
+  expect step is :fly(_, route) and route.filter_map(it => it.strip) == [0, 1, 2, 3]
+}
+
+test "a direction with too many strips is passed over" {
+  narrow = Site { ..meadow(), picture_width_cm: 100 }
+  expect chosen(Site { ..narrow, outline: box(0, 0, 9_000, 2) }).bearing_degrees == 90
+
+  vast = Site { ..narrow, outline: box(0, 0, 3_000, 3_000) }
+  expect best(Frozen.of(Airspace(vast)), 1_200) is none
+}
+
+test "an outline that repeats a corner gives only real bearings" {
+  found = bearings(Site { ..meadow(), outline: box(0, 0, 400, 100) + [at(0, 0)] })
+  expect found.sorted_by(it => it) == List.filled_by(18, i => F64(10 * i))
+}
