@@ -41,6 +41,7 @@ fn brief(events: [Event]) -> List<Text> {
     :flight(flight) =>
       "flight {flight.number} on {flight.battery}: {flight.route.filter_map(it => it.strip)}"
     :done(done) => "done, leaving {done.unreachable.map(it => it.strip)}"
+    :flown(report) => "flown {report.flight}"
     :error(problem) => problem.code
   })
 }
@@ -81,6 +82,19 @@ test "a call is about one field" {
   with_server(() => {
     _ = send("a", plan)
     expect error_code(send("a", plan)) == "already_open"
+  })
+}
+
+fn flown(number: Int) -> Text { `{"type":"flown","flight":` + "{number}}" }
+
+test "a flight can be marked as flown, in any order and more than once" {
+  with_server(() => {
+    expect error_code(send("a", flown(1))) == "no_survey"
+    _ = send("a", plan)
+    for number in [2, 1, 2] { expect brief(send("a", flown(number))) == ["flown {number}"] }
+    for number in [0, 4] {
+      expect error_code(send("a", flown(number))) == "no_such_flight"
+    }
   })
 }
 

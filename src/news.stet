@@ -1,8 +1,12 @@
 // Works out what one tablet has yet to be told about its survey.
-import ./protocol { Done, Event, Opened }
+import ./protocol { Done, Event, Flown, Opened }
 import ./survey { Survey }
 
-pub type Told { has_strips: Bool = false, flights: Set<Int> = Set(), is_done: Bool = false }
+pub type Told {
+  has_strips: Bool = false,
+  is_flown: Map<Int, Bool> = Map(),  // for each flight that the tablet has, by its number
+  is_done: Bool = false,
+}
 
 pub fn Told.new() -> Told { Told {} }
 
@@ -20,7 +24,14 @@ pub fn Told.catch_up(edit self, id: Str, survey: Survey) -> List<Event> {
   }
 
   for flight in survey.flights {
-    if @flights.add(flight.number) { events.push(:flight(flight)) }
+    match @is_flown.get(flight.number) {
+      none => events.push(:flight(flight))
+      some(was_flown) => if flight.is_flown and not was_flown {
+        events.push(:flown(Flown { flight: flight.number }))
+      }
+    }
+
+    @is_flown[flight.number] = flight.is_flown
   }
 
   if survey.is_complete and not @is_done {
@@ -29,4 +40,9 @@ pub fn Told.catch_up(edit self, id: Str, survey: Survey) -> List<Event> {
   }
 
   events
+}
+
+// Has the next events confirm that a flight is flown, even if they've said so before.
+pub fn Told.confirm_flown(edit self, number: Int) {
+  if @is_flown.has(number) { @is_flown[number] = false }
 }

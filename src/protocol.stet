@@ -7,12 +7,13 @@ import ./survey { Batteries, Flight, Unreachable }
 
 pub const max_line_size = 128 << 10
 
-pub type Request = plan(Plan)
+pub type Request = plan(Plan) | flown(Flown)
 pub Request is Json { tag = :member("type") }
 
 pub data Plan { site: Site, battery_seconds: Batteries }
+pub data Flown { flight: Int }
 
-pub type Event = survey(Opened) | flight(Flight) | done(Done) | error(Problem)
+pub type Event = survey(Opened) | flight(Flight) | done(Done) | flown(Flown) | error(Problem)
 pub Event is Json { tag = :member("type") }
 
 pub data Opened { id: Text, bearing_degrees: Int, strips: List<Segment> }

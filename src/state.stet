@@ -9,16 +9,25 @@ pub type State { surveys: store.Table<Text, Survey> = store.Table() }
 pub State is store.Tables
 
 pub State is saved_state.Stored {
-  fn rules(_before: State, _after: State, edit _tx: saved_state.Tx) {}
+  // A Survey's methods are proved to keep this. Here it also covers putting one survey over
+  // another.
+  fn rules(before: State, after: State, edit tx: saved_state.Tx) {
+    flown_are_kept = after.surveys.all_changes(before.surveys, (_, was, now) => match (was, now) {
+      (some(earlier), some(later)) => survey.keeps_flown(earlier, later)
+      else => true
+    })
+
+    tx.guard_rule("a flight that's been flown never changes", flown_are_kept)
+  }
 }
 
 pub const database = saved_state.Database<State>.new()
 
 // Saves a new survey, and returns its id, which can't be guessed.
-pub fn add(survey: Survey) -> Text {
+pub fn add(opened: Survey) -> Text {
   database.change(rules.no_caller(), (state, tx) => {
     id = tx.new_id()
-    state.surveys.insert(id, survey)
+    state.surveys.insert(id, opened)
     id
   })
 }
@@ -28,10 +37,8 @@ pub fn find(id: Str) -> Survey {
 }
 
 // Returns once the edit is on disk.
-pub fn change(id: Str, make_edit: pure fn(edit Survey)) {
+pub fn change<E: Copy + Owned>(id: Str, make_edit: pure fn(edit Survey) fails E) {
   database.change(rules.no_caller(), (state, _) => {
-    if not state.surveys.update(id, survey => make_edit(edit survey)) {
-      panic("no survey is removed")
-    }
+    if not state.surveys.update(id, it => make_edit(edit it)) { panic("no survey is removed") }
   })
 }

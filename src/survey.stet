@@ -3,6 +3,7 @@
 import server/store
 import ./drone { BatterySeconds }
 import ./geometry { Segment }
+import ./refusal { Refusal }
 import ./route { Waypoint }
 import ./site { Site }
 
@@ -12,7 +13,7 @@ pub type Batteries = List<BatterySeconds>
   where 1 <= it.size <= max_batteries, "must have 1 to 100 batteries"
 
 // Batteries and strips are known by their positions, from 0. Flights are numbered from 1.
-pub data Flight { number: Int, battery: Int, route: List<Waypoint> }
+pub data Flight { number: Int, battery: Int, is_flown: Bool = false, route: List<Waypoint> }
 
 pub type Reason =
   | blocked           // It's within an obstacle's clearance, or there's no way to it.
@@ -49,6 +50,8 @@ pub type Survey {
     if @is_complete { assigned + listed == 1 } else { assigned <= 1 and listed == 0 }
   }
 
+  claim every method { keeps_flown(old self, self) }
+
 pub Survey is store.Row
 
 pub fn Survey.new(
@@ -58,6 +61,11 @@ pub fn Survey.new(
   batteries: Batteries,
 ) -> Survey {
   Survey { site, bearing_degrees, strips, batteries }
+}
+
+// Returns whether every flight that had been marked as flown is still there, exactly as it was.
+pub fn keeps_flown(before: Survey, after: Survey) -> Bool {
+  before.flights.all(flight => not flight.is_flown or after.flights.has(flight))
 }
 
 // A strip may be flown in either direction.
@@ -117,6 +125,18 @@ pub fn Survey.finish(edit self, reasons: [Reason]) {
 
   @unreachable = left
   @is_complete = true
+}
+
+// ## What the surveyor reports
+
+// Marking a flight again does no harm.
+pub fn Survey.mark_flown(edit self, number: Int) fails Refusal {
+  claim succeeds == (old @flights).any(it => it.number == number)
+  claim if succeeds { @flights.any(it => it.number == number and it.is_flown) }
+  claim if fails { identical(self, old self) }
+
+  position = @flights.find_where(it => it.number == number) else fail Refusal.no_such_flight
+  @flights[position].is_flown = true
 }
 
 // The first claim on Survey, spelled out.

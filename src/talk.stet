@@ -56,6 +56,11 @@ fn carry_out(edit call: Call?, request: Request) {
       if call is not none { fail Refusal.already_open }
       call = open_new(plan)
     }
+    :flown(report) => {
+      edit open = call else fail Refusal.no_survey
+      state.change(open.id, survey => survey.mark_flown(report.flight))
+      open.told.confirm_flown(report.flight)
+    }
   }
 }
 
