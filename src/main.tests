@@ -2,7 +2,7 @@
 import json
 import tasks
 import server/scenarios { checkpoint, send_sigterm, set_disk_fault, write_bytes, write_bytes_until }
-import ./protocol { Event }
+import ./protocol { Event, Request }
 
 with scenarios
 
@@ -42,6 +42,7 @@ fn brief(events: [Event]) -> List<Text> {
       "flight {flight.number} on {flight.battery}: {flight.route.filter_map(it => it.strip)}"
     :done(done) => "done, leaving {done.unreachable.map(it => it.strip)}"
     :flown(report) => "flown {report.flight}"
+    :replan(replan) => "withdrawn {replan.withdrawn}"
     :error(problem) => problem.code
   })
 }
@@ -95,6 +96,44 @@ test "a flight can be marked as flown, in any order and more than once" {
     for number in [0, 4] {
       expect error_code(send("a", flown(number))) == "no_such_flight"
     }
+  })
+}
+
+fn battery(position: Int, seconds: Int) -> Text {
+  json.encode(Request.battery(protocol.Battery { battery: position, seconds }))
+}
+
+test "a short battery replans just what hasn't been flown" {
+  with_server(() => {
+    _ = send("a", plan)
+    _ = send("a", flown(1))
+    expect brief(send("a", battery(1, 100)))
+      == ["withdrawn [2, 3]", "flight 4 on 2: [2, 3]", "flight 5 on 3: [4]", "done, leaving []"]
+    expect error_code(send("a", flown(2))) == "no_such_flight"
+  })
+}
+
+test "strips that are left for want of a battery are planned once one is added" {
+  with_server(() => {
+    _ = send("a", plan.replace("[300,300,300,300]", "[300,300,300]"))
+    for number in [1, 2] { _ = send("a", flown(number)) }
+    expect brief(send("a", battery(2, 0))) == ["withdrawn [3]", "done, leaving [4]"]
+    expect brief(send("a", battery(3, 300)))
+      == ["withdrawn []", "flight 4 on 3: [4]", "done, leaving []"]
+  })
+}
+
+test "a report about a flown or unknown battery changes nothing" {
+  with_server(() => {
+    expect error_code(send("a", battery(0, 100))) == "no_survey"
+    _ = send("a", plan)
+    _ = send("a", flown(1))
+    expect error_code(send("a", battery(0, 100))) == "battery_flown"
+    for position in [-1, 5] {
+      expect error_code(send("a", battery(position, 100))) == "no_such_battery"
+    }
+
+    expect brief(send("a", flown(2))) == ["flown 2"]
   })
 }
 

@@ -1,11 +1,12 @@
 // Works out what one tablet has yet to be told about its survey.
-import ./protocol { Done, Event, Flown, Opened }
+import ./protocol { Done, Event, Flown, Opened, Replan }
 import ./survey { Survey }
 
 pub type Told {
   has_strips: Bool = false,
   is_flown: Map<Int, Bool> = Map(),  // for each flight that the tablet has, by its number
   is_done: Bool = false,
+  replans: Int = 0,
 }
 
 pub fn Told.new() -> Told { Told {} }
@@ -22,6 +23,8 @@ pub fn Told.catch_up(edit self, id: Str, survey: Survey) -> List<Event> {
 
     @has_strips = true
   }
+
+  if @replans != survey.replans { events.push(@withdraw_unflown(survey)) }
 
   for flight in survey.flights {
     match @is_flown.get(flight.number) {
@@ -40,6 +43,15 @@ pub fn Told.catch_up(edit self, id: Str, survey: Survey) -> List<Event> {
   }
 
   events
+}
+
+fn Told.withdraw_unflown(edit self, survey: Survey) -> Event {
+  withdrawn = @is_flown.keys()
+    .filter(number => not survey.flights.any(it => it.number == number and it.is_flown))
+  @is_flown.retain((number, _) => not withdrawn.has(number))
+  @replans = survey.replans
+  @is_done = false
+  :replan(Replan { withdrawn, battery_seconds: survey.batteries })
 }
 
 // Has the next events confirm that a flight is flown, even if they've said so before.

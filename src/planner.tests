@@ -2,7 +2,7 @@ import ./drone { Wind }
 import ./model
 import ./samples { at, box, meadow, random_site }
 import ./site { Site }
-import ./survey { Batteries }
+import ./survey { Batteries, Flight }
 import ./sweep
 
 fn finish_planning(edit survey: Survey) {
@@ -76,4 +76,30 @@ test "any site's plan keeps the rules" (seed: u32, bearing: u8, batteries: [Seco
 test "with battery to spare, one flight takes every strip that isn't blocked" (seed: u32) {
   survey = planned(random_site(seed), [drone.max_battery_seconds, 600])
   expect survey.flights.size <= 1 and survey.unreachable.all(it => it.reason is :blocked)
+}
+
+type Few = Int where 0 <= it <= 4
+type Report = fly(position: Few) | battery(position: Few, seconds: Seconds)
+
+test "any day's reports keep the rules, and leave flown flights alone" (
+  seed: u32,
+  reports: [Report; 6],
+) {
+  var survey = planned(random_site(seed), [400, 400, 400, 400]), flown = List<Flight>()
+  for report in reports {
+    match report {
+      :fly(position) => {
+        flight = survey.flights.get(position) else continue
+        survey.mark_flown(flight.number)
+        flown.push_unique(Flight { ..flight, is_flown: true })
+      }
+      :battery(position, seconds) => if not flown.any(it => it.battery == position) {
+        survey.report_battery(position, seconds)
+        finish_planning(edit survey)
+      }
+    }
+
+    expect survey.flights.filter(it => it.is_flown).sorted_by(it => it.number)
+      == flown.sorted_by(it => it.number)
+  }
 }

@@ -1,5 +1,6 @@
 // The messages of a call. Each is one line of JSON, whose "type" says which it is.
 import json { Json }
+import ./drone { BatterySeconds }
 import ./geometry { Segment }
 import ./refusal { Refusal }
 import ./site { Site }
@@ -7,17 +8,26 @@ import ./survey { Batteries, Flight, Unreachable }
 
 pub const max_line_size = 128 << 10
 
-pub type Request = plan(Plan) | flown(Flown)
+pub type Request = plan(Plan) | flown(Flown) | battery(Battery)
 pub Request is Json { tag = :member("type") }
 
 pub data Plan { site: Site, battery_seconds: Batteries }
 pub data Flown { flight: Int }
+pub data Battery { battery: Int, seconds: BatterySeconds }
 
-pub type Event = survey(Opened) | flight(Flight) | done(Done) | flown(Flown) | error(Problem)
+pub type Event =
+  | survey(Opened)
+  | flight(Flight)
+  | done(Done)
+  | flown(Flown)
+  | replan(Replan)
+  | error(Problem)
+
 pub Event is Json { tag = :member("type") }
 
 pub data Opened { id: Text, bearing_degrees: Int, strips: List<Segment> }
 pub data Done { unreachable: List<Unreachable> }
+pub data Replan { withdrawn: List<Int>, battery_seconds: Batteries }
 pub data Problem { code: Text, message: Text }
 
 // An unknown name is an error, so that a misspelled clearance or reserve doesn't get the default.

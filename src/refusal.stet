@@ -10,4 +10,6 @@ pub table Refusal    | message: Str {
   already_open       | "this call already has a survey, so open another call"
   no_survey          | "send a plan first"
   no_such_flight     | "that flight isn't in the plan"
+  no_such_battery    | "batteries are numbered from 0 to 99, and a new one takes the next number"
+  battery_flown      | "that battery's flight has been flown"
 }

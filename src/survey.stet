@@ -30,6 +30,7 @@ pub type Survey {
   pub readonly flights: List<Flight> = [],
   pub readonly unreachable: List<Unreachable> = [],
   pub readonly is_complete: Bool = false,  // false while there may be more flights to come
+  pub readonly replans: Size = 0,
   last_number: Size = 0,
 }
   // Every flight is safe on its battery, and flies the whole of each strip that it's given.
@@ -137,6 +138,29 @@ pub fn Survey.mark_flown(edit self, number: Int) fails Refusal {
 
   position = @flights.find_where(it => it.number == number) else fail Refusal.no_such_flight
   @flights[position].is_flown = true
+}
+
+// Records what a battery holds, and withdraws every flight that hasn't been flown, so that their
+// strips are planned again. The position just past the last battery adds one to the box.
+pub fn Survey.report_battery(edit self, battery: Int, seconds: BatterySeconds) fails Refusal {
+  spec is_spent = (old @flights).any(it => it.is_flown and it.battery == battery)
+  claim succeeds
+    == (0 <= battery <= old @batteries.size and battery < max_batteries and not is_spent)
+  claim if succeeds { @batteries[battery] == seconds and not @is_complete }
+  claim if succeeds { @flights == (old @flights).filter(it => it.is_flown) }
+  claim if fails { identical(self, old self) }
+
+  if not (0 <= battery <= @batteries.size and battery < max_batteries) {
+    fail Refusal.no_such_battery
+  }
+
+  if @flights.any(it => it.is_flown and it.battery == battery) { fail Refusal.battery_flown }
+
+  @flights.retain(it => it.is_flown)
+  if battery == @batteries.size { @batteries.push(seconds) } else { @batteries[battery] = seconds }
+  @unreachable.clear()
+  @is_complete = false
+  @replans += 1
 }
 
 // The first claim on Survey, spelled out.

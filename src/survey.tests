@@ -49,3 +49,9 @@ test "a strip has to be flown from end to end, in either direction" {
   expect not survey.accepts(0, by_way_of([(at(0, 10), none), (at(399, 10), 0)]))
   expect not survey.accepts(0, by_way_of([(at(0, 10), none), (at(400, 10), each(-1, 1, 3))]))
 }
+
+test "the box holds 100 batteries at most" {
+  var survey = three_strips()
+  for battery in 4..100 { survey.report_battery(battery, 600) }
+  expect survey.report_battery(100, 600) fails :no_such_battery
+}

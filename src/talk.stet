@@ -61,6 +61,10 @@ fn carry_out(edit call: Call?, request: Request) {
       state.change(open.id, survey => survey.mark_flown(report.flight))
       open.told.confirm_flown(report.flight)
     }
+    :battery(report) => {
+      open = call else fail Refusal.no_survey
+      state.change(open.id, survey => survey.report_battery(report.battery, report.seconds))
+    }
   }
 }
 
