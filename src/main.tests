@@ -113,6 +113,20 @@ test "a short battery replans just what hasn't been flown" {
   })
 }
 
+test "a flight that's in the air during a replan can still be marked, if it came out the same" {
+  with_server(() => {
+    _ = send("a", plan)
+    expect brief(send("a", battery(2, 100))) == [
+      "withdrawn [1, 2, 3]",
+      "flight 1 on 0: [0, 1]",
+      "flight 2 on 1: [2, 3]",
+      "flight 4 on 3: [4]",
+      "done, leaving []",
+    ]
+    expect brief(send("a", flown(1))) == ["flown 1"]
+  })
+}
+
 test "strips that are left for want of a battery are planned once one is added" {
   with_server(() => {
     _ = send("a", plan.replace("[300,300,300,300]", "[300,300,300]"))

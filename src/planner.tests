@@ -86,6 +86,7 @@ test "any day's reports keep the rules, and leave flown flights alone" (
   reports: [Report; 6],
 ) {
   var survey = planned(random_site(seed), [400, 400, 400, 400]), flown = List<Flight>()
+  var issued = copy survey.flights
   for report in reports {
     match report {
       :fly(position) => {
@@ -97,6 +98,14 @@ test "any day's reports keep the rules, and leave flown flights alone" (
         survey.report_battery(position, seconds)
         finish_planning(edit survey)
       }
+    }
+
+    // A number never comes to mean another flight.
+    issued.extend(survey.flights)
+    for now in survey.flights {
+      expect issued.all(
+        it => it.number != now.number or (it.battery == now.battery and it.route == now.route)
+      )
     }
 
     expect survey.flights.filter(it => it.is_flown).sorted_by(it => it.number)

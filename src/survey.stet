@@ -1,5 +1,6 @@
 // The plan for one field. Other modules can change it only through its methods, so whatever the
 // planner proposes, the claims below hold for every survey that's saved or sent.
+import json { Json }
 import server/store
 import ./drone { BatterySeconds }
 import ./geometry { Segment }
@@ -14,6 +15,7 @@ pub type Batteries = List<BatterySeconds>
 
 // Batteries and strips are known by their positions, from 0. Flights are numbered from 1.
 pub data Flight { number: Int, battery: Int, is_flown: Bool = false, route: List<Waypoint> }
+pub Flight is Json  // The tablet is sent all of it.
 
 pub type Reason =
   | blocked           // It's within an obstacle's clearance, or there's no way to it.
@@ -32,6 +34,7 @@ pub type Survey {
   pub readonly is_complete: Bool = false,  // false while there may be more flights to come
   pub readonly replans: Size = 0,
   last_number: Size = 0,
+  withdrawn: List<Flight> = [],  // by the replan that's under way
 }
   // Every flight is safe on its battery, and flies the whole of each strip that it's given.
   claim every flight in @flights {
@@ -106,8 +109,11 @@ pub fn Survey.accepts(self, battery: Int, waypoints: [Waypoint]) -> Bool {
 pub fn Survey.add_flight(edit self, battery: Int, waypoints: List<Waypoint>) {
   if not @accepts(battery, waypoints) { panic("the planner proposed a flight that breaks a rule") }
 
-  @last_number += 1
-  @flights.push(Flight { number: @last_number, battery, route: waypoints })
+  // A flight that a replan leaves as it was keeps its number, since it may be in the air already.
+  same = @withdrawn.first_where(it => it.battery == battery and it.route == waypoints)
+  number = same?.number else (@last_number + 1)
+  @last_number = max(@last_number, number)
+  @flights.push(Flight { number, battery, route: waypoints })
 }
 
 // Lists every strip that no flight has. `reasons` has one for each of the survey's strips.
@@ -126,6 +132,7 @@ pub fn Survey.finish(edit self, reasons: [Reason]) {
 
   @unreachable = left
   @is_complete = true
+  @withdrawn.clear()
 }
 
 // ## What the surveyor reports
@@ -156,6 +163,7 @@ pub fn Survey.report_battery(edit self, battery: Int, seconds: BatterySeconds) f
 
   if @flights.any(it => it.is_flown and it.battery == battery) { fail Refusal.battery_flown }
 
+  @withdrawn = @flights.filter(it => not it.is_flown)
   @flights.retain(it => it.is_flown)
   if battery == @batteries.size { @batteries.push(seconds) } else { @batteries[battery] = seconds }
   @unreachable.clear()
