@@ -1,8 +1,11 @@
 // These tests run the real main on a simulated network, disk and clock.
 import json
 import tasks
-import server/scenarios { checkpoint, send_sigterm, set_disk_fault, write_bytes, write_bytes_until }
+import server/scenarios {
+  checkpoint, power_loss, send_sigterm, set_disk_fault, start, write_bytes, write_bytes_until,
+}
 import ./protocol { Event, Request }
+import ./survey { Flight }
 
 with scenarios
 
@@ -14,6 +17,8 @@ fn with_server(scenario: fn()) {
 fn send(call: Str, line: Str) -> List<Event> {
   events_in(write_bytes(call, "{line}\n", 10s).bytes())
 }
+
+fn listen(call: Str) -> List<Event> { events_in(write_bytes(call, "", 1s).bytes()) }
 
 fn events_in(bytes: [u8]) -> List<Event> {
   bytes.utf8_lossy().lines().map(line => json.decode_strict<Event>(line))
@@ -63,8 +68,8 @@ test "the first flight arrives while the rest are still to come" {
   with_server(() => {
     _ = send("warm-up", plan)
     set_disk_fault(:slow(1s))
-    start = write_bytes_until("a", "{plan}\n", 1m, reply => reply.bytes().contains(`"flight"`))
-    expect brief(events_in(start.bytes())) == whole_plan[..2]
+    begun = write_bytes_until("a", "{plan}\n", 1m, reply => reply.bytes().contains(`"flight"`))
+    expect brief(events_in(begun.bytes())) == whole_plan[..2]
 
     rest = write_bytes_until("a", "", 1m, reply => reply.bytes().contains(`"done"`))
     expect brief(events_in(rest.bytes())) == whole_plan[2..]
@@ -148,6 +153,116 @@ test "a report about a flown or unknown battery changes nothing" {
     }
 
     expect brief(send("a", flown(2))) == ["flown 2"]
+  })
+}
+
+fn resume(id: Str) -> Text { json.encode(Request.resume(protocol.Resume { id })) }
+
+fn flights_in(events: [Event]) -> List<Flight> {
+  events.filter_map(event => if event is :flight(flight) { flight } else { none })
+}
+
+// Returns the flights that a tablet is left with, after following these events.
+fn held_after(events: [Event]) -> List<Flight> {
+  var held = List<Flight>()
+  for event in events {
+    match event {
+      :flight(flight) => held.push(flight)
+      :flown(report) => for edit flight in held {
+        if flight.number == report.flight { flight.is_flown = true }
+      }
+      :replan(replan) => held.retain(it => not replan.withdrawn.has(it.number))
+      :survey(_) | :done(_) | :error(_) => {}
+    }
+  }
+
+  held.sorted_by(it => it.number)
+}
+
+test "a survey can be resumed after a power failure" {
+  with_server(() => {
+    first = send("a", plan)
+    later = send("a", flown(1)) + send("a", battery(1, 100))
+    power_loss()
+    start([])
+
+    expect error_code(send("b", resume("0123"))) == "no_such_survey"
+    resumed = send("b", resume(id_in(first)))
+    expect brief(resumed) == [
+      "5 strips",
+      "flight 1 on 0: [0, 1]",
+      "flight 4 on 2: [2, 3]",
+      "flight 5 on 3: [4]",
+      "done, leaving []",
+    ]
+    expect resumed is [:survey(opened), ..] and opened.battery_seconds == [300, 100, 300, 300]
+    expect flights_in(resumed) == held_after(first + later)
+    expect error_code(send("b", resume(id_in(first)))) == "already_open"
+  })
+}
+
+test "a plan that was cut off is finished when it's resumed" {
+  with_server(() => {
+    _ = send("warm-up", plan)
+    set_disk_fault(:slow(1s))
+    begun = write_bytes_until("a", "{plan}\n", 1m, reply => reply.bytes().contains(`"flight"`))
+    power_loss()
+    set_disk_fault(:ok)
+    start([])
+    expect brief(send("b", resume(id_in(events_in(begun.bytes()))))) == whole_plan
+  })
+}
+
+test "another call with the same survey is told when its flights are withdrawn" {
+  with_server(() => {
+    _ = send("b", resume(id_in(send("a", plan))))
+    told = send("a", flown(1)) + send("a", battery(1, 100))
+    expect listen("b") == told
+  })
+}
+
+test "calls that report at once end up with one plan, and a confirmed flight is in it" {
+  with_server(() => {
+    first = send("a", plan)
+    id = id_in(first)
+    (for_b, for_c) = (send("b", resume(id)), send("c", resume(id)))
+    (a, b, c) = simulate(
+      only: [],
+      () => tasks.all(
+        () => send("a", flown(2)),
+        () => send("b", battery(1, 100)),
+        () => send("c", battery(0, 600)),
+      ),
+    )
+
+    truth = held_after(send("d", resume(id)))
+    expect held_after(first + a + listen("a")) == truth
+    expect held_after(for_b + b + listen("b")) == truth
+    expect held_after(for_c + c + listen("c")) == truth
+    expect truth.flat_map(flight => flight.route.filter_map(it => it.strip)).sorted()
+      == [0, 1, 2, 3, 4]
+
+    // Either the mark or the short battery came first, and the other was refused.
+    was_marked = brief(a).has("flown 2")
+    expect was_marked == truth.has(Flight { ..flights_in(first)[1], is_flown: true })
+    expect was_marked == brief(b).has("battery_flown")
+    expect was_marked != brief(a).has("no_such_flight")
+  })
+}
+
+// This runs many times, with a crash, a power loss or a bad disk at each write in turn.
+test "whatever fails, what the tablet was told still stands" {
+  with_server(() => {
+    first = send("a", plan)
+    heard = simulate(() => send("a", flown(1)) + send("a", battery(1, 100)))
+
+    resumed = send("b", resume(id_in(first)))
+    flights = flights_in(resumed)
+    expect flights[0].route == flights_in(first)[0].route
+    expect flights[0].is_flown or not brief(heard).has("flown 1")
+    expect flights_in(heard).all(flight => flights.has(flight))
+    expect flights.flat_map(flight => flight.route.filter_map(it => it.strip)) == [0, 1, 2, 3, 4]
+    if heard.any(event => event is :replan(_)) { expect flights.all(it => it.battery != 1) }
   })
 }
 

@@ -18,10 +18,12 @@ pub fn Told.catch_up(edit self, id: Str, survey: Survey) -> List<Event> {
     events.push(:survey(Opened {
       id,
       bearing_degrees: survey.bearing_degrees,
+      battery_seconds: survey.batteries,
       strips: survey.strips,
     }))
 
     @has_strips = true
+    @replans = survey.replans
   }
 
   if @replans != survey.replans { events.push(@withdraw_unflown(survey)) }

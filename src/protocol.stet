@@ -8,10 +8,11 @@ import ./survey { Batteries, Flight, Unreachable }
 
 pub const max_line_size = 128 << 10
 
-pub type Request = plan(Plan) | flown(Flown) | battery(Battery)
+pub type Request = plan(Plan) | resume(Resume) | flown(Flown) | battery(Battery)
 pub Request is Json { tag = :member("type") }
 
 pub data Plan { site: Site, battery_seconds: Batteries }
+pub data Resume { id: Text }
 pub data Flown { flight: Int }
 pub data Battery { battery: Int, seconds: BatterySeconds }
 
@@ -25,7 +26,13 @@ pub type Event =
 
 pub Event is Json { tag = :member("type") }
 
-pub data Opened { id: Text, bearing_degrees: Int, strips: List<Segment> }
+pub data Opened {
+  id: Text,
+  bearing_degrees: Int,
+  battery_seconds: Batteries,
+  strips: List<Segment>,
+}
+
 pub data Done { unreachable: List<Unreachable> }
 pub data Replan { withdrawn: List<Int>, battery_seconds: Batteries }
 pub data Problem { code: Text, message: Text }

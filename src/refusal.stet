@@ -8,8 +8,9 @@ pub table Refusal    | message: Str {
   launch_blocked     | "the launch point is inside an obstacle, or within the clearance of one"
   too_many_strips    | "the field would take more than 2,000 strips, so survey it in parts"
   already_open       | "this call already has a survey, so open another call"
-  no_survey          | "send a plan first"
+  no_survey          | "send a plan or a resume first"
   no_such_flight     | "that flight isn't in the plan"
   no_such_battery    | "batteries are numbered from 0 to 99, and a new one takes the next number"
   battery_flown      | "that battery's flight has been flown"
+  no_such_survey     | "there's no survey with that id"
 }

@@ -2,9 +2,13 @@
 import server/rules
 import server/saved_state
 import server/store
+import ./refusal { Refusal }
 import ./survey { Survey }
 
-pub type State { surveys: store.Table<Text, Survey> = store.Table() }
+// The version goes up with each change.
+pub data Saved { survey: Survey, version: Int }
+
+pub type State { surveys: store.Table<Text, Saved> = store.Table() }
 
 pub State is store.Tables
 
@@ -13,7 +17,7 @@ pub State is saved_state.Stored {
   // another.
   fn rules(before: State, after: State, edit tx: saved_state.Tx) {
     flown_are_kept = after.surveys.all_changes(before.surveys, (_, was, now) => match (was, now) {
-      (some(earlier), some(later)) => survey.keeps_flown(earlier, later)
+      (some(earlier), some(later)) => survey.keeps_flown(earlier.survey, later.survey)
       else => true
     })
 
@@ -27,18 +31,32 @@ pub const database = saved_state.Database<State>.new()
 pub fn add(opened: Survey) -> Text {
   database.change(rules.no_caller(), (state, tx) => {
     id = tx.new_id()
-    state.surveys.insert(id, opened)
+    state.surveys.insert(id, Saved { survey: opened, version: 0 })
     id
   })
 }
 
-pub fn find(id: Str) -> Survey {
-  database.state().surveys.get(id) else panic("no survey is removed")
+pub fn find(id: Str) -> Saved {
+  database.state().surveys.get(id) else fail Refusal.no_such_survey
 }
 
-// Returns once the edit is on disk.
-pub fn change<E: Copy + Owned>(id: Str, make_edit: pure fn(edit Survey) fails E) {
+// Returns once the edit is on disk. If it was worked out from some version, pass that as `only_at`,
+// and nothing is done if another call has changed the survey since.
+pub fn change<E: Copy + Owned>(
+  id: Str,
+  only_at: Int? = none,
+  make_edit: pure fn(edit Survey) fails E,
+) {
   database.change(rules.no_caller(), (state, _) => {
-    if not state.surveys.update(id, it => make_edit(edit it)) { panic("no survey is removed") }
+    var saved = state.surveys.get(id) else fail Refusal.no_such_survey
+    if only_at is some(version) and version != saved.version { return }
+    make_edit(edit saved.survey)
+    saved.version += 1
+    state.surveys.put(id, saved)
   })
+}
+
+// The watch becomes due when the survey is no longer at that version.
+pub fn watch(id: Str, version: Int) -> saved_state.Watch {
+  database.watch(state => state.surveys.get(id)?.version != version)
 }

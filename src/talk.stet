@@ -12,7 +12,7 @@ import ./news { Told }
 import ./planner { Planner }
 import ./protocol { Request }
 import ./refusal { Refusal }
-import ./state
+import ./state { Saved }
 import ./survey { Survey }
 
 pub const options: listener.Options = listener.Options {
@@ -21,23 +21,29 @@ pub const options: listener.Options = listener.Options {
   shutdown_timeout: 4s,
 }
 
-// The survey that a call has opened.
-type Call { id: Text, planner: Planner, told: Told = Told() }
+// The survey that a call has opened. Several calls may have the same one, as when a tablet calls
+// back before its dropped call is noticed. A planner can be large, so an idle call has none.
+type Call { id: Text, planner: Planner? = none, told: Told = Told() }
 
 pub fn handle_connection(edit connection: listener.Connection) {
-  converse(edit connection) catch error.Error(failure) {
-    Log.line("can't save a change: {failure}")
-    connection.send(protocol.problem("down", "the server can't save just now").line())
+  converse(edit connection) catch e {
+    last_event = match e {
+      listener.EndReason(reason) => fail reason
+      Refusal(reason) => protocol.refused(reason)
+      error.Error(failure) => {
+        Log.line("can't save a change: {failure}")
+        protocol.problem("down", "the server can't save just now")
+      }
+    }
+
+    connection.send(last_event.line())
   }
 }
 
 fn converse(edit connection: listener.Connection) {
   var call: Call? = none
   loop {
-    if edit call is some(open) { open.stream(edit connection) }
-
-    connection.mark_idle()
-    line = connection.read_line(protocol.max_line_size)
+    line = next_line(edit connection, edit call)
 
     // A bad line ends the call, since the client may be speaking some other protocol.
     request = protocol.parse(line) catch e {
@@ -50,11 +56,31 @@ fn converse(edit connection: listener.Connection) {
   }
 }
 
+// Keeps the tablet up to date until it sends a line.
+fn next_line(edit connection: listener.Connection, edit call: Call?) -> List<u8> {
+  edit open = call else {
+    connection.mark_idle()
+    return connection.read_line(protocol.max_line_size)
+  }
+
+  loop {
+    version = open.stream(edit connection)
+    changes = state.watch(open.id, version)
+    connection.mark_idle()
+    return connection.read_line_or(protocol.max_line_size, changes.key, () => changes.is_due())
+      else continue
+  }
+}
+
+// A request only changes the survey. Its reply is the news of that change.
 fn carry_out(edit call: Call?, request: Request) {
+  if call is not none and request is :plan(_) | :resume(_) { fail Refusal.already_open }
+
   match request {
-    :plan(plan) => {
-      if call is not none { fail Refusal.already_open }
-      call = open_new(plan)
+    :plan(plan) => call = open_new(plan)
+    :resume(resume) => {
+      _ = state.find(resume.id)
+      call = Call { id: resume.id }
     }
     :flown(report) => {
       edit open = call else fail Refusal.no_survey
@@ -79,16 +105,22 @@ fn open_new(plan: protocol.Plan) -> Call {
 }
 
 // Brings the tablet up to date, and plans whatever is left. Each flight is on its way before the
-// next is begun.
-fn Call.stream(edit self, edit connection: listener.Connection) {
+// next is begun. Returns the version that the tablet then has.
+fn Call.stream(edit self, edit connection: listener.Connection) -> Int {
   loop {
-    survey = state.find(@id)
+    Saved { survey, version } = state.find(@id)
     for event in @told.catch_up(@id, survey) { connection.send(event.line()) }
-    if survey.is_complete { return }
+    if survey.is_complete {
+      @planner = none
+      return version
+    }
 
     connection.flush()
-    step = compute(() => @planner.next_step(survey))
-    state.change(@id, saved => step.apply_to(edit saved))
+    planner =
+      @planner.take() else compute(() => Planner(Frozen.of(Airspace(survey.site)), survey.strips))
+    step = compute(() => planner.next_step(survey))
+    @planner = planner
+    state.change(@id, only_at: version, latest => step.apply_to(edit latest))
   }
 }
 
