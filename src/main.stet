@@ -23,6 +23,7 @@ fn serve(address: net.Address) {
     port => Console.line("listening on {address.line_with_port(port)}"),
     connection => talk.handle_connection(edit connection),
     talk.send_goodbye,
+    background: state.remove_old_surveys,
   )
   if not has_listened { tasks.quit(1) }
 }

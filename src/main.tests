@@ -2,7 +2,8 @@
 import json
 import tasks
 import server/scenarios {
-  checkpoint, power_loss, send_sigterm, set_disk_fault, start, write_bytes, write_bytes_until,
+  checkpoint, day, move_clock, wait, power_loss, send_sigterm, set_disk_fault, start, write_bytes,
+  write_bytes_until,
 }
 import ./protocol { Event, Request }
 import ./survey { Flight }
@@ -263,6 +264,22 @@ test "whatever fails, what the tablet was told still stands" {
     expect flights_in(heard).all(flight => flights.has(flight))
     expect flights.flat_map(flight => flight.route.filter_map(it => it.strip)) == [0, 1, 2, 3, 4]
     if heard.any(event => event is :replan(_)) { expect flights.all(it => it.battery != 1) }
+  })
+}
+
+test "a survey is removed 30 days after its last change" {
+  with_server(() => {
+    (idle, busy) = (id_in(send("idle", plan)), id_in(send("busy", plan)))
+    move_clock(day * 29)
+    wait(11m, jumps: 5)
+    expect brief(send("busy", flown(1))) == ["flown 1"]
+    expect listen("idle").is_empty()
+
+    move_clock(day * 2)
+    wait(11m, jumps: 5)
+    expect error_code(listen("idle")) == "no_such_survey"
+    expect error_code(send("later", resume(idle))) == "no_such_survey"
+    expect brief(send("later", resume(busy))) == whole_plan
   })
 }
 

@@ -12,5 +12,5 @@ pub table Refusal    | message: Str {
   no_such_flight     | "that flight isn't in the plan"
   no_such_battery    | "batteries are numbered from 0 to 99, and a new one takes the next number"
   battery_flown      | "that battery's flight has been flown"
-  no_such_survey     | "there's no survey with that id"
+  no_such_survey     | "there's no survey with that id, or it was left unchanged for 30 days"
 }

@@ -1,14 +1,23 @@
 // The saved surveys, which outlive a dropped call or a restart.
+import tasks
 import server/rules
 import server/saved_state
 import server/store
 import ./refusal { Refusal }
 import ./survey { Survey }
 
-// The version goes up with each change.
-pub data Saved { survey: Survey, version: Int }
+const lifetime = 30 * 24h  // from a survey's last change
 
-pub type State { surveys: store.Table<Text, Saved> = store.Table() }
+// The version goes up with each change.
+pub data Saved { survey: Survey, version: Int, changed_at: Moment }
+
+data Indexes { changed_at: store.Index<Moment> }
+
+Indexes is store.Indexes<Text, Saved> {
+  fn add_keys(edit self, _id: Text, saved: Saved) { @changed_at.add(saved.changed_at) }
+}
+
+pub type State { surveys: store.Table<Text, Saved, store.InMemory, Indexes> = store.Table() }
 
 pub State is store.Tables
 
@@ -31,7 +40,7 @@ pub const database = saved_state.Database<State>.new()
 pub fn add(opened: Survey) -> Text {
   database.change(rules.no_caller(), (state, tx) => {
     id = tx.new_id()
-    state.surveys.insert(id, Saved { survey: opened, version: 0 })
+    state.surveys.insert(id, Saved { survey: opened, version: 0, changed_at: tx.now })
     id
   })
 }
@@ -47,11 +56,12 @@ pub fn change<E: Copy + Owned>(
   only_at: Int? = none,
   make_edit: pure fn(edit Survey) fails E,
 ) {
-  database.change(rules.no_caller(), (state, _) => {
+  database.change(rules.no_caller(), (state, tx) => {
     var saved = state.surveys.get(id) else fail Refusal.no_such_survey
     if only_at is some(version) and version != saved.version { return }
     make_edit(edit saved.survey)
     saved.version += 1
+    saved.changed_at = tx.now
     state.surveys.put(id, saved)
   })
 }
@@ -59,4 +69,19 @@ pub fn change<E: Copy + Owned>(
 // The watch becomes due when the survey is no longer at that version.
 pub fn watch(id: Str, version: Int) -> saved_state.Watch {
   database.watch(state => state.surveys.get(id)?.version != version)
+}
+
+// Runs until it's canceled.
+pub fn remove_old_surveys() {
+  while tasks.sleep(10m) is :woke {
+    database.change(rules.no_caller(), (state, tx) => {
+      _ = state.surveys.remove_range_by(
+        it => it.changed_at,
+        :before(tx.now - lifetime),
+        limit: 10_000,
+      )
+    }) catch e {
+      Log.line("can't remove old surveys, and will try again: {e}")
+    }
+  }
 }

@@ -8,9 +8,9 @@ fn unplanned() -> Survey {
 
 fn is_allowed(was: Survey, now: Survey) -> Bool {
   var before = State {}, tx = saved_state.fake_tx("", Moment.epoch())
-  before.surveys.put("id", Saved { survey: was, version: 0 })
+  before.surveys.put("id", Saved { survey: was, version: 0, changed_at: tx.now })
   var after = copy before
-  after.surveys.put("id", Saved { survey: now, version: 1 })
+  after.surveys.put("id", Saved { survey: now, version: 1, changed_at: tx.now })
   saved_state.run_rules(before, after, edit tx)
   tx.broken_rule is none
 }

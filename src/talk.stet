@@ -108,7 +108,7 @@ fn open_new(plan: protocol.Plan) -> Call {
 // next is begun. Returns the version that the tablet then has.
 fn Call.stream(edit self, edit connection: listener.Connection) -> Int {
   loop {
-    Saved { survey, version } = state.find(@id)
+    Saved { survey, version, .. } = state.find(@id)
     for event in @told.catch_up(@id, survey) { connection.send(event.line()) }
     if survey.is_complete {
       @planner = none
