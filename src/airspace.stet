@@ -39,6 +39,16 @@ pub fn Airspace.is_clear(self, from: Point, to: Point) -> Bool {
   @walls.all(wall => geometry.are_apart(Segment { from, to }, wall, @site.drone.clearance_cm))
 }
 
+// This is `is_clear` for one of many similar legs. The wall that blocked the last one often blocks
+// the next, so it's kept as the `suspect`, and tried first.
+fn Airspace.is_next_clear(self, from: Point, to: Point, edit suspect: Segment?) -> Bool {
+  (leg, clearance) = (Segment { from, to }, @site.drone.clearance_cm)
+  if suspect is some(wall) and not geometry.are_apart(leg, wall, clearance) { return false }
+  suspect =
+    @walls.first_where(wall => not geometry.are_apart(leg, wall, clearance)) else return true
+  false
+}
+
 // The cost of one straight leg. No way between the two points costs less.
 pub fn Airspace.leg_cost(self, from: Point, to: Point) -> Int {
   if from == to { return 0 }
@@ -86,14 +96,16 @@ fn arc(centre: Point, radius: F64, start: F64, turn: F64) -> List<Point> {
 
 // Links the points that can see each other, and keeps those that can be reached from the first.
 fn Airspace.linked(self, points: [Point]) -> List<Bend> {
-  var links = List<(Int, Int)>()
+  var links = List<(Int, Int)>(), suspect: Segment? = none
   for i, point in points {
     for j in 0..i {
-      if @is_clear(point, points[j]) { links.push((i, j)) }
+      if @is_next_clear(point, points[j], edit suspect) { links.push((i, j)) }
     }
   }
 
   network = graph.Network.undirected(points.size, links) else panic("each link joins two points")
+
+  // allow(slow-guard): it only looks at the one starting point.
   paths = network.shortest_paths([0], links.map(((i, j)) => u32(@leg_cost(points[i], points[j]))))
 
   var bends = List<Bend>(), positions = Map<Int, Size>()
@@ -128,9 +140,9 @@ pub fn Airspace.access(self, place: Point) -> Access? {
     @bends.size,
     i => (@bends[i].from_launch.cost + @leg_cost(@bends[i].at, place), i),
   )
-  var cheapest = Heap.of(costs, (a, b) => a < b)
+  var cheapest = Heap.of(costs, (a, b) => a < b), suspect: Segment? = none
   while cheapest.pop((a, b) => a < b) is some((_, i)) {
-    if @is_clear(@bends[i].at, place) { return @access_by(i, place) }
+    if @is_next_clear(@bends[i].at, place, edit suspect) { return @access_by(i, place) }
   }
 
   none
@@ -175,13 +187,14 @@ pub fn Airspace.way(self, from: Point, to: Point, limit: Int) -> Way? {
   var leads = Heap.of(first_legs.filter(it => it.bound < limit), is_better)
   var followed = List<Lead?>.filled(@bends.size, none)
   var least_bounds = List.filled(@bends.size, limit)
+  var near_start: Segment? = none, near_end: Segment? = none
   while leads.pop(is_better) is some(lead) {
     bend = @bends[lead.bend]
     if followed[lead.bend] is not none { continue }
-    if lead.previous is none and not @is_clear(from, bend.at) { continue }
+    if lead.previous is none and not @is_next_clear(from, bend.at, edit near_start) { continue }
 
     followed[lead.bend] = lead
-    if @is_clear(bend.at, to) {
+    if @is_next_clear(bend.at, to, edit near_end) {
       return Way { points: [from] + @bends_up_to(lead, followed) + [to], cost: lead.bound }
     }
 
