@@ -1,4 +1,6 @@
-import ./drone { Wind }
+import ./drone { Drone, Wind }
+import ./geometry { Point }
+import ./model
 import ./samples { at, box, meadow }
 import ./survey { Survey }
 
@@ -62,4 +64,43 @@ test "a direction with too many strips is passed over" {
 test "an outline that repeats a corner gives only real bearings" {
   found = bearings(Site { ..meadow(), outline: box(0, 0, 400, 100) + [at(0, 0)] })
   expect found.sorted_by(it => it) == List.filled_by(18, i => F64(10 * i))
+}
+
+// On so coarse a grid, corners repeat, sides overlap, and obstacles touch each other and the lanes.
+type Step = Int where 0 <= it <= 6
+type Spacing = centimetre | metre | field
+
+fn on_grid(corners: [(Step, Step)], cm: Int) -> List<Point> {
+  corners.map(((x, y)) => Point { x: x * cm, y: y * cm })
+}
+
+test "an awkward site is either refused or planned by the rules" (
+  outline: [(Step, Step); 4],
+  areas: [[(Step, Step); 3]; 2],
+  wire: [(Step, Step); 2],
+  launch: (Step, Step),
+  spacing: Spacing,
+  drone: Drone,
+) {
+  cm = match spacing {
+    :centimetre => 1
+    :metre => 100
+    :field => 5_000
+  }
+
+  site = Site {
+    outline: on_grid(outline, cm),
+    obstacles: [on_grid(areas[0], cm), on_grid(areas[1], cm), on_grid(wire, cm)],
+    launch: Point { x: (launch.0 - 3) * cm, y: launch.1 * cm },
+    wind: Wind { to_east_cm_s: 60, to_north_cm_s: -79 },
+    picture_width_cm: max(cm, 100),
+    drone: Drone { ..drone, clearance_cm: drone.clearance_cm % cm },
+  }
+
+  site.check() catch _ { return }
+  winner = chosen(site, 3_000)
+  var survey = Survey(site, winner.bearing_degrees, winner.strips, [3_000, 0, 14_400])
+  flights = Planner(Frozen.of(Airspace(site)), survey.strips)
+  while not survey.is_complete { flights.next_step(survey).apply_to(edit survey) }
+  model.audit(survey)
 }

@@ -19,6 +19,9 @@ pub const options: listener.Options = listener.Options {
   idle_timeout: 6h,  // A tablet is silent while its drone flies.
   request_read_timeout: 1m,
   shutdown_timeout: 4s,
+  files_per_connection: 0,
+  memory_per_connection: 2 * protocol.max_line_size,
+  limits: tasks.Limits { cpu: :per_slice(30s), memory: 256 << 20 },
 }
 
 // The survey that a call has opened. Several calls may have the same one, as when a tablet calls

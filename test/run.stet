@@ -1,13 +1,106 @@
 // Runs the built server, for what a simulation can't show: real sockets, threads, speed and memory.
 // It starts in an empty folder, with the program's path in PROGRAM and a free port in PORT.
 import exec
+import json
+import math { tau }
 import net
 import settings
+import tasks
+import server/listener
+import /src/drone { Wind }
+import /src/geometry { Point }
+import /src/plane { Vector }
+import /src/protocol { Battery, Event, Flown, Plan, Request }
+import /src/site { Corners, Site }
 
-const plan = `{"type":"plan","battery_seconds":[250,250,250,250],"site":{`
-  + `"outline":[{"x":0,"y":0},{"x":40000,"y":0},{"x":40000,"y":10000},{"x":0,"y":10000}],`
-  + `"obstacles":[],"launch":{"x":0,"y":0},"wind":{"to_east_cm_s":0,"to_north_cm_s":0},`
-  + `"picture_width_cm":2000}}`
+fn ring(centre: Point, radius_cm: F64, corners: Size) -> Corners {
+  List.filled_by(corners, i => {
+    angle = tau * F64(i) / F64(corners)
+    (plane.vector(centre) + Vector { x: angle.cos(), y: angle.sin() } * radius_cm).nearest_point()
+  })
+}
+
+fn small_plan() -> Plan {
+  Plan {
+    site: Site {
+      outline: ring(Point { x: 0, y: 0 }, 30_000.0, 5),
+      obstacles: [],
+      launch: Point { x: 0, y: 0 },
+      wind: Wind { to_east_cm_s: 300, to_north_cm_s: 200 },
+      picture_width_cm: 2_000,
+    },
+    battery_seconds: List.filled(7, 600),  // It takes five, and one will turn out to be flat.
+  }
+}
+
+// This has as many corners, obstacles and batteries as are allowed, and nearly as many strips.
+fn largest_plan() -> Plan {
+  barns = List.filled_by(site.max_obstacles, i => {
+    ring(
+      Point { x: i % 10 * 13_000 + i * 97 - 65_000, y: i / 10 * 13_000 + i % 7 * 900 - 65_000 },
+      900.0,
+      4,
+    )
+  })
+
+  Plan {
+    site: Site {
+      ..small_plan().site,
+      outline: ring(Point { x: 0, y: 0 }, 100_000.0, 500),
+      obstacles: barns,
+      launch: Point { x: 0, y: -99_000 },
+      picture_width_cm: 400,
+    },
+    battery_seconds: List.filled(100, 1_800),
+  }
+}
+
+// Sends a request, and returns the events up to the end of its reply.
+fn ask(edit call: listener.Connection, request: Request) -> List<Event> {
+  call.send("{json.encode(request)}\n")
+  var events = List<Event>()
+  loop {
+    event = json.decode_strict<Event>(call.read_line(1 << 20))
+    if event is :error(problem) { panic("a request was refused with {problem.code}") }
+    events.push(event)
+    if event is :done(_) | :flown(_) { return events }
+  }
+}
+
+fn strips_flown_in(events: [Event]) -> List<Int> {
+  events.flat_map(event => match event {
+    :flight(flight) => flight.route.filter_map(it => it.strip)
+    else => []
+  })
+}
+
+fn check_accounted_for(strip_count: Int, flown: [Int], last: Event?) {
+  some(:done(done)) = last else panic("the plan didn't end")
+  if done.unreachable.any(it => it.reason is not :blocked) { panic("there were enough batteries") }
+  if (flown + done.unreachable.map(it => it.strip)).sorted()
+      != List.filled_by(strip_count, i => i) {
+    panic("a strip is missing or repeated")
+  }
+}
+
+// Plans a field, flies one flight, and finds that the next battery is flat. Returns how many strips
+// the field has.
+fn survey_field(port: net.Port, plan: Plan) -> Int {
+  socket = net.connect("127.0.0.1", port)
+  var call = listener.wrap_outgoing(socket.id(), 2m)
+  events = ask(edit call, :plan(plan))
+  [:survey(opened), :flight(first), ..] = events else panic("there's no first flight")
+  check_accounted_for(opened.strips.size, strips_flown_in(events), events.last())
+
+  _ = ask(edit call, :flown(Flown { flight: first.number }))
+  replanned = ask(edit call, :battery(Battery { battery: 1, seconds: 0 }))
+  check_accounted_for(
+    opened.strips.size,
+    strips_flown_in(events[..2] + replanned),
+    replanned.last(),
+  )
+  opened.strips.size
+}
 
 fn main() {
   program = Env.get("PROGRAM") else panic("PROGRAM isn't set")
@@ -17,9 +110,11 @@ fn main() {
     else panic("the server didn't start")
   if Exec.stream(server, :output)?.next() is none { panic("the server didn't start") }
 
-  client = net.connect("127.0.0.1", port)
-  client.add("{plan}\n".bytes)
-  if not (client.next() else []).starts_with(`{"type":"survey"`) { panic("no survey was opened") }
+  (strip_count, _) = tasks.all(
+    () => survey_field(port, largest_plan()),
+    () => tasks.map_index(50, _ => survey_field(port, small_plan())),
+  )
+  if strip_count < 1_700 { panic("the largest field has only {strip_count} strips") }
 
   if exec.stop(server, :term, 10s) is not :exited(0) { panic("the server didn't stop cleanly") }
 }
