@@ -110,16 +110,13 @@ proof fn points_are_far(
   require steps > 0, 0 <= i <= steps, 0 <= j <= steps
   claim are_far(a, b, steps, i, j, clearance), are_far(b, a, steps, j, i, clearance)
 
-  // A point's shadow lies between those of its segment's ends, so the gap holds for these two.
   edge = max(shadow(a.from, x, y), shadow(a.to, x, y))
+
+  // A point's shadow lies between those of its segment's ends, so the gap holds for these two.
   mix_is_between(shadow(a.from, x, y), shadow(a.to, x, y), i, steps, edge)
   mix_is_between(shadow(b.from, x, y), shadow(b.to, x, y), j, steps, edge + gap)
   east = mix(b.from.x, b.to.x, j, steps) - mix(a.from.x, a.to.x, i, steps)
   north = mix(b.from.y, b.to.y, j, steps) - mix(a.from.y, a.to.y, i, steps)
-  prove east * x + north * y
-    == mix(shadow(b.from, x, y), shadow(b.to, x, y), j, steps)
-      - mix(shadow(a.from, x, y), shadow(a.to, x, y), i, steps)
-  mul_monotonic(clearance * clearance * (x * x + y * y) + 1, gap * gap, steps * steps)
   longer_than_its_shadow(east, north, x, y, gap * steps, clearance * steps)
 }
 
@@ -136,11 +133,10 @@ proof fn longer_than_its_shadow(east: Int, north: Int, x: Int, y: Int, gap: Int,
 
   (along, across) = (east * x + north * y, east * y - north * x)
   product_grows(gap, gap, along, along)
+
+  // The length splits into a part along the axis and a part across it, which can only add to it.
   prove (east * east + north * north) * (x * x + y * y) == along * along + across * across
   prove across * across >= 0
-  if east * east + north * north <= length * length {
-    mul_monotonic(east * east + north * north, length * length, x * x + y * y)
-  }
 }
 
 // ## Outlines
