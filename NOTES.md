@@ -12,3 +12,17 @@
 4. A flight that I've marked as flown never changes, and its battery isn't used again.
 5. The strips cover my whole field, so no ground is left out without my being told.
 6. I get the first flight without waiting for the others to be planned.
+
+## Other rules
+- The direction is chosen once, and a replan keeps the same strips.
+- The directions that are tried are the field's six longest sides, and every 10°. Of those that obstacles leave at least 95% as much to photograph as the best, the quickest wins. That's timed as one endless flight, without the trips home.
+- The piece of a lane that's within an obstacle's clearance is a strip of its own, and is listed as blocked. Its pictures are lost even for the ground beside the obstacle.
+- A strip over 500 m is divided if it's longer than an eighth of the best battery's range.
+- A gap between two obstacles that's barely wider than twice the clearance may be treated as closed.
+- A battery that's too short for any strip that's left is passed over.
+- Flights may be marked as flown in any order, and a mark can't be undone. A flight that was cut short shouldn't be marked: report its battery as 0 seconds, and all its strips are planned again.
+- A flight that a replan has changed can't be marked under its old number. If it was flown anyway, its battery has to be reported as 0 seconds.
+- A battery can't be reported once its flight is flown. One that's been recharged is added as a new battery.
+- A request that arrives during a stream is handled after its `done`.
+- Every call that has a survey open is told of changes that other calls make to it.
+- A call ends after six hours of silence. A survey, with its flown flights, is removed 30 days after its last change.

@@ -1,6 +1,84 @@
 # Field Survey Flight Plans
 
-A TCP server that plans back-and-forth crop photography flights.
+A TCP server that plans back-and-forth crop photography flights. It compares sweep directions on several threads, joins the strips into flights that can get home, and sends each flight before it plans the next. A report of a short battery replans whatever hasn't been flown.
 
     stet build
     tmp/main --listen 127.0.0.1:7400 --data data
+
+Surveys are saved in the data folder. There's no sign-in or encryption, so keep the server on a private network. Anyone who can reach it can fill it with surveys, and anyone who has a survey's id can change that survey.
+
+## A call
+A tablet opens one connection for each field, and each message is one line of JSON. Points are whole centimetres from an origin of your choice, with x east and y north.
+
+This plans a field of 400 m by 60 m, marks the first flight as flown, and reports that the next battery is short:
+
+```bash
+exec 3<>/dev/tcp/127.0.0.1/7400
+echo '{"type":"plan","battery_seconds":[300,300,300],"site":{"outline":[{"x":0,"y":0},{"x":40000,"y":0},{"x":40000,"y":6000},{"x":0,"y":6000}],"obstacles":[],"launch":{"x":0,"y":0},"wind":{"to_east_cm_s":0,"to_north_cm_s":0},"picture_width_cm":2000}}' >&3
+echo '{"type":"flown","flight":1}' >&3
+echo '{"type":"battery","battery":1,"seconds":100}' >&3
+head -n 8 <&3
+```
+
+The replies, shortened, are:
+
+    {"type":"survey","id":"…","bearing_degrees":90,"battery_seconds":[300,300,300],"strips":[{"from":{"x":0,"y":1000},"to":{"x":40000,"y":1000}},…]}
+    {"type":"flight","number":1,"battery":0,"is_flown":false,"route":[{"at":{"x":0,"y":0},"ms":20000},{"at":{"x":0,"y":1000},"ms":24001},{"at":{"x":40000,"y":1000},"ms":67002,"strip":0},…]}
+    {"type":"flight","number":2,"battery":1,"is_flown":false,"route":[…]}
+    {"type":"done","unreachable":[]}
+    {"type":"flown","flight":1}
+    {"type":"replan","withdrawn":[2],"battery_seconds":[300,100,300]}
+    {"type":"flight","number":3,"battery":2,"is_flown":false,"route":[…]}
+    {"type":"done","unreachable":[]}
+
+| Request | What it does | Reply |
+|-|-|-|
+| `plan`, with `site` and `battery_seconds` | Opens a survey. Each battery flies once, in the order given | `survey`, each `flight`, `done` |
+| `resume`, with `id` | Opens a saved survey. Discard what you had, since all of it is sent again | The same |
+| `flown`, with `flight` | Fixes that flight for good | `flown` |
+| `battery`, with `battery` and `seconds` | Says what a battery really holds. The next unused position adds one | `replan`, each `flight`, `done` |
+
+- Batteries and strips are known by their positions, from 0.
+- A route is straight legs between waypoints. `ms` is the time since takeoff, and `strip` means that the camera is on for the leg that ends there.
+- After a `replan`, don't start a withdrawn flight. One that comes out the same is sent again with its old number, so a flight that was already in the air can still be marked.
+- `done` lists each strip that no flight has, as in `{"strip":4,"reason":"blocked"}`. The reason is `blocked` by obstacles, `out_of_range` of every battery, or `out_of_batteries`, which another battery would mend.
+- An `error` has a `code` and a `message`. The codes in src/refusal.stet change nothing. `bad_request`, `busy` and `down` end the call. After `down` or a dropped call, resume to see whether your report was saved.
+
+## The site and the drone
+| Field | Meaning | Limits |
+|-|-|-|
+| `outline` | The ground to photograph | 3 to 500 points |
+| `obstacles` | Lists of points: one is a pole, two are a wire, and more enclose an area | 100, with 400 points in all |
+| `launch` | Where every flight starts and ends | Like every point, within 10 km of the origin on each axis |
+| `wind` | `to_east_cm_s` and `to_north_cm_s`, the way that the air moves | Slower than the drone |
+| `picture_width_cm` | The distance between strips. For pictures that overlap, give less than they cover | 1 m to 1 km |
+| `drone` | Optional, as is each of its fields | See src/drone.stet |
+
+The drone's defaults are `airspeed_cm_s` 1000, `takeoff_seconds` 20, `turn_seconds` 3, `landing_seconds` 40, `reserve_percent` 20 and `clearance_cm` 500. A battery is a number of seconds in the air, up to four hours. A flight uses its takeoff, each leg at full airspeed in a steady wind, a turn after each leg, and its landing. Heights aren't modeled, so no obstacle is flown over.
+
+A survey may have 100 batteries and 2,000 strips. On four cores, an ordinary field is planned in about 10 ms, and the hardest that were tried took under 2 s.
+
+## How sure it is
+**Checked on every flight, by a check that's proved.** The planner isn't proved. Each flight that it proposes is checked in exact arithmetic before it's saved, and a failure would end the call. It's proved that no survey holds a flight that would fail this check, and that a flight which passes:
+- starts and ends at the launch point, needs no more than the drone's airspeed on any leg in the given wind, and lands with its battery's reserve left
+- never comes within the clearance of an obstacle's outline, at any point of any leg.
+
+The same check refuses a flight that flies only part of a strip, or takes another flight's strip or battery.
+
+**Proved.**
+- In a finished plan, each strip is either in exactly one flight or listed once as unreachable.
+- Until the survey itself expires, no planning, mark or report changes or removes a flight that's marked as flown. The store also checks that on every save.
+- A battery report that's accepted records its seconds, and withdraws exactly the flights that aren't flown.
+
+**Only tested.**
+- A launch point inside an obstacle is refused, and the check accepts flights that are safe.
+- The strips cover the field, to within 2 cm.
+- The planner finds flights and detours, gives true reasons for what it leaves out, and picks a sensible direction. Plans are good, but not the best possible.
+- The tablet is sent just what was saved, with the first flight ahead of the rest.
+- What it was told survives crashes, disk faults and other calls to the same survey.
+
+## The code
+- **survey** holds a plan and its rules, and relies on the exact checks in **route**, **drone**, **site** and **geometry**.
+- **directions** compares sweeps, **sweep** cuts the strips, **airspace** finds detours, and **planner** makes the flights.
+- **talk** runs a call, **protocol** has its messages, **news** works out which to send, and **state** saves the surveys.
+- src/model.tests is a separate, plain account of the rules that the tests judge plans by.
