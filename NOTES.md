@@ -1,9 +1,7 @@
 # Notes
 
 ## Open questions
-- **Is the box of batteries shared between fields?** The spec doesn't say how it's divided. Each call lists the batteries set aside for its field, and the server doesn't track a battery from one field to the next.
-- **What is a strip that the drone could reach, once the batteries have run out?** It's listed as unreachable, with a reason that says so.
-- **Is the outline a fence?** Here it only says what to photograph. A flight may leave it, so anything that mustn't be flown over has to be marked as an obstacle.
+None.
 
 ## What must always hold
 1. Every flight starts and ends at the launch point, and lands with its battery's reserve untouched, in the wind that I gave.
@@ -14,6 +12,9 @@
 6. I get the first flight without waiting for the others to be planned.
 
 ## Other rules
+- Each call lists the batteries set aside for its field. The server doesn't track a battery from one field to the next.
+- A strip that the drone could reach, but that's left when the batteries run out, is listed as unreachable with its own reason.
+- The outline isn't a fence, and only says what to photograph. A flight may leave it, so anything that mustn't be flown over has to be marked as an obstacle.
 - The direction is chosen once, and a replan keeps the same strips.
 - The directions that are tried are the field's six longest sides, and every 10°. Of those that obstacles leave at least 95% as much to photograph as the best, the quickest wins. That's timed as one endless flight, without the trips home.
 - The piece of a lane that's within an obstacle's clearance is a strip of its own, and is listed as blocked. Its pictures are lost even for the ground beside the obstacle.
