@@ -1,11 +1,20 @@
 import ./drone { Drone, Wind }
 import ./geometry { Point }
 import ./model
-import ./samples { at, box, meadow }
-import ./survey { Survey }
+import ./samples { at, box, hedged, meadow }
+import ./survey { Batteries, Survey }
 
 fn chosen(site: Site, battery: BatterySeconds = 1_200) -> Candidate {
   best(Frozen.of(Airspace(site)), battery) else panic("there are too many strips")
+}
+
+fn planned(site: Site, batteries: Batteries = List.filled(8, 1_200)) -> Survey {
+  winner = chosen(site, drone.longest(batteries))
+  var survey = Survey(site, winner.bearing_degrees, winner.strips, batteries)
+  flights = Planner(Frozen.of(Airspace(site)), survey.strips)
+  while not survey.is_complete { flights.next_step(survey).apply_to(edit survey) }
+  model.audit(survey)
+  survey
 }
 
 test "a long field is swept along its length, at whatever angle it lies" {
@@ -41,6 +50,18 @@ test "a sweep can't win by losing whole lanes to the wires above them" {
 
 test "a barn doesn't turn the sweep from the field's length" {
   expect chosen(Site { ..meadow(), obstacles: [box(180, 30, 220, 70)] }).bearing_degrees == 90
+}
+
+test "a long hedged field is swept along its length" {
+  survey = planned(hedged(800, 100, 25))
+  expect survey.bearing_degrees == 90 and survey.strips.size == 12
+  expect survey.unreachable.map(it => it.reason) == List.filled(8, :blocked)
+}
+
+test "a field without its hedges is swept along a side" {
+  survey = planned(Site { ..hedged(384, 359, 25), obstacles: [] })
+  expect survey.bearing_degrees == 0 and survey.strips.size == 16
+  expect survey.flights.size == 1 and survey.unreachable.is_empty()
 }
 
 test "the near end of a field that's too long for a battery can still be flown" {
@@ -98,9 +119,5 @@ test "an awkward site is either refused or planned by the rules" (
   }
 
   site.check() catch _ { return }
-  winner = chosen(site, 3_000)
-  var survey = Survey(site, winner.bearing_degrees, winner.strips, [3_000, 0, 14_400])
-  flights = Planner(Frozen.of(Airspace(site)), survey.strips)
-  while not survey.is_complete { flights.next_step(survey).apply_to(edit survey) }
-  model.audit(survey)
+  _ = planned(site, [3_000, 0, 14_400])
 }

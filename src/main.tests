@@ -1,12 +1,17 @@
 // These tests run the real main on a simulated network, disk and clock.
+import io
 import json
 import tasks
 import server/scenarios {
-  checkpoint, day, move_clock, wait, power_loss, send_sigterm, set_disk_fault, start, write_bytes,
-  write_bytes_until,
+  checkpoint, day, move_clock, wait, power_loss, read_file, send_sigterm, set_disk_fault, start,
+  write_bytes, write_bytes_until,
 }
+import ./airspace { Airspace }
+import ./planner { Planner }
 import ./protocol { Event, Request }
-import ./survey { Flight }
+import ./samples { hedged }
+import ./survey { Flight, Survey }
+import ./sweep
 
 with scenarios
 
@@ -199,6 +204,41 @@ test "a survey can be resumed after a power failure" {
     expect resumed is [:survey(opened), ..] and opened.battery_seconds == [300, 100, 300, 300]
     expect flights_in(resumed) == held_after(first + later)
     expect error_code(send("b", resume(id_in(first)))) == "already_open"
+  })
+}
+
+// Saves a survey, with its id in the file "id", and then starts the server.
+fn main_with(survey: Survey) -> u8 {
+  with saved_state.Store = database.open_in("data", saved_state.Options {}) {
+    io.save("id", state.add(survey))
+  }
+
+  main()
+}
+
+fn flown_at_90_degrees() -> Survey {
+  site = hedged(149, 189, 20)
+  strips = sweep.strips(site, 90.0, 50_000.0) else panic("there are too many strips")
+  var survey = Survey(site, 90, strips, List.filled(8, 1_200))
+  planner = Planner(Frozen.of(Airspace(site)), strips)
+  while not survey.is_complete { planner.next_step(survey).apply_to(edit survey) }
+  survey.mark_flown(1)
+  survey
+}
+
+test "a saved survey keeps its direction, its strips and its flown flight" {
+  saved = flown_at_90_degrees()
+  expect saved.strips.size == 26 and saved.flights.map(it => it.is_flown) == [true]
+
+  scenarios.run(() => main_with(saved), settings: ["--listen", "127.0.0.1:8090"], () => {
+    id = read_file("id") else panic("the survey wasn't saved")
+    before = send("a", resume(id))
+    expect brief(send("a", battery(1, 600))) == ["withdrawn []", brief(before)[2]]
+    for events in [before, send("b", resume(id))] {
+      [:survey(opened), ..] = events else panic("no survey was opened")
+      expect opened.bearing_degrees == 90 and opened.strips == saved.strips
+      expect flights_in(events) == saved.flights
+    }
   })
 }
 

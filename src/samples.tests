@@ -24,6 +24,18 @@ pub fn meadow() -> Site {
   }
 }
 
+// A rectangle with a hedge along each side, and the launch point inside it.
+pub fn hedged(east: Int, north: Int, picture_width: Int) -> Site {
+  outline = box(0, 0, east, north)
+  Site {
+    outline,
+    obstacles: geometry.sides(outline).map(side => site.Corners([side.from, side.to])),
+    launch: at(20, 20),
+    wind: calm,
+    picture_width_cm: 100 * picture_width,
+  }
+}
+
 fn between(edit rng: random.Rng, low: Int, high: Int) -> Int { low + rng.below(high - low + 1) }
 
 // A ragged ring, whose corners are up to `radius_cm` from the centre.
