@@ -52,6 +52,21 @@ test "a barn doesn't turn the sweep from the field's length" {
   expect chosen(Site { ..meadow(), obstacles: [box(180, 30, 220, 70)] }).bearing_degrees == 90
 }
 
+// Along a side, the hedges block whole lanes. On a slant, they only take the ends of each one.
+test "a hedged field is swept on a slant" {
+  large = hedged(384, 359, 25)
+  westerly = Wind { to_east_cm_s: 500, to_north_cm_s: 0 }
+  site = each(hedged(149, 189, 20), large, Site { ..large, wind: westerly })
+  expect planned(site).bearing_degrees is not 0 | 90
+}
+
+test "strips that there's no battery for don't count against a direction" {
+  site = hedged(384, 359, 25)
+  (ample, short) = (planned(site), planned(site, [300]))
+  expect short.bearing_degrees == ample.bearing_degrees and short.strips == ample.strips
+  expect short.flights.size == 1 and short.unreachable.any(it => it.reason is :out_of_batteries)
+}
+
 test "a long hedged field is swept along its length" {
   survey = planned(hedged(800, 100, 25))
   expect survey.bearing_degrees == 90 and survey.strips.size == 12
