@@ -1,7 +1,7 @@
 import ./drone { Drone, Wind }
 import ./geometry { Point }
 import ./model
-import ./samples { at, box, hedged, meadow }
+import ./samples { at, box, hedged, meadow, random_hedged_site, random_site }
 import ./survey { Batteries, Survey }
 
 fn chosen(site: Site, battery: BatterySeconds = 1_200) -> Candidate {
@@ -100,6 +100,59 @@ test "a direction with too many strips is passed over" {
 test "an outline that repeats a corner gives only real bearings" {
   found = bearings(Site { ..meadow(), outline: box(0, 0, 400, 100) + [at(0, 0)] })
   expect found.sorted_by(it => it) == List.filled_by(18, i => F64(10 * i))
+}
+
+// A direction's strips and time, and the share of the field that the model says it photographs.
+data Trial { strips: List<Segment>, ms: Int, share: F64 }
+
+fn trials(site: Site, battery: BatterySeconds) -> List<Trial> {
+  airspace = Frozen.of(Airspace(site))
+  bearings(site).filter_map(bearing => {
+    strips = try sweep.strips(site, bearing, longest_strip_cm(site, battery))
+    flights = Planner(airspace, strips)
+    :finish(reasons) =
+      flights.next_step(Survey(site, 0, strips, [0])) else panic("a flat battery flew")
+
+    var unblocked = List<Segment>()
+    for i, strip in strips {
+      if reasons[i] is not :blocked { unblocked.push(strip) }
+    }
+
+    share = model.share_photographed(site, bearing, unblocked)
+    Trial { strips, ms: flights.estimate().ms, share }
+  })
+}
+
+// An area may be out by this share of the field.
+const tolerance = 0.002
+
+test "the quickest direction wins, of those that photograph 95% as much as the best" (
+  seed: u32,
+  is_hedged: Bool,
+  battery: BatterySeconds,
+) {
+  site = if is_hedged { random_hedged_site(seed) } else { random_site(seed) }
+  (tried, strips) = (trials(site, battery), chosen(site, battery).strips)
+  winner = tried.first_where(it => it.strips == strips) else panic("the winner wasn't tried")
+  most = tried.max_by(it => it.share)?.share else panic("nothing was tried")
+
+  expect winner.share + tolerance >= 0.95 * (most - tolerance)
+  for other in tried {
+    if other.share - tolerance >= 0.95 * (most + tolerance) { expect winner.ms <= other.ms }
+  }
+}
+
+// The figures are for the two bearings along the sides, and for the worst and best of the others.
+test "the model agrees with what the owner measured" {
+  for (site, measured) in [
+    (hedged(149, 189, 20), [0.763, 0.790, 0.865, 0.883]),
+    (hedged(384, 359, 25), [0.882, 0.886, 0.936, 0.943]),
+  ] {
+    shares = trials(site, 1_200).map(it => it.share).sorted_by(it => it)
+    for i, share in [shares[0], shares[1], shares[2], shares[shares.size - 1]] {
+      expect (share - measured[i]).abs() <= tolerance
+    }
+  }
 }
 
 // On so coarse a grid, corners repeat, sides overlap, and obstacles touch each other and the lanes.

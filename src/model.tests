@@ -76,6 +76,53 @@ pub fn covers(strip: Segment, bearing: F64, width_cm: Int, place: Spot) -> Bool 
   past_start >= -2.0 and past_end <= 2.0 and aside.abs() <= F64(width_cm) / 2.0 + 2.0
 }
 
+// The corners of the rectangle that `covers` describes, with no allowance for rounding.
+fn pictures_of(strip: Segment, bearing: F64, width_cm: Int) -> List<Spot> {
+  (east, north) = (bearing.to_radians().sin(), bearing.to_radians().cos())
+  (from, to, middle) = (spot(strip.from), spot(strip.to), along(strip, 0.5))
+  (length, width) = ((to.x - from.x) * east + (to.y - from.y) * north, F64(width_cm))
+  [(-0.5, -0.5), (0.5, -0.5), (0.5, 0.5), (-0.5, 0.5)].map(((ahead, aside)) => Spot {
+    x: middle.x + ahead * length * east + aside * width * north,
+    y: middle.y + ahead * length * north - aside * width * east,
+  })
+}
+
+// Returns the share of the field that's under the strips' pictures, by walking across it in many
+// rows. They slant, so that none runs along an edge.
+pub fn share_photographed(site: Site, bearing: F64, strips: [Segment]) -> F64 {
+  pictures = strips.map(strip => pictures_of(strip, bearing, site.picture_width_cm))
+  rings = ([site.outline.map(spot)] + pictures)
+    .map(ring => ring.map(it => Spot { x: it.x, y: it.y + 0.437 * it.x }))
+  heights = rings[0].map(it => it.y).sorted_by(y => y)
+  (low, high, rows) = (heights[0], heights[heights.size - 1], 500)
+
+  var field = 0.0, photographed = 0.0
+  for row in 0..rows {
+    var is_in = List.filled(rings.size, false), last_x = 0.0
+    for (x, ring) in crossings(rings, low + (high - low) * (F64(row) + 0.5) / F64(rows)) {
+      if is_in[0] { field += x - last_x }
+      if is_in[0] and is_in[1..].has(true) { photographed += x - last_x }
+      is_in[ring] = not is_in[ring]
+      last_x = x
+    }
+  }
+
+  if field < 0.000001 { 0.0 } else { photographed / field }
+}
+
+// Returns each place where a row goes into or out of a ring, from west to east, and which ring.
+fn crossings(rings: [List<Spot>], y: F64) -> List<(F64, Int)> {
+  var found = List<(F64, Int)>()
+  for ring, corners in rings {
+    for i, a in corners {
+      b = corners[(i + 1) % corners.size]
+      if (a.y > y) != (b.y > y) { found.push((a.x + (b.x - a.x) * (y - a.y) / (b.y - a.y), ring)) }
+    }
+  }
+
+  found.sorted_by(((x, _)) => x)
+}
+
 // The pilot's wind triangle: the drone heads into the crosswind, and the tailwind adds to what's
 // left.
 pub fn seconds_for(site: Site, leg: Segment) -> F64 {

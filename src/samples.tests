@@ -80,3 +80,23 @@ pub fn random_site(seed: u32) -> Site {
   site.check()
   site
 }
+
+// A ragged or a rectangular field among other obstacles, with hedges along most of its sides. It
+// passes `Site.check`.
+pub fn random_hedged_site(seed: u32) -> Site {
+  var rng = random.new(seed), site = random_site(seed)
+  if rng.below(2) == 0 {
+    site.outline = box(-40, -40, between(edit rng, 40, 250), between(edit rng, 40, 250))
+  }
+
+  if rng.below(2) == 0 { site.outline.reverse() }
+  site.obstacles.truncate(rng.below(4))
+  for side in geometry.sides(site.outline) {
+    if rng.below(5) > 0 { site.obstacles.push([side.from, side.to]) }
+  }
+
+  site.launch = at(0, 0)
+  while not site.has_clear_launch() { site.launch = anywhere(edit rng) }
+  site.check()
+  site
+}
