@@ -176,7 +176,8 @@ pub fn has_area(corners: [Point]) -> Bool {
   sides(corners).any(side => corners.any(corner => side.side_of(corner) != 0))
 }
 
-// A point that's exactly on the outline may count as either inside or outside.
+// A point that's exactly on the outline counts as the ground just east of it does, or on a level
+// side, the ground just north.
 pub fn encloses(corners: [Point], point: Point) -> Bool {
   crossings_to_the_east = sides(corners).count(side => {
     (side.from.y > point.y) != (side.to.y > point.y)
@@ -184,4 +185,36 @@ pub fn encloses(corners: [Point], point: Point) -> Bool {
   })
 
   crossings_to_the_east % 2 == 1
+}
+
+// Returns the edge of the ground that an outline encloses, in pieces that each have that ground on
+// their left. The outline may run either way, touch itself and retrace its steps, but it has to be
+// a site's, and so can't cross itself.
+pub fn border(corners: [Point]) -> List<Segment> {
+  // The ground can only change from one hand to the other at a corner, so the sides are cut at
+  // every corner that's on them. A piece that's traced twice has the same on both hands.
+  var pieces = Set<Segment>()
+  in_order = Set.of(corners).into_list().sorted_by(it => (it.x, it.y))
+  for side in sides(corners) {
+    stops = in_order.filter(corner => side.passes_through(corner))
+    for i in 1..stops.size {
+      piece = Segment { from: stops[i - 1], to: stops[i] }
+      if not pieces.add(piece) { pieces.swap_remove(piece) }
+    }
+  }
+
+  // At twice the scale, the middle of a piece is on the grid.
+  doubled = corners.map(it => Point { x: 2 * it.x, y: 2 * it.y })
+  pieces.map(piece => {
+    (from, to) = (piece.from, piece.to)
+    is_east_on_left = to.y <= from.y  // or north, if the piece is level
+    has_ground_to_east = encloses(doubled, Point { x: from.x + to.x, y: from.y + to.y })
+    if has_ground_to_east == is_east_on_left { piece } else { Segment { from: to, to: from } }
+  })
+}
+
+fn Segment.passes_through(self, point: Point) -> Bool {
+  @side_of(point) == 0
+    and min(@from.x, @to.x) <= point.x <= max(@from.x, @to.x)
+    and min(@from.y, @to.y) <= point.y <= max(@from.y, @to.y)
 }

@@ -41,3 +41,21 @@ expect sides([at(1, 1), at(2, 2)]).map(it => (it.from, it.to))
   == [(at(1, 1), at(2, 2)), (at(2, 2), at(1, 1))]
 
 expect sides(box(0, 0, 1, 1)).last() == Segment { from: at(0, 1), to: at(0, 0) }
+
+test "a border goes anticlockwise, whichever way its outline is listed" {
+  square = box(0, 0, 4, 4)
+  expect Set.of(border(each(square, square.reversed(), square + [at(0, 0)])))
+    == Set.of(sides(square))
+}
+
+test "a border leaves out a path that's walked there and back" {
+  expect Set.of(border(box(0, 0, 4, 4) + [at(0, 0), at(-3, -1), at(0, 0)]))
+    == Set.of(sides(box(0, 0, 4, 4)))
+  expect border([at(0, 0), at(4, 0), at(4, 4), at(4, 0)]).is_empty()
+}
+
+test "both loops of a figure of eight go anticlockwise" {
+  eight = [at(0, 0), at(4, 4), at(4, 0), at(2, 2), at(0, 4)]
+  loops = sides([at(0, 0), at(2, 2), at(0, 4)]) + sides([at(2, 2), at(4, 0), at(4, 4)])
+  expect not crosses_itself(eight) and Set.of(border(eight)) == Set.of(loops)
+}
