@@ -14,7 +14,7 @@ pub const max_strips = 2_000
 const sliver_cm = 0.5
 
 // Here x is the distance along the lanes, and y is the distance across them.
-data Line { from: Vector, to: Vector }
+pub data Line { from: Vector, to: Vector }
 data Span { start: F64, end: F64 }
 
 // Returns the strips lane by lane, or none if there would be more than `max_strips`. The bearing is
@@ -42,11 +42,15 @@ pub fn strips(site: Site, bearing: F64, longest_cm: F64) -> List<Segment>? {
   found
 }
 
+pub fn Line.new(segment: Segment, heading: Vector) -> Line {
+  Line {
+    from: plane.vector(segment.from).relative_to(heading),
+    to: plane.vector(segment.to).relative_to(heading),
+  }
+}
+
 fn lines(corners: [Point], heading: Vector) -> List<Line> {
-  geometry.sides(corners).map(side => Line {
-    from: plane.vector(side.from).relative_to(heading),
-    to: plane.vector(side.to).relative_to(heading),
-  })
+  geometry.sides(corners).map(side => Line(side, heading))
 }
 
 // The lanes overhang the field by the same amount on both sides.
@@ -92,7 +96,7 @@ fn Line.crossing(self, y: F64) -> F64? {
   if (@from.y > y) != (@to.y > y) { @x_at(y) } else { none }
 }
 
-fn Line.x_at(self, y: F64) -> F64 {
+pub fn Line.x_at(self, y: F64) -> F64 {
   @from.x + (@to.x - @from.x) * (y - @from.y) / (@to.y - @from.y)
 }
 
