@@ -1,7 +1,8 @@
 # Notes
 
 ## Open questions
-None.
+- **Does the 95% rule apply to a field that's only centimetres wide, with no obstacles?** Rounding the strips to whole centimetres can cost one direction over 5% of such a field. A site with no obstacles is to keep its plan, so there every direction that has any strips counts as photographing all of it.
+- **Is ground that the outline goes around twice part of the field?** It's taken as a hole, so it isn't photographed or listed. An outline whose corners are all sent twice over is accepted, and only gets strips along its edge.
 
 ## What must always hold
 1. Every flight starts and ends at the launch point, and lands with its battery's reserve untouched, in the wind that I gave.
@@ -10,13 +11,16 @@ None.
 4. A flight that I've marked as flown never changes, and its battery isn't used again.
 5. The strips cover my whole field, so no ground is left out without my being told.
 6. I get the first flight without waiting for the others to be planned.
+7. The chosen direction photographs at least 95% as much of my field as any other that was tried, whatever the field's shape and obstacles.
 
 ## Other rules
 - Each call lists the batteries set aside for its field. The server doesn't track a battery from one field to the next.
 - A strip that the drone could reach, but that's left when the batteries run out, is listed as unreachable with its own reason.
 - The outline isn't a fence, and only says what to photograph. A flight may leave it, so anything that mustn't be flown over has to be marked as an obstacle.
 - The direction is chosen once, and a replan keeps the same strips.
-- The directions that are tried are the field's six longest sides, and every 10°. Of those that obstacles leave at least 95% as much to photograph as the best, the quickest wins. That's timed as one endless flight, without the trips home.
+- The directions that are tried are the field's six longest sides, and every 10°. Of those that photograph at least 95% as much as the best, the quickest wins. That's timed as one endless flight, without the trips home.
+- What a direction photographs is the area inside the outline that's under the pictures of its strips that aren't blocked, to within 0.2% of the field. Strips that are left out for range, or for want of batteries, count as photographed.
+- A strip's pictures cover a rectangle as long as the strip and one picture wide. It's square to the sweep's direction, even where rounding has turned a short strip.
 - The piece of a lane that's within an obstacle's clearance is a strip of its own, and is listed as blocked. Its pictures are lost even for the ground beside the obstacle.
 - A strip over 500 m is divided if it's longer than an eighth of the best battery's range.
 - A gap between two obstacles that's barely wider than twice the clearance may be treated as closed.

@@ -73,12 +73,13 @@ The same check refuses a flight that flies only part of a strip, or takes anothe
 **Only tested.**
 - A launch point inside an obstacle is refused, and the check accepts flights that are safe.
 - The strips cover the field, to within 2 cm.
-- The planner finds flights and detours, gives true reasons for what it leaves out, and picks a sensible direction. Plans are good, but not the best possible.
+- The direction is the quickest of those that photograph at least 95% as much of the field as the best one tried. That's compared with a separate measurement of the ground, on generated sites with and without hedges.
+- The planner finds flights and detours, and gives true reasons for what it leaves out. Plans are good, but not the best possible.
 - The tablet is sent just what was saved, with the first flight ahead of the rest.
 - What it was told survives crashes, disk faults and other calls to the same survey.
 
 ## The code
 - **survey** holds a plan and its rules, and relies on the exact checks in **route**, **drone**, **site** and **geometry**.
-- **directions** compares sweeps, **sweep** cuts the strips, **airspace** finds detours, and **planner** makes the flights.
+- **directions** compares sweeps, **sweep** cuts the strips, **coverage** measures the ground under them, **airspace** finds detours, and **planner** makes the flights.
 - **talk** runs a call, **protocol** has its messages, **news** works out which to send, and **state** saves the surveys.
 - src/model.tests is a separate, plain account of the rules that the tests judge plans by.

@@ -1,6 +1,7 @@
 // Chooses the direction of the strips, by trying many at once.
 import cores
 import ./airspace { Airspace }
+import ./coverage
 import ./drone { BatterySeconds }
 import ./geometry { Segment }
 import ./plane
@@ -11,8 +12,8 @@ import ./sweep
 const sides_to_try = 6
 const bearing_step = 10
 
-// A sweep mustn't win by leaving ground out, so it has to reach at least this share of what the
-// most thorough one does.
+// A sweep mustn't win by leaving ground out, so it has to photograph at least this share of what
+// the most thorough one does.
 const min_relative_coverage = 0.95
 
 // However short the batteries are, a strip of this length isn't divided.
@@ -22,13 +23,14 @@ pub data Candidate {
   bearing_degrees: Int,
   strips: List<Segment>,
   ms: Int,
-  coverage: F64,  // the share of the strips' length that obstacles don't block
+  coverage: F64,  // the share of the field that's under the pictures of strips that aren't blocked
 }
 
 // Returns the quickest of the thorough sweeps, or none if every one has too many strips.
 pub fn best(airspace: Frozen<Airspace>, battery: BatterySeconds) -> Candidate? {
+  border = geometry.border(airspace.site.outline)
   candidates = cores
-    .map(bearings(airspace.site), bearing => candidate(airspace, battery, bearing))
+    .map(bearings(airspace.site), bearing => candidate(airspace, border, battery, bearing))
     .filter_map(it => it)
   most_thorough = try candidates.max_by(it => it.coverage)
   candidates
@@ -52,19 +54,25 @@ fn bearings(site: Site) -> List<F64> {
 
 // A sweep is timed as one flight over every strip, as if the battery never ran down. So the
 // direction is settled, and the first flight can be sent, before the others are planned.
-fn candidate(airspace: Frozen<Airspace>, battery: BatterySeconds, bearing: F64) -> Candidate? {
+fn candidate(
+  airspace: Frozen<Airspace>,
+  border: [Segment],
+  battery: BatterySeconds,
+  bearing: F64,
+) -> Candidate? {
   site = airspace.site
   strips = try sweep.strips(site, bearing, longest_strip_cm(site, battery))
   estimate = Planner(airspace, strips).estimate()
-  lengths = strips.map(strip => plane.along(strip).length())
   Candidate {
     bearing_degrees: (bearing.round().to_int() else panic("a bearing is finite")) % 180,
     strips,
     ms: estimate.ms,
     coverage: if strips.is_empty() {
       0.0
+    } else if site.obstacles.is_empty() {
+      1.0  // The strips cover the field. A measurement would only show their rounding to the grid.
     } else {
-      estimate.flown.sum(id => lengths[id]) / lengths.sum()
+      coverage.share(border, estimate.flown.map(id => strips[id]), bearing, site.picture_width_cm)
     },
   }
 }

@@ -163,6 +163,20 @@ fn on_grid(corners: [(Step, Step)], cm: Int) -> List<Point> {
   corners.map(((x, y)) => Point { x: x * cm, y: y * cm })
 }
 
+test "with no obstacles the quickest sweep wins, even where the grid distorts its strips" (
+  outline: [(Step, Step); 3],
+) {
+  site = Site { ..meadow(), outline: on_grid(outline, 1), picture_width_cm: 100 }
+  site.check() catch _ { return }
+  quickest = trials(site, 1_200).filter(it => not it.strips.is_empty()).min_by(it => it.ms)
+  expect chosen(site).strips == quickest?.strips
+}
+
+test "a site where every strip is blocked still gets a plan" {
+  survey = planned(Site { ..meadow(), obstacles: [box(-50, -50, 450, 150)], launch: at(-99, 0) })
+  expect survey.flights.is_empty() and survey.unreachable.all(it => it.reason is :blocked)
+}
+
 test "an awkward site is either refused or planned by the rules" (
   outline: [(Step, Step); 4],
   areas: [[(Step, Step); 3]; 2],

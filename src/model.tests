@@ -91,8 +91,7 @@ fn pictures_of(strip: Segment, bearing: F64, width_cm: Int) -> List<Spot> {
 // rows. They slant, so that none runs along an edge.
 pub fn share_photographed(site: Site, bearing: F64, strips: [Segment]) -> F64 {
   pictures = strips.map(strip => pictures_of(strip, bearing, site.picture_width_cm))
-  rings = ([site.outline.map(spot)] + pictures)
-    .map(ring => ring.map(it => Spot { x: it.x, y: it.y + 0.437 * it.x }))
+  rings = ([site.outline.map(spot)] + pictures).map(ring => ring.map(sheared))
   heights = rings[0].map(it => it.y).sorted_by(y => y)
   (low, high, rows) = (heights[0], heights[heights.size - 1], 500)
 
@@ -110,13 +109,18 @@ pub fn share_photographed(site: Site, bearing: F64, strips: [Segment]) -> F64 {
   if field < 0.000001 { 0.0 } else { photographed / field }
 }
 
+// A shear slants the rows, and changes no area.
+fn sheared(place: Spot) -> Spot { Spot { x: place.x, y: place.y + 0.437 * place.x } }
+
 // Returns each place where a row goes into or out of a ring, from west to east, and which ring.
 fn crossings(rings: [List<Spot>], y: F64) -> List<(F64, Int)> {
   var found = List<(F64, Int)>()
   for ring, corners in rings {
     for i, a in corners {
       b = corners[(i + 1) % corners.size]
-      if (a.y > y) != (b.y > y) { found.push((a.x + (b.x - a.x) * (y - a.y) / (b.y - a.y), ring)) }
+      if (a.y > y) != (b.y > y) {
+        found.push((a.x + (b.x - a.x) * (y - a.y) / (b.y - a.y), ring))
+      }
     }
   }
 
