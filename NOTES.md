@@ -17,6 +17,8 @@
 - Each call lists the batteries set aside for its field. The server doesn't track a battery from one field to the next.
 - A strip that the drone could reach, but that's left when the batteries run out, is listed as unreachable with its own reason.
 - The outline isn't a fence, and only says what to photograph. A flight may leave it, so anything that mustn't be flown over has to be marked as an obstacle.
+- Ground that an obstacle's outline goes around twice is inside it. A ring within it that runs the opposite way is a courtyard, and a ring that's traced there and back is only a fence.
+- A saved survey whose launch point is inside an obstacle can't be resumed, and is refused as `launch_blocked`.
 - The direction is chosen once, and a replan keeps the same strips.
 - The directions that are tried are the field's six longest sides, and every 10°. Of those that photograph at least 95% as much as the best, the quickest wins. That's timed as one endless flight, without the trips home.
 - What a direction photographs is the area inside the outline that's under the pictures of its strips that aren't blocked, to within 0.2% of the field. Strips that are left out for range, or for want of batteries, count as photographed.

@@ -176,15 +176,21 @@ pub fn has_area(corners: [Point]) -> Bool {
   sides(corners).any(side => corners.any(corner => side.side_of(corner) != 0))
 }
 
-// A point that's exactly on the outline counts as the ground just east of it does, or on a level
-// side, the ground just north.
-pub fn encloses(corners: [Point], point: Point) -> Bool {
-  crossings_to_the_east = sides(corners).count(side => {
-    (side.from.y > point.y) != (side.to.y > point.y)
-      and side.side_of(point) == (side.to.y - side.from.y).sign()
-  })
+// Ground is enclosed however many times the outline goes around it.
+pub fn encloses(corners: [Point], point: Point) -> Bool { winding(corners, point) != 0 }
 
-  crossings_to_the_east % 2 == 1
+// Returns how many times an outline goes anticlockwise around a point, less the times that it goes
+// clockwise. A point that's exactly on the outline counts as the ground just east of it does, or on
+// a level side, the ground just north.
+pub fn winding(corners: [Point], point: Point) -> Int {
+  sides(corners).sum(side => side.passing(point))
+}
+
+// Returns 1 if the side goes north past the point's east, -1 if it goes south past it, or else 0.
+fn Segment.passing(self, point: Point) -> Int {
+  if @from.y <= point.y < @to.y and @side_of(point) > 0 { return 1 }
+  if @to.y <= point.y < @from.y and @side_of(point) < 0 { return -1 }
+  0
 }
 
 // Returns the edge of the ground that an outline encloses, in pieces that each have that ground on
@@ -208,7 +214,7 @@ pub fn border(corners: [Point]) -> List<Segment> {
   pieces.map(piece => {
     (from, to) = (piece.from, piece.to)
     is_east_on_left = to.y <= from.y  // or north, if the piece is level
-    has_ground_to_east = encloses(doubled, Point { x: from.x + to.x, y: from.y + to.y })
+    has_ground_to_east = winding(doubled, Point { x: from.x + to.x, y: from.y + to.y }) % 2 != 0
     if has_ground_to_east == is_east_on_left { piece } else { Segment { from: to, to: from } }
   })
 }

@@ -9,7 +9,8 @@ import server/scenarios {
 import ./airspace { Airspace }
 import ./planner { Planner }
 import ./protocol { Event, Request }
-import ./samples { hedged }
+import ./samples { box, hedged, meadow }
+import ./site { Site }
 import ./survey { Flight, Survey }
 import ./sweep
 
@@ -239,6 +240,15 @@ test "a saved survey keeps its direction, its strips and its flown flight" {
       expect opened.bearing_degrees == 90 and opened.strips == saved.strips
       expect flights_in(events) == saved.flights
     }
+  })
+}
+
+test "a survey that was saved with its launch point inside an obstacle isn't resumed" {
+  wood = box(-500, -500, 500, 500)
+  saved = Survey(Site { ..meadow(), obstacles: [wood + wood] }, 90, [], [600])
+  scenarios.run(() => main_with(saved), settings: ["--listen", "127.0.0.1:8090"], () => {
+    id = read_file("id") else panic("the survey wasn't saved")
+    expect error_code(send("a", resume(id))) == "launch_blocked"
   })
 }
 

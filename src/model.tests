@@ -37,7 +37,14 @@ pub fn distance_between(a: Segment, b: Segment) -> F64 {
   distance_to_line(along(a, low), b)
 }
 
-// An outline goes once around a place that's inside it.
+pub fn ring(corners: [Point]) -> List<Segment> {
+  List.filled_by(corners.size, i => Segment {
+    from: corners[i],
+    to: corners[(i + 1) % corners.size],
+  })
+}
+
+// An outline goes around a place that's inside it, once or more.
 pub fn is_inside(corners: [Point], place: Spot) -> Bool {
   var turned = 0.0
   for i, corner in corners {
@@ -49,17 +56,20 @@ pub fn is_inside(corners: [Point], place: Spot) -> Bool {
   turned.abs() > 6.0
 }
 
+pub fn is_clear_at(site: Site, place: Spot) -> Bool {
+  site.obstacles.all(corners => {
+    not is_inside(corners, place)
+      and ring(corners)
+        .all(wall => distance_to_line(place, wall) > F64(site.drone.clearance_cm) + 1e-6)
+  })
+}
+
 // The distance is 0 for a line that starts inside an obstacle.
 pub fn distance_to_obstacles(site: Site, line: Segment) -> F64 {
   var least = F64.infinity()
   for corners in site.obstacles {
     if is_inside(corners, spot(line.from)) { return 0.0 }
-    for i, corner in corners {
-      least = min(least, distance_between(line, Segment {
-        from: corner,
-        to: corners[(i + 1) % corners.size],
-      }))
-    }
+    for wall in ring(corners) { least = min(least, distance_between(line, wall)) }
   }
 
   least

@@ -44,7 +44,9 @@ fn is_on_time(site: Site, battery: BatterySeconds, route: [Waypoint]) -> Bool {
 fn is_clear(site: Site, route: [Waypoint]) -> Bool {
   claim if result { avoids_obstacles(site, route) }
 
-  site.has_clear_launch()
+  // Saved flights are read back through this check, and early ones may start where an obstacle goes
+  // around twice. So it's `Survey.accepts` that asks for a launch point that's wholly clear.
+  site.obstacles.all(corners => geometry.winding(corners, site.launch) % 2 == 0)
     and site.obstacles.all(corners => is_clear_of(corners, site.drone.clearance_cm, route))
 }
 

@@ -100,3 +100,37 @@ pub fn random_hedged_site(seed: u32) -> Site {
   site.check()
   site
 }
+
+// An outline that may touch itself, retrace its steps, have holes and go around ground twice. Its
+// corners are on a grid of 7 by 7, with that spacing. It doesn't cross itself.
+pub fn awkward_outline(edit rng: random.Rng, spacing_cm: Int) -> List<Point> {
+  var corners = small_ring(edit rng, spacing_cm)
+  for _ in 0..between(edit rng, 0, 12) {
+    position = rng.below(corners.size)
+    (corner, other) = (corners[position], small_ring(edit rng, spacing_cm))
+    detour: List<Point> = match rng.below(12) {
+      0 => corners[position..] + corners[..position]
+      1 => [corner] + (corners[position + 1..] + corners[..position]).reversed()
+      2 => [corner]
+      3 => [corner, other[0]]
+      4 | 5 => [corner, other[0], other[1]]
+      else => [corner] + other + [other[0]]
+    }
+
+    longer = corners[..position] + detour + corners[position..]
+    if longer.size <= 24 and not geometry.crosses_itself(longer) { corners = longer }
+  }
+
+  corners
+}
+
+fn small_ring(edit rng: random.Rng, spacing_cm: Int) -> List<Point> {
+  loop {
+    corners = List.filled_by(between(edit rng, 3, 5), _ => Point {
+      x: spacing_cm * rng.below(7),
+      y: spacing_cm * rng.below(7),
+    })
+
+    if not geometry.crosses_itself(corners) { return corners }
+  }
+}

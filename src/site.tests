@@ -1,4 +1,6 @@
-import ./samples { at, box, meadow }
+import random
+import ./model
+import ./samples { at, awkward_outline, box, meadow }
 
 fn bow_tie() -> List<Point> { [at(50, 50), at(90, 90), at(90, 50), at(50, 90)] }
 
@@ -39,4 +41,33 @@ test "the launch point has to be clear" {
   Site { ..meadow(), obstacles: [[at(6, 0)]] }.check()
   expect Site { ..meadow(), obstacles: [[at(5, 0)]] }.check() fails :launch_blocked
   expect Site { ..meadow(), obstacles: [box(-50, -50, 50, 50)] }.check() fails :launch_blocked
+}
+
+test "a launch point is refused inside an obstacle whose corners are sent more than once" {
+  wood = box(-50, -50, 50, 50)
+  corners = each(wood + wood, (wood + wood).reversed(), wood + wood + wood)
+  expect Site { ..meadow(), obstacles: [corners] }.check() fails :launch_blocked
+}
+
+test "a launch point may be in an obstacle's courtyard, or in a fence that's traced both ways" {
+  wood = box(-50, -50, 50, 50) + [at(-50, -50)]
+  yard = box(-20, -20, 20, 20) + [at(-20, -20)]
+  Site { ..meadow(), obstacles: [wood + each(yard, wood).reversed()] }.check()
+}
+
+// Half of these launch points are level with a row of corners, where crossings are hard to count.
+test "a launch point is refused just when it's in or near an obstacle, of any shape" (seed: u32) {
+  var rng = random.new(seed)
+  obstacles: List<Corners> = [awkward_outline(edit rng, 2_000), awkward_outline(edit rng, 2_000)]
+  drone = Drone { clearance_cm: [0, 500][rng.below(2)] }
+  for x in -10..=130 by 10 {
+    for y in -10..=130 by 10 {
+      site = Site { ..meadow(), obstacles, launch: at(x, y), drone }
+      if model.is_clear_at(site, model.spot(site.launch)) {
+        site.check()
+      } else {
+        expect site.check() fails :launch_blocked
+      }
+    }
+  }
 }

@@ -98,6 +98,7 @@ pub fn Survey.accepts(self, battery: Int, waypoints: [Waypoint]) -> Bool {
   not @is_complete
     and 0 <= battery < @batteries.size
     and not @is_in_use(battery)
+    and @site.has_clear_launch()
     and route.is_safe(@site, @batteries[battery], waypoints)
     and follows_strips(waypoints, @strips)
     and waypoints.all(waypoint => {

@@ -1,5 +1,5 @@
 import ./geometry { Point }
-import ./samples { at, meadow }
+import ./samples { at, box, meadow }
 
 fn three_strips() -> Survey {
   strips = [10, 30, 50].map(y => Segment { from: at(0, y), to: at(400, y) })
@@ -34,6 +34,12 @@ test "a flight needs a free battery that's long enough" {
   survey.add_flight(0, over(0))
   expect survey.accepts(1, over(1))
   expect not survey.accepts(each(-1, 0, 3, 4), over(1))
+}
+
+test "a flight may not stay inside a wood, however often the wood's corners are sent" {
+  wood = box(-500, -500, 500, 500)
+  site = Site { ..meadow(), obstacles: [each(wood, wood + wood)] }
+  expect not Survey(site, 90, three_strips().strips, [600]).accepts(0, over(0))
 }
 
 test "a strip can't be taken twice, by two flights or by one" {

@@ -82,7 +82,8 @@ fn carry_out(edit call: Call?, request: Request) {
   match request {
     :plan(plan) => call = open_new(plan)
     :resume(resume) => {
-      _ = state.find(resume.id)
+      // An early survey may have been planned inside an obstacle whose corners were sent twice.
+      if not state.find(resume.id).survey.site.has_clear_launch() { fail Refusal.launch_blocked }
       call = Call { id: resume.id }
     }
     :flown(report) => {
