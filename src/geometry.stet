@@ -1,4 +1,5 @@
 // Exact geometry on a flat grid of centimetres, where x is east and y is north.
+part proofs/winding
 
 // A caller's points are within 10 km of the origin on each axis. The grid is larger, since a route
 // may pass outside them.
@@ -183,14 +184,62 @@ pub fn encloses(corners: [Point], point: Point) -> Bool { winding(corners, point
 // clockwise. A point that's exactly on the outline counts as the ground just east of it does, or on
 // a level side, the ground just north.
 pub fn winding(corners: [Point], point: Point) -> Int {
+  claim result == turns_around(corners, point.x, point.y, 1)
+
   sides(corners).sum(side => side.passing(point))
 }
 
 // Returns 1 if the side goes north past the point's east, -1 if it goes south past it, or else 0.
 fn Segment.passing(self, point: Point) -> Int {
+  claim result == passes(self, point.x, point.y, 1)
+
   if @from.y <= point.y < @to.y and @side_of(point) > 0 { return 1 }
   if @to.y <= point.y < @from.y and @side_of(point) < 0 { return -1 }
   0
+}
+
+// What it means to stay outside. Divide the leg into any number of equal steps. The outline doesn't
+// go around any of those points.
+pub spec fn never_inside(corners: [Point], leg: Segment) -> Bool {
+  every steps: Int, i: Int {
+    if steps > 0 and 0 <= i <= steps { turns_along(corners, leg, i, steps) == 0 }
+  }
+}
+
+spec fn turns_along(corners: [Point], leg: Segment, i: Int, steps: Int) -> Int {
+  turns_around(
+    corners,
+    mix(leg.from.x, leg.to.x, i, steps),
+    mix(leg.from.y, leg.to.y, i, steps),
+    steps,
+  )
+}
+
+// The winding number of the point (x / scale, y / scale), which needn't be on the grid.
+pub spec fn turns_around(corners: [Point], x: Int, y: Int, scale: Int) -> Int {
+  range_list(0, corners.size).sum(k => passes(side_after(corners, k), x, y, scale))
+}
+
+spec fn passes(side: Segment, x: Int, y: Int, scale: Int) -> Int {
+  crossing(side.from.y * scale, side.to.y * scale, y, leftness(side, x, y, scale))
+}
+
+// A side crosses a point's level to its east if it goes north with the point on its left, or south
+// with the point on its right.
+spec fn crossing(from_y: Int, to_y: Int, level: Int, left: Int) -> Int {
+  if from_y <= level < to_y and left > 0 {
+    1
+  } else if to_y <= level < from_y and left < 0 {
+    -1
+  } else {
+    0
+  }
+}
+
+// This is positive if the point is to the line's left, and negative if it's to the right.
+spec fn leftness(line: Segment, x: Int, y: Int, scale: Int) -> Int {
+  (line.to.x - line.from.x) * (y - line.from.y * scale)
+    - (line.to.y - line.from.y) * (x - line.from.x * scale)
 }
 
 // Returns the edge of the ground that an outline encloses, in pieces that each have that ground on

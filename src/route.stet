@@ -102,3 +102,44 @@ spec fn avoids(corners: [Point], clearance: Int, route: [Waypoint]) -> Bool {
     }
   }
 }
+
+// No point of the route is inside an obstacle, whatever its shape.
+pub spec fn stays_outside(site: Site, route: [Waypoint]) -> Bool {
+  every corners in site.obstacles {
+    every i in 1..route.size {
+      geometry.never_inside(corners, Segment { from: route[i - 1].at, to: route[i].at })
+    }
+  }
+}
+
+// A route that starts outside the obstacles could only get into one by touching its outline.
+pub proof fn safe_route_stays_outside(site: Site, battery: BatterySeconds, route: [Waypoint]) {
+  require site.has_clear_launch(), is_safe(site, battery, route)
+  claim stays_outside(site, route)
+
+  prove every corners in site.obstacles {
+    every i in 1..route.size {
+      geometry.never_inside(corners, Segment { from: route[i - 1].at, to: route[i].at })
+    }
+  } by {
+    legs_stay_outside(corners, site.drone.clearance_cm, route, route.size - 1)
+  }
+}
+
+proof fn legs_stay_outside(corners: [Point], clearance: Int, route: [Waypoint], last: Int) {
+  require 0 <= last < route.size, avoids(corners, clearance, route)
+  require geometry.turns_around(corners, route[0].at.x, route[0].at.y, 1) == 0
+  claim geometry.turns_around(corners, route[last].at.x, route[last].at.y, 1) == 0
+  claim every i in 1..=last {
+    geometry.never_inside(corners, Segment { from: route[i - 1].at, to: route[i].at })
+  }
+
+  if last > 0 {
+    legs_stay_outside(corners, clearance, route, last - 1)
+    geometry.leg_stays_outside(
+      corners,
+      Segment { from: route[last - 1].at, to: route[last].at },
+      clearance,
+    )
+  }
+}

@@ -56,6 +56,12 @@ pub type Survey {
 
   claim every method { keeps_flown(old self, self) }
 
+  // No flight ever goes inside an obstacle. This isn't asked of a survey that's being read back,
+  // since one that was saved before the rule was proved may break it.
+  claim every method {
+    if stays_outside(old self) { stays_outside(self) }
+  }
+
 pub Survey is store.Row
 
 pub fn Survey.new(
@@ -64,12 +70,18 @@ pub fn Survey.new(
   strips: List<Segment>,
   batteries: Batteries,
 ) -> Survey {
+  claim stays_outside(result)
+
   Survey { site, bearing_degrees, strips, batteries }
 }
 
 // Returns whether every flight that had been marked as flown is still there, exactly as it was.
 pub fn keeps_flown(before: Survey, after: Survey) -> Bool {
   before.flights.all(flight => not flight.is_flown or after.flights.has(flight))
+}
+
+pub spec fn stays_outside(survey: Survey) -> Bool {
+  every flight in survey.flights { route.stays_outside(survey.site, flight.route) }
 }
 
 // A strip may be flown in either direction.
@@ -109,6 +121,7 @@ pub fn Survey.accepts(self, battery: Int, waypoints: [Waypoint]) -> Bool {
 
 pub fn Survey.add_flight(edit self, battery: Int, waypoints: List<Waypoint>) {
   if not @accepts(battery, waypoints) { panic("the planner proposed a flight that breaks a rule") }
+  proof route.safe_route_stays_outside(@site, @batteries[battery], waypoints)
 
   // A flight that a replan leaves as it was keeps its number, since it may be in the air already.
   same = @withdrawn.first_where(it => it.battery == battery and it.route == waypoints)
