@@ -2,7 +2,7 @@
 
 ## Open questions
 - **Does the 95% rule apply to a field that's only centimetres wide, with no obstacles?** Rounding the strips to whole centimetres can cost one direction over 5% of such a field. A site with no obstacles is to keep its plan, so there every direction that has any strips counts as photographing all of it.
-- **Is ground that the outline goes around twice part of the field?** It's taken as a hole, so it isn't photographed or listed. An outline whose corners are all sent twice over is accepted, and only gets strips along its edge.
+- **Is ground that the outline goes around twice part of the field?** It's taken to be, since rule 5 forbids leaving ground out. So an outline whose corners are all sent twice over is swept like any other, and a ring within an outline is only a hole if it runs the opposite way.
 
 ## What must always hold
 1. Every flight starts and ends at the launch point, and lands with its battery's reserve untouched, in the wind that I gave.

@@ -1,7 +1,7 @@
 import random
 import ./geometry { Point }
 import ./model
-import ./samples { at, box, meadow, random_site }
+import ./samples { at, awkward_outline, box, meadow, random_site }
 import ./site { Site }
 
 // The share of a field that's under strips which run east, each as its start, end and y in metres.
@@ -53,5 +53,11 @@ test "the share agrees with the model for an awkward outline" (seed: u32, degree
   }
 
   site = Site { ..meadow(), outline, picture_width_cm: 100 * step }
+  compare_with_model(site, F64(degrees), edit rng)
+}
+
+test "the share agrees with the model for an outline with holes and laps" (seed: u32, degrees: u8) {
+  var rng = random.new(seed)
+  site = Site { ..meadow(), outline: awkward_outline(edit rng, 3_000) }
   compare_with_model(site, F64(degrees), edit rng)
 }

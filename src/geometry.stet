@@ -247,24 +247,27 @@ spec fn leftness(line: Segment, x: Int, y: Int, scale: Int) -> Int {
 // a site's, and so can't cross itself.
 pub fn border(corners: [Point]) -> List<Segment> {
   // The ground can only change from one hand to the other at a corner, so the sides are cut at
-  // every corner that's on them. A piece that's traced twice has the same on both hands.
-  var pieces = Set<Segment>()
+  // every corner that's on them. Each piece has the times that it's traced forward, less backward.
+  var pieces = Map<Segment, Int>()
   in_order = Set.of(corners).into_list().sorted_by(it => (it.x, it.y))
   for side in sides(corners) {
     stops = in_order.filter(corner => side.passes_through(corner))
     for i in 1..stops.size {
       piece = Segment { from: stops[i - 1], to: stops[i] }
-      if not pieces.add(piece) { pieces.swap_remove(piece) }
+      pieces.get_or_insert(piece, 0) += if side.from == stops[0] { 1 } else { -1 }
     }
   }
 
   // At twice the scale, the middle of a piece is on the grid.
   doubled = corners.map(it => Point { x: 2 * it.x, y: 2 * it.y })
-  pieces.map(piece => {
+  pieces.filter_map((piece, times) => {
     (from, to) = (piece.from, piece.to)
-    is_east_on_left = to.y <= from.y  // or north, if the piece is level
-    has_ground_to_east = winding(doubled, Point { x: from.x + to.x, y: from.y + to.y }) % 2 != 0
-    if has_ground_to_east == is_east_on_left { piece } else { Segment { from: to, to: from } }
+
+    // or north, if it's level
+    east = winding(doubled, Point { x: from.x + to.x, y: from.y + to.y })
+    (left, right) = if to.y <= from.y { (east, east - times) } else { (east + times, east) }
+    if (left == 0) == (right == 0) { return none }
+    if right == 0 { piece } else { Segment { from: to, to: from } }
   })
 }
 

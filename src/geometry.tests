@@ -44,7 +44,7 @@ expect sides(box(0, 0, 1, 1)).last() == Segment { from: at(0, 1), to: at(0, 0) }
 
 test "a border goes anticlockwise, whichever way its outline is listed" {
   square = box(0, 0, 4, 4)
-  expect Set.of(border(each(square, square.reversed(), square + [at(0, 0)])))
+  expect Set.of(border(each(square, square.reversed(), square + [at(0, 0)], square + square)))
     == Set.of(sides(square))
 }
 
@@ -58,4 +58,11 @@ test "both loops of a figure of eight go anticlockwise" {
   eight = [at(0, 0), at(4, 4), at(4, 0), at(2, 2), at(0, 4)]
   loops = sides([at(0, 0), at(2, 2), at(0, 4)]) + sides([at(2, 2), at(4, 0), at(4, 4)])
   expect not crosses_itself(eight) and Set.of(border(eight)) == Set.of(loops)
+}
+
+test "a ring within an outline is a hole only if it runs the opposite way" {
+  (outer, inner) = (box(0, 0, 9, 9), box(3, 3, 6, 6))
+  joined = outer + [at(0, 0), at(3, 3)]
+  expect Set.of(border(joined + inner + [at(3, 3)])) == Set.of(sides(outer))
+  expect Set.of(border(joined + inner.reversed())) == Set.of(sides(outer) + sides(inner.reversed()))
 }

@@ -56,6 +56,31 @@ pub fn is_inside(corners: [Point], place: Spot) -> Bool {
   turned.abs() > 6.0
 }
 
+// Returns places all over the ground that an outline encloses. Some are on a grid, and the rest are
+// just beside its sides, where a thin piece of ground would be.
+pub fn places_in(corners: [Point], spacing_cm: Int) -> List<Spot> {
+  require spacing_cm > 0
+
+  var places = List<Spot>()
+  (xs, ys) = (corners.map(it => it.x).sorted(), corners.map(it => it.y).sorted())
+  for x in xs[0]..xs[xs.size - 1] by spacing_cm {
+    for y in ys[0]..ys[ys.size - 1] by spacing_cm {
+      places.push(Spot { x: F64(x) + 0.31, y: F64(y) + 0.17 })
+    }
+  }
+
+  for side in ring(corners) {
+    for fraction in [0.001, 0.3, 0.7, 0.999] {
+      edge = along(side, fraction)
+      for nudge in [-0.001, 0.001] {
+        places.push(Spot { x: edge.x + nudge, y: edge.y + 0.437 * nudge })
+      }
+    }
+  }
+
+  places.filter(place => is_inside(corners, place))
+}
+
 pub fn is_clear_at(site: Site, place: Spot) -> Bool {
   site.obstacles.all(corners => {
     not is_inside(corners, place)
@@ -107,11 +132,11 @@ pub fn share_photographed(site: Site, bearing: F64, strips: [Segment]) -> F64 {
 
   var field = 0.0, photographed = 0.0
   for row in 0..rows {
-    var is_in = List.filled(rings.size, false), last_x = 0.0
-    for (x, ring) in crossings(rings, low + (high - low) * (F64(row) + 0.5) / F64(rows)) {
-      if is_in[0] { field += x - last_x }
-      if is_in[0] and is_in[1..].has(true) { photographed += x - last_x }
-      is_in[ring] = not is_in[ring]
+    var turns = List.filled(rings.size, 0), last_x = 0.0
+    for (x, which, turn) in crossings(rings, low + (high - low) * (F64(row) + 0.5) / F64(rows)) {
+      if turns[0] != 0 { field += x - last_x }
+      if turns[0] != 0 and turns[1..].any(it => it != 0) { photographed += x - last_x }
+      turns[which] += turn
       last_x = x
     }
   }
@@ -122,19 +147,22 @@ pub fn share_photographed(site: Site, bearing: F64, strips: [Segment]) -> F64 {
 // A shear slants the rows, and changes no area.
 fn sheared(place: Spot) -> Spot { Spot { x: place.x, y: place.y + 0.437 * place.x } }
 
-// Returns each place where a row goes into or out of a ring, from west to east, and which ring.
-fn crossings(rings: [List<Spot>], y: F64) -> List<(F64, Int)> {
-  var found = List<(F64, Int)>()
-  for ring, corners in rings {
+// Returns each place where a row crosses a ring, from west to east. Each has which ring that is,
+// and 1 or -1 for the way that it's going.
+fn crossings(rings: [List<Spot>], y: F64) -> List<(F64, Int, Int)> {
+  var found = List<(F64, Int, Int)>()
+  for which, corners in rings {
     for i, a in corners {
       b = corners[(i + 1) % corners.size]
       if (a.y > y) != (b.y > y) {
-        found.push((a.x + (b.x - a.x) * (y - a.y) / (b.y - a.y), ring))
+        found.push(
+          (a.x + (b.x - a.x) * (y - a.y) / (b.y - a.y), which, if b.y > a.y { 1 } else { -1 })
+        )
       }
     }
   }
 
-  found.sorted_by(((x, _)) => x)
+  found.sorted_by(((x, _, _)) => x)
 }
 
 // The pilot's wind triangle: the drone heads into the crosswind, and the tailwind adds to what's

@@ -84,12 +84,20 @@ fn blocked_spans(walls: [Line], y: F64, keep_out: F64) -> List<Span> {
   inside_spans(walls, y) + walls.filter_map(wall => wall.span_within(keep_out, y))
 }
 
+// As in `geometry.encloses`, ground is inside however many times the ring goes around it.
 fn inside_spans(ring: [Line], y: F64) -> List<Span> {
-  crossings = ring.filter_map(side => side.crossing(y)).sorted_by(x => x)
-  List.filled_by(crossings.size / 2, i => Span {
-    start: crossings[2 * i],
-    end: crossings[2 * i + 1],
-  })
+  crossings = ring
+    .filter_map(side => (try side.crossing(y), if side.to.y > y { 1 } else { -1 }))
+    .sorted_by(((x, _)) => x)
+
+  var spans = List<Span>(), winding = 0, start = 0.0
+  for (x, turn) in crossings {
+    if winding == 0 { start = x }
+    winding += turn
+    if winding == 0 { spans.push(Span { start, end: x }) }
+  }
+
+  spans
 }
 
 fn Line.crossing(self, y: F64) -> F64? {

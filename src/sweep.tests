@@ -1,5 +1,6 @@
+import random
 import ./model { Spot }
-import ./samples { at, box, meadow, random_site }
+import ./samples { at, awkward_outline, box, meadow, random_site }
 
 const unlimited = 1e9
 
@@ -77,6 +78,31 @@ test "the strips cover the whole field" (seed: u32, degrees: u8) {
 
   for place in places {
     expect found.any(it => model.covers(it, bearing, site.picture_width_cm, place))
+  }
+}
+
+test "a field whose corners are all sent twice is swept like any other" {
+  twice = Site { ..meadow(), outline: box(0, 0, 400, 100) + box(0, 0, 400, 100) }
+  expect cut_up(twice, 90.0) == cut_up(meadow(), 90.0)
+}
+
+test "the strips cover a field that touches itself or retraces its steps" (seed: u32, degrees: u8) {
+  var rng = random.new(seed)
+  site = Site {
+    ..meadow(),
+    outline: awkward_outline(edit rng, 5_000),
+    obstacles: List.filled_by(rng.below(2), _ => awkward_outline(edit rng, 2_500)),
+    launch: at(-50, 0),
+    picture_width_cm: [1_000, 2_500, 3_333][rng.below(3)],
+  }
+
+  site.check() catch :bad_outline { return }
+  places = model.places_in(site.outline, 997)
+  for bearing in [0.0, 45.0, 90.0, F64(degrees)] {
+    found = cut_up(site, bearing, 20_000.0)
+    for place in places {
+      expect found.any(it => model.covers(it, bearing, site.picture_width_cm, place))
+    }
   }
 }
 
