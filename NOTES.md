@@ -2,6 +2,7 @@
 
 ## Open questions
 - **Does the 95% rule apply to a field that's only centimetres wide, with no obstacles?** Rounding the strips to whole centimetres can cost one direction over 5% of such a field. A site with no obstacles is to keep its plan, so there every direction that has any strips counts as photographing all of it.
+- **Does ground that's under 2 cm wide have to be photographed?** Strips end on whole centimetres, so a sliver that thin, such as the tip of a very sharp corner, may get no strip, and then it isn't listed. Mending that would add strips that are a centimetre long to plans that are meant to stay as they are.
 - **Is ground that the outline goes around twice part of the field?** It's taken to be, since rule 5 forbids leaving ground out. So an outline whose corners are all sent twice over is swept like any other, and a ring within an outline is only a hole if it runs the opposite way.
 
 ## What must always hold

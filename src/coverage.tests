@@ -48,7 +48,7 @@ test "the share agrees with the model" (seed: u32, degrees: u8) {
 test "the share agrees with the model for an awkward outline" (seed: u32, degrees: u8) {
   var rng = random.new(seed), outline = List<Point>()
   step = [1, 7, 40][rng.below(3)]
-  while not geometry.has_area(outline) or geometry.crosses_itself(outline) {
+  while outline.is_empty() or geometry.crosses_itself(outline) {
     outline = List.filled_by(8, _ => at(step * rng.below(4), step * rng.below(4)))
   }
 

@@ -173,9 +173,8 @@ pub fn crosses_itself(corners: [Point]) -> Bool {
   ring.any(a => ring.any(b => a.straddles(b) and b.straddles(a)))
 }
 
-pub fn has_area(corners: [Point]) -> Bool {
-  sides(corners).any(side => corners.any(corner => side.side_of(corner) != 0))
-}
+// The outline has to be one that `border` can take.
+pub fn has_area(corners: [Point]) -> Bool { not border(corners).is_empty() }
 
 // Ground is enclosed however many times the outline goes around it.
 pub fn encloses(corners: [Point], point: Point) -> Bool { winding(corners, point) != 0 }

@@ -28,7 +28,7 @@ pub fn Site.check(self) fails Refusal {
     fail Refusal.too_far
   }
 
-  if not geometry.has_area(@outline) or geometry.crosses_itself(@outline) {
+  if geometry.crosses_itself(@outline) or not geometry.has_area(@outline) {
     fail Refusal.bad_outline
   }
 

@@ -13,6 +13,23 @@ test "an outline has to be a field's" {
   expect Site { ..meadow(), obstacles: [bow_tie()] }.check() fails :bad_obstacle
 }
 
+// Otherwise the land within a boundary that's walked both ways would be left out, and not listed.
+test "an outline that only retraces its steps encloses no ground" {
+  boundary = box(0, 0, 400, 100) + [at(0, 0)]
+  outline = boundary[..each(3..=5)]
+  expect Site { ..meadow(), outline: outline + outline.reversed() }.check() fails :bad_outline
+}
+
+test "an outline of any shape is accepted just when it encloses some ground" (seed: u32) {
+  var rng = random.new(seed)
+  site = Site { ..meadow(), outline: awkward_outline(edit rng, 2_000) }
+  if model.places_in(site.outline, 4_999).is_empty() {
+    expect site.check() fails :bad_outline
+  } else {
+    site.check()
+  }
+}
+
 test "every point has to be near the origin" {
   Site { ..meadow(), outline: box(-10_000, -10_000, 10_000, 10_000) }.check()
   expect Site { ..meadow(), outline: box(0, 0, 10_001, 9) }.check() fails :too_far

@@ -106,6 +106,21 @@ test "the strips cover a field that touches itself or retraces its steps" (seed:
   }
 }
 
+// It's moved a centimetre at a time across the line where two lanes meet, at a bearing of 90.
+test "the strips cover a spit of ground that's only 2 cm wide" {
+  y = each(3_997..=4_001)
+  spit =
+    [(0, y + 2), (-10_000, y + 2), (-10_000, y), (0, y)].map(((x, north)) => Point { x, y: north })
+  site = Site { ..meadow(), outline: box(0, 0, 400, 100) + spit }
+  places = model.places_in(site.outline, 9_999)
+  for degrees in 0..180 {
+    found = cut_up(site, F64(degrees))
+    for place in places {
+      expect found.any(it => model.covers(it, F64(degrees), site.picture_width_cm, place))
+    }
+  }
+}
+
 test "a strip that's blocked anywhere is blocked all along" (seed: u32, degrees: u8) {
   site = random_site(seed)
   clearance = F64(site.drone.clearance_cm)
