@@ -1,8 +1,9 @@
 // A slow, plain account of the rules, for the tests to judge the real code by. It calls none of
 // that code, and works in floats where the code is exact.
 import ./geometry { Point, Segment }
+import ./pilots { Pilots, Verdict }
 import ./site { Site }
-import ./survey { Flight, Survey }
+import ./survey { Flight, Reason, Survey }
 
 pub data Spot { x: F64, y: F64 }
 
@@ -15,11 +16,17 @@ pub fn along(line: Segment, fraction: F64) -> Spot {
 
 pub fn distance(a: Spot, b: Spot) -> F64 { (a.x - b.x).hypot(a.y - b.y) }
 
+// Returns the point of a straight line that's nearest to a place.
+pub fn nearest_between(from: Spot, to: Spot, place: Spot) -> Spot {
+  if from == to { return from }
+  (east, north) = (to.x - from.x, to.y - from.y)
+  reach = (place.x - from.x) * east + (place.y - from.y) * north
+  fraction = (reach / (east * east + north * north)).clamp(0.0, 1.0)
+  Spot { x: from.x + east * fraction, y: from.y + north * fraction }
+}
+
 pub fn distance_to_line(place: Spot, line: Segment) -> F64 {
-  (from, to) = (spot(line.from), spot(line.to))
-  if line.from == line.to { return distance(place, from) }
-  reach = (place.x - from.x) * (to.x - from.x) + (place.y - from.y) * (to.y - from.y)
-  distance(place, along(line, (reach / distance(from, to).powi(2)).clamp(0.0, 1.0)))
+  distance(place, nearest_between(spot(line.from), spot(line.to), place))
 }
 
 // The distance from b falls and then rises along a, so a search by thirds finds its least.
@@ -165,15 +172,19 @@ fn crossings(rings: [List<Spot>], y: F64) -> List<(F64, Int, Int)> {
   found.sorted_by(((x, _, _)) => x)
 }
 
+// A leg's time includes the turn at its end.
+pub fn seconds_for(site: Site, leg: Segment) -> F64 {
+  seconds_between(site, spot(leg.from), spot(leg.to)) + F64(site.drone.turn_seconds)
+}
+
 // The pilot's wind triangle: the drone heads into the crosswind, and the tailwind adds to what's
 // left.
-pub fn seconds_for(site: Site, leg: Segment) -> F64 {
-  (from, to) = (spot(leg.from), spot(leg.to))
+pub fn seconds_between(site: Site, from: Spot, to: Spot) -> F64 {
   (east, north) = (F64(site.wind.to_east_cm_s), F64(site.wind.to_north_cm_s))
   off_track = north.atan2(east) - (to.y - from.y).atan2(to.x - from.x)
   (tailwind, crosswind) = (east.hypot(north) * off_track.cos(), east.hypot(north) * off_track.sin())
   ground_speed = tailwind + (F64(site.drone.airspeed_cm_s).powi(2) - crosswind.powi(2)).sqrt()
-  distance(from, to) / ground_speed + F64(site.drone.turn_seconds)
+  distance(from, to) / ground_speed
 }
 
 // Fails the test unless a finished plan keeps the spec's rules, and its reasons are true.
@@ -190,18 +201,24 @@ pub fn audit(survey: Survey) {
 
   expect mentions.sorted() == List.filled_by(survey.strips.size, i => i)
 
-  // With nothing in the way, the quickest flight for a strip is a triangle.
-  if not survey.site.obstacles.is_empty() { return }
+  if survey.unreachable.is_empty() { return }
+  pilots = Pilots(survey.site)
   for left in survey.unreachable {
-    needed = seconds_alone(survey.site, survey.strips[left.strip])
-    for battery, seconds in survey.batteries {
-      if needed + 0.01 < usable_seconds(survey.site, seconds) {
-        expect left.reason == :out_of_batteries and survey.flights.any(it => it.battery == battery)
-      }
-    }
+    audit_reason(survey, left.reason, pilots.verdict(survey.strips[left.strip]))
+  }
+}
 
-    could_fit = survey.batteries.any(it => needed <= usable_seconds(survey.site, it))
-    expect left.reason == :out_of_range or (left.reason == :out_of_batteries and could_fit)
+fn audit_reason(survey: Survey, reason: Reason, verdict: Verdict) {
+  if verdict.is_surely_blocked() { expect reason == :blocked }
+  if verdict.is_surely_open { expect reason != :blocked }
+  if reason == :out_of_batteries {
+    expect survey.batteries.any(it => verdict.least <= usable_seconds(survey.site, it))
+  }
+
+  for battery, seconds in survey.batteries {
+    if verdict.most + 0.01 < usable_seconds(survey.site, seconds) {
+      expect reason == :out_of_batteries and survey.flights.any(it => it.battery == battery)
+    }
   }
 }
 
@@ -225,13 +242,4 @@ fn audit_flight(survey: Survey, flight: Flight) {
 
 fn usable_seconds(site: Site, battery: Int) -> F64 {
   F64(battery) * (1.0 - F64(site.drone.reserve_percent) / 100.0)
-}
-
-fn seconds_alone(site: Site, strip: Segment) -> F64 {
-  triangles = [(strip.from, strip.to), (strip.to, strip.from)].map(((start, end)) => {
-    legs = [(site.launch, start), (start, end), (end, site.launch)].filter(((a, b)) => a != b)
-    legs.sum(((from, to)) => seconds_for(site, Segment { from, to }))
-  })
-
-  F64(site.drone.takeoff_seconds + site.drone.landing_seconds) + min(triangles[0], triangles[1])
 }
