@@ -3,6 +3,9 @@
 // A detour only turns at a bend, which is a point just outside the clearance at an obstacle's
 // corner. Ways are compared by their cost, which is their length plus the distance that the drone
 // could have flown during its turns. Unlike a time in the wind, that's the same in both directions.
+//
+// The way between the launch point and a place decides whether that place is in range, so there
+// it's the quickest in the wind that's wanted, and ways are compared by their effort.
 import graph
 import math { pi, tau }
 import ./geometry { Point, Segment }
@@ -18,7 +21,14 @@ pub type Airspace {
   bends: List<Bend> = [],  // The first is the launch point, and there's a way from it to the rest.
 }
 
-data Bend { at: Point, neighbors: List<Size>, from_launch: Way, out_ms: Int, home_ms: Int }
+data Bend {
+  at: Point,
+  neighbors: List<Size>,
+  from_launch: Way,
+  effort: Int,
+  out_ms: Int,
+  home_ms: Int,
+}
 
 // The points include both ends.
 pub data Way { points: List<Point>, cost: Int }
@@ -55,6 +65,16 @@ pub fn Airspace.leg_cost(self, from: Point, to: Point) -> Int {
   from.squared_distance(to).isqrt() + 1 + @site.drone.turn_seconds * @site.drone.airspeed_cm_s
 }
 
+// This is in proportion to the leg's time there and back, and in calm air it equals its cost. A
+// steady wind adds the same to the difference between out and home on every way, so the way of
+// least effort is the quickest in both directions. Legs that are far beyond any battery count
+// alike.
+fn Airspace.leg_effort(self, from: Point, to: Point) -> u32 {
+  if from == to { return 0 }
+  cm = @site.drone.crosswind_cm(@site.wind, Segment { from, to })
+  u32(cm.to_int_clamped(0, 1 << 31) + 1)
+}
+
 pub fn Airspace.leg_ms(self, from: Point, to: Point) -> Int {
   @site.drone.leg_ms(@site.wind, Segment { from, to })
 }
@@ -63,6 +83,12 @@ pub fn Airspace.ms_along(self, points: [Point]) -> Int {
   var ms = 0
   for i in 1..points.size { ms += @leg_ms(points[i - 1], points[i]) }
   ms
+}
+
+fn Airspace.way_through(self, take points: List<Point>) -> Way {
+  var cost = 0
+  for i in 1..points.size { cost += @leg_cost(points[i - 1], points[i]) }
+  Way { points, cost }
 }
 
 // ## Laying out the bends
@@ -106,7 +132,7 @@ fn Airspace.linked(self, points: [Point]) -> List<Bend> {
   network = graph.Network.undirected(points.size, links) else panic("each link joins two points")
 
   // allow(slow-guard): it only looks at the one starting point.
-  paths = network.shortest_paths([0], links.map(((i, j)) => u32(@leg_cost(points[i], points[j]))))
+  paths = network.shortest_paths([0], links.map(((i, j)) => @leg_effort(points[i], points[j])))
 
   var bends = List<Bend>(), positions = Map<Int, Size>()
   for i in 0..points.size {
@@ -115,12 +141,13 @@ fn Airspace.linked(self, points: [Point]) -> List<Bend> {
 
   for i, at in points {
     path = paths.path(i) else continue
-    way = Way { points: path.nodes.map(node => points[node]), cost: path.cost }
+    way = @way_through(path.nodes.map(node => points[node]))
     bends.push(Bend {
       at,
       neighbors: network.successors(i)
         .map(node => positions.get(node) else panic("it's linked to a bend")),
       from_launch: way,
+      effort: path.cost,
       out_ms: @ms_along(way.points),
       home_ms: @ms_along(way.points.reversed()),
     })
@@ -136,12 +163,10 @@ pub fn Airspace.access(self, place: Point) -> Access? {
   if @is_clear(@site.launch, place) { return @access_by(0, place) }
   if not @is_clear(place, place) { return none }
 
-  costs = List.filled_by(
-    @bends.size,
-    i => (@bends[i].from_launch.cost + @leg_cost(@bends[i].at, place), i),
-  )
-  var cheapest = Heap.of(costs, (a, b) => a < b), suspect: Segment? = none
-  while cheapest.pop((a, b) => a < b) is some((_, i)) {
+  efforts =
+    List.filled_by(@bends.size, i => (@bends[i].effort + @leg_effort(@bends[i].at, place), i))
+  var quickest = Heap.of(efforts, (a, b) => a < b), suspect: Segment? = none
+  while quickest.pop((a, b) => a < b) is some((_, i)) {
     if @is_next_clear(@bends[i].at, place, edit suspect) { return @access_by(i, place) }
   }
 

@@ -1,5 +1,6 @@
+import ./drone { Wind }
 import ./model
-import ./samples { at, box, meadow, random_site }
+import ./samples { at, box, calm, meadow, random_site }
 
 const no_limit = Int.max_value()
 
@@ -67,14 +68,29 @@ test "a gate is used if it's wider than the clearance on both sides" {
   expect (metres_along(way.points) < 250.0) == (half_width == 6)
 }
 
+// The way around the fence's north end is longer than by its east end, but is across the wind.
+test "the way from the launch point is the quickest in the wind, and not the shortest" {
+  site = Site { ..meadow(), obstacles: [[at(150, 20), at(-20, 20), at(-20, 200), at(-20, 20)]] }
+  for (to_east_cm_s, goes_east) in [(0, true), (950, false)] {
+    airspace = Airspace(Site { ..site, wind: Wind { to_east_cm_s, to_north_cm_s: 0 } })
+    points = airspace.way_out(airspace.access(at(0, 40)) else panic("there's a way"))
+    expect points.any(it => it.x > at(150, 20).x) == goes_east
+  }
+}
+
 // `access` and `way` are separate searches, so each checks the other.
-test "both searches find equally cheap ways, which keep clear" (seed: u32) {
-  airspace = Airspace(random_site(seed))
+test "both searches find equally cheap ways, which keep clear" (seed: u32, is_calm: Bool) {
+  site = random_site(seed)
+  airspace = Airspace(if is_calm { Site { ..site, wind: calm } } else { site })
   for place in airspace.site.outline {
     (access, way) = (airspace.access(place), airspace.way(place, airspace.site.launch, no_limit))
-    expect access?.cost == way?.cost
+    expect (access is none) == (way is none)
+    if is_calm { expect access?.cost == way?.cost }
     if access is some(found) and way is some(back) {
+      // In a wind, one is the cheapest and the other is the quickest, to the rounding of each leg.
       points = airspace.way_out(found)
+      expect back.cost <= found.cost and found.cost == airspace.way_through(points).cost
+      expect found.home_ms <= airspace.ms_along(back.points) + 5 * (points.size + back.points.size)
       expect keeps_clear(airspace.site, points) and keeps_clear(airspace.site, back.points)
       expect found.out_ms == airspace.ms_along(points)
       expect found.home_ms == airspace.ms_along(points.reversed())

@@ -177,6 +177,27 @@ test "a site where every strip is blocked still gets a plan" {
   expect survey.flights.is_empty() and survey.unreachable.all(it => it.reason is :blocked)
 }
 
+test "a strip isn't given up because the shortest detour to it is slow in the wind" {
+  _ = planned(
+    Site {
+      outline: [at(300, 50), at(0, 50), at(0, 0)],
+      obstacles: [[at(0, 0)], [at(50, 0), at(0, 150), at(100, 0)]],
+      launch: at(-150, 0),
+      wind: Wind { to_east_cm_s: 60, to_north_cm_s: -79 },
+      picture_width_cm: 5_000,
+      drone: Drone {
+        airspeed_cm_s: 101,
+        takeoff_seconds: 0,
+        turn_seconds: 0,
+        landing_seconds: 0,
+        reserve_percent: 0,
+        clearance_cm: 0,
+      },
+    },
+    [3_000, 0, 14_400],
+  )
+}
+
 test "an awkward site is either refused or planned by the rules" (
   outline: [(Step, Step); 4],
   areas: [[(Step, Step); 3]; 2],

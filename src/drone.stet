@@ -31,6 +31,11 @@ fn Wind.squared_speed(self) -> Int {
   @to_east_cm_s * @to_east_cm_s + @to_north_cm_s * @to_north_cm_s
 }
 
+// Returns the tailwind on a leg, multiplied by the leg's length.
+fn Wind.along(self, leg: Segment) -> F64 {
+  F64((leg.to.x - leg.from.x) * @to_east_cm_s + (leg.to.y - leg.from.y) * @to_north_cm_s)
+}
+
 // A drone that's no faster than the wind can't come back from downwind.
 pub fn Drone.outruns(self, wind: Wind) -> Bool {
   wind.squared_speed() < @airspeed_cm_s * @airspeed_cm_s
@@ -39,6 +44,15 @@ pub fn Drone.outruns(self, wind: Wind) -> Bool {
 // Returns the average speed over the ground of a trip downwind and back, in centimetres a second.
 pub fn Drone.round_trip_speed(self, wind: Wind) -> F64 {
   F64(@airspeed_cm_s * @airspeed_cm_s - wind.squared_speed()) / F64(@airspeed_cm_s)
+}
+
+// Returns the length of a leg straight across the wind that would take as long as this one, there
+// and back, turns included. In calm air that's its own length, plus what's lost to a turn.
+pub fn Drone.crosswind_cm(self, wind: Wind, leg: Segment) -> F64 {
+  (tailwind, surplus) =
+    (wind.along(leg), F64(@airspeed_cm_s * @airspeed_cm_s - wind.squared_speed()))
+  (F64(leg.from.squared_distance(leg.to)) + tailwind * tailwind / surplus).sqrt()
+    + F64(@turn_seconds) * surplus.sqrt()
 }
 
 // Returns the latest time since takeoff at which the drone may start to land, which is negative if
@@ -62,8 +76,7 @@ pub fn Drone.can_fly(self, wind: Wind, leg: Segment, ms: FlightMs) -> Bool {
 pub fn Drone.leg_ms(self, wind: Wind, leg: Segment) -> Int {
   if leg.from == leg.to { return 0 }
 
-  (east, north) = (wind.to_east_cm_s, wind.to_north_cm_s)
-  tailwind = F64((leg.to.x - leg.from.x) * east + (leg.to.y - leg.from.y) * north)
+  tailwind = wind.along(leg)
   squared_length = F64(leg.from.squared_distance(leg.to))
   surplus = F64(@airspeed_cm_s * @airspeed_cm_s - wind.squared_speed())
   root = (tailwind * tailwind + surplus * squared_length).sqrt()

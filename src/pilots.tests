@@ -37,10 +37,10 @@ pub fn Pilots.new(site: Site) -> Pilots {
     cautious: Pilot { berth: 1.1 * clearance + 6.0, turn_seconds: 3.0 * turn + 0.01, stops: [] },
   }
 
-  launch = spot(site.launch)
-  pilots.bold.stops = pilots.explore(pilots.bold, launch)
-  if pilots.doorstep(launch) is some(start) {
-    pilots.cautious.stops = pilots.explore(pilots.cautious, start)
+  pilots.bold.stops = pilots.explore(pilots.bold, pilots.pad())
+  if pilots.doorstep(spot(site.launch)) is some(at) {
+    trip = pilots.extended(pilots.pad(), at, pilots.doorstep_seconds())
+    pilots.cautious.stops = pilots.explore(pilots.cautious, Stop { at, trip })
   }
 
   pilots
@@ -79,7 +79,7 @@ fn Pilots.bold_trip(self, place: Spot) -> Trip {
 fn Pilots.cautious_trip(self, place: Spot) -> Trip {
   if @straight_trip(place) is some(trip) { return trip }
   step = @doorstep(place) else return no_trip
-  @extended(Stop { at: step, trip: @trip_by_stops(@cautious, step) }, place, @cautious.turn_seconds)
+  @extended(Stop { at: step, trip: @trip_by_stops(@cautious, step) }, place, @doorstep_seconds())
 }
 
 // Nothing is quicker than a straight leg, so the pilots agree where there is one.
@@ -111,11 +111,18 @@ fn Pilots.doorstep(self, place: Spot) -> Spot? {
   Spot { x: wall.x + (place.x - wall.x) * scale, y: wall.y + (place.y - wall.y) * scale }
 }
 
+// A detour only turns at a few points around each corner, so it may overshoot a place that's beside
+// one, and come back. That's allowed one berth's length, into the wind.
+fn Pilots.doorstep_seconds(self) -> F64 {
+  wind = F64(@site.wind.to_east_cm_s).hypot(F64(@site.wind.to_north_cm_s))
+  @cautious.turn_seconds + @cautious.berth / (F64(@site.drone.airspeed_cm_s) - wind)
+}
+
 // ## The ways between stops
 
 // Finds the quickest way to each point of an octagon around each corner, by Dijkstra's method. In a
 // steady wind, the quickest way out is also the quickest way home.
-fn Pilots.explore(self, pilot: Pilot, start: Spot) -> List<Stop> {
+fn Pilots.explore(self, pilot: Pilot, start: Stop) -> List<Stop> {
   radius = 1.001 * pilot.berth / (pi / 8.0).cos()
   around = Set.of(@walls.map(wall => wall.from)).into_list().flat_map(corner => {
     List.filled_by(8, i => Spot {
@@ -127,7 +134,7 @@ fn Pilots.explore(self, pilot: Pilot, start: Spot) -> List<Stop> {
   var settled = List<Stop>()
   var waiting =
     around.filter(it => @keeps_off(it, it, pilot.berth)).map(at => Stop { at, trip: no_trip })
-  waiting.push(Stop { at: start, trip: @extended(@pad(), start, pilot.turn_seconds) })
+  waiting.push(start)
   while waiting.find_min_by(it => it.trip.out) is some(i) and waiting[i].trip != no_trip {
     stop = waiting.swap_remove(i)
     settled.push(stop)

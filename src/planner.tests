@@ -1,5 +1,6 @@
 import ./drone { Wind }
 import ./model
+import ./pilots { Pilots }
 import ./samples { at, box, meadow, random_site }
 import ./site { Site }
 import ./survey { Batteries, Flight }
@@ -76,6 +77,48 @@ test "any site's plan keeps the rules" (seed: u32, bearing: u8, batteries: [Seco
 test "with battery to spare, one flight takes every strip that isn't blocked" (seed: u32) {
   survey = planned(random_site(seed), [drone.max_battery_seconds, 600])
   expect survey.flights.size <= 1 and survey.unreachable.all(it => it.reason is :blocked)
+}
+
+// Returns what a plan for one strip alone says of it, which is none if the strip is flown.
+fn reason_alone(
+  airspace: Frozen<Airspace>,
+  strip: Segment,
+  battery: drone.BatterySeconds,
+) -> Reason? {
+  var survey = Survey(airspace.site, 0, [strip], [battery])
+  planner = Planner(airspace, [strip])
+  while not survey.is_complete { planner.next_step(survey).apply_to(edit survey) }
+  survey.unreachable.first()?.reason
+}
+
+// Drawn batteries are seldom near a strip's limit, so this tries those that are just either side.
+fn try_each_strip_alone(sample: Site, bearing: u8) {
+  site = Site { ..sample, drone: drone.Drone { ..sample.drone, reserve_percent: 0 } }
+  (airspace, pilots) = (Frozen.of(Airspace(site)), Pilots(site))
+  for strip in sweep.strips(site, F64(bearing), 50_000.0) else panic("there are too many strips") {
+    verdict = pilots.verdict(strip)
+    if (verdict.most + 0.01).ceil().to_int(0, drone.max_battery_seconds) is some(enough) {
+      expect reason_alone(airspace, strip, enough) is none
+    }
+
+    too_short = (verdict.least - 0.01).floor().to_int_clamped(0, drone.max_battery_seconds)
+    reason = reason_alone(airspace, strip, too_short)
+    expect reason == :out_of_range or (reason == :blocked and not verdict.is_surely_open)
+    if verdict.is_surely_blocked() { expect reason == :blocked }
+  }
+}
+
+test "a strip is flown on a battery that's enough for it, and not on one that's too short" (
+  seed: u32,
+  bearing: u8,
+  is_stormy: Bool,
+) {
+  var site = random_site(seed)
+  if is_stormy {
+    site.wind = Wind { to_east_cm_s: site.drone.airspeed_cm_s * 9 / 10, to_north_cm_s: 100 }
+  }
+
+  try_each_strip_alone(site, bearing)
 }
 
 type Few = Int where 0 <= it <= 4
