@@ -189,6 +189,32 @@ pub fn Airspace.way_out(self, access: Access) -> List<Point> {
   @bends[access.last_bend].from_launch.points + [access.place]
 }
 
+// ## Onto a strip
+
+// Returns where to join a line for its start, and where for its end, or none if it's blocked.
+// That's at the end itself if there's a way there. But an end in a nook between two obstacles'
+// clearances may be out of sight of every bend, and then it's reached along the line.
+pub fn Airspace.entrances(self, line: Segment) -> (Access, Access)? {
+  if not @is_clear(line.from, line.to) { return none }
+
+  (first, last) = (@access(line.from), @access(line.to))
+  anywhere = try (first else last else @access_along(line, F64.infinity()))
+  nook_cm = 2.0 * F64(@site.drone.clearance_cm)
+  (
+    first else @access_along(line, nook_cm) else anywhere,
+    last else @access_along(line.reversed(), nook_cm) else anywhere,
+  )
+}
+
+// Tries the point that's so far along the line, or its middle if that's nearer.
+fn Airspace.access_along(self, line: Segment, cm: F64) -> Access? {
+  fraction = min(cm / plane.along(line).length(), 0.5)
+  place = (plane.vector(line.from) + plane.along(line) * fraction).nearest_point()
+
+  // Rounding has moved the place a little off the line.
+  if @is_clear(place, line.from) and @is_clear(place, line.to) { @access(place) } else { none }
+}
+
 // ## Between two places
 
 // A way to a bend that the search has yet to follow. `bound` is the least that it could cost in

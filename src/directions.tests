@@ -198,6 +198,20 @@ test "a strip isn't given up because the shortest detour to it is slow in the wi
   )
 }
 
+test "a strip isn't given up because one of its ends is in a nook" {
+  _ = planned(
+    Site {
+      outline: [at(50, 100), at(150, 100), at(50, 0), at(200, 150)],
+      obstacles: [[at(0, 0), at(100, 100)], [at(250, 100), at(200, 250)], [at(100, 150)]],
+      launch: at(-50, 0),
+      wind: Wind { to_east_cm_s: 60, to_north_cm_s: -79 },
+      picture_width_cm: 5_000,
+      drone: Drone { airspeed_cm_s: 100, turn_seconds: 0, clearance_cm: 2_612 },
+    },
+    [3_000, 0, 14_400],
+  )
+}
+
 test "an awkward site is either refused or planned by the rules" (
   outline: [(Step, Step); 4],
   areas: [[(Step, Step); 3]; 2],

@@ -17,6 +17,8 @@ pub fn Point.squared_distance(self, other: Point) -> Int {
   (other.x - @x) * (other.x - @x) + (other.y - @y) * (other.y - @y)
 }
 
+pub fn Segment.reversed(self) -> Segment { Segment { from: @to, to: @from } }
+
 pub fn Segment.joins(self, a: Point, b: Point) -> Bool {
   (@from == a and @to == b) or (@from == b and @to == a)
 }
@@ -266,7 +268,7 @@ pub fn border(corners: [Point]) -> List<Segment> {
     east = winding(doubled, Point { x: from.x + to.x, y: from.y + to.y })
     (left, right) = if to.y <= from.y { (east, east - times) } else { (east + times, east) }
     if (left == 0) == (right == 0) { return none }
-    if right == 0 { piece } else { Segment { from: to, to: from } }
+    if right == 0 { piece } else { piece.reversed() }
   })
 }
 

@@ -98,13 +98,13 @@ fn Pilots.trip_by_stops(self, pilot: Pilot, place: Spot) -> Trip {
 }
 
 // The cautious pilot gets to a place that's near a wall from straight out in front of it. Returns
-// none in a nook, where there's more than one wall to step away from.
+// none in a nook, where a second wall leaves little room to turn.
 fn Pilots.doorstep(self, place: Spot) -> Spot? {
   berth = @cautious.berth
   near = @walls
     .map(wall => model.nearest_between(spot(wall.from), spot(wall.to), place))
-    .filter(it => distance(it, place) <= berth)
-  wall = near.first() else return place
+    .filter(it => distance(it, place) <= 1.5 * berth)
+  wall = near.first_where(it => distance(it, place) <= berth) else return place
   if near.any(it => distance(it, wall) > 0.001) { return none }
 
   scale = 1.001 * berth / distance(wall, place)

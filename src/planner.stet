@@ -11,8 +11,9 @@ const shortlist_size = 8
 
 pub type Planner { airspace: Frozen<Airspace>, strip_count: Size, passes: List<Pass> }
 
-// One strip, flown in one of its two directions. A strip that's blocked has no passes.
-data Pass { strip: Size, start: Access, end: Access, ms: Int }
+// One strip, flown in one of its two directions. A strip that's blocked has no passes. A pass
+// starts and ends where its `line` does, unless it has to back along the line to get out of a nook.
+data Pass { strip: Size, line: Segment, start: Access, end: Access, ms: Int }
 
 // A pass, and the way to its start from wherever the drone was.
 data Visit { way: List<Point>, pass: Pass }
@@ -22,14 +23,22 @@ pub type Step = fly(battery: Int, route: List<Waypoint>) | finish(List<Reason>)
 pub fn Planner.new(airspace: Frozen<Airspace>, strips: [Segment]) -> Planner {
   var passes = List<Pass>()
   for strip, line in strips {
-    if not airspace.is_clear(line.from, line.to) { continue }
-    from = airspace.access(line.from) else continue
-    to = airspace.access(line.to) else continue
-    passes.push(Pass { strip, start: from, end: to, ms: airspace.leg_ms(line.from, line.to) })
-    passes.push(Pass { strip, start: to, end: from, ms: airspace.leg_ms(line.to, line.from) })
+    (first, last) = airspace.entrances(line) else continue
+    passes.push(Pass(airspace, strip, line, first, last))
+    passes.push(Pass(airspace, strip, line.reversed(), last, first))
   }
 
   Planner { airspace, strip_count: strips.size, passes }
+}
+
+fn Pass.new(airspace: Airspace, strip: Size, line: Segment, start: Access, end: Access) -> Pass {
+  Pass {
+    strip,
+    line,
+    start,
+    end,
+    ms: airspace.ms_along([start.place, line.from, line.to, end.place]),
+  }
 }
 
 // Returns a flight for the first free battery that can photograph anything. If there's none, the
@@ -139,7 +148,9 @@ fn Planner.route(self, visits: [Visit]) -> List<Waypoint> {
   var waypoints: List<Waypoint> = [Waypoint { at: @airspace.site.launch, ms: @takeoff_ms() }]
   for visit in visits {
     for point in visit.way { @fly_to(edit waypoints, point, none) }
-    @fly_to(edit waypoints, visit.pass.end.place, visit.pass.strip)
+    @fly_to(edit waypoints, visit.pass.line.from, none)
+    @fly_to(edit waypoints, visit.pass.line.to, visit.pass.strip)
+    @fly_to(edit waypoints, visit.pass.end.place, none)
   }
 
   way_home = @airspace.way_out(visits[visits.size - 1].pass.end).reversed()

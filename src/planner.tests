@@ -1,7 +1,7 @@
 import ./drone { Wind }
 import ./model
 import ./pilots { Pilots }
-import ./samples { at, box, meadow, random_site }
+import ./samples { at, box, meadow, random_site, random_wooded_site }
 import ./site { Site }
 import ./survey { Batteries, Flight }
 import ./sweep
@@ -61,6 +61,16 @@ test "only the strips at an obstacle are blocked" {
   expect survey.left_out() == [(2, :blocked), (5, :blocked)]
 }
 
+// The trees' clearances overlap, so a lane that points between two of them ends in a nook.
+test "strips that end between the trees of a row are flown" {
+  rows: List<Int> = if each(true, false) { [200] } else { [100, 300] }
+  trees = rows.flat_map(x => List.filled_by(14, i => site.Corners([
+    Point { x: 100 * x, y: 900 * i - 1_250 },
+  ])))
+  survey = planned(Site { ..meadow(), obstacles: trees }, [2_400])
+  expect survey.left_out().map(((_, reason)) => reason) == List.filled(5 * rows.size, :blocked)
+}
+
 test "one side of a power line is finished before the other" {
   survey = planned(Site { ..meadow(), obstacles: [[at(200, -300), at(200, 400)]] }, [1_200])
   expect survey.strips_by_battery() == [(0, [0, 3, 6, 9, 12, 14, 11, 8, 5, 2])]
@@ -72,6 +82,14 @@ test "any site's plan keeps the rules" (seed: u32, bearing: u8, batteries: [Seco
   site = random_site(seed)
   _ = planned(site, batteries.map(it => it), bearing)
   _ = planned(Site { ..site, obstacles: [] }, batteries.map(it => it), bearing)
+}
+
+test "among rows of trees, one flight takes every strip that isn't blocked" (
+  seed: u32,
+  bearing: u8,
+) {
+  survey = planned(random_wooded_site(seed), [drone.max_battery_seconds, 600], bearing)
+  expect survey.flights.size <= 1 and survey.unreachable.all(it => it.reason is :blocked)
 }
 
 test "with battery to spare, one flight takes every strip that isn't blocked" (seed: u32) {
@@ -111,9 +129,10 @@ fn try_each_strip_alone(sample: Site, bearing: u8) {
 test "a strip is flown on a battery that's enough for it, and not on one that's too short" (
   seed: u32,
   bearing: u8,
+  is_wooded: Bool,
   is_stormy: Bool,
 ) {
-  var site = random_site(seed)
+  var site = if is_wooded { random_wooded_site(seed) } else { random_site(seed) }
   if is_stormy {
     site.wind = Wind { to_east_cm_s: site.drone.airspeed_cm_s * 9 / 10, to_north_cm_s: 100 }
   }

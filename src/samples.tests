@@ -101,6 +101,27 @@ pub fn random_hedged_site(seed: u32) -> Site {
   site
 }
 
+// A small field with rows of trees, and an awkward wood. Neighbors in a row are about twice the
+// clearance apart, so there are nooks and narrow gaps between them. It passes `Site.check`.
+pub fn random_wooded_site(seed: u32) -> Site {
+  var rng = random.new(seed), site = random_site(seed)
+  site.outline = box(0, 0, 120, 120)
+  site.obstacles = [awkward_outline(edit rng, 900)]
+  site.picture_width_cm = between(edit rng, 700, 2_000)
+  site.drone.clearance_cm = 500
+  for _ in 0..between(edit rng, 1, 3) {
+    (x, y) = (rng.below(12_000), rng.below(12_000))
+    (east, north) = (between(edit rng, 700, 1_050), between(edit rng, -300, 300))
+    for i in -4..4 {
+      site.obstacles.push([Point { x: x + i * east, y: y + i * north }])
+    }
+  }
+
+  while not site.has_clear_launch() { site.launch = anywhere(edit rng) }
+  site.check()
+  site
+}
+
 // An outline that may touch itself, retrace its steps, have holes and go around ground twice. Its
 // corners are on a grid of 7 by 7, with that spacing. It doesn't cross itself.
 pub fn awkward_outline(edit rng: random.Rng, spacing_cm: Int) -> List<Point> {
