@@ -1,7 +1,11 @@
+import random
 import ./drone { Drone, Wind }
 import ./geometry { Point }
 import ./model
-import ./samples { at, box, hedged, meadow, random_hedged_site, random_site }
+import ./pilots { Pilots }
+import ./samples {
+  at, awkward_outline, box, hedged, meadow, random_hedged_site, random_site, random_wooded_site,
+}
 import ./survey { Batteries, Survey }
 
 fn chosen(site: Site, battery: BatterySeconds = 1_200) -> Candidate {
@@ -102,11 +106,25 @@ test "an outline that repeats a corner gives only real bearings" {
   expect found.sorted_by(it => it) == List.filled_by(18, i => F64(10 * i))
 }
 
+test "the six longest sides are tried, longest first, and then every 10 degrees" {
+  outline = [
+    at(0, 0),
+    at(700, 30),
+    at(890, 600),
+    at(590, 990),
+    at(200, 880),
+    at(-80, 740),
+    at(-190, 330),
+  ]
+  found = bearings(Site { ..meadow(), outline }).map(it => it.round())
+  expect found == [88.0, 18.0, 142.0, 15.0, 74.0, 150.0] + List.filled_by(18, i => F64(10 * i))
+}
+
 // A direction's strips and time, and the share of the field that the model says it photographs.
 data Trial { strips: List<Segment>, ms: Int, share: F64 }
 
 fn trials(site: Site, battery: BatterySeconds) -> List<Trial> {
-  airspace = Frozen.of(Airspace(site))
+  (airspace, pilots) = (Frozen.of(Airspace(site)), Pilots(site))
   bearings(site).filter_map(bearing => {
     strips = try sweep.strips(site, bearing, longest_strip_cm(site, battery))
     flights = Planner(airspace, strips)
@@ -115,7 +133,12 @@ fn trials(site: Site, battery: BatterySeconds) -> List<Trial> {
 
     var unblocked = List<Segment>()
     for i, strip in strips {
-      if reasons[i] is not :blocked { unblocked.push(strip) }
+      // The planner's word is only taken for a strip behind a narrow gap, which it may call either.
+      verdict = pilots.verdict(strip)
+      if verdict.is_surely_open
+          or (not verdict.is_surely_blocked() and reasons[i] is not :blocked) {
+        unblocked.push(strip)
+      }
     }
 
     share = model.share_photographed(site, bearing, unblocked)
@@ -131,7 +154,17 @@ test "the quickest direction wins, of those that photograph 95% as much as the b
   is_hedged: Bool,
   battery: BatterySeconds,
 ) {
-  site = if is_hedged { random_hedged_site(seed) } else { random_site(seed) }
+  judge_direction(if is_hedged { random_hedged_site(seed) } else { random_site(seed) }, battery)
+}
+
+test "the same goes for an awkward outline among rows of trees" (seed: u32) {
+  var rng = random.new(seed)
+  site = Site { ..random_wooded_site(seed), outline: awkward_outline(edit rng, 2_000) }
+  site.check() catch :bad_outline { return }
+  judge_direction(site, 1_200)
+}
+
+fn judge_direction(site: Site, battery: BatterySeconds) {
   (tried, strips) = (trials(site, battery), chosen(site, battery).strips)
   winner = tried.first_where(it => it.strips == strips) else panic("the winner wasn't tried")
   most = tried.max_by(it => it.share)?.share else panic("nothing was tried")
