@@ -17,6 +17,10 @@ pub type Batteries = List<BatterySeconds>
 pub data Flight { number: Int, battery: Int, is_flown: Bool = false, route: List<Waypoint> }
 pub Flight is Json  // The tablet is sent all of it.
 
+spec fn Flight.repeats(self, other: Flight) -> Bool {
+  @battery == other.battery and @route == other.route
+}
+
 pub type Reason =
   | blocked           // It's within an obstacle's clearance, or there's no way to it.
   | out_of_range      // None of the batteries could photograph it and get home.
@@ -46,6 +50,18 @@ pub type Survey {
   // No battery is used twice.
   claim every battery in 0..@batteries.size { @flights.count(it => it.battery == battery) <= 1 }
 
+  // No two flights have the same number.
+  // allow(slow-guard): there's one flight for each battery at most.
+  claim every flight in @flights { @flights.count(it => it.number == flight.number) == 1 }
+
+  // Every number has been issued, and one that's withdrawn can only go back to the same flight.
+  // allow(slow-guard): there are no more withdrawn flights than batteries, either.
+  claim every flight in @flights + @withdrawn {
+    1 <= flight.number <= @last_number and every other in @flights + @withdrawn {
+      other.number != flight.number or other.repeats(flight)
+    }
+  }
+
   // No strip is assigned twice. Once the plan is complete, just the others are listed, once each.
   // allow(slow-guard): only the store reads a Survey, and a sweep has 2,000 strips at most.
   claim every strip in 0..@strips.size {
@@ -55,6 +71,19 @@ pub type Survey {
   }
 
   claim every method { keeps_flown(old self, self) }
+
+  // A number never comes to mean another flight, so a mark is for the flight that the tablet had.
+  claim every method {
+    @last_number >= old @last_number and every flight in @flights + @withdrawn {
+      flight.number > old @last_number or any earlier in old @flights + old @withdrawn {
+        earlier.number == flight.number and earlier.repeats(flight)
+      }
+    }
+  }
+
+  claim every method {
+    @site == old @site and @bearing_degrees == old @bearing_degrees and @strips == old @strips
+  }
 
   // No flight ever goes inside an obstacle. This isn't asked of a survey that's being read back,
   // since one that was saved before the rule was proved may break it.
@@ -70,7 +99,8 @@ pub fn Survey.new(
   strips: List<Segment>,
   batteries: Batteries,
 ) -> Survey {
-  claim stays_outside(result)
+  claim result.site == site and result.strips == strips and result.batteries == batteries
+  claim result.flights.is_empty() and stays_outside(result)
 
   Survey { site, bearing_degrees, strips, batteries }
 }
@@ -120,8 +150,20 @@ pub fn Survey.accepts(self, battery: Int, waypoints: [Waypoint]) -> Bool {
 }
 
 pub fn Survey.add_flight(edit self, battery: Int, waypoints: List<Waypoint>) {
+  claim @batteries == old @batteries
+  claim @flights.last() is some(added)
+    and @flights == old @flights + [added]
+    and added.battery == battery
+    and added.route == waypoints
+    and not added.is_flown
+
   if not @accepts(battery, waypoints) { panic("the planner proposed a flight that breaks a rule") }
   proof route.safe_route_stays_outside(@site, @batteries[battery], waypoints)
+
+  // The new flight has each of its strips once, and no other flight has them.
+  prove every strip in 0..@strips.size {
+    waypoints.count(it => it.strip == strip) <= if @is_assigned(strip) { 0 } else { 1 }
+  }
 
   // A flight that a replan leaves as it was keeps its number, since it may be in the air already.
   same = @withdrawn.first_where(it => it.battery == battery and it.route == waypoints)
@@ -133,7 +175,7 @@ pub fn Survey.add_flight(edit self, battery: Int, waypoints: List<Waypoint>) {
 // Lists every strip that no flight has. `reasons` has one for each of the survey's strips.
 pub fn Survey.finish(edit self, reasons: [Reason]) {
   require reasons.size == @strips.size
-  claim @is_complete and @flights == old @flights
+  claim @is_complete and @flights == old @flights and @batteries == old @batteries
 
   var left = List<Unreachable>()
   for strip, reason in reasons {
@@ -157,6 +199,13 @@ pub fn Survey.mark_flown(edit self, number: Int) fails Refusal {
   claim if succeeds { @flights.any(it => it.number == number and it.is_flown) }
   claim if fails { identical(self, old self) }
 
+  // Nothing else changes, in that flight or any other.
+  claim identical(self, Survey { ..old self, flights: @flights })
+  claim @flights.size == old @flights.size
+  claim every i, was in old @flights {
+    @flights[i] == Flight { ..was, is_flown: was.is_flown or was.number == number }
+  }
+
   position = @flights.find_where(it => it.number == number) else fail Refusal.no_such_flight
   @flights[position].is_flown = true
 }
@@ -168,6 +217,8 @@ pub fn Survey.report_battery(edit self, battery: Int, seconds: BatterySeconds) f
   claim succeeds
     == (0 <= battery <= old @batteries.size and battery < max_batteries and not is_spent)
   claim if succeeds { @batteries[battery] == seconds and not @is_complete }
+  claim if succeeds { @batteries.size == max(old @batteries.size, battery + 1) }
+  claim every other, held in old @batteries { other == battery or @batteries[other] == held }
   claim if succeeds { @flights == (old @flights).filter(it => it.is_flown) }
   claim if fails { identical(self, old self) }
 
