@@ -157,6 +157,12 @@ pub fn Survey.add_flight(edit self, battery: Int, waypoints: List<Waypoint>) {
     and added.route == waypoints
     and not added.is_flown
 
+  // A flight that a replan leaves as it was keeps its number, since it may be in the air already.
+  claim if (old @withdrawn).first_where(it => it.battery == battery and it.route == waypoints)
+      is some(same) {
+    @flights.last()?.number == same.number
+  }
+
   if not @accepts(battery, waypoints) { panic("the planner proposed a flight that breaks a rule") }
   proof route.safe_route_stays_outside(@site, @batteries[battery], waypoints)
 
@@ -165,7 +171,6 @@ pub fn Survey.add_flight(edit self, battery: Int, waypoints: List<Waypoint>) {
     waypoints.count(it => it.strip == strip) <= if @is_assigned(strip) { 0 } else { 1 }
   }
 
-  // A flight that a replan leaves as it was keeps its number, since it may be in the air already.
   same = @withdrawn.first_where(it => it.battery == battery and it.route == waypoints)
   number = same?.number else (@last_number + 1)
   @last_number = max(@last_number, number)
@@ -228,7 +233,9 @@ pub fn Survey.report_battery(edit self, battery: Int, seconds: BatterySeconds) f
 
   if @flights.any(it => it.is_flown and it.battery == battery) { fail Refusal.battery_flown }
 
-  @withdrawn = @flights.filter(it => not it.is_flown)
+  // A replan that's under way may not have got to some batteries, whose flights may be in the air.
+  @withdrawn =
+    @withdrawn.filter(it => not @is_in_use(it.battery)) + @flights.filter(it => not it.is_flown)
   @flights.retain(it => it.is_flown)
   if battery == @batteries.size { @batteries.push(seconds) } else { @batteries[battery] = seconds }
   @unreachable.clear()

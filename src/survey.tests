@@ -56,6 +56,19 @@ test "a strip has to be flown from end to end, in either direction" {
   expect not survey.accepts(0, by_way_of([(at(0, 10), none), (at(400, 10), each(-1, 1, 3))]))
 }
 
+// Another call to the survey can report while the first is still replanning.
+test "a flight that comes out the same keeps its number, even if a report interrupts the replan" {
+  var survey = three_strips()
+  for battery in 0..2 { survey.add_flight(battery, over(battery)) }
+  before = copy survey.flights
+
+  survey.report_battery(3, 100)
+  for battery in 0..each(0..=2) { survey.add_flight(battery, over(battery)) }
+  survey.report_battery(2, 100)
+  for battery in 0..2 { survey.add_flight(battery, over(battery)) }
+  expect survey.flights == before
+}
+
 test "the box holds 100 batteries at most" {
   var survey = three_strips()
   for battery in 4..100 { survey.report_battery(battery, 600) }
