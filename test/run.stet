@@ -1,6 +1,8 @@
 // Runs the built server, for what a simulation can't show: real sockets, threads, speed and memory.
 // It starts in an empty folder, with the program's path in PROGRAM and a free port in PORT.
+import cores
 import exec
+import io
 import json
 import math { tau }
 import net
@@ -102,6 +104,44 @@ fn survey_field(port: net.Port, plan: Plan) -> Int {
   opened.strips.size
 }
 
+// Counts a process's threads that are running, or only waiting for a processor. So unlike a time,
+// this doesn't depend on how busy the machine is.
+fn busy_threads(pid: Int) -> Int {
+  var busy = 0
+  for thread in io.list_names("/proc/{pid}/task") {
+    status = io.read_text(
+      "/proc/{pid}/task/{thread}/status"
+    ) catch io.Error { reason: :missing, .. } {
+      continue
+    }
+
+    if status.contains("State:\tR") { busy += 1 }
+  }
+
+  busy
+}
+
+// Watches a server that has only one call, until it has chosen a direction. Comparing them takes
+// about half of that time, and nothing else keeps two threads busy.
+fn check_directions_overlap(port: net.Port, pid: Int) {
+  socket = net.connect("127.0.0.1", port)
+  var call = listener.wrap_outgoing(socket.id(), 2m), samples = List<Int>()
+  call.send("{json.encode(Request.plan(Plan { ..largest_plan(), battery_seconds: [1_800] }))}\n")
+  reply = tasks.cancel_when_with(
+    edit samples,
+    () => call.read_line(1 << 20),
+    (edit seen) => while tasks.sleep(2ms) is :woke {
+      seen.push(busy_threads(pid) catch e { panic("can't see the server's threads: {e}") })
+    },
+  )
+  if json.decode_strict<Event>(reply) is not :survey(_) { panic("no direction was chosen") }
+
+  overlapping = samples.count(it => it >= 2)
+  if 5 * overlapping <= samples.size {
+    panic("directions were compared at once in only {overlapping} of {samples.size} samples")
+  }
+}
+
 fn main() {
   program = Env.get("PROGRAM") else panic("PROGRAM isn't set")
   port = settings.port("PORT") else panic("PORT isn't set")
@@ -109,6 +149,12 @@ fn main() {
   :started(server) = exec.start(command, exec.Start { output: :pipe, error: :inherit })
     else panic("the server didn't start")
   if Exec.stream(server, :output)?.next() is none { panic("the server didn't start") }
+
+  if cores.count() > 1 and io.exists("/proc/self/task") {
+    check_directions_overlap(port, Exec.pid(server))
+  } else {
+    Log.line("the use of threads isn't checked, since that takes several cores and /proc")
+  }
 
   (strip_count, _) = tasks.all(
     () => survey_field(port, largest_plan()),
