@@ -99,6 +99,8 @@ fn carry_out(edit call: Call?, request: Request) {
 }
 
 fn open_new(plan: protocol.Plan) -> Call {
+  claim Planner.next_step never called
+
   plan.site.check()
   airspace = compute(() => Frozen.of(Airspace(plan.site)))
   sweep =
@@ -111,21 +113,34 @@ fn open_new(plan: protocol.Plan) -> Call {
 // Brings the tablet up to date, and plans whatever is left. Each flight is on its way before the
 // next is begun. Returns the version that the tablet then has.
 fn Call.stream(edit self, edit connection: listener.Connection) -> Int {
+  claim before Planner.next_step(_, _) {
+    Call.send_news.calls.size == Planner.next_step.calls.size + 1
+  }
+
   loop {
     Saved { survey, version, .. } = state.find(@id)
-    for event in @told.catch_up(@id, survey) { connection.send(event.line()) }
+    @send_news(survey, edit connection)
     if survey.is_complete {
       @planner = none
       return version
     }
 
-    connection.flush()
     planner =
       @planner.take() else compute(() => Planner(Frozen.of(Airspace(survey.site)), survey.strips))
     step = compute(() => planner.next_step(survey))
     @planner = planner
     state.change(@id, only_at: version, latest => step.apply_to(edit latest))
   }
+}
+
+// If the plan is complete, the next read flushes the news.
+fn Call.send_news(edit self, survey: Survey, edit connection: listener.Connection) {
+  claim if succeeds and not survey.is_complete {
+    after listener.Connection.send(_, _) returned _ { listener.Connection.flush returned _ }
+  }
+
+  for event in @told.catch_up(@id, survey) { connection.send(event.line()) }
+  if not survey.is_complete { connection.flush() }
 }
 
 // Does long work on another thread, so that other calls are still answered.
