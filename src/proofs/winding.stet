@@ -46,9 +46,6 @@ proof fn apart_never_meet(leg: Segment, side: Segment, clearance: Int) {
   if meet(leg, side) {
     (p, q) = (left_of(side, leg.from), left_of(side, leg.to))
     (a, b) = (left_of(leg, side.from), left_of(leg, side.to))
-    leftness_is_bounded(side, leg.from)
-    leftness_is_bounded(side, leg.to)
-    prove p - q == b - a
     prove mix(side.from.x, side.to.x, -a, p - q) == mix(leg.from.x, leg.to.x, p, p - q)
     prove mix(side.from.y, side.to.y, -a, p - q) == mix(leg.from.y, leg.to.y, p, p - q)
     if p > q {
@@ -57,10 +54,6 @@ proof fn apart_never_meet(leg: Segment, side: Segment, clearance: Int) {
       prove are_far(leg, side, q - p, -p, a, clearance)
     }
   }
-}
-
-proof fn leftness_is_bounded(line: Segment, point: Point) {
-  claim -(1 << 50) < left_of(line, point) < 1 << 50
 }
 
 // ## One side
@@ -112,10 +105,10 @@ proof fn side_changes(side: Segment, leg: Segment, i: Int, steps: Int) {
 
   (p, q) = (left_of(side, leg.from), left_of(side, leg.to))
   (a, b) = (left_of(leg, side.from), left_of(leg, side.to))
+
+  // Leftness changes evenly along the leg, so what's left is only about these numbers.
   (x, y) = (mix(leg.from.x, leg.to.x, i, steps), mix(leg.from.y, leg.to.y, i, steps))
   prove leftness(side, x, y, steps) == mix(p, q, i, steps)
-  prove p - q == b - a
-  prove p * leg.to.y - q * leg.from.y == b * side.from.y - a * side.to.y
   part_changes(leg.from.y, leg.to.y, side.from.y, side.to.y, p, q, a, b, i, steps)
 }
 
@@ -138,10 +131,6 @@ proof fn part_changes(
       - crossing(a_y * steps, b_y * steps, mix(p_y, q_y, i, steps), mix(p, q, i, steps))
     == swept(b_y * steps, p_y * steps, mix(p_y, q_y, i, steps), i * b)
       - swept(a_y * steps, p_y * steps, mix(p_y, q_y, i, steps), i * a)
-
-  prove crossing(a_y, b_y, p_y, p) == crossing(a_y * steps, b_y * steps, p_y * steps, p * steps)
-  prove if changes_hand(i * a, i * b) { changes_hand(a, b) }
-  prove if changes_hand(p * steps, mix(p, q, i, steps)) { changes_hand(p, q) }
 
   crossing_changes(
     p_y * steps,
