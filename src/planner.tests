@@ -71,6 +71,13 @@ test "strips that end between the trees of a row are flown" {
   expect survey.left_out().map(((_, reason)) => reason) == List.filled(5 * rows.size, :blocked)
 }
 
+test "a strip with a nook at each end is joined in its middle" {
+  trees = [(20_000, 505), (20_000, 1_495), (21_400, 505), (21_400, 1_495)]
+  obstacles = trees.map(((x, y)) => site.Corners([Point { x, y }]))
+  survey = planned(Site { ..meadow(), outline: box(0, 0, 400, 20), obstacles }, [1_200])
+  expect survey.left_out() == [(1, :blocked), (3, :blocked)]
+}
+
 test "one side of a power line is finished before the other" {
   survey = planned(Site { ..meadow(), obstacles: [[at(200, -300), at(200, 400)]] }, [1_200])
   expect survey.strips_by_battery() == [(0, [0, 3, 6, 9, 12, 14, 11, 8, 5, 2])]
