@@ -72,7 +72,7 @@ test "strips that end between the trees of a row are flown" {
 }
 
 test "a strip with a nook at each end is joined in its middle" {
-  trees = [(20_000, 505), (20_000, 1_495), (21_400, 505), (21_400, 1_495)]
+  trees = [(20_000, 525), (20_000, 1_475), (21_150, 525), (21_150, 1_475)]
   obstacles = trees.map(((x, y)) => site.Corners([Point { x, y }]))
   survey = planned(Site { ..meadow(), outline: box(0, 0, 400, 20), obstacles }, [1_200])
   expect survey.left_out() == [(1, :blocked), (3, :blocked)]
