@@ -7,12 +7,13 @@
 
 ## What must always hold
 1. Every flight starts and ends at the launch point, and lands with its battery's reserve untouched, in the wind that I gave.
-2. No flight comes within my clearance of an obstacle that I marked.
+2. No flight comes within my clearance of an obstacle that I marked, or goes inside one.
 3. Each strip is in exactly one flight, or else I'm told that it's unreachable.
 4. A flight that I've marked as flown never changes, and its battery isn't used again.
 5. The strips cover my whole field, so no ground is left out without my being told.
 6. I get the first flight without waiting for the others to be planned.
 7. The chosen direction photographs at least 95% as much of my field as any other that was tried, whatever the field's shape and obstacles.
+8. A flight's number means that flight alone. A mark touches only its own flight, and a report only its own battery and the flights that aren't flown.
 
 ## Other rules
 - Each call lists the batteries set aside for its field. The server doesn't track a battery from one field to the next.
@@ -20,6 +21,8 @@
 - The outline isn't a fence, and only says what to photograph. A flight may leave it, so anything that mustn't be flown over has to be marked as an obstacle.
 - Ground that an obstacle's outline goes around twice is inside it. A ring within it that runs the opposite way is a courtyard, and a ring that's traced there and back is only a fence.
 - A saved survey whose launch point is inside an obstacle can't be resumed, and is refused as `launch_blocked`.
+- An outline that only retraces its steps encloses no ground, and is refused.
+- A strip's range is judged by the detour that's quickest in the wind, which may not be the shortest.
 - The direction is chosen once, and a replan keeps the same strips.
 - The directions that are tried are the field's six longest sides, and every 10°. Of those that photograph at least 95% as much as the best, the quickest wins. That's timed as one endless flight, without the trips home.
 - What a direction photographs is the area inside the outline that's under the pictures of its strips that aren't blocked, to within 0.2% of the field. Strips that are left out for range, or for want of batteries, count as photographed.

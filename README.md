@@ -59,27 +59,39 @@ The drone's defaults are `airspeed_cm_s` 1000, `takeoff_seconds` 20, `turn_secon
 A survey may have 100 batteries and 2,000 strips. On four cores, an ordinary field is planned in about 10 ms, and the hardest that were tried took under 2 s.
 
 ## How sure it is
-**Checked on every flight, by a check that's proved.** The planner isn't proved. Each flight that it proposes is checked in exact arithmetic before it's saved, and a failure would end the call. It's proved that no survey holds a flight that would fail this check, and that a flight which passes:
+**Checked on every flight, by a check that's proved.** The planner isn't proved. Each flight that it proposes is checked in exact arithmetic before it's saved, and a failure would end the call. It's proved that a survey takes no flight without this check, and that a flight which passes:
 - starts and ends at the launch point, needs no more than the drone's airspeed on any leg in the given wind, and lands with its battery's reserve left
-- never comes within the clearance of an obstacle's outline, at any point of any leg.
+- never comes within the clearance of an obstacle's outline, at any point of any leg
+- is never inside an obstacle, whatever its shape. A point is inside if the outline goes around it, as counted by its winding number.
 
-The same check refuses a flight that flies only part of a strip, or takes another flight's strip or battery.
+The same check refuses a flight that flies only part of a strip, or takes another flight's strip or battery. That it accepts safe flights is only tested.
 
-**Proved.**
-- In a finished plan, each strip is either in exactly one flight or listed once as unreachable.
-- Until the survey itself expires, no planning, mark or report changes or removes a flight that's marked as flown. The store also checks that on every save.
-- A battery report that's accepted records its seconds, and withdraws exactly the flights that aren't flown.
+A saved survey is checked again when it's read from disk, except that it may be from before the last rule above was proved. So its launch point is checked on each `resume`, and that step is only tested.
+
+**Proved, of a survey.**
+- In a finished plan, each strip is either in exactly one flight or listed once as unreachable. The reason that's given is only tested.
+- Until the survey itself expires, no planning, mark or report changes or removes a flight that's marked as flown. The store also checks that at run time, on every save.
+- No two flights share a battery or a number, and a number never comes to mean another route or battery.
+- A mark is accepted just when its flight is in the plan, and changes nothing but that flight's mark.
+- A battery report is accepted just when it's for an unflown battery, or the next new one within the limit. It records its seconds, leaves the other batteries alone, and withdraws exactly the flights that aren't flown.
+- Nothing changes the site, the direction or the strips.
+
+These proofs stop at the survey's methods. Passing a request to the right survey, and saving the result, are only tested.
+
+**Proved, of a call.** A call sends its news and flushes it before it plans each flight. That the news has the latest flight in it is only tested.
 
 **Only tested.**
-- A launch point inside an obstacle is refused, and the check accepts flights that are safe.
-- The strips cover the field, to within 2 cm.
-- The direction is the quickest of those that photograph at least 95% as much of the field as the best one tried. That's compared with a separate measurement of the ground, on generated sites with and without hedges.
-- The planner finds flights and detours, and gives true reasons for what it leaves out. Plans are good, but not the best possible.
+- A launch point is refused just when it's in or near an obstacle, including one that touches or retraces itself.
+- The strips cover the field to within 2 cm, including one that touches or retraces itself. A sliver of ground under 2 cm wide may be missed (see NOTES.md).
+- The direction is the quickest of those that photograph at least 95% as much of the field as the best one tried. A separate model measures the ground and says which strips are blocked. It takes the planner's word for each direction's time, and for strips in or behind a nook or a narrow gap.
+- The planner gives true reasons for what it leaves out. Among obstacles, they have to lie between those of a pilot who cuts corners and one who keeps a wide berth and turns slowly, so a strip that only just fits may be listed. Plans are good, but not the best possible.
+- A flight that a replan leaves the same keeps its number.
+- The directions are compared on several threads at once. That test needs Linux and two cores.
 - The tablet is sent just what was saved, with the first flight ahead of the rest.
 - What it was told survives crashes, disk faults and other calls to the same survey.
 
 ## The code
-- **survey** holds a plan and its rules, and relies on the exact checks in **route**, **drone**, **site** and **geometry**.
+- **survey** holds a plan and its rules, and relies on the exact checks in **route**, **drone**, **site** and **geometry**. src/proofs/winding.stet shows why a leg can't get inside an obstacle.
 - **directions** compares sweeps, **sweep** cuts the strips, **coverage** measures the ground under them, **airspace** finds detours, and **planner** makes the flights.
 - **talk** runs a call, **protocol** has its messages, **news** works out which to send, and **state** saves the surveys.
-- src/model.tests is a separate, plain account of the rules that the tests judge plans by.
+- src/model.tests is a separate, plain account of the rules that the tests judge plans by, and src/pilots.tests is its account of what can be flown among obstacles.
