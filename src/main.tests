@@ -301,6 +301,30 @@ test "calls that report at once end up with one plan, and a confirmed flight is 
   })
 }
 
+// Has call "a" send a line, and call "b" send another after that delay, while the disk is slow.
+// Returns all that each of them hears.
+fn send_overlapping(first: Str, delay: Duration, second: Str) -> (List<Event>, List<Event>) {
+  set_disk_fault(:slow(1s))
+  heard = tasks.all(
+    () => write_bytes_until("a", "{first}\n", 1m, _ => false),
+    () => {
+      _ = tasks.sleep(delay)
+      write_bytes_until("b", "{second}\n", 1m, _ => false)
+    },
+  )
+
+  set_disk_fault(:ok)
+  (events_in(heard.0.bytes()), events_in(heard.1.bytes()))
+}
+
+test "a flight that comes out the same can be marked while another call's report is being saved" {
+  with_server(() => {
+    _ = send("b", resume(id_in(send("a", plan))))
+    (_, b) = send_overlapping(battery(3, 100), 10ms, flown(1))
+    expect brief(b) == ["withdrawn [1, 2, 3]"] + whole_plan[1..] + ["flown 1"]
+  })
+}
+
 // This runs many times, with a crash, a power loss or a bad disk at each write in turn.
 test "whatever fails, what the tablet was told still stands" {
   with_server(() => {
