@@ -3,8 +3,8 @@ import io
 import json
 import tasks
 import server/scenarios {
-  checkpoint, day, move_clock, wait, power_loss, read_file, send_sigterm, set_disk_fault, start,
-  write_bytes, write_bytes_until,
+  checkpoint, close, day, move_clock, wait, power_loss, read_file, send_sigterm, set_disk_fault,
+  start, write_bytes, write_bytes_until,
 }
 import ./airspace { Airspace }
 import ./planner { Planner }
@@ -304,7 +304,7 @@ test "calls that report at once end up with one plan, and a confirmed flight is 
 // Has call "a" send a line, and call "b" send another after that delay, while the disk is slow.
 // Returns all that each of them hears.
 fn send_overlapping(first: Str, delay: Duration, second: Str) -> (List<Event>, List<Event>) {
-  set_disk_fault(:slow(1s))
+  set_disk_fault(:slow(1s), optional: true)  // Nothing is written if both are refused.
   heard = tasks.all(
     () => write_bytes_until("a", "{first}\n", 1m, _ => false),
     () => {
@@ -322,6 +322,44 @@ test "a flight that comes out the same can be marked while another call's report
     _ = send("b", resume(id_in(send("a", plan))))
     (_, b) = send_overlapping(battery(3, 100), 10ms, flown(1))
     expect brief(b) == ["withdrawn [1, 2, 3]"] + whole_plan[1..] + ["flown 1"]
+  })
+}
+
+// What each of two calls was refused, and the plan that they left. A flight's number is left out,
+// since it depends on how far a replan had got when the next one began.
+data Outcome { refusals: (List<Text>, List<Text>), flights: List<Flight> }
+
+// Opens a new survey on calls "a" and "b". `talk` returns what each of them hears.
+fn outcome_of(talk: fn() -> (List<Event>, List<Event>)) -> Outcome {
+  id = id_in(send("a", plan))
+  _ = send("b", resume(id))
+  (a, b) = talk()
+  flights = flights_in(send("c", resume(id))).map(it => Flight { ..it, number: 0 })
+  for call in ["a", "b", "c"] { close(call) }
+  Outcome {
+    refusals: (a.filter_map(it => error_code([it])), b.filter_map(it => error_code([it]))),
+    flights: flights.sorted_by(it => it.battery),
+  }
+}
+
+// Flight 4 only exists after some replans, and battery 4 is a new one.
+fn each_report() -> Text {
+  each(flown(1), flown(2), flown(4), battery(0, 600), battery(1, 100), battery(4, 300))
+}
+
+test "two calls' reports that overlap end as they would in one order or the other" {
+  (first, second) = (each_report(), each_report())
+  with_server(() => {
+    a_then_b = outcome_of(() => (send("a", first), send("b", second)))
+    b_then_a = outcome_of(() => {
+      b = send("b", second)
+      (send("a", first), b)
+    })
+
+    for delay in [0ms, 500ms, 1_500ms, 2_500ms] {
+      overlapped = outcome_of(() => send_overlapping(first, delay, second))
+      expect overlapped == a_then_b or overlapped == b_then_a
+    }
   })
 }
 
