@@ -35,6 +35,6 @@
 - Flights may be marked as flown in any order, and a mark can't be undone. A flight that was cut short shouldn't be marked: report its battery as 0 seconds, and all its strips are planned again.
 - A flight that a replan has changed can't be marked under its old number. If it was flown anyway, its battery has to be reported as 0 seconds.
 - A battery can't be reported once its flight is flown. One that's been recharged is added as a new battery.
-- A request that arrives during a stream is handled after its `done`.
+- A request that arrives during a stream is handled after its `done`. So is a mark that another call's report gets just ahead of.
 - Every call that has a survey open is told of changes that other calls make to it.
 - A call ends after six hours of silence. A survey, with its flown flights, is removed 30 days after its last change.

@@ -86,6 +86,7 @@ These proofs stop at the survey's methods. Passing a request to the right survey
 - The direction is the quickest of those that photograph at least 95% as much of the field as the best one tried. A separate model measures the ground and says which strips are blocked. It takes the planner's word for each direction's time, and for strips in or behind a nook or a narrow gap.
 - The planner gives true reasons for what it leaves out. Among obstacles, they have to lie between those of a pilot who cuts corners and one who keeps a wide berth and turns slowly, so a strip that only just fits may be listed. Plans are good, but not the best possible.
 - A flight that a replan leaves the same keeps its number.
+- Marks and reports that overlap, on two calls, end as they would one after the other.
 - The directions are compared on several threads at once. That test needs Linux and two cores.
 - The tablet is sent just what was saved, with the first flight ahead of the rest.
 - What it was told survives crashes, disk faults and other calls to the same survey.

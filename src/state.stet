@@ -49,20 +49,26 @@ pub fn find(id: Str) -> Saved {
   database.state().surveys.get(id) else fail Refusal.no_such_survey
 }
 
-// Returns once the edit is on disk. If it was worked out from some version, pass that as `only_at`,
-// and nothing is done if another call has changed the survey since.
-pub fn change<E: Copy + Owned>(
+// Returns once the edit is on disk.
+pub fn change<E: Copy + Owned>(id: Str, make_edit: pure fn(edit Survey) fails E) {
+  _ = change_if(id, _ => true, make_edit)
+}
+
+// Makes the edit only if `is_ready` holds once other calls' changes have been made, and returns
+// whether it did.
+pub fn change_if<E: Copy + Owned>(
   id: Str,
-  only_at: Int? = none,
+  is_ready: pure fn(Saved) -> Bool,
   make_edit: pure fn(edit Survey) fails E,
-) {
+) -> Bool {
   database.change(rules.no_caller(), (state, tx) => {
     var saved = state.surveys.get(id) else fail Refusal.no_such_survey
-    if only_at is some(version) and version != saved.version { return }
+    if not is_ready(saved) { return false }
     make_edit(edit saved.survey)
     saved.version += 1
     saved.changed_at = tx.now
     state.surveys.put(id, saved)
+    true
   })
 }
 

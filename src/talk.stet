@@ -53,7 +53,7 @@ fn converse(edit connection: listener.Connection) {
       return connection.send(protocol.problem("bad_request", e.public_message()).line())
     }
 
-    carry_out(edit call, request) catch Refusal(reason) {
+    carry_out(edit connection, edit call, request) catch Refusal(reason) {
       connection.send(protocol.refused(reason).line())
     }
   }
@@ -76,7 +76,7 @@ fn next_line(edit connection: listener.Connection, edit call: Call?) -> List<u8>
 }
 
 // A request only changes the survey. Its reply is the news of that change.
-fn carry_out(edit call: Call?, request: Request) {
+fn carry_out(edit connection: listener.Connection, edit call: Call?, request: Request) {
   if call is not none and request is :plan(_) | :resume(_) { fail Refusal.already_open }
 
   match request {
@@ -88,8 +88,7 @@ fn carry_out(edit call: Call?, request: Request) {
     }
     :flown(report) => {
       edit open = call else fail Refusal.no_survey
-      state.change(open.id, survey => survey.mark_flown(report.flight))
-      open.told.confirm_flown(report.flight)
+      open.mark_flown(report.flight, edit connection)
     }
     :battery(report) => {
       open = call else fail Refusal.no_survey
@@ -108,6 +107,16 @@ fn open_new(plan: protocol.Plan) -> Call {
   planner = compute(() => Planner(airspace, sweep.strips))
   survey = Survey(plan.site, sweep.bearing_degrees, sweep.strips, plan.battery_seconds)
   Call { id: state.add(survey), planner }
+}
+
+// A replan takes every unflown flight out of the plan, even those that it will put back. So if
+// another call has just begun one, the mark waits until it's finished.
+fn Call.mark_flown(edit self, number: Int, edit connection: listener.Connection) {
+  while not state.change_if(@id, it => it.survey.is_complete, it => it.mark_flown(number)) {
+    _ = @stream(edit connection)
+  }
+
+  @told.confirm_flown(number)
 }
 
 // Brings the tablet up to date, and plans whatever is left. Each flight is on its way before the
@@ -129,7 +138,9 @@ fn Call.stream(edit self, edit connection: listener.Connection) -> Int {
       @planner.take() else compute(() => Planner(Frozen.of(Airspace(survey.site)), survey.strips))
     step = compute(() => planner.next_step(survey))
     @planner = planner
-    state.change(@id, only_at: version, latest => step.apply_to(edit latest))
+
+    // If another call has changed the survey meanwhile, the step is worked out again.
+    _ = state.change_if(@id, it => it.version == version, latest => step.apply_to(edit latest))
   }
 }
 
