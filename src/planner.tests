@@ -78,6 +78,12 @@ test "a strip with a nook at each end is joined in its middle" {
   expect survey.left_out() == [(1, :blocked), (3, :blocked)]
 }
 
+test "a field is flown from a launch point in a nook between two trees" {
+  trees = [19_518, 20_462].map(x => site.Corners([Point { x, y: -1_800 }]))
+  site = Site { ..meadow(), obstacles: trees, launch: at(200, -20) }
+  expect planned(site, [1_200]).left_out() == []
+}
+
 test "one side of a power line is finished before the other" {
   survey = planned(Site { ..meadow(), obstacles: [[at(200, -300), at(200, 400)]] }, [1_200])
   expect survey.strips_by_battery() == [(0, [0, 3, 6, 9, 12, 14, 11, 8, 5, 2])]
