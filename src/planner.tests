@@ -1,7 +1,9 @@
+import math { tau }
+import random
 import ./drone { Wind }
 import ./model
 import ./pilots { Pilots }
-import ./samples { at, box, meadow, random_site, random_wooded_site }
+import ./samples { at, box, meadow, offset, random_pair, random_site, random_wooded_site }
 import ./site { Site }
 import ./survey { Batteries, Flight }
 import ./sweep
@@ -82,6 +84,45 @@ test "a field is flown from a launch point in a nook between two trees" {
   trees = [19_518, 20_462].map(x => site.Corners([Point { x, y: -1_800 }]))
   site = Site { ..meadow(), obstacles: trees, launch: at(200, -20) }
   expect planned(site, [1_200]).left_out() == []
+}
+
+// Returns places that are a few centimetres clear of the obstacles, as deep as can be in the nooks
+// near the origin.
+fn places_in_nooks(site: Site, edit rng: random.Rng) -> List<Point> {
+  clearance = F64(site.drone.clearance_cm)
+  List.filled_by(8, _ => {
+    angle = tau * rng.float()
+    var place = offset(at(0, 0), angle, 0.1 * clearance * rng.float())
+    while model.distance_to_obstacles(site, Segment { from: place, to: place }) < clearance + 3.0 {
+      place = offset(place, angle, 0.02 * clearance + 2.0)
+    }
+
+    place
+  })
+}
+
+// Two convex obstacles can't shut anything in, so this needs no pilot to say what can be reached.
+test "where obstacles enclose nothing, only what's within their clearance is blocked" (seed: u32) {
+  var rng = random.new(seed)
+  for _ in 0..10 { fly_around_a_pair(edit rng) }
+}
+
+fn fly_around_a_pair(edit rng: random.Rng) {
+  var site = Site { ..meadow(), outline: box(-200, -200, 200, 200), picture_width_cm: 5_000 }
+  site.drone.clearance_cm = [100, 500, 2_612, 10_000][rng.below(4)]
+  site.obstacles = random_pair(edit rng, site.drone.clearance_cm)
+  places = places_in_nooks(site, edit rng)
+  lanes = sweep.strips(site, 180.0 * rng.float(), 50_000.0) else panic("there are too many strips")
+  strips = (lanes + model.ring(places)).filter(strip => {
+    strip.from != strip.to
+      and model.distance_to_obstacles(site, strip) > F64(site.drone.clearance_cm) + 1.0
+  })
+
+  for launch in places + [at(-300, 0)] {
+    var survey = Survey(Site { ..site, launch }, 0, strips, [drone.max_battery_seconds])
+    finish_planning(edit survey)
+    expect survey.left_out() == []
+  }
 }
 
 test "one side of a power line is finished before the other" {

@@ -42,11 +42,7 @@ fn between(edit rng: random.Rng, low: Int, high: Int) -> Int { low + rng.below(h
 fn blob(edit rng: random.Rng, centre: Point, radius_cm: Int, corners: Size) -> List<Point> {
   List.filled_by(corners, i => {
     angle = tau * (F64(i) + 0.4 * rng.float()) / F64(corners)
-    reach = F64(radius_cm) * (0.3 + 0.7 * rng.float())
-    Point {
-      x: centre.x + ((reach * angle.cos()).to_int() else panic("it's finite")),
-      y: centre.y + ((reach * angle.sin()).to_int() else panic("it's finite")),
-    }
+    offset(centre, angle, F64(radius_cm) * (0.3 + 0.7 * rng.float()))
   })
 }
 
@@ -120,6 +116,29 @@ pub fn random_wooded_site(seed: u32) -> Site {
   while not site.has_clear_launch() { site.launch = anywhere(edit rng) }
   site.check()
   site
+}
+
+// Two poles, wires or sheds that are about twice the clearance apart, or less, so that there's a
+// nook on each side of where they're nearest. That's close to the origin.
+pub fn random_pair(edit rng: random.Rng, clearance_cm: Int) -> List<site.Corners> {
+  (angle, gap) = (tau * rng.float(), F64(clearance_cm) * (1.0 + 1.2 * rng.float()))
+  [angle, angle + tau / 2.0].map(away => {
+    near = offset(at(0, 0), away, gap / 2.0)
+    (slant, length) = (away + tau * (rng.float() - 0.5) / 2.0, 100.0 + 3_000.0 * rng.float())
+    site.Corners(match rng.below(5) {
+      0 => [near, offset(near, slant, length)]
+      1 => [offset(near, away + tau / 4.0, length), offset(near, away - tau / 4.0, length)]
+      2 => [near, offset(near, slant, length), offset(near, away, length)]
+      else => [near]
+    })
+  })
+}
+
+pub fn offset(from: Point, angle: F64, cm: F64) -> Point {
+  Point {
+    x: from.x + ((cm * angle.cos()).to_int() else panic("it's finite")),
+    y: from.y + ((cm * angle.sin()).to_int() else panic("it's finite")),
+  }
 }
 
 // An outline that may touch itself, retrace its steps, have holes and go around ground twice. Its
