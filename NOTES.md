@@ -29,8 +29,8 @@
 - A strip's pictures cover a rectangle as long as the strip and one picture wide. It's square to the sweep's direction, even where rounding has turned a short strip.
 - The piece of a lane that's within an obstacle's clearance is a strip of its own, and is listed as blocked. Its pictures are lost even for the ground beside the obstacle.
 - A strip over 500 m is divided if it's longer than an eighth of the best battery's range.
-- A gap between two obstacles that's barely wider than twice the clearance may be treated as closed. So may the mouth of a nook that the launch point is in, unless there's a straight way out.
-- A strip that ends in a nook between two obstacles' clearances is still flown, if need be by backing along it with the camera off. Its range is judged by the way that was found, which in a nook may not be the quickest.
+- A gap between two obstacles that's barely wider than twice the clearance may be treated as closed.
+- A nook between two obstacles' clearances doesn't block a launch point or a strip that's in it. If need be, the drone steps out of the nook, or backs along the strip with the camera off. Range is judged by the way that was found, which in a nook may not be the quickest.
 - A battery that's too short for any strip that's left is passed over.
 - Flights may be marked as flown in any order, and a mark can't be undone. A flight that was cut short shouldn't be marked: report its battery as 0 seconds, and all its strips are planned again.
 - A flight that a replan has changed can't be marked under its old number. If it was flown anyway, its battery has to be reported as 0 seconds.

@@ -84,7 +84,7 @@ These proofs stop at the survey's methods. Passing a request to the right survey
 - A launch point is refused just when it's in or near an obstacle, including one that touches or retraces itself.
 - The strips cover the field to within 2 cm, including one that touches or retraces itself. A sliver of ground under 2 cm wide may be missed (see NOTES.md).
 - The direction is the quickest of those that photograph at least 95% as much of the field as the best one tried. A separate model measures the ground and says which strips are blocked. It takes the planner's word for each direction's time, and for strips in or behind a nook or a narrow gap.
-- The planner gives true reasons for what it leaves out. Among obstacles, they have to lie between those of a pilot who cuts corners and one who keeps a wide berth and turns slowly, so a strip that only just fits may be listed. Plans are good, but not the best possible.
+- The planner gives true reasons for what it leaves out. Among obstacles, they have to lie between those of a pilot who cuts corners and one who keeps a wide berth and turns slowly, so a strip that only just fits may be listed. Those pilots don't enter nooks, so a launch point or a strip in one is tested between two obstacles that enclose nothing. Plans are good, but not the best possible.
 - A flight that a replan leaves the same keeps its number.
 - Marks and reports that overlap, on two calls, end as they would one after the other.
 - The directions are compared on several threads at once. That test needs Linux and two cores.

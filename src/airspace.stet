@@ -1,8 +1,9 @@
 // Finds ways around a site's obstacles.
 //
 // A detour only turns at a bend, which is a point just outside the clearance at an obstacle's
-// corner. Ways are compared by their cost, which is their length plus the distance that the drone
-// could have flown during its turns. Unlike a time in the wind, that's the same in both directions.
+// corner, or a doorstep of the launch point. Ways are compared by their cost, which is their length
+// plus the distance that the drone could have flown during its turns. Unlike a time in the wind,
+// that's the same in both directions.
 //
 // The way between the launch point and a place decides whether that place is in range, so there
 // it's the quickest in the wind that's wanted, and ways are compared by their effort.
@@ -39,8 +40,8 @@ pub data Access { place: Point, last_bend: Size, cost: Int, out_ms: Int, home_ms
 // The site has to have passed `Site.check`.
 pub fn Airspace.new(site: Site) -> Airspace {
   var airspace = Airspace { site, walls: site.walls() }
-  radius = F64(site.drone.clearance_cm) + plane.rounding_margin_cm
-  around = site.obstacles.flat_map(corners => bends_around(corners, radius))
+  around = site.obstacles.flat_map(corners => bends_around(corners, airspace.radius()))
+    + airspace.doorsteps(site.launch)
   airspace.bends = airspace.linked([site.launch] + around.filter(it => airspace.is_clear(it, it)))
   airspace
 }
@@ -92,6 +93,26 @@ fn Airspace.way_through(self, take points: List<Point>) -> Way {
 }
 
 // ## Laying out the bends
+
+// How far a detour keeps from an obstacle.
+fn Airspace.radius(self) -> F64 { F64(@site.drone.clearance_cm) + plane.rounding_margin_cm }
+
+// A place that's nearer to a wall than the bends are may be in a nook, out of sight of them all.
+// Returns points that it can fly straight out to. The edges of a nook's mouth run square to the
+// lines from its walls to the place, so those are the directions that are tried.
+fn Airspace.doorsteps(self, place: Point) -> List<Point> {
+  here = plane.vector(place)
+  furthest_bend = @radius() / (max_turn / 2.0).cos() + plane.rounding_margin_cm
+  var points = List<Point>()
+  for wall in @walls {
+    away = here - here.nearest_on(wall)
+    if away.length() > furthest_bend { continue }
+    step = Vector { x: away.angle().cos(), y: away.angle().sin() }.left() * @radius()
+    for point in [here + step, here - step] { points.push_unique(point.nearest_point()) }
+  }
+
+  points.filter(it => @is_clear(place, it))
+}
 
 // Returns points on the outer side of each corner, such that the legs between them stay `radius`
 // from it. Those for a hollow corner are inside the obstacle, where no way leads.
@@ -193,12 +214,16 @@ pub fn Airspace.way_out(self, access: Access) -> List<Point> {
 
 // Returns where to join a line for its start, and where for its end, or none if it's blocked.
 // That's at the end itself if there's a way there. But an end in a nook between two obstacles'
-// clearances may be out of sight of every bend, and then it's reached along the line.
+// clearances may be out of sight of every bend, and then it's reached along the line. If the whole
+// line is in a nook, each end is reached from a doorstep.
 pub fn Airspace.entrances(self, line: Segment) -> (Access, Access)? {
   if not @is_clear(line.from, line.to) { return none }
 
   (first, last) = (@access(line.from), @access(line.to))
-  anywhere = try (first else last else @access_along(line, F64.infinity()))
+  anywhere = first
+    else last
+    else @access_along(line, F64.infinity())
+    else return (try @access_by_doorstep(line.from), try @access_by_doorstep(line.to))
   nook_cm = 2.0 * F64(@site.drone.clearance_cm)
   (
     first else @access_along(line, nook_cm) else anywhere,
@@ -213,6 +238,10 @@ fn Airspace.access_along(self, line: Segment, cm: F64) -> Access? {
 
   // Rounding has moved the place a little off the line.
   if @is_clear(place, line.from) and @is_clear(place, line.to) { @access(place) } else { none }
+}
+
+fn Airspace.access_by_doorstep(self, place: Point) -> Access? {
+  @doorsteps(place).filter_map(it => @access(it)).min_by(it => it.cost)
 }
 
 // ## Between two places

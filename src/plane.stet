@@ -32,6 +32,12 @@ pub fn Vector.relative_to(self, axis: Vector) -> Vector {
   Vector { x: @dot(axis), y: @dot(axis.left()) }
 }
 
+pub fn Vector.nearest_on(self, segment: Segment) -> Vector {
+  (start, line) = (vector(segment.from), along(segment))
+  if segment.from == segment.to { return start }
+  start + line * ((self - start).dot(line) / line.dot(line)).clamp(0.0, 1.0)
+}
+
 pub fn Vector.nearest_point(self) -> Point { Point { x: on_grid(@x), y: on_grid(@y) } }
 
 fn on_grid(cm: F64) -> Coordinate {

@@ -12,7 +12,7 @@ const shortlist_size = 8
 pub type Planner { airspace: Frozen<Airspace>, strip_count: Size, passes: List<Pass> }
 
 // One strip, flown in one of its two directions. A strip that's blocked has no passes. A pass
-// starts and ends where its `line` does, unless it has to back along the line to get out of a nook.
+// starts and ends where its `line` does, unless an end of the line is in a nook.
 data Pass { strip: Size, line: Segment, start: Access, end: Access, ms: Int }
 
 // A pass, and the way to its start from wherever the drone was.
