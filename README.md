@@ -63,8 +63,9 @@ A survey may have 100 batteries and 2,000 strips. On four cores, an ordinary fie
 - starts and ends at the launch point, needs no more than the drone's airspeed on any leg in the given wind, and lands with its battery's reserve left
 - never comes within the clearance of an obstacle's outline, at any point of any leg
 - is never inside an obstacle, whatever its shape. A point is inside if the outline goes around it, as counted by its winding number.
+- flies each of its strips from one end to the other
 
-The same check refuses a flight that flies only part of a strip, or takes another flight's strip or battery. That it accepts safe flights is only tested.
+The same check refuses a flight that takes another flight's strip or battery. That it accepts safe flights is only tested.
 
 A saved survey is checked again when it's read from disk, except that it may be from before the last rule above was proved. So its launch point is checked on each `resume`, and that step is only tested.
 

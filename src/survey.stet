@@ -150,7 +150,7 @@ pub fn Survey.accepts(self, battery: Int, waypoints: [Waypoint]) -> Bool {
 }
 
 pub fn Survey.add_flight(edit self, battery: Int, waypoints: List<Waypoint>) {
-  claim @batteries == old @batteries
+  claim @batteries == old @batteries and @replans == old @replans
   claim @flights.last() is some(added)
     and @flights == old @flights + [added]
     and added.battery == battery
@@ -181,6 +181,7 @@ pub fn Survey.add_flight(edit self, battery: Int, waypoints: List<Waypoint>) {
 pub fn Survey.finish(edit self, reasons: [Reason]) {
   require reasons.size == @strips.size
   claim @is_complete and @flights == old @flights and @batteries == old @batteries
+  claim @replans == old @replans
 
   var left = List<Unreachable>()
   for strip, reason in reasons {
@@ -227,6 +228,9 @@ pub fn Survey.report_battery(edit self, battery: Int, seconds: BatterySeconds) f
   claim if succeeds { @flights == (old @flights).filter(it => it.is_flown) }
   claim if fails { identical(self, old self) }
 
+  // The count is how a call learns that its tablet's flights have been withdrawn.
+  claim if succeeds { @replans == old @replans + 1 }
+
   if not (0 <= battery <= @batteries.size and battery < max_batteries) {
     fail Refusal.no_such_battery
   }
@@ -248,5 +252,18 @@ pub proof fn every_flight_is_safe(survey: Survey) {
   claim every flight in survey.flights {
     route.gets_home(survey.site, survey.batteries[flight.battery], flight.route)
       and route.avoids_obstacles(survey.site, flight.route)
+      and flies_its_strips(flight.route, survey.strips)
+  }
+}
+
+// A strip only counts as a flight's if one of its legs goes from one end of it to the other.
+spec fn flies_its_strips(waypoints: [Waypoint], strips: [Segment]) -> Bool {
+  every i, waypoint in waypoints {
+    if waypoint.strip is some(id) {
+      i > 0 and 0 <= id < strips.size and {
+        ends = (waypoints[i - 1].at, waypoint.at)
+        ends == (strips[id].from, strips[id].to) or ends == (strips[id].to, strips[id].from)
+      }
+    }
   }
 }
