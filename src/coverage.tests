@@ -45,7 +45,7 @@ test "the share agrees with the model" (seed: u32, degrees: u8) {
 }
 
 // On so coarse a grid, most outlines touch themselves or retrace their steps.
-test "the share agrees with the model for an awkward outline" (seed: u32, degrees: u8) {
+fn compare_on_coarse_grid(seed: u32, degrees: u8) {
   var rng = random.new(seed), outline = List<Point>()
   step = [1, 7, 40][rng.below(3)]
   while outline.is_empty() or geometry.crosses_itself(outline) {
@@ -54,6 +54,14 @@ test "the share agrees with the model for an awkward outline" (seed: u32, degree
 
   site = Site { ..meadow(), outline, picture_width_cm: 100 * step }
   compare_with_model(site, F64(degrees), edit rng)
+}
+
+test "the share agrees with the model for an awkward outline" (seed: u32, degrees: u8) {
+  compare_on_coarse_grid(seed, degrees)
+}
+
+test "the share agrees with the model where the lanes run along one of its slants" {
+  compare_on_coarse_grid(3_594, 114)
 }
 
 test "the share agrees with the model for an outline with holes and laps" (seed: u32, degrees: u8) {

@@ -133,7 +133,10 @@ fn pictures_of(strip: Segment, bearing: F64, width_cm: Int) -> List<Spot> {
 // rows. They slant, so that none runs along an edge.
 pub fn share_photographed(site: Site, bearing: F64, strips: [Segment]) -> F64 {
   pictures = strips.map(strip => pictures_of(strip, bearing, site.picture_width_cm))
-  rings = ([site.outline.map(spot)] + pictures).map(ring => ring.map(sheared))
+
+  // One slant runs along the pictures at a bearing of 24 or 114, and the other at 66 or 156.
+  slant = if bearing % 90.0 < 45.0 { -0.437 } else { 0.437 }
+  rings = ([site.outline.map(spot)] + pictures).map(ring => ring.map(it => sheared(it, slant)))
   heights = rings[0].map(it => it.y).sorted_by(y => y)
   (low, high, rows) = (heights[0], heights[heights.size - 1], 500)
 
@@ -152,7 +155,7 @@ pub fn share_photographed(site: Site, bearing: F64, strips: [Segment]) -> F64 {
 }
 
 // A shear slants the rows, and changes no area.
-fn sheared(place: Spot) -> Spot { Spot { x: place.x, y: place.y + 0.437 * place.x } }
+fn sheared(place: Spot, slant: F64) -> Spot { Spot { x: place.x, y: place.y + slant * place.x } }
 
 // Returns each place where a row crosses a ring, from west to east. Each has which ring that is,
 // and 1 or -1 for the way that it's going.
