@@ -363,20 +363,42 @@ test "two calls' reports that overlap end as they would in one order or the othe
   })
 }
 
-// This runs many times, with a crash, a power loss or a bad disk at each write in turn.
-test "whatever fails, what the tablet was told still stands" {
+// `disturb` runs `mark_and_report` among faults.
+fn check_what_was_told(disturb: fn() -> List<Event>) {
   with_server(() => {
     first = send("a", plan)
-    heard = simulate(() => send("a", flown(1)) + send("a", battery(1, 100)))
+    heard = disturb()
 
-    resumed = send("b", resume(id_in(first)))
-    flights = flights_in(resumed)
+    // A slow write may still be under way, so the stream can pause before it's done.
+    resumed = write_bytes_until(
+      "b",
+      "{resume(id_in(first))}\n",
+      1m,
+      reply => reply.bytes().contains(`"done"`),
+    )
+    flights = flights_in(events_in(resumed.bytes()))
     expect flights[0].route == flights_in(first)[0].route
     expect flights[0].is_flown or not brief(heard).has("flown 1")
     expect flights_in(heard).all(flight => flights.has(flight))
     expect flights.flat_map(flight => flight.route.filter_map(it => it.strip)) == [0, 1, 2, 3, 4]
     if heard.any(event => event is :replan(_)) { expect flights.all(it => it.battery != 1) }
   })
+}
+
+fn mark_and_report() -> List<Event> { send("a", flown(1)) + send("a", battery(1, 100)) }
+
+// This runs many times, with a crash, a power loss or a bad disk at each write in turn.
+test "whatever fails, what the tablet was told still stands" {
+  check_what_was_told(() => simulate(() => mark_and_report()))
+}
+
+test "it stands when a call resumes while a slow disk holds up the replan" {
+  check_what_was_told(
+    () => simulate(
+      replay: "random_fault(step, 1), random_fault(step, 2), order(3614757824), dice(635254)",
+      () => mark_and_report(),
+    )
+  )
 }
 
 test "a survey is removed 30 days after its last change" {
