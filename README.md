@@ -42,7 +42,7 @@ The replies, shortened, are:
 - A route is straight legs between waypoints. `ms` is the time since takeoff, and `strip` means that the camera is on for the leg that ends there.
 - After a `replan`, don't start a withdrawn flight. One that comes out the same is sent again with its old number, so a flight that was already in the air can still be marked.
 - `done` lists each strip that no flight has, as in `{"strip":4,"reason":"blocked"}`. The reason is `blocked` by obstacles, `out_of_range` of every battery, or `out_of_batteries`, which another battery would mend.
-- An `error` has a `code` and a `message`. The codes in src/refusal.stet change nothing. `bad_request`, `busy` and `down` end the call. After `down` or a dropped call, resume to see whether your report was saved.
+- An `error` has a `code` and a `message`. The codes in src/refusal.stet change nothing. `bad_request`, `busy` and `down` end the call. After `down` or a dropped call, resume to see whether your report was saved. One that was still being saved follows after the `done`.
 
 ## The site and the drone
 | Field | Meaning | Limits |

@@ -369,14 +369,9 @@ fn check_what_was_told(disturb: fn() -> List<Event>) {
     first = send("a", plan)
     heard = disturb()
 
-    // A slow write may still be under way, so the stream can pause before it's done.
-    resumed = write_bytes_until(
-      "b",
-      "{resume(id_in(first))}\n",
-      1m,
-      reply => reply.bytes().contains(`"done"`),
-    )
-    flights = flights_in(events_in(resumed.bytes()))
+    // A slow write may still be under way, so the stream can pause, or go on with a late replan.
+    resumed = write_bytes_until("b", "{resume(id_in(first))}\n", 1m, _ => false)
+    flights = held_after(events_in(resumed.bytes()))
     expect flights[0].route == flights_in(first)[0].route
     expect flights[0].is_flown or not brief(heard).has("flown 1")
     expect flights_in(heard).all(flight => flights.has(flight))
@@ -396,6 +391,15 @@ test "it stands when a call resumes while a slow disk holds up the replan" {
   check_what_was_told(
     () => simulate(
       replay: "random_fault(step, 1), random_fault(step, 2), order(3614757824), dice(635254)",
+      () => mark_and_report(),
+    )
+  )
+}
+
+test "it stands when a dropped call's report is saved after the tablet has resumed" {
+  check_what_was_told(
+    () => simulate(
+      replay: "random_fault(step, 1), random_fault(step, 2), random_fault(step, 4), order(4058497824), dice(746189)",
       () => mark_and_report(),
     )
   )
