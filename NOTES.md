@@ -4,7 +4,7 @@
 - **Should a site be refused if only poor directions fit in 2,000 strips?** A direction that needs more is passed over, and doesn't count for rule 7. So a 2 km square with a wire over every lane is swept along the wires and wholly blocked, where other directions would photograph about half. The alternative is `too_many_strips`, which means measuring sweeps that are over the limit.
 - **Should a long battery be kept for the strips that only it can reach?** Each flight starts with the nearest strip. So a long battery that comes first spends itself on near strips, and far ones can be listed as `out_of_batteries` while short batteries go unused. With a field of 400 m by 1,400 m, pictures of 100 m, a battery of 700 s and six of 330 s, four of twelve strips are left, or two if the long one is last. The alternative would change the order of ordinary plans.
 - **Does a gap have to be used if it's barely wider than twice the clearance?** One that's wider by less than a tenth of the clearance and 5 cm may be treated as closed, and what's behind it listed as blocked. With the default clearance, that's a gap of 10 m to about 10.5 m. Finer detours would narrow that, but take longer to plan.
-- **Should the work for one site be limited?** It isn't, beyond the limits on its size. A fence of 200 long zigzags across the field keeps four cores busy for 15 s before the first flight, even if the tablet has hung up. Other calls are still answered. A time limit would refuse such sites.
+- **Should the work for one site be limited?** It isn't, beyond the limits on its size. A fence of 200 long zigzags across the field takes 15 s before the first flight, and that work goes on even if the tablet hangs up. Other calls are still answered. A time limit would refuse such sites.
 - **Does the 95% rule apply to a field that's only centimetres wide, with no obstacles?** Rounding the strips to whole centimetres can cost one direction over 5% of such a field. A site with no obstacles is to keep its plan, so there every direction that has any strips counts as photographing all of it.
 - **Does ground that's under 2 cm wide have to be photographed?** Strips end on whole centimetres, so a sliver that thin, such as the tip of a very sharp corner, may get no strip, and then it isn't listed. A spit of 1 cm by 100 m lost two of its five strips at some angles, and one of 2 cm lost none. Mending that would add strips that are a centimetre long to plans that are meant to stay as they are.
 - **Is ground that the outline goes around twice part of the field?** It's taken to be, since rule 5 forbids leaving ground out. So an outline whose corners are all sent twice over is swept like any other, and a ring within an outline is only a hole if it runs the opposite way.

@@ -56,7 +56,7 @@ The replies, shortened, are:
 
 The drone's defaults are `airspeed_cm_s` 1000, `takeoff_seconds` 20, `turn_seconds` 3, `landing_seconds` 40, `reserve_percent` 20 and `clearance_cm` 500. A battery is a number of seconds in the air, up to four hours. A flight uses its takeoff, each leg at full airspeed in a steady wind, a turn after each leg, and its landing. Heights aren't modeled, so no obstacle is flown over.
 
-A survey may have 100 batteries and 2,000 strips. On four cores, an ordinary field is planned in about 10 ms, and one with that many strips among 100 barns in about 2 s. Mazes of fences took up to 20 s, and held up other calls for half a second at most.
+A survey may have 100 batteries and 2,000 strips. On four cores, an ordinary field is planned in about 10 ms, and one with 1,800 strips among 100 barns in about 2 s. Mazes of fences took up to 23 s, and held up other calls for half a second at most.
 
 ## How sure it is
 **Checked on every flight, by a check that's proved.** The planner isn't proved. Each flight that it proposes is checked in exact arithmetic before it's saved, and a failure would end the call. It's proved that a survey takes no flight without this check, and that a flight which passes:
