@@ -139,6 +139,21 @@ test "a flight that's in the air during a replan can still be marked, if it came
   })
 }
 
+test "a battery that was passed over doesn't take the next flight's strips once it's charged" {
+  with_server(() => {
+    first = send("a", plan.replace("[300,300,300,300]", "[100,300,300,300]"))
+    replanned = send("a", battery(0, 600))
+    expect brief(replanned) == [
+      "withdrawn [1, 2, 3]",
+      "flight 1 on 1: [0, 1]",
+      "flight 4 on 0: [2, 3, 4]",
+      "done, leaving []",
+    ]
+    expect flights_in(replanned)[0] == flights_in(first)[0]
+    expect brief(send("a", flown(1))) == ["flown 1"]
+  })
+}
+
 test "strips that are left for want of a battery are planned once one is added" {
   with_server(() => {
     _ = send("a", plan.replace("[300,300,300,300]", "[300,300,300]"))

@@ -134,6 +134,10 @@ pub fn Survey.is_assigned(self, strip: Int) -> Bool {
 
 pub fn Survey.is_in_use(self, battery: Int) -> Bool { @flights.any(it => it.battery == battery) }
 
+// The flight that's to be flown next, which may be in the air. Flights are kept in the order that
+// they're sent.
+pub fn Survey.next_flight(self) -> read Flight? { @flights.first_where(it => not it.is_flown) }
+
 // ## Planning
 
 pub fn Survey.accepts(self, battery: Int, waypoints: [Waypoint]) -> Bool {
@@ -216,8 +220,9 @@ pub fn Survey.mark_flown(edit self, number: Int) fails Refusal {
   @flights[position].is_flown = true
 }
 
-// Records what a battery holds, and withdraws every flight that hasn't been flown, so that their
-// strips are planned again. The position just past the last battery adds one to the box.
+// Records what a battery holds, and withdraws the flights that haven't been flown, so that their
+// strips are planned again. The next flight stays, unless it's on that battery. The position just
+// past the last battery adds one to the box.
 pub fn Survey.report_battery(edit self, battery: Int, seconds: BatterySeconds) fails Refusal {
   spec is_spent = (old @flights).any(it => it.is_flown and it.battery == battery)
   claim succeeds
@@ -225,8 +230,20 @@ pub fn Survey.report_battery(edit self, battery: Int, seconds: BatterySeconds) f
   claim if succeeds { @batteries[battery] == seconds and not @is_complete }
   claim if succeeds { @batteries.size == max(old @batteries.size, battery + 1) }
   claim every other, held in old @batteries { other == battery or @batteries[other] == held }
-  claim if succeeds { @flights == (old @flights).filter(it => it.is_flown) }
   claim if fails { identical(self, old self) }
+
+  spec flown = (old @flights).filter(it => it.is_flown)
+  claim if succeeds {
+    match (old @flights).first_where(it => not it.is_flown) {
+      some(next) if next.battery != battery => @flights == flown + [next]
+      else => @flights == flown
+    }
+  }
+
+  // A report about another battery never changes the flight that's to be flown next.
+  claim if (old self).next_flight() is some(next) and next.battery != battery {
+    @next_flight() == next
+  }
 
   // The count is how a call learns that its tablet's flights have been withdrawn.
   claim if succeeds { @replans == old @replans + 1 }
@@ -240,7 +257,9 @@ pub fn Survey.report_battery(edit self, battery: Int, seconds: BatterySeconds) f
   // A replan that's under way may not have got to some batteries, whose flights may be in the air.
   @withdrawn =
     @withdrawn.filter(it => not @is_in_use(it.battery)) + @flights.filter(it => not it.is_flown)
+  next = copy @next_flight()
   @flights.retain(it => it.is_flown)
+  if next is some(flight) and flight.battery != battery { @flights.push(flight) }
   if battery == @batteries.size { @batteries.push(seconds) } else { @batteries[battery] = seconds }
   @unreachable.clear()
   @is_complete = false

@@ -62,11 +62,23 @@ test "a flight that comes out the same keeps its number, even if a report interr
   for battery in 0..2 { survey.add_flight(battery, over(battery)) }
   before = copy survey.flights
 
-  survey.report_battery(3, 100)
+  survey.report_battery(0, 500)
   for battery in 0..each(0..=2) { survey.add_flight(battery, over(battery)) }
-  survey.report_battery(2, 100)
-  for battery in 0..2 { survey.add_flight(battery, over(battery)) }
+  survey.report_battery(each(0, 2), 400)
+  for battery in survey.flights.size..2 { survey.add_flight(battery, over(battery)) }
   expect survey.flights == before
+}
+
+test "a report keeps the next flight, unless it's about that flight's battery" {
+  var survey = three_strips()
+  for battery in [2, 1, 0] { survey.add_flight(battery, over(battery)) }
+  survey.mark_flown(1)
+  before = copy survey.flights
+
+  survey.report_battery(each(0, 3, 4), 0)
+  expect survey.flights == before[..2]
+  survey.report_battery(1, 600)
+  expect survey.flights == before[..1]
 }
 
 test "the box holds 100 batteries at most" {
