@@ -340,8 +340,7 @@ test "a flight that comes out the same can be marked while another call's report
   })
 }
 
-// What each of two calls was refused, and the plan that they left. A flight's number is left out,
-// since it depends on how far a replan had got when the next one began.
+// What each of two calls was refused, and the plan that they left.
 data Outcome { refusals: (List<Text>, List<Text>), flights: List<Flight> }
 
 // Opens a new survey on calls "a" and "b". `talk` returns what each of them hears.
@@ -349,17 +348,26 @@ fn outcome_of(talk: fn() -> (List<Event>, List<Event>)) -> Outcome {
   id = id_in(send("a", plan))
   _ = send("b", resume(id))
   (a, b) = talk()
-  flights = flights_in(send("c", resume(id))).map(it => Flight { ..it, number: 0 })
+  flights = flights_in(send("c", resume(id)))
   for call in ["a", "b", "c"] { close(call) }
   Outcome {
     refusals: (a.filter_map(it => error_code([it])), b.filter_map(it => error_code([it]))),
-    flights: flights.sorted_by(it => it.battery),
+    flights,
   }
 }
 
-// Flight 4 only exists after some replans, and battery 4 is a new one.
+// Flight 4 only exists after some replans, and battery 4 is a new one. Battery 0 has the next
+// flight, and loses it if it's too short.
 fn each_report() -> Text {
-  each(flown(1), flown(2), flown(4), battery(0, 600), battery(1, 100), battery(4, 300))
+  each(
+    flown(1),
+    flown(2),
+    flown(4),
+    battery(0, 600),
+    battery(0, 100),
+    battery(1, 100),
+    battery(4, 300),
+  )
 }
 
 test "two calls' reports that overlap end as they would in one order or the other" {

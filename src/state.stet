@@ -49,13 +49,8 @@ pub fn find(id: Str) -> Saved {
   database.state().surveys.get(id) else fail Refusal.no_such_survey
 }
 
-// Returns once the edit is on disk.
-pub fn change<E: Copy + Owned>(id: Str, make_edit: pure fn(edit Survey) fails E) {
-  _ = change_if(id, _ => true, make_edit)
-}
-
 // Makes the edit only if `is_ready` holds once other calls' changes have been made, and returns
-// whether it did.
+// whether it did. By then, the edit is on disk.
 pub fn change_if<E: Copy + Owned>(
   id: Str,
   is_ready: pure fn(Saved) -> Bool,

@@ -88,11 +88,12 @@ fn carry_out(edit connection: listener.Connection, edit call: Call?, request: Re
     }
     :flown(report) => {
       edit open = call else fail Refusal.no_survey
-      open.mark_flown(report.flight, edit connection)
+      open.change(edit connection, survey => survey.mark_flown(report.flight))
+      open.told.confirm_flown(report.flight)
     }
     :battery(report) => {
-      open = call else fail Refusal.no_survey
-      state.change(open.id, survey => survey.report_battery(report.battery, report.seconds))
+      edit open = call else fail Refusal.no_survey
+      open.change(edit connection, survey => survey.report_battery(report.battery, report.seconds))
     }
   }
 }
@@ -109,14 +110,16 @@ fn open_new(plan: protocol.Plan) -> Call {
   Call { id: state.add(survey), planner }
 }
 
-// A replan takes every unflown flight out of the plan, even those that it will put back. So if
-// another call has just begun one, the mark waits until it's finished.
-fn Call.mark_flown(edit self, number: Int, edit connection: listener.Connection) {
-  while not state.change_if(@id, it => it.survey.is_complete, it => it.mark_flown(number)) {
+// A replan takes flights out of the plan that it will put back, and may not have a next flight yet.
+// So if another call has just begun one, a mark or a report waits until it's finished.
+fn Call.change(
+  edit self,
+  edit connection: listener.Connection,
+  make_edit: pure fn(edit Survey) fails Refusal,
+) {
+  while not state.change_if(@id, it => it.survey.is_complete, make_edit) {
     _ = @stream(edit connection)
   }
-
-  @told.confirm_flown(number)
 }
 
 // Brings the tablet up to date, and plans whatever is left. Each flight is on its way before the
