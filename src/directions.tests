@@ -90,7 +90,7 @@ test "the near end of a field that's too long for a battery can still be flown" 
 
   step = Planner(Frozen.of(Airspace(site)), winner.strips)
     .next_step(Survey(site, 90, winner.strips, [600]))
-  expect step is :fly(_, route) and route.filter_map(it => it.strip) == [0, 1, 2, 3]
+  expect step is :start(first) and first.route.filter_map(it => it.strip) == [0, 1, 2, 3]
 }
 
 test "a direction with too many strips is passed over" {
@@ -128,7 +128,7 @@ fn trials(site: Site, battery: BatterySeconds) -> List<Trial> {
   bearings(site).filter_map(bearing => {
     strips = try sweep.strips(site, bearing, longest_strip_cm(site, battery))
     flights = Planner(airspace, strips)
-    :finish(reasons) =
+    :finish(_, reasons) =
       flights.next_step(Survey(site, 0, strips, [0])) else panic("a flat battery flew")
 
     var unblocked = List<Segment>()

@@ -386,46 +386,57 @@ test "two calls' reports that overlap end as they would in one order or the othe
   })
 }
 
-// `disturb` runs `mark_and_report` among faults.
-fn check_what_was_told(disturb: fn() -> List<Event>) {
-  with_server(() => {
-    first = send("a", plan)
-    heard = disturb()
+// `disturb` marks flight 1 and reports battery 1, among faults. Returns what a call then hears when
+// it resumes.
+fn check_what_was_told(disturb: fn() -> List<Event>) -> List<Event> {
+  first = send("a", plan)
+  heard = disturb()
 
-    // A slow write may still be under way, so the stream can pause, or go on with a late replan.
-    resumed = write_bytes_until("b", "{resume(id_in(first))}\n", 1m, _ => false)
-    flights = held_after(events_in(resumed.bytes()))
-    expect flights[0].route == flights_in(first)[0].route
-    expect flights[0].is_flown or not brief(heard).has("flown 1")
-    expect flights_in(heard).all(flight => flights.has(flight))
-    expect flights.flat_map(flight => flight.route.filter_map(it => it.strip)) == [0, 1, 2, 3, 4]
-    if heard.any(event => event is :replan(_)) { expect flights.all(it => it.battery != 1) }
-  })
+  // A slow write may still be under way, so the stream can pause, or go on with a late replan.
+  resumed = events_in(write_bytes_until("b", "{resume(id_in(first))}\n", 1m, _ => false).bytes())
+  flights = held_after(resumed)
+  expect flights[0].route == flights_in(first)[0].route
+  expect flights[0].is_flown or not brief(heard).has("flown 1")
+  expect flights_in(heard).all(flight => flights.has(flight))
+  expect flights.flat_map(flight => flight.route.filter_map(it => it.strip)) == [0, 1, 2, 3, 4]
+  if heard.any(event => event is :replan(_)) { expect flights.all(it => it.battery != 1) }
+  resumed
 }
-
-fn mark_and_report() -> List<Event> { send("a", flown(1)) + send("a", battery(1, 100)) }
 
 // This runs many times, with a crash, a power loss or a bad disk at each write in turn.
 test "whatever fails, what the tablet was told still stands" {
-  check_what_was_told(() => simulate(() => mark_and_report()))
+  with_server(() => {
+    _ = check_what_was_told(() => simulate(() => send("a", flown(1)) + send("a", battery(1, 100))))
+  })
+}
+
+// Marks flight 1, and then reports battery 1 on a slow disk, and listens for only so long.
+fn mark_and_report_slowly(patience: Duration) -> List<Event> {
+  marked = send("a", flown(1))
+  set_disk_fault(:slow(1s))
+  marked + events_in(write_bytes_until("a", "{battery(1, 100)}\n", patience, _ => false).bytes())
 }
 
 test "it stands when a call resumes while a slow disk holds up the replan" {
-  check_what_was_told(
-    () => simulate(
-      replay: "random_fault(step, 1), random_fault(step, 2), order(3614757824), dice(635254)",
-      () => mark_and_report(),
-    )
-  )
+  with_server(() => {
+    _ = check_what_was_told(() => {
+      heard = mark_and_report_slowly(1_500ms)
+      expect brief(heard) == ["flown 1", "withdrawn [2, 3]"]
+      heard
+    })
+  })
 }
 
 test "it stands when a dropped call's report is saved after the tablet has resumed" {
-  check_what_was_told(
-    () => simulate(
-      replay: "random_fault(step, 1), random_fault(step, 2), random_fault(step, 4), order(4058497824), dice(746189)",
-      () => mark_and_report(),
-    )
-  )
+  with_server(() => {
+    resumed = check_what_was_told(() => {
+      heard = mark_and_report_slowly(100ms)
+      close("a")
+      heard
+    })
+
+    expect brief(resumed).first_items(6) == whole_plan + ["withdrawn [2, 3]"]
+  })
 }
 
 test "a survey is removed 30 days after its last change" {

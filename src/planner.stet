@@ -1,5 +1,6 @@
-// Joins a sweep's strips into flights, one flight at a time. A flight starts with the strip that's
-// nearest to the launch point, and then keeps taking the nearest one that still lets it get home.
+// Joins a sweep's strips into flights: the first by itself, and then the rest together. A flight
+// starts with the strip that's nearest to the launch point, and then keeps taking the nearest one
+// that still lets it get home.
 import ./airspace { Access, Airspace }
 import ./drone { FlightMs }
 import ./geometry { Point, Segment }
@@ -18,7 +19,10 @@ data Pass { strip: Size, line: Segment, start: Access, end: Access, ms: Int }
 // A pass, and the way to its start from wherever the drone was.
 data Visit { way: List<Point>, pass: Pass }
 
-pub type Step = fly(battery: Int, route: List<Waypoint>) | finish(List<Reason>)
+pub data Proposal { battery: Int, route: List<Waypoint> }
+
+// The later flights are saved in one step, so a restart never finds only some of them.
+pub type Step = start(Proposal) | finish(flights: List<Proposal>, reasons: List<Reason>)
 
 pub fn Planner.new(airspace: Frozen<Airspace>, strips: [Segment]) -> Planner {
   var passes = List<Pass>()
@@ -41,23 +45,51 @@ fn Pass.new(airspace: Airspace, strip: Size, line: Segment, start: Access, end: 
   }
 }
 
-// Returns a flight for the first free battery that can photograph anything. If there's none, the
-// plan is finished.
+// If the survey has no next flight, returns one for the first free battery that can photograph
+// anything. Otherwise, or if none can, returns the rest of the plan.
 pub fn Planner.next_step(self, survey: Survey) -> Step {
   open = @passes.filter(pass => not survey.is_assigned(pass.strip))
-  for battery, seconds in survey.batteries {
-    if survey.is_in_use(battery) { continue }
-    visits = @tour(open, survey.site.drone.landing_deadline_ms(seconds))
-    if not visits.is_empty() { return :fly(battery, @route(visits)) }
+  free = free_batteries(survey)
+  if survey.next_flight() is none {
+    for battery in free {
+      if @propose(survey, open, battery) is some(first) { return :start(first) }
+    }
   }
 
-  :finish(@reasons(survey.site.drone.landing_deadline_ms(drone.longest(survey.batteries))))
+  reasons = @reasons(survey.site.drone.landing_deadline_ms(drone.longest(survey.batteries)))
+  :finish(@take_turns(survey, open, free), reasons)
+}
+
+fn free_batteries(survey: Survey) -> List<Int> {
+  List.filled_by(survey.batteries.size, i => i).filter(battery => not survey.is_in_use(battery))
+}
+
+// Returns none if the battery is too short for all of the passes.
+fn Planner.propose(self, survey: Survey, open: [Pass], battery: Int) -> Proposal? {
+  visits = @tour(open, survey.site.drone.landing_deadline_ms(survey.batteries[battery]))
+  if visits.is_empty() { none } else { Proposal { battery, route: @route(visits) } }
+}
+
+// Has each battery in turn make a flight from the strips that are left.
+fn Planner.take_turns(self, survey: Survey, passes: [Pass], batteries: [Int]) -> List<Proposal> {
+  var flights = List<Proposal>(), open = copy passes
+  for battery in batteries {
+    flight = @propose(survey, open, battery) else continue
+    taken = Set.of(flight.route.filter_map(it => it.strip))
+    open.retain(pass => not taken.has(pass.strip))
+    flights.push(flight)
+  }
+
+  flights
 }
 
 pub fn Step.apply_to(self, edit survey: Survey) {
   match self {
-    :fly(battery, waypoints) => survey.add_flight(battery, waypoints)
-    :finish(reasons) => survey.finish(reasons)
+    :start(first) => survey.add_flight(first.battery, first.route)
+    :finish(flights, reasons) => {
+      for flight in flights { survey.add_flight(flight.battery, flight.route) }
+      survey.finish(reasons)
+    }
   }
 }
 

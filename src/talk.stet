@@ -122,8 +122,8 @@ fn Call.change(
   }
 }
 
-// Brings the tablet up to date, and plans whatever is left. Each flight is on its way before the
-// next is begun. Returns the version that the tablet then has.
+// Brings the tablet up to date, and plans whatever is left. The first flight is on its way before
+// the rest are begun. Returns the version that the tablet then has.
 fn Call.stream(edit self, edit connection: listener.Connection) -> Int {
   claim before Planner.next_step(_, _) {
     Call.send_news.calls.size == Planner.next_step.calls.size + 1
