@@ -11,7 +11,7 @@ import ./planner { Planner }
 import ./protocol { Event, Request }
 import ./samples { box, hedged, meadow }
 import ./site { Site }
-import ./survey { Flight, Survey }
+import ./survey { Batteries, Flight, Survey }
 import ./sweep
 
 with scenarios
@@ -498,5 +498,131 @@ test "a shutdown doesn't wait for an idle tablet" {
     send_sigterm()
     expect since.exit_codes() == [0]
     expect checkpoint().at - since.at < 1000
+  })
+}
+
+// ## Sharing the strips among the batteries
+
+// A field that's 1,000 m long, with a strip for each 25 m north.
+fn long_field(batteries: Batteries, north: Int = 575) -> Text {
+  site = Site { ..meadow(), outline: box(0, 0, 1_000, north), picture_width_cm: 2_500 }
+  json.encode(Request.plan(protocol.Plan { site, battery_seconds: batteries }))
+}
+
+const tired_box: Batteries = [1_200, 1_200, 1_200, 400, 400]
+const ample_box: Batteries = [1_200, 1_200, 1_200, 1_200, 400]
+
+const tired_plan: List<Text> = [
+  "23 strips",
+  "flight 1 on 0: [0, 1, 2, 3, 4, 5, 6, 7]",
+  "flight 2 on 1: [10, 11, 12, 13, 14, 15, 16]",
+  "flight 3 on 2: [17, 18, 19, 20, 21, 22]",
+  "flight 4 on 3: [8]",
+  "flight 5 on 4: [9]",
+  "done, leaving []",
+]
+
+// This is `brief`, for a plan that should only leave strips for want of batteries.
+fn shared_out(events: [Event]) -> List<Text> {
+  expect events.last() is some(:done(done))
+    and done.unreachable.all(it => it.reason is :out_of_batteries)
+  brief(events)
+}
+
+test "tired batteries take the near strips if the listed order would leave some" {
+  with_server(() => {
+    expect shared_out(send("a", long_field(tired_box))) == tired_plan
+  })
+}
+
+test "the listed order is kept if it finishes the field" {
+  with_server(() => {
+    expect shared_out(send("a", long_field(ample_box))) == [
+      "23 strips",
+      "flight 1 on 0: [0, 1, 2, 3, 4, 5, 6, 7]",
+      "flight 2 on 1: [8, 9, 10, 11, 12, 13, 14]",
+      "flight 3 on 2: [15, 16, 17, 18, 19, 20]",
+      "flight 4 on 3: [21, 22]",
+      "done, leaving []",
+    ]
+  })
+}
+
+test "the listed order is kept if shortest first would leave more" {
+  with_server(() => {
+    expect shared_out(send("a", long_field([1_200, 1_200, 500, 500], north: 500))) == [
+      "20 strips",
+      "flight 1 on 0: [0, 1, 2, 3, 4, 5, 6, 7]",
+      "flight 2 on 1: [8, 9, 10, 11, 12, 13, 14]",
+      "flight 3 on 2: [15, 16]",
+      "flight 4 on 3: [17, 18]",
+      "done, leaving [19]",
+    ]
+  })
+}
+
+// Plans the long field, marks flight 1, and sends a report. Returns the first flights and the
+// reply.
+fn replan_long_field(batteries: Batteries, report: Str) -> (List<Flight>, List<Event>) {
+  first = flights_in(send("a", long_field(batteries)))
+  _ = send("a", flown(1))
+  (first, send("a", report))
+}
+
+test "a replan shares the strips that the next flight leaves" {
+  with_server(() => {
+    (first, replanned) = replan_long_field(ample_box, battery(3, 400))
+    expect shared_out(replanned) == [
+      "withdrawn [2, 3, 4]",
+      "flight 2 on 1: [8, 9, 10, 11, 12, 13, 14]",
+      "flight 5 on 2: [17, 18, 19, 20, 21, 22]",
+      "flight 6 on 3: [15]",
+      "flight 7 on 4: [16]",
+      "done, leaving []",
+    ]
+    expect flights_in(replanned)[0] == first[1]
+  })
+}
+
+test "a next flight that has far strips keeps them when a tired battery turns out to be flat" {
+  with_server(() => {
+    (first, replanned) = replan_long_field(tired_box, battery(4, 0))
+    expect shared_out(replanned) == [
+      "withdrawn [2, 3, 4, 5]",
+      "flight 2 on 1: [10, 11, 12, 13, 14, 15, 16]",
+      "flight 6 on 2: [9, 17, 18, 19, 20, 21]",
+      "flight 4 on 3: [8]",
+      "done, leaving [22]",
+    ]
+    expect flights_in(replanned)[0] == first[1] and flights_in(replanned)[2] == first[3]
+    expect brief(send("a", flown(2))) == ["flown 2"]
+  })
+}
+
+test "a new battery lets the listed order finish, after the same next flight" {
+  with_server(() => {
+    (first, replanned) = replan_long_field(tired_box, battery(5, 1_200))
+    expect shared_out(replanned) == [
+      "withdrawn [2, 3, 4, 5]",
+      "flight 2 on 1: [10, 11, 12, 13, 14, 15, 16]",
+      "flight 6 on 2: [8, 9, 17, 18, 19, 20]",
+      "flight 7 on 5: [21, 22]",
+      "done, leaving []",
+    ]
+    expect flights_in(replanned)[0] == first[1]
+  })
+}
+
+test "a report about the next flight's own battery has it start from the nearest strip" {
+  with_server(() => {
+    (_, replanned) = replan_long_field(tired_box, battery(1, 1_000))
+    expect shared_out(replanned) == [
+      "withdrawn [2, 3, 4, 5]",
+      "flight 6 on 1: [8, 9, 10, 11, 12, 13]",
+      "flight 7 on 2: [16, 17, 18, 19, 20, 21]",
+      "flight 8 on 3: [14]",
+      "flight 9 on 4: [15]",
+      "done, leaving [22]",
+    ]
   })
 }

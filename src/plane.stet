@@ -12,6 +12,11 @@ pub fn vector(point: Point) -> Vector { Vector { x: F64(point.x), y: F64(point.y
 
 pub fn along(segment: Segment) -> Vector { vector(segment.to) - vector(segment.from) }
 
+// Whole units can be added up in any order and give the same total, which floats may not.
+pub fn length_nm(segment: Segment) -> Int {
+  (10_000_000.0 * along(segment).length()).round().to_int() else panic("a length is finite")
+}
+
 // Returns the unit vector for a bearing, which is in degrees clockwise from north.
 pub fn heading(bearing: F64) -> Vector {
   Vector { x: bearing.to_radians().sin(), y: bearing.to_radians().cos() }

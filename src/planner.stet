@@ -4,11 +4,15 @@
 import ./airspace { Access, Airspace }
 import ./drone { FlightMs }
 import ./geometry { Point, Segment }
+import ./plane
 import ./route { Waypoint }
 import ./survey { Reason, Survey }
 
 // Finding a way is slow among obstacles, so only this many passes are tried for each join.
 const shortlist_size = 8
+
+// The batteries only leave their listed order to fly at least a metre more.
+const min_gain_nm = 1_000_000_000
 
 pub type Planner { airspace: Frozen<Airspace>, strip_count: Size, passes: List<Pass> }
 
@@ -57,7 +61,7 @@ pub fn Planner.next_step(self, survey: Survey) -> Step {
   }
 
   reasons = @reasons(survey.site.drone.landing_deadline_ms(drone.longest(survey.batteries)))
-  :finish(@take_turns(survey, open, free), reasons)
+  :finish(@share(survey, open, free, reasons).flights, reasons)
 }
 
 fn free_batteries(survey: Survey) -> List<Int> {
@@ -68,19 +72,6 @@ fn free_batteries(survey: Survey) -> List<Int> {
 fn Planner.propose(self, survey: Survey, open: [Pass], battery: Int) -> Proposal? {
   visits = @tour(open, survey.site.drone.landing_deadline_ms(survey.batteries[battery]))
   if visits.is_empty() { none } else { Proposal { battery, route: @route(visits) } }
-}
-
-// Has each battery in turn make a flight from the strips that are left.
-fn Planner.take_turns(self, survey: Survey, passes: [Pass], batteries: [Int]) -> List<Proposal> {
-  var flights = List<Proposal>(), open = copy passes
-  for battery in batteries {
-    flight = @propose(survey, open, battery) else continue
-    taken = Set.of(flight.route.filter_map(it => it.strip))
-    open.retain(pass => not taken.has(pass.strip))
-    flights.push(flight)
-  }
-
-  flights
 }
 
 pub fn Step.apply_to(self, edit survey: Survey) {
@@ -113,6 +104,42 @@ pub fn Planner.estimate(self) -> Estimate {
   Estimate {
     ms: visits.sum(visit => @airspace.ms_along(visit.way) + visit.pass.ms) + home_ms,
     flown: visits.map(visit => visit.pass.strip),
+  }
+}
+
+// ## Sharing the strips among the batteries
+
+// The strips that the flights leave don't include those that are blocked.
+data Sharing { flights: List<Proposal>, left: List<Size>, left_nm: Int }
+
+// The batteries take their strips in the listed order, unless shortest first leaves enough less.
+fn Planner.share(self, survey: Survey, open: [Pass], free: [Int], reasons: [Reason]) -> Sharing {
+  listed = @take_turns(survey, open, free)
+  shortest_first = free.sorted_by(battery => survey.batteries[battery])
+  if shortest_first == free or not listed.left.any(it => reasons[it] is :out_of_batteries) {
+    return listed
+  }
+
+  other = @take_turns(survey, open, shortest_first)
+  if listed.left_nm - other.left_nm >= min_gain_nm { other } else { listed }
+}
+
+// Has each battery in turn make a flight from the strips that are left. Whatever the turns, the
+// flights are returned in the order of their batteries' positions.
+fn Planner.take_turns(self, survey: Survey, passes: [Pass], batteries: [Int]) -> Sharing {
+  var flights = List<Proposal>(), open = copy passes
+  for battery in batteries {
+    flight = @propose(survey, open, battery) else continue
+    taken = Set.of(flight.route.filter_map(it => it.strip))
+    open.retain(pass => not taken.has(pass.strip))
+    flights.push(flight)
+  }
+
+  left = Set.of(open.map(pass => pass.strip)).keys()
+  Sharing {
+    flights: flights.sorted_by(it => it.battery),
+    left,
+    left_nm: left.sum(strip => plane.length_nm(survey.strips[strip])),
   }
 }
 
