@@ -626,3 +626,87 @@ test "a report about the next flight's own battery has it start from the nearest
     ]
   })
 }
+
+// The power fails once the tablet has the first flight of the reply. Returns the plan as it's then
+// resumed.
+fn resume_after_first_flight(request: Str, opening: [Event]) -> List<Event> {
+  set_disk_fault(:slow(1s))
+  reply = write_bytes_until("a", "{request}\n", 1m, it => it.bytes().contains(`"flight"`))
+  heard = events_in(reply.bytes())
+  expect flights_in(heard).size == 1
+  power_loss()
+  set_disk_fault(:ok)
+  start([])
+  send("b", resume(id_in(opening + heard)))
+}
+
+test "a shared plan that was cut off after its first flight ends the same way" {
+  with_server(() => {
+    _ = send("warm-up", plan)
+    expect brief(resume_after_first_flight(long_field(tired_box), [])) == tired_plan
+  })
+}
+
+test "so does a replan, whether or not it keeps the next flight" {
+  report = each(battery(4, 0), battery(5, 1_200), battery(1, 1_000))
+  with_server(() => {
+    id = id_in(send("undisturbed", long_field(tired_box)))
+    for line in [flown(1), report] { _ = send("undisturbed", line) }
+
+    opening = send("a", long_field(tired_box)) + send("a", flown(1))
+    expect resume_after_first_flight(report, opening)[1..] == send("c", resume(id))[1..]
+  })
+}
+
+// The tired box's survey as it was before strips were shared, when it had only so many flights.
+fn saved_in_listed_order(flight_count: Int) -> Survey {
+  site = Site { ..meadow(), outline: box(0, 0, 1_000, 575), picture_width_cm: 2_500 }
+  strips = sweep.strips(site, 90.0, 115_000.0) else panic("there are too many strips")
+  planner = Planner(Frozen.of(Airspace(site)), strips)
+  var good = Survey(site, 90, strips, [1_200, 1_200, 1_200])
+  while not good.is_complete { planner.next_step(good).apply_to(edit good) }
+
+  var survey = Survey(site, 90, strips, tired_box)
+  for flight in good.flights[..flight_count] { survey.add_flight(flight.battery, flight.route) }
+  survey
+}
+
+test "a survey that was finished in the listed order keeps its flights until its next report" {
+  var saved = saved_in_listed_order(3)
+  saved.finish(List.filled(23, :out_of_batteries))
+  scenarios.run(() => main_with(saved), settings: ["--listen", "127.0.0.1:8090"], () => {
+    resumed = send("a", resume(read_file("id") else panic("the survey wasn't saved")))
+    expect flights_in(resumed) == saved.flights
+    expect shared_out(resumed)[2..] == [
+      "flight 2 on 1: [8, 9, 10, 11, 12, 13, 14]",
+      "flight 3 on 2: [15, 16, 17, 18, 19, 20]",
+      "done, leaving [21, 22]",
+    ]
+
+    replanned = send("a", battery(4, 400))
+    expect flights_in(replanned)[0] == saved.flights[0]
+    expect shared_out(replanned) == [
+      "withdrawn [1, 2, 3]",
+      "flight 1 on 0: [0, 1, 2, 3, 4, 5, 6, 7]",
+      "flight 4 on 1: [10, 11, 12, 13, 14, 15, 16]",
+      "flight 5 on 2: [17, 18, 19, 20, 21, 22]",
+      "flight 6 on 3: [8]",
+      "flight 7 on 4: [9]",
+      "done, leaving []",
+    ]
+  })
+}
+
+test "one that was left unfinished keeps the flights that it had, and shares the rest" {
+  saved = saved_in_listed_order(2)
+  scenarios.run(() => main_with(saved), settings: ["--listen", "127.0.0.1:8090"], () => {
+    resumed = send("a", resume(read_file("id") else panic("the survey wasn't saved")))
+    expect flights_in(resumed)[..2] == saved.flights
+    expect shared_out(resumed)[3..] == [
+      "flight 3 on 2: [17, 18, 19, 20, 21, 22]",
+      "flight 4 on 3: [15]",
+      "flight 5 on 4: [16]",
+      "done, leaving []",
+    ]
+  })
+}

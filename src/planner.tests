@@ -228,3 +228,99 @@ test "any day's reports keep the rules, and leave flown flights alone" (
       == flown.sorted_by(it => it.number)
   }
 }
+
+// ## Sharing the strips among the batteries
+
+// In the listed order the long battery goes east, and the west strip is left. If the short one
+// takes the near strip, the long one goes west, and the east strip is left, which is 100 m long.
+fn left_with_west_strip_of(cm: Int) -> List<(Int, Reason)> {
+  strips = [
+    Segment { from: at(0, 1), to: at(0, 5) },
+    Segment { from: at(10, 0), to: at(110, 0) },
+    Segment { from: at(1_000, 0), to: at(1_000, 100) },
+    Segment { from: at(-900, 0), to: Point { x: -90_000, y: cm } },
+  ]
+
+  var survey = Survey(meadow(), 90, strips, [90, 400, 150])
+  finish_planning(edit survey)
+  survey.left_out()
+}
+
+test "shortest first has to leave at least a metre less" {
+  expect left_with_west_strip_of(each(9_900, 10_000, 10_099)) == [(3, :out_of_batteries)]
+  expect left_with_west_strip_of(each(10_100, 10_101)) == [(2, :out_of_batteries)]
+}
+
+// A plain account of sharing, which only takes the planner's word for how one flight is made.
+// Returns the survey once these batteries have had their turns.
+fn Planner.after_turns(self, start: Survey, batteries: [Int]) -> Survey {
+  var survey = start
+  for battery in batteries {
+    if survey.is_in_use(battery) { continue }
+    deadline_ms = survey.site.drone.landing_deadline_ms(survey.batteries[battery])
+    visits = @tour(@passes.filter(pass => not survey.is_assigned(pass.strip)), deadline_ms)
+    if not visits.is_empty() { survey.add_flight(battery, @route(visits)) }
+  }
+
+  survey
+}
+
+fn Survey.unflown_cm(self) -> F64 {
+  var cm = 0.0
+  for i, strip in @strips {
+    if not @is_assigned(i) {
+      cm += model.distance(model.spot(strip.from), model.spot(strip.to))
+    }
+  }
+
+  cm
+}
+
+fn Survey.unflown_routes(self) -> List<(Int, List<Waypoint>)> {
+  @flights.filter(it => not it.is_flown).map(it => (it.battery, it.route))
+}
+
+// Finishes a plan, and expects it to be what the rules say.
+fn Planner.finish_by_the_rules(self, edit survey: Survey) {
+  positions = List.filled_by(survey.batteries.size, i => i)
+  var begun = copy survey
+  for battery in positions {
+    if begun.unflown_routes().is_empty() { begun = @after_turns(begun, [battery]) }
+  }
+
+  listed = @after_turns(begun, positions)
+  shortest = @after_turns(begun, positions.sorted_by(it => (survey.batteries[it], it)))
+  better = if shortest.unflown_cm() <= listed.unflown_cm() - 100.0 { shortest } else { listed }
+  first = begun.unflown_routes()
+  later = better.unflown_routes()[first.size..].sorted_by(((battery, _)) => battery)
+
+  finish_planning(edit survey)
+  expect survey.unflown_routes() == first + later
+  expect survey.unflown_cm() <= listed.unflown_cm()
+}
+
+// Drawn batteries seldom run out just so, and these often do.
+fn good_or_tired(edit rng: random.Rng) -> Seconds {
+  [0, 170, 200, 200, 450, 450, 600][rng.below(7)]
+}
+
+test "a day's plans share the strips by the rules, and keep the next flight" (seed: u32) {
+  var rng = random.new(seed)
+  site = Site { ..random_site(seed), picture_width_cm: 2_000 }
+  strips = sweep.strips(site, 180.0 * rng.float(), 50_000.0) else panic("there are too many strips")
+  planner = Planner(Frozen.of(Airspace(site)), strips)
+  var survey = Survey(site, 0, strips, List.filled_by(6, _ => good_or_tired(edit rng)))
+  planner.finish_by_the_rules(edit survey)
+
+  for _ in 0..4 {
+    if survey.flights.get(rng.below(6))?.number is some(number) { survey.mark_flown(number) }
+    (before, battery) = (copy survey.flights, rng.below(survey.batteries.size + 1))
+    if before.any(it => it.is_flown and it.battery == battery) { continue }
+
+    survey.report_battery(battery, good_or_tired(edit rng))
+    planner.finish_by_the_rules(edit survey)
+    if before.first_where(it => not it.is_flown) is some(next) and next.battery != battery {
+      expect survey.flights.first_where(it => not it.is_flown) == next
+    }
+  }
+}
