@@ -49,19 +49,24 @@ fn Pass.new(airspace: Airspace, strip: Size, line: Segment, start: Access, end: 
   }
 }
 
-// If the survey has no next flight, returns one for the first free battery that can photograph
-// anything. Otherwise, or if none can, returns the rest of the plan.
+// Returns the rest of the plan if the survey has a next flight. Otherwise returns a flight for the
+// first free battery that can photograph anything, and if there's none, the plan is finished.
 pub fn Planner.next_step(self, survey: Survey) -> Step {
+  // The first flight doesn't wait for the others.
+  claim if survey.next_flight() is none { Planner.take_turns never called }
+
   open = @passes.filter(pass => not survey.is_assigned(pass.strip))
   free = free_batteries(survey)
-  if survey.next_flight() is none {
-    for battery in free {
-      if @propose(survey, open, battery) is some(first) { return :start(first) }
-    }
+  reasons = @reasons(survey.site.drone.landing_deadline_ms(drone.longest(survey.batteries)))
+  if survey.next_flight() is not none {
+    return :finish(@share(survey, open, free, reasons), reasons)
   }
 
-  reasons = @reasons(survey.site.drone.landing_deadline_ms(drone.longest(survey.batteries)))
-  :finish(@share(survey, open, free, reasons).flights, reasons)
+  for battery in free {
+    if @propose(survey, open, battery) is some(first) { return :start(first) }
+  }
+
+  :finish([], reasons)
 }
 
 fn free_batteries(survey: Survey) -> List<Int> {
@@ -109,38 +114,54 @@ pub fn Planner.estimate(self) -> Estimate {
 
 // ## Sharing the strips among the batteries
 
-// The strips that the flights leave don't include those that are blocked.
-data Sharing { flights: List<Proposal>, left: List<Size>, left_nm: Int }
-
 // The batteries take their strips in the listed order, unless shortest first leaves enough less.
-fn Planner.share(self, survey: Survey, open: [Pass], free: [Int], reasons: [Reason]) -> Sharing {
+fn Planner.share(
+  self,
+  survey: Survey,
+  open: [Pass],
+  free: [Int],
+  reasons: [Reason],
+) -> List<Proposal> {
+  // Sharing never leaves more unflown than the listed order would.
+  claim left_nm(survey, result) <= left_nm(survey, @take_turns(survey, open, free))
+
   listed = @take_turns(survey, open, free)
+  has_run_out = strips_left(survey, listed).any(strip => reasons[strip] is :out_of_batteries)
   shortest_first = free.sorted_by(battery => survey.batteries[battery])
-  if shortest_first == free or not listed.left.any(it => reasons[it] is :out_of_batteries) {
-    return listed
-  }
+  if not has_run_out or shortest_first == free { return listed }
 
   other = @take_turns(survey, open, shortest_first)
-  if listed.left_nm - other.left_nm >= min_gain_nm { other } else { listed }
+  if left_nm(survey, listed) - left_nm(survey, other) >= min_gain_nm { other } else { listed }
 }
 
 // Has each battery in turn make a flight from the strips that are left. Whatever the turns, the
 // flights are returned in the order of their batteries' positions.
-fn Planner.take_turns(self, survey: Survey, passes: [Pass], batteries: [Int]) -> Sharing {
+fn Planner.take_turns(self, survey: Survey, passes: [Pass], batteries: [Int]) -> List<Proposal> {
   var flights = List<Proposal>(), open = copy passes
   for battery in batteries {
     flight = @propose(survey, open, battery) else continue
-    taken = Set.of(flight.route.filter_map(it => it.strip))
+    taken = strips_in([flight])
     open.retain(pass => not taken.has(pass.strip))
     flights.push(flight)
   }
 
-  left = Set.of(open.map(pass => pass.strip)).keys()
-  Sharing {
-    flights: flights.sorted_by(it => it.battery),
-    left,
-    left_nm: left.sum(strip => plane.length_nm(survey.strips[strip])),
-  }
+  flights.sorted_by(it => it.battery)
+}
+
+fn strips_in(flights: [Proposal]) -> Set<Int> {
+  Set.of(flights.flat_map(flight => flight.route.filter_map(it => it.strip)))
+}
+
+// Returns the strips that no flight would have, if these were added to the survey.
+fn strips_left(survey: Survey, flights: [Proposal]) -> List<Int> {
+  taken = strips_in(flights)
+  List
+    .filled_by(survey.strips.size, i => i)
+    .filter(strip => not taken.has(strip) and not survey.is_assigned(strip))
+}
+
+fn left_nm(survey: Survey, flights: [Proposal]) -> Int {
+  strips_left(survey, flights).sum(strip => plane.length_nm(survey.strips[strip]))
 }
 
 // ## Choosing the strips

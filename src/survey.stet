@@ -259,11 +259,38 @@ pub fn Survey.report_battery(edit self, battery: Int, seconds: BatterySeconds) f
     @withdrawn.filter(it => not @is_in_use(it.battery)) + @flights.filter(it => not it.is_flown)
   next = copy @next_flight()
   @flights.retain(it => it.is_flown)
-  if next is some(flight) and flight.battery != battery { @flights.push(flight) }
+  if next is some(kept) and kept.battery != battery {
+    proof keeping_one_adds_nothing(old @flights, kept)
+    @flights.push(kept)
+  }
+
   if battery == @batteries.size { @batteries.push(seconds) } else { @batteries[battery] = seconds }
   @unreachable.clear()
   @is_complete = false
   @replans += 1
+}
+
+// The flown flights and one other have no more of any battery, number or strip than all of them.
+proof fn keeping_one_adds_nothing(flights: [Flight], kept: Flight) {
+  require flights.has(kept), not kept.is_flown
+
+  spec both = flights.filter(it => it.is_flown) + [kept]
+  claim every n: Int {
+    both.count(it => it.battery == n) <= flights.count(it => it.battery == n)
+  }
+
+  claim every n: Int {
+    both.count(it => it.number == n) <= flights.count(it => it.number == n)
+  }
+
+  claim every n: Int {
+    both.sum(flight => flight.route.count(it => it.strip == n))
+      <= flights.sum(flight => flight.route.count(it => it.strip == n))
+  }
+
+  if flights.last() is some(last) and last != kept {
+    keeping_one_adds_nothing(flights[..flights.size - 1], kept)
+  }
 }
 
 // The first claim on Survey, spelled out.
