@@ -104,6 +104,25 @@ fn survey_field(port: net.Port, plan: Plan) -> Int {
   opened.strips.size
 }
 
+// The largest field, with a box that can't finish it, so that both orders are tried.
+fn check_largest_sharing(port: net.Port) {
+  socket = net.connect("127.0.0.1", port)
+  var call = listener.wrap_outgoing(socket.id(), 2m)
+  battery_seconds = List.filled_by(100, i => drone.BatterySeconds(if i < 30 { 1_800 } else { 600 }))
+  events = ask(edit call, :plan(Plan { ..largest_plan(), battery_seconds }))
+  flights = events.filter_map(event => if event is :flight(flight) { flight } else { none })
+  if flights.map(it => it.battery) != List.filled_by(100, i => i) {
+    panic("the batteries don't all fly, in the order of their positions")
+  }
+
+  outward_ms = flights.map(flight => {
+    leg = flight.route.find_where(it => it.strip is not none) else panic("a flight has no strip")
+    flight.route[leg - 1].ms
+  })
+
+  if outward_ms[30] >= outward_ms[1] { panic("the tired batteries didn't get the near strips") }
+}
+
 // Counts a process's threads that are running, or only waiting for a processor. So unlike a time,
 // this doesn't depend on how busy the machine is.
 fn busy_threads(pid: Int) -> Int {
@@ -161,6 +180,8 @@ fn main() {
     () => tasks.map_index(50, _ => survey_field(port, small_plan())),
   )
   if strip_count < 1_700 { panic("the largest field has only {strip_count} strips") }
+
+  check_largest_sharing(port)
 
   if exec.stop(server, :term, 10s) is not :exited(0) { panic("the server didn't stop cleanly") }
 }
