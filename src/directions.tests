@@ -101,6 +101,13 @@ test "a direction with too many strips is passed over" {
   expect best(Frozen.of(Airspace(vast)), 1_200) is none
 }
 
+// Each lane at 90 degrees has a wire over it, and the wires cut other lanes into too many pieces.
+test "a direction with too many strips doesn't count as tried, though it would photograph more" {
+  wires = List.filled_by(100, i => site.Corners([at(0, 10 + 20 * i), at(2_000, 10 + 20 * i)]))
+  winner = chosen(Site { ..meadow(), outline: box(0, 0, 2_000, 2_000), obstacles: wires })
+  expect winner.bearing_degrees == 90 and winner.coverage == 0.0
+}
+
 test "an outline that repeats a corner gives only real bearings" {
   found = bearings(Site { ..meadow(), outline: box(0, 0, 400, 100) + [at(0, 0)] })
   expect found.sorted_by(it => it) == List.filled_by(18, i => F64(10 * i))
