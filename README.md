@@ -1,6 +1,6 @@
 # Field Survey Flight Plans
 
-A TCP server that plans back-and-forth crop photography flights. It compares sweep directions on several threads, joins the strips into flights that can get home, and sends each flight before it plans the next. A report of a short battery replans whatever hasn't been flown.
+A TCP server that plans back-and-forth crop photography flights. It compares sweep directions on several threads, joins the strips into flights that can get home, and sends the first flight before it plans the rest. A report of a short battery replans whatever hasn't been flown, but keeps the next flight if that's on another battery.
 
     stet build
     tmp/main --listen 127.0.0.1:7400 --data data
@@ -33,7 +33,7 @@ The replies, shortened, are:
 
 | Request | What it does | Reply |
 |-|-|-|
-| `plan`, with `site` and `battery_seconds` | Opens a survey. Each battery flies once, in the order given | `survey`, each `flight`, `done` |
+| `plan`, with `site` and `battery_seconds` | Opens a survey. Each battery flies once at most | `survey`, each `flight`, `done` |
 | `resume`, with `id` | Opens a saved survey. Discard what you had, since all of it is sent again | The same |
 | `flown`, with `flight` | Fixes that flight for good | `flown` |
 | `battery`, with `battery` and `seconds` | Says what a battery really holds. The next unused position adds one | `replan`, each `flight`, `done` |
@@ -43,6 +43,13 @@ The replies, shortened, are:
 - After a `replan`, don't start a withdrawn flight. One that comes out the same is sent again with its old number, so a flight that was already in the air can still be marked.
 - `done` lists each strip that no flight has, as in `{"strip":4,"reason":"blocked"}`. The reason is `blocked` by obstacles, `out_of_range` of every battery, or `out_of_batteries`, which another battery would mend.
 - An `error` has a `code` and a `message`. The codes in src/refusal.stet change nothing. `bad_request`, `busy` and `down` end the call. After `down` or a dropped call, resume to see whether your report was saved. One that was still being saved follows after the `done`.
+
+## How the batteries share the strips
+Every flight starts with the nearest strip that's left, and the first flight goes to the first battery that can photograph anything. **So a long battery that's first still takes the near strips, and listing short batteries first may help.**
+
+The other batteries take their strips in the listed order. If that would leave any `out_of_batteries`, the server also tries them from the shortest to the longest, with equal ones in the listed order, and uses that if it leaves at least a metre less of strips. Either way, these flights are sent in the order of their batteries' positions.
+
+The *next flight* is the first one that was sent, in the current plan, that isn't marked as flown. It may be in the air, so a report about any other battery, or a new one, doesn't change it. The `replan` still lists it as withdrawn, but it comes again first, with the same route and number, and the other batteries share what it leaves. If the report is about its own battery, or there's no next flight, the first flight is made afresh.
 
 ## The site and the drone
 | Field | Meaning | Limits |
@@ -57,6 +64,13 @@ The replies, shortened, are:
 The drone's defaults are `airspeed_cm_s` 1000, `takeoff_seconds` 20, `turn_seconds` 3, `landing_seconds` 40, `reserve_percent` 20 and `clearance_cm` 500. A battery is a number of seconds in the air, up to four hours. A flight uses its takeoff, each leg at full airspeed in a steady wind, a turn after each leg, and its landing. Heights aren't modeled, so no obstacle is flown over.
 
 A survey may have 100 batteries and 2,000 strips. On four cores, an ordinary field is planned in about 10 ms, and one with 1,800 strips among 100 barns in about 2 s. Mazes of fences took up to 23 s, and held up other calls for half a second at most.
+
+- A direction that needs over 2,000 strips is passed over, even if it would photograph more. So a large field with many obstacles may get a poor direction, or be refused as `too_many_strips`. Such a field is best surveyed in parts.
+- A gap that's barely wider than twice the clearance may be treated as closed, and what's behind it listed as `blocked`. With the default clearance, that's a gap of 10 m to about 10.5 m.
+- The work for one site has no time limit, and may go on after the tablet hangs up.
+- On a site with no obstacles, each direction that has strips counts as photographing all of it, though rounding can cost over 5% of a field that's only centimetres wide.
+- Ground under 2 cm wide may be neither photographed nor listed.
+- Ground that the outline goes around twice is part of the field, so a ring within an outline is only a hole if it runs the opposite way.
 
 ## How sure it is
 **Checked on every flight, by a check that's proved.** The planner isn't proved. Each flight that it proposes is checked in exact arithmetic before it's saved, and a failure would end the call. It's proved that a survey takes no flight without this check, and that a flight which passes:
@@ -74,19 +88,23 @@ A saved survey is checked again when it's read from disk, except that it may be 
 - Until the survey itself expires, no planning, mark or report changes or removes a flight that's marked as flown. The store also checks that at run time, on every save.
 - No two flights share a battery or a number, and a number never comes to mean another route or battery.
 - A mark is accepted just when its flight is in the plan, and changes nothing but that flight's mark.
-- A battery report is accepted just when it's for an unflown battery, or the next new one within the limit. It records its seconds, leaves the other batteries alone, and withdraws exactly the flights that aren't flown.
+- A battery report is accepted just when it's for an unflown battery, or the next new one within the limit. It records its seconds, leaves the other batteries alone, and takes out exactly the flights that aren't flown, except that the next flight stays as it is if it's on another battery.
 - Nothing changes the site, the direction or the strips.
 
 These proofs stop at the survey's methods. Passing a request to the right survey, and saving the result, are only tested.
 
-**Proved, of a call.** A call sends its news and flushes it before it plans each flight. That the news has the latest flight in it is only tested.
+**Proved, of sharing.** The sharing that's chosen never leaves more length of strips than the listed order does. Making each order's flights, and measuring what they leave, are only tested.
+
+**Proved, of a call.** A call sends its news and flushes it before each step of planning, and the step that makes the first flight does no sharing. That the news has the first flight in it is only tested.
 
 **Only tested.**
 - A launch point is refused just when it's in or near an obstacle, including one that touches or retraces itself.
-- The strips cover the field to within 2 cm, including one that touches or retraces itself. A sliver of ground under 2 cm wide may be missed (see NOTES.md).
+- The strips cover the field to within 2 cm, including one that touches or retraces itself. A sliver of ground under 2 cm wide may be missed.
 - The direction is the quickest of those that photograph at least 95% as much of the field as the best one tried. A separate model measures the ground and says which strips are blocked. It takes the planner's word for each direction's time, and for strips in or behind a nook or a narrow gap.
 - The planner gives true reasons for what it leaves out. Among obstacles, they have to lie between those of a pilot who cuts corners and one who keeps a wide berth and turns slowly, so a strip that only just fits may be listed. Those pilots don't enter nooks, so a launch point or a strip in one is tested between two obstacles that enclose nothing. Plans are good, but not the best possible.
-- A flight that a replan leaves the same keeps its number.
+- Shortest first is used just when it leaves at least a metre less, and the later flights are sent in the order of their batteries. The model for that takes the planner's word for how one flight is made.
+- A plan that a restart interrupts ends the same way once it's resumed.
+- A later flight that a replan leaves the same keeps its number.
 - Marks and reports that overlap, on two calls, end as they would one after the other.
 - The directions are compared on several threads at once. That test needs Linux and two cores.
 - The tablet is sent just what was saved, with the first flight ahead of the rest.
@@ -94,6 +112,6 @@ These proofs stop at the survey's methods. Passing a request to the right survey
 
 ## The code
 - **survey** holds a plan and its rules, and relies on the exact checks in **route**, **drone**, **site** and **geometry**. src/proofs/winding.stet shows why a leg can't get inside an obstacle.
-- **directions** compares sweeps, **sweep** cuts the strips, **coverage** measures the ground under them, **airspace** finds detours, and **planner** makes the flights.
+- **directions** compares sweeps, **sweep** cuts the strips, **coverage** measures the ground under them, **airspace** finds detours, and **planner** makes the flights and shares the strips among them.
 - **talk** runs a call, **protocol** has its messages, **news** works out which to send, and **state** saves the surveys.
 - src/model.tests is a separate, plain account of the rules that the tests judge plans by, and src/pilots.tests is its account of what can be flown among obstacles.
