@@ -4,14 +4,14 @@
 None.
 
 ## What must always hold
-1. Every flight starts and ends at the launch point, and lands with its battery's reserve untouched, in the wind that I gave.
+1. Every flight starts and ends at the launch point. One that I've yet to fly lands with its battery's reserve untouched, in the wind that I last reported.
 2. No flight comes within my clearance of an obstacle that I marked, or goes inside one.
-3. Each strip is in exactly one flight, or else I'm told that it's unreachable.
-4. A flight that I've marked as flown never changes, and its battery isn't used again.
+3. Each strip was photographed by one flown flight, or is in one flight that I've yet to fly, or is listed once as unreachable, and never two of these.
+4. A flight that I've marked as flown, or reported as landed, never changes, and its battery isn't used again. It keeps its wind and its times, and no report stops its survey from resuming, even if it wouldn't fit the new wind.
 5. The strips cover my whole field, so no ground is left out without my being told, unless it's under 2 cm wide.
 6. I get the first flight without waiting for the others to be planned.
 7. The chosen direction photographs at least 95% as much of my field as any other that was tried, whatever the field's shape and obstacles.
-8. A flight's number means that flight alone. A mark touches only its own flight, and a report only its own battery and the flights that aren't flown.
+8. A flight's number means one battery and one path, which is its places and strips. Only an unflown flight's times may change under it. A mark touches only its own flight, and a report only what it's about and the flights that aren't flown.
 9. Sharing never leaves more of my strips unflown, by length, than the listed order would from the same first flight.
 10. A report about another battery never changes the flight that I'm to fly next.
 
@@ -19,6 +19,11 @@ None.
 - A plan's first flight is on the first free battery that can photograph anything. Every flight starts with the nearest strip that's left, so a long battery that's first takes the near strips.
 - The other batteries take their strips in the listed order. If that would leave any `out_of_batteries`, they take them from the shortest battery to the longest, with equal ones in the listed order, provided that this leaves at least a metre less of strips. Either way, their flights are sent in the order of their batteries' positions.
 - The next flight is the first one that was sent, in the current plan, that isn't flown. A report about any other battery, or a new one, keeps its route and number, and it's the replan's first flight. If the report is about its own battery, or there's no next flight, the first flight is made afresh.
+- A wind report replans even if the wind is the same, and every later plan and reason is for that wind. The next flight keeps its battery, path and number, with new times, if it still lands with its reserve. Otherwise the first flight is made afresh.
+- A flight that has landed early keeps its whole route, but only the strips that it photographed are its own. The first flight that's still unflown stays as it is, and the other batteries share the rest.
+- A next flight that a wind report doesn't keep can't be marked, but can be reported as landed until another report is accepted or a flight is newly marked. A refusal, a repeated mark, a resume and a restart don't end that time. It returns as it was last sent, and all unflown flights are planned afresh.
+- In any replan, a flight that comes out with the same battery and path as one that it withdrew keeps that number.
+- A survey that was saved before winds could be reported has its site's wind, and so does each of its flights.
 - A plan that a restart interrupts ends the same way once it's resumed. One that an earlier version left unfinished keeps the flights that it had, and the free batteries share the rest. One that it finished keeps its flights until its next report.
 - Each call lists the batteries set aside for its field. The server doesn't track a battery from one field to the next.
 - A strip that the drone could reach, but that's left when the batteries run out, is listed as unreachable with its own reason.
@@ -29,7 +34,7 @@ None.
 - Ground under 2 cm wide needn't be photographed or listed.
 - An outline that only retraces its steps encloses no ground, and is refused.
 - A strip's range is judged by the detour that's quickest in the wind, which may not be the shortest.
-- The direction is chosen once, and a replan keeps the same strips.
+- The direction is chosen once, and a replan keeps the same strips, whatever the wind becomes.
 - The directions that are tried are the field's six longest sides, and every 10°. Of those that photograph at least 95% as much as the best, the quickest wins. That's timed as one endless flight, without the trips home.
 - A direction that needs over 2,000 strips is passed over, and doesn't count as tried.
 - On a site with no obstacles, each direction that has strips counts as photographing all of it.
@@ -41,8 +46,8 @@ None.
 - A gap that's barely wider than twice the clearance may be treated as closed. That's one that's wider by less than a tenth of the clearance and 5 cm.
 - The work for one site has no time limit, and may go on after the tablet hangs up.
 - A battery that's too short for any strip that's left is passed over.
-- Flights may be marked as flown in any order, and a mark can't be undone. A flight that was cut short shouldn't be marked: report its battery as 0 seconds, and all its strips are planned again.
-- A flight that a replan has changed can't be marked under its old number. If it was flown anyway, its battery has to be reported as 0 seconds.
+- Flights may be marked as flown in any order, and a mark can't be undone. A flight that was cut short should be reported as landed instead, since a mark counts all its strips as photographed.
+- A flight that a replan has changed can't be marked under its old number. If it was flown anyway, and can't be reported as landed, its battery has to be reported as 0 seconds.
 - A battery can't be reported once its flight is flown. One that's been recharged is added as a new battery.
 - A request that arrives during a stream is handled after its `done`. So is a mark or a report that another call's report gets just ahead of.
 - Every call that has a survey open is told of changes that other calls make to it.
