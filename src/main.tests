@@ -4,12 +4,13 @@ import json
 import tasks
 import server/scenarios {
   checkpoint, close, day, move_clock, wait, power_loss, read_file, send_sigterm, set_disk_fault,
-  start, write_bytes, write_bytes_until,
+  start, write_bytes, write_bytes_until, write_file,
 }
 import ./airspace { Airspace }
+import ./drone { Wind }
 import ./planner { Planner }
 import ./protocol { Event, Request }
-import ./samples { box, hedged, meadow }
+import ./samples { box, calm, hedged, meadow }
 import ./site { Site }
 import ./survey { Batteries, Flight, Survey }
 import ./sweep
@@ -708,5 +709,57 @@ test "one that was left unfinished keeps the flights that it had, and shares the
       "flight 5 on 4: [16]",
       "done, leaving []",
     ]
+  })
+}
+
+// ## The wind
+
+// Returns the wind of each event that has one.
+fn winds_in(events: [Event]) -> List<Wind> {
+  events.filter_map(event => match event {
+    :survey(opened) => opened.wind
+    :replan(replan) => replan.wind
+    :flight(flight) => flight.wind else panic("a flight was sent with no wind")
+    :done(_) | :flown(_) | :error(_) => none
+  })
+}
+
+// Returns each flight's last `ms`.
+fn ends_in(events: [Event]) -> List<Int> {
+  flights_in(events).map(flight => flight.route.last()?.ms else panic("a route is empty"))
+}
+
+test "a survey, a replan and each flight say which wind they're for" {
+  with_server(() => {
+    breezy = plan.replace(`"to_north_cm_s":0`, `"to_north_cm_s":-50`)
+    events = send("a", breezy) + send("a", battery(3, 100))
+    expect winds_in(events) == List.filled(8, Wind { to_east_cm_s: 0, to_north_cm_s: -50 })
+  })
+}
+
+// The server wrote this folder before a flight had a wind. It has two surveys of the long field,
+// each with five batteries of 1,200 s, and flight 1 marked.
+const old_data: [(Str, [u8])] = embed "../test/old_data/"
+const old_calm_id = "06649f10ffb4b8fc29be474c666f6b87"
+const old_windy_id = "06649f10ffc070fdd5400029e6608ed4"
+const old_wind = Wind { to_east_cm_s: 300, to_north_cm_s: -200 }
+
+fn with_old_data(scenario: fn()) {
+  scenarios.run(main, autostart: false, settings: ["--listen", "127.0.0.1:8090"], () => {
+    for (name, contents) in old_data { write_file("data/{name}", contents) }
+    start([])
+    scenario()
+  })
+}
+
+test "a survey that an earlier server saved resumes with its flights, in its site's wind" {
+  with_old_data(() => {
+    in_calm = send("a", resume(old_calm_id))
+    expect winds_in(in_calm) == List.filled(5, calm)
+    expect ends_in(in_calm) == [908_517, 907_632, 761_513, 347_505]
+
+    in_wind = send("b", resume(old_windy_id))
+    expect winds_in(in_wind) == List.filled(5, old_wind)
+    expect ends_in(in_wind) == [918_466, 916_552, 854_152, 632_840]
   })
 }

@@ -1,6 +1,6 @@
 // Works out what one tablet has yet to be told about its survey.
 import ./protocol { Done, Event, Flown, Opened, Replan }
-import ./survey { Survey }
+import ./survey { Flight, Survey }
 
 pub type Told {
   has_strips: Bool = false,
@@ -19,6 +19,7 @@ pub fn Told.catch_up(edit self, id: Str, survey: Survey) -> List<Event> {
       id,
       bearing_degrees: survey.bearing_degrees,
       battery_seconds: survey.batteries,
+      wind: survey.site.wind,
       strips: survey.strips,
     }))
 
@@ -30,7 +31,7 @@ pub fn Told.catch_up(edit self, id: Str, survey: Survey) -> List<Event> {
 
   for flight in survey.flights {
     match @is_flown.get(flight.number) {
-      none => events.push(:flight(flight))
+      none => events.push(:flight(Flight { ..flight, wind: flight.wind_at(survey.site) }))
       some(was_flown) => if flight.is_flown and not was_flown {
         events.push(:flown(Flown { flight: flight.number }))
       }
@@ -53,7 +54,7 @@ fn Told.withdraw_unflown(edit self, survey: Survey) -> Event {
   @is_flown.retain((number, _) => not withdrawn.has(number))
   @replans = survey.replans
   @is_done = false
-  :replan(Replan { withdrawn, battery_seconds: survey.batteries })
+  :replan(Replan { withdrawn, battery_seconds: survey.batteries, wind: survey.site.wind })
 }
 
 // Has the next events confirm that a flight is flown, even if they've said so before.

@@ -1,6 +1,6 @@
 // The messages of a call. Each is one line of JSON, whose "type" says which it is.
 import json { Json }
-import ./drone { BatterySeconds }
+import ./drone { BatterySeconds, Wind }
 import ./geometry { Segment }
 import ./refusal { Refusal }
 import ./site { Site }
@@ -30,11 +30,12 @@ pub data Opened {
   id: Text,
   bearing_degrees: Int,
   battery_seconds: Batteries,
+  wind: Wind,
   strips: List<Segment>,
 }
 
 pub data Done { unreachable: List<Unreachable> }
-pub data Replan { withdrawn: List<Int>, battery_seconds: Batteries }
+pub data Replan { withdrawn: List<Int>, battery_seconds: Batteries, wind: Wind }
 pub data Problem { code: Text, message: Text }
 
 // An unknown name is an error, so that a misspelled clearance or reserve doesn't get the default.

@@ -41,6 +41,8 @@ fn is_near(point: Point) -> Bool {
   max(point.x.abs(), point.y.abs()) <= geometry.max_site_coordinate
 }
 
+pub fn Site.in_wind(self, wind: Wind) -> Site { Site { ..self, wind } }
+
 // The sides of all the obstacles. A route that starts outside every obstacle, and keeps clear of
 // these, never enters one.
 pub fn Site.walls(self) -> List<Segment> { @obstacles.flat_map(it => geometry.sides(it)) }

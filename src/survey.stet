@@ -2,7 +2,7 @@
 // planner proposes, the claims below hold for every survey that's saved or sent.
 import json { Json }
 import server/store
-import ./drone { BatterySeconds }
+import ./drone { BatterySeconds, Wind }
 import ./geometry { Segment }
 import ./refusal { Refusal }
 import ./route { Waypoint }
@@ -14,8 +14,18 @@ pub type Batteries = List<BatterySeconds>
   where 1 <= it.size <= max_batteries, "must have 1 to 100 batteries"
 
 // Batteries and strips are known by their positions, from 0. Flights are numbered from 1.
-pub data Flight { number: Int, battery: Int, is_flown: Bool = false, route: List<Waypoint> }
+pub data Flight {
+  number: Int,
+  battery: Int,
+  is_flown: Bool = false,
+  wind: Wind? = none,  // the one that the route's times are for
+  route: List<Waypoint>,
+}
+
 pub Flight is Json  // The tablet is sent all of it.
+
+// A flight has no wind only if it was saved before the wind could change, so it's for the site's.
+pub fn Flight.wind_at(self, site: Site) -> Wind { @wind else site.wind }
 
 spec fn Flight.repeats(self, other: Flight) -> Bool {
   @battery == other.battery and @route == other.route
@@ -40,10 +50,14 @@ pub type Survey {
   last_number: Size = 0,
   withdrawn: List<Flight> = [],  // by the replan that's under way
 }
-  // Every flight is safe on its battery, and flies the whole of each strip that it's given.
+  // Every flight is safe on its battery, in its own wind, and its route has only whole strips.
   claim every flight in @flights {
     0 <= flight.battery < @batteries.size
-      and route.is_safe(@site, @batteries[flight.battery], flight.route)
+      and route.is_safe(
+        @site.in_wind(flight.wind_at(@site)),
+        @batteries[flight.battery],
+        flight.route,
+      )
       and follows_strips(flight.route, @strips)
   }
 
@@ -178,7 +192,7 @@ pub fn Survey.add_flight(edit self, battery: Int, waypoints: List<Waypoint>) {
   same = @withdrawn.first_where(it => it.battery == battery and it.route == waypoints)
   number = same?.number else (@last_number + 1)
   @last_number = max(@last_number, number)
-  @flights.push(Flight { number, battery, route: waypoints })
+  @flights.push(Flight { number, battery, wind: @site.wind, route: waypoints })
 }
 
 // Lists every strip that no flight has. `reasons` has one for each of the survey's strips.
@@ -296,7 +310,8 @@ proof fn keeping_one_adds_nothing(flights: [Flight], kept: Flight) {
 // The first claim on Survey, spelled out.
 pub proof fn every_flight_is_safe(survey: Survey) {
   claim every flight in survey.flights {
-    route.gets_home(survey.site, survey.batteries[flight.battery], flight.route)
+    site = survey.site.in_wind(flight.wind_at(survey.site))
+    route.gets_home(site, survey.batteries[flight.battery], flight.route)
       and route.avoids_obstacles(survey.site, flight.route)
       and flies_its_strips(flight.route, survey.strips)
   }

@@ -1,0 +1,2 @@
+
+2439650451 14763 12 2 2065

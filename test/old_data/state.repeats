@@ -1,0 +1,2 @@
+;/¦1~
+Ñ1.wùðê~Û¡´,2]­9Éå}åŽ>9â
