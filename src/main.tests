@@ -763,3 +763,118 @@ test "a survey that an earlier server saved resumes with its flights, in its sit
     expect ends_in(in_wind) == [918_466, 916_552, 854_152, 632_840]
   })
 }
+
+fn eastward(cm_s: Int) -> Wind { Wind { to_east_cm_s: cm_s, to_north_cm_s: 0 } }
+
+fn wind(to_east_cm_s: Int) -> Text {
+  `{"type":"wind","wind":{"to_north_cm_s":0,"to_east_cm_s":` + "{to_east_cm_s}}}"
+}
+
+const full_box: Batteries = [1_200, 1_200, 1_200, 1_200, 1_200]
+
+const replan_for_500: List<Text> = [
+  "withdrawn [2, 3, 4]",
+  "flight 5 on 1: [8, 9, 10, 11, 12]",
+  "flight 6 on 2: [13, 14, 15, 16, 17]",
+  "flight 7 on 3: [18, 19, 20, 21]",
+  "flight 8 on 4: [22]",
+  "done, leaving []",
+]
+
+test "a rising wind replans what hasn't been flown, and a flown flight stays as it was" {
+  with_server(() => {
+    first = send("a", long_field(full_box))
+    replanned = (send("a", flown(1)) + send("a", wind(500)))[1..]
+    expect brief(replanned) == replan_for_500 and ends_in(replanned)[0] == 893_886
+    expect winds_in(replanned) == List.filled(5, eastward(500))
+
+    power_loss()
+    start([])
+    resumed = send("b", resume(id_in(first)))
+    expect flights_in(resumed)
+      == [Flight { ..flights_in(first)[0], is_flown: true }] + flights_in(replanned)
+    expect winds_in(resumed)[..2] == [eastward(500), calm] and ends_in(resumed)[0] == 908_517
+    expect (first[0], resumed[0]) is (:survey(was), :survey(now))
+      and now == protocol.Opened { ..was, wind: eastward(500) }
+  })
+}
+
+test "flights that still fit the wind keep their numbers and paths, with new times" {
+  with_server(() => {
+    (first, replanned) = replan_long_field(full_box, wind(122))
+    expect brief(replanned)[0] == "withdrawn [2, 3, 4]" and ends_in(replanned)[0] == 919_986
+    expect winds_in(replanned) == List.filled(4, eastward(122))
+    for i, now in flights_in(replanned) {
+      was = first[i + 1]
+      expect now.number == was.number and now.battery == was.battery and now.route != was.route
+      expect now.route.map(it => (it.at, it.strip)) == was.route.map(it => (it.at, it.strip))
+    }
+  })
+}
+
+test "a next flight that would just touch its reserve is made afresh" {
+  with_server(() => {
+    expect brief(replan_long_field(full_box, wind(123)).1) == [
+      "withdrawn [2, 3, 4]",
+      "flight 5 on 1: [8, 9, 10, 11, 12, 13]",
+      "flight 6 on 2: [14, 15, 16, 17, 18, 19]",
+      "flight 7 on 3: [20, 21, 22]",
+      "done, leaving []",
+    ]
+  })
+}
+
+// The tired box's next flight has far strips, which a fresh one wouldn't.
+test "a report of the same wind is answered with the same flights" {
+  with_server(() => {
+    (first, replanned) = replan_long_field(tired_box, wind(0))
+    expect brief(replanned) == ["withdrawn [2, 3, 4, 5]"] + tired_plan[2..]
+    expect flights_in(replanned) == first[1..]
+  })
+}
+
+test "strips are out of range in a gale, and are planned again once it's calm" {
+  with_server(() => {
+    (_, in_gale) = replan_long_field(full_box, wind(900))
+    expect in_gale is [:replan(_), :done(done)]
+      and done.unreachable.map(it => (it.strip, it.reason))
+        == List.filled_by(15, i => (8 + i, survey.Reason.out_of_range))
+    expect brief(send("a", wind(0))) == [
+      "withdrawn []",
+      "flight 5 on 1: [8, 9, 10, 11, 12, 13, 14]",
+      "flight 6 on 2: [15, 16, 17, 18, 19, 20]",
+      "flight 7 on 3: [21, 22]",
+      "done, leaving []",
+    ]
+  })
+}
+
+test "a wind has the limits of a plan's, and one that's refused changes nothing" {
+  with_server(() => {
+    expect error_code(send("a", wind(500))) == "no_survey"
+    id = id_in(send("a", long_field(full_box)))
+    _ = send("a", flown(1))
+    before = send("b", resume(id))
+    expect error_code(send("a", wind(1_000))) == "too_windy"
+    expect error_code(send("a", wind(5_001))) == "bad_request"
+    expect send("c", resume(id)) == before and listen("b").is_empty()
+  })
+}
+
+test "an earlier server's survey takes a wind, which reaches every call and every later plan" {
+  with_old_data(() => {
+    for call in ["a", "b"] { _ = send(call, resume(old_calm_id)) }
+    replanned = send("a", wind(500))
+    expect brief(replanned) == replan_for_500 and listen("b") == replanned
+
+    later = send("b", battery(2, 800))
+    expect brief(later)[2..] == [
+      "flight 9 on 2: [13, 14]",
+      "flight 10 on 3: [15, 16, 17, 18]",
+      "flight 11 on 4: [19, 20, 21, 22]",
+      "done, leaving []",
+    ]
+    expect later[1] == replanned[1] and listen("a") == later
+    expect winds_in(later) == List.filled(5, eastward(500))
+  })
+}

@@ -205,7 +205,7 @@ pub fn audit(survey: Survey) {
   expect mentions.sorted() == List.filled_by(survey.strips.size, i => i)
 
   if survey.unreachable.is_empty() { return }
-  pilots = Pilots(survey.site)
+  pilots = Pilots(Site { ..survey.site, wind: survey.wind() })
   for left in survey.unreachable {
     audit_reason(survey, left.reason, pilots.verdict(survey.strips[left.strip]))
   }
@@ -226,7 +226,10 @@ fn audit_reason(survey: Survey, reason: Reason, verdict: Verdict) {
 }
 
 fn audit_flight(survey: Survey, flight: Flight) {
-  (site, route) = (survey.site, flight.route)
+  wind = flight.wind else survey.site.wind
+  expect flight.is_flown or wind == survey.wind()
+
+  (site, route) = (Site { ..survey.site, wind }, flight.route)
   expect route.first()?.at == site.launch and route.last()?.at == site.launch
   expect route.any(it => it.strip is not none)
 

@@ -1,13 +1,20 @@
 // Works out what one tablet has yet to be told about its survey.
+import ./drone { Wind }
 import ./protocol { Done, Event, Flown, Opened, Replan }
 import ./survey { Flight, Survey }
 
 pub type Told {
   has_strips: Bool = false,
-  is_flown: Map<Int, Bool> = Map(),  // for each flight that the tablet has, by its number
+  flights: Map<Int, Held> = Map(),  // those that the tablet has, by their numbers
   is_done: Bool = false,
   replans: Int = 0,
+  mark_to_confirm: Int? = none,
 }
+
+// All that can change in a flight while it keeps its number. Its times follow from its wind.
+data Held { is_flown: Bool, wind: Wind? }
+
+fn Held.new(flight: Flight) -> Held { Held { is_flown: flight.is_flown, wind: flight.wind } }
 
 pub fn Told.new() -> Told { Told {} }
 
@@ -19,7 +26,7 @@ pub fn Told.catch_up(edit self, id: Str, survey: Survey) -> List<Event> {
       id,
       bearing_degrees: survey.bearing_degrees,
       battery_seconds: survey.batteries,
-      wind: survey.site.wind,
+      wind: survey.wind(),
       strips: survey.strips,
     }))
 
@@ -30,14 +37,14 @@ pub fn Told.catch_up(edit self, id: Str, survey: Survey) -> List<Event> {
   if @replans != survey.replans { events.push(@withdraw_unflown(survey)) }
 
   for flight in survey.flights {
-    match @is_flown.get(flight.number) {
+    match @flights.get(flight.number) {
       none => events.push(:flight(Flight { ..flight, wind: flight.wind_at(survey.site) }))
-      some(was_flown) => if flight.is_flown and not was_flown {
+      some(held) => if flight.is_flown and not held.is_flown {
         events.push(:flown(Flown { flight: flight.number }))
       }
     }
 
-    @is_flown[flight.number] = flight.is_flown
+    @flights[flight.number] = Held(flight)
   }
 
   if survey.is_complete and not @is_done {
@@ -45,19 +52,22 @@ pub fn Told.catch_up(edit self, id: Str, survey: Survey) -> List<Event> {
     @is_done = true
   }
 
+  if @mark_to_confirm.take() is some(flight) { events.push_unique(:flown(Flown { flight })) }
   events
 }
 
+// A flight that's been marked since stays, unless the tablet's copy of it is out of date.
 fn Told.withdraw_unflown(edit self, survey: Survey) -> Event {
-  withdrawn = @is_flown.keys()
-    .filter(number => not survey.flights.any(it => it.number == number and it.is_flown))
-  @is_flown.retain((number, _) => not withdrawn.has(number))
+  withdrawn = @flights.filter_map((number, held) => {
+    marked = Held { ..held, is_flown: true }
+    if survey.flights.any(it => it.number == number and Held(it) == marked) { none } else { number }
+  })
+
+  @flights.retain((number, _) => not withdrawn.has(number))
   @replans = survey.replans
   @is_done = false
-  :replan(Replan { withdrawn, battery_seconds: survey.batteries, wind: survey.site.wind })
+  :replan(Replan { withdrawn, battery_seconds: survey.batteries, wind: survey.wind() })
 }
 
 // Has the next events confirm that a flight is flown, even if they've said so before.
-pub fn Told.confirm_flown(edit self, number: Int) {
-  if @is_flown.has(number) { @is_flown[number] = false }
-}
+pub fn Told.confirm_flown(edit self, number: Int) { @mark_to_confirm = number }

@@ -1,5 +1,5 @@
 import ./airspace { Airspace }
-import ./drone { BatterySeconds }
+import ./drone { BatterySeconds, Wind }
 import ./planner { Planner }
 import ./samples { meadow }
 import ./survey { Flight, Unreachable }
@@ -8,6 +8,7 @@ import ./sweep
 // What a tablet holds, if it follows the events as README.md says.
 type Tablet {
   batteries: List<BatterySeconds> = [],
+  wind: Wind? = none,
   flights: List<Flight> = [],
   unreachable: List<Unreachable>? = none,  // none until the plan is done
 }
@@ -17,6 +18,7 @@ fn Tablet.follow(edit self, event: Event) {
     :survey(opened) => {
       expect @batteries.is_empty()
       @batteries = opened.battery_seconds
+      @wind = opened.wind
     }
     :flight(flight) => {
       expect @unreachable is none and @flights.all(it => it.number != flight.number)
@@ -31,6 +33,7 @@ fn Tablet.follow(edit self, event: Event) {
       expect @flights.all(it => not (it.is_flown and replan.withdrawn.has(it.number)))
       @flights.retain(it => not replan.withdrawn.has(it.number))
       @batteries = replan.battery_seconds
+      @wind = replan.wind
       @unreachable = none
     }
     :done(done) => {
@@ -42,26 +45,48 @@ fn Tablet.follow(edit self, event: Event) {
 }
 
 type Few = Int where 0 <= it <= 4
-type Step = plan_one | plan_all | fly(position: Few) | report(battery: Few, charge: Few) | tell
+
+type Step =
+  | plan_one
+  | plan_all
+  | fly(position: Few)
+  | report(battery: Few, charge: Few)
+  | wind(force: Few)
+  | tell
+
+fn meadow_survey() -> Survey {
+  strips = sweep.strips(meadow(), 90.0, 50_000.0) else panic("there are too many strips")
+  Survey(meadow(), 90, strips, [300, 300, 300])
+}
+
+fn plan_one(edit survey: Survey) {
+  planner = Planner(Frozen.of(Airspace(survey.current_site())), survey.strips)
+  planner.next_step(survey).apply_to(edit survey)
+}
+
+fn plan_all(edit survey: Survey) {
+  while not survey.is_complete { plan_one(edit survey) }
+}
+
+fn blowing(force: Few) -> Wind { Wind { to_east_cm_s: 200 * force, to_north_cm_s: 0 } }
 
 // Other calls can do any number of things to a survey between two of one tablet's updates.
 test "a tablet holds just what's saved, however much has happened since it was last told" (
   steps: List<Step>,
 ) {
-  strips = sweep.strips(meadow(), 90.0, 50_000.0) else panic("there are too many strips")
-  planner = Planner(Frozen.of(Airspace(meadow())), strips)
-  var survey = Survey(meadow(), 90, strips, [300, 300, 300]), told = Told(), tablet = Tablet {}
+  var survey = meadow_survey(), told = Told(), tablet = Tablet {}
   for step in steps + [:tell] {
     match step {
-      :plan_one => if not survey.is_complete { planner.next_step(survey).apply_to(edit survey) }
-      :plan_all => while not survey.is_complete { planner.next_step(survey).apply_to(edit survey) }
+      :plan_one => if not survey.is_complete { plan_one(edit survey) }
+      :plan_all => plan_all(edit survey)
       :fly(position) => if survey.flights.get(position)?.number is some(number) {
         survey.mark_flown(number)
       }
       :report(battery, charge) => survey.report_battery(battery, 100 * charge) catch _ {}
+      :wind(force) => survey.report_wind(blowing(force))
       :tell => {
         for event in told.catch_up("id", survey) { tablet.follow(event) }
-        expect tablet.batteries == survey.batteries
+        expect tablet.batteries == survey.batteries and tablet.wind == survey.wind()
         expect tablet.flights.sorted_by(it => it.number)
           == survey.flights.sorted_by(it => it.number)
         expect tablet.unreachable == if survey.is_complete { survey.unreachable } else { none }
@@ -69,4 +94,19 @@ test "a tablet holds just what's saved, however much has happened since it was l
       }
     }
   }
+}
+
+test "a flight that got new times before its mark is sent again, and the mark is confirmed" {
+  var survey = meadow_survey(), told = Told()
+  plan_all(edit survey)
+  _ = told.catch_up("id", survey)
+
+  survey.report_wind(blowing(1))
+  plan_all(edit survey)
+  survey.mark_flown(1)
+  told.confirm_flown(1)
+  expect told.catch_up("id", survey) is [:replan(replan), :flight(first), .., :flown(mark)]
+    and replan.withdrawn == [1, 2, 3]
+    and first == survey.flights[0]
+    and mark.flight == 1
 }

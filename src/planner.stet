@@ -39,6 +39,9 @@ pub fn Planner.new(airspace: Frozen<Airspace>, strips: [Segment]) -> Planner {
   Planner { airspace, strip_count: strips.size, passes }
 }
 
+// A planner's ways and times are for one wind.
+pub fn Planner.suits(self, survey: Survey) -> Bool { @airspace.site.wind == survey.wind() }
+
 fn Pass.new(airspace: Airspace, strip: Size, line: Segment, start: Access, end: Access) -> Pass {
   Pass {
     strip,
@@ -52,6 +55,8 @@ fn Pass.new(airspace: Airspace, strip: Size, line: Segment, start: Access, end: 
 // Returns the rest of the plan if the survey has a next flight. Otherwise returns a flight for the
 // first free battery that can photograph anything, and if there's none, the plan is finished.
 pub fn Planner.next_step(self, survey: Survey) -> Step {
+  require @suits(survey)
+
   // The first flight doesn't wait for the others.
   claim if survey.next_flight() is none { Planner.take_turns never called }
 

@@ -9,7 +9,7 @@ import ./survey { Batteries, Flight }
 import ./sweep
 
 fn finish_planning(edit survey: Survey) {
-  planner = Planner(Frozen.of(Airspace(survey.site)), survey.strips)
+  planner = Planner(Frozen.of(Airspace(survey.current_site())), survey.strips)
   while not survey.is_complete { planner.next_step(survey).apply_to(edit survey) }
   model.audit(survey)
 }

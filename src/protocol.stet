@@ -8,13 +8,14 @@ import ./survey { Batteries, Flight, Unreachable }
 
 pub const max_line_size = 128 << 10
 
-pub type Request = plan(Plan) | resume(Resume) | flown(Flown) | battery(Battery)
+pub type Request = plan(Plan) | resume(Resume) | flown(Flown) | battery(Battery) | wind(NewWind)
 pub Request is Json { tag = :member("type") }
 
 pub data Plan { site: Site, battery_seconds: Batteries }
 pub data Resume { id: Text }
 pub data Flown { flight: Int }
 pub data Battery { battery: Int, seconds: BatterySeconds }
+pub data NewWind { wind: Wind }
 
 pub type Event =
   | survey(Opened)

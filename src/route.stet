@@ -10,6 +10,9 @@ pub data Waypoint {
   strip: Int? = none,  // the strip that's photographed on the way here
 }
 
+// A route's places and strips, without its times.
+pub fn path(route: [Waypoint]) -> List<(Point, Int?)> { route.map(it => (it.at, it.strip)) }
+
 pub fn leg_to(route: [Waypoint], i: Int) -> Segment {
   require 1 <= i < route.size
 

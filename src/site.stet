@@ -1,4 +1,5 @@
-// What the surveyor says about one field. None of it changes during a survey.
+// What the surveyor first says about one field. Only the wind can be reported again, and a survey
+// keeps that apart.
 import ./drone { Drone, Wind }
 import ./geometry { Point, Segment }
 import ./refusal { Refusal }

@@ -7,6 +7,7 @@ import ./geometry { Segment }
 import ./refusal { Refusal }
 import ./route { Waypoint }
 import ./site { Site }
+import ./timing
 
 pub const max_batteries = 100
 
@@ -27,8 +28,13 @@ pub Flight is Json  // The tablet is sent all of it.
 // A flight has no wind only if it was saved before the wind could change, so it's for the site's.
 pub fn Flight.wind_at(self, site: Site) -> Wind { @wind else site.wind }
 
+// A flight is known by its battery and its path, since its times depend on the wind.
+fn Flight.has_path(self, battery: Int, waypoints: [Waypoint]) -> Bool {
+  @battery == battery and route.path(@route) == route.path(waypoints)
+}
+
 spec fn Flight.repeats(self, other: Flight) -> Bool {
-  @battery == other.battery and @route == other.route
+  @battery == other.battery and route.path(@route) == route.path(other.route)
 }
 
 pub type Reason =
@@ -39,7 +45,7 @@ pub type Reason =
 pub data Unreachable { strip: Int, reason: Reason }
 
 pub type Survey {
-  pub readonly site: Site,
+  pub readonly site: Site,  // with the wind that it had at first
   pub readonly bearing_degrees: Int,
   pub readonly strips: List<Segment>,
   pub readonly batteries: Batteries,
@@ -47,6 +53,7 @@ pub type Survey {
   pub readonly unreachable: List<Unreachable> = [],
   pub readonly is_complete: Bool = false,  // false while there may be more flights to come
   pub readonly replans: Size = 0,
+  reported_wind: Wind? = none,
   last_number: Size = 0,
   withdrawn: List<Flight> = [],  // by the replan that's under way
 }
@@ -59,6 +66,11 @@ pub type Survey {
         flight.route,
       )
       and follows_strips(flight.route, @strips)
+  }
+
+  // Until it's flown, that's the wind that was last reported.
+  claim every flight in @flights {
+    flight.is_flown or flight.wind_at(@site) == (@reported_wind else @site.wind)
   }
 
   // No battery is used twice.
@@ -140,6 +152,11 @@ fn follows_strips(waypoints: [Waypoint], strips: [Segment]) -> Bool {
   }
 }
 
+pub fn Survey.wind(self) -> Wind { @reported_wind else @site.wind }
+
+// The site that flights are planned for.
+pub fn Survey.current_site(self) -> Site { @site.in_wind(@wind()) }
+
 pub fn Survey.is_assigned(self, strip: Int) -> Bool {
   claim result == (@flights.sum(flight => flight.route.count(it => it.strip == strip)) > 0)
 
@@ -159,7 +176,7 @@ pub fn Survey.accepts(self, battery: Int, waypoints: [Waypoint]) -> Bool {
     and 0 <= battery < @batteries.size
     and not @is_in_use(battery)
     and @site.has_clear_launch()
-    and route.is_safe(@site, @batteries[battery], waypoints)
+    and route.is_safe(@current_site(), @batteries[battery], waypoints)
     and follows_strips(waypoints, @strips)
     and waypoints.all(waypoint => {
       strip = waypoint.strip else return true
@@ -169,37 +186,37 @@ pub fn Survey.accepts(self, battery: Int, waypoints: [Waypoint]) -> Bool {
 
 pub fn Survey.add_flight(edit self, battery: Int, waypoints: List<Waypoint>) {
   claim @batteries == old @batteries and @replans == old @replans
+  claim @reported_wind == old @reported_wind and not @is_complete
   claim @flights.last() is some(added)
     and @flights == old @flights + [added]
     and added.battery == battery
     and added.route == waypoints
     and not added.is_flown
 
-  // A flight that a replan leaves as it was keeps its number, since it may be in the air already.
-  claim if (old @withdrawn).first_where(it => it.battery == battery and it.route == waypoints)
-      is some(same) {
+  // A flight that a replan leaves on its path keeps its number, since it may be in the air already.
+  claim if (old @withdrawn).first_where(it => it.has_path(battery, waypoints)) is some(same) {
     @flights.last()?.number == same.number
   }
 
   if not @accepts(battery, waypoints) { panic("the planner proposed a flight that breaks a rule") }
-  proof route.safe_route_stays_outside(@site, @batteries[battery], waypoints)
+  proof route.safe_route_stays_outside(@current_site(), @batteries[battery], waypoints)
 
   // The new flight has each of its strips once, and no other flight has them.
   prove every strip in 0..@strips.size {
     waypoints.count(it => it.strip == strip) <= if @is_assigned(strip) { 0 } else { 1 }
   }
 
-  same = @withdrawn.first_where(it => it.battery == battery and it.route == waypoints)
+  same = @withdrawn.first_where(it => it.has_path(battery, waypoints))
   number = same?.number else (@last_number + 1)
   @last_number = max(@last_number, number)
-  @flights.push(Flight { number, battery, wind: @site.wind, route: waypoints })
+  @flights.push(Flight { number, battery, wind: @wind(), route: waypoints })
 }
 
 // Lists every strip that no flight has. `reasons` has one for each of the survey's strips.
 pub fn Survey.finish(edit self, reasons: [Reason]) {
   require reasons.size == @strips.size
   claim @is_complete and @flights == old @flights and @batteries == old @batteries
-  claim @replans == old @replans
+  claim @replans == old @replans and @reported_wind == old @reported_wind
 
   var left = List<Unreachable>()
   for strip, reason in reasons {
@@ -244,6 +261,7 @@ pub fn Survey.report_battery(edit self, battery: Int, seconds: BatterySeconds) f
   claim if succeeds { @batteries[battery] == seconds and not @is_complete }
   claim if succeeds { @batteries.size == max(old @batteries.size, battery + 1) }
   claim every other, held in old @batteries { other == battery or @batteries[other] == held }
+  claim @wind() == (old self).wind()
   claim if fails { identical(self, old self) }
 
   spec flown = (old @flights).filter(it => it.is_flown)
@@ -268,17 +286,53 @@ pub fn Survey.report_battery(edit self, battery: Int, seconds: BatterySeconds) f
 
   if @flights.any(it => it.is_flown and it.battery == battery) { fail Refusal.battery_flown }
 
+  @begin_replan(keeps_next: @next_flight()?.battery != battery)
+  if battery == @batteries.size { @batteries.push(seconds) } else { @batteries[battery] = seconds }
+}
+
+// Records the wind, and withdraws the flights that haven't been flown. The next flight is put back
+// with new times, if it still lands with its reserve.
+pub fn Survey.report_wind(edit self, wind: Wind) fails Refusal {
+  claim succeeds == @site.drone.outruns(wind)
+  claim if fails { identical(self, old self) }
+  claim if succeeds {
+    @wind() == wind and not @is_complete and @replans == old @replans + 1
+  }
+
+  claim @batteries == old @batteries
+
+  spec flown = (old @flights).filter(it => it.is_flown)
+  claim if succeeds {
+    match ((old self).next_flight(), @next_flight()) {
+      (some(was), some(now)) =>
+        @flights == flown + [now] and now.number == was.number and now.repeats(was)
+      else => @flights == flown
+    }
+  }
+
+  if not @site.drone.outruns(wind) { fail Refusal.too_windy }
+
+  next = copy @next_flight()
+  @begin_replan(keeps_next: false)
+  @reported_wind = wind
+  flight = next else return
+  if timing.retimed(@current_site(), @batteries[flight.battery], flight.route) is some(waypoints) {
+    @add_flight(flight.battery, waypoints)
+  }
+}
+
+// Withdraws the flights that haven't been flown, so that their strips are planned again.
+fn Survey.begin_replan(edit self, keeps_next: Bool) {
   // A replan that's under way may not have got to some batteries, whose flights may be in the air.
   @withdrawn =
     @withdrawn.filter(it => not @is_in_use(it.battery)) + @flights.filter(it => not it.is_flown)
   next = copy @next_flight()
   @flights.retain(it => it.is_flown)
-  if next is some(kept) and kept.battery != battery {
+  if keeps_next and next is some(kept) {
     proof keeping_one_adds_nothing(old @flights, kept)
     @flights.push(kept)
   }
 
-  if battery == @batteries.size { @batteries.push(seconds) } else { @batteries[battery] = seconds }
   @unreachable.clear()
   @is_complete = false
   @replans += 1
@@ -307,11 +361,11 @@ proof fn keeping_one_adds_nothing(flights: [Flight], kept: Flight) {
   }
 }
 
-// The first claim on Survey, spelled out.
+// The first two claims on Survey, spelled out.
 pub proof fn every_flight_is_safe(survey: Survey) {
   claim every flight in survey.flights {
-    site = survey.site.in_wind(flight.wind_at(survey.site))
-    route.gets_home(site, survey.batteries[flight.battery], flight.route)
+    wind = if flight.is_flown { flight.wind_at(survey.site) } else { survey.wind() }
+    route.gets_home(survey.site.in_wind(wind), survey.batteries[flight.battery], flight.route)
       and route.avoids_obstacles(survey.site, flight.route)
       and flies_its_strips(flight.route, survey.strips)
   }

@@ -95,6 +95,10 @@ fn carry_out(edit connection: listener.Connection, edit call: Call?, request: Re
       edit open = call else fail Refusal.no_survey
       open.change(edit connection, survey => survey.report_battery(report.battery, report.seconds))
     }
+    :wind(report) => {
+      edit open = call else fail Refusal.no_survey
+      open.change(edit connection, survey => survey.report_wind(report.wind))
+    }
   }
 }
 
@@ -137,8 +141,12 @@ fn Call.stream(edit self, edit connection: listener.Connection) -> Int {
       return version
     }
 
-    planner =
-      @planner.take() else compute(() => Planner(Frozen.of(Airspace(survey.site)), survey.strips))
+    // Another call may have reported a new wind since the last step.
+    planner = match @planner.take() {
+      some(last) if last.suits(survey) => last
+      else => compute(() => Planner(Frozen.of(Airspace(survey.current_site())), survey.strips))
+    }
+
     step = compute(() => planner.next_step(survey))
     @planner = planner
 
