@@ -53,6 +53,7 @@ fn brief(events: [Event]) -> List<Text> {
     :survey(opened) => "{opened.strips.size} strips"
     :flight(flight) =>
       "flight {flight.number} on {flight.battery}: {flight.route.filter_map(it => it.strip)}"
+        + (flight.strips_flown.map(count => ", landed after {count}") else "")
     :done(done) => "done, leaving {done.unreachable.map(it => it.strip)}"
     :flown(report) => "flown {report.flight}"
     :replan(replan) => "withdrawn {replan.withdrawn}"
@@ -876,5 +877,86 @@ test "an earlier server's survey takes a wind, which reaches every call and ever
     ]
     expect later[1] == replanned[1] and listen("a") == later
     expect winds_in(later) == List.filled(5, eastward(500))
+  })
+}
+
+// ## Landing early
+
+fn landed(number: Int, strips_flown: Int) -> Text {
+  `{"type":"landed",` + "\"flight\":{number},\"strips_flown\":{strips_flown}}"
+}
+
+test "a flight that lands early keeps the strips that it photographed, and gives up the rest" {
+  with_server(() => {
+    first = send("a", long_field(full_box))
+    replanned = send("a", landed(1, 5))
+    expect brief(replanned) == [
+      "withdrawn [1, 2, 3, 4]",
+      "flight 1 on 0: [0, 1, 2, 3, 4, 5, 6, 7], landed after 5",
+      "flight 2 on 1: [8, 9, 10, 11, 12, 13, 14]",
+      "flight 5 on 2: [5, 6, 7, 15, 16, 17]",
+      "flight 6 on 3: [18, 19, 20, 21, 22]",
+      "done, leaving []",
+    ]
+    expect flights_in(replanned)[..2]
+      == [Flight { ..flights_in(first)[0], is_flown: true, strips_flown: 5 }, flights_in(first)[1]]
+    expect error_code(send("a", battery(0, 600))) == "battery_flown"
+    expect brief(send("a", flown(1))) == ["flown 1"]
+
+    power_loss()
+    start([])
+    resumed = write_bytes("b", "{resume(id_in(first))}\n", 10s).bytes()
+    expect events_in(resumed)[1..] == replanned[1..]
+    expect resumed.utf8_lossy().count("strips_flown") == 1
+  })
+}
+
+test "a landed flight is sent ahead of an earlier one that's still to fly, and only once" {
+  with_server(() => {
+    first = flights_in(send("a", long_field(full_box)))
+    replanned = send("a", landed(4, 2))
+    expect brief(replanned)[..2]
+      == ["withdrawn [1, 2, 3, 4]", "flight 4 on 3: [21, 22], landed after 2"]
+    expect flights_in(replanned)[1..] == first[..3]
+
+    later = send("a", wind(0))
+    expect brief(later)[0] == "withdrawn [1, 2, 3]" and flights_in(later) == first[..3]
+  })
+}
+
+test "a landing with no next flight has one made afresh, while there's a battery for it" {
+  with_server(() => {
+    _ = send("a", long_field(full_box))
+    for number in 1..=3 { _ = send("a", flown(number)) }
+    expect brief(send("a", landed(4, 0))) == [
+      "withdrawn [4]",
+      "flight 4 on 3: [21, 22], landed after 0",
+      "flight 5 on 4: [21, 22]",
+      "done, leaving []",
+    ]
+    expect shared_out(send("a", landed(5, 1)))
+      == ["withdrawn [5]", "flight 5 on 4: [21, 22], landed after 1", "done, leaving [22]"]
+    expect brief(send("a", battery(5, 1_200)))
+      == ["withdrawn []", "flight 6 on 5: [22]", "done, leaving []"]
+  })
+}
+
+test "a landing needs an unflown flight and a count that it could have, or changes nothing" {
+  with_server(() => {
+    expect error_code(send("a", landed(1, 0))) == "no_survey"
+    id = id_in(send("a", long_field(full_box)))
+    _ = send("a", flown(1))
+    before = send("b", resume(id))
+    expect error_code(send("a", landed(9, 99))) == "no_such_flight"
+    expect error_code(send("a", landed(1, 99))) == "already_flown"
+    for count in [8, -1] {
+      expect error_code(send("a", landed(2, count))) == "bad_count"
+    }
+
+    expect send("c", resume(id)) == before and listen("b").is_empty()
+
+    replanned = send("a", landed(2, 7))
+    expect listen("b") == replanned
+    expect error_code(send("b", landed(2, 7))) == "already_flown"
   })
 }

@@ -199,7 +199,9 @@ pub fn audit(survey: Survey) {
     audit_flight(survey, flight)
     expect survey.flights.count(it => it.battery == flight.battery or it.number == flight.number)
       == 1
-    mentions.append(flight.route.filter_map(it => it.strip))
+    strips = flight.route.filter_map(it => it.strip)
+    expect flight.is_flown or flight.strips_flown is none
+    mentions.extend(strips[..(flight.strips_flown else strips.size)])
   }
 
   expect mentions.sorted() == List.filled_by(survey.strips.size, i => i)

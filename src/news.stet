@@ -12,9 +12,11 @@ pub type Told {
 }
 
 // All that can change in a flight while it keeps its number. Its times follow from its wind.
-data Held { is_flown: Bool, wind: Wind? }
+data Held { is_flown: Bool, strips_flown: Int?, wind: Wind? }
 
-fn Held.new(flight: Flight) -> Held { Held { is_flown: flight.is_flown, wind: flight.wind } }
+fn Held.new(flight: Flight) -> Held {
+  Held { is_flown: flight.is_flown, strips_flown: flight.strips_flown, wind: flight.wind }
+}
 
 pub fn Told.new() -> Told { Told {} }
 

@@ -52,6 +52,7 @@ type Step =
   | fly(position: Few)
   | report(battery: Few, charge: Few)
   | wind(force: Few)
+  | land(number: Few, strips: Few)
   | tell
 
 fn meadow_survey() -> Survey {
@@ -84,6 +85,7 @@ test "a tablet holds just what's saved, however much has happened since it was l
       }
       :report(battery, charge) => survey.report_battery(battery, 100 * charge) catch _ {}
       :wind(force) => survey.report_wind(blowing(force))
+      :land(number, strips) => survey.report_landing(number, strips) catch _ {}
       :tell => {
         for event in told.catch_up("id", survey) { tablet.follow(event) }
         expect tablet.batteries == survey.batteries and tablet.wind == survey.wind()

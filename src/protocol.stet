@@ -8,7 +8,14 @@ import ./survey { Batteries, Flight, Unreachable }
 
 pub const max_line_size = 128 << 10
 
-pub type Request = plan(Plan) | resume(Resume) | flown(Flown) | battery(Battery) | wind(NewWind)
+pub type Request =
+  | plan(Plan)
+  | resume(Resume)
+  | flown(Flown)
+  | battery(Battery)
+  | wind(NewWind)
+  | landed(Landed)
+
 pub Request is Json { tag = :member("type") }
 
 pub data Plan { site: Site, battery_seconds: Batteries }
@@ -16,6 +23,7 @@ pub data Resume { id: Text }
 pub data Flown { flight: Int }
 pub data Battery { battery: Int, seconds: BatterySeconds }
 pub data NewWind { wind: Wind }
+pub data Landed { flight: Int, strips_flown: Int }
 
 pub type Event =
   | survey(Opened)

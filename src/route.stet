@@ -13,6 +13,24 @@ pub data Waypoint {
 // A route's places and strips, without its times.
 pub fn path(route: [Waypoint]) -> List<(Point, Int?)> { route.map(it => (it.at, it.strip)) }
 
+// The strips that a route goes over, in order.
+pub fn strips(route: [Waypoint]) -> List<Int> { route.filter_map(it => it.strip) }
+
+// Returns the start of a route, up to where it would begin one strip more than `count`.
+pub fn first_part(route: [Waypoint], count: Int) -> [Waypoint] {
+  claim result.size <= route.size and result == route[..result.size]
+  claim if 0 <= count <= strips(route).size { strips(result) == strips(route)[..count] }
+
+  var passed = 0
+  for i, waypoint in route {
+    if waypoint.strip is none { continue }
+    if passed == count { return route[..i] }
+    passed += 1
+  }
+
+  route
+}
+
 pub fn leg_to(route: [Waypoint], i: Int) -> Segment {
   require 1 <= i < route.size
 

@@ -19,7 +19,8 @@ pub data Flight {
   number: Int,
   battery: Int,
   is_flown: Bool = false,
-  wind: Wind? = none,  // the one that the route's times are for
+  strips_flown: Int? = none,  // only if it was reported as landed
+  wind: Wind? = none,         // the one that the route's times are for
   route: List<Waypoint>,
 }
 
@@ -27,6 +28,11 @@ pub Flight is Json  // The tablet is sent all of it.
 
 // A flight has no wind only if it was saved before the wind could change, so it's for the site's.
 pub fn Flight.wind_at(self, site: Site) -> Wind { @wind else site.wind }
+
+// The part of the route whose strips are the flight's own. If it landed early, it gave up the rest.
+fn Flight.own_part(self) -> [Waypoint] {
+  if @strips_flown is some(count) { route.first_part(@route, count) } else { @route }
+}
 
 // A flight is known by its battery and its path, since its times depend on the wind.
 fn Flight.has_path(self, battery: Int, waypoints: [Waypoint]) -> Bool {
@@ -68,9 +74,10 @@ pub type Survey {
       and follows_strips(flight.route, @strips)
   }
 
-  // Until it's flown, that's the wind that was last reported.
+  // Until it's flown, that's the wind that was last reported, and all of those strips are its own.
   claim every flight in @flights {
-    flight.is_flown or flight.wind_at(@site) == (@reported_wind else @site.wind)
+    flight.is_flown
+      or (flight.wind_at(@site) == (@reported_wind else @site.wind) and flight.strips_flown is none)
   }
 
   // No battery is used twice.
@@ -91,7 +98,7 @@ pub type Survey {
   // No strip is assigned twice. Once the plan is complete, just the others are listed, once each.
   // allow(slow-guard): only the store reads a Survey, and a sweep has 2,000 strips at most.
   claim every strip in 0..@strips.size {
-    assigned = @flights.sum(flight => flight.route.count(it => it.strip == strip))
+    assigned = @flights.sum(flight => flight.own_part().count(it => it.strip == strip))
     listed = @unreachable.count(it => it.strip == strip)
     if @is_complete { assigned + listed == 1 } else { assigned <= 1 and listed == 0 }
   }
@@ -158,9 +165,9 @@ pub fn Survey.wind(self) -> Wind { @reported_wind else @site.wind }
 pub fn Survey.current_site(self) -> Site { @site.in_wind(@wind()) }
 
 pub fn Survey.is_assigned(self, strip: Int) -> Bool {
-  claim result == (@flights.sum(flight => flight.route.count(it => it.strip == strip)) > 0)
+  claim result == (@flights.sum(flight => flight.own_part().count(it => it.strip == strip)) > 0)
 
-  @flights.any(flight => flight.route.any(it => it.strip == strip))
+  @flights.any(flight => flight.own_part().any(it => it.strip == strip))
 }
 
 pub fn Survey.is_in_use(self, battery: Int) -> Bool { @flights.any(it => it.battery == battery) }
@@ -321,6 +328,19 @@ pub fn Survey.report_wind(edit self, wind: Wind) fails Refusal {
   }
 }
 
+// Records that a flight photographed only so many of its strips, and makes it flown. The first
+// flight that's still unflown stays, and the others are withdrawn.
+pub fn Survey.report_landing(edit self, number: Int, strips_flown: Int) fails Refusal {
+  flight = @flights.first_where(it => it.number == number) else fail Refusal.no_such_flight
+  if flight.is_flown { fail Refusal.already_flown }
+  if not (0 <= strips_flown <= route.strips(flight.route).size) { fail Refusal.bad_count }
+
+  @mark_flown(number)
+  @begin_replan(keeps_next: true)
+  position = @flights.find_where(it => it.number == number) else panic("a flown flight stays")
+  @flights[position].strips_flown = strips_flown
+}
+
 // Withdraws the flights that haven't been flown, so that their strips are planned again.
 fn Survey.begin_replan(edit self, keeps_next: Bool) {
   // A replan that's under way may not have got to some batteries, whose flights may be in the air.
@@ -352,8 +372,8 @@ proof fn keeping_one_adds_nothing(flights: [Flight], kept: Flight) {
   }
 
   claim every n: Int {
-    both.sum(flight => flight.route.count(it => it.strip == n))
-      <= flights.sum(flight => flight.route.count(it => it.strip == n))
+    both.sum(flight => flight.own_part().count(it => it.strip == n))
+      <= flights.sum(flight => flight.own_part().count(it => it.strip == n))
   }
 
   if flights.last() is some(last) and last != kept {

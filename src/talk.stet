@@ -99,6 +99,13 @@ fn carry_out(edit connection: listener.Connection, edit call: Call?, request: Re
       edit open = call else fail Refusal.no_survey
       open.change(edit connection, survey => survey.report_wind(report.wind))
     }
+    :landed(report) => {
+      edit open = call else fail Refusal.no_survey
+      open.change(
+        edit connection,
+        survey => survey.report_landing(report.flight, report.strips_flown),
+      )
+    }
   }
 }
 
