@@ -960,3 +960,88 @@ test "a landing needs an unflown flight and a count that it could have, or chang
     expect error_code(send("b", landed(2, 7))) == "already_flown"
   })
 }
+
+// Marks the long field's flight 1, and reports a wind that flight 2 doesn't fit. Returns the first
+// plan.
+fn recall_flight_2() -> List<Event> {
+  first = send("a", long_field(full_box))
+  _ = send("a", flown(1))
+  expect brief(send("a", wind(500))) == replan_for_500
+  first
+}
+
+test "a next flight that the wind withdrew can't be marked, but can land, even after a restart" {
+  with_server(() => {
+    first = recall_flight_2()
+    power_loss()
+    start([])
+    _ = send("b", resume(id_in(first)))
+    for line in [flown(2), landed(3, 0)] { expect error_code(send("b", line)) == "no_such_flight" }
+
+    replanned = send("b", landed(2, 3))
+    expect brief(replanned) == [
+      "withdrawn [5, 6, 7, 8]",
+      "flight 2 on 1: [8, 9, 10, 11, 12, 13, 14], landed after 3",
+      "flight 9 on 2: [11, 12, 13, 14, 15]",
+      "flight 10 on 3: [16, 17, 18, 19]",
+      "flight 11 on 4: [20, 21, 22]",
+      "done, leaving []",
+    ]
+    expect flights_in(replanned)[0]
+      == Flight { ..flights_in(first)[1], is_flown: true, strips_flown: 3 }
+    expect winds_in(replanned) == [eastward(500), calm] + List.filled(3, eastward(500))
+    expect ends_in(replanned)[0] == 907_632
+    expect brief(send("b", flown(2))) == ["flown 2"]
+
+    power_loss()
+    start([])
+    expect send("c", resume(id_in(first)))[2..] == replanned[1..]
+  })
+}
+
+test "refusals and a repeated mark leave it time to land, with all of its strips" {
+  with_server(() => {
+    _ = recall_flight_2()
+    expect [landed(2, 8), wind(1_000), battery(0, 600), flown(1)].flat_map(
+      it => brief(send("a", it))
+    ) == ["bad_count", "too_windy", "battery_flown", "flown 1"]
+    expect brief(send("a", landed(2, 7)))[2..]
+      == ["flight 9 on 2: [15, 16, 17, 18]", "flight 10 on 3: [19, 20, 21, 22]", "done, leaving []"]
+  })
+}
+
+test "another report or a new mark ends its time to land" {
+  line = each(battery(4, 1_200), wind(500), wind(900), landed(6, 1), flown(5))
+  with_server(() => {
+    _ = recall_flight_2()
+    expect error_code(send("a", line)) is none
+    expect error_code(send("a", landed(2, 3))) == "no_such_flight"
+  })
+}
+
+test "it lands with the wind and the times that it was last sent with" {
+  with_server(() => {
+    last_sent = flights_in(replan_long_field(full_box, wind(122)).1)[0]
+    expect flights_in(send("a", wind(900))).is_empty()
+    expect flights_in(send("a", landed(2, 1)))
+      == [Flight { ..last_sent, is_flown: true, strips_flown: 1 }]
+  })
+}
+
+test "an earlier server's flights land in the wind that they were planned for" {
+  is_recalled = each(false, true)
+  with_old_data(() => {
+    before = flights_in(send("a", resume(old_windy_id)))
+    if is_recalled {
+      expect flights_in(send("a", wind(900))).all(it => it.number != 2)
+    }
+
+    _ = send("a", landed(2, 3))
+    _ = send("a", wind(-700))
+
+    power_loss()
+    start([])
+    expect flights_in(send("b", resume(old_windy_id)))[..2]
+      == [before[0], Flight { ..before[1], is_flown: true, strips_flown: 3 }]
+  })
+}

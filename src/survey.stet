@@ -62,6 +62,10 @@ pub type Survey {
   reported_wind: Wind? = none,
   last_number: Size = 0,
   withdrawn: List<Flight> = [],  // by the replan that's under way
+
+  // The next flight that the last report's wind was too much for. It may be in the air, so it can
+  // still land, until another report or a new mark.
+  pub readonly recalled: Flight? = none,
 }
   // Every flight is safe on its battery, in its own wind, and its route has only whole strips.
   claim every flight in @flights {
@@ -247,14 +251,19 @@ pub fn Survey.mark_flown(edit self, number: Int) fails Refusal {
   claim if succeeds { @flights.any(it => it.number == number and it.is_flown) }
   claim if fails { identical(self, old self) }
 
+  // A new mark ends a recalled flight's time to land.
+  spec is_new = (old @flights).any(it => it.number == number and not it.is_flown)
+  claim @recalled == if is_new { none } else { old @recalled }
+
   // Nothing else changes, in that flight or any other.
-  claim identical(self, Survey { ..old self, flights: @flights })
+  claim identical(self, Survey { ..old self, flights: @flights, recalled: @recalled })
   claim @flights.size == old @flights.size
   claim every i, was in old @flights {
     @flights[i] == Flight { ..was, is_flown: was.is_flown or was.number == number }
   }
 
   position = @flights.find_where(it => it.number == number) else fail Refusal.no_such_flight
+  if not @flights[position].is_flown { @recalled = none }
   @flights[position].is_flown = true
 }
 
@@ -298,7 +307,7 @@ pub fn Survey.report_battery(edit self, battery: Int, seconds: BatterySeconds) f
 }
 
 // Records the wind, and withdraws the flights that haven't been flown. The next flight is put back
-// with new times, if it still lands with its reserve.
+// with new times, if it still lands with its reserve, and is otherwise recalled.
 pub fn Survey.report_wind(edit self, wind: Wind) fails Refusal {
   claim succeeds == @site.drone.outruns(wind)
   claim if fails { identical(self, old self) }
@@ -323,17 +332,26 @@ pub fn Survey.report_wind(edit self, wind: Wind) fails Refusal {
   @begin_replan(keeps_next: false)
   @reported_wind = wind
   flight = next else return
-  if timing.retimed(@current_site(), @batteries[flight.battery], flight.route) is some(waypoints) {
-    @add_flight(flight.battery, waypoints)
+  match timing.retimed(@current_site(), @batteries[flight.battery], flight.route) {
+    some(waypoints) => @add_flight(flight.battery, waypoints)
+    none => @recalled = flight
   }
 }
 
 // Records that a flight photographed only so many of its strips, and makes it flown. The first
 // flight that's still unflown stays, and the others are withdrawn.
 pub fn Survey.report_landing(edit self, number: Int, strips_flown: Int) fails Refusal {
-  flight = @flights.first_where(it => it.number == number) else fail Refusal.no_such_flight
+  is_recalled = @recalled?.number == number
+  found = if is_recalled { @recalled } else { @flights.first_where(it => it.number == number) }
+  flight = found else fail Refusal.no_such_flight
   if flight.is_flown { fail Refusal.already_flown }
   if not (0 <= strips_flown <= route.strips(flight.route).size) { fail Refusal.bad_count }
+
+  // The flights that were planned without it may have its battery and its strips, so none stays.
+  if is_recalled {
+    @begin_replan(keeps_next: false)
+    return @flights.push(Flight { ..flight, is_flown: true, strips_flown })
+  }
 
   @mark_flown(number)
   @begin_replan(keeps_next: true)
@@ -353,6 +371,7 @@ fn Survey.begin_replan(edit self, keeps_next: Bool) {
     @flights.push(kept)
   }
 
+  @recalled = none
   @unreachable.clear()
   @is_complete = false
   @replans += 1
