@@ -1,5 +1,6 @@
 // A slow, plain account of the rules, for the tests to judge the real code by. It calls none of
 // that code, and works in floats where the code is exact.
+import ./drone { Wind }
 import ./geometry { Point, Segment }
 import ./pilots { Pilots, Verdict }
 import ./site { Site }
@@ -235,17 +236,31 @@ fn audit_flight(survey: Survey, flight: Flight) {
   expect route.first()?.at == site.launch and route.last()?.at == site.launch
   expect route.any(it => it.strip is not none)
 
-  var seconds = F64(site.drone.takeoff_seconds + site.drone.landing_seconds)
+  var seconds = F64(site.drone.takeoff_seconds)
   for i in 1..route.size {
     leg = Segment { from: route[i - 1].at, to: route[i].at }
     seconds += seconds_for(site, leg)
+
+    // Each leg is rounded up to a millisecond.
+    expect 0.0 <= F64(route[i].ms) - 1_000.0 * seconds <= 1.002 * F64(i)
     expect distance_to_obstacles(site, leg) > F64(site.drone.clearance_cm)
     if route[i].strip is some(strip) {
       expect [leg, Segment { from: leg.to, to: leg.from }].has(survey.strips[strip])
     }
   }
 
-  expect seconds <= usable_seconds(site, survey.batteries[flight.battery])
+  expect spare_seconds(survey, flight, wind) >= 0.0
+}
+
+// Returns what a flight would have left above its reserve, after flying its path in that wind.
+pub fn spare_seconds(survey: Survey, flight: Flight, wind: Wind) -> F64 {
+  (site, route) = (Site { ..survey.site, wind }, flight.route)
+  var seconds = F64(site.drone.takeoff_seconds + site.drone.landing_seconds)
+  for i in 1..route.size {
+    seconds += seconds_for(site, Segment { from: route[i - 1].at, to: route[i].at })
+  }
+
+  usable_seconds(site, survey.batteries[flight.battery]) - seconds
 }
 
 fn usable_seconds(site: Site, battery: Int) -> F64 {

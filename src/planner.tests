@@ -324,3 +324,108 @@ test "a day's plans share the strips by the rules, and keep the next flight" (se
     }
   }
 }
+
+// ## Winds and landings
+
+// What a surveyor knows of her day, going by README.md.
+type Day {
+  survey: Survey,
+  wind: Wind,
+  flown: List<Flight> = [],
+  issued: List<Flight> = [],
+  in_the_air: Flight? = none,  // a next flight that the last report's wind withdrew
+}
+
+fn Flight.places(self) -> List<(Point, Int?)> { @route.map(it => (it.at, it.strip)) }
+
+fn Day.unflown(self) -> List<Flight> { @survey.flights.filter(it => not it.is_flown) }
+
+// Finishes the plan, which should so far have only that next flight.
+fn Day.replan(edit self, next: Flight?) {
+  expect @unflown().first() == next and @unflown().size <= 1 and @survey.wind() == @wind
+
+  airspace = Airspace(Site { ..@survey.site, wind: @wind })
+  Planner(Frozen.of(airspace), @survey.strips).finish_by_the_rules(edit @survey)
+  @in_the_air = none
+  @issued.extend(@survey.flights)
+}
+
+fn Day.report_wind(edit self, wind: Wind) {
+  before = @unflown()
+  @survey.report_wind(wind)
+  @wind = wind
+  kept = copy @unflown().first()
+  @replan(kept)
+
+  // Any flight that comes out the same keeps its number.
+  for was in before {
+    for now in @unflown() {
+      expect (now.number == was.number)
+        == (now.battery == was.battery and now.places() == was.places())
+    }
+  }
+
+  next = before.first() else return
+  spare = model.spare_seconds(@survey, next, wind)
+  if kept is some(flight) {
+    expect flight.number == next.number and spare >= 0.0
+  } else {
+    expect spare < 0.001 * F64(next.route.size)
+    @in_the_air = next
+  }
+}
+
+fn Day.land(edit self, flight: Flight, edit rng: random.Rng) {
+  strips_flown = rng.below(flight.route.count(it => it.strip is not none) + 1)
+  others = @unflown().filter(it => it.number != flight.number)
+  @survey.report_landing(flight.number, strips_flown)
+  @flown.push(Flight { ..flight, is_flown: true, strips_flown })
+  @replan(if @in_the_air == flight { none } else { copy others.first() })
+}
+
+fn Day.take_a_turn(edit self, edit rng: random.Rng) {
+  unflown = @unflown()
+  match rng.below(7) {
+    0 => if rng.choice(unflown) is some(flight) {
+      @survey.mark_flown(flight.number)
+      @flown.push(Flight { ..flight, is_flown: true })
+      @in_the_air = none
+    }
+    1 => {
+      battery = rng.below(@survey.batteries.size + 1)
+      if @flown.any(it => it.battery == battery) { return }
+      @survey.report_battery(battery, good_or_tired(edit rng))
+      @replan(if unflown.first()?.battery == battery { none } else { copy unflown.first() })
+    }
+    2 => if rng.choice(unflown) is some(flight) { @land(flight, edit rng) }
+    3 | 4 => if copy @in_the_air is some(flight) { @land(flight, edit rng) }
+    else => {
+      share = [0.0, 0.1, 0.5, 0.8, 0.99][rng.below(5)]
+      air = offset(at(0, 0), tau * rng.float(), share * F64(@survey.site.drone.airspeed_cm_s))
+      @report_wind(Wind { to_east_cm_s: air.x, to_north_cm_s: air.y })
+    }
+  }
+}
+
+test "a day of winds, landings and other reports keeps the rules, among obstacles" (seed: u32) {
+  var rng = random.new(seed)
+  site = random_site(seed)
+  strips = sweep.strips(site, 180.0 * rng.float(), 50_000.0) else panic("there are too many strips")
+  survey = Survey(site, 0, strips, List.filled_by(6, _ => good_or_tired(edit rng)))
+  var day = Day { survey, wind: site.wind }
+  day.replan(none)
+
+  for _ in 0..10 {
+    day.take_a_turn(edit rng)
+    expect day.survey.flights.filter(it => it.is_flown).sorted_by(it => it.number)
+      == day.flown.sorted_by(it => it.number)
+
+    for flight in day.issued {
+      if day.survey.flights.first_where(it => it.number == flight.number) is some(now) {
+        expect now.battery == flight.battery and now.places() == flight.places()
+      } else if day.in_the_air?.number != flight.number {
+        expect day.survey.report_landing(flight.number, 0) fails :no_such_flight
+      }
+    }
+  }
+}
