@@ -359,7 +359,7 @@ fn outcome_of(talk: fn() -> (List<Event>, List<Event>)) -> Outcome {
 }
 
 // Flight 4 only exists after some replans, and battery 4 is a new one. Battery 0 has the next
-// flight, and loses it if it's too short.
+// flight, and loses it if it's too short, or in the stronger wind.
 fn each_report() -> Text {
   each(
     flown(1),
@@ -369,6 +369,10 @@ fn each_report() -> Text {
     battery(0, 100),
     battery(1, 100),
     battery(4, 300),
+    wind(100),
+    wind(700),
+    landed(1, 1),
+    landed(2, 0),
   )
 }
 
@@ -1043,5 +1047,91 @@ test "an earlier server's flights land in the wind that they were planned for" {
     start([])
     expect flights_in(send("b", resume(old_windy_id)))[..2]
       == [before[0], Flight { ..before[1], is_flown: true, strips_flown: 3 }]
+  })
+}
+
+// ## Both reports, among other calls and faults
+
+test "the first flight of either replan arrives while the rest are still to come" {
+  (report, first) = each(
+    (wind(122), "flight 2 on 1: [8, 9, 10, 11, 12, 13, 14]"),
+    (wind(500), "flight 5 on 1: [8, 9, 10, 11, 12]"),
+    (landed(3, 1), "flight 2 on 1: [8, 9, 10, 11, 12, 13, 14]"),
+  )
+  with_server(() => {
+    opening = send("a", long_field(full_box)) + send("a", flown(1))
+    set_disk_fault(:slow(1s))
+    begun = write_bytes_until("a", "{report}\n", 1m, it => it.bytes().contains(`"is_flown":false`))
+    expect brief(events_in(begun.bytes())).last() == first
+
+    // If the power fails there, the replan ends as it would have.
+    power_loss()
+    set_disk_fault(:ok)
+    start([])
+    undisturbed = id_in(send("other", long_field(full_box)))
+    for line in [flown(1), report] { _ = send("other", line) }
+    expect send("b", resume(id_in(opening)))[1..] == send("c", resume(undisturbed))[1..]
+  })
+}
+
+test "a withdrawn flight's landing races what would end its time, and just one comes first" {
+  rival = each(flown(5), battery(1, 600), landed(5, 1), landed(2, 1))
+  (delay, is_first) = (each(0ms, 500ms, 1_500ms, 2_500ms), each(true, false))
+  with_server(() => {
+    id = id_in(recall_flight_2())
+    before = send("b", resume(id))
+    (a, b) = if is_first {
+      send_overlapping(landed(2, 3), delay, rival)
+    } else {
+      send_overlapping(rival, delay, landed(2, 3))
+    }
+
+    truth = held_after(send("c", resume(id)))
+    expect held_after(before + a) == truth and held_after(before + b) == truth
+    expect (a + b).count(it => it is :error(_)) == 1
+
+    was_refused = (if is_first { a } else { b }).any(it => it is :error(_))
+    expect was_refused != truth.any(it => it.number == 2 and it.strips_flown == 3)
+  })
+}
+
+// In some orders, a call that's helping with one wind's plan finds that there's already another.
+test "calls that send several winds and a landing at once end up with one plan" {
+  with_server(() => {
+    id = id_in(send("opener", plan))
+    calls = ["a", "b", "c"]
+    opened = calls.map(call => send(call, resume(id)))
+    lines = ["{wind(500)}\n{wind(100)}", "{wind(-300)}\n{wind(100)}", landed(1, 1)]
+    heard = simulate(only: [], () => tasks.map_index(3, i => send(calls[i], lines[i])))
+
+    truth = send("d", resume(id))
+    expect winds_in(truth)[0] == eastward(100)
+    for i, call in calls {
+      expect held_after(opened[i] + heard[i] + listen(call)) == held_after(truth)
+    }
+  })
+}
+
+// This runs many times, with a crash, a power loss or a bad disk at each write in turn.
+test "whatever fails, a wind and a landing that were answered still stand" {
+  with_server(() => {
+    first = send("a", long_field(full_box))
+    heard = simulate(() => send("a", wind(500)) + send("a", landed(1, 3)))
+    resumed = events_in(write_bytes_until("b", "{resume(id_in(first))}\n", 1m, _ => false).bytes())
+    flights = held_after(resumed)
+
+    if heard.any(it => it is :replan(_)) {
+      expect flights.all(it => it.is_flown or it.wind == eastward(500))
+    }
+
+    expect flights_in(heard).all(it => not it.is_flown or flights.has(it))
+    photographed = flights.flat_map(flight => {
+      strips = flight.route.filter_map(it => it.strip)
+      copy strips[..(flight.strips_flown else strips.size)]
+    })
+
+    some(:done(done)) = resumed.last() else panic("the plan didn't end")
+    expect (photographed + done.unreachable.map(it => it.strip)).sorted()
+      == List.filled_by(23, i => i)
   })
 }
