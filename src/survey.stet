@@ -39,6 +39,12 @@ fn Flight.has_path(self, battery: Int, waypoints: [Waypoint]) -> Bool {
   @battery == battery and route.path(@route) == route.path(waypoints)
 }
 
+spec fn Flight.is_sound(self, site: Site, batteries: [BatterySeconds], strips: [Segment]) -> Bool {
+  0 <= @battery < batteries.size
+    and route.is_safe(site.in_wind(@wind_at(site)), batteries[@battery], @route)
+    and follows_strips(@route, strips)
+}
+
 spec fn Flight.repeats(self, other: Flight) -> Bool {
   @battery == other.battery and route.path(@route) == route.path(other.route)
 }
@@ -68,15 +74,7 @@ pub type Survey {
   pub readonly recalled: Flight? = none,
 }
   // Every flight is safe on its battery, in its own wind, and its route has only whole strips.
-  claim every flight in @flights {
-    0 <= flight.battery < @batteries.size
-      and route.is_safe(
-        @site.in_wind(flight.wind_at(@site)),
-        @batteries[flight.battery],
-        flight.route,
-      )
-      and follows_strips(flight.route, @strips)
-  }
+  claim every flight in @flights { flight.is_sound(@site, @batteries, @strips) }
 
   // Until it's flown, that's the wind that was last reported, and all of those strips are its own.
   claim every flight in @flights {
@@ -107,12 +105,29 @@ pub type Survey {
     if @is_complete { assigned + listed == 1 } else { assigned <= 1 and listed == 0 }
   }
 
+  // A recalled flight could join the flown ones, without breaking any of those rules.
+  // allow(slow-guard): it costs no more than they do.
+  claim if @recalled is some(flight) {
+    not flight.is_flown
+      and flight.strips_flown is none
+      and flight.is_sound(@site, @batteries, @strips)
+      and 1 <= flight.number <= @last_number
+      and (@flights + @withdrawn).all(it => it.number != flight.number or it.repeats(flight))
+      and @flights.all(it => not it.is_flown or it.battery != flight.battery)
+      and every strip in 0..@strips.size {
+        flight.route.count(it => it.strip == strip) + @flights
+            .filter(it => it.is_flown)
+            .sum(other => other.own_part().count(it => it.strip == strip))
+          <= 1
+      }
+  }
+
   claim every method { keeps_flown(old self, self) }
 
   // A number never comes to mean another flight, so a mark is for the flight that the tablet had.
   claim every method {
-    @last_number >= old @last_number and every flight in @flights + @withdrawn {
-      flight.number > old @last_number or any earlier in old @flights + old @withdrawn {
+    @last_number >= old @last_number and every flight in @numbered() {
+      flight.number > old @last_number or any earlier in (old self).numbered() {
         earlier.number == flight.number and earlier.repeats(flight)
       }
     }
@@ -148,7 +163,13 @@ pub fn keeps_flown(before: Survey, after: Survey) -> Bool {
 }
 
 pub spec fn stays_outside(survey: Survey) -> Bool {
-  every flight in survey.flights { route.stays_outside(survey.site, flight.route) }
+  (every flight in survey.flights { route.stays_outside(survey.site, flight.route) })
+    and if survey.recalled is some(flight) { route.stays_outside(survey.site, flight.route) }
+}
+
+// The flights whose numbers are in the plan, or may come back to it.
+spec fn Survey.numbered(self) -> [Flight] {
+  if @recalled is some(flight) { @flights + @withdrawn + [flight] } else { @flights + @withdrawn }
 }
 
 // A strip may be flown in either direction.
@@ -197,7 +218,7 @@ pub fn Survey.accepts(self, battery: Int, waypoints: [Waypoint]) -> Bool {
 
 pub fn Survey.add_flight(edit self, battery: Int, waypoints: List<Waypoint>) {
   claim @batteries == old @batteries and @replans == old @replans
-  claim @reported_wind == old @reported_wind and not @is_complete
+  claim @wind() == (old self).wind() and @recalled == old @recalled and not @is_complete
   claim @flights.last() is some(added)
     and @flights == old @flights + [added]
     and added.battery == battery
@@ -227,7 +248,7 @@ pub fn Survey.add_flight(edit self, battery: Int, waypoints: List<Waypoint>) {
 pub fn Survey.finish(edit self, reasons: [Reason]) {
   require reasons.size == @strips.size
   claim @is_complete and @flights == old @flights and @batteries == old @batteries
-  claim @replans == old @replans and @reported_wind == old @reported_wind
+  claim @replans == old @replans and @wind() == (old self).wind() and @recalled == old @recalled
 
   var left = List<Unreachable>()
   for strip, reason in reasons {
@@ -278,6 +299,7 @@ pub fn Survey.report_battery(edit self, battery: Int, seconds: BatterySeconds) f
   claim if succeeds { @batteries.size == max(old @batteries.size, battery + 1) }
   claim every other, held in old @batteries { other == battery or @batteries[other] == held }
   claim @wind() == (old self).wind()
+  claim if succeeds { @recalled is none }
   claim if fails { identical(self, old self) }
 
   spec flown = (old @flights).filter(it => it.is_flown)
@@ -302,7 +324,8 @@ pub fn Survey.report_battery(edit self, battery: Int, seconds: BatterySeconds) f
 
   if @flights.any(it => it.is_flown and it.battery == battery) { fail Refusal.battery_flown }
 
-  @begin_replan(keeps_next: @next_flight()?.battery != battery)
+  @reopen()
+  @withdraw_unflown(keeps_next: @next_flight()?.battery != battery)
   if battery == @batteries.size { @batteries.push(seconds) } else { @batteries[battery] = seconds }
 }
 
@@ -320,18 +343,23 @@ pub fn Survey.report_wind(edit self, wind: Wind) fails Refusal {
   spec flown = (old @flights).filter(it => it.is_flown)
   claim if succeeds {
     match ((old self).next_flight(), @next_flight()) {
-      (some(was), some(now)) =>
-        @flights == flown + [now] and now.number == was.number and now.repeats(was)
-      else => @flights == flown
+      (some(was), some(now)) => @flights == flown + [now]
+        and now.number == was.number
+        and now.repeats(was)
+        and @recalled is none
+      (was, _) => @flights == flown and @recalled == was
     }
   }
 
   if not @site.drone.outruns(wind) { fail Refusal.too_windy }
 
   next = copy @next_flight()
-  @begin_replan(keeps_next: false)
+  @reopen()
+  @withdraw_unflown(keeps_next: false)
   @reported_wind = wind
   flight = next else return
+  proof keeping_one_adds_nothing(old @flights, flight)
+  prove (flown + [flight]).count(it => it.battery == flight.battery) <= 1
   match timing.retimed(@current_site(), @batteries[flight.battery], flight.route) {
     some(waypoints) => @add_flight(flight.battery, waypoints)
     none => @recalled = flight
@@ -341,40 +369,104 @@ pub fn Survey.report_wind(edit self, wind: Wind) fails Refusal {
 // Records that a flight photographed only so many of its strips, and makes it flown. The first
 // flight that's still unflown stays, and the others are withdrawn.
 pub fn Survey.report_landing(edit self, number: Int, strips_flown: Int) fails Refusal {
-  is_recalled = @recalled?.number == number
-  found = if is_recalled { @recalled } else { @flights.first_where(it => it.number == number) }
-  flight = found else fail Refusal.no_such_flight
+  spec planned = (old @flights).first_where(it => it.number == number)
+  spec was_recalled = planned is none and (old @recalled)?.number == number
+  spec sent = if was_recalled { old @recalled } else { planned }
+
+  claim match sent {
+    none => fails :no_such_flight
+    some(it) if it.is_flown => fails :already_flown
+    some(it) if strips_flown < 0 or strips_flown > route.strips(it.route).size => fails :bad_count
+    else => succeeds
+  }
+
+  claim if fails { identical(self, old self) }
+  claim if succeeds {
+    not @is_complete and @replans == old @replans + 1 and @recalled is none
+  }
+
+  claim @batteries == old @batteries and @wind() == (old self).wind()
+
+  // It's as it was last sent, and it's the only flight that becomes flown.
+  claim if succeeds and sent is some(was) {
+    now = Flight { ..was, is_flown: true, strips_flown }
+    @flights.has(now) and @flights.all(it => it == now or (old @flights).has(it))
+  }
+
+  // The first of the other unflown flights stays, unless they were planned without this one.
+  spec first_other = (old @flights).first_where(it => not it.is_flown and it.number != number)
+  spec next = if was_recalled { none } else { first_other }
+  claim if succeeds {
+    @next_flight() == next and @flights.all(it => it.is_flown or it == next)
+  }
+
+  position = @flights.find_where(it => it.number == number)
+  flight = match (position, @recalled) {
+    (some(i), _) => @flights[i]
+    (none, some(recalled)) if recalled.number == number => recalled
+    else => fail Refusal.no_such_flight
+  }
+
   if flight.is_flown { fail Refusal.already_flown }
   if not (0 <= strips_flown <= route.strips(flight.route).size) { fail Refusal.bad_count }
 
-  // The flights that were planned without it may have its battery and its strips, so none stays.
-  if is_recalled {
-    @begin_replan(keeps_next: false)
-    return @flights.push(Flight { ..flight, is_flown: true, strips_flown })
+  landed = Flight { ..flight, is_flown: true, strips_flown }
+  prove every strip: Int {
+    landed.own_part().count(it => it.strip == strip) <= flight.route.count(it => it.strip == strip)
   }
 
-  @mark_flown(number)
-  @begin_replan(keeps_next: true)
-  position = @flights.find_where(it => it.number == number) else panic("a flown flight stays")
-  @flights[position].strips_flown = strips_flown
+  prove @numbered().has(flight) and flight.repeats(landed)
+
+  @reopen()
+  if position is some(i) {
+    @flights[i] = landed
+    prove every k, was in old @flights { (k == i) == (was.number == number) }
+    prove @next_flight() == first_other
+    @withdraw_unflown(keeps_next: true)
+  } else {
+    // The flights that were planned without it may have its battery and its strips, so none stays.
+    @withdraw_unflown(keeps_next: false)
+    @flights.push(landed)
+  }
 }
 
-// Withdraws the flights that haven't been flown, so that their strips are planned again.
-fn Survey.begin_replan(edit self, keeps_next: Bool) {
+// Every report begins a replan, and ends a recalled flight's time to land.
+fn Survey.reopen(edit self) {
+  @recalled = none
+  @unreachable.clear()
+  @is_complete = false
+  @replans += 1
+}
+
+// Takes out the flights that haven't been flown, so that their strips are planned again.
+fn Survey.withdraw_unflown(edit self, keeps_next: Bool) {
+  require not @is_complete, @recalled is none
+  claim identical(self, Survey { ..old self, flights: @flights, withdrawn: @withdrawn })
+
+  spec flown = (old @flights).filter(it => it.is_flown)
+  claim match (old self).next_flight() {
+    some(next) if keeps_next => @flights == flown + [next]
+    else => @flights == flown
+  }
+
+  claim every flight in @withdrawn { (old @flights).has(flight) or (old @withdrawn).has(flight) }
+
+  // The next flight gets its number back if it's planned again.
+  claim if (old self).next_flight() is some(next) {
+    @withdrawn.has(next)
+      and @withdrawn.all(it => it.battery != next.battery or it.number == next.number)
+  }
+
   // A replan that's under way may not have got to some batteries, whose flights may be in the air.
   @withdrawn =
     @withdrawn.filter(it => not @is_in_use(it.battery)) + @flights.filter(it => not it.is_flown)
   next = copy @next_flight()
   @flights.retain(it => it.is_flown)
-  if keeps_next and next is some(kept) {
-    proof keeping_one_adds_nothing(old @flights, kept)
-    @flights.push(kept)
+  if next is some(flight) {
+    proof keeping_one_adds_nothing(old @flights, flight)
+    proof one_on_each_battery(old @flights, flight)
+    if keeps_next { @flights.push(flight) }
   }
-
-  @recalled = none
-  @unreachable.clear()
-  @is_complete = false
-  @replans += 1
 }
 
 // The flown flights and one other have no more of any battery, number or strip than all of them.
@@ -397,6 +489,15 @@ proof fn keeping_one_adds_nothing(flights: [Flight], kept: Flight) {
 
   if flights.last() is some(last) and last != kept {
     keeping_one_adds_nothing(flights[..flights.size - 1], kept)
+  }
+}
+
+proof fn one_on_each_battery(flights: [Flight], flight: Flight) {
+  require flights.has(flight), flights.count(it => it.battery == flight.battery) <= 1
+  claim every other in flights { other.battery != flight.battery or other == flight }
+
+  if flights.last() is some(last) and last != flight {
+    one_on_each_battery(flights[..flights.size - 1], flight)
   }
 }
 
