@@ -12,7 +12,7 @@ import server/listener
 import /src/drone { Wind }
 import /src/geometry { Point }
 import /src/plane { Vector }
-import /src/protocol { Battery, Event, Flown, Plan, Request }
+import /src/protocol { Battery, Event, Flown, Landed, NewWind, Plan, Request }
 import /src/site { Corners, Site }
 
 fn ring(centre: Point, radius_cm: F64, corners: Size) -> Corners {
@@ -71,7 +71,10 @@ fn ask(edit call: listener.Connection, request: Request) -> List<Event> {
 
 fn strips_flown_in(events: [Event]) -> List<Int> {
   events.flat_map(event => match event {
-    :flight(flight) => flight.route.filter_map(it => it.strip)
+    :flight(flight) => {
+      strips = flight.route.filter_map(it => it.strip)
+      copy strips[..(flight.strips_flown else strips.size)]
+    }
     else => []
   })
 }
@@ -121,6 +124,28 @@ fn check_largest_sharing(port: net.Port) {
   })
 
   if outward_ms[30] >= outward_ms[1] { panic("the tired batteries didn't get the near strips") }
+}
+
+// The largest field, in a wind that's too much for its first flight. That one is called back, and
+// then the next lands early too.
+fn check_largest_call_back(port: net.Port) {
+  socket = net.connect("127.0.0.1", port)
+  var call = listener.wrap_outgoing(socket.id(), 2m)
+  [:survey(opened), :flight(first), ..] =
+    ask(edit call, :plan(largest_plan())) else panic("there's no first flight")
+
+  windy = ask(edit call, :wind(NewWind { wind: Wind { to_east_cm_s: 450, to_north_cm_s: 300 } }))
+  check_accounted_for(opened.strips.size, strips_flown_in(windy), windy.last())
+  if windy.any(it => it is :flight(flight) and flight.number == first.number) {
+    panic("the first flight still fits")
+  }
+
+  recalled = ask(edit call, :landed(Landed { flight: first.number, strips_flown: 3 }))
+  check_accounted_for(opened.strips.size, strips_flown_in(recalled), recalled.last())
+
+  [_, _, :flight(next), ..] = recalled else panic("there's no next flight")
+  later = ask(edit call, :landed(Landed { flight: next.number, strips_flown: 1 }))
+  check_accounted_for(opened.strips.size, strips_flown_in(recalled[..2] + later), later.last())
 }
 
 // Counts a process's threads that are running, or only waiting for a processor. So unlike a time,
@@ -182,6 +207,7 @@ fn main() {
   if strip_count < 1_700 { panic("the largest field has only {strip_count} strips") }
 
   check_largest_sharing(port)
+  check_largest_call_back(port)
 
   if exec.stop(server, :term, 10s) is not :exited(0) { panic("the server didn't stop cleanly") }
 }
