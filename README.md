@@ -1,11 +1,11 @@
 # Field Survey Flight Plans
 
-A TCP server that plans back-and-forth crop photography flights. It compares sweep directions on several threads, joins the strips into flights that can get home, and sends the first flight before it plans the rest. A report of a short battery replans whatever hasn't been flown, but keeps the next flight if that's on another battery.
+A TCP server that plans back-and-forth crop photography flights. It compares sweep directions on several threads, joins the strips into flights that can get home, and sends the first flight before it plans the rest. A report of a short battery replans whatever hasn't been flown, but keeps the next flight if that's on another battery. You can also report that the wind has changed, or that a flight has landed early, and carry on.
 
     stet build
     tmp/main --listen 127.0.0.1:7400 --data data
 
-Surveys are saved in the data folder. There's no sign-in or encryption, so keep the server on a private network. Anyone who can reach it can fill it with surveys, and anyone who has a survey's id can change that survey.
+Surveys are saved in the data folder. One that was saved before winds could be reported resumes in its site's wind, but that earlier server can't open a folder that this one has planned in. There's no sign-in or encryption, so keep the server on a private network. Anyone who can reach it can fill it with surveys, and anyone who has a survey's id can change that survey.
 
 ## A call
 A tablet opens one connection for each field, and each message is one line of JSON. Points are whole centimetres from an origin of your choice, with x east and y north.
@@ -22,13 +22,13 @@ head -n 8 <&3
 
 The replies, shortened, are:
 
-    {"type":"survey","id":"…","bearing_degrees":90,"battery_seconds":[300,300,300],"strips":[{"from":{"x":0,"y":1000},"to":{"x":40000,"y":1000}},…]}
-    {"type":"flight","number":1,"battery":0,"is_flown":false,"route":[{"at":{"x":0,"y":0},"ms":20000},{"at":{"x":0,"y":1000},"ms":24001},{"at":{"x":40000,"y":1000},"ms":67002,"strip":0},…]}
-    {"type":"flight","number":2,"battery":1,"is_flown":false,"route":[…]}
+    {"type":"survey","id":"…","bearing_degrees":90,"battery_seconds":[300,300,300],"wind":{…},"strips":[{"from":{"x":0,"y":1000},"to":{"x":40000,"y":1000}},…]}
+    {"type":"flight","number":1,"battery":0,"is_flown":false,"wind":{…},"route":[{"at":{"x":0,"y":0},"ms":20000},{"at":{"x":0,"y":1000},"ms":24001},{"at":{"x":40000,"y":1000},"ms":67002,"strip":0},…]}
+    {"type":"flight","number":2,"battery":1,"is_flown":false,"wind":{…},"route":[…]}
     {"type":"done","unreachable":[]}
     {"type":"flown","flight":1}
-    {"type":"replan","withdrawn":[2],"battery_seconds":[300,100,300]}
-    {"type":"flight","number":3,"battery":2,"is_flown":false,"route":[…]}
+    {"type":"replan","withdrawn":[2],"battery_seconds":[300,100,300],"wind":{…}}
+    {"type":"flight","number":3,"battery":2,"is_flown":false,"wind":{…},"route":[…]}
     {"type":"done","unreachable":[]}
 
 | Request | What it does | Reply |
@@ -37,12 +37,45 @@ The replies, shortened, are:
 | `resume`, with `id` | Opens a saved survey. Discard what you had, since all of it is sent again | The same |
 | `flown`, with `flight` | Fixes that flight for good | `flown` |
 | `battery`, with `battery` and `seconds` | Says what a battery really holds. The next unused position adds one | `replan`, each `flight`, `done` |
+| `wind`, with `wind` | Says what the wind is now, within a site's limits | The same |
+| `landed`, with `flight` and `strips_flown` | Says that a flight photographed only its first so many strips, and fixes it for good | `replan`, that `flight`, each unflown `flight`, `done` |
 
 - Batteries and strips are known by their positions, from 0.
 - A route is straight legs between waypoints. `ms` is the time since takeoff, and `strip` means that the camera is on for the leg that ends there.
-- After a `replan`, don't start a withdrawn flight. One that comes out the same is sent again with its old number, so a flight that was already in the air can still be marked.
+- A `survey` and a `replan` have the current `wind`. A `flight` has the `wind` that its times are for, and keeps both for good once it's flown.
+- After a `replan`, don't start a withdrawn flight. One that comes out with the same battery, places and strips is sent again with its old number, so a flight that was already in the air can still be marked. Its times may have changed, but its path never does.
 - `done` lists each strip that no flight has, as in `{"strip":4,"reason":"blocked"}`. The reason is `blocked` by obstacles, `out_of_range` of every battery, or `out_of_batteries`, which another battery would mend.
 - An `error` has a `code` and a `message`. The codes in src/refusal.stet change nothing. `bad_request`, `busy` and `down` end the call. After `down` or a dropped call, resume to see whether your report was saved. One that was still being saved follows after the `done`.
+
+## Calling a flight back in a rising wind
+Here the field is 1,000 m by 575 m, and has 23 strips. Flight 1 has been flown in a calm, and flight 2 is in the air with strips 8 to 14 when the wind rises to 5 m/s. The `replan` withdraws flight 2 and doesn't send it again, since it wouldn't land with its reserve. So you call it back, and report that it photographed three strips:
+
+```bash
+exec 3<>/dev/tcp/127.0.0.1/7400
+echo '{"type":"plan","battery_seconds":[1200,1200,1200,1200,1200],"site":{"outline":[{"x":0,"y":0},{"x":100000,"y":0},{"x":100000,"y":57500},{"x":0,"y":57500}],"obstacles":[],"launch":{"x":0,"y":0},"wind":{"to_east_cm_s":0,"to_north_cm_s":0},"picture_width_cm":2500}}' >&3
+echo '{"type":"flown","flight":1}' >&3
+echo '{"type":"wind","wind":{"to_east_cm_s":500,"to_north_cm_s":0}}' >&3
+echo '{"type":"landed","flight":2,"strips_flown":3}' >&3
+head -n 19 <&3 | tail -n 12
+```
+
+The replies to the two reports, shortened, are:
+
+    {"type":"replan","withdrawn":[2,3,4],"battery_seconds":[…],"wind":{"to_east_cm_s":500,"to_north_cm_s":0}}
+    {"type":"flight","number":5,"battery":1,"is_flown":false,"wind":{"to_east_cm_s":500,"to_north_cm_s":0},"route":[…]}
+    … flights 6, 7 and 8 …
+    {"type":"done","unreachable":[]}
+    {"type":"replan","withdrawn":[5,6,7,8],"battery_seconds":[…],"wind":{"to_east_cm_s":500,"to_north_cm_s":0}}
+    {"type":"flight","number":2,"battery":1,"is_flown":true,"strips_flown":3,"wind":{"to_east_cm_s":0,"to_north_cm_s":0},"route":[…]}
+    {"type":"flight","number":9,"battery":2,"is_flown":false,"wind":{"to_east_cm_s":500,"to_north_cm_s":0},"route":[…]}
+    … flights 10 and 11 …
+    {"type":"done","unreachable":[]}
+
+Flight 2 keeps its whole route, but only strips 8 to 10 are its own, and flight 9 starts with strip 11. Its battery is spent.
+
+**`landed` is accepted for a next flight that a wind report withdrew until another report is accepted or a flight is newly marked.** So report the landing before you send a second wind. The clock, a restart, a resume, a refused request and a repeated mark don't end that time. Until the flight has landed, a `flown` mark of it is refused, so report it as landed even if it photographed every strip. No other flight that has left the plan can land.
+
+A landing is refused as `no_such_flight`, as `already_flown`, or as `bad_count` if the count is below 0 or above the flight's strips, in that order.
 
 ## How the batteries share the strips
 Every flight starts with the nearest strip that's left, and the first flight goes to the first battery that can photograph anything. **So a long battery that's first still takes the near strips, and listing short batteries first may help.**
@@ -50,6 +83,8 @@ Every flight starts with the nearest strip that's left, and the first flight goe
 The other batteries take their strips in the listed order. If that would leave any `out_of_batteries`, the server also tries them from the shortest to the longest, with equal ones in the listed order, and uses that if it leaves at least a metre less of strips. Either way, these flights are sent in the order of their batteries' positions.
 
 The *next flight* is the first one that was sent, in the current plan, that isn't marked as flown. It may be in the air, so a report about any other battery, or a new one, doesn't change it. The `replan` still lists it as withdrawn, but it comes again first, with the same route and number, and the other batteries share what it leaves. If the report is about its own battery, or there's no next flight, the first flight is made afresh.
+
+A wind report keeps the next flight in the same way, with new times, if it still lands with its reserve. The direction and the strips always stay. After a landing, the first flight that's still unflown stays as it is. But if the flight that landed is one that the wind withdrew, all unflown flights are planned afresh.
 
 ## The site and the drone
 | Field | Meaning | Limits |
@@ -73,23 +108,27 @@ A survey may have 100 batteries and 2,000 strips. On four cores, an ordinary fie
 - Ground that the outline goes around twice is part of the field, so a ring within an outline is only a hole if it runs the opposite way.
 
 ## How sure it is
-**Checked on every flight, by a check that's proved.** The planner isn't proved. Each flight that it proposes is checked in exact arithmetic before it's saved, and a failure would end the call. It's proved that a survey takes no flight without this check, and that a flight which passes:
-- starts and ends at the launch point, needs no more than the drone's airspeed on any leg in the given wind, and lands with its battery's reserve left
+**Checked on every flight, by a check that's proved.** The planner isn't proved. Each flight that it proposes, or that's timed again for a new wind, is checked in exact arithmetic before it's saved, and a failure would end the call. It's proved that a survey takes no flight without this check, and that a flight which passes:
+- starts and ends at the launch point, needs no more than the drone's airspeed on any leg in the current wind, and lands with its battery's reserve left
 - never comes within the clearance of an obstacle's outline, at any point of any leg
 - is never inside an obstacle, whatever its shape. A point is inside if the outline goes around it, as counted by its winding number.
 - flies each of its strips from one end to the other
 
 The same check refuses a flight that takes another flight's strip or battery. That it accepts safe flights is only tested.
 
-A saved survey is checked again when it's read from disk, except that it may be from before the last rule above was proved. So its launch point is checked on each `resume`, and that step is only tested.
+A saved survey is checked again when it's read from disk, with each flight in its own wind, except that it may be from before the last rule above was proved. So its launch point is checked on each `resume`, and that step is only tested.
 
 **Proved, of a survey.**
-- In a finished plan, each strip is either in exactly one flight or listed once as unreachable. The reason that's given is only tested.
-- Until the survey itself expires, no planning, mark or report changes or removes a flight that's marked as flown. The store also checks that at run time, on every save.
-- No two flights share a battery or a number, and a number never comes to mean another route or battery.
-- A mark is accepted just when its flight is in the plan, and changes nothing but that flight's mark.
-- A battery report is accepted just when it's for an unflown battery, or the next new one within the limit. It records its seconds, leaves the other batteries alone, and takes out exactly the flights that aren't flown, except that the next flight stays as it is if it's on another battery.
-- Nothing changes the site, the direction or the strips.
+- Every flight that's yet to be flown avoids the obstacles, and gets home with its reserve in the wind that was last reported.
+- In a finished plan, each strip either belongs to exactly one flight or is listed once as unreachable. Only the first `strips_flown` of a landed flight's strips belong to it. The reason that's given is only tested.
+- Until the survey itself expires, no planning, mark or report changes or removes a flown flight, its wind or its times. The store also checks that at run time, on every save.
+- No two flights share a battery or a number, and a number never comes to mean another path or battery.
+- A mark is accepted just when its flight is in the plan, and changes nothing but that flight's mark, except that a new one ends a withdrawn flight's time to land.
+- A battery report is accepted just when it's for an unflown battery, or the next new one within the limit. It records its seconds, leaves the other batteries and the wind alone, and takes out exactly the flights that aren't flown, except that the next flight stays as it is if it's on another battery.
+- A wind report is accepted just when the drone outruns that wind. It takes out the flights that aren't flown, and the next flight either stays with its number, battery and path, or is left able to land. That it stays whenever it fits is only tested.
+- A landing is accepted just when it's for an unflown flight in the plan, or the one that's able to land, with a count that it could have. That flight becomes flown with that count, and is otherwise as it was. The first of the other unflown flights stays, unless they were planned without it, and the rest are taken out.
+- A refused mark or report changes nothing, and a report that's accepted ends any earlier flight's time to land.
+- Nothing changes the site, the direction or the strips. A reported wind is kept beside the site.
 
 These proofs stop at the survey's methods. Passing a request to the right survey, and saving the result, are only tested.
 
@@ -104,7 +143,8 @@ These proofs stop at the survey's methods. Passing a request to the right survey
 - The planner gives true reasons for what it leaves out. Among obstacles, they have to lie between those of a pilot who cuts corners and one who keeps a wide berth and turns slowly, so a strip that only just fits may be listed. Those pilots don't enter nooks, so a launch point or a strip in one is tested between two obstacles that enclose nothing. Plans are good, but not the best possible.
 - Shortest first is used just when it leaves at least a metre less, and the later flights are sent in the order of their batteries. The model for that takes the planner's word for how one flight is made.
 - A plan that a restart interrupts ends the same way once it's resumed.
-- A later flight that a replan leaves the same keeps its number.
+- A later flight that a replan leaves on the same battery and path keeps its number.
+- A survey resumes after any report, and one from before winds could be reported takes both new reports. test/old_data is a folder that the earlier server wrote.
 - Marks and reports that overlap, on two calls, end as they would one after the other.
 - The directions are compared on several threads at once. That test needs Linux and two cores.
 - The tablet is sent just what was saved, with the first flight ahead of the rest.
@@ -112,6 +152,6 @@ These proofs stop at the survey's methods. Passing a request to the right survey
 
 ## The code
 - **survey** holds a plan and its rules, and relies on the exact checks in **route**, **drone**, **site** and **geometry**. src/proofs/winding.stet shows why a leg can't get inside an obstacle.
-- **directions** compares sweeps, **sweep** cuts the strips, **coverage** measures the ground under them, **airspace** finds detours, and **planner** makes the flights and shares the strips among them.
+- **directions** compares sweeps, **sweep** cuts the strips, **coverage** measures the ground under them, **airspace** finds detours, **planner** makes the flights and shares the strips among them, and **timing** times the next flight for a new wind.
 - **talk** runs a call, **protocol** has its messages, **news** works out which to send, and **state** saves the surveys.
 - src/model.tests is a separate, plain account of the rules that the tests judge plans by, and src/pilots.tests is its account of what can be flown among obstacles.
