@@ -1,7 +1,9 @@
 # Notes
 
 ## Open questions
-None.
+1. **What should happen where an obstacle leaves no room for a run-up?** The ticket asks for one before every strip, but a strip that's cut off by a hedge or a barn ends at its clearance, and rule 2 comes first. For now:
+   - If just one end of a strip has room for the whole run-up, the strip is flown from that end. Beside a hedge, that can mean flying every strip the same way, which takes up to twice as long. Would you rather go back and forth there, and lose the first pictures of every other strip?
+   - If neither end has, the strip is still flown, from either end, with as many whole metres of run-up as are clear. That's often none, as in a field that's hedged all round, so its first pictures may be blurred. Only the route shows it. Would you rather have such strips listed?
 
 ## What must always hold
 1. Every flight starts and ends at the launch point. One that I've yet to fly lands with its battery's reserve untouched, in the wind that I last reported.
@@ -14,6 +16,8 @@ None.
 8. A flight's number means one battery and one path, which is its places and strips. Only an unflown flight's times may change under it. A mark touches only its own flight, and a report only what it's about and the flights that aren't flown.
 9. Sharing never leaves more of my strips unflown, by length, than the listed order would from the same first flight.
 10. A report about another battery never changes the flight that I'm to fly next.
+11. The camera is off for a run-up, and a run-up is never longer than I asked for, apart from rounding.
+12. With a run-up of 0, or none given, every answer is as it was before there were run-ups.
 
 ## Other rules
 - A plan's first flight is on the first free battery that can photograph anything. Every flight starts with the nearest strip that's left, so a long battery that's first takes the near strips.
@@ -24,6 +28,11 @@ None.
 - A next flight that a wind report doesn't keep can't be marked, but can be reported as landed until another report is accepted or a flight is newly marked. A refusal, a repeated mark, a resume and a restart don't end that time. It returns as it was last sent, and all unflown flights are planned afresh.
 - In any replan, a flight that comes out with the same battery and path as one that it withdrew keeps that number.
 - A survey that was saved before winds could be reported has its site's wind, and so does each of its flights.
+- Before a strip, the drone goes to the point that's `run_up_cm` behind the end that it's flown from, in line with its two ends, to the nearest centimetre. A run-up's time counts in the choice of direction, in filling a battery and in a strip's reason. It's never shortened to fit a battery, and never makes a strip `blocked`.
+- A strip has no run-up if it starts just where the last one ended, and the drone is still there. One that's further along the same lane, after a gap, has its own.
+- The nearest strip is the one with the nearest end that it may be flown from, wherever its run-up starts.
+- If a run-up starts in a nook, the drone backs along it from the strip's start, with the camera off.
+- A survey's run-up is saved with it, and every replan uses it. One that was saved before there were run-ups has none.
 - A plan that a restart interrupts ends the same way once it's resumed. One that an earlier version left unfinished keeps the flights that it had, and the free batteries share the rest. One that it finished keeps its flights until its next report.
 - Each call lists the batteries set aside for its field. The server doesn't track a battery from one field to the next.
 - A strip that the drone could reach, but that's left when the batteries run out, is listed as unreachable with its own reason.
