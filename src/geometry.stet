@@ -23,6 +23,43 @@ pub fn Segment.joins(self, a: Point, b: Point) -> Bool {
   (@from == a and @to == b) or (@from == b and @to == a)
 }
 
+// ## Run-ups
+
+pub type RunUpLength = Int where 0 <= it <= 10_000
+
+// Returns the point that's so far behind the start, in line with the segment, to the nearest
+// centimetre. The grid has to have room for it.
+pub fn Segment.point_behind(self, cm: RunUpLength) -> Point {
+  require @from != @to
+  claim is_within(result, @from, cm)
+
+  (east, north) = (@to.x - @from.x, @to.y - @from.y)
+  squared_length = east * east + north * north
+  Point {
+    x: @from.x - scaled(east, squared_length, cm),
+    y: @from.y - scaled(north, squared_length, cm),
+  }
+}
+
+// Returns what one part of an offset comes to, to the nearest centimetre, if the whole offset is
+// made `cm` long.
+fn scaled(part: Offset, squared_length: Int, cm: RunUpLength) -> Int {
+  require squared_length > 0, part * part <= squared_length
+  claim least_halves(result) * least_halves(result) * squared_length <= 4 * cm * cm * part * part
+
+  halves = Int(i128(4 * cm * cm) * (part * part) / squared_length).isqrt()
+  part.sign() * ((halves + 1) / 2)
+}
+
+// Two points are no more than `cm` apart, but for half a centimetre of rounding on each axis.
+pub spec fn is_within(a: Point, b: Point, cm: Int) -> Bool {
+  (east, north) = (least_halves(b.x - a.x), least_halves(b.y - a.y))
+  east * east + north * north <= 4 * cm * cm
+}
+
+// The least distance that rounds to this offset, in halves of a centimetre.
+spec fn least_halves(offset: Int) -> Int { max(2 * offset.abs() - 1, 0) }
+
 // ## Clearance
 
 // Returns whether every point of one segment is more than `clearance` from every point of the

@@ -26,6 +26,28 @@ test "a centimetre counts, even across the whole grid" {
   expect not are_apart(diagonal, Segment { from: pole, to: pole }, 708)
 }
 
+test "a point behind a segment is in line with it, whichever way it runs" {
+  slanted = Segment { from: at(-6, 8), to: at(314, 248) }
+  expect slanted.point_behind(3_000) == at(-30, -10)
+  expect slanted.reversed().point_behind(3_000) == at(338, 266)
+  expect slanted.point_behind(0) == slanted.from
+}
+
+type Near = Int where -max_site_coordinate <= it <= max_site_coordinate
+
+test "it's the nearest point of the grid, for a segment of any length" (
+  small: SmallSegment,
+  ends: [Near; 4],
+  cm: RunUpLength,
+) {
+  large = Segment { from: Point { x: ends[0], y: ends[1] }, to: Point { x: ends[2], y: ends[3] } }
+  for line in [small.segment(), large].filter(it => it.from != it.to) {
+    length = model.distance(model.spot(line.from), model.spot(line.to))
+    (exact, found) = (model.along(line, -F64(cm) / length), model.spot(line.point_behind(cm)))
+    expect max((found.x - exact.x).abs(), (found.y - exact.y).abs()) <= 0.500001
+  }
+}
+
 test "an outline encloses its inside and not its nook, whichever way it's listed" {
   ell = [at(0, 0), at(4, 0), at(4, 2), at(2, 2), at(2, 4), at(0, 4)]
   corners = if each(true, false) { copy ell[..] } else { ell.reversed() }
