@@ -1,5 +1,5 @@
 // The model of the aircraft: how long a leg takes in a wind, and how much of a battery it may use.
-import ./geometry { Clearance, Segment }
+import ./geometry { Clearance, RunUpLength, Segment }
 
 pub const max_battery_seconds = 4 * 60 * 60
 
@@ -21,6 +21,7 @@ pub data Drone {
   landing_seconds: PauseSeconds = 40,
   reserve_percent: Percent = 20,
   clearance_cm: Clearance = 500,
+  run_up_cm: RunUpLength = 0,  // flown straight at a strip's start, with the camera off
 }
 
 pub fn longest(batteries: [BatterySeconds]) -> BatterySeconds {

@@ -749,9 +749,11 @@ const old_calm_id = "06649f10ffb4b8fc29be474c666f6b87"
 const old_windy_id = "06649f10ffc070fdd5400029e6608ed4"
 const old_wind = Wind { to_east_cm_s: 300, to_north_cm_s: -200 }
 
-fn with_old_data(scenario: fn()) {
+fn with_old_data(scenario: fn()) { with_data(old_data, scenario) }
+
+fn with_data(folder: [(Str, [u8])], scenario: fn()) {
   scenarios.run(main, autostart: false, settings: ["--listen", "127.0.0.1:8090"], () => {
-    for (name, contents) in old_data { write_file("data/{name}", contents) }
+    for (name, contents) in folder { write_file("data/{name}", contents) }
     start([])
     scenario()
   })
@@ -1133,5 +1135,35 @@ test "whatever fails, a wind and a landing that were answered still stand" {
     some(:done(done)) = resumed.last() else panic("the plan didn't end")
     expect (photographed + done.unreachable.map(it => it.strip)).sorted()
       == List.filled_by(23, i => i)
+  })
+}
+
+// ## Run-ups
+
+fn plan_with_run_up(value: Str) -> Text {
+  plan.replace(`"launch"`, `"drone":{"run_up_cm":` + value + `},"launch"`)
+}
+
+test "a run-up is a whole number of centimetres, from 0 to 10,000" {
+  with_server(() => {
+    for value in ["0", "10000"] {
+      expect send("good{value}", plan_with_run_up(value)) is [:survey(_), .., :done(_)]
+    }
+
+    for i, value in ["-1", "10001", "2.5", `"3000"`, "null", "true"] {
+      expect error_code(send("bad{i}", plan_with_run_up(value))) == "bad_request"
+    }
+  })
+}
+
+// The server wrote this folder before a drone had a run-up. It has one survey, of a field of 400 m
+// by 40 m, with one battery of 1,200 s.
+const before_run_ups: [(Str, [u8])] = embed "../test/before_run_ups/"
+
+test "a survey that was saved before there were run-ups has none, even in a replan" {
+  with_data(before_run_ups, () => {
+    resumed = send("a", resume("06649f987476b8b2eb023ced630fd9ad"))
+    expect ends_in(resumed) == [121_005]
+    expect flights_in(send("a", battery(0, 1_000))) == flights_in(resumed)
   })
 }

@@ -1,0 +1,1 @@
+»çà´pDlÕ+m¥`û1¥Ê­ØßyL¨ø{rö•|Í÷ÜN
