@@ -244,6 +244,16 @@ fn Airspace.access_by_doorstep(self, place: Point) -> Access? {
   @doorsteps(place).filter_map(it => @access(it)).min_by(it => it.cost)
 }
 
+// Returns where the run-up to a line starts, which is the line's own start if an obstacle is in the
+// way.
+pub fn Airspace.run_up(self, line: Segment) -> Point {
+  claim geometry.is_within(result, line.from, @site.drone.run_up_cm)
+
+  if @site.drone.run_up_cm == 0 { return line.from }
+  whole = line.point_behind(@site.drone.run_up_cm)
+  if @is_clear(whole, line.from) { whole } else { line.from }
+}
+
 // ## Between two places
 
 // A way to a bend that the search has yet to follow. `bound` is the least that it could cost in

@@ -7,10 +7,11 @@ import server/scenarios {
   start, write_bytes, write_bytes_until, write_file,
 }
 import ./airspace { Airspace }
-import ./drone { Wind }
+import ./drone { Drone, Wind }
+import ./geometry { Point }
 import ./planner { Planner }
 import ./protocol { Event, Request }
-import ./samples { box, calm, hedged, meadow }
+import ./samples { at, box, calm, hedged, meadow }
 import ./site { Site }
 import ./survey { Batteries, Flight, Survey }
 import ./sweep
@@ -1165,5 +1166,130 @@ test "a survey that was saved before there were run-ups has none, even in a repl
     resumed = send("a", resume("06649f987476b8b2eb023ced630fd9ad"))
     expect ends_in(resumed) == [121_005]
     expect flights_in(send("a", battery(0, 1_000))) == flights_in(resumed)
+  })
+}
+
+// A field of so many metres east and north, with a run-up of 30 m.
+fn with_run_up(east: Int, north: Int) -> Site {
+  Site { ..meadow(), outline: box(0, 0, east, north), drone: Drone { run_up_cm: 3_000 } }
+}
+
+fn plan_for(site: Site, battery_seconds: Batteries = [1_200]) -> Text {
+  json.encode(Request.plan(protocol.Plan { site, battery_seconds }))
+}
+
+// Describes the only flight's route in centimetres, with "s0" after a waypoint that has strip 0.
+fn route_in(events: [Event]) -> Text {
+  [flight] = flights_in(events) else panic("there isn't just one flight")
+  flight.route
+    .map(it => "({it.at.x}, {it.at.y})" + (it.strip.map(strip => " s{strip}") else ""))
+    .join(", ")
+}
+
+test "each strip has a run-up, which is timed like any other leg" {
+  with_server(() => {
+    events = send("a", plan_for(with_run_up(400, 40)))
+    expect route_in(events)
+      == "(0, 0), (-3000, 1000), (0, 1000), (40000, 1000) s0, "
+        + "(43000, 3000), (40000, 3000), (0, 3000) s1, (0, 0)"
+    expect flights_in(events)[0].route.map(it => it.ms)
+      == [20_000, 26_163, 32_164, 75_165, 81_771, 87_772, 130_773, 136_774]
+
+    zero = plan_for(Site { ..with_run_up(400, 40), drone: Drone { run_up_cm: 0 } })
+    unsaid = zero.replace(`,"run_up_cm":0`, "")
+    expect unsaid != zero
+    for i, line in [zero, unsaid] {
+      without = send("without{i}", line)
+      expect route_in(without)
+        == "(0, 0), (0, 1000), (40000, 1000) s0, (40000, 3000), (0, 3000) s1, (0, 0)"
+      expect ends_in(without) == [121_005]
+      expect (events[0], without[0]) is (:survey(a), :survey(b)) and a.strips == b.strips
+    }
+  })
+}
+
+test "a run-up's start isn't repeated if the drone is there, but a strip's start is" {
+  with_server(() => {
+    behind = send("a", plan_for(Site { ..with_run_up(400, 20), launch: at(-30, 10) }))
+    expect route_in(behind) == "(-3000, 1000), (0, 1000), (40000, 1000) s0, (-3000, 1000)"
+    expect ends_in(behind) == [115_003]
+
+    on_it = send("b", plan_for(Site { ..with_run_up(400, 20), launch: at(0, 10) }))
+    expect route_in(on_it) == "(0, 1000), (-3000, 1000), (0, 1000), (40000, 1000) s0, (0, 1000)"
+    expect ends_in(on_it) == [118_004]
+  })
+}
+
+test "a run-up is in line with a slanted strip" {
+  with_server(() => {
+    outline: List<Point> = [at(0, 0), at(320, 240), at(308, 256), at(-12, 16)]
+    events = send("a", plan_for(Site { ..with_run_up(400, 20), outline }))
+    expect route_in(events) == "(0, 0), (-3000, -1000), (-600, 800), (31400, 24800) s0, (0, 0)"
+    expect ends_in(events) == [118_178]
+  })
+}
+
+test "a strip that carries straight on from the last has no run-up" {
+  with_server(() => {
+    events = send("a", plan_for(with_run_up(2_000, 20)))
+    expect route_in(events)
+      == "(0, 0), (-3000, 1000), (0, 1000), (100000, 1000) s0, (200000, 1000) s1, (0, 0)"
+    expect ends_in(events) == [441_169]
+  })
+}
+
+test "a strip is out of range if its run-up doesn't fit the battery" {
+  with_server(() => {
+    expect send("a", plan_for(with_run_up(400, 20), [197])) is [:survey(_), :done(done)]
+      and done.unreachable == [survey.Unreachable { strip: 0, reason: :out_of_range }]
+    replanned = send("a", battery(0, 198))
+    expect brief(replanned) == ["withdrawn []", "flight 1 on 0: [0]", "done, leaving []"]
+    expect ends_in(replanned) == [118_178]
+
+    without = send("b", plan_for(Site { ..with_run_up(400, 20), drone: Drone {} }, [197]))
+    expect brief(without)[1] == "flight 1 on 0: [0]"
+  })
+}
+
+test "a run-up outlasts a restart, and is in the replans for a wind and a landing" {
+  with_server(() => {
+    site = Site { ..with_run_up(1_000, 575), picture_width_cm: 2_500 }
+    first = send("a", plan_for(site, full_box))
+    expect shared_out(first)[1..] == [
+      "flight 1 on 0: [0, 1, 2, 3, 4, 5]",
+      "flight 2 on 1: [6, 7, 8, 9, 10, 11]",
+      "flight 3 on 2: [12, 13, 14, 15, 16, 17]",
+      "flight 4 on 3: [18, 19, 20, 21, 22]",
+      "done, leaving []",
+    ]
+
+    _ = send("a", flown(1))
+    power_loss()
+    start([])
+    _ = send("b", resume(id_in(first)))
+    in_wind = send("b", wind(500))
+    expect shared_out(in_wind)[1..] == [
+      "flight 5 on 1: [6, 7, 8, 9]",
+      "flight 6 on 2: [10, 11, 12, 13]",
+      "flight 7 on 3: [14, 15, 16, 17]",
+      "flight 8 on 4: [18, 19, 20, 21]",
+      "done, leaving [22]",
+    ]
+
+    after_landing = send("b", landed(2, 3))
+    expect shared_out(after_landing)[2..] == [
+      "flight 9 on 2: [9, 10, 11, 12]",
+      "flight 10 on 3: [13, 14, 15, 16]",
+      "flight 11 on 4: [17, 18, 19, 20]",
+      "done, leaving [21, 22]",
+    ]
+
+    for flight in flights_in(first + in_wind + after_landing) {
+      for i, end in flight.route {
+        if end.strip is none { continue }
+        expect flight.route[i - 2].at
+          == Point { x: if end.at.x == 0 { 103_000 } else { -3_000 }, y: end.at.y }
+      }
+    }
   })
 }

@@ -3,6 +3,7 @@
 import ./drone { Wind }
 import ./geometry { Point, Segment }
 import ./pilots { Pilots, Verdict }
+import ./route { Waypoint }
 import ./site { Site }
 import ./survey { Flight, Reason, Survey }
 
@@ -191,6 +192,26 @@ pub fn seconds_between(site: Site, from: Spot, to: Spot) -> F64 {
   distance(from, to) / ground_speed
 }
 
+// Returns where the run-up starts for a strip that's flown along this leg.
+pub fn run_up(site: Site, leg: Segment) -> Point {
+  whole = behind(leg, site.drone.run_up_cm)
+  if has_room(site, whole, leg) { whole } else { leg.from }
+}
+
+fn behind(leg: Segment, cm: Int) -> Point {
+  exact = along(leg, -F64(cm) / distance(spot(leg.from), spot(leg.to)))
+  Point {
+    x: exact.x.round().to_int() else panic("it's finite"),
+    y: exact.y.round().to_int() else panic("it's finite"),
+  }
+}
+
+fn has_room(site: Site, start: Point, leg: Segment) -> Bool {
+  start == leg.from
+    or distance_to_obstacles(site, Segment { from: leg.from, to: start })
+      > F64(site.drone.clearance_cm) + 1e-6
+}
+
 // Fails the test unless a finished plan keeps the spec's rules, and its reasons are true.
 pub fn audit(survey: Survey) {
   expect survey.is_complete
@@ -246,10 +267,24 @@ fn audit_flight(survey: Survey, flight: Flight) {
     expect distance_to_obstacles(site, leg) > F64(site.drone.clearance_cm)
     if route[i].strip is some(strip) {
       expect [leg, Segment { from: leg.to, to: leg.from }].has(survey.strips[strip])
+      audit_run_up(site, route[..i], leg)
     }
   }
 
   expect spare_seconds(survey, flight, wind) >= 0.0
+}
+
+// `before` is the route up to the start of the strip.
+fn audit_run_up(site: Site, before: [Waypoint], leg: Segment) {
+  // A strip carries on from the last one just when it starts where that ended. Among obstacles, the
+  // drone may have had to leave a nook in between.
+  carries_on = before.last()?.strip is not none
+  if site.obstacles.is_empty() {
+    expect carries_on == (before.last_where(it => it.strip is not none)?.at == leg.from)
+  }
+
+  start = run_up(site, leg)
+  if not carries_on and start != leg.from { expect before.get(before.size - 2)?.at == start }
 }
 
 // Returns what a flight would have left above its reserve, after flying its path in that wind.

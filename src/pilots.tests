@@ -53,9 +53,21 @@ pub fn Pilots.verdict(self, strip: Segment) -> Verdict {
   }
 
   (to_a, to_b) = (@cautious_trip(a), @cautious_trip(b))
+  var least = never_arrives, most = never_arrives
+  for leg in [strip, Segment { from: strip.to, to: strip.from }] {
+    (run_up, from, to) = (spot(model.run_up(@site, leg)), spot(leg.from), spot(leg.to))
+
+    // A run-up that starts in a nook is reached by backing along it.
+    backing = @extended(Stop { at: from, trip: @bold_trip(from) }, run_up, 0.0)
+    bold_out = min(@bold_trip(run_up).out, backing.out)
+    seconds = @seconds_alone(run_up, from, to)
+    least = min(least, bold_out + seconds + @bold_trip(to).home)
+    most = min(most, @cautious_trip(run_up).out + seconds + @cautious_trip(to).home)
+  }
+
   Verdict {
-    least: @seconds_alone(a, b, @bold_trip(a), @bold_trip(b)),
-    most: @seconds_alone(a, b, to_a, to_b),
+    least,
+    most,
 
     // Once it's anywhere on the strip, a drone can fly along it to either end.
     is_surely_open: to_a != no_trip
@@ -64,10 +76,12 @@ pub fn Pilots.verdict(self, strip: Segment) -> Verdict {
   }
 }
 
-fn Pilots.seconds_alone(self, a: Spot, b: Spot, to_a: Trip, to_b: Trip) -> F64 {
+// Returns the time of a flight for one strip, apart from the trips out and home.
+fn Pilots.seconds_alone(self, run_up: Spot, from: Spot, to: Spot) -> F64 {
   drone = @site.drone
   F64(drone.takeoff_seconds + drone.turn_seconds + drone.landing_seconds)
-    + min(to_a.out + @seconds(a, b) + to_b.home, to_b.out + @seconds(b, a) + to_a.home)
+    + (if run_up == from { 0.0 } else { @seconds(run_up, from) + F64(drone.turn_seconds) })
+    + @seconds(from, to)
 }
 
 // ## To one place and back

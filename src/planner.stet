@@ -16,9 +16,17 @@ const min_gain_nm = 1_000_000_000
 
 pub type Planner { airspace: Frozen<Airspace>, strip_count: Size, passes: List<Pass> }
 
-// One strip, flown in one of its two directions. A strip that's blocked has no passes. A pass
-// starts and ends where its `line` does, unless an end of the line is in a nook.
-data Pass { strip: Size, line: Segment, start: Access, end: Access, ms: Int }
+// One strip, flown in one of its two directions. A strip that's blocked has no passes. Its
+// `entrance` and its `end` are the ends of its `line`, unless those are in a nook.
+data Pass {
+  strip: Size,
+  line: Segment,
+  run_up: Point,     // where the run-up starts, or the line if there's none
+  start: Access,     // the run-up's start if there's a way there, and otherwise the entrance
+  entrance: Access,  // what the strip's nearness is judged by
+  end: Access,
+  ms: Int,
+}
 
 // A pass, and the way to its start from wherever the drone was.
 data Visit { way: List<Point>, pass: Pass }
@@ -32,8 +40,9 @@ pub fn Planner.new(airspace: Frozen<Airspace>, strips: [Segment]) -> Planner {
   var passes = List<Pass>()
   for strip, line in strips {
     (first, last) = airspace.entrances(line) else continue
-    passes.push(Pass(airspace, strip, line, first, last))
-    passes.push(Pass(airspace, strip, line.reversed(), last, first))
+    (ahead, back) = (airspace.run_up(line), airspace.run_up(line.reversed()))
+    passes.push(Pass(airspace, strip, line, ahead, first, last))
+    passes.push(Pass(airspace, strip, line.reversed(), back, last, first))
   }
 
   Planner { airspace, strip_count: strips.size, passes }
@@ -42,14 +51,32 @@ pub fn Planner.new(airspace: Frozen<Airspace>, strips: [Segment]) -> Planner {
 // A planner's ways and times are for one wind.
 pub fn Planner.suits(self, survey: Survey) -> Bool { @airspace.site.wind == survey.wind() }
 
-fn Pass.new(airspace: Airspace, strip: Size, line: Segment, start: Access, end: Access) -> Pass {
-  Pass {
-    strip,
-    line,
-    start,
-    end,
-    ms: airspace.ms_along([start.place, line.from, line.to, end.place]),
-  }
+fn Pass.new(
+  airspace: Airspace,
+  strip: Size,
+  line: Segment,
+  run_up: Point,
+  entrance: Access,
+  end: Access,
+) -> Pass {
+  start = if run_up == line.from { entrance } else { airspace.access(run_up) else entrance }
+  var pass = Pass { strip, line, run_up, start, entrance, end, ms: 0 }
+  pass.ms = airspace.ms_along(pass.lead_in() + [line.to, end.place])
+  pass
+}
+
+// Returns the points from the pass's start to its line's. If the run-up starts in a nook, the drone
+// first backs along it.
+fn Pass.lead_in(self) -> List<Point> {
+  if @start.place == @run_up { return [@run_up, @line.from] }
+  [@start.place, @line.from, @run_up, @line.from]
+}
+
+// Returns the pass as it's flown after another. One that carries straight on has no run-up. Strips
+// only share an end if they're in the same lane.
+fn Pass.after(self, last: Pass, airspace: Airspace) -> Pass {
+  if @line.from != last.line.to or last.end.place != last.line.to { return self }
+  Pass(airspace, @strip, @line, @line.from, @entrance, @end)
 }
 
 // Returns the rest of the plan if the survey has a next flight. Otherwise returns a flight for the
@@ -185,26 +212,33 @@ fn Planner.fits_alone(self, pass: Pass, deadline_ms: Int) -> Bool {
 // This is empty only if no pass fits in a flight of its own.
 fn Planner.tour(self, passes: [Pass], deadline_ms: Int) -> List<Visit> {
   var open = passes.filter(pass => @fits_alone(pass, deadline_ms))
-  first = open.min_by(pass => pass.start.cost) else return []
+  first = open.min_by(pass => pass.entrance.cost) else return []
   var visits = List<Visit>(), ms = @takeoff_ms()
   var next: Visit? = Visit { way: @airspace.way_out(first.start), pass: first }
   while next is some(visit) {
     ms += @airspace.ms_along(visit.way) + visit.pass.ms
     open.retain(pass => pass.strip != visit.pass.strip)
     visits.push(visit)
-    next = @nearest_visit(open, visit.pass.end.place, ms, deadline_ms)
+    next = @nearest_visit(open, visit.pass, ms, deadline_ms)
   }
 
   visits
 }
 
-fn Planner.nearest_visit(self, open: [Pass], here: Point, ms: Int, deadline_ms: Int) -> Visit? {
+fn Planner.nearest_visit(self, open: [Pass], last: Pass, ms: Int, deadline_ms: Int) -> Visit? {
+  here = last.end.place
   var best: Visit? = none, least_cost = Int.max_value()
-  for pass in @shortlist(open, here, ms, deadline_ms) {
-    way = @airspace.way(here, pass.start.place, least_cost) else continue
+  for pass in @shortlist(open, last, ms, deadline_ms) {
+    direct = @airspace.way(here, pass.entrance.place, least_cost) else continue
+    way = if pass.start == pass.entrance {
+      direct
+    } else {
+      @airspace.way(here, pass.start.place, Int.max_value()) else panic("both can be reached")
+    }
+
     if pass.fits(ms + @airspace.ms_along(way.points), deadline_ms) {
       best = Visit { way: way.points, pass }
-      least_cost = way.cost
+      least_cost = direct.cost
     }
   }
 
@@ -212,11 +246,13 @@ fn Planner.nearest_visit(self, open: [Pass], here: Point, ms: Int, deadline_ms: 
 }
 
 // Returns the nearest passes that would fit if nothing were in the way, nearest first.
-fn Planner.shortlist(self, open: [Pass], here: Point, ms: Int, deadline_ms: Int) -> List<Pass> {
+fn Planner.shortlist(self, open: [Pass], last: Pass, ms: Int, deadline_ms: Int) -> List<Pass> {
+  here = last.end.place
   var nearest = List<(Int, Pass)>()
-  for pass in open {
-    distance = here.squared_distance(pass.start.place)
+  for alone in open {
+    distance = here.squared_distance(alone.entrance.place)
     if nearest.get(shortlist_size - 1) is some((furthest, _)) and distance >= furthest { continue }
+    pass = alone.after(last, @airspace)
     if not pass.fits(ms + @airspace.leg_ms(here, pass.start.place), deadline_ms) { continue }
     nearest.insert(nearest.partition_point(((other, _)) => other <= distance), (distance, pass))
     nearest.truncate(shortlist_size)
@@ -232,8 +268,7 @@ fn Planner.route(self, visits: [Visit]) -> List<Waypoint> {
 
   var waypoints: List<Waypoint> = [Waypoint { at: @airspace.site.launch, ms: @takeoff_ms() }]
   for visit in visits {
-    for point in visit.way { @fly_to(edit waypoints, point, none) }
-    @fly_to(edit waypoints, visit.pass.line.from, none)
+    for point in visit.way + visit.pass.lead_in() { @fly_to(edit waypoints, point, none) }
     @fly_to(edit waypoints, visit.pass.line.to, visit.pass.strip)
     @fly_to(edit waypoints, visit.pass.end.place, none)
   }
