@@ -244,14 +244,28 @@ fn Airspace.access_by_doorstep(self, place: Point) -> Access? {
   @doorsteps(place).filter_map(it => @access(it)).min_by(it => it.cost)
 }
 
-// Returns where the run-up to a line starts, which is the line's own start if an obstacle is in the
-// way.
-pub fn Airspace.run_up(self, line: Segment) -> Point {
-  claim geometry.is_within(result, line.from, @site.drone.run_up_cm)
+// A run-up with no room at all starts where its line does.
+pub data RunUp { start: Point, is_whole: Bool }
 
-  if @site.drone.run_up_cm == 0 { return line.from }
-  whole = line.point_behind(@site.drone.run_up_cm)
-  if @is_clear(whole, line.from) { whole } else { line.from }
+// Returns the run-up to a line that isn't blocked. If an obstacle is in the way, it's cut to as
+// many whole metres as are clear.
+pub fn Airspace.run_up(self, line: Segment) -> RunUp {
+  claim geometry.is_within(result.start, line.from, @site.drone.run_up_cm)
+
+  asked = @site.drone.run_up_cm
+  if asked == 0 { return RunUp { start: line.from, is_whole: true } }
+
+  var cm = asked, suspect: Segment? = none
+  while cm > 0 {
+    start = line.point_behind(cm)
+    if @is_next_clear(start, line.from, edit suspect) {
+      return RunUp { start, is_whole: cm == asked }
+    }
+
+    cm = (cm - 1) / 100 * 100
+  }
+
+  RunUp { start: line.from, is_whole: false }
 }
 
 // ## Between two places

@@ -194,8 +194,19 @@ pub fn seconds_between(site: Site, from: Spot, to: Spot) -> F64 {
 
 // Returns where the run-up starts for a strip that's flown along this leg.
 pub fn run_up(site: Site, leg: Segment) -> Point {
-  whole = behind(leg, site.drone.run_up_cm)
-  if has_room(site, whole, leg) { whole } else { leg.from }
+  asked = site.drone.run_up_cm
+  if has_room(site, leg, asked) { return behind(leg, asked) }
+
+  var cm = 0
+  while cm + 100 < asked and has_room(site, leg, cm + 100) { cm += 100 }
+  behind(leg, cm)
+}
+
+// Returns the legs along which a strip may be flown.
+pub fn ways_to_fly(site: Site, strip: Segment) -> List<Segment> {
+  both: List<Segment> = [strip, Segment { from: strip.to, to: strip.from }]
+  roomy = both.filter(leg => has_room(site, leg, site.drone.run_up_cm))
+  if roomy.is_empty() { both } else { roomy }
 }
 
 fn behind(leg: Segment, cm: Int) -> Point {
@@ -206,9 +217,9 @@ fn behind(leg: Segment, cm: Int) -> Point {
   }
 }
 
-fn has_room(site: Site, start: Point, leg: Segment) -> Bool {
-  start == leg.from
-    or distance_to_obstacles(site, Segment { from: leg.from, to: start })
+fn has_room(site: Site, leg: Segment, cm: Int) -> Bool {
+  cm == 0
+    or distance_to_obstacles(site, Segment { from: leg.from, to: behind(leg, cm) })
       > F64(site.drone.clearance_cm) + 1e-6
 }
 
@@ -266,7 +277,7 @@ fn audit_flight(survey: Survey, flight: Flight) {
     expect 0.0 <= F64(route[i].ms) - 1_000.0 * seconds <= 1.002 * F64(i)
     expect distance_to_obstacles(site, leg) > F64(site.drone.clearance_cm)
     if route[i].strip is some(strip) {
-      expect [leg, Segment { from: leg.to, to: leg.from }].has(survey.strips[strip])
+      expect ways_to_fly(site, survey.strips[strip]).has(leg)
       audit_run_up(site, route[..i], leg)
     }
   }

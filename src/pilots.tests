@@ -54,7 +54,7 @@ pub fn Pilots.verdict(self, strip: Segment) -> Verdict {
 
   (to_a, to_b) = (@cautious_trip(a), @cautious_trip(b))
   var least = never_arrives, most = never_arrives
-  for leg in [strip, Segment { from: strip.to, to: strip.from }] {
+  for leg in model.ways_to_fly(@site, strip) {
     (run_up, from, to) = (spot(model.run_up(@site, leg)), spot(leg.from), spot(leg.to))
 
     // A run-up that starts in a nook is reached by backing along it.

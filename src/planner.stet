@@ -40,9 +40,16 @@ pub fn Planner.new(airspace: Frozen<Airspace>, strips: [Segment]) -> Planner {
   var passes = List<Pass>()
   for strip, line in strips {
     (first, last) = airspace.entrances(line) else continue
+
+    // If just one end has room for the whole run-up, the strip is only flown from that end.
     (ahead, back) = (airspace.run_up(line), airspace.run_up(line.reversed()))
-    passes.push(Pass(airspace, strip, line, ahead, first, last))
-    passes.push(Pass(airspace, strip, line.reversed(), back, last, first))
+    if ahead.is_whole or not back.is_whole {
+      passes.push(Pass(airspace, strip, line, ahead.start, first, last))
+    }
+
+    if back.is_whole or not ahead.is_whole {
+      passes.push(Pass(airspace, strip, line.reversed(), back.start, last, first))
+    }
   }
 
   Planner { airspace, strip_count: strips.size, passes }

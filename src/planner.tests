@@ -429,3 +429,87 @@ test "a day of winds, landings and other reports keeps the rules, among obstacle
     }
   }
 }
+
+// ## Run-ups
+
+// A field of one strip, from (0, 10) to (400, 10), with a run-up of 30 m.
+fn one_lane(obstacles: List<site.Corners>) -> Site {
+  Site {
+    ..meadow(),
+    outline: box(0, 0, 400, 20),
+    obstacles,
+    drone: drone.Drone { run_up_cm: 3_000 },
+  }
+}
+
+fn hedge_at(x: Int) -> site.Corners { [at(x, -50), at(x, 150)] }
+
+// Returns each strip's leg, after the place that the drone came from to start it.
+fn Survey.approaches(self) -> List<[Point; 3]> {
+  var found = List<[Point; 3]>()
+  for flight in @flights {
+    for i, end in flight.route {
+      if end.strip is not none {
+        found.push([flight.route[i - 2].at, flight.route[i - 1].at, end.at])
+      }
+    }
+  }
+
+  found
+}
+
+test "a strip is flown from the end that has room for its run-up, even if that's further" {
+  survey = planned(one_lane([hedge_at(each(-6, -20, -35))]), [1_200])
+  expect survey.approaches() == [[at(430, 10), at(400, 10), at(0, 10)]]
+  expect planned(one_lane([hedge_at(-36)]), [1_200]).approaches()
+    == [[at(-30, 10), at(0, 10), at(400, 10)]]
+}
+
+test "with room at neither end, a run-up is cut to the whole metres that are clear" {
+  expect planned(one_lane([hedge_at(-20), hedge_at(410)]), [1_200]).approaches()
+    == [[at(-14, 10), at(0, 10), at(400, 10)]]
+}
+
+test "a field that's hedged all round is flown as it is with no run-up" {
+  site = samples.hedged(400, 100, 20)
+  survey = planned(Site { ..site, drone: drone.Drone { run_up_cm: 3_000 } }, [1_200])
+  expect not survey.flights.is_empty() and survey.flights == planned(site, [1_200]).flights
+}
+
+test "strips on both sides of a barn are flown toward it" {
+  survey = planned(one_lane([box(180, 0, 220, 20)]), [1_200])
+  expect survey.left_out() == [(1, :blocked)]
+  expect survey.approaches().map(it => it[0]) == [at(-30, 10), at(430, 10)]
+}
+
+// The fences are too close together for a detour to turn between them, or to see in from outside.
+test "the drone backs along a run-up that starts in a nook" {
+  fences = [499, 1_501].map(y => site.Corners([Point { x: -4_000, y }, Point { x: -500, y }]))
+  site = Site { ..one_lane(fences.map(it => it)), launch: at(20, 0) }
+  expect planned(site, [1_200]).flights[0].route.map(it => it.at)
+    == [at(20, 0), at(0, 10), at(-30, 10), at(0, 10), at(400, 10), at(20, 0)]
+}
+
+test "a strip after a gap in the lane has a run-up of its own" {
+  strips = [
+    Segment { from: at(0, 10), to: at(100, 10) },
+    Segment { from: at(110, 10), to: at(400, 10) },
+  ]
+  var survey = Survey(one_lane([]), 90, strips, [1_200])
+  finish_planning(edit survey)
+  expect survey.approaches().map(it => it[0]) == [at(-30, 10), at(80, 10)]
+}
+
+test "a divided lane is flown straight through toward a hedge" {
+  site = Site { ..one_lane([hedge_at(1_006)]), outline: box(0, 0, 1_000, 20) }
+  expect planned(site, [1_200]).approaches()
+    == [[at(-30, 10), at(0, 10), at(500, 10)], [at(0, 10), at(500, 10), at(1_000, 10)]]
+}
+
+// Each lane is 20 m shorter than the last, so a later one's run-up starts nearer than the next
+// one's.
+test "the nearest strip comes next, wherever its run-up starts" {
+  site = Site { ..meadow(), outline: [at(0, 0), at(400, 0), at(200, 200), at(0, 200)] }
+  survey = planned(Site { ..site, drone: drone.Drone { run_up_cm: 10_000 } }, [2_400])
+  expect survey.strips_by_battery() == [(0, List.filled_by(10, i => i))]
+}
