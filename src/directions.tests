@@ -38,6 +38,14 @@ test "a square field is swept across a strong wind" {
   expect chosen(Site { ..square, wind: southerly }).bearing_degrees == 90
 }
 
+// Across the wind there are 20 strips, and along it there are 10.
+test "run-ups count against a direction that has more strips" {
+  westerly = Wind { to_east_cm_s: 700, to_north_cm_s: 0 }
+  site = Site { ..meadow(), outline: box(0, 0, 400, 200), wind: westerly }
+  expect chosen(site).bearing_degrees == 0
+  expect chosen(Site { ..site, drone: Drone { run_up_cm: 10_000 } }).bearing_degrees == 90
+}
+
 test "strips run beside power lines, and not into them" {
   square = Site { ..meadow(), outline: box(0, 0, 400, 400) }
   north_south = [100, 200, 300].map(x => site.Corners([at(x, 0), at(x, 400)]))
@@ -169,6 +177,11 @@ test "the same goes for an awkward outline among rows of trees" (seed: u32) {
   site = Site { ..random_wooded_site(seed), outline: awkward_outline(edit rng, 2_000) }
   site.check() catch :bad_outline { return }
   judge_direction(site, 1_200)
+}
+
+test "the same goes for a drone with a run-up" (seed: u32, is_hedged: Bool) {
+  site = if is_hedged { random_hedged_site(seed) } else { random_site(seed) }
+  judge_direction(samples.with_any_run_up(site, seed), 1_200)
 }
 
 fn judge_direction(site: Site, battery: BatterySeconds) {

@@ -197,9 +197,11 @@ pub fn run_up(site: Site, leg: Segment) -> Point {
   asked = site.drone.run_up_cm
   if has_room(site, leg, asked) { return behind(leg, asked) }
 
-  var cm = 0
-  while cm + 100 < asked and has_room(site, leg, cm + 100) { cm += 100 }
-  behind(leg, cm)
+  for metres in reverse 1..=asked / 100 {
+    if has_room(site, leg, 100 * metres) { return behind(leg, 100 * metres) }
+  }
+
+  leg.from
 }
 
 // Returns the legs along which a strip may be flown.

@@ -1,9 +1,13 @@
 import math { tau }
 import random
 import ./drone { Wind }
+import ./geometry { RunUpLength }
 import ./model
 import ./pilots { Pilots }
-import ./samples { at, box, meadow, offset, random_pair, random_site, random_wooded_site }
+import ./samples {
+  at, box, meadow, offset, random_pair, random_hedged_site, random_site, random_wooded_site,
+  with_any_run_up,
+}
 import ./site { Site }
 import ./survey { Batteries, Flight }
 import ./sweep
@@ -107,9 +111,10 @@ test "where obstacles enclose nothing, only what's within their clearance is blo
   for _ in 0..10 { fly_around_a_pair(edit rng) }
 }
 
-fn fly_around_a_pair(edit rng: random.Rng) {
+fn fly_around_a_pair(edit rng: random.Rng, run_up_cm: RunUpLength = 0) {
   var site = Site { ..meadow(), outline: box(-200, -200, 200, 200), picture_width_cm: 5_000 }
   site.drone.clearance_cm = [100, 500, 2_612, 10_000][rng.below(4)]
+  site.drone.run_up_cm = run_up_cm
   site.obstacles = random_pair(edit rng, site.drone.clearance_cm)
   places = places_in_nooks(site, edit rng)
   lanes = sweep.strips(site, 180.0 * rng.float(), 50_000.0) else panic("there are too many strips")
@@ -408,8 +413,11 @@ fn Day.take_a_turn(edit self, edit rng: random.Rng) {
 }
 
 test "a day of winds, landings and other reports keeps the rules, among obstacles" (seed: u32) {
+  live_a_day(random_site(seed), seed)
+}
+
+fn live_a_day(site: Site, seed: u32) {
   var rng = random.new(seed)
-  site = random_site(seed)
   strips = sweep.strips(site, 180.0 * rng.float(), 50_000.0) else panic("there are too many strips")
   survey = Survey(site, 0, strips, List.filled_by(6, _ => good_or_tired(edit rng)))
   var day = Day { survey, wind: site.wind }
@@ -512,4 +520,57 @@ test "the nearest strip comes next, wherever its run-up starts" {
   site = Site { ..meadow(), outline: [at(0, 0), at(400, 0), at(200, 200), at(0, 200)] }
   survey = planned(Site { ..site, drone: drone.Drone { run_up_cm: 10_000 } }, [2_400])
   expect survey.strips_by_battery() == [(0, List.filled_by(10, i => i))]
+}
+
+type Surroundings = open | scattered | hedged | wooded
+
+fn site_with_run_up(seed: u32, surroundings: Surroundings) -> Site {
+  site = match surroundings {
+    :open => Site { ..random_site(seed), obstacles: [] }
+    :scattered => random_site(seed)
+    :hedged => random_hedged_site(seed)
+    :wooded => random_wooded_site(seed)
+  }
+
+  with_any_run_up(site, seed)
+}
+
+test "a run-up costs no strip if there's battery to spare, and the estimate counts its time" (
+  seed: u32,
+  bearing: u8,
+  surroundings: Surroundings,
+) {
+  site = site_with_run_up(seed, surroundings)
+  batteries: Batteries = [drone.max_battery_seconds, drone.max_battery_seconds]
+  survey = planned(site, batteries, bearing)
+  plain =
+    planned(Site { ..site, drone: drone.Drone { ..site.drone, run_up_cm: 0 } }, batteries, bearing)
+  expect survey.strips == plain.strips and survey.unreachable == plain.unreachable
+
+  if survey.flights is [flight] {
+    expect flight.route.last()?.ms
+      == flight.route[0].ms + Planner(Frozen.of(Airspace(site)), survey.strips).estimate().ms
+  }
+}
+
+test "a run-up doesn't block a strip in a nook" (seed: u32, run_up_cm: RunUpLength) {
+  var rng = random.new(seed)
+  for _ in 0..5 { fly_around_a_pair(edit rng, run_up_cm) }
+}
+
+test "a strip is flown just if the battery is enough for it and its run-up" (
+  seed: u32,
+  bearing: u8,
+  surroundings: Surroundings,
+) {
+  try_each_strip_alone(site_with_run_up(seed, surroundings), bearing)
+}
+
+// Rounding can put a run-up within a tree's clearance, and a longer one just outside it.
+test "a run-up that grazes a tree is the longest that's clear" {
+  live_a_day(site_with_run_up(501, :wooded), 501)
+}
+
+test "every replan of a day has its run-ups" (seed: u32, surroundings: Surroundings) {
+  live_a_day(site_with_run_up(seed, surroundings), seed)
 }

@@ -36,6 +36,13 @@ pub fn hedged(east: Int, north: Int, picture_width: Int) -> Site {
   }
 }
 
+// The same site, with a run-up of any length. Some are tiny, and some are whole metres.
+pub fn with_any_run_up(site: Site, seed: u32) -> Site {
+  var rng = random.new(Int(seed) + 1)
+  run_up_cm = [between(edit rng, 1, 150), 3_000, between(edit rng, 1, 10_000), 10_000][rng.below(4)]
+  Site { ..site, drone: Drone { ..site.drone, run_up_cm } }
+}
+
 fn between(edit rng: random.Rng, low: Int, high: Int) -> Int { low + rng.below(high - low + 1) }
 
 // A ragged ring, whose corners are up to `radius_cm` from the centre.
