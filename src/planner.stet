@@ -218,24 +218,25 @@ fn Planner.fits_alone(self, pass: Pass, deadline_ms: Int) -> Bool {
 
 // This is empty only if no pass fits in a flight of its own.
 fn Planner.tour(self, passes: [Pass], deadline_ms: Int) -> List<Visit> {
-  var open = passes.filter(pass => @fits_alone(pass, deadline_ms))
-  first = open.min_by(pass => pass.entrance.cost) else return []
+  // These are positions in `passes`, since taking one out moves all that follow it.
+  var open = List.filled_by(passes.size, i => i).filter(i => @fits_alone(passes[i], deadline_ms))
+  first = passes[open.min_by(i => passes[i].entrance.cost) else return []]
   var visits = List<Visit>(), ms = @takeoff_ms()
   var next: Visit? = Visit { way: @airspace.way_out(first.start), pass: first }
   while next is some(visit) {
     ms += @airspace.ms_along(visit.way) + visit.pass.ms
-    open.retain(pass => pass.strip != visit.pass.strip)
+    open.retain(i => passes[i].strip != visit.pass.strip)
     visits.push(visit)
-    next = @nearest_visit(open, visit.pass, ms, deadline_ms)
+    nearest = @shortlist(passes, open, visit.pass, ms, deadline_ms)
+    next = @nearest_visit(nearest, visit.pass.end.place, ms, deadline_ms)
   }
 
   visits
 }
 
-fn Planner.nearest_visit(self, open: [Pass], last: Pass, ms: Int, deadline_ms: Int) -> Visit? {
-  here = last.end.place
+fn Planner.nearest_visit(self, passes: [Pass], here: Point, ms: Int, deadline_ms: Int) -> Visit? {
   var best: Visit? = none, least_cost = Int.max_value()
-  for pass in @shortlist(open, last, ms, deadline_ms) {
+  for pass in passes {
     direct = @airspace.way(here, pass.entrance.place, least_cost) else continue
     way = if pass.start == pass.entrance {
       direct
@@ -252,14 +253,21 @@ fn Planner.nearest_visit(self, open: [Pass], last: Pass, ms: Int, deadline_ms: I
   best
 }
 
-// Returns the nearest passes that would fit if nothing were in the way, nearest first.
-fn Planner.shortlist(self, open: [Pass], last: Pass, ms: Int, deadline_ms: Int) -> List<Pass> {
+// Returns the nearest open passes that would fit if nothing were in the way, nearest first.
+fn Planner.shortlist(
+  self,
+  passes: [Pass],
+  open: [Int],
+  last: Pass,
+  ms: Int,
+  deadline_ms: Int,
+) -> List<Pass> {
   here = last.end.place
   var nearest = List<(Int, Pass)>()
-  for alone in open {
-    distance = here.squared_distance(alone.entrance.place)
+  for i in open {
+    distance = here.squared_distance(passes[i].entrance.place)
     if nearest.get(shortlist_size - 1) is some((furthest, _)) and distance >= furthest { continue }
-    pass = alone.after(last, @airspace)
+    pass = passes[i].after(last, @airspace)
     if not pass.fits(ms + @airspace.leg_ms(here, pass.start.place), deadline_ms) { continue }
     nearest.insert(nearest.partition_point(((other, _)) => other <= distance), (distance, pass))
     nearest.truncate(shortlist_size)
