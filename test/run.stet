@@ -148,6 +148,16 @@ fn check_largest_call_back(port: net.Port) {
   check_accounted_for(opened.strips.size, strips_flown_in(recalled[..2] + later), later.last())
 }
 
+// The largest field, with the longest run-up. Most of its strips end at a barn.
+fn check_largest_run_up(port: net.Port) {
+  var plan = Plan { ..largest_plan(), battery_seconds: List.filled(100, 3_600) }
+  plan.site.drone.run_up_cm = 10_000
+  strip_count = survey_field(port, plan)
+  if strip_count < 1_700 {
+    panic("with a run-up, the field has only {strip_count} strips")
+  }
+}
+
 // Counts a process's threads that are running, or only waiting for a processor. So unlike a time,
 // this doesn't depend on how busy the machine is.
 fn busy_threads(pid: Int) -> Int {
@@ -208,6 +218,7 @@ fn main() {
 
   check_largest_sharing(port)
   check_largest_call_back(port)
+  check_largest_run_up(port)
 
   if exec.stop(server, :term, 10s) is not :exited(0) { panic("the server didn't stop cleanly") }
 }
