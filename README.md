@@ -5,7 +5,7 @@ A TCP server that plans back-and-forth crop photography flights. It compares swe
     stet build
     tmp/main --listen 127.0.0.1:7400 --data data
 
-Surveys are saved in the data folder. One that was saved before winds could be reported resumes in its site's wind, but that earlier server can't open a folder that this one has planned in. There's no sign-in or encryption, so keep the server on a private network. Anyone who can reach it can fill it with surveys, and anyone who has a survey's id can change that survey.
+Surveys are saved in the data folder. One that was saved before winds could be reported resumes in its site's wind, and one from before run-ups has none. But those earlier servers can't open a folder that this one has planned in. There's no sign-in or encryption, so keep the server on a private network. Anyone who can reach it can fill it with surveys, and anyone who has a survey's id can change that survey.
 
 ## A call
 A tablet opens one connection for each field, and each message is one line of JSON. Points are whole centimetres from an origin of your choice, with x east and y north.
@@ -96,7 +96,7 @@ A wind report keeps the next flight in the same way, with new times, if it still
 | `picture_width_cm` | The distance between strips. For pictures that overlap, give less than they cover | 1 m to 1 km |
 | `drone` | Optional, as is each of its fields | See src/drone.stet |
 
-The drone's defaults are `airspeed_cm_s` 1000, `takeoff_seconds` 20, `turn_seconds` 3, `landing_seconds` 40, `reserve_percent` 20 and `clearance_cm` 500. A battery is a number of seconds in the air, up to four hours. A flight uses its takeoff, each leg at full airspeed in a steady wind, a turn after each leg, and its landing. Heights aren't modeled, so no obstacle is flown over.
+The drone's defaults are `airspeed_cm_s` 1000, `takeoff_seconds` 20, `turn_seconds` 3, `landing_seconds` 40, `reserve_percent` 20, `clearance_cm` 500 and `run_up_cm` 0. A battery is a number of seconds in the air, up to four hours. A flight uses its takeoff, each leg at full airspeed in a steady wind, a turn after each leg, and its landing. Heights aren't modeled, so no obstacle is flown over.
 
 A survey may have 100 batteries and 2,000 strips. On four cores, an ordinary field is planned in about 10 ms, and one with 1,800 strips among 100 barns in about 2 s. Mazes of fences took up to 23 s, and held up other calls for half a second at most.
 
@@ -106,6 +106,23 @@ A survey may have 100 batteries and 2,000 strips. On four cores, an ordinary fie
 - On a site with no obstacles, each direction that has strips counts as photographing all of it, though rounding can cost over 5% of a field that's only centimetres wide.
 - Ground under 2 cm wide may be neither photographed nor listed.
 - Ground that the outline goes around twice is part of the field, so a ring within an outline is only a hole if it runs the opposite way.
+
+## A run-up before each strip
+To have the drone flying straight before the camera starts, give it a run-up of 0 to 10000 cm:
+
+    "drone":{"run_up_cm":3000}
+
+Before each strip, it goes to the point that far behind the end that it starts from, in line with the strip, and flies straight in with the camera off. That point is an ordinary waypoint with no `strip`, and may be outside the outline. For a field of 400 m by 40 m, the route is:
+
+    (0, 0), (-3000, 1000), (0, 1000), (40000, 1000) strip 0, (43000, 3000), (40000, 3000), (0, 3000) strip 1, (0, 0)
+
+- There's no run-out. A strip that starts just where the last one ended, as in a divided lane, has no run-up.
+- A run-up is timed like any other leg, with its turn. So it can change the direction, take more batteries or put a strip `out_of_range`. For a given direction, the strips are the same.
+- The setting is saved with the survey, and every replan uses it.
+
+**A run-up never comes within an obstacle's clearance, so a strip beside one may have less, or none.**
+- If just one end of a strip has room for the whole run-up, the strip is flown from that end. Beside a hedge, that can mean flying every strip the same way, which takes up to twice as long.
+- If neither end has, the strip is flown from either, with as many whole metres of run-up as are clear. A strip that runs from hedge to hedge has none, so its first pictures may still be blurred. Only the route shows this.
 
 ## How sure it is
 **Checked on every flight, by a check that's proved.** The planner isn't proved. Each flight that it proposes, or that's timed again for a new wind, is checked in exact arithmetic before it's saved, and a failure would end the call. It's proved that a survey takes no flight without this check, and that a flight which passes:
@@ -134,6 +151,8 @@ These proofs stop at the survey's methods. Passing a request to the right survey
 
 **Proved, of sharing.** The sharing that's chosen never leaves more length of strips than the listed order does. Making each order's flights, and measuring what they leave, are only tested.
 
+**Proved, of a run-up.** The point that's found for its start is never further from the strip's than you asked, apart from half a centimetre of rounding on each axis. Putting that point in the route is only tested. The camera is off for it, since the check above only lets a leg have a `strip` if it joins that strip's ends.
+
 **Proved, of a call.** A call sends its news and flushes it before each step of planning, and the step that makes the first flight does no sharing. That the news has the first flight in it is only tested.
 
 **Only tested.**
@@ -141,6 +160,8 @@ These proofs stop at the survey's methods. Passing a request to the right survey
 - The strips cover the field to within 2 cm, including one that touches or retraces itself. A sliver of ground under 2 cm wide may be missed.
 - The direction is the quickest of those that photograph at least 95% as much of the field as the best one tried. A separate model measures the ground and says which strips are blocked. It takes the planner's word for each direction's time, and for strips in or behind a nook or a narrow gap.
 - The planner gives true reasons for what it leaves out. Among obstacles, they have to lie between those of a pilot who cuts corners and one who keeps a wide berth and turns slowly, so a strip that only just fits may be listed. Those pilots don't enter nooks, so a launch point or a strip in one is tested between two obstacles that enclose nothing. Plans are good, but not the best possible.
+- Each strip has its run-up, in line and as long as there's room for, in every plan and replan. Its time counts in the direction and the reasons, and it makes no strip `blocked`.
+- With a run-up of 0, the answers are those from before there were run-ups. test/before_run_ups is a folder that the earlier server wrote.
 - Shortest first is used just when it leaves at least a metre less, and the later flights are sent in the order of their batteries. The model for that takes the planner's word for how one flight is made.
 - A plan that a restart interrupts ends the same way once it's resumed.
 - A later flight that a replan leaves on the same battery and path keeps its number.
@@ -152,6 +173,6 @@ These proofs stop at the survey's methods. Passing a request to the right survey
 
 ## The code
 - **survey** holds a plan and its rules, and relies on the exact checks in **route**, **drone**, **site** and **geometry**. src/proofs/winding.stet shows why a leg can't get inside an obstacle.
-- **directions** compares sweeps, **sweep** cuts the strips, **coverage** measures the ground under them, **airspace** finds detours, **planner** makes the flights and shares the strips among them, and **timing** times the next flight for a new wind.
+- **directions** compares sweeps, **sweep** cuts the strips, **coverage** measures the ground under them, **airspace** finds detours and the room for run-ups, **planner** makes the flights and shares the strips among them, and **timing** times the next flight for a new wind.
 - **talk** runs a call, **protocol** has its messages, **news** works out which to send, and **state** saves the surveys.
 - src/model.tests is a separate, plain account of the rules that the tests judge plans by, and src/pilots.tests is its account of what can be flown among obstacles.
