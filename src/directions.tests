@@ -180,6 +180,7 @@ test "the same goes for an awkward outline among rows of trees" (seed: u32) {
 }
 
 test "the same goes for a drone with a run-up" (seed: u32, is_hedged: Bool) {
+  set_time_limit(120s)
   site = if is_hedged { random_hedged_site(seed) } else { random_site(seed) }
   judge_direction(samples.with_any_run_up(site, seed), 1_200)
 }

@@ -219,10 +219,14 @@ fn behind(leg: Segment, cm: Int) -> Point {
   }
 }
 
+// The strip itself has to be clear. Most walls are too far away to be worth measuring closely.
 fn has_room(site: Site, leg: Segment, cm: Int) -> Bool {
-  cm == 0
-    or distance_to_obstacles(site, Segment { from: leg.from, to: behind(leg, cm) })
-      > F64(site.drone.clearance_cm) + 1e-6
+  line = Segment { from: leg.from, to: behind(leg, cm) }
+  clearance = F64(site.drone.clearance_cm) + 1e-6
+  cm == 0 or site.obstacles.all(corners => ring(corners).all(wall => {
+    distance_to_line(along(line, 0.5), wall) > F64(cm) / 2.0 + clearance + 1.0
+      or distance_between(line, wall) > clearance
+  }))
 }
 
 // Fails the test unless a finished plan keeps the spec's rules, and its reasons are true.
