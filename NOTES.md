@@ -2,7 +2,7 @@
 
 ## Open questions
 1. **What should happen where an obstacle leaves no room for a run-up?** The ticket asks for one before every strip, but a strip that's cut off by a hedge or a barn ends at its clearance, and rule 2 comes first. For now:
-   - If just one end of a strip has room for the whole run-up, the strip is flown from that end. Beside a hedge, that can mean flying every strip the same way, which takes up to twice as long. Would you rather go back and forth there, and lose the first pictures of every other strip?
+   - If just one end of a strip has room for the whole run-up, the strip is flown from that end. Beside a hedge, that can mean flying every strip the same way, which takes about twice as long. Would you rather go back and forth there, and lose the first pictures of every other strip?
    - If neither end has, the strip is still flown, from either end, with as many whole metres of run-up as are clear. That's often none, as in a field that's hedged all round, so its first pictures may be blurred. Only the route shows it. Would you rather have such strips listed?
 
 ## What must always hold

@@ -121,7 +121,7 @@ Before each strip, it goes to the point that far behind the end that it starts f
 - The setting is saved with the survey, and every replan uses it.
 
 **A run-up never comes within an obstacle's clearance, so a strip beside one may have less, or none.**
-- If just one end of a strip has room for the whole run-up, the strip is flown from that end. Beside a hedge, that can mean flying every strip the same way, which takes up to twice as long.
+- If just one end of a strip has room for the whole run-up, the strip is flown from that end. Beside a hedge, that can mean flying every strip the same way, which takes about twice as long.
 - If neither end has, the strip is flown from either, with as many whole metres of run-up as are clear. A strip that runs from hedge to hedge has none, so its first pictures may still be blurred. Only the route shows this.
 
 ## How sure it is
