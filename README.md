@@ -125,6 +125,8 @@ Before each strip, it goes to the point that far behind the end that it starts f
 - If neither end has, the strip is flown from either, with as many whole metres of run-up as are clear. A strip that runs from hedge to hedge has none, so its first pictures may still be blurred. Only the route shows this.
 
 ## How sure it is
+The proofs are about the plan that the server holds. Reading your request, passing it to the right survey, and saving and sending the result are only tested.
+
 **Checked on every flight, by a check that's proved.** The planner isn't proved. Each flight that it proposes, or that's timed again for a new wind, is checked in exact arithmetic before it's saved, and a failure would end the call. It's proved that a survey takes no flight without this check, and that a flight which passes:
 - starts and ends at the launch point, needs no more than the drone's airspeed on any leg in the current wind, and lands with its battery's reserve left
 - never comes within the clearance of an obstacle's outline, at any point of any leg
@@ -133,27 +135,25 @@ Before each strip, it goes to the point that far behind the end that it starts f
 
 The same check refuses a flight that takes another flight's strip or battery. That it accepts safe flights is only tested.
 
-A saved survey is checked again when it's read from disk, with each flight in its own wind, except that it may be from before the last rule above was proved. So its launch point is checked on each `resume`, and that step is only tested.
+A saved survey is checked again when it's read from disk, with each flight in its own wind. But an early server may have saved one that starts inside an obstacle, and that check can miss it. So `resume` refuses such a survey, which is only tested.
 
 **Proved, of a survey.**
 - Every flight that's yet to be flown avoids the obstacles, and gets home with its reserve in the wind that was last reported.
-- In a finished plan, each strip either belongs to exactly one flight or is listed once as unreachable. Only the first `strips_flown` of a landed flight's strips belong to it. The reason that's given is only tested.
+- In a finished plan, each strip either belongs to exactly one flight or is listed once as unreachable. Only the first `strips_flown` of a landed flight's strips belong to it. Whether a listed strip's reason is true is only tested.
 - Until the survey itself expires, no planning, mark or report changes or removes a flown flight, its wind or its times. The store also checks that at run time, on every save.
 - No two flights share a battery or a number, and a number never comes to mean another path or battery.
 - A mark is accepted just when its flight is in the plan, and changes nothing but that flight's mark, except that a new one ends a withdrawn flight's time to land.
 - A battery report is accepted just when it's for an unflown battery, or the next new one within the limit. It records its seconds, leaves the other batteries and the wind alone, and takes out exactly the flights that aren't flown, except that the next flight stays as it is if it's on another battery.
-- A wind report is accepted just when the drone outruns that wind. It takes out the flights that aren't flown, and the next flight either stays with its number, battery and path, or is left able to land. That it stays whenever it fits is only tested.
-- A landing is accepted just when it's for an unflown flight in the plan, or the one that's able to land, with a count that it could have. That flight becomes flown with that count, and is otherwise as it was. The first of the other unflown flights stays, unless they were planned without it, and the rest are taken out.
+- A wind report is accepted just when the drone outruns that wind. It takes out the flights that aren't flown, and the next flight either stays with its number, battery and path, or is left able to land. Comparing the wind with the airspeed, and keeping the flight whenever it fits, are only tested.
+- A landing is accepted just when it's for an unflown flight in the plan, or the one that's able to land, with a count that it could have. That flight becomes flown with that count, and is otherwise as it was. The other unflown flights are taken out, except the first. If the one that landed had been withdrawn by a wind, they're all taken out.
 - A refused mark or report changes nothing, and a report that's accepted ends any earlier flight's time to land.
 - Nothing changes the site, the direction or the strips. A reported wind is kept beside the site.
 
-These proofs stop at the survey's methods. Passing a request to the right survey, and saving the result, are only tested.
-
 **Proved, of sharing.** The sharing that's chosen never leaves more length of strips than the listed order does. Making each order's flights, and measuring what they leave, are only tested.
 
-**Proved, of a run-up.** The point that's found for its start is never further from the strip's than you asked, apart from half a centimetre of rounding on each axis. Putting that point in the route is only tested. The camera is off for it, since the check above only lets a leg have a `strip` if it joins that strip's ends.
+**Proved, of a run-up.** The camera is off for it, since a leg only has a `strip` if it joins that strip's ends. The point that's worked out for it is never further from the strip's start than you asked, apart from half a centimetre of rounding on each axis. That a strip gets a run-up at all, in line and from that point, is only tested.
 
-**Proved, of a call.** A call sends its news and flushes it before each step of planning, and the step that makes the first flight does no sharing. That the news has the first flight in it is only tested.
+**Proved, of the first flight.** It's made without sharing the strips among the other batteries, and any replies are on their way before the server plans more. That those replies include the first flight is only tested.
 
 **Only tested.**
 - A launch point is refused just when it's in or near an obstacle, including one that touches or retraces itself.
