@@ -1053,6 +1053,148 @@ test "an earlier server's flights land in the wind that they were planned for" {
   })
 }
 
+// ## Landing a flight that has left the plan
+
+// Sends each line on call "a", where it has to be accepted. Returns the last reply.
+fn accepted(lines: [Text]) -> List<Event> {
+  var reply = List<Event>()
+  for line in lines {
+    reply = send("a", line)
+    expect error_code(reply) is none
+  }
+
+  reply
+}
+
+test "a withdrawn flight can land after more winds, a battery report and a restart" {
+  with_server(() => {
+    first = recall_flight_2()
+    _ = accepted([wind(500), wind(600), battery(4, 1_100)])
+    power_loss()
+    start([])
+    _ = send("b", resume(id_in(first)))
+    expect error_code(send("b", flown(2))) == "no_such_flight"
+
+    replanned = send("b", landed(2, 3))
+    expect brief(replanned)[1..] == [
+      "flight 2 on 1: [8, 9, 10, 11, 12, 13, 14], landed after 3",
+      "flight 13 on 2: [11, 12, 13, 14]",
+      "flight 14 on 3: [15, 16, 17, 18]",
+      "flight 15 on 4: [19, 20, 21, 22]",
+      "done, leaving []",
+    ]
+    expect flights_in(replanned)[0]
+      == Flight { ..flights_in(first)[1], is_flown: true, strips_flown: 3 }
+    expect winds_in(replanned)[1] == calm and ends_in(replanned)[0] == 907_632
+  })
+}
+
+// The server wrote this folder when only one withdrawn flight could land. It has one survey, as
+// `recall_flight_2` leaves it.
+const one_recalled: [(Str, [u8])] = embed "../test/one_recalled/"
+
+test "a flight that could land when an earlier server saved it still can" {
+  with_data(one_recalled, () => {
+    resumed = send("a", resume("0664a130a43cb0cc6a6a15284e3a62a9"))
+    expect brief(resumed)[1..] == ["flight 1 on 0: [0, 1, 2, 3, 4, 5, 6, 7]"] + replan_for_500[1..]
+    expect brief(accepted([wind(500), landed(2, 3)]))[1..] == [
+      "flight 2 on 1: [8, 9, 10, 11, 12, 13, 14], landed after 3",
+      "flight 9 on 2: [11, 12, 13, 14, 15]",
+      "flight 10 on 3: [16, 17, 18, 19]",
+      "flight 11 on 4: [20, 21, 22]",
+      "done, leaving []",
+    ]
+  })
+}
+
+test "a flight can land after its battery is reported short, and the survey still resumes" {
+  with_server(() => {
+    first = send("a", long_field(full_box))
+    shortened = send("a", battery(0, 700))
+    expect brief(shortened)[1] == "flight 5 on 0: [0, 1, 2, 3]" and flights_in(shortened).size == 4
+
+    replanned = send("a", landed(1, 3))
+    expect brief(replanned) == [
+      "withdrawn [5, 6, 7, 8]",
+      "flight 1 on 0: [0, 1, 2, 3, 4, 5, 6, 7], landed after 3",
+      "flight 9 on 1: [3, 4, 5, 6, 7, 8, 9]",
+      "flight 10 on 2: [10, 11, 12, 13, 14, 15, 16]",
+      "flight 11 on 3: [17, 18, 19, 20, 21, 22]",
+      "done, leaving []",
+    ]
+    expect ends_in(replanned)[0] == 908_517
+
+    power_loss()
+    start([])
+    resumed = send("b", resume(id_in(first)))
+    expect resumed[1..] == replanned[1..]
+    expect resumed is [:survey(opened), ..] and opened.battery_seconds[0] == 700
+    expect error_code(send("b", landed(5, 0))) == "no_such_flight"
+  })
+}
+
+test "a flight can land though the one before it wasn't marked in time" {
+  with_server(() => {
+    expect brief(accepted([long_field(full_box), wind(500), landed(1, 8), landed(2, 3)]))[1..] == [
+      "flight 2 on 1: [8, 9, 10, 11, 12, 13, 14], landed after 3",
+      "flight 14 on 2: [11, 12, 13, 14, 15]",
+      "flight 15 on 3: [16, 17, 18, 19]",
+      "flight 16 on 4: [20, 21, 22]",
+      "done, leaving []",
+    ]
+  })
+}
+
+test "a landing can't have a flown flight's battery, or count one of its strips" {
+  with_server(() => {
+    _ = recall_flight_2()
+    _ = send("a", flown(6))
+    expect error_code(send("a", landed(3, 0))) == "no_such_flight"
+    expect error_code(send("a", landed(2, 6))) == "bad_count"
+    expect brief(send("a", landed(2, 5))) == [
+      "withdrawn [5, 7, 8]",
+      "flight 2 on 1: [8, 9, 10, 11, 12, 13, 14], landed after 5",
+      "flight 7 on 3: [18, 19, 20, 21]",
+      "flight 8 on 4: [22]",
+      "done, leaving []",
+    ]
+  })
+}
+
+// Plans the long field, and then has each of so many reports replace battery 0's flight.
+fn replace_first_flight(times: Size) {
+  _ = send("a", long_field(full_box))
+  _ = accepted(List.filled_by(times, i => battery(0, if i % 2 == 0 { 700 } else { 1_200 })))
+}
+
+test "the last ten flights to leave a battery can land" {
+  with_server(() => {
+    replace_first_flight(10)
+    expect brief(send("a", landed(1, 3)))[1..] == [
+      "flight 1 on 0: [0, 1, 2, 3, 4, 5, 6, 7], landed after 3",
+      "flight 45 on 1: [3, 4, 5, 6, 7, 8, 9]",
+      "flight 46 on 2: [10, 11, 12, 13, 14, 15, 16]",
+      "flight 47 on 3: [17, 18, 19, 20, 21, 22]",
+      "done, leaving []",
+    ]
+  })
+}
+
+test "an eleventh pushes out the first, and only that one" {
+  with_server(() => {
+    replace_first_flight(11)
+    expect error_code(send("a", landed(1, 3))) == "no_such_flight"
+    expect error_code(send("a", landed(5, 3))) is none
+  })
+}
+
+test "a flight that comes back with its number hasn't left, and pushes out none" {
+  with_server(() => {
+    replace_first_flight(10)
+    _ = accepted([wind(0), battery(0, 1_200), battery(4, 600), landed(1, 3), landed(2, 0)])
+  })
+}
+
 // ## Both reports, among other calls and faults
 
 test "the first flight of either replan arrives while the rest are still to come" {
