@@ -338,7 +338,8 @@ type Day {
   wind: Wind,
   flown: List<Flight> = [],
   issued: List<Flight> = [],
-  in_the_air: Flight? = none,  // a next flight that the last report's wind withdrew
+  plan: List<Flight> = [],  // as it was last sent
+  gone: List<Flight> = [],  // the flights that have left the plan, in the order that they left
 }
 
 fn Flight.places(self) -> List<(Point, Int?)> { @route.map(it => (it.at, it.strip)) }
@@ -351,7 +352,8 @@ fn Day.replan(edit self, next: Flight?) {
 
   airspace = Airspace(Site { ..@survey.site, wind: @wind })
   Planner(Frozen.of(airspace), @survey.strips).finish_by_the_rules(edit @survey)
-  @in_the_air = none
+  @gone.append(@plan.filter(was => @survey.flights.all(it => it.number != was.number)))
+  @plan = @survey.flights
   @issued.extend(@survey.flights)
 }
 
@@ -376,39 +378,75 @@ fn Day.report_wind(edit self, wind: Wind) {
     expect flight.number == next.number and spare >= 0.0
   } else {
     expect spare < 0.001 * F64(next.route.size)
-    @in_the_air = next
   }
 }
 
+// Returns how many of a flight's strips come before the first that a flown flight photographed.
+fn Day.most_strips(self, flight: Flight) -> Int {
+  photographed = @flown.flat_map(other => {
+    theirs = other.route.filter_map(it => it.strip)
+    copy theirs[..(other.strips_flown else theirs.size)]
+  })
+
+  strips = flight.route.filter_map(it => it.strip)
+  strips.find_where(it => photographed.has(it)) else strips.size
+}
+
+fn Day.may_land(self, flight: Flight) -> Bool {
+  @flown.all(it => it.battery != flight.battery)
+    and @gone.filter(it => it.battery == flight.battery).last_items(10).has(flight)
+}
+
 fn Day.land(edit self, flight: Flight, edit rng: random.Rng) {
-  strips_flown = rng.below(flight.route.count(it => it.strip is not none) + 1)
+  strips_flown = rng.below(@most_strips(flight) + 1)
   others = @unflown().filter(it => it.number != flight.number)
   @survey.report_landing(flight.number, strips_flown)
   @flown.push(Flight { ..flight, is_flown: true, strips_flown })
-  @replan(if @in_the_air == flight { none } else { copy others.first() })
+  @replan(if @gone.has(flight) { none } else { copy others.first() })
+}
+
+// Any flight that was ever sent may have been flown, so this tries each one that has left the plan.
+fn Day.try_late_landings(self) {
+  for flight in @gone {
+    if @flown.any(it => it.number == flight.number) { continue }
+
+    var survey = copy @survey
+    expect survey.mark_flown(flight.number) fails :no_such_flight
+    if @may_land(flight) {
+      strips_flown = @most_strips(flight)
+      expect survey.report_landing(flight.number, strips_flown + 1) fails :bad_count
+      survey.report_landing(flight.number, strips_flown)
+      expect survey.flights.has(Flight { ..flight, is_flown: true, strips_flown })
+    } else {
+      expect survey.report_landing(flight.number, 0) fails :no_such_flight
+    }
+  }
+}
+
+fn Day.report_any_battery(edit self, edit rng: random.Rng) {
+  (unflown, battery) = (@unflown(), rng.below(@survey.batteries.size + 1))
+  if @flown.any(it => it.battery == battery) { return }
+  @survey.report_battery(battery, good_or_tired(edit rng))
+  @replan(if unflown.first()?.battery == battery { none } else { copy unflown.first() })
+}
+
+fn Day.report_any_wind(edit self, edit rng: random.Rng) {
+  share = [0.0, 0.1, 0.5, 0.8, 0.99][rng.below(5)]
+  air = offset(at(0, 0), tau * rng.float(), share * F64(@survey.site.drone.airspeed_cm_s))
+  @report_wind(Wind { to_east_cm_s: air.x, to_north_cm_s: air.y })
 }
 
 fn Day.take_a_turn(edit self, edit rng: random.Rng) {
-  unflown = @unflown()
+  (unflown, landable) = (@unflown(), @gone.filter(it => @may_land(it)))
   match rng.below(7) {
     0 => if rng.choice(unflown) is some(flight) {
       @survey.mark_flown(flight.number)
       @flown.push(Flight { ..flight, is_flown: true })
-      @in_the_air = none
     }
-    1 => {
-      battery = rng.below(@survey.batteries.size + 1)
-      if @flown.any(it => it.battery == battery) { return }
-      @survey.report_battery(battery, good_or_tired(edit rng))
-      @replan(if unflown.first()?.battery == battery { none } else { copy unflown.first() })
-    }
+    1 => @report_any_battery(edit rng)
     2 => if rng.choice(unflown) is some(flight) { @land(flight, edit rng) }
-    3 | 4 => if copy @in_the_air is some(flight) { @land(flight, edit rng) }
-    else => {
-      share = [0.0, 0.1, 0.5, 0.8, 0.99][rng.below(5)]
-      air = offset(at(0, 0), tau * rng.float(), share * F64(@survey.site.drone.airspeed_cm_s))
-      @report_wind(Wind { to_east_cm_s: air.x, to_north_cm_s: air.y })
-    }
+    3 | 4 => if rng.choice(landable) is some(flight) { @land(flight, edit rng) }
+    else => @report_any_wind(edit rng)
   }
 }
 
@@ -416,23 +454,31 @@ test "a day of winds, landings and other reports keeps the rules, among obstacle
   live_a_day(random_site(seed), seed)
 }
 
-fn live_a_day(site: Site, seed: u32) {
+// It takes this many reports for more than ten flights to leave one battery.
+test "so does a day that begins with a long run of reports" (seed: u32) {
+  live_a_day(meadow(), seed, early_reports: 60)
+}
+
+fn live_a_day(site: Site, seed: u32, early_reports: Size = 0) {
   var rng = random.new(seed)
   strips = sweep.strips(site, 180.0 * rng.float(), 50_000.0) else panic("there are too many strips")
   survey = Survey(site, 0, strips, List.filled_by(6, _ => good_or_tired(edit rng)))
   var day = Day { survey, wind: site.wind }
   day.replan(none)
 
+  for _ in 0..early_reports {
+    if rng.below(3) == 0 { day.report_any_battery(edit rng) } else { day.report_any_wind(edit rng) }
+  }
+
   for _ in 0..10 {
     day.take_a_turn(edit rng)
+    day.try_late_landings()
     expect day.survey.flights.filter(it => it.is_flown).sorted_by(it => it.number)
       == day.flown.sorted_by(it => it.number)
 
     for flight in day.issued {
       if day.survey.flights.first_where(it => it.number == flight.number) is some(now) {
         expect now.battery == flight.battery and now.places() == flight.places()
-      } else if day.in_the_air?.number != flight.number {
-        expect day.survey.report_landing(flight.number, 0) fails :no_such_flight
       }
     }
   }
