@@ -9,7 +9,7 @@
 1. Every flight starts and ends at the launch point. One that I've yet to fly lands with its battery's reserve untouched, in the wind that I last reported.
 2. No flight comes within my clearance of an obstacle that I marked, or goes inside one.
 3. Each strip was photographed by one flown flight, or is in one flight that I've yet to fly, or is listed once as unreachable, and never two of these.
-4. A flight that I've marked as flown, or reported as landed, never changes, and its battery isn't used again. It keeps its wind and its times, and no report stops its survey from resuming, even if it wouldn't fit the new wind.
+4. A flight that I've marked as flown, or reported as landed, never changes, and its battery isn't used again. It keeps its wind and its times, and no report stops its survey from resuming, even if it wouldn't fit the new wind, or its battery's new seconds.
 5. The strips cover my whole field, so no ground is left out without my being told, unless it's under 2 cm wide.
 6. I get the first flight without waiting for the others to be planned.
 7. The chosen direction photographs at least 95% as much of my field as any other that was tried, whatever the field's shape and obstacles.
@@ -18,6 +18,7 @@
 10. A report about another battery never changes the flight that I'm to fly next.
 11. The camera is off for a run-up, and a run-up is never longer than I asked for, apart from rounding.
 12. With a run-up of 0, or none given, every answer is as it was before there were run-ups.
+13. A flight that has left the plan can be reported as landed, whatever came since, until a flown flight has its battery or ten more have left that battery.
 
 ## Other rules
 - A plan's first flight is on the first free battery that can photograph anything. Every flight starts with the nearest strip that's left, so a long battery that's first takes the near strips.
@@ -25,7 +26,8 @@
 - The next flight is the first one that was sent, in the current plan, that isn't flown. A report about any other battery, or a new one, keeps its route and number, and it's the replan's first flight. If the report is about its own battery, or there's no next flight, the first flight is made afresh.
 - A wind report replans even if the wind is the same, and every later plan and reason is for that wind. The next flight keeps its battery, path and number, with new times, if it still lands with its reserve. Otherwise the first flight is made afresh.
 - A flight that has landed early keeps its whole route, but only the strips that it photographed are its own. The first flight that's still unflown stays as it is, and the other batteries share the rest.
-- A next flight that a wind report doesn't keep can't be marked, but can be reported as landed until another report is accepted or a flight is newly marked. A refusal, a repeated mark, a resume and a restart don't end that time. It returns as it was last sent, and all unflown flights are planned afresh.
+- A flight that a replan sends again under its number hasn't left the plan, and doesn't count toward the ten. One that comes out the same in a later replan has a new number, and either can land.
+- Of the flights that left the plan under an earlier server, only the one that it would have let land can.
 - In any replan, a flight that comes out with the same battery and path as one that it withdrew keeps that number.
 - A survey that was saved before winds could be reported has its site's wind, and so does each of its flights.
 - Before a strip, the drone goes to the point that's `run_up_cm` behind the end that it's flown from, in line with its two ends, to the nearest centimetre. A run-up's time counts in the choice of direction, in filling a battery and in a strip's reason. It's never shortened to fit a battery, and never makes a strip `blocked`.
@@ -56,7 +58,7 @@
 - The work for one site has no time limit, and may go on after the tablet hangs up.
 - A battery that's too short for any strip that's left is passed over.
 - Flights may be marked as flown in any order, and a mark can't be undone. A flight that was cut short should be reported as landed instead, since a mark counts all its strips as photographed.
-- A flight that a replan has changed can't be marked under its old number. If it was flown anyway, and can't be reported as landed, its battery has to be reported as 0 seconds.
+- A flight that a replan has changed can't be marked under its old number. If it was flown anyway, and is no longer among the ten that can land, its battery has to be reported as 0 seconds.
 - A battery can't be reported once its flight is flown. One that's been recharged is added as a new battery.
 - A request that arrives during a stream is handled after its `done`. So is a mark or a report that another call's report gets just ahead of.
 - Every call that has a survey open is told of changes that other calls make to it.

@@ -5,7 +5,7 @@ A TCP server that plans back-and-forth crop photography flights. It compares swe
     stet build
     tmp/main --listen 127.0.0.1:7400 --data data
 
-Surveys are saved in the data folder. One that was saved before winds could be reported resumes in its site's wind, and one from before run-ups has none. But those earlier servers can't open a folder that this one has planned in. There's no sign-in or encryption, so keep the server on a private network. Anyone who can reach it can fill it with surveys, and anyone who has a survey's id can change that survey.
+Surveys are saved in the data folder. One that was saved before winds could be reported resumes in its site's wind, and one from before run-ups has none. A flight that could land when an earlier server saved it still can. But those earlier servers can't open a folder that this one has planned in. There's no sign-in or encryption, so keep the server on a private network. Anyone who can reach it can fill it with surveys, and anyone who has a survey's id can change that survey.
 
 ## A call
 A tablet opens one connection for each field, and each message is one line of JSON. Points are whole centimetres from an origin of your choice, with x east and y north.
@@ -73,9 +73,9 @@ The replies to the two reports, shortened, are:
 
 Flight 2 keeps its whole route, but only strips 8 to 10 are its own, and flight 9 starts with strip 11. Its battery is spent.
 
-**`landed` is accepted for a next flight that a wind report withdrew until another report is accepted or a flight is newly marked.** So report the landing before you send a second wind. The clock, a restart, a resume, a refused request and a repeated mark don't end that time. Until the flight has landed, a `flown` mark of it is refused, so report it as landed even if it photographed every strip. No other flight that has left the plan can land.
+**`landed` is accepted for any flight that has left the plan, until a flown flight has its battery. Only the last ten to leave on each battery are kept.** It doesn't matter which report withdrew it, or what has come since. It returns as it was last sent, and needn't fit what its battery is now said to hold. Until it has landed, a `flown` mark of it is refused, so report it as landed even if it photographed every strip.
 
-A landing is refused as `no_such_flight`, as `already_flown`, or as `bad_count` if the count is below 0 or above the flight's strips, in that order.
+A landing is refused as `no_such_flight`, as `already_flown`, or as `bad_count`, in that order. A count is bad if it's below 0 or above the flight's strips, or would include a strip that a flown flight photographed.
 
 ## How the batteries share the strips
 Every flight starts with the nearest strip that's left, and the first flight goes to the first battery that can photograph anything. **So a long battery that's first still takes the near strips, and listing short batteries first may help.**
@@ -84,7 +84,7 @@ The other batteries take their strips in the listed order. If that would leave a
 
 The *next flight* is the first one that was sent, in the current plan, that isn't marked as flown. It may be in the air, so a report about any other battery, or a new one, doesn't change it. The `replan` still lists it as withdrawn, but it comes again first, with the same route and number, and the other batteries share what it leaves. If the report is about its own battery, or there's no next flight, the first flight is made afresh.
 
-A wind report keeps the next flight in the same way, with new times, if it still lands with its reserve. The direction and the strips always stay. After a landing, the first flight that's still unflown stays as it is. But if the flight that landed is one that the wind withdrew, all unflown flights are planned afresh.
+A wind report keeps the next flight in the same way, with new times, if it still lands with its reserve. The direction and the strips always stay. After a landing, the first flight that's still unflown stays as it is. But if the flight that landed had left the plan, all unflown flights are planned afresh.
 
 ## The site and the drone
 | Field | Meaning | Limits |
@@ -135,18 +135,19 @@ The proofs are about the plan that the server holds. Reading your request, passi
 
 The same check refuses a flight that takes another flight's strip or battery. That it accepts safe flights is only tested.
 
-A saved survey is checked again when it's read from disk, with each flight in its own wind. But an early server may have saved one that starts inside an obstacle, and that check can miss it. So `resume` refuses such a survey, which is only tested.
+A flight that lands after leaving the plan is checked again, in its own wind, though not against its battery. So is a saved survey when it's read from disk, with each flight of its plan in its own wind. But an early server may have saved one that starts inside an obstacle, and that check can miss it. So `resume` refuses such a survey, which is only tested.
 
 **Proved, of a survey.**
 - Every flight that's yet to be flown avoids the obstacles, and gets home with its reserve in the wind that was last reported.
 - In a finished plan, each strip either belongs to exactly one flight or is listed once as unreachable. Only the first `strips_flown` of a landed flight's strips belong to it. Whether a listed strip's reason is true is only tested.
 - Until the survey itself expires, no planning, mark or report changes or removes a flown flight, its wind or its times. The store also checks that at run time, on every save.
 - No two flights share a battery or a number, and a number never comes to mean another path or battery.
-- A mark is accepted just when its flight is in the plan, and changes nothing but that flight's mark, except that a new one ends a withdrawn flight's time to land.
+- A mark is accepted just when its flight is in the plan, and changes nothing but that flight's mark.
 - A battery report is accepted just when it's for an unflown battery, or the next new one within the limit. It records its seconds, leaves the other batteries and the wind alone, and takes out exactly the flights that aren't flown, except that the next flight stays as it is if it's on another battery.
-- A wind report is accepted just when the drone outruns that wind. It takes out the flights that aren't flown, and the next flight either stays with its number, battery and path, or is left able to land. Comparing the wind with the airspeed, and keeping the flight whenever it fits, are only tested.
-- A landing is accepted just when it's for an unflown flight in the plan, or the one that's able to land, with a count that it could have. That flight becomes flown with that count, and is otherwise as it was. The other unflown flights are taken out, except the first. If the one that landed had been withdrawn by a wind, they're all taken out.
-- A refused mark or report changes nothing, and a report that's accepted ends any earlier flight's time to land.
+- A wind report is accepted just when the drone outruns that wind. It takes out the flights that aren't flown, though the next flight may stay with its number, battery and path. Comparing the wind with the airspeed, and keeping the flight whenever it fits, are only tested.
+- A landing is accepted just when it's for an unflown flight in the plan, or one that has left it and is still kept, on a battery that no flown flight has. Its count has to be one that it could have, and include no flown flight's strip. That flight becomes flown with that count, and is otherwise as it was. The other unflown flights are taken out, except the first. If the one that landed had left the plan, they're all taken out.
+- A flight that leaves the plan is kept as it was, until a flown flight has its battery, or ten others that left that battery are kept. That those are the ten latest is only tested.
+- A refused mark or report changes nothing.
 - Nothing changes the site, the direction or the strips. A reported wind is kept beside the site.
 
 **Proved, of sharing.** The sharing that's chosen never leaves more length of strips than the listed order does. Making each order's flights, and measuring what they leave, are only tested.
@@ -165,7 +166,7 @@ A saved survey is checked again when it's read from disk, with each flight in it
 - Shortest first is used just when it leaves at least a metre less, and the later flights are sent in the order of their batteries. The model for that takes the planner's word for how one flight is made.
 - A plan that a restart interrupts ends the same way once it's resumed.
 - A later flight that a replan leaves on the same battery and path keeps its number.
-- A survey resumes after any report, and one from before winds could be reported takes both new reports. test/old_data is a folder that the earlier server wrote.
+- A survey resumes after any report, and one from before winds could be reported takes both new reports. test/old_data and test/one_recalled are folders that earlier servers wrote.
 - Marks and reports that overlap, on two calls, end as they would one after the other.
 - The directions are compared on several threads at once. That test needs Linux and two cores.
 - The tablet is sent just what was saved, with the first flight ahead of the rest.

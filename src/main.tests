@@ -983,7 +983,7 @@ test "a next flight that the wind withdrew can't be marked, but can land, even a
     power_loss()
     start([])
     _ = send("b", resume(id_in(first)))
-    for line in [flown(2), landed(3, 0)] { expect error_code(send("b", line)) == "no_such_flight" }
+    expect error_code(send("b", flown(2))) == "no_such_flight"
 
     replanned = send("b", landed(2, 3))
     expect brief(replanned) == [
@@ -1017,12 +1017,20 @@ test "refusals and a repeated mark leave it time to land, with all of its strips
   })
 }
 
-test "another report or a new mark ends its time to land" {
-  line = each(battery(4, 1_200), wind(500), wind(900), landed(6, 1), flown(5))
+test "so do other reports and marks, until a flown flight has its battery" {
+  (line, refusal) = each<(Text, Text?)>(
+    (battery(4, 1_200), none),
+    (wind(500), none),
+    (wind(900), none),
+    (landed(6, 1), none),
+    (flown(6), none),
+    (landed(5, 0), "no_such_flight"),
+    (flown(5), "no_such_flight"),
+  )
   with_server(() => {
     _ = recall_flight_2()
     expect error_code(send("a", line)) is none
-    expect error_code(send("a", landed(2, 3))) == "no_such_flight"
+    expect error_code(send("a", landed(2, 3))) == refusal
   })
 }
 
@@ -1191,7 +1199,7 @@ test "an eleventh pushes out the first, and only that one" {
 test "a flight that comes back with its number hasn't left, and pushes out none" {
   with_server(() => {
     replace_first_flight(10)
-    _ = accepted([wind(0), battery(0, 1_200), battery(4, 600), landed(1, 3), landed(2, 0)])
+    _ = accepted([wind(0), battery(0, 1_200), battery(4, 600), landed(1, 3)])
   })
 }
 
@@ -1219,7 +1227,7 @@ test "the first flight of either replan arrives while the rest are still to come
   })
 }
 
-test "a withdrawn flight's landing races what would end its time, and just one comes first" {
+test "a withdrawn flight's landing races other news of its battery, and just one comes first" {
   rival = each(flown(5), battery(1, 600), landed(5, 1), landed(2, 1))
   (delay, is_first) = (each(0ms, 500ms, 1_500ms, 2_500ms), each(true, false))
   with_server(() => {
@@ -1231,9 +1239,13 @@ test "a withdrawn flight's landing races what would end its time, and just one c
       send_overlapping(rival, delay, landed(2, 3))
     }
 
-    truth = held_after(send("c", resume(id)))
+    resumed = send("c", resume(id))
+    truth = held_after(resumed)
     expect held_after(before + a) == truth and held_after(before + b) == truth
-    expect (a + b).count(it => it is :error(_)) == 1
+
+    // A report of its battery is refused after the landing, but doesn't stop one that follows.
+    was_shortened = resumed is [:survey(opened), ..] and opened.battery_seconds[1] == 600
+    expect (a + b).count(it => it is :error(_)) == if was_shortened { 0 } else { 1 }
 
     was_refused = (if is_first { a } else { b }).any(it => it is :error(_))
     expect was_refused != truth.any(it => it.number == 2 and it.strips_flown == 3)

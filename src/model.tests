@@ -288,7 +288,8 @@ fn audit_flight(survey: Survey, flight: Flight) {
     }
   }
 
-  expect spare_seconds(survey, flight, wind) >= 0.0
+  // One that has landed needn't fit what its battery was later said to hold.
+  expect flight.strips_flown is not none or spare_seconds(survey, flight, wind) >= 0.0
 }
 
 // `before` is the route up to the start of the strip.

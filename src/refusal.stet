@@ -11,7 +11,7 @@ pub table Refusal    | message: Str {
   no_survey          | "send a plan or a resume first"
   no_such_flight     | "that flight isn't in the plan"
   already_flown      | "that flight has already been flown"
-  bad_count          | "the count must be from 0 to the number of strips in that flight"
+  bad_count          | "the count must be from 0 to that flight's strips, and reach no flown strip"
   no_such_battery    | "batteries are numbered from 0 to 99, and a new one takes the next number"
   battery_flown      | "that battery's flight has been flown"
   no_such_survey     | "there's no survey with that id, or it was left unchanged for 30 days"

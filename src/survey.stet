@@ -2,7 +2,7 @@
 // planner proposes, the claims below hold for every survey that's saved or sent.
 import json { Json }
 import server/store
-import ./drone { BatterySeconds, Wind }
+import ./drone { BatterySeconds, Wind, max_battery_seconds }
 import ./geometry { Segment }
 import ./refusal { Refusal }
 import ./route { Waypoint }
@@ -10,6 +10,9 @@ import ./site { Site }
 import ./timing
 
 pub const max_batteries = 100
+
+// Of the flights that have left the plan, so many on each battery can still land.
+const max_departed = 10
 
 pub type Batteries = List<BatterySeconds>
   where 1 <= it.size <= max_batteries, "must have 1 to 100 batteries"
@@ -39,10 +42,13 @@ fn Flight.has_path(self, battery: Int, waypoints: [Waypoint]) -> Bool {
   @battery == battery and route.path(@route) == route.path(waypoints)
 }
 
-spec fn Flight.is_sound(self, site: Site, batteries: [BatterySeconds], strips: [Segment]) -> Bool {
-  0 <= @battery < batteries.size
-    and route.is_safe(site.in_wind(@wind_at(site)), batteries[@battery], @route)
-    and follows_strips(@route, strips)
+spec fn Flight.is_sound(self, site: Site, seconds: BatterySeconds, strips: [Segment]) -> Bool {
+  route.is_safe(site.in_wind(@wind_at(site)), seconds, @route) and follows_strips(@route, strips)
+}
+
+// A flight that's reported as landed needn't fit what its battery has since been said to hold.
+spec fn Flight.seconds_to_fit(self, held: BatterySeconds) -> BatterySeconds {
+  if @strips_flown is none { held } else { max_battery_seconds }
 }
 
 spec fn Flight.repeats(self, other: Flight) -> Bool {
@@ -69,12 +75,20 @@ pub type Survey {
   last_number: Size = 0,
   withdrawn: List<Flight> = [],  // by the replan that's under way
 
-  // The next flight that the last report's wind was too much for. It may be in the air, so it can
-  // still land, until another report or a new mark.
-  pub readonly recalled: Flight? = none,
+  // The flights that have left the plan, as they were last sent, with the latest to leave last. Any
+  // of them may have been flown anyway. There can be ten plans' worth, so copies of the survey
+  // share them, and a route here is only checked again if it lands, and not whenever the store
+  // reads it.
+  departed: List<Frozen<Flight>> = [],
+
+  // An earlier server kept just one of those, here. It joins them when the next plan is finished.
+  recalled: Flight? = none,
 }
   // Every flight is safe on its battery, in its own wind, and its route has only whole strips.
-  claim every flight in @flights { flight.is_sound(@site, @batteries, @strips) }
+  claim every flight in @flights {
+    0 <= flight.battery < @batteries.size
+      and flight.is_sound(@site, flight.seconds_to_fit(@batteries[flight.battery]), @strips)
+  }
 
   // Until it's flown, that's the wind that was last reported, and all of those strips are its own.
   claim every flight in @flights {
@@ -90,12 +104,8 @@ pub type Survey {
   claim every flight in @flights { @flights.count(it => it.number == flight.number) == 1 }
 
   // Every number has been issued, and one that's withdrawn can only go back to the same flight.
-  // allow(slow-guard): there are no more withdrawn flights than batteries, either.
-  claim every flight in @flights + @withdrawn {
-    1 <= flight.number <= @last_number and every other in @flights + @withdrawn {
-      other.number != flight.number or other.repeats(flight)
-    }
-  }
+  // allow(slow-guard): there are about a dozen for each battery at most.
+  claim are_numbered(@flights + @withdrawn + with_recalled(@recalled, @departed), @last_number)
 
   // No strip is assigned twice. Once the plan is complete, just the others are listed, once each.
   // allow(slow-guard): only the store reads a Survey, and a sweep has 2,000 strips at most.
@@ -105,21 +115,14 @@ pub type Survey {
     if @is_complete { assigned + listed == 1 } else { assigned <= 1 and listed == 0 }
   }
 
-  // A recalled flight could join the flown ones, without breaking any of those rules.
-  // allow(slow-guard): it costs no more than they do.
-  claim if @recalled is some(flight) {
-    not flight.is_flown
-      and flight.strips_flown is none
-      and flight.is_sound(@site, @batteries, @strips)
-      and 1 <= flight.number <= @last_number
-      and (@flights + @withdrawn).all(it => it.number != flight.number or it.repeats(flight))
-      and @flights.all(it => not it.is_flown or it.battery != flight.battery)
-      and every strip in 0..@strips.size {
-        flight.route.count(it => it.strip == strip) + @flights
-            .filter(it => it.is_flown)
-            .sum(other => other.own_part().count(it => it.strip == strip))
-          <= 1
-      }
+  // A flight that was sent is only forgotten once its battery is spent, or ten others have left it.
+  claim every method {
+    every flight in old @flights + (old self).gone() {
+      @flights.any(it => it.number == flight.number)
+        or @gone().has(flight)
+        or @is_spent(flight.battery)
+        or @departed.count(it => it.battery == flight.battery) >= max_departed
+    }
   }
 
   claim every method { keeps_flown(old self, self) }
@@ -163,13 +166,30 @@ pub fn keeps_flown(before: Survey, after: Survey) -> Bool {
 }
 
 pub spec fn stays_outside(survey: Survey) -> Bool {
-  (every flight in survey.flights { route.stays_outside(survey.site, flight.route) })
-    and if survey.recalled is some(flight) { route.stays_outside(survey.site, flight.route) }
+  every flight in survey.flights { route.stays_outside(survey.site, flight.route) }
+}
+
+spec fn with_recalled(recalled: Flight?, departed: [Frozen<Flight>]) -> [Flight] {
+  flights = departed.map(it => it.value)
+  if recalled is some(flight) { [flight] + flights } else { flights }
+}
+
+spec fn Survey.gone(self) -> [Flight] { with_recalled(@recalled, @departed) }
+
+// The flights that have left the plan, and can still be reported as landed.
+fn Survey.able_to_land(self) -> List<Frozen<Flight>> {
+  all = if @recalled is some(flight) { [Frozen.of(flight)] + @departed } else { @departed }
+  all.filter(it => not @is_spent(it.battery))
 }
 
 // The flights whose numbers are in the plan, or may come back to it.
-spec fn Survey.numbered(self) -> [Flight] {
-  if @recalled is some(flight) { @flights + @withdrawn + [flight] } else { @flights + @withdrawn }
+spec fn Survey.numbered(self) -> [Flight] { @flights + @withdrawn + @gone() }
+
+spec fn are_numbered(flights: [Flight], last_number: Int) -> Bool {
+  every flight in flights {
+    1 <= flight.number <= last_number
+      and every other in flights { other.number != flight.number or other.repeats(flight) }
+  }
 }
 
 // A strip may be flown in either direction.
@@ -197,6 +217,18 @@ pub fn Survey.is_assigned(self, strip: Int) -> Bool {
 
 pub fn Survey.is_in_use(self, battery: Int) -> Bool { @flights.any(it => it.battery == battery) }
 
+fn Survey.is_spent(self, battery: Int) -> Bool {
+  @flights.any(it => it.is_flown and it.battery == battery)
+}
+
+// Returns whether any of a flight's first so many strips is a flown flight's own.
+fn Survey.repeats_pictures(self, flight: Flight, count: Int) -> Bool {
+  route.first_part(flight.route, count).any(waypoint => {
+    strip = waypoint.strip else return false
+    @flights.any(other => other.is_flown and other.own_part().any(it => it.strip == strip))
+  })
+}
+
 // The flight that's to be flown next, which may be in the air. Flights are kept in the order that
 // they're sent.
 pub fn Survey.next_flight(self) -> read Flight? { @flights.first_where(it => not it.is_flown) }
@@ -207,23 +239,30 @@ pub fn Survey.accepts(self, battery: Int, waypoints: [Waypoint]) -> Bool {
   not @is_complete
     and 0 <= battery < @batteries.size
     and not @is_in_use(battery)
-    and @site.has_clear_launch()
-    and route.is_safe(@current_site(), @batteries[battery], waypoints)
+    and @is_flyable(@wind(), @batteries[battery], waypoints)
+    and waypoints.all(it => it.strip is not some(strip) or not @is_assigned(strip))
+}
+
+// The route is safe, and has only whole strips, once each.
+fn Survey.is_flyable(self, wind: Wind, seconds: BatterySeconds, waypoints: [Waypoint]) -> Bool {
+  @site.has_clear_launch()
+    and route.is_safe(@site.in_wind(wind), seconds, waypoints)
     and follows_strips(waypoints, @strips)
     and waypoints.all(waypoint => {
       strip = waypoint.strip else return true
-      not @is_assigned(strip) and waypoints.count(it => it.strip == strip) == 1
+      waypoints.count(it => it.strip == strip) == 1
     })
 }
 
 pub fn Survey.add_flight(edit self, battery: Int, waypoints: List<Waypoint>) {
   claim @batteries == old @batteries and @replans == old @replans
-  claim @wind() == (old self).wind() and @recalled == old @recalled and not @is_complete
+  claim @wind() == (old self).wind() and not @is_complete
   claim @flights.last() is some(added)
     and @flights == old @flights + [added]
     and added.battery == battery
     and added.route == waypoints
     and not added.is_flown
+    and @departed == (old @departed).filter(it => it.number != added.number)
 
   // A flight that a replan leaves on its path keeps its number, since it may be in the air already.
   claim if (old @withdrawn).first_where(it => it.has_path(battery, waypoints)) is some(same) {
@@ -242,13 +281,15 @@ pub fn Survey.add_flight(edit self, battery: Int, waypoints: List<Waypoint>) {
   number = same?.number else (@last_number + 1)
   @last_number = max(@last_number, number)
   @flights.push(Flight { number, battery, wind: @wind(), route: waypoints })
+  @departed.retain(it => it.number != number)
 }
 
 // Lists every strip that no flight has. `reasons` has one for each of the survey's strips.
 pub fn Survey.finish(edit self, reasons: [Reason]) {
   require reasons.size == @strips.size
   claim @is_complete and @flights == old @flights and @batteries == old @batteries
-  claim @replans == old @replans and @wind() == (old self).wind() and @recalled == old @recalled
+  claim @replans == old @replans and @wind() == (old self).wind()
+  claim @departed == last_on_each_battery((old self).able_to_land())
 
   var left = List<Unreachable>()
   for strip, reason in reasons {
@@ -262,6 +303,46 @@ pub fn Survey.finish(edit self, reasons: [Reason]) {
   @unreachable = left
   @is_complete = true
   @withdrawn.clear()
+
+  // This waits until now, since a flight that was withdrawn might have come back.
+  able = @able_to_land()
+  prove every flight in (old self).gone() {
+    @is_spent(flight.battery) or able.has(Frozen.of(flight))
+  }
+
+  prove every flight in able { (old self).gone().has(flight.value) }
+  @departed = last_on_each_battery(able)
+  @recalled = none
+  prove every flight in @departed { with_recalled(none, @departed).has(flight.value) }
+}
+
+fn last_on_each_battery(flights: [Frozen<Flight>]) -> List<Frozen<Flight>> {
+  claim every flight in result { flights.has(flight) }
+  claim every battery: Int {
+    result.filter(it => it.battery == battery)
+      == flights.filter(it => it.battery == battery).last_items(max_departed)
+  }
+
+  claim every flight in flights {
+    result.has(flight) or result.count(it => it.battery == flight.battery) >= max_departed
+  }
+
+  var kept = List<Frozen<Flight>>()
+  for i, flight in reverse flights {
+    invariant every it in kept { flights.has(it) }
+    invariant every battery: Int {
+      kept.filter(it => it.battery == battery)
+        == flights[i..].filter(it => it.battery == battery).last_items(max_departed)
+    }
+
+    invariant every later in flights[i..] {
+      kept.has(later) or kept.count(it => it.battery == later.battery) >= max_departed
+    }
+
+    if kept.count(it => it.battery == flight.battery) < max_departed { kept.insert(0, flight) }
+  }
+
+  kept
 }
 
 // ## What the surveyor reports
@@ -272,19 +353,14 @@ pub fn Survey.mark_flown(edit self, number: Int) fails Refusal {
   claim if succeeds { @flights.any(it => it.number == number and it.is_flown) }
   claim if fails { identical(self, old self) }
 
-  // A new mark ends a recalled flight's time to land.
-  spec is_new = (old @flights).any(it => it.number == number and not it.is_flown)
-  claim @recalled == if is_new { none } else { old @recalled }
-
   // Nothing else changes, in that flight or any other.
-  claim identical(self, Survey { ..old self, flights: @flights, recalled: @recalled })
+  claim identical(self, Survey { ..old self, flights: @flights })
   claim @flights.size == old @flights.size
   claim every i, was in old @flights {
     @flights[i] == Flight { ..was, is_flown: was.is_flown or was.number == number }
   }
 
   position = @flights.find_where(it => it.number == number) else fail Refusal.no_such_flight
-  if not @flights[position].is_flown { @recalled = none }
   @flights[position].is_flown = true
 }
 
@@ -299,7 +375,6 @@ pub fn Survey.report_battery(edit self, battery: Int, seconds: BatterySeconds) f
   claim if succeeds { @batteries.size == max(old @batteries.size, battery + 1) }
   claim every other, held in old @batteries { other == battery or @batteries[other] == held }
   claim @wind() == (old self).wind()
-  claim if succeeds { @recalled is none }
   claim if fails { identical(self, old self) }
 
   spec flown = (old @flights).filter(it => it.is_flown)
@@ -322,7 +397,7 @@ pub fn Survey.report_battery(edit self, battery: Int, seconds: BatterySeconds) f
     fail Refusal.no_such_battery
   }
 
-  if @flights.any(it => it.is_flown and it.battery == battery) { fail Refusal.battery_flown }
+  if @is_spent(battery) { fail Refusal.battery_flown }
 
   @reopen()
   @withdraw_unflown(keeps_next: @next_flight()?.battery != battery)
@@ -330,7 +405,7 @@ pub fn Survey.report_battery(edit self, battery: Int, seconds: BatterySeconds) f
 }
 
 // Records the wind, and withdraws the flights that haven't been flown. The next flight is put back
-// with new times, if it still lands with its reserve, and is otherwise recalled.
+// with new times, if it still lands with its reserve.
 pub fn Survey.report_wind(edit self, wind: Wind) fails Refusal {
   claim succeeds == @site.drone.outruns(wind)
   claim if fails { identical(self, old self) }
@@ -343,11 +418,9 @@ pub fn Survey.report_wind(edit self, wind: Wind) fails Refusal {
   spec flown = (old @flights).filter(it => it.is_flown)
   claim if succeeds {
     match ((old self).next_flight(), @next_flight()) {
-      (some(was), some(now)) => @flights == flown + [now]
-        and now.number == was.number
-        and now.repeats(was)
-        and @recalled is none
-      (was, _) => @flights == flown and @recalled == was
+      (some(was), some(now)) =>
+        @flights == flown + [now] and now.number == was.number and now.repeats(was)
+      else => @flights == flown
     }
   }
 
@@ -360,31 +433,27 @@ pub fn Survey.report_wind(edit self, wind: Wind) fails Refusal {
   flight = next else return
   proof keeping_one_adds_nothing(old @flights, flight)
   prove (flown + [flight]).count(it => it.battery == flight.battery) <= 1
-  match timing.retimed(@current_site(), @batteries[flight.battery], flight.route) {
-    some(waypoints) => @add_flight(flight.battery, waypoints)
-    none => @recalled = flight
+  if timing.retimed(@current_site(), @batteries[flight.battery], flight.route) is some(waypoints) {
+    @add_flight(flight.battery, waypoints)
   }
 }
 
-// Records that a flight photographed only so many of its strips, and makes it flown. The first
-// flight that's still unflown stays, and the others are withdrawn.
+// Records that a flight photographed only so many of its strips, and makes it flown. If it's in the
+// plan, the first flight that's still unflown stays. The others are withdrawn.
 pub fn Survey.report_landing(edit self, number: Int, strips_flown: Int) fails Refusal {
   spec planned = (old @flights).first_where(it => it.number == number)
-  spec was_recalled = planned is none and (old @recalled)?.number == number
-  spec sent = if was_recalled { old @recalled } else { planned }
+  spec sent = planned else (old self).able_to_land().first_where(it => it.number == number)?.value
 
   claim match sent {
     none => fails :no_such_flight
     some(it) if it.is_flown => fails :already_flown
     some(it) if strips_flown < 0 or strips_flown > route.strips(it.route).size => fails :bad_count
+    some(it) if (old self).repeats_pictures(it, strips_flown) => fails :bad_count
     else => succeeds
   }
 
   claim if fails { identical(self, old self) }
-  claim if succeeds {
-    not @is_complete and @replans == old @replans + 1 and @recalled is none
-  }
-
+  claim if succeeds { not @is_complete and @replans == old @replans + 1 }
   claim @batteries == old @batteries and @wind() == (old self).wind()
 
   // It's as it was last sent, and it's the only flight that becomes flown.
@@ -395,26 +464,29 @@ pub fn Survey.report_landing(edit self, number: Int, strips_flown: Int) fails Re
 
   // The first of the other unflown flights stays, unless they were planned without this one.
   spec first_other = (old @flights).first_where(it => not it.is_flown and it.number != number)
-  spec next = if was_recalled { none } else { first_other }
+  spec next = if planned is none { none } else { first_other }
   claim if succeeds {
     @next_flight() == next and @flights.all(it => it.is_flown or it == next)
   }
 
   position = @flights.find_where(it => it.number == number)
-  flight = match (position, @recalled) {
-    (some(i), _) => @flights[i]
-    (none, some(recalled)) if recalled.number == number => recalled
-    else => fail Refusal.no_such_flight
+  flight = match position {
+    some(i) => @flights[i]
+    none =>
+      @able_to_land().first_where(it => it.number == number)?.value else fail Refusal.no_such_flight
   }
 
   if flight.is_flown { fail Refusal.already_flown }
   if not (0 <= strips_flown <= route.strips(flight.route).size) { fail Refusal.bad_count }
+  if @repeats_pictures(flight, strips_flown) { fail Refusal.bad_count }
 
   landed = Flight { ..flight, is_flown: true, strips_flown }
   prove every strip: Int {
     landed.own_part().count(it => it.strip == strip) <= flight.route.count(it => it.strip == strip)
   }
 
+  spec before = flight
+  prove if position is none { @gone().has(before) }
   prove @numbered().has(flight) and flight.repeats(landed)
 
   @reopen()
@@ -426,13 +498,40 @@ pub fn Survey.report_landing(edit self, number: Int, strips_flown: Int) fails Re
   } else {
     // The flights that were planned without it may have its battery and its strips, so none stays.
     @withdraw_unflown(keeps_next: false)
-    @flights.push(landed)
+    prove @gone().has(before) and @numbered().has(before)
+    @take_back(landed)
   }
 }
 
-// Every report begins a replan, and ends a recalled flight's time to land.
+// Puts a flight that had left the plan among the flown ones, which are all that the plan has.
+fn Survey.take_back(edit self, landed: Flight) {
+  require not @is_complete, landed.is_flown, landed.strips_flown is not none
+  proved require @flights.all(it => it.battery != landed.battery and it.number != landed.number)
+  proved require @numbered().any(it => it.number == landed.number and it.repeats(landed))
+  proved require landed.own_part().all(it => it.strip is not some(strip) or not @is_assigned(strip))
+  claim identical(self, Survey { ..old self, flights: @flights })
+  claim @flights == old @flights + [landed]
+
+  wind = landed.wind_at(@site)
+  if not (0 <= landed.battery < @batteries.size
+      and @is_flyable(wind, max_battery_seconds, landed.route)) {
+    panic("a flight that had left the plan breaks a rule")
+  }
+
+  proof route.safe_route_stays_outside(@site.in_wind(wind), max_battery_seconds, landed.route)
+  prove every strip: Int {
+    landed.own_part().count(it => it.strip == strip) <= landed.route.count(it => it.strip == strip)
+  }
+
+  prove every strip in 0..@strips.size {
+    landed.own_part().count(it => it.strip == strip) <= if @is_assigned(strip) { 0 } else { 1 }
+  }
+
+  @flights.push(landed)
+}
+
+// Every report begins a replan.
 fn Survey.reopen(edit self) {
-  @recalled = none
   @unreachable.clear()
   @is_complete = false
   @replans += 1
@@ -440,8 +539,13 @@ fn Survey.reopen(edit self) {
 
 // Takes out the flights that haven't been flown, so that their strips are planned again.
 fn Survey.withdraw_unflown(edit self, keeps_next: Bool) {
-  require not @is_complete, @recalled is none
-  claim identical(self, Survey { ..old self, flights: @flights, withdrawn: @withdrawn })
+  require not @is_complete
+  claim identical(self, Survey {
+    ..old self,
+    flights: @flights,
+    withdrawn: @withdrawn,
+    departed: @departed,
+  })
 
   spec flown = (old @flights).filter(it => it.is_flown)
   claim match (old self).next_flight() {
@@ -450,6 +554,8 @@ fn Survey.withdraw_unflown(edit self, keeps_next: Bool) {
   }
 
   claim every flight in @withdrawn { (old @flights).has(flight) or (old @withdrawn).has(flight) }
+  claim @gone() == (old self).gone() + (old @flights).filter(it => not @flights.has(it))
+  claim every flight in (old self).gone() { @gone().has(flight) }
 
   // The next flight gets its number back if it's planned again.
   claim if (old self).next_flight() is some(next) {
@@ -461,11 +567,21 @@ fn Survey.withdraw_unflown(edit self, keeps_next: Bool) {
   @withdrawn =
     @withdrawn.filter(it => not @is_in_use(it.battery)) + @flights.filter(it => not it.is_flown)
   next = copy @next_flight()
+  leaving = @flights.filter(it => not it.is_flown and not (keeps_next and it == next))
+  @departed.append(leaving.map(it => Frozen.of(it)))
+  prove @departed.map(it => it.value) == (old @departed).map(it => it.value) + leaving
+  prove with_recalled(@recalled, @departed) == (old self).gone() + leaving
   @flights.retain(it => it.is_flown)
   if next is some(flight) {
     proof keeping_one_adds_nothing(old @flights, flight)
     proof one_on_each_battery(old @flights, flight)
     if keeps_next { @flights.push(flight) }
+  }
+
+  prove every flight in old @flights { @flights.has(flight) != leaving.has(flight) }
+  prove leaving == (old @flights).filter(it => not @flights.has(it))
+  prove every flight in @flights + @withdrawn + with_recalled(@recalled, @departed) {
+    (old self).numbered().has(flight)
   }
 }
 
@@ -505,7 +621,9 @@ proof fn one_on_each_battery(flights: [Flight], flight: Flight) {
 pub proof fn every_flight_is_safe(survey: Survey) {
   claim every flight in survey.flights {
     wind = if flight.is_flown { flight.wind_at(survey.site) } else { survey.wind() }
-    route.gets_home(survey.site.in_wind(wind), survey.batteries[flight.battery], flight.route)
+    held = survey.batteries[flight.battery]
+    seconds = if flight.is_flown { flight.seconds_to_fit(held) } else { held }
+    route.gets_home(survey.site.in_wind(wind), seconds, flight.route)
       and route.avoids_obstacles(survey.site, flight.route)
       and flies_its_strips(flight.route, survey.strips)
   }
