@@ -1203,6 +1203,54 @@ test "a flight that comes back with its number hasn't left, and pushes out none"
   })
 }
 
+// ## A wind that the drone can't outrun
+
+// Returns whether the reply ends by listing just the strips from `first` on, all as out of range.
+fn is_out_of_range_from(first: Int, events: [Event]) -> Bool {
+  events.last() is some(:done(done))
+    and done.unreachable.map(it => (it.strip, it.reason))
+      == List.filled_by(23 - first, i => (first + i, survey.Reason.out_of_range))
+}
+
+test "a gale grounds the survey, through other reports and a restart, until it's calm" {
+  with_server(() => {
+    id = id_in(send("a", long_field(full_box)))
+    _ = send("b", resume(id))
+    grounded = send("a", wind(1_000))
+    expect grounded is [:replan(replan), _]
+      and replan.withdrawn == [1, 2, 3, 4]
+      and replan.wind == eastward(1_000)
+    expect is_out_of_range_from(0, grounded) and listen("b") == grounded
+
+    after_landing = send("a", landed(1, 3))
+    expect flights_in(after_landing).map(it => it.is_flown) == [true]
+    expect flights_in(send("a", battery(5, 1_200))).is_empty()
+
+    power_loss()
+    start([])
+    resumed = send("c", resume(id))
+    expect winds_in(resumed) == [eastward(1_000), calm]
+    expect flights_in(resumed) == flights_in(after_landing) and is_out_of_range_from(3, resumed)
+    expect brief(send("c", wind(0))) == [
+      "withdrawn []",
+      "flight 5 on 1: [3, 4, 5, 6, 7, 8, 9]",
+      "flight 6 on 2: [10, 11, 12, 13, 14, 15, 16]",
+      "flight 7 on 3: [17, 18, 19, 20, 21, 22]",
+      "done, leaving []",
+    ]
+  })
+}
+
+test "a strip that's blocked is still blocked in a gale" {
+  with_server(() => {
+    before = send("a", plan_for(Site { ..meadow(), obstacles: [box(180, 20, 220, 60)] }))
+    expect brief(before).last() == "done, leaving [2, 5]"
+    expect send("a", wind(-5_000)) is [:replan(_), :done(done)]
+      and done.unreachable.map(it => it.reason)
+        == List.filled_by(9, i => if i is 2 | 5 { :blocked } else { survey.Reason.out_of_range })
+  })
+}
+
 // ## Both reports, among other calls and faults
 
 test "the first flight of either replan arrives while the rest are still to come" {
