@@ -177,6 +177,10 @@ fn crossings(rings: [List<Spot>], y: F64) -> List<(F64, Int, Int)> {
   found.sorted_by(((x, _, _)) => x)
 }
 
+pub fn is_gale(site: Site, wind: Wind) -> Bool {
+  wind.to_east_cm_s.pow(2) + wind.to_north_cm_s.pow(2) >= site.drone.airspeed_cm_s.pow(2)
+}
+
 // A leg's time includes the turn at its end.
 pub fn seconds_for(site: Site, leg: Segment) -> F64 {
   seconds_between(site, spot(leg.from), spot(leg.to)) + F64(site.drone.turn_seconds)
@@ -245,16 +249,21 @@ pub fn audit(survey: Survey) {
 
   expect mentions.sorted() == List.filled_by(survey.strips.size, i => i)
 
+  is_grounded = is_gale(survey.site, survey.wind())
+  if is_grounded { expect survey.flights.all(it => it.is_flown) }
   if survey.unreachable.is_empty() { return }
-  pilots = Pilots(Site { ..survey.site, wind: survey.wind() })
+
+  // What's blocked doesn't depend on the wind.
+  pilots = Pilots(if is_grounded { survey.site } else { Site { ..survey.site, wind: survey.wind() } })
   for left in survey.unreachable {
-    audit_reason(survey, left.reason, pilots.verdict(survey.strips[left.strip]))
+    verdict = pilots.verdict(survey.strips[left.strip])
+    if verdict.is_surely_blocked() { expect left.reason == :blocked }
+    if verdict.is_surely_open { expect left.reason != :blocked }
+    if is_grounded { expect left.reason != :out_of_batteries } else { audit_range(survey, left.reason, verdict) }
   }
 }
 
-fn audit_reason(survey: Survey, reason: Reason, verdict: Verdict) {
-  if verdict.is_surely_blocked() { expect reason == :blocked }
-  if verdict.is_surely_open { expect reason != :blocked }
+fn audit_range(survey: Survey, reason: Reason, verdict: Verdict) {
   if reason == :out_of_batteries {
     expect survey.batteries.any(it => verdict.least <= usable_seconds(survey.site, it))
   }

@@ -373,6 +373,7 @@ fn Day.report_wind(edit self, wind: Wind) {
   }
 
   next = before.first() else return
+  if model.is_gale(@survey.site, wind) { return }
   spare = model.spare_seconds(@survey, next, wind)
   if kept is some(flight) {
     expect flight.number == next.number and spare >= 0.0
@@ -431,7 +432,7 @@ fn Day.report_any_battery(edit self, edit rng: random.Rng) {
 }
 
 fn Day.report_any_wind(edit self, edit rng: random.Rng) {
-  share = [0.0, 0.1, 0.5, 0.8, 0.99][rng.below(5)]
+  share = [0.0, 0.1, 0.5, 0.8, 0.99, 1.001, 2.5][rng.below(7)]
   air = offset(at(0, 0), tau * rng.float(), share * F64(@survey.site.drone.airspeed_cm_s))
   @report_wind(Wind { to_east_cm_s: air.x, to_north_cm_s: air.y })
 }

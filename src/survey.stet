@@ -407,6 +407,10 @@ pub fn Survey.report_battery(edit self, battery: Int, seconds: BatterySeconds) f
 // Records the wind, and withdraws the flights that haven't been flown. The next flight is put back
 // with new times, if it still lands with its reserve.
 pub fn Survey.report_wind(edit self, wind: Wind) fails Refusal {
+  // No wind is ever forgotten, and no flight is left to fly in one that the drone can't outrun.
+  claim @wind() == wind
+  claim @site.drone.outruns(wind) or @next_flight() is none
+
   claim succeeds == @site.drone.outruns(wind)
   claim if fails { identical(self, old self) }
   claim if succeeds {
