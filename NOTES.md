@@ -6,7 +6,7 @@
    - If neither end has, the strip is still flown, from either end, with as many whole metres of run-up as are clear. That's often none, as in a field that's hedged all round, so its first pictures may be blurred. Only the route shows it. Would you rather have such strips listed?
 
 ## What must always hold
-1. Every flight starts and ends at the launch point. One that I've yet to fly lands with its battery's reserve untouched, in the wind that I last reported.
+1. Every flight starts and ends at the launch point. One that I've yet to fly lands with its battery's reserve untouched, in the wind that I last reported, so there's none while that's a wind that the drone can't outrun.
 2. No flight comes within my clearance of an obstacle that I marked, or goes inside one.
 3. Each strip was photographed by one flown flight, or is in one flight that I've yet to fly, or is listed once as unreachable, and never two of these.
 4. A flight that I've marked as flown, or reported as landed, never changes, and its battery isn't used again. It keeps its wind and its times, and no report stops its survey from resuming, even if it wouldn't fit the new wind, or its battery's new seconds.

@@ -37,7 +37,7 @@ The replies, shortened, are:
 | `resume`, with `id` | Opens a saved survey. Discard what you had, since all of it is sent again | The same |
 | `flown`, with `flight` | Fixes that flight for good | `flown` |
 | `battery`, with `battery` and `seconds` | Says what a battery really holds. The next unused position adds one | `replan`, each `flight`, `done` |
-| `wind`, with `wind` | Says what the wind is now, within a site's limits | The same |
+| `wind`, with `wind` | Says what the wind is now, up to 5000 cm/s on each axis | The same |
 | `landed`, with `flight` and `strips_flown` | Says that a flight photographed only its first so many strips, and fixes it for good | `replan`, that `flight`, each unflown `flight`, `done` |
 
 - Batteries and strips are known by their positions, from 0.
@@ -76,6 +76,8 @@ Flight 2 keeps its whole route, but only strips 8 to 10 are its own, and flight 
 **`landed` is accepted for any flight that has left the plan, until a flown flight has its battery. Only the last ten to leave on each battery are kept.** It doesn't matter which report withdrew it, or what has come since. It returns as it was last sent, and needn't fit what its battery is now said to hold. Until it has landed, a `flown` mark of it is refused, so report it as landed even if it photographed every strip.
 
 A landing is refused as `no_such_flight`, as `already_flown`, or as `bad_count`, in that order. A count is bad if it's below 0 or above the flight's strips, or would include a strip that a flown flight photographed.
+
+**A wind that the drone can't outrun grounds the survey.** It's accepted like any other, though `plan` refuses it as `too_windy`. Until you report a lighter one, there's no flight to fly, and each strip that's left is `out_of_range` unless it's `blocked`. Flights that were in the air can still land.
 
 ## How the batteries share the strips
 Every flight starts with the nearest strip that's left, and the first flight goes to the first battery that can photograph anything. **So a long battery that's first still takes the near strips, and listing short batteries first may help.**
@@ -144,7 +146,7 @@ A flight that lands after leaving the plan is checked again, in its own wind, th
 - No two flights share a battery or a number, and a number never comes to mean another path or battery.
 - A mark is accepted just when its flight is in the plan, and changes nothing but that flight's mark.
 - A battery report is accepted just when it's for an unflown battery, or the next new one within the limit. It records its seconds, leaves the other batteries and the wind alone, and takes out exactly the flights that aren't flown, except that the next flight stays as it is if it's on another battery.
-- A wind report is accepted just when the drone outruns that wind. It takes out the flights that aren't flown, though the next flight may stay with its number, battery and path. Comparing the wind with the airspeed, and keeping the flight whenever it fits, are only tested.
+- A wind report is always accepted, and becomes the survey's wind. While the drone can't outrun it, there's no flight to fly. The report takes out the flights that aren't flown, though the next flight may stay with its number, battery and path. Comparing the wind with the airspeed, and keeping the flight whenever it fits, are only tested.
 - A landing is accepted just when it's for an unflown flight in the plan, or one that has left it and is still kept, on a battery that no flown flight has. Its count has to be one that it could have, and include no flown flight's strip. That flight becomes flown with that count, and is otherwise as it was. The other unflown flights are taken out, except the first. If the one that landed had left the plan, they're all taken out.
 - A flight that leaves the plan is kept as it was, until a flown flight has its battery, or ten others that left that battery are kept. That those are the ten latest is only tested.
 - A refused mark or report changes nothing.

@@ -372,6 +372,7 @@ fn each_report() -> Text {
     battery(4, 300),
     wind(100),
     wind(700),
+    wind(1_000),
     landed(1, 1),
     landed(2, 0),
   )
@@ -857,13 +858,12 @@ test "strips are out of range in a gale, and are planned again once it's calm" {
   })
 }
 
-test "a wind has the limits of a plan's, and one that's refused changes nothing" {
+test "a wind is 50 m/s at most on each axis, and one that's refused changes nothing" {
   with_server(() => {
     expect error_code(send("a", wind(500))) == "no_survey"
     id = id_in(send("a", long_field(full_box)))
     _ = send("a", flown(1))
     before = send("b", resume(id))
-    expect error_code(send("a", wind(1_000))) == "too_windy"
     expect error_code(send("a", wind(5_001))) == "bad_request"
     expect send("c", resume(id)) == before and listen("b").is_empty()
   })
@@ -1009,9 +1009,8 @@ test "a next flight that the wind withdrew can't be marked, but can land, even a
 test "refusals and a repeated mark leave it time to land, with all of its strips" {
   with_server(() => {
     _ = recall_flight_2()
-    expect [landed(2, 8), wind(1_000), battery(0, 600), flown(1)].flat_map(
-      it => brief(send("a", it))
-    ) == ["bad_count", "too_windy", "battery_flown", "flown 1"]
+    expect [landed(2, 8), battery(0, 600), flown(1)].flat_map(it => brief(send("a", it)))
+      == ["bad_count", "battery_flown", "flown 1"]
     expect brief(send("a", landed(2, 7)))[2..]
       == ["flight 9 on 2: [15, 16, 17, 18]", "flight 10 on 3: [19, 20, 21, 22]", "done, leaving []"]
   })
@@ -1022,6 +1021,7 @@ test "so do other reports and marks, until a flown flight has its battery" {
     (battery(4, 1_200), none),
     (wind(500), none),
     (wind(900), none),
+    (wind(1_000), none),
     (landed(6, 1), none),
     (flown(6), none),
     (landed(5, 0), "no_such_flight"),

@@ -254,12 +254,17 @@ pub fn audit(survey: Survey) {
   if survey.unreachable.is_empty() { return }
 
   // What's blocked doesn't depend on the wind.
-  pilots = Pilots(if is_grounded { survey.site } else { Site { ..survey.site, wind: survey.wind() } })
+  pilots =
+    Pilots(if is_grounded { survey.site } else { Site { ..survey.site, wind: survey.wind() } })
   for left in survey.unreachable {
     verdict = pilots.verdict(survey.strips[left.strip])
     if verdict.is_surely_blocked() { expect left.reason == :blocked }
     if verdict.is_surely_open { expect left.reason != :blocked }
-    if is_grounded { expect left.reason != :out_of_batteries } else { audit_range(survey, left.reason, verdict) }
+    if is_grounded {
+      expect left.reason != :out_of_batteries
+    } else {
+      audit_range(survey, left.reason, verdict)
+    }
   }
 }
 

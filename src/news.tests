@@ -1,4 +1,3 @@
-import ./airspace { Airspace }
 import ./drone { BatterySeconds, Wind }
 import ./planner { Planner }
 import ./samples { meadow }
@@ -61,8 +60,7 @@ fn meadow_survey() -> Survey {
 }
 
 fn plan_one(edit survey: Survey) {
-  planner = Planner(Frozen.of(Airspace(survey.current_site())), survey.strips)
-  planner.next_step(survey).apply_to(edit survey)
+  Planner.for_survey(survey).next_step(survey).apply_to(edit survey)
 }
 
 fn plan_all(edit survey: Survey) {

@@ -2,7 +2,7 @@
 // starts with the strip that's nearest to the launch point, and then keeps taking the nearest one
 // that still lets it get home.
 import ./airspace { Access, Airspace }
-import ./drone { FlightMs }
+import ./drone { FlightMs, Wind }
 import ./geometry { Point, Segment }
 import ./plane
 import ./route { Waypoint }
@@ -55,8 +55,18 @@ pub fn Planner.new(airspace: Frozen<Airspace>, strips: [Segment]) -> Planner {
   Planner { airspace, strip_count: strips.size, passes }
 }
 
+pub fn Planner.for_survey(survey: Survey) -> Planner {
+  Planner(Frozen.of(Airspace(survey.site.in_wind(wind_for(survey)))), survey.strips)
+}
+
 // A planner's ways and times are for one wind.
-pub fn Planner.suits(self, survey: Survey) -> Bool { @airspace.site.wind == survey.wind() }
+pub fn Planner.suits(self, survey: Survey) -> Bool { @airspace.site.wind == wind_for(survey) }
+
+// Nothing can be timed in a wind that grounds the drone. A planner then only has to say which
+// strips are blocked, and any wind will do for that.
+fn wind_for(survey: Survey) -> Wind {
+  if survey.is_grounded() { survey.site.wind } else { survey.wind() }
+}
 
 fn Pass.new(
   airspace: Airspace,
@@ -94,6 +104,8 @@ pub fn Planner.next_step(self, survey: Survey) -> Step {
   // The first flight doesn't wait for the others.
   claim if survey.next_flight() is none { Planner.take_turns never called }
 
+  if survey.is_grounded() { return :finish([], @reasons_with_no_range()) }
+
   open = @passes.filter(pass => not survey.is_assigned(pass.strip))
   free = free_batteries(survey)
   reasons = @reasons(survey.site.drone.landing_deadline_ms(drone.longest(survey.batteries)))
@@ -130,12 +142,17 @@ pub fn Step.apply_to(self, edit survey: Survey) {
 
 // Says for each strip why it would be left out.
 fn Planner.reasons(self, best_deadline_ms: Int) -> List<Reason> {
-  var reasons = List.filled(@strip_count, Reason.blocked)
-  for pass in @passes { reasons[pass.strip] = :out_of_range }
+  var reasons = @reasons_with_no_range()
   for pass in @passes {
     if @fits_alone(pass, best_deadline_ms) { reasons[pass.strip] = :out_of_batteries }
   }
 
+  reasons
+}
+
+fn Planner.reasons_with_no_range(self) -> List<Reason> {
+  var reasons = List.filled(@strip_count, Reason.blocked)
+  for pass in @passes { reasons[pass.strip] = :out_of_range }
   reasons
 }
 

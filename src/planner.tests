@@ -13,7 +13,7 @@ import ./survey { Batteries, Flight }
 import ./sweep
 
 fn finish_planning(edit survey: Survey) {
-  planner = Planner(Frozen.of(Airspace(survey.current_site())), survey.strips)
+  planner = Planner.for_survey(survey)
   while not survey.is_complete { planner.next_step(survey).apply_to(edit survey) }
   model.audit(survey)
 }
@@ -350,8 +350,13 @@ fn Day.unflown(self) -> List<Flight> { @survey.flights.filter(it => not it.is_fl
 fn Day.replan(edit self, next: Flight?) {
   expect @unflown().first() == next and @unflown().size <= 1 and @survey.wind() == @wind
 
-  airspace = Airspace(Site { ..@survey.site, wind: @wind })
-  Planner(Frozen.of(airspace), @survey.strips).finish_by_the_rules(edit @survey)
+  if model.is_gale(@survey.site, @wind) {
+    finish_planning(edit @survey)
+  } else {
+    airspace = Airspace(Site { ..@survey.site, wind: @wind })
+    Planner(Frozen.of(airspace), @survey.strips).finish_by_the_rules(edit @survey)
+  }
+
   @gone.append(@plan.filter(was => @survey.flights.all(it => it.number != was.number)))
   @plan = @survey.flights
   @issued.extend(@survey.flights)

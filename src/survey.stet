@@ -125,6 +125,13 @@ pub type Survey {
     }
   }
 
+  // While the drone can't outrun the wind, there's no flight to fly.
+  claim every method {
+    if not (old self).is_grounded() or (old self).next_flight() is none {
+      not @is_grounded() or @next_flight() is none
+    }
+  }
+
   claim every method { keeps_flown(old self, self) }
 
   // A number never comes to mean another flight, so a mark is for the flight that the tablet had.
@@ -207,7 +214,9 @@ fn follows_strips(waypoints: [Waypoint], strips: [Segment]) -> Bool {
 pub fn Survey.wind(self) -> Wind { @reported_wind else @site.wind }
 
 // The site that flights are planned for.
-pub fn Survey.current_site(self) -> Site { @site.in_wind(@wind()) }
+fn Survey.current_site(self) -> Site { @site.in_wind(@wind()) }
+
+pub fn Survey.is_grounded(self) -> Bool { not @site.drone.outruns(@wind()) }
 
 pub fn Survey.is_assigned(self, strip: Int) -> Bool {
   claim result == (@flights.sum(flight => flight.own_part().count(it => it.strip == strip)) > 0)
@@ -237,6 +246,7 @@ pub fn Survey.next_flight(self) -> read Flight? { @flights.first_where(it => not
 
 pub fn Survey.accepts(self, battery: Int, waypoints: [Waypoint]) -> Bool {
   not @is_complete
+    and not @is_grounded()
     and 0 <= battery < @batteries.size
     and not @is_in_use(battery)
     and @is_flyable(@wind(), @batteries[battery], waypoints)
@@ -406,34 +416,25 @@ pub fn Survey.report_battery(edit self, battery: Int, seconds: BatterySeconds) f
 
 // Records the wind, and withdraws the flights that haven't been flown. The next flight is put back
 // with new times, if it still lands with its reserve.
-pub fn Survey.report_wind(edit self, wind: Wind) fails Refusal {
+pub fn Survey.report_wind(edit self, wind: Wind) {
   // No wind is ever forgotten, and no flight is left to fly in one that the drone can't outrun.
   claim @wind() == wind
   claim @site.drone.outruns(wind) or @next_flight() is none
 
-  claim succeeds == @site.drone.outruns(wind)
-  claim if fails { identical(self, old self) }
-  claim if succeeds {
-    @wind() == wind and not @is_complete and @replans == old @replans + 1
-  }
-
-  claim @batteries == old @batteries
+  claim not @is_complete and @replans == old @replans + 1 and @batteries == old @batteries
 
   spec flown = (old @flights).filter(it => it.is_flown)
-  claim if succeeds {
-    match ((old self).next_flight(), @next_flight()) {
-      (some(was), some(now)) =>
-        @flights == flown + [now] and now.number == was.number and now.repeats(was)
-      else => @flights == flown
-    }
+  claim match ((old self).next_flight(), @next_flight()) {
+    (some(was), some(now)) =>
+      @flights == flown + [now] and now.number == was.number and now.repeats(was)
+    else => @flights == flown
   }
-
-  if not @site.drone.outruns(wind) { fail Refusal.too_windy }
 
   next = copy @next_flight()
   @reopen()
   @withdraw_unflown(keeps_next: false)
   @reported_wind = wind
+  if @is_grounded() { return }
   flight = next else return
   proof keeping_one_adds_nothing(old @flights, flight)
   prove (flown + [flight]).count(it => it.battery == flight.battery) <= 1

@@ -151,7 +151,7 @@ fn Call.stream(edit self, edit connection: listener.Connection) -> Int {
     // Another call may have reported a new wind since the last step.
     planner = match @planner.take() {
       some(last) if last.suits(survey) => last
-      else => compute(() => Planner(Frozen.of(Airspace(survey.current_site())), survey.strips))
+      else => compute(() => Planner.for_survey(survey))
     }
 
     step = compute(() => planner.next_step(survey))
