@@ -1495,3 +1495,41 @@ test "a run-up outlasts a restart, and is in the replans for a wind and a landin
     }
   })
 }
+
+// ## Beside a long wire
+
+fn wire(from: Point, to: Point) -> List<site.Corners> { [[from, to]] }
+
+fn strips_in(events: [Event]) -> List<List<Int>> {
+  flights_in(events).map(flight => flight.route.filter_map(it => it.strip))
+}
+
+test "a flight goes on to a strip on its own side of a wire, though those beyond it are nearer" {
+  with_server(() => {
+    site = Site {
+      ..with_run_up(600, 100),
+      obstacles: wire(at(400, -2_000), at(400, 2_100)),
+      picture_width_cm: 1_000,
+    }
+
+    events = send("a", plan_for(site, List.filled(4, 1_200)))
+    expect strips_in(events)[..2] == [List.filled_by(9, i => 3 * i), [27]]
+    expect ends_in(events)[0] == 870_007
+    expect strips_in(events)[2..] is [[third], [fourth]] and third % 3 == 2 and fourth % 3 == 2
+  })
+}
+
+test "so does one with no run-up, once it has finished the strips in one direction" {
+  with_server(() => {
+    site = Site {
+      ..meadow(),
+      outline: box(0, 0, 1_500, 400),
+      obstacles: wire(at(50, -2_000), at(50, 1_400)),
+      launch: at(-20, 200),
+    }
+
+    events = send("a", plan_for(site, [900]))
+    expect strips_in(events).map(it => it.sorted()) == [List.filled_by(20, i => 4 * i)]
+    expect ends_in(events) == [310_321]
+  })
+}
