@@ -242,7 +242,7 @@ pub fn audit(survey: Survey) {
     audit_flight(survey, flight)
     expect survey.flights.count(it => it.battery == flight.battery or it.number == flight.number)
       == 1
-    strips = flight.route.filter_map(it => it.strip)
+    strips = strips_of(flight)
     expect flight.is_flown or flight.strips_flown is none
     mentions.extend(strips[..(flight.strips_flown else strips.size)])
   }
@@ -279,6 +279,22 @@ fn audit_range(survey: Survey, reason: Reason, verdict: Verdict) {
     }
   }
 }
+
+// Fails the test if a flight of a new plan goes home with room for a strip that was left. For the
+// first flight that's any other strip, and for the rest it's any that's listed.
+pub fn audit_room(survey: Survey) {
+  pilots = Pilots(survey.site)
+  for i, flight in survey.flights {
+    last = flight.route.last_where(it => it.strip is not none) else panic("a flight has no strip")
+    left = survey.unreachable.map(it => it.strip)
+      + if i == 0 { survey.flights[1..].flat_map(it => strips_of(it)) } else { [] }
+    needed = pilots.seconds_for_another(last.at, left.map(strip => survey.strips[strip]))
+    expect F64(last.ms) / 1_000.0 + needed + 0.01
+      > usable_seconds(survey.site, survey.batteries[flight.battery])
+  }
+}
+
+fn strips_of(flight: Flight) -> List<Int> { flight.route.filter_map(it => it.strip) }
 
 fn audit_flight(survey: Survey, flight: Flight) {
   wind = flight.wind else survey.site.wind

@@ -5,7 +5,7 @@
 // slow for a detour's turns, so no real flight is quicker. The cautious one gives every obstacle a
 // wide berth and takes long over each turn, so the planner has no excuse for being slower.
 import math { pi }
-import ./geometry { Segment }
+import ./geometry { Point, Segment }
 import ./model { Spot, distance, spot }
 import ./site { Site }
 
@@ -74,6 +74,28 @@ pub fn Pilots.verdict(self, strip: Segment) -> Verdict {
       or to_b != no_trip
       or @cautious_trip(model.along(strip, 0.5)) != no_trip,
   }
+}
+
+// Returns seconds that are surely enough to go on from the end of one strip, fly whichever of the
+// others is quickest, get home and land.
+pub fn Pilots.seconds_for_another(self, end: Point, others: [Segment]) -> F64 {
+  if others.is_empty() or @cautious_trip(spot(end)) == no_trip { return never_arrives }
+
+  onward = Pilots(Site { ..@site, launch: end })
+  var least = never_arrives
+  for strip in others {
+    if not @is_legal(spot(strip.from), spot(strip.to)) { continue }
+    for leg in model.ways_to_fly(@site, strip) {
+      run_up = spot(if leg.from == end { end } else { model.run_up(@site, leg) })
+      if @cautious_trip(run_up) == no_trip { continue }
+
+      (from, to) = (spot(leg.from), spot(leg.to))
+      flying = @seconds_alone(run_up, from, to) - F64(@site.drone.takeoff_seconds)
+      least = min(least, onward.cautious_trip(run_up).out + flying + @cautious_trip(to).home)
+    }
+  }
+
+  least
 }
 
 // Returns the time of a flight for one strip, apart from the trips out and home.

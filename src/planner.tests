@@ -5,8 +5,8 @@ import ./geometry { RunUpLength }
 import ./model
 import ./pilots { Pilots }
 import ./samples {
-  at, box, meadow, offset, random_pair, random_hedged_site, random_site, random_wooded_site,
-  with_any_run_up,
+  at, box, meadow, offset, random_pair, random_hedged_site, random_site, random_wired_site,
+  random_wooded_site, with_any_run_up,
 }
 import ./site { Site }
 import ./survey { Batteries, Flight }
@@ -22,6 +22,7 @@ fn planned(site: Site, batteries: Batteries, bearing: Int = 90) -> Survey {
   strips = sweep.strips(site, F64(bearing), 50_000.0) else panic("there are too many strips")
   var survey = Survey(site, bearing, strips, batteries)
   finish_planning(edit survey)
+  model.audit_room(survey)
   survey
 }
 
@@ -197,6 +198,37 @@ test "a strip is flown on a battery that's enough for it, and not on one that's 
   }
 
   try_each_strip_alone(site, bearing)
+}
+
+// The batteries are a little more than one of the strips needs, so ground that's just across a wire
+// is often only just in range.
+test "beside long wires, a flight only goes home when no strip would fit next" (
+  seed: u32,
+  has_run_up: Bool,
+) {
+  var rng = random.new(seed)
+  site = if has_run_up {
+    with_any_run_up(random_wired_site(seed), seed)
+  } else {
+    random_wired_site(seed)
+  }
+
+  bearing = 80 + rng.below(20)
+  strips = sweep.strips(site, F64(bearing), 50_000.0) else panic("there are too many strips")
+  pilots = Pilots(site)
+  needed =
+    rng.choice(strips.map(it => pilots.verdict(it).most).filter(it => it < 5_000.0)) else return
+  seconds = needed * 100.0 / F64(100 - site.drone.reserve_percent)
+  _ = planned(
+    site,
+    List.filled_by(
+      3,
+      _ => drone.BatterySeconds(
+        (seconds * (1.0 + 0.2 * rng.float())).to_int() else panic("it's finite")
+      ),
+    ),
+    bearing,
+  )
 }
 
 type Few = Int where 0 <= it <= 4

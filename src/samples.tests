@@ -104,6 +104,21 @@ pub fn random_hedged_site(seed: u32) -> Site {
   site
 }
 
+// A field that's crossed by one to three wires, which run far past it. It passes `Site.check`.
+pub fn random_wired_site(seed: u32) -> Site {
+  var rng = random.new(seed), site = random_site(seed)
+  site.outline = box(-250, -100, 250, 100)
+  site.picture_width_cm = between(edit rng, 700, 2_000)
+  site.obstacles = List.filled_by(between(edit rng, 1, 3), _ => {
+    (centre, angle) = (anywhere(edit rng), tau * (0.2 + 0.1 * rng.float()))
+    site.Corners([1.0, -1.0].map(way => offset(centre, angle, way * F64(between(edit rng, 50_000, 250_000)))))
+  })
+
+  while not site.has_clear_launch() { site.launch = anywhere(edit rng) }
+  site.check()
+  site
+}
+
 // A small field with rows of trees, and an awkward wood. Neighbors in a row are about twice the
 // clearance apart, so there are nooks and narrow gaps between them. It passes `Site.check`.
 pub fn random_wooded_site(seed: u32) -> Site {
