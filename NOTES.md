@@ -4,6 +4,7 @@
 1. **What should happen where an obstacle leaves no room for a run-up?** The ticket asks for one before every strip, but a strip that's cut off by a hedge or a barn ends at its clearance, and rule 2 comes first. For now:
    - If just one end of a strip has room for the whole run-up, the strip is flown from that end. Beside a hedge, that can mean flying every strip the same way, which takes about twice as long. Would you rather go back and forth there, and lose the first pictures of every other strip?
    - If neither end has, the strip is still flown, from either end, with as many whole metres of run-up as are clear. That's often none, as in a field that's hedged all round, so its first pictures may be blurred. Only the route shows it. Would you rather have such strips listed?
+2. **May a plan change order because the *other* order's flights got fuller?** With no run-up, a new plan is only to change if one of its flights went home with room for another strip. For now, that counts the flights of both orders that sharing tries. So now and then, a plan whose own flights were full gives way to the other order, which now flies as much or more. Keeping it would leave strips unflown that the batteries can fly, and could break rule 9.
 
 ## What must always hold
 1. Every flight starts and ends at the launch point. One that I've yet to fly lands with its battery's reserve untouched, in the wind that I last reported, so there's none while that's a wind that the drone can't outrun.
@@ -17,7 +18,7 @@
 9. Sharing never leaves more of my strips unflown, by length, than the listed order would from the same first flight.
 10. A report about another battery never changes the flight that I'm to fly next.
 11. The camera is off for a run-up, and a run-up is never longer than I asked for, apart from rounding.
-12. With a run-up of 0, or none given, every answer is as it was before there were run-ups.
+12. A flight that's being planned goes home only when no strip that's left would fit in it next. With a run-up of 0, or none given, a new plan is as it was before there were run-ups, unless a flight that was planned for it then went home with room for another strip (see the open question).
 13. A flight that has left the plan can be reported as landed, whatever came since, until a flown flight has its battery or ten more have left that battery.
 
 ## Other rules
@@ -44,7 +45,7 @@
 - Ground that the field's outline goes around twice is part of the field. So a ring within an outline is only a hole if it runs the opposite way.
 - Ground under 2 cm wide needn't be photographed or listed.
 - An outline that only retraces its steps encloses no ground, and is refused.
-- A strip's range is judged by the detour that's quickest in the wind, which may not be the shortest.
+- A strip's range is judged by the detour that's quickest in the wind, which may not be the shortest. So is whether it would fit next, before a flight goes home.
 - The direction is chosen once, and a replan keeps the same strips, whatever the wind becomes.
 - The directions that are tried are the field's six longest sides, and every 10°. Of those that photograph at least 95% as much as the best, the quickest wins. That's timed as one endless flight, without the trips home.
 - A direction that needs over 2,000 strips is passed over, and doesn't count as tried.

@@ -80,7 +80,7 @@ A landing is refused as `no_such_flight`, as `already_flown`, or as `bad_count`,
 **A wind that the drone can't outrun grounds the survey.** It's accepted like any other, though `plan` refuses it as `too_windy`. Until you report a lighter one, there's no flight to fly, and each strip that's left is `out_of_range` unless it's `blocked`. Flights that were in the air can still land.
 
 ## How the batteries share the strips
-Every flight starts with the nearest strip that's left, and the first flight goes to the first battery that can photograph anything. **So a long battery that's first still takes the near strips, and listing short batteries first may help.**
+Every flight starts with the nearest strip that's left, and goes home only when no strip that's left would fit in it next. The first flight goes to the first battery that can photograph anything. **So a long battery that's first still takes the near strips, and listing short batteries first may help.**
 
 The other batteries take their strips in the listed order. If that would leave any `out_of_batteries`, the server also tries them from the shortest to the longest, with equal ones in the listed order, and uses that if it leaves at least a metre less of strips. Either way, these flights are sent in the order of their batteries' positions.
 
@@ -164,7 +164,8 @@ A flight that lands after leaving the plan is checked again, in its own wind, th
 - The direction is the quickest of those that photograph at least 95% as much of the field as the best one tried. A separate model measures the ground and says which strips are blocked. It takes the planner's word for each direction's time, and for strips in or behind a nook or a narrow gap.
 - The planner gives true reasons for what it leaves out. Among obstacles, they have to lie between those of a pilot who cuts corners and one who keeps a wide berth and turns slowly, so a strip that only just fits may be listed. Those pilots don't enter nooks, so a launch point or a strip in one is tested between two obstacles that enclose nothing. Plans are good, but not the best possible.
 - Each strip has its run-up, in line and as long as there's room for, in every plan and replan. Its time counts in the direction and the reasons, and it makes no strip `blocked`.
-- With a run-up of 0, the answers are those from before there were run-ups. test/before_run_ups is a folder that the earlier server wrote.
+- A flight of a new plan goes home only when no strip that's left would fit next, as judged by the pilot who keeps a wide berth.
+- A survey from before there were run-ups has none. test/before_run_ups is a folder that the earlier server wrote.
 - Shortest first is used just when it leaves at least a metre less, and the later flights are sent in the order of their batteries. The model for that takes the planner's word for how one flight is made.
 - A plan that a restart interrupts ends the same way once it's resumed.
 - A later flight that a replan leaves on the same battery and path keeps its number.

@@ -6,7 +6,8 @@
 // that's the same in both directions.
 //
 // The way between the launch point and a place decides whether that place is in range, so there
-// it's the quickest in the wind that's wanted, and ways are compared by their effort.
+// it's the quickest in the wind that's wanted, and ways are compared by their effort. So it is when
+// a flight would otherwise go home, and there they're compared by their time.
 import graph
 import math { pi, tau }
 import ./geometry { Point, Segment }
@@ -325,4 +326,60 @@ fn Airspace.bends_up_to(self, last: Lead, followed: [Lead?]) -> List<Point> {
   }
 
   points.reversed()
+}
+
+// ## From one place to many
+
+// The quickest way in the wind from one place to each bend. Here a lead's cost is its time.
+pub type Reach { from: Point, leads: List<Lead?> }
+
+// This is Dijkstra's search. It takes about as long as one long `way`, and then serves any number
+// of places.
+pub fn Airspace.reach(self, from: Point) -> Reach {
+  first_legs = List.filled_by(@bends.size, bend => {
+    ms = @leg_ms(from, @bends[bend].at)
+    Lead { bound: ms, cost: ms, bend, previous: none }
+  })
+
+  var leads = Heap.of(first_legs, is_better), suspect: Segment? = none
+  var followed = List<Lead?>.filled(@bends.size, none)
+  var least_ms = List.filled(@bends.size, Int.max_value())
+  while leads.pop(is_better) is some(lead) {
+    bend = @bends[lead.bend]
+    if followed[lead.bend] is not none { continue }
+    if lead.previous is none and not @is_next_clear(from, bend.at, edit suspect) { continue }
+
+    followed[lead.bend] = lead
+    for next in bend.neighbors {
+      if followed[next] is not none { continue }
+      ms = lead.cost + @leg_ms(bend.at, @bends[next].at)
+      if ms < least_ms[next] {
+        least_ms[next] = ms
+        leads.push(Lead { bound: ms, cost: ms, bend: next, previous: lead.bend }, is_better)
+      }
+    }
+  }
+
+  Reach { from, leads: followed }
+}
+
+// Returns none if every way takes longer than `limit_ms`.
+pub fn Airspace.quickest_way(self, reach: Reach, to: Point, limit_ms: Int) -> Way? {
+  if @leg_ms(reach.from, to) > limit_ms { return none }
+  if @is_clear(reach.from, to) { return @way_through([reach.from, to]) }
+
+  last_legs = reach.leads.filter_map(found => {
+    lead = try found
+    bound = lead.cost + @leg_ms(@bends[lead.bend].at, to)
+    if bound <= limit_ms { Lead { ..lead, bound } } else { none }
+  })
+
+  var leads = Heap.of(last_legs, is_better), suspect: Segment? = none
+  while leads.pop(is_better) is some(lead) {
+    if @is_next_clear(@bends[lead.bend].at, to, edit suspect) {
+      return @way_through([reach.from] + @bends_up_to(lead, reach.leads) + [to])
+    }
+  }
+
+  none
 }

@@ -97,3 +97,26 @@ test "both searches find equally cheap ways, which keep clear" (seed: u32, is_ca
     }
   }
 }
+
+// `access` only starts from the launch point, so this moves that.
+test "the quickest way between two places is as quick as from a launch point there" (seed: u32) {
+  site = random_site(seed)
+  airspace = Airspace(site)
+  places = site.outline.filter(it => airspace.access(it) is not none)
+  from = places.first() else return
+  (reach, moved) = (airspace.reach(from), Airspace(Site { ..site, launch: from }))
+  for place in places {
+    points = airspace.quickest_way(reach, place, no_limit)?.points else panic("there's a way")
+    ms = airspace.ms_along(points)
+    expect points.first() == from and points.last() == place
+    expect place == from or keeps_clear(site, points)
+    expect airspace.quickest_way(reach, place, ms) is some(way)
+      and airspace.ms_along(way.points) == ms
+    expect airspace.quickest_way(reach, place, ms - 1) is none
+
+    // A launch point that's near a wall has doorsteps, which other places don't.
+    if moved.doorsteps(from).is_empty() {
+      expect moved.access(place) is some(found) and ms <= found.out_ms
+    }
+  }
+}

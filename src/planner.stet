@@ -8,7 +8,8 @@ import ./plane
 import ./route { Waypoint }
 import ./survey { Reason, Survey }
 
-// Finding a way is slow among obstacles, so only this many passes are tried for each join.
+// Finding a way is slow among obstacles, so only this many passes are tried for each join, unless
+// none of them fits.
 const shortlist_size = 8
 
 // The batteries only leave their listed order to fly at least a metre more.
@@ -226,8 +227,10 @@ fn Planner.takeoff_ms(self) -> Int { 1_000 * @airspace.site.drone.takeoff_second
 
 // Returns whether a drone that's at the pass's start at that time can fly it and get home.
 fn Pass.fits(self, start_ms: Int, deadline_ms: Int) -> Bool {
-  start_ms + @ms + @end.home_ms <= deadline_ms
+  start_ms <= @latest_start_ms(deadline_ms)
 }
+
+fn Pass.latest_start_ms(self, deadline_ms: Int) -> Int { deadline_ms - @ms - @end.home_ms }
 
 fn Planner.fits_alone(self, pass: Pass, deadline_ms: Int) -> Bool {
   pass.fits(@takeoff_ms() + pass.start.out_ms, deadline_ms)
@@ -246,6 +249,7 @@ fn Planner.tour(self, passes: [Pass], deadline_ms: Int) -> List<Visit> {
     visits.push(visit)
     nearest = @shortlist(passes, open, visit.pass, ms, deadline_ms)
     next = @nearest_visit(nearest, visit.pass.end.place, ms, deadline_ms)
+      else @last_resort(passes, edit open, visits, ms, deadline_ms)
   }
 
   visits
@@ -291,6 +295,53 @@ fn Planner.shortlist(
   }
 
   nearest.map(((_, pass)) => pass)
+}
+
+// Returns the nearest of all the passes that are left, of those that fit by the quickest way to
+// them. A flight only goes home if there's none. The whole shortlist may have been just across a
+// wire, so the passes that are found not to fit stop being `open`, and don't fill the next one.
+fn Planner.last_resort(
+  self,
+  passes: [Pass],
+  edit open: List<Int>,
+  visits: [Visit],
+  ms: Int,
+  deadline_ms: Int,
+) -> Visit? {
+  last = visits[visits.size - 1].pass
+  (here, taken) = (last.end.place, Set.of(visits.map(it => it.pass.strip)))
+  var hopeful = List<(Int, Pass)>()
+  for i, candidate in passes {
+    if taken.has(candidate.strip) { continue }
+    pass = candidate.after(last, @airspace)
+    if pass.fits(ms + @airspace.leg_ms(here, pass.start.place), deadline_ms) {
+      hopeful.push((i, pass))
+    }
+  }
+
+  if hopeful.is_empty() { return none }
+  hopeful.sort_by_int(((_, pass)) => here.squared_distance(pass.entrance.place))
+
+  reach = @airspace.reach(here)
+  var best: Visit? = none, least_cost = Int.max_value(), too_far = Set<Int>()
+  for (i, pass) in hopeful {
+    if @airspace.leg_cost(here, pass.entrance.place) >= least_cost { break }
+    spare_ms = pass.latest_start_ms(deadline_ms) - ms
+    way = @airspace.quickest_way(reach, pass.start.place, spare_ms) else {
+      too_far.add(i)
+      continue
+    }
+
+    direct = @airspace.quickest_way(reach, pass.entrance.place, Int.max_value())
+      else panic("both can be reached")
+    if direct.cost < least_cost {
+      best = Visit { way: way.points, pass }
+      least_cost = direct.cost
+    }
+  }
+
+  open.retain(i => not too_far.has(i))
+  best
 }
 
 // ## Writing the route

@@ -111,7 +111,9 @@ pub fn random_wired_site(seed: u32) -> Site {
   site.picture_width_cm = between(edit rng, 700, 2_000)
   site.obstacles = List.filled_by(between(edit rng, 1, 3), _ => {
     (centre, angle) = (anywhere(edit rng), tau * (0.2 + 0.1 * rng.float()))
-    site.Corners([1.0, -1.0].map(way => offset(centre, angle, way * F64(between(edit rng, 50_000, 250_000)))))
+    site.Corners(
+      [1.0, -1.0].map(way => offset(centre, angle, way * F64(between(edit rng, 50_000, 250_000))))
+    )
   })
 
   while not site.has_clear_launch() { site.launch = anywhere(edit rng) }
