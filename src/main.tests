@@ -1496,6 +1496,64 @@ test "a run-up outlasts a restart, and is in the replans for a wind and a landin
   })
 }
 
+// ## Run-ups beside hedges
+
+// Each is at that x, and runs between those y's, all in centimetres.
+fn hedges(xs: [Int], south: Int, north: Int) -> List<site.Corners> {
+  xs.map(x => site.Corners([Point { x, y: south }, Point { x, y: north }]))
+}
+
+fn bearing_in(events: [Event]) -> Int {
+  [:survey(opened), ..] = events else panic("no survey was opened")
+  opened.bearing_degrees
+}
+
+// Returns each strip, with the x that the drone came from to start it.
+fn approaches_in(events: [Event]) -> List<(Int, Int)> {
+  var found = List<(Int, Int)>()
+  for flight in flights_in(events) {
+    for i, end in flight.route {
+      if end.strip is some(strip) { found.push((strip, flight.route[i - 2].at.x)) }
+    }
+  }
+
+  found.sorted()
+}
+
+// The fences are 5.5 m from the field's west end, and at that x.
+fn fenced_field(east_fence: Int) -> Text {
+  obstacles = hedges([-550, east_fence], -1_000, 9_000)
+  plan_for(Site { ..with_run_up(400, 80), obstacles, launch: at(0, -20) })
+}
+
+test "a strip is flown from the end that has room for nearly all of its run-up, or just half" {
+  (east_fence, from, end_ms) = each((43_450, 42_900, 411_455), (42_050, 41_500, 400_265))
+  with_server(() => {
+    events = send("a", fenced_field(east_fence))
+    expect approaches_in(events) == List.filled_by(4, strip => (strip, from))
+    expect ends_in(events) == [end_ms]
+  })
+}
+
+test "with less than half at both ends, it's flown from either" {
+  with_server(() => {
+    events = send("a", fenced_field(41_950))
+    expect approaches_in(events) == [(0, 0), (1, 41_400), (2, 0), (3, 41_400)]
+    expect ends_in(events) == [234_693]
+  })
+}
+
+test "so it is with enough at both ends, though only one has room for it all" {
+  with_server(() => {
+    obstacles = hedges([93_000], -5_000, 25_000)
+    site = Site { ..with_run_up(900, 150), obstacles, picture_width_cm: 2_500 }
+    events = send("a", plan_for(site, [1_200, 1_200]))
+    expect bearing_in(events) == 90 and ends_in(events) == [668_424]
+    expect approaches_in(events)
+      == List.filled_by(6, strip => (strip, if strip % 2 == 0 { -3_000 } else { 92_400 }))
+  })
+}
+
 // ## Beside a long wire
 
 fn wire(from: Point, to: Point) -> List<site.Corners> { [[from, to]] }
