@@ -197,22 +197,28 @@ pub fn seconds_between(site: Site, from: Spot, to: Spot) -> F64 {
 }
 
 // Returns where the run-up starts for a strip that's flown along this leg.
-pub fn run_up(site: Site, leg: Segment) -> Point {
+pub fn run_up(site: Site, leg: Segment) -> Point { behind(leg, run_up_cm(site, leg)) }
+
+fn run_up_cm(site: Site, leg: Segment) -> Int {
   asked = site.drone.run_up_cm
-  if has_room(site, leg, asked) { return behind(leg, asked) }
+  if has_room(site, leg, asked) { return asked }
 
   for metres in reverse 1..=asked / 100 {
-    if has_room(site, leg, 100 * metres) { return behind(leg, 100 * metres) }
+    if has_room(site, leg, 100 * metres) { return 100 * metres }
   }
 
-  leg.from
+  0
+}
+
+fn has_enough(site: Site, leg: Segment) -> Bool {
+  F64(run_up_cm(site, leg)) >= F64(site.drone.run_up_cm) / 2.0
 }
 
 // Returns the legs along which a strip may be flown.
 pub fn ways_to_fly(site: Site, strip: Segment) -> List<Segment> {
   both: List<Segment> = [strip, Segment { from: strip.to, to: strip.from }]
-  roomy = both.filter(leg => has_room(site, leg, site.drone.run_up_cm))
-  if roomy.is_empty() { both } else { roomy }
+  roomy = both.filter(leg => has_enough(site, leg))
+  if roomy.size == 1 { roomy } else { both }
 }
 
 fn behind(leg: Segment, cm: Int) -> Point {
