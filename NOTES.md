@@ -1,10 +1,7 @@
 # Notes
 
 ## Open questions
-1. **What should happen where an obstacle leaves no room for a run-up?** The ticket asks for one before every strip, but a strip that's cut off by a hedge or a barn ends at its clearance, and rule 2 comes first. For now:
-   - If just one end of a strip has room for the whole run-up, the strip is flown from that end. Beside a hedge, that can mean flying every strip the same way, which takes about twice as long. Would you rather go back and forth there, and lose the first pictures of every other strip?
-   - If neither end has, the strip is still flown, from either end, with as many whole metres of run-up as are clear. That's often none, as in a field that's hedged all round, so its first pictures may be blurred. Only the route shows it. Would you rather have such strips listed?
-2. **May a plan change order because the *other* order's flights got fuller?** With no run-up, a new plan is only to change if one of its flights went home with room for another strip. For now, that counts the flights of both orders that sharing tries. So now and then, a plan whose own flights were full gives way to the other order, which now flies as much or more. Keeping it would leave strips unflown that the batteries can fly, and could break rule 9.
+1. **May a plan change order because the *other* order's flights got fuller?** With no run-up, a new plan is only to change if one of its flights went home with room for another strip. For now, that counts the flights of both orders that sharing tries. So now and then, a plan whose own flights were full gives way to the other order, which now flies as much or more. Keeping it would leave strips unflown that the batteries can fly, and could break rule 9.
 
 ## What must always hold
 1. Every flight starts and ends at the launch point. One that I've yet to fly lands with its battery's reserve untouched, in the wind that I last reported, so there's none while that's a wind that the drone can't outrun.
@@ -32,6 +29,7 @@
 - In any replan, a flight that comes out with the same battery and path as one that it withdrew keeps that number.
 - A survey that was saved before winds could be reported has its site's wind, and so does each of its flights.
 - Before a strip, the drone goes to the point that's `run_up_cm` behind the end that it's flown from, in line with its two ends, to the nearest centimetre. A run-up's time counts in the choice of direction, in filling a battery and in a strip's reason. It's never shortened to fit a battery, and never makes a strip `blocked`.
+- Whether a run-up is enough goes by its length once it's cut to whole metres. So room for 12.8 m isn't enough for a run-up of 25 m.
 - A strip has no run-up if it starts just where the last one ended, and the drone is still there. One that's further along the same lane, after a gap, has its own.
 - The nearest strip is the one with the nearest end that it may be flown from, wherever its run-up starts.
 - If a run-up starts in a nook, the drone backs along it from the strip's start, with the camera off.

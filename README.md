@@ -122,9 +122,9 @@ Before each strip, it goes to the point that far behind the end that it starts f
 - A run-up is timed like any other leg, with its turn. So it can change the direction, take more batteries or put a strip `out_of_range`. For a given direction, the strips are the same.
 - The setting is saved with the survey, and every replan uses it.
 
-**A run-up never comes within an obstacle's clearance, so a strip beside one may have less, or none.**
-- If just one end of a strip has room for the whole run-up, the strip is flown from that end. Beside a hedge, that can mean flying every strip the same way, which takes about twice as long.
-- If neither end has, the strip is flown from either, with as many whole metres of run-up as are clear. A strip that runs from hedge to hedge has none, so its first pictures may still be blurred. Only the route shows this.
+**A run-up never comes within an obstacle's clearance, so a strip beside one may have less, or none.** It gets as many whole metres as are clear, and that's *enough* if it's at least half of what you asked for.
+- If just one end of a strip has room for enough, the strip is flown from that end. Beside a hedge, that can mean flying every strip the same way, which takes about twice as long.
+- Any other strip is flown from either end. One that runs from hedge to hedge has no run-up, so its first pictures may still be blurred. Only the route shows this.
 
 ## How sure it is
 The proofs are about the plan that the server holds. Reading your request, passing it to the right survey, and saving and sending the result are only tested.

@@ -245,8 +245,9 @@ fn Airspace.access_by_doorstep(self, place: Point) -> Access? {
   @doorsteps(place).filter_map(it => @access(it)).min_by(it => it.cost)
 }
 
-// A run-up with no room at all starts where its line does.
-pub data RunUp { start: Point, is_whole: Bool }
+// A run-up with no room at all starts where its line does. It's enough if it's at least half of
+// what was asked for.
+pub data RunUp { start: Point, is_enough: Bool }
 
 // Returns the run-up to a line that isn't blocked. If an obstacle is in the way, it's cut to as
 // many whole metres as are clear.
@@ -254,19 +255,19 @@ pub fn Airspace.run_up(self, line: Segment) -> RunUp {
   claim geometry.is_within(result.start, line.from, @site.drone.run_up_cm)
 
   asked = @site.drone.run_up_cm
-  if asked == 0 { return RunUp { start: line.from, is_whole: true } }
+  if asked == 0 { return RunUp { start: line.from, is_enough: true } }
 
   var cm = asked, suspect: Segment? = none
   while cm > 0 {
     start = line.point_behind(cm)
     if @is_next_clear(start, line.from, edit suspect) {
-      return RunUp { start, is_whole: cm == asked }
+      return RunUp { start, is_enough: 2 * cm >= asked }
     }
 
     cm = (cm - 1) / 100 * 100
   }
 
-  RunUp { start: line.from, is_whole: false }
+  RunUp { start: line.from, is_enough: false }
 }
 
 // ## Between two places

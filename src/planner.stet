@@ -42,13 +42,13 @@ pub fn Planner.new(airspace: Frozen<Airspace>, strips: [Segment]) -> Planner {
   for strip, line in strips {
     (first, last) = airspace.entrances(line) else continue
 
-    // If just one end has room for the whole run-up, the strip is only flown from that end.
+    // If just one end has room for enough of a run-up, the strip is only flown from that end.
     (ahead, back) = (airspace.run_up(line), airspace.run_up(line.reversed()))
-    if ahead.is_whole or not back.is_whole {
+    if ahead.is_enough or not back.is_enough {
       passes.push(Pass(airspace, strip, line, ahead.start, first, last))
     }
 
-    if back.is_whole or not ahead.is_whole {
+    if back.is_enough or not ahead.is_enough {
       passes.push(Pass(airspace, strip, line.reversed(), back.start, last, first))
     }
   }

@@ -550,11 +550,13 @@ fn Survey.approaches(self) -> List<[Point; 3]> {
   found
 }
 
-test "a strip is flown from the end that has room for its run-up, even if that's further" {
-  survey = planned(one_lane([hedge_at(each(-6, -20, -35))]), [1_200])
+test "a strip is flown from the end that has room for enough run-up, even if that's further" {
+  survey = planned(one_lane([hedge_at(each(-6, -20))]), [1_200])
   expect survey.approaches() == [[at(430, 10), at(400, 10), at(0, 10)]]
-  expect planned(one_lane([hedge_at(-36)]), [1_200]).approaches()
-    == [[at(-30, 10), at(0, 10), at(400, 10)]]
+
+  (hedge, start) = each((-21, -15), (-35, -29), (-36, -30))
+  expect planned(one_lane([hedge_at(hedge)]), [1_200]).approaches()
+    == [[at(start, 10), at(0, 10), at(400, 10)]]
 }
 
 test "with room at neither end, a run-up is cut to the whole metres that are clear" {
