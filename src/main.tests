@@ -1554,6 +1554,35 @@ test "so it is with enough at both ends, though only one has room for it all" {
   })
 }
 
+test "a square field is swept beside its hedges, where there's room for every run-up" {
+  xs = each([-550, 40_550], [0, 40_000])
+  with_server(() => {
+    open = Site { ..with_run_up(400, 400), launch: at(200, -40) }
+    events = send("a", plan_for(Site { ..open, obstacles: hedges(xs, 0, 40_000) }, [1_200, 1_200]))
+    expect bearing_in(events) == 0 and ends_in(events) == [916_459, 356_408]
+    expect brief(events).last() == "done, leaving []"
+    expect flights_in(events) == flights_in(send("b", plan_for(open, [1_200, 1_200])))
+    for flight in flights_in(events) {
+      for i, end in flight.route {
+        if end.strip is none { continue }
+        expect flight.route[i - 2].at
+          == Point { x: end.at.x, y: if end.at.y == 0 { 43_000 } else { -3_000 } }
+      }
+    }
+  })
+}
+
+test "a long field that's hedged all round is flown as it is with no run-up" {
+  with_server(() => {
+    site = hedged(1_300, 200, 25)
+    events = send("a", plan_for(Site { ..site, drone: Drone { run_up_cm: 3_000 } }, [1_200, 1_200]))
+    expect bearing_in(events) == 90 and ends_in(events) == [877_001, 332_639]
+    expect events[1..] == send("b", plan_for(site, [1_200, 1_200]))[1..]
+    expect events.last() is some(:done(done))
+      and done.unreachable.map(it => it.reason) == List.filled(16, :blocked)
+  })
+}
+
 // ## Beside a long wire
 
 fn wire(from: Point, to: Point) -> List<site.Corners> { [[from, to]] }
