@@ -214,11 +214,45 @@ fn has_enough(site: Site, leg: Segment) -> Bool {
   F64(run_up_cm(site, leg)) >= F64(site.drone.run_up_cm) / 2.0
 }
 
-// Returns the legs along which a strip may be flown.
-pub fn ways_to_fly(site: Site, strip: Segment) -> List<Segment> {
-  both: List<Segment> = [strip, Segment { from: strip.to, to: strip.from }]
+fn backward(strip: Segment) -> Segment { Segment { from: strip.to, to: strip.from } }
+
+// Returns the legs along which a strip may be flown, if it isn't part of a divided lane.
+pub fn ways_alone(site: Site, strip: Segment) -> List<Segment> {
+  both: List<Segment> = [strip, backward(strip)]
   roomy = both.filter(leg => has_enough(site, leg))
   if roomy.size == 1 { roomy } else { both }
+}
+
+// The same, for one of a finished plan's strips. A lane ends at a gap, or a strip that's blocked.
+pub fn ways_to_fly(survey: Survey, id: Int) -> List<Segment> {
+  (site, strips) = (survey.site, survey.strips)
+  var first = id, last = id
+  while is_open(survey, first - 1) and strips[first - 1].to == strips[first].from { first -= 1 }
+  while is_open(survey, last + 1) and strips[last].to == strips[last + 1].from { last += 1 }
+  if has_enough(site, strips[first]) or has_enough(site, backward(strips[last])) {
+    ways_alone(site, strips[id])
+  } else {
+    [strips[id], backward(strips[id])]
+  }
+}
+
+fn is_open(survey: Survey, id: Int) -> Bool {
+  0 <= id < survey.strips.size
+    and not survey.unreachable.any(it => it.strip == id and it.reason is :blocked)
+}
+
+// Returns the time of each leg that counts twice when directions are timed.
+pub fn seconds_counted_twice(site: Site, route: [Waypoint]) -> List<F64> {
+  var found = List<F64>()
+  for i in 1..route.size {
+    leg = Segment { from: route[i - 1].at, to: route[i].at }
+    carries_on = route[i - 1].strip is not none
+    if route[i].strip is not none and not carries_on and not has_enough(site, leg) {
+      found.push(seconds_for(site, leg))
+    }
+  }
+
+  found
 }
 
 fn behind(leg: Segment, cm: Int) -> Point {
@@ -263,7 +297,7 @@ pub fn audit(survey: Survey) {
   pilots =
     Pilots(if is_grounded { survey.site } else { Site { ..survey.site, wind: survey.wind() } })
   for left in survey.unreachable {
-    verdict = pilots.verdict(survey.strips[left.strip])
+    verdict = pilots.verdict_by(ways_to_fly(survey, left.strip))
     if verdict.is_surely_blocked() { expect left.reason == :blocked }
     if verdict.is_surely_open { expect left.reason != :blocked }
     if is_grounded {
@@ -294,7 +328,7 @@ pub fn audit_room(survey: Survey) {
     last = flight.route.last_where(it => it.strip is not none) else panic("a flight has no strip")
     left = survey.unreachable.map(it => it.strip)
       + if i == 0 { survey.flights[1..].flat_map(it => strips_of(it)) } else { [] }
-    needed = pilots.seconds_for_another(last.at, left.map(strip => survey.strips[strip]))
+    needed = pilots.seconds_for_another(last.at, left.flat_map(strip => ways_to_fly(survey, strip)))
     expect F64(last.ms) / 1_000.0 + needed + 0.01
       > usable_seconds(survey.site, survey.batteries[flight.battery])
   }
@@ -319,7 +353,7 @@ fn audit_flight(survey: Survey, flight: Flight) {
     expect 0.0 <= F64(route[i].ms) - 1_000.0 * seconds <= 1.002 * F64(i)
     expect distance_to_obstacles(site, leg) > F64(site.drone.clearance_cm)
     if route[i].strip is some(strip) {
-      expect ways_to_fly(site, survey.strips[strip]).has(leg)
+      expect ways_to_fly(survey, strip).has(leg)
       audit_run_up(site, route[..i], leg)
     }
   }

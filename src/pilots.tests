@@ -46,7 +46,11 @@ pub fn Pilots.new(site: Site) -> Pilots {
   pilots
 }
 
-pub fn Pilots.verdict(self, strip: Segment) -> Verdict {
+pub fn Pilots.verdict(self, strip: Segment) -> Verdict { @verdict_by(model.ways_alone(@site, strip)) }
+
+// The legs are the ways in which one strip may be flown.
+pub fn Pilots.verdict_by(self, legs: [Segment]) -> Verdict {
+  strip = legs[0]
   (a, b) = (spot(strip.from), spot(strip.to))
   if not @is_legal(a, b) {
     return Verdict { least: never_arrives, most: never_arrives, is_surely_open: false }
@@ -54,7 +58,7 @@ pub fn Pilots.verdict(self, strip: Segment) -> Verdict {
 
   (to_a, to_b) = (@cautious_trip(a), @cautious_trip(b))
   var least = never_arrives, most = never_arrives
-  for leg in model.ways_to_fly(@site, strip) {
+  for leg in legs {
     (run_up, from, to) = (spot(model.run_up(@site, leg)), spot(leg.from), spot(leg.to))
 
     // A run-up that starts in a nook is reached by backing along it.
@@ -76,23 +80,21 @@ pub fn Pilots.verdict(self, strip: Segment) -> Verdict {
   }
 }
 
-// Returns seconds that are surely enough to go on from the end of one strip, fly whichever of the
-// others is quickest, get home and land.
-pub fn Pilots.seconds_for_another(self, end: Point, others: [Segment]) -> F64 {
-  if others.is_empty() or @cautious_trip(spot(end)) == no_trip { return never_arrives }
+// Returns seconds that are surely enough to go on from the end of one strip, fly another along
+// whichever of these legs is quickest, get home and land.
+pub fn Pilots.seconds_for_another(self, end: Point, legs: [Segment]) -> F64 {
+  if legs.is_empty() or @cautious_trip(spot(end)) == no_trip { return never_arrives }
 
   onward = Pilots(Site { ..@site, launch: end })
   var least = never_arrives
-  for strip in others {
-    if not @is_legal(spot(strip.from), spot(strip.to)) { continue }
-    for leg in model.ways_to_fly(@site, strip) {
-      run_up = spot(if leg.from == end { end } else { model.run_up(@site, leg) })
-      if @cautious_trip(run_up) == no_trip { continue }
+  for leg in legs {
+    (from, to) = (spot(leg.from), spot(leg.to))
+    if not @is_legal(from, to) { continue }
+    run_up = spot(if leg.from == end { end } else { model.run_up(@site, leg) })
+    if @cautious_trip(run_up) == no_trip { continue }
 
-      (from, to) = (spot(leg.from), spot(leg.to))
-      flying = @seconds_alone(run_up, from, to) - F64(@site.drone.takeoff_seconds)
-      least = min(least, onward.cautious_trip(run_up).out + flying + @cautious_trip(to).home)
-    }
+    flying = @seconds_alone(run_up, from, to) - F64(@site.drone.takeoff_seconds)
+    least = min(least, onward.cautious_trip(run_up).out + flying + @cautious_trip(to).home)
   }
 
   least

@@ -18,8 +18,13 @@ fn finish_planning(edit survey: Survey) {
   model.audit(survey)
 }
 
-fn planned(site: Site, batteries: Batteries, bearing: Int = 90) -> Survey {
-  strips = sweep.strips(site, F64(bearing), 50_000.0) else panic("there are too many strips")
+fn planned(
+  site: Site,
+  batteries: Batteries,
+  bearing: Int = 90,
+  longest_cm: F64 = 50_000.0,
+) -> Survey {
+  strips = sweep.strips(site, F64(bearing), longest_cm) else panic("there are too many strips")
   var survey = Survey(site, bearing, strips, batteries)
   finish_planning(edit survey)
   model.audit_room(survey)
@@ -633,10 +638,40 @@ test "a run-up costs no strip if there's battery to spare, and the estimate coun
     planned(Site { ..site, drone: drone.Drone { ..site.drone, run_up_cm: 0 } }, batteries, bearing)
   expect survey.strips == plain.strips and survey.unreachable == plain.unreachable
 
-  if survey.flights is [flight] {
-    expect flight.route.last()?.ms
-      == flight.route[0].ms + Planner(Frozen.of(Airspace(site)), survey.strips).estimate().ms
+  judge_estimate(survey)
+}
+
+// If a plan is one flight, the estimate is its time, with some legs counted twice. Each of those is
+// rounded up to a millisecond.
+fn judge_estimate(survey: Survey) {
+  [flight] = survey.flights else return
+  flying_ms = flight.route[flight.route.size - 1].ms - flight.route[0].ms
+  twice = model.seconds_counted_twice(survey.site, flight.route)
+  extra_ms = Planner.for_survey(survey).estimate().ms - flying_ms
+  expect 0.0 <= F64(extra_ms) - 1_000.0 * twice.sum() <= 1.002 * F64(twice.size)
+}
+
+// The strips are short here, so most lanes are divided.
+test "a divided lane's strips have just the ways that they may be flown, and are timed by them" (
+  seed: u32,
+  bearing: u8,
+  surroundings: Surroundings,
+) {
+  site = site_with_run_up(seed, surroundings)
+  survey = planned(
+    site,
+    [drone.max_battery_seconds, drone.max_battery_seconds],
+    bearing,
+    longest_cm: 9_000.0,
+  )
+  passes = Planner.for_survey(survey).passes
+  for strip in 0..survey.strips.size {
+    if not survey.is_assigned(strip) { continue }
+    expect passes.filter(it => it.strip == strip).map(it => it.line)
+      == model.ways_to_fly(survey, strip)
   }
+
+  judge_estimate(survey)
 }
 
 test "a run-up doesn't block a strip in a nook" (seed: u32, run_up_cm: RunUpLength) {
