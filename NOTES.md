@@ -30,6 +30,7 @@
 - A survey that was saved before winds could be reported has its site's wind, and so does each of its flights.
 - Before a strip, the drone goes to the point that's `run_up_cm` behind the end that it's flown from, in line with its two ends, to the nearest centimetre. A run-up's time counts in the choice of direction, in filling a battery and in a strip's reason. It's never shortened to fit a battery, and never makes a strip `blocked`.
 - Whether a run-up is enough goes by its length once it's cut to whole metres. So room for 12.8 m isn't enough for a run-up of 25 m.
+- A divided lane is a run of strips that join end to end, so it ends at a gap or a blocked piece. A leg that counts twice in a direction's time has its turn counted twice too.
 - A strip has no run-up if it starts just where the last one ended, and the drone is still there. One that's further along the same lane, after a gap, has its own.
 - The nearest strip is the one with the nearest end that it may be flown from, wherever its run-up starts.
 - If a run-up starts in a nook, the drone backs along it from the strip's start, with the camera off.

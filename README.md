@@ -102,6 +102,7 @@ The drone's defaults are `airspeed_cm_s` 1000, `takeoff_seconds` 20, `turn_secon
 
 A survey may have 100 batteries and 2,000 strips. On four cores, an ordinary field is planned in about 10 ms, and one with 1,800 strips among 100 barns in about 2 s. Mazes of fences took up to 23 s, and held up other calls for half a second at most.
 
+- **The direction ignores range, so very short batteries can get an empty plan,** with every strip `out_of_range`, though the near ground could be flown in shorter strips. Send that part as a field by itself.
 - A direction that needs over 2,000 strips is passed over, even if it would photograph more. So a large field with many obstacles may get a poor direction, or be refused as `too_many_strips`. Such a field is best surveyed in parts.
 - A gap that's barely wider than twice the clearance may be treated as closed, and what's behind it listed as `blocked`. With the default clearance, that's a gap of 10 m to about 10.5 m.
 - The work for one site has no time limit, and may go on after the tablet hangs up.
@@ -124,7 +125,8 @@ Before each strip, it goes to the point that far behind the end that it starts f
 
 **A run-up never comes within an obstacle's clearance, so a strip beside one may have less, or none.** It gets as many whole metres as are clear, and that's *enough* if it's at least half of what you asked for.
 - If just one end of a strip has room for enough, the strip is flown from that end. Beside a hedge, that can mean flying every strip the same way, which takes about twice as long.
-- Any other strip is flown from either end. One that runs from hedge to hedge has no run-up, so its first pictures may still be blurred. Only the route shows this.
+- Any other strip is flown from either end, and so is each strip of a divided lane that has room for enough at neither of its own ends. One that runs from hedge to hedge has no run-up, so its first pictures may still be blurred. Only the route shows this.
+- When directions are timed, a strip that starts without enough counts its own leg twice, unless it carries straight on. So a direction with room is favored, among those that photograph at least 95% as much as the best.
 
 ## How sure it is
 The proofs are about the plan that the server holds. Reading your request, passing it to the right survey, and saving and sending the result are only tested.
@@ -163,7 +165,7 @@ A flight that lands after leaving the plan is checked again, in its own wind, th
 - The strips cover the field to within 2 cm, including one that touches or retraces itself. A sliver of ground under 2 cm wide may be missed.
 - The direction is the quickest of those that photograph at least 95% as much of the field as the best one tried. A separate model measures the ground and says which strips are blocked. It takes the planner's word for each direction's time, and for strips in or behind a nook or a narrow gap.
 - The planner gives true reasons for what it leaves out. Among obstacles, they have to lie between those of a pilot who cuts corners and one who keeps a wide berth and turns slowly, so a strip that only just fits may be listed. Those pilots don't enter nooks, so a launch point or a strip in one is tested between two obstacles that enclose nothing. Plans are good, but not the best possible.
-- Each strip has its run-up, in line and as long as there's room for, in every plan and replan. Its time counts in the direction and the reasons, and it makes no strip `blocked`.
+- Each strip has its run-up, in line and as long as there's room for, in every plan and replan. Its time counts in the direction and the reasons, and it makes no strip `blocked`. Each strip is flown from an end that it may be, and one without enough counts twice in its direction's time.
 - A flight of a new plan goes home only when no strip that's left would fit next, as judged by the pilot who keeps a wide berth.
 - A survey from before there were run-ups has none. test/before_run_ups is a folder that the earlier server wrote.
 - Shortest first is used just when it leaves at least a metre less, and the later flights are sent in the order of their batteries. The model for that takes the planner's word for how one flight is made.

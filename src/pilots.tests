@@ -46,7 +46,9 @@ pub fn Pilots.new(site: Site) -> Pilots {
   pilots
 }
 
-pub fn Pilots.verdict(self, strip: Segment) -> Verdict { @verdict_by(model.ways_alone(@site, strip)) }
+pub fn Pilots.verdict(self, strip: Segment) -> Verdict {
+  @verdict_by(model.ways_alone(@site, strip))
+}
 
 // The legs are the ways in which one strip may be flown.
 pub fn Pilots.verdict_by(self, legs: [Segment]) -> Verdict {

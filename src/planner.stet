@@ -1,7 +1,7 @@
 // Joins a sweep's strips into flights: the first by itself, and then the rest together. A flight
 // starts with the strip that's nearest to the launch point, and then keeps taking the nearest one
 // that still lets it get home.
-import ./airspace { Access, Airspace }
+import ./airspace { Access, Airspace, RunUp }
 import ./drone { FlightMs, Wind }
 import ./geometry { Point, Segment }
 import ./plane
@@ -22,7 +22,7 @@ pub type Planner { airspace: Frozen<Airspace>, strip_count: Size, passes: List<P
 data Pass {
   strip: Size,
   line: Segment,
-  run_up: Point,     // where the run-up starts, or the line if there's none
+  run_up: RunUp,
   start: Access,     // the run-up's start if there's a way there, and otherwise the entrance
   entrance: Access,  // what the strip's nearness is judged by
   end: Access,
@@ -38,22 +38,41 @@ pub data Proposal { battery: Int, route: List<Waypoint> }
 pub type Step = start(Proposal) | finish(flights: List<Proposal>, reasons: List<Reason>)
 
 pub fn Planner.new(airspace: Frozen<Airspace>, strips: [Segment]) -> Planner {
-  var passes = List<Pass>()
+  var passes = List<Pass>(), lane = List<(Pass, Pass)>()
   for strip, line in strips {
     (first, last) = airspace.entrances(line) else continue
-
-    // If just one end has room for enough of a run-up, the strip is only flown from that end.
-    (ahead, back) = (airspace.run_up(line), airspace.run_up(line.reversed()))
-    if ahead.is_enough or not back.is_enough {
-      passes.push(Pass(airspace, strip, line, ahead.start, first, last))
+    if lane.last() is some((before, _)) and before.line.to != line.from {
+      passes.append(allowed(lane))
+      lane.clear()
     }
 
-    if back.is_enough or not ahead.is_enough {
-      passes.push(Pass(airspace, strip, line.reversed(), back.start, last, first))
-    }
+    back = line.reversed()
+    lane.push(
+      (
+        Pass(airspace, strip, line, airspace.run_up(line), first, last),
+        Pass(airspace, strip, back, airspace.run_up(back), last, first),
+      )
+    )
   }
 
-  Planner { airspace, strip_count: strips.size, passes }
+  Planner { airspace, strip_count: strips.size, passes: passes + allowed(lane) }
+}
+
+// Returns the passes that may be flown, given both for each of some strips that join end to end. If
+// just one end of a strip has room for enough of a run-up, it's only flown from that end. But in a
+// divided lane with room at neither end, that would have every strip flown outward from the middle.
+fn allowed(lane: [(Pass, Pass)]) -> List<Pass> {
+  if lane.is_empty() { return [] }
+
+  is_hemmed_in = not lane[0].0.run_up.is_enough and not lane[lane.size - 1].1.run_up.is_enough
+  var passes = List<Pass>()
+  for (ahead, back) in lane {
+    is_either_way = is_hemmed_in or ahead.run_up.is_enough == back.run_up.is_enough
+    if is_either_way or ahead.run_up.is_enough { passes.push(ahead) }
+    if is_either_way or back.run_up.is_enough { passes.push(back) }
+  }
+
+  passes
 }
 
 pub fn Planner.for_survey(survey: Survey) -> Planner {
@@ -73,11 +92,16 @@ fn Pass.new(
   airspace: Airspace,
   strip: Size,
   line: Segment,
-  run_up: Point,
+  run_up: RunUp,
   entrance: Access,
   end: Access,
 ) -> Pass {
-  start = if run_up == line.from { entrance } else { airspace.access(run_up) else entrance }
+  start = if run_up.start == line.from {
+    entrance
+  } else {
+    airspace.access(run_up.start) else entrance
+  }
+
   var pass = Pass { strip, line, run_up, start, entrance, end, ms: 0 }
   pass.ms = airspace.ms_along(pass.lead_in() + [line.to, end.place])
   pass
@@ -86,15 +110,15 @@ fn Pass.new(
 // Returns the points from the pass's start to its line's. If the run-up starts in a nook, the drone
 // first backs along it.
 fn Pass.lead_in(self) -> List<Point> {
-  if @start.place == @run_up { return [@run_up, @line.from] }
-  [@start.place, @line.from, @run_up, @line.from]
+  if @start.place == @run_up.start { return [@run_up.start, @line.from] }
+  [@start.place, @line.from, @run_up.start, @line.from]
 }
 
-// Returns the pass as it's flown after another. One that carries straight on has no run-up. Strips
-// only share an end if they're in the same lane.
+// Returns the pass as it's flown after another. One that carries straight on needs no run-up.
+// Strips only share an end if they're in the same lane.
 fn Pass.after(self, last: Pass, airspace: Airspace) -> Pass {
   if @line.from != last.line.to or last.end.place != last.line.to { return self }
-  Pass(airspace, @strip, @line, @line.from, @entrance, @end)
+  Pass(airspace, @strip, @line, RunUp { start: @line.from, is_enough: true }, @entrance, @end)
 }
 
 // Returns the rest of the plan if the survey has a next flight. Otherwise returns a flight for the
@@ -159,12 +183,17 @@ fn Planner.reasons_with_no_range(self) -> List<Reason> {
 
 pub data Estimate { ms: Int, flown: List<Size> }
 
-// Times one endless flight over every strip that isn't blocked, and lists those strips.
+// Times one endless flight over every strip that isn't blocked, and lists those strips. A strip
+// that starts without enough of a run-up counts its own leg twice, or having no room would look
+// quick.
 pub fn Planner.estimate(self) -> Estimate {
   visits = @tour(@passes, Int.max_value())
   home_ms = visits.last()?.pass.end.home_ms else 0
+  again_ms = visits
+    .filter(visit => not visit.pass.run_up.is_enough)
+    .sum(visit => @airspace.leg_ms(visit.pass.line.from, visit.pass.line.to))
   Estimate {
-    ms: visits.sum(visit => @airspace.ms_along(visit.way) + visit.pass.ms) + home_ms,
+    ms: visits.sum(visit => @airspace.ms_along(visit.way) + visit.pass.ms) + home_ms + again_ms,
     flown: visits.map(visit => visit.pass.strip),
   }
 }
