@@ -148,6 +148,25 @@ fn check_largest_call_back(port: net.Port) {
   check_accounted_for(opened.strips.size, strips_flown_in(recalled[..2] + later), later.last())
 }
 
+// The largest field, once gales have withdrawn ten whole plans. The very first flight then lands.
+fn check_largest_late_landing(port: net.Port) {
+  socket = net.connect("127.0.0.1", port)
+  var call = listener.wrap_outgoing(socket.id(), 2m)
+  plan = largest_plan()
+  [:survey(opened), :flight(first), ..] =
+    ask(edit call, :plan(plan)) else panic("there's no first flight")
+
+  gale = Wind { to_east_cm_s: 5_000, to_north_cm_s: -5_000 }
+  for _ in 0..10 {
+    grounded = ask(edit call, :wind(NewWind { wind: gale }))
+    if grounded is not [:replan(_), :done(_)] { panic("a flight was sent in a gale") }
+    _ = ask(edit call, :wind(NewWind { wind: plan.site.wind }))
+  }
+
+  landed = ask(edit call, :landed(Landed { flight: first.number, strips_flown: 3 }))
+  check_accounted_for(opened.strips.size, strips_flown_in(landed), landed.last())
+}
+
 // The largest field, with the longest run-up. Most of its strips end at a barn.
 fn check_largest_run_up(port: net.Port) {
   var plan = Plan { ..largest_plan(), battery_seconds: List.filled(100, 3_600) }
@@ -218,6 +237,7 @@ fn main() {
 
   check_largest_sharing(port)
   check_largest_call_back(port)
+  check_largest_late_landing(port)
   check_largest_run_up(port)
 
   if exec.stop(server, :term, 10s) is not :exited(0) { panic("the server didn't stop cleanly") }
