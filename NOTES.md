@@ -23,7 +23,7 @@
 - The other batteries take their strips in the listed order. If that would leave any `out_of_batteries`, they take them from the shortest battery to the longest, with equal ones in the listed order, provided that this leaves at least a metre less of strips. Either way, their flights are sent in the order of their batteries' positions.
 - The next flight is the first one that was sent, in the current plan, that isn't flown. A report about any other battery, or a new one, keeps its route and number, and it's the replan's first flight. If the report is about its own battery, or there's no next flight, the first flight is made afresh.
 - A wind report replans even if the wind is the same, and every later plan and reason is for that wind. The next flight keeps its battery, path and number, with new times, if it still lands with its reserve. Otherwise the first flight is made afresh.
-- A flight that has landed early keeps its whole route, but only the strips that it photographed are its own. The first flight that's still unflown stays as it is, and the other batteries share the rest.
+- A flight that has landed early keeps its whole route, but only the strips that it photographed are its own. If it was in the plan, the first flight that's still unflown stays as it is, and the other batteries share the rest.
 - A flight that a replan sends again under its number hasn't left the plan, and doesn't count toward the ten. One that comes out the same in a later replan has a new number, and either can land.
 - Of the flights that left the plan under an earlier server, only the one that it would have let land can.
 - In any replan, a flight that comes out with the same battery and path as one that it withdrew keeps that number.

@@ -139,7 +139,9 @@ The proofs are about the plan that the server holds. Reading your request, passi
 
 The same check refuses a flight that takes another flight's strip or battery. That it accepts safe flights is only tested.
 
-A flight that lands after leaving the plan is checked again, in its own wind, though not against its battery. So is a saved survey when it's read from disk, with each flight of its plan in its own wind. But an early server may have saved one that starts inside an obstacle, and that check can miss it. So `resume` refuses such a survey, which is only tested.
+A flight that lands after leaving the plan is checked again, in its own wind, though not against its battery.
+
+A saved survey is checked again when it's read from disk, with each flight of its plan in its own wind. But an early server may have saved one that starts inside an obstacle, and that check can miss it. So `resume` refuses such a survey, which is only tested.
 
 **Proved, of a survey.**
 - Every flight that's yet to be flown avoids the obstacles, and gets home with its reserve in the wind that was last reported.
@@ -149,7 +151,7 @@ A flight that lands after leaving the plan is checked again, in its own wind, th
 - A mark is accepted just when its flight is in the plan, and changes nothing but that flight's mark.
 - A battery report is accepted just when it's for an unflown battery, or the next new one within the limit. It records its seconds, leaves the other batteries and the wind alone, and takes out exactly the flights that aren't flown, except that the next flight stays as it is if it's on another battery.
 - A wind report is always accepted, and becomes the survey's wind. While the drone can't outrun it, there's no flight to fly. The report takes out the flights that aren't flown, though the next flight may stay with its number, battery and path. Comparing the wind with the airspeed, and keeping the flight whenever it fits, are only tested.
-- A landing is accepted just when it's for an unflown flight in the plan, or one that has left it and is still kept, on a battery that no flown flight has. Its count has to be one that it could have, and include no flown flight's strip. That flight becomes flown with that count, and is otherwise as it was. The other unflown flights are taken out, except the first. If the one that landed had left the plan, they're all taken out.
+- A landing is accepted just when it's for an unflown flight in the plan, or one that has left it and is still kept, on a battery that no flown flight has. Its count has to be one that it could have, and include no flown flight's strip, though it's only tested that no other count is refused for that. That flight becomes flown with that count, and is otherwise as it was. The other unflown flights are taken out, except the first. If the one that landed had left the plan, they're all taken out.
 - A flight that leaves the plan is kept as it was, until a flown flight has its battery, or ten others that left that battery are kept. That those are the ten latest is only tested.
 - A refused mark or report changes nothing.
 - Nothing changes the site, the direction or the strips. A reported wind is kept beside the site.
