@@ -106,6 +106,7 @@ A survey may have 100 batteries and 2,000 strips. On four cores, an ordinary fie
 - A direction that needs over 2,000 strips is passed over, even if it would photograph more. So a large field with many obstacles may get a poor direction, or be refused as `too_many_strips`. Such a field is best surveyed in parts.
 - A gap that's barely wider than twice the clearance may be treated as closed, and what's behind it listed as `blocked`. With the default clearance, that's a gap of 10 m to about 10.5 m.
 - The work for one site has no time limit, and may go on after the tablet hangs up.
+- The flights that can still land are saved with their survey. With ten on each of 100 batteries, and 800 strips in every one, a report took 1 s. A survey can't be saved past 64 MiB, which is nearly twice that many strips, and its replan then couldn't finish.
 - On a site with no obstacles, each direction that has strips counts as photographing all of it, though rounding can cost over 5% of a field that's only centimetres wide.
 - Ground under 2 cm wide may be neither photographed nor listed.
 - Ground that the outline goes around twice is part of the field, so a ring within an outline is only a hole if it runs the opposite way.
