@@ -491,6 +491,30 @@ test "a site that can't be flown is refused, and the call stays open" {
   })
 }
 
+test "a call outlasts each kind of refused site, but not a whole number with a decimal point" {
+  field = Site { ..meadow(), outline: box(0, 0, 400, 40) }
+  bow_tie: List<Point> = [at(50, 50), at(90, 90), at(90, 50), at(50, 90)]
+  with_server(() => {
+    for (site, code) in [
+      (Site { ..field, outline: bow_tie }, "bad_outline"),
+      (Site { ..field, obstacles: [bow_tie] }, "bad_obstacle"),
+      (Site { ..field, obstacles: [[at(5, 0)]] }, "launch_blocked"),
+      (Site { ..field, obstacles: List.filled(101, [at(50, 50)]) }, "too_many_obstacles"),
+      (Site { ..field, launch: Point { x: 1_000_001, y: 0 } }, "too_far"),
+      (
+        Site { ..field, outline: box(0, 0, 3_000, 3_000), picture_width_cm: 100 },
+        "too_many_strips",
+      ),
+    ] {
+      expect error_code(send("a", plan_for(site))) == code
+    }
+
+    expect ends_in(send("a", plan_for(field))) == [121_005]
+    reply = write_bytes("a", `{"type":"battery","battery":0,"seconds":900.0}` + "\n", 10s)
+    expect error_code(events_in(reply.bytes())) == "bad_request" and reply.is_closed()
+  })
+}
+
 test "a survey that can't be saved isn't opened" {
   with_server(() => {
     _ = send("a", plan)
@@ -1100,10 +1124,11 @@ test "a withdrawn flight can land after more winds, a battery report and a resta
 // The server wrote this folder when only one withdrawn flight could land. It has one survey, as
 // `recall_flight_2` leaves it.
 const one_recalled: [(Str, [u8])] = embed "../test/one_recalled/"
+const one_recalled_id = "0664a130a43cb0cc6a6a15284e3a62a9"
 
 test "a flight that could land when an earlier server saved it still can" {
   with_data(one_recalled, () => {
-    resumed = send("a", resume("0664a130a43cb0cc6a6a15284e3a62a9"))
+    resumed = send("a", resume(one_recalled_id))
     expect brief(resumed)[1..] == ["flight 1 on 0: [0, 1, 2, 3, 4, 5, 6, 7]"] + replan_for_500[1..]
     expect brief(accepted([wind(500), landed(2, 3)]))[1..] == [
       "flight 2 on 1: [8, 9, 10, 11, 12, 13, 14], landed after 3",
@@ -1200,6 +1225,126 @@ test "a flight that comes back with its number hasn't left, and pushes out none"
   with_server(() => {
     replace_first_flight(10)
     _ = accepted([wind(0), battery(0, 1_200), battery(4, 600), landed(1, 3)])
+  })
+}
+
+test "a flight can land though a later one has its path, which then can't" {
+  with_server(() => {
+    first = send("a", long_field(full_box))
+    again = flights_in(accepted([battery(0, 700), battery(0, 1_200)]))[0]
+    expect again == Flight { ..flights_in(first)[0], number: 9 }
+    power_loss()
+    start([])
+    _ = send("b", resume(id_in(first)))
+    expect error_code(send("b", flown(1))) == "no_such_flight"
+
+    expect brief(send("b", landed(1, 8))) == [
+      "withdrawn [9, 10, 11, 12]",
+      "flight 1 on 0: [0, 1, 2, 3, 4, 5, 6, 7], landed after 8",
+      "flight 10 on 1: [8, 9, 10, 11, 12, 13, 14]",
+      "flight 11 on 2: [15, 16, 17, 18, 19, 20]",
+      "flight 12 on 3: [21, 22]",
+      "done, leaving []",
+    ]
+    expect error_code(send("b", landed(1, 8))) == "already_flown"
+    expect error_code(send("b", landed(9, 0))) == "no_such_flight"
+  })
+}
+
+test "a flight can land after its battery is reported as flat, which spends that battery" {
+  with_server(() => {
+    id = id_in(send("a", long_field(full_box)))
+    expect flights_in(send("a", battery(0, 0))).map(it => (it.number, it.battery))
+      == [(5, 1), (6, 2), (7, 3), (8, 4)]
+    expect error_code(send("a", landed(1, -1))) == "bad_count"
+
+    replanned = send("a", landed(1, 8))
+    expect brief(replanned)[1..] == [
+      "flight 1 on 0: [0, 1, 2, 3, 4, 5, 6, 7], landed after 8",
+      "flight 9 on 1: [8, 9, 10, 11, 12, 13, 14]",
+      "flight 10 on 2: [15, 16, 17, 18, 19, 20]",
+      "flight 11 on 3: [21, 22]",
+      "done, leaving []",
+    ]
+
+    power_loss()
+    start([])
+    resumed = send("b", resume(id))
+    expect resumed[1..] == replanned[1..]
+    expect resumed is [:survey(opened), ..] and opened.battery_seconds[0] == 0
+    expect error_code(send("b", battery(0, 1_200))) == "battery_flown"
+  })
+}
+
+test "the flight that an earlier server kept counts as the first of its battery's ten" {
+  (reports, number, next_number) = each((9, 2, 45), (10, 5, 49))
+  with_data(one_recalled, () => {
+    _ = send("a", resume(one_recalled_id))
+    expect error_code(send("a", landed(3, 0))) == "no_such_flight"
+    _ = accepted(List.filled_by(reports, i => battery(1, if i % 2 == 0 { 700 } else { 1_200 })))
+    power_loss()
+    start([])
+    _ = send("b", resume(one_recalled_id))
+    if reports == 10 {
+      expect error_code(send("b", landed(2, 3))) == "no_such_flight"
+    }
+
+    expect brief(send("b", landed(number, 3)))[2..] == [
+      "flight {next_number} on 2: [11, 12, 13, 14, 15]",
+      "flight {next_number + 1} on 3: [16, 17, 18, 19]",
+      "flight {next_number + 2} on 4: [20, 21, 22]",
+      "done, leaving []",
+    ]
+  })
+}
+
+test "the flight that an earlier server kept can land in a wind of exactly the airspeed" {
+  with_data(one_recalled, () => {
+    _ = send("a", resume(one_recalled_id))
+    grounded = send("a", `{"type":"wind","wind":{"to_east_cm_s":600,"to_north_cm_s":-800}}`)
+    expect flights_in(grounded).is_empty() and is_out_of_range_from(8, grounded)
+    power_loss()
+    start([])
+    _ = send("b", resume(one_recalled_id))
+
+    after_landing = send("b", landed(2, 3))
+    expect flights_in(after_landing).map(it => (it.number, it.strips_flown)) == [(2, 3)]
+    expect is_out_of_range_from(11, after_landing)
+    expect brief(send("b", wind(0))) == [
+      "withdrawn []",
+      "flight 9 on 2: [11, 12, 13, 14, 15, 16, 17]",
+      "flight 10 on 3: [18, 19, 20, 21, 22]",
+      "done, leaving []",
+    ]
+  })
+}
+
+// Two servers wrote this folder. The first let only one withdrawn flight land, and the second let
+// ten on each battery. It has four surveys of the long field, with flight 1 marked. Each was
+// stopped after the first flight of its last replan.
+const mid_replan: [(Str, [u8])] = embed "../test/mid_replan/"
+
+test "a replan that an earlier server began ends with the same numbers, and the same can land" {
+  (id, numbers, able_to_land) = each<(Text, List<Int>, List<Int>)>(
+    // The first server took a wind of 5 m/s.
+    ("0664a263f9f0e0b14c1beb59984fcc5b", [1, 5, 6, 7, 8], [2, 5, 6, 7, 8]),
+    // The first server took a report about the spare battery.
+    ("0664a263fa0468af98b8d95ac9d769c4", [1, 2, 3, 4], [2, 3, 4]),
+    // The first server took that wind, and the second a report that battery 3 is short.
+    ("0664a130a43cb0cc6a6a15284e3a62a9", [1, 5, 6, 9, 10], [2, 5, 6, 7, 8, 9, 10]),
+    // The second server took both.
+    ("0664a263fb19c0273a3faf2eabd09579", [1, 5, 6, 9, 10], [2, 3, 4, 5, 6, 7, 8, 9, 10]),
+  )
+  with_data(mid_replan, () => {
+    expect flights_in(send("a", resume(id))).map(it => it.number) == numbers
+
+    // The count is only looked at if the flight could land, and a refusal changes nothing.
+    for number in 2..=11 {
+      expect error_code(send("a", landed(number, -1)))
+        == if able_to_land.has(number) { "bad_count" } else { "no_such_flight" }
+    }
+
+    _ = accepted([landed(2, 3)])
   })
 }
 
@@ -1532,6 +1677,23 @@ test "a strip is flown from the end that has room for nearly all of its run-up, 
     events = send("a", fenced_field(east_fence))
     expect approaches_in(events) == List.filled_by(4, strip => (strip, from))
     expect ends_in(events) == [end_ms]
+  })
+}
+
+test "whether a run-up is enough goes by its whole metres" {
+  (hedge, route, end_ms) = each(
+    (-1_790, "(0, 0), (42500, 1000), (40000, 1000), (0, 1000) s0, (0, 0)", 118_015),
+    (-1_810, "(0, 0), (-1300, 1000), (0, 1000), (40000, 1000) s0, (0, 0)", 114_956),
+  )
+  with_server(() => {
+    site = Site {
+      ..with_run_up(400, 20),
+      obstacles: hedges([hedge], -5_000, 15_000),
+      drone: Drone { run_up_cm: 2_500 },
+    }
+
+    events = send("a", plan_for(site))
+    expect route_in(events) == route and ends_in(events) == [end_ms]
   })
 }
 

@@ -1,0 +1,1 @@
+jkX»“ќMЈ3Хеaр°Э≠fу†≥“в(он–пnЋпаЪ
