@@ -1,6 +1,6 @@
-// The route of one flight, and the check that decides whether it may be flown. The check is exact,
-// and shares none of the planner's arithmetic.
-import ./drone { BatterySeconds, FlightMs }
+// The route of one flight, and the checks that decide whether it may be flown. They're exact, and
+// share none of the planner's arithmetic.
+import ./drone { BatterySeconds, Drone, FlightMs }
 import ./geometry { Point, Segment }
 import ./site { Site }
 
@@ -37,29 +37,34 @@ pub fn leg_to(route: [Waypoint], i: Int) -> Segment {
   Segment { from: route[i - 1].at, to: route[i].at }
 }
 
-pub fn is_safe(site: Site, battery: BatterySeconds, route: [Waypoint]) -> Bool {
-  claim if result { gets_home(site, battery, route) }
+// Returns whether the route is safe on a battery that's long enough for it.
+pub fn is_safe(site: Site, route: [Waypoint]) -> Bool {
+  claim if result { gets_home(site, route) }
   claim if result { avoids_obstacles(site, route) }
 
   route.size >= 2
     and is_round_trip(site, route)
-    and is_on_time(site, battery, route)
+    and is_on_time(site, route)
     and is_clear(site, route)
+}
+
+pub fn fits_battery(drone: Drone, battery: BatterySeconds, route: [Waypoint]) -> Bool {
+  claim if result { keeps_reserve(drone, battery, route) }
+
+  route.last() is some(last) and last.ms <= drone.landing_deadline_ms(battery)
 }
 
 fn is_round_trip(site: Site, route: [Waypoint]) -> Bool {
   route.first()?.at == site.launch and route.last()?.at == site.launch
 }
 
-fn is_on_time(site: Site, battery: BatterySeconds, route: [Waypoint]) -> Bool {
+fn is_on_time(site: Site, route: [Waypoint]) -> Bool {
   require route.size >= 2
 
-  route[0].ms >= 1_000 * site.drone.takeoff_seconds
-    and route[route.size - 1].ms <= site.drone.landing_deadline_ms(battery)
-    and every i in 1..route.size {
-      route[i].ms >= route[i - 1].ms
-        and site.drone.can_fly(site.wind, leg_to(route, i), route[i].ms - route[i - 1].ms)
-    }
+  route[0].ms >= 1_000 * site.drone.takeoff_seconds and every i in 1..route.size {
+    route[i].ms >= route[i - 1].ms
+      and site.drone.can_fly(site.wind, leg_to(route, i), route[i].ms - route[i - 1].ms)
+  }
 }
 
 fn is_clear(site: Site, route: [Waypoint]) -> Bool {
@@ -82,18 +87,23 @@ fn is_clear_of(corners: [Point], clearance: geometry.Clearance, route: [Waypoint
 
 // ## What safe means
 
-// The flight goes from the launch point back to it, no leg needs more than the drone's airspeed,
-// and the reserve is still in the battery after landing.
-pub spec fn gets_home(site: Site, battery: Int, route: [Waypoint]) -> Bool {
+// The flight goes from the launch point back to it, and no leg needs more than the drone's
+// airspeed.
+pub spec fn gets_home(site: Site, route: [Waypoint]) -> Bool {
   if route.size < 2 { return false }
 
   (first, last) = (route[0], route[route.size - 1])
-  left_ms = 1_000 * battery - last.ms - 1_000 * site.drone.landing_seconds
   first.at == site.launch
     and last.at == site.launch
     and first.ms >= 1_000 * site.drone.takeoff_seconds
-    and 100 * left_ms >= site.drone.reserve_percent * 1_000 * battery
     and every i in 1..route.size { is_within_airspeed(site, route[i - 1], route[i]) }
+}
+
+// The reserve is still in the battery after landing.
+pub spec fn keeps_reserve(drone: Drone, battery: Int, route: [Waypoint]) -> Bool {
+  last = route.last() else return false
+  left_ms = 1_000 * battery - last.ms - 1_000 * drone.landing_seconds
+  100 * left_ms >= drone.reserve_percent * 1_000 * battery
 }
 
 // Velocity through the air is velocity over the ground, less the wind's. All three are multiplied
@@ -134,8 +144,8 @@ pub spec fn stays_outside(site: Site, route: [Waypoint]) -> Bool {
 }
 
 // A route that starts outside the obstacles could only get into one by touching its outline.
-pub proof fn safe_route_stays_outside(site: Site, battery: BatterySeconds, route: [Waypoint]) {
-  require site.has_clear_launch(), is_safe(site, battery, route)
+pub proof fn safe_route_stays_outside(site: Site, route: [Waypoint]) {
+  require site.has_clear_launch(), is_safe(site, route)
   claim stays_outside(site, route)
 
   prove every corners in site.obstacles {

@@ -2,7 +2,7 @@
 // planner proposes, the claims below hold for every survey that's saved or sent.
 import json { Json }
 import server/store
-import ./drone { BatterySeconds, Wind, max_battery_seconds }
+import ./drone { BatterySeconds, Wind }
 import ./geometry { Segment }
 import ./refusal { Refusal }
 import ./route { Waypoint }
@@ -42,13 +42,9 @@ fn Flight.has_path(self, battery: Int, waypoints: [Waypoint]) -> Bool {
   @battery == battery and route.path(@route) == route.path(waypoints)
 }
 
-spec fn Flight.is_sound(self, site: Site, seconds: BatterySeconds, strips: [Segment]) -> Bool {
-  route.is_safe(site.in_wind(@wind_at(site)), seconds, @route) and follows_strips(@route, strips)
-}
-
-// A flight that's reported as landed needn't fit what its battery has since been said to hold.
-spec fn Flight.seconds_to_fit(self, held: BatterySeconds) -> BatterySeconds {
-  if @strips_flown is none { held } else { max_battery_seconds }
+// The flight is safe in its own wind, and its route has only whole strips.
+spec fn Flight.is_sound(self, site: Site, strips: [Segment]) -> Bool {
+  route.is_safe(site.in_wind(@wind_at(site)), @route) and follows_strips(@route, strips)
 }
 
 spec fn Flight.repeats(self, other: Flight) -> Bool {
@@ -84,10 +80,13 @@ pub type Survey {
   // An earlier server kept just one of those, here. It joins them when the next plan is finished.
   recalled: Flight? = none,
 }
-  // Every flight is safe on its battery, in its own wind, and its route has only whole strips.
+  // Every flight is sound and fits its battery, except that one that's reported as landed needn't
+  // fit what its battery has since been said to hold.
   claim every flight in @flights {
     0 <= flight.battery < @batteries.size
-      and flight.is_sound(@site, flight.seconds_to_fit(@batteries[flight.battery]), @strips)
+      and flight.is_sound(@site, @strips)
+      and (flight.strips_flown is not none
+        or route.fits_battery(@site.drone, @batteries[flight.battery], flight.route))
   }
 
   // Until it's flown, that's the wind that was last reported, and all of those strips are its own.
@@ -249,14 +248,15 @@ pub fn Survey.accepts(self, battery: Int, waypoints: [Waypoint]) -> Bool {
     and not @is_grounded()
     and 0 <= battery < @batteries.size
     and not @is_in_use(battery)
-    and @is_flyable(@wind(), @batteries[battery], waypoints)
+    and route.fits_battery(@site.drone, @batteries[battery], waypoints)
+    and @is_flyable(@wind(), waypoints)
     and waypoints.all(it => it.strip is not some(strip) or not @is_assigned(strip))
 }
 
 // The route is safe, and has only whole strips, once each.
-fn Survey.is_flyable(self, wind: Wind, seconds: BatterySeconds, waypoints: [Waypoint]) -> Bool {
+fn Survey.is_flyable(self, wind: Wind, waypoints: [Waypoint]) -> Bool {
   @site.has_clear_launch()
-    and route.is_safe(@site.in_wind(wind), seconds, waypoints)
+    and route.is_safe(@site.in_wind(wind), waypoints)
     and follows_strips(waypoints, @strips)
     and waypoints.all(waypoint => {
       strip = waypoint.strip else return true
@@ -280,7 +280,7 @@ pub fn Survey.add_flight(edit self, battery: Int, waypoints: List<Waypoint>) {
   }
 
   if not @accepts(battery, waypoints) { panic("the planner proposed a flight that breaks a rule") }
-  proof route.safe_route_stays_outside(@current_site(), @batteries[battery], waypoints)
+  proof route.safe_route_stays_outside(@current_site(), waypoints)
 
   // The new flight has each of its strips once, and no other flight has them.
   prove every strip in 0..@strips.size {
@@ -518,12 +518,11 @@ fn Survey.take_back(edit self, landed: Flight) {
   claim @flights == old @flights + [landed]
 
   wind = landed.wind_at(@site)
-  if not (0 <= landed.battery < @batteries.size
-      and @is_flyable(wind, max_battery_seconds, landed.route)) {
+  if not (0 <= landed.battery < @batteries.size and @is_flyable(wind, landed.route)) {
     panic("a flight that had left the plan breaks a rule")
   }
 
-  proof route.safe_route_stays_outside(@site.in_wind(wind), max_battery_seconds, landed.route)
+  proof route.safe_route_stays_outside(@site.in_wind(wind), landed.route)
   prove every strip: Int {
     landed.own_part().count(it => it.strip == strip) <= landed.route.count(it => it.strip == strip)
   }
@@ -626,11 +625,15 @@ proof fn one_on_each_battery(flights: [Flight], flight: Flight) {
 pub proof fn every_flight_is_safe(survey: Survey) {
   claim every flight in survey.flights {
     wind = if flight.is_flown { flight.wind_at(survey.site) } else { survey.wind() }
-    held = survey.batteries[flight.battery]
-    seconds = if flight.is_flown { flight.seconds_to_fit(held) } else { held }
-    route.gets_home(survey.site.in_wind(wind), seconds, flight.route)
+    route.gets_home(survey.site.in_wind(wind), flight.route)
       and route.avoids_obstacles(survey.site, flight.route)
       and flies_its_strips(flight.route, survey.strips)
+  }
+
+  claim every flight in survey.flights {
+    has_landed = flight.is_flown and flight.strips_flown is not none
+    has_landed
+      or route.keeps_reserve(survey.site.drone, survey.batteries[flight.battery], flight.route)
   }
 }
 
