@@ -1,12 +1,12 @@
 import random
-import ./drone { Drone, Wind }
+import ./drone { Batteries, Drone, Wind }
 import ./geometry { Point }
 import ./model
 import ./pilots { Pilots }
 import ./samples {
   at, awkward_outline, box, hedged, meadow, random_hedged_site, random_site, random_wooded_site,
 }
-import ./survey { Batteries, Survey }
+import ./survey { Survey }
 
 fn chosen(site: Site, battery: BatterySeconds = 1_200) -> Candidate {
   best(Frozen.of(Airspace(site)), battery) else panic("there are too many strips")

@@ -2,9 +2,13 @@
 import ./geometry { Clearance, RunUpLength, Segment }
 
 pub const max_battery_seconds = 4 * 60 * 60
+pub const max_batteries = 100
 
 pub type BatterySeconds = Int where 0 <= it <= max_battery_seconds
 pub type FlightMs = Int where 0 <= it <= 1_000 * max_battery_seconds
+
+pub type Batteries = List<BatterySeconds>
+  where 1 <= it.size <= max_batteries, "must have 1 to 100 batteries"
 
 type Airspeed = Int where 100 <= it <= 5_000
 type WindSpeed = Int where -5_000 <= it <= 5_000

@@ -7,13 +7,14 @@ import server/scenarios {
   start, write_bytes, write_bytes_until, write_file,
 }
 import ./airspace { Airspace }
-import ./drone { Drone, Wind }
+import ./drone { Batteries, Drone, Wind }
+import ./flight { Flight, Reason, Unreachable }
 import ./geometry { Point }
 import ./planner { Planner }
 import ./protocol { Event, Request }
 import ./samples { at, box, calm, hedged, meadow }
 import ./site { Site }
-import ./survey { Batteries, Flight, Survey }
+import ./survey { Survey }
 import ./sweep
 
 with scenarios
@@ -871,7 +872,7 @@ test "strips are out of range in a gale, and are planned again once it's calm" {
     (_, in_gale) = replan_long_field(full_box, wind(900))
     expect in_gale is [:replan(_), :done(done)]
       and done.unreachable.map(it => (it.strip, it.reason))
-        == List.filled_by(15, i => (8 + i, survey.Reason.out_of_range))
+        == List.filled_by(15, i => (8 + i, Reason.out_of_range))
     expect brief(send("a", wind(0))) == [
       "withdrawn []",
       "flight 5 on 1: [8, 9, 10, 11, 12, 13, 14]",
@@ -1354,7 +1355,7 @@ test "a replan that an earlier server began ends with the same numbers, and the 
 fn is_out_of_range_from(first: Int, events: [Event]) -> Bool {
   events.last() is some(:done(done))
     and done.unreachable.map(it => (it.strip, it.reason))
-      == List.filled_by(23 - first, i => (first + i, survey.Reason.out_of_range))
+      == List.filled_by(23 - first, i => (first + i, Reason.out_of_range))
 }
 
 test "a gale grounds the survey, through other reports and a restart, until it's calm" {
@@ -1392,7 +1393,7 @@ test "a strip that's blocked is still blocked in a gale" {
     expect brief(before).last() == "done, leaving [2, 5]"
     expect send("a", wind(-5_000)) is [:replan(_), :done(done)]
       and done.unreachable.map(it => it.reason)
-        == List.filled_by(9, i => if i is 2 | 5 { :blocked } else { survey.Reason.out_of_range })
+        == List.filled_by(9, i => if i is 2 | 5 { :blocked } else { Reason.out_of_range })
   })
 }
 
@@ -1588,7 +1589,7 @@ test "a strip that carries straight on from the last has no run-up" {
 test "a strip is out of range if its run-up doesn't fit the battery" {
   with_server(() => {
     expect send("a", plan_for(with_run_up(400, 20), [197])) is [:survey(_), :done(done)]
-      and done.unreachable == [survey.Unreachable { strip: 0, reason: :out_of_range }]
+      and done.unreachable == [Unreachable { strip: 0, reason: :out_of_range }]
     replanned = send("a", battery(0, 198))
     expect brief(replanned) == ["withdrawn []", "flight 1 on 0: [0]", "done, leaving []"]
     expect ends_in(replanned) == [118_178]

@@ -1,11 +1,12 @@
 // A slow, plain account of the rules, for the tests to judge the real code by. It calls none of
 // that code, and works in floats where the code is exact.
 import ./drone { Wind }
+import ./flight { Flight, Reason }
 import ./geometry { Point, Segment }
 import ./pilots { Pilots, Verdict }
 import ./route { Waypoint }
 import ./site { Site }
-import ./survey { Flight, Reason, Survey }
+import ./survey { Survey }
 
 pub data Spot { x: F64, y: F64 }
 

@@ -1,7 +1,8 @@
 // Works out what one tablet has yet to be told about its survey.
 import ./drone { Wind }
+import ./flight { Flight }
 import ./protocol { Done, Event, Flown, Opened, Replan }
-import ./survey { Flight, Survey }
+import ./survey { Survey }
 
 pub type Told {
   has_strips: Bool = false,

@@ -1,7 +1,7 @@
 import ./drone { BatterySeconds, Wind }
+import ./flight { Flight, Unreachable }
 import ./planner { Planner }
 import ./samples { meadow }
-import ./survey { Flight, Unreachable }
 import ./sweep
 
 // What a tablet holds, if it follows the events as README.md says.

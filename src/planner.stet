@@ -3,10 +3,11 @@
 // that still lets it get home.
 import ./airspace { Access, Airspace, RunUp }
 import ./drone { FlightMs, Wind }
+import ./flight { Reason }
 import ./geometry { Point, Segment }
 import ./plane
 import ./route { Waypoint }
-import ./survey { Reason, Survey }
+import ./survey { Survey }
 
 // Finding a way is slow among obstacles, so only this many passes are tried for each join, unless
 // none of them fits.

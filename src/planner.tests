@@ -1,6 +1,7 @@
 import math { tau }
 import random
-import ./drone { Wind }
+import ./drone { Batteries, Wind }
+import ./flight { Flight }
 import ./geometry { RunUpLength }
 import ./model
 import ./pilots { Pilots }
@@ -9,7 +10,6 @@ import ./samples {
   random_wooded_site, with_any_run_up,
 }
 import ./site { Site }
-import ./survey { Batteries, Flight }
 import ./sweep
 
 fn finish_planning(edit survey: Survey) {

@@ -1,10 +1,10 @@
 // The messages of a call. Each is one line of JSON, whose "type" says which it is.
 import json { Json }
-import ./drone { BatterySeconds, Wind }
+import ./drone { Batteries, BatterySeconds, Wind }
+import ./flight { Flight, Unreachable }
 import ./geometry { Segment }
 import ./refusal { Refusal }
 import ./site { Site }
-import ./survey { Batteries, Flight, Unreachable }
 
 pub const max_line_size = 128 << 10
 

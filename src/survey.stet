@@ -1,62 +1,16 @@
 // The plan for one field. Other modules can change it only through its methods, so whatever the
 // planner proposes, the claims below hold for every survey that's saved or sent.
-import json { Json }
 import server/store
-import ./drone { BatterySeconds, Wind }
+import ./drone { Batteries, BatterySeconds, Wind, max_batteries }
+import ./flight { Flight, Reason, Unreachable, follows_strips }
 import ./geometry { Segment }
 import ./refusal { Refusal }
 import ./route { Waypoint }
 import ./site { Site }
 import ./timing
 
-pub const max_batteries = 100
-
 // Of the flights that have left the plan, so many on each battery can still land.
 const max_departed = 10
-
-pub type Batteries = List<BatterySeconds>
-  where 1 <= it.size <= max_batteries, "must have 1 to 100 batteries"
-
-// Batteries and strips are known by their positions, from 0. Flights are numbered from 1.
-pub data Flight {
-  number: Int,
-  battery: Int,
-  is_flown: Bool = false,
-  strips_flown: Int? = none,  // only if it was reported as landed
-  wind: Wind? = none,         // the one that the route's times are for
-  route: List<Waypoint>,
-}
-
-pub Flight is Json  // The tablet is sent all of it.
-
-// A flight has no wind only if it was saved before the wind could change, so it's for the site's.
-pub fn Flight.wind_at(self, site: Site) -> Wind { @wind else site.wind }
-
-// The part of the route whose strips are the flight's own. If it landed early, it gave up the rest.
-fn Flight.own_part(self) -> [Waypoint] {
-  if @strips_flown is some(count) { route.first_part(@route, count) } else { @route }
-}
-
-// A flight is known by its battery and its path, since its times depend on the wind.
-fn Flight.has_path(self, battery: Int, waypoints: [Waypoint]) -> Bool {
-  @battery == battery and route.path(@route) == route.path(waypoints)
-}
-
-// The flight is safe in its own wind, and its route has only whole strips.
-spec fn Flight.is_sound(self, site: Site, strips: [Segment]) -> Bool {
-  route.is_safe(site.in_wind(@wind_at(site)), @route) and follows_strips(@route, strips)
-}
-
-spec fn Flight.repeats(self, other: Flight) -> Bool {
-  @battery == other.battery and route.path(@route) == route.path(other.route)
-}
-
-pub type Reason =
-  | blocked           // It's within an obstacle's clearance, or there's no way to it.
-  | out_of_range      // None of the batteries could photograph it and get home.
-  | out_of_batteries  // Those that could are needed for other strips.
-
-pub data Unreachable { strip: Int, reason: Reason }
 
 pub type Survey {
   pub readonly site: Site,  // with the wind that it had at first
@@ -195,18 +149,6 @@ spec fn are_numbered(flights: [Flight], last_number: Int) -> Bool {
   every flight in flights {
     1 <= flight.number <= last_number
       and every other in flights { other.number != flight.number or other.repeats(flight) }
-  }
-}
-
-// A strip may be flown in either direction.
-fn follows_strips(waypoints: [Waypoint], strips: [Segment]) -> Bool {
-  every i in 0..waypoints.size {
-    match waypoints[i].strip {
-      some(id) => i > 0
-        and strips.get(id) is some(strip)
-        and strip.joins(waypoints[i - 1].at, waypoints[i].at)
-      none => true
-    }
   }
 }
 
