@@ -1,5 +1,7 @@
 // The plan for one field. Other modules can change it only through its methods, so whatever the
 // planner proposes, the claims below hold for every survey that's saved or sent.
+part survey_v1
+
 import server/store
 import ./drone { Batteries, BatterySeconds, Wind, max_batteries }
 import ./flight { Flight, Reason, Unreachable, follows_strips }
@@ -10,7 +12,14 @@ import ./site { Site }
 import ./timing
 
 // Of the flights that have left the plan, so many on each battery can still land.
-const max_departed = 10
+const max_kept = 10
+
+// A flight that a report took out of the plan, as it was last sent. It may have been flown anyway.
+data Withdrawn {
+  flight: Frozen<Flight>,  // There can be ten plans' worth, so copies of a survey share them.
+  replan: Size,            // the one that withdrew it, and may yet put it back
+  can_land: Bool = true,   // false only in a replan that an earlier server began
+}
 
 pub type Survey {
   pub readonly site: Site,  // with the wind that it had at first
@@ -23,16 +32,7 @@ pub type Survey {
   pub readonly replans: Size = 0,
   reported_wind: Wind? = none,
   last_number: Size = 0,
-  withdrawn: List<Flight> = [],  // by the replan that's under way
-
-  // The flights that have left the plan, as they were last sent, with the latest to leave last. Any
-  // of them may have been flown anyway. There can be ten plans' worth, so copies of the survey
-  // share them, and a route here is only checked again if it lands, and not whenever the store
-  // reads it.
-  departed: List<Frozen<Flight>> = [],
-
-  // An earlier server kept just one of those, here. It joins them when the next plan is finished.
-  recalled: Flight? = none,
+  withdrawn: List<Withdrawn> = [],  // with the latest last, and none that has been put back
 }
   // Every flight is sound and fits its battery, except that one that's reported as landed needn't
   // fit what its battery has since been said to hold.
@@ -58,7 +58,7 @@ pub type Survey {
 
   // Every number has been issued, and one that's withdrawn can only go back to the same flight.
   // allow(slow-guard): there are about a dozen for each battery at most.
-  claim are_numbered(@flights + @withdrawn + with_recalled(@recalled, @departed), @last_number)
+  claim are_numbered(@flights + flights_of(@withdrawn), @last_number)
 
   // No strip is assigned twice. Once the plan is complete, just the others are listed, once each.
   // allow(slow-guard): only the store reads a Survey, and a sweep has 2,000 strips at most.
@@ -70,11 +70,11 @@ pub type Survey {
 
   // A flight that was sent is only forgotten once its battery is spent, or ten others have left it.
   claim every method {
-    every flight in old @flights + (old self).gone() {
+    every flight in old @flights + (old self).kept() {
       @flights.any(it => it.number == flight.number)
-        or @gone().has(flight)
+        or @kept().has(flight)
         or @is_spent(flight.battery)
-        or @departed.count(it => it.battery == flight.battery) >= max_departed
+        or @kept().count(it => it.battery == flight.battery) >= max_kept
     }
   }
 
@@ -106,8 +106,6 @@ pub type Survey {
     if stays_outside(old self) { stays_outside(self) }
   }
 
-pub Survey is store.Row
-
 pub fn Survey.new(
   site: Site,
   bearing_degrees: Int,
@@ -129,21 +127,13 @@ pub spec fn stays_outside(survey: Survey) -> Bool {
   every flight in survey.flights { route.stays_outside(survey.site, flight.route) }
 }
 
-spec fn with_recalled(recalled: Flight?, departed: [Frozen<Flight>]) -> [Flight] {
-  flights = departed.map(it => it.value)
-  if recalled is some(flight) { [flight] + flights } else { flights }
-}
+spec fn flights_of(withdrawn: [Withdrawn]) -> [Flight] { withdrawn.map(it => it.flight.value) }
 
-spec fn Survey.gone(self) -> [Flight] { with_recalled(@recalled, @departed) }
-
-// The flights that have left the plan, and can still be reported as landed.
-fn Survey.able_to_land(self) -> List<Frozen<Flight>> {
-  all = if @recalled is some(flight) { [Frozen.of(flight)] + @departed } else { @departed }
-  all.filter(it => not @is_spent(it.battery))
-}
+// The flights that are kept in case they're reported as landed.
+spec fn Survey.kept(self) -> [Flight] { flights_of(@withdrawn.filter(it => it.can_land)) }
 
 // The flights whose numbers are in the plan, or may come back to it.
-spec fn Survey.numbered(self) -> [Flight] { @flights + @withdrawn + @gone() }
+spec fn Survey.numbered(self) -> [Flight] { @flights + flights_of(@withdrawn) }
 
 spec fn are_numbered(flights: [Flight], last_number: Int) -> Bool {
   every flight in flights {
@@ -169,6 +159,10 @@ pub fn Survey.is_in_use(self, battery: Int) -> Bool { @flights.any(it => it.batt
 
 fn Survey.is_spent(self, battery: Int) -> Bool {
   @flights.any(it => it.is_flown and it.battery == battery)
+}
+
+fn Survey.may_land(self, withdrawn: Withdrawn) -> Bool {
+  withdrawn.can_land and not @is_spent(withdrawn.flight.battery)
 }
 
 // Returns whether any of a flight's first so many strips is a flown flight's own.
@@ -214,11 +208,12 @@ pub fn Survey.add_flight(edit self, battery: Int, waypoints: List<Waypoint>) {
     and added.battery == battery
     and added.route == waypoints
     and not added.is_flown
-    and @departed == (old @departed).filter(it => it.number != added.number)
+    and @withdrawn == (old @withdrawn).filter(it => it.flight.number != added.number)
 
   // A flight that a replan leaves on its path keeps its number, since it may be in the air already.
-  claim if (old @withdrawn).first_where(it => it.has_path(battery, waypoints)) is some(same) {
-    @flights.last()?.number == same.number
+  spec just_withdrawn = (old @withdrawn).filter(it => it.replan == old @replans)
+  claim if just_withdrawn.last_where(it => it.flight.has_path(battery, waypoints)) is some(same) {
+    @flights.last()?.number == same.flight.number
   }
 
   if not @accepts(battery, waypoints) { panic("the planner proposed a flight that breaks a rule") }
@@ -229,20 +224,28 @@ pub fn Survey.add_flight(edit self, battery: Int, waypoints: List<Waypoint>) {
     waypoints.count(it => it.strip == strip) <= if @is_assigned(strip) { 0 } else { 1 }
   }
 
-  same = @withdrawn.first_where(it => it.has_path(battery, waypoints))
-  number = same?.number else (@last_number + 1)
+  same =
+    @withdrawn.last_where(it => it.replan == @replans and it.flight.has_path(battery, waypoints))
+  number = same?.flight.number else (@last_number + 1)
   @last_number = max(@last_number, number)
   @flights.push(Flight { number, battery, wind: @wind(), route: waypoints })
-  @departed.retain(it => it.number != number)
+  @withdrawn.retain(it => it.flight.number != number)
 }
 
-// Lists every strip that no flight has. `reasons` has one for each of the survey's strips.
+// Ends the plan, and lists every strip that no flight has. `reasons` has one for each of the
+// survey's strips.
 pub fn Survey.finish(edit self, reasons: [Reason]) {
   require reasons.size == @strips.size
   claim @is_complete and @flights == old @flights and @batteries == old @batteries
   claim @replans == old @replans and @wind() == (old self).wind()
-  claim @departed == last_on_each_battery((old self).able_to_land())
+  claim @withdrawn == last_on_each_battery((old @withdrawn).filter(it => @may_land(it)))
 
+  @forget_surplus()
+  @unreachable = @unassigned(reasons)
+  @is_complete = true
+}
+
+fn Survey.unassigned(self, reasons: [Reason]) -> List<Unreachable> {
   var left = List<Unreachable>()
   for strip, reason in reasons {
     invariant every id in 0..@strips.size {
@@ -252,46 +255,39 @@ pub fn Survey.finish(edit self, reasons: [Reason]) {
     if not @is_assigned(strip) { left.push(Unreachable { strip, reason }) }
   }
 
-  @unreachable = left
-  @is_complete = true
-  @withdrawn.clear()
-
-  // This waits until now, since a flight that was withdrawn might have come back.
-  able = @able_to_land()
-  prove every flight in (old self).gone() {
-    @is_spent(flight.battery) or able.has(Frozen.of(flight))
-  }
-
-  prove every flight in able { (old self).gone().has(flight.value) }
-  @departed = last_on_each_battery(able)
-  @recalled = none
-  prove every flight in @departed { with_recalled(none, @departed).has(flight.value) }
+  left
 }
 
-fn last_on_each_battery(flights: [Frozen<Flight>]) -> List<Frozen<Flight>> {
-  claim every flight in result { flights.has(flight) }
+// Forgets the withdrawn flights that can no longer land. This waits for the end of a replan, since
+// a flight that's put back doesn't count toward its battery's limit.
+fn Survey.forget_surplus(edit self) {
+  @withdrawn = last_on_each_battery(@withdrawn.filter(it => @may_land(it)))
+}
+
+fn last_on_each_battery(all: [Withdrawn]) -> List<Withdrawn> {
+  claim every it in result { all.has(it) }
   claim every battery: Int {
-    result.filter(it => it.battery == battery)
-      == flights.filter(it => it.battery == battery).last_items(max_departed)
+    result.filter(it => it.flight.battery == battery)
+      == all.filter(it => it.flight.battery == battery).last_items(max_kept)
   }
 
-  claim every flight in flights {
-    result.has(flight) or result.count(it => it.battery == flight.battery) >= max_departed
+  claim every one in all {
+    result.has(one) or result.count(it => it.flight.battery == one.flight.battery) >= max_kept
   }
 
-  var kept = List<Frozen<Flight>>()
-  for i, flight in reverse flights {
-    invariant every it in kept { flights.has(it) }
+  var kept = List<Withdrawn>()
+  for i, one in reverse all {
+    invariant every it in kept { all.has(it) }
     invariant every battery: Int {
-      kept.filter(it => it.battery == battery)
-        == flights[i..].filter(it => it.battery == battery).last_items(max_departed)
+      kept.filter(it => it.flight.battery == battery)
+        == all[i..].filter(it => it.flight.battery == battery).last_items(max_kept)
     }
 
-    invariant every later in flights[i..] {
-      kept.has(later) or kept.count(it => it.battery == later.battery) >= max_departed
+    invariant every later in all[i..] {
+      kept.has(later) or kept.count(it => it.flight.battery == later.flight.battery) >= max_kept
     }
 
-    if kept.count(it => it.battery == flight.battery) < max_departed { kept.insert(0, flight) }
+    if kept.count(it => it.flight.battery == one.flight.battery) < max_kept { kept.insert(0, one) }
   }
 
   kept
@@ -379,6 +375,7 @@ pub fn Survey.report_wind(edit self, wind: Wind) {
   if @is_grounded() { return }
   flight = next else return
   proof keeping_one_adds_nothing(old @flights, flight)
+  proof one_on_each_battery(old @flights, flight)
   prove (flown + [flight]).count(it => it.battery == flight.battery) <= 1
   if timing.retimed(@current_site(), @batteries[flight.battery], flight.route) is some(waypoints) {
     @add_flight(flight.battery, waypoints)
@@ -389,7 +386,8 @@ pub fn Survey.report_wind(edit self, wind: Wind) {
 // plan, the first flight that's still unflown stays. The others are withdrawn.
 pub fn Survey.report_landing(edit self, number: Int, strips_flown: Int) fails Refusal {
   spec planned = (old @flights).first_where(it => it.number == number)
-  spec sent = planned else (old self).able_to_land().first_where(it => it.number == number)?.value
+  spec sent = planned else (old self).kept()
+    .first_where(it => it.number == number and not (old self).is_spent(it.battery))
 
   claim match sent {
     none => fails :no_such_flight
@@ -419,8 +417,8 @@ pub fn Survey.report_landing(edit self, number: Int, strips_flown: Int) fails Re
   position = @flights.find_where(it => it.number == number)
   flight = match position {
     some(i) => @flights[i]
-    none =>
-      @able_to_land().first_where(it => it.number == number)?.value else fail Refusal.no_such_flight
+    none => @withdrawn.first_where(it => it.flight.number == number and @may_land(it))?.flight.value
+      else fail Refusal.no_such_flight
   }
 
   if flight.is_flown { fail Refusal.already_flown }
@@ -433,7 +431,7 @@ pub fn Survey.report_landing(edit self, number: Int, strips_flown: Int) fails Re
   }
 
   spec before = flight
-  prove if position is none { @gone().has(before) }
+  prove if position is none { @kept().has(before) }
   prove @numbered().has(flight) and flight.repeats(landed)
 
   @reopen()
@@ -445,7 +443,7 @@ pub fn Survey.report_landing(edit self, number: Int, strips_flown: Int) fails Re
   } else {
     // The flights that were planned without it may have its battery and its strips, so none stays.
     @withdraw_unflown(keeps_next: false)
-    prove @gone().has(before) and @numbered().has(before)
+    prove @kept().has(before) and @numbered().has(before)
     @take_back(landed)
   }
 }
@@ -486,12 +484,7 @@ fn Survey.reopen(edit self) {
 // Takes out the flights that haven't been flown, so that their strips are planned again.
 fn Survey.withdraw_unflown(edit self, keeps_next: Bool) {
   require not @is_complete
-  claim identical(self, Survey {
-    ..old self,
-    flights: @flights,
-    withdrawn: @withdrawn,
-    departed: @departed,
-  })
+  claim identical(self, Survey { ..old self, flights: @flights, withdrawn: @withdrawn })
 
   spec flown = (old @flights).filter(it => it.is_flown)
   claim match (old self).next_flight() {
@@ -499,36 +492,22 @@ fn Survey.withdraw_unflown(edit self, keeps_next: Bool) {
     else => @flights == flown
   }
 
-  claim every flight in @withdrawn { (old @flights).has(flight) or (old @withdrawn).has(flight) }
-  claim @gone() == (old self).gone() + (old @flights).filter(it => not @flights.has(it))
-  claim every flight in (old self).gone() { @gone().has(flight) }
+  claim @withdrawn
+    == old @withdrawn + (old @flights)
+      .filter(it => not @flights.has(it))
+      .map(it => Withdrawn { flight: Frozen.of(it), replan: @replans })
 
-  // The next flight gets its number back if it's planned again.
-  claim if (old self).next_flight() is some(next) {
-    @withdrawn.has(next)
-      and @withdrawn.all(it => it.battery != next.battery or it.number == next.number)
-  }
-
-  // A replan that's under way may not have got to some batteries, whose flights may be in the air.
-  @withdrawn =
-    @withdrawn.filter(it => not @is_in_use(it.battery)) + @flights.filter(it => not it.is_flown)
   next = copy @next_flight()
   leaving = @flights.filter(it => not it.is_flown and not (keeps_next and it == next))
-  @departed.append(leaving.map(it => Frozen.of(it)))
-  prove @departed.map(it => it.value) == (old @departed).map(it => it.value) + leaving
-  prove with_recalled(@recalled, @departed) == (old self).gone() + leaving
+  @withdrawn.append(leaving.map(it => Withdrawn { flight: Frozen.of(it), replan: @replans }))
   @flights.retain(it => it.is_flown)
   if next is some(flight) {
     proof keeping_one_adds_nothing(old @flights, flight)
-    proof one_on_each_battery(old @flights, flight)
     if keeps_next { @flights.push(flight) }
   }
 
   prove every flight in old @flights { @flights.has(flight) != leaving.has(flight) }
   prove leaving == (old @flights).filter(it => not @flights.has(it))
-  prove every flight in @flights + @withdrawn + with_recalled(@recalled, @departed) {
-    (old self).numbered().has(flight)
-  }
 }
 
 // The flown flights and one other have no more of any battery, number or strip than all of them.

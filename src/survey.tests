@@ -56,17 +56,17 @@ test "a strip has to be flown from end to end, in either direction" {
   expect not survey.accepts(0, by_way_of([(at(0, 10), none), (at(400, 10), each(-1, 1, 3))]))
 }
 
-// Another call to the survey can report while the first is still replanning.
-test "a flight that comes out the same keeps its number, even if a report interrupts the replan" {
+test "a flight that comes out the same keeps its number, in one replan after another" {
   var survey = three_strips()
   for battery in 0..2 { survey.add_flight(battery, over(battery)) }
   before = copy survey.flights
 
-  survey.report_battery(0, 500)
-  for battery in 0..each(0..=2) { survey.add_flight(battery, over(battery)) }
-  survey.report_battery(each(0, 2), 400)
-  for battery in survey.flights.size..2 { survey.add_flight(battery, over(battery)) }
-  expect survey.flights == before
+  for (reported, seconds) in [(0, 500), (each(0, 2), 400)] {
+    survey.finish([:blocked, :blocked, :blocked])
+    survey.report_battery(reported, seconds)
+    for battery in survey.flights.size..2 { survey.add_flight(battery, over(battery)) }
+    expect survey.flights == before
+  }
 }
 
 test "a report keeps the next flight, unless it's about that flight's battery" {
