@@ -68,13 +68,23 @@ pub type Survey {
     if @is_complete { assigned + listed == 1 } else { assigned <= 1 and listed == 0 }
   }
 
-  // A flight that was sent is only forgotten once its battery is spent, or ten others have left it.
+  // A flight that leaves the plan is kept as it was, in case it's reported as landed.
   claim every method {
-    every flight in old @flights + (old self).kept() {
+    every flight in old @flights {
       @flights.any(it => it.number == flight.number)
-        or @kept().has(flight)
-        or @is_spent(flight.battery)
-        or @kept().count(it => it.battery == flight.battery) >= max_kept
+        or @withdrawn.any(it => it.can_land and it.flight.value == flight)
+    }
+  }
+
+  // It's only forgotten once it's put back, or its battery is spent, or ten others have left that.
+  claim every method {
+    every was in old @withdrawn {
+      not was.can_land
+        or @withdrawn.has(was)
+        or @flights.any(it => it.number == was.flight.number)
+        or @is_spent(was.flight.battery)
+        or @withdrawn.count(it => it.can_land and it.flight.battery == was.flight.battery)
+          >= max_kept
     }
   }
 
@@ -128,9 +138,6 @@ pub spec fn stays_outside(survey: Survey) -> Bool {
 }
 
 spec fn flights_of(withdrawn: [Withdrawn]) -> [Flight] { withdrawn.map(it => it.flight.value) }
-
-// The flights that are kept in case they're reported as landed.
-spec fn Survey.kept(self) -> [Flight] { flights_of(@withdrawn.filter(it => it.can_land)) }
 
 // The flights whose numbers are in the plan, or may come back to it.
 spec fn Survey.numbered(self) -> [Flight] { @flights + flights_of(@withdrawn) }
@@ -211,10 +218,10 @@ pub fn Survey.add_flight(edit self, battery: Int, waypoints: List<Waypoint>) {
     and @withdrawn == (old @withdrawn).filter(it => it.flight.number != added.number)
 
   // A flight that a replan leaves on its path keeps its number, since it may be in the air already.
-  spec just_withdrawn = (old @withdrawn).filter(it => it.replan == old @replans)
-  claim if just_withdrawn.last_where(it => it.flight.has_path(battery, waypoints)) is some(same) {
-    @flights.last()?.number == same.flight.number
-  }
+  spec twin = (old @withdrawn).last_where(
+    it => it.replan == old @replans and it.flight.has_path(battery, waypoints)
+  )
+  claim if twin is some(same) { @flights.last()?.number == same.flight.number }
 
   if not @accepts(battery, waypoints) { panic("the planner proposed a flight that breaks a rule") }
   proof route.safe_route_stays_outside(@current_site(), waypoints)
@@ -375,9 +382,12 @@ pub fn Survey.report_wind(edit self, wind: Wind) {
   if @is_grounded() { return }
   flight = next else return
   proof keeping_one_adds_nothing(old @flights, flight)
-  proof one_on_each_battery(old @flights, flight)
   prove (flown + [flight]).count(it => it.battery == flight.battery) <= 1
   if timing.retimed(@current_site(), @batteries[flight.battery], flight.route) is some(waypoints) {
+    prove flight.has_path(flight.battery, waypoints)
+    prove @withdrawn.last_where(
+      it => it.replan == @replans and it.flight.has_path(flight.battery, waypoints)
+    ) is some(same) and same.flight.value == flight
     @add_flight(flight.battery, waypoints)
   }
 }
@@ -386,8 +396,9 @@ pub fn Survey.report_wind(edit self, wind: Wind) {
 // plan, the first flight that's still unflown stays. The others are withdrawn.
 pub fn Survey.report_landing(edit self, number: Int, strips_flown: Int) fails Refusal {
   spec planned = (old @flights).first_where(it => it.number == number)
-  spec sent = planned else (old self).kept()
-    .first_where(it => it.number == number and not (old self).is_spent(it.battery))
+  spec kept =
+    (old @withdrawn).first_where(it => it.flight.number == number and (old self).may_land(it))
+  spec sent = planned else kept?.flight.value
 
   claim match sent {
     none => fails :no_such_flight
@@ -414,55 +425,69 @@ pub fn Survey.report_landing(edit self, number: Int, strips_flown: Int) fails Re
     @next_flight() == next and @flights.all(it => it.is_flown or it == next)
   }
 
-  position = @flights.find_where(it => it.number == number)
-  flight = match position {
-    some(i) => @flights[i]
-    none => @withdrawn.first_where(it => it.flight.number == number and @may_land(it))?.flight.value
-      else fail Refusal.no_such_flight
+  landed = @as_landed(number, strips_flown)
+  @reopen()
+  match @flights.find_where(it => it.number == number) {
+    some(position) => @land_in_plan(position, landed)
+    none => @land_after_leaving(landed)
   }
+}
+
+// Returns the flight as the landing would leave it, or says why it can't land.
+fn Survey.as_landed(self, number: Int, strips_flown: Int) -> Flight fails Refusal {
+  flight = @flights.first_where(it => it.number == number)
+    else @withdrawn.first_where(it => it.flight.number == number and @may_land(it))?.flight.value
+    else fail Refusal.no_such_flight
 
   if flight.is_flown { fail Refusal.already_flown }
   if not (0 <= strips_flown <= route.strips(flight.route).size) { fail Refusal.bad_count }
   if @repeats_pictures(flight, strips_flown) { fail Refusal.bad_count }
-
-  landed = Flight { ..flight, is_flown: true, strips_flown }
-  prove every strip: Int {
-    landed.own_part().count(it => it.strip == strip) <= flight.route.count(it => it.strip == strip)
-  }
-
-  spec before = flight
-  prove if position is none { @kept().has(before) }
-  prove @numbered().has(flight) and flight.repeats(landed)
-
-  @reopen()
-  if position is some(i) {
-    @flights[i] = landed
-    prove every k, was in old @flights { (k == i) == (was.number == number) }
-    prove @next_flight() == first_other
-    @withdraw_unflown(keeps_next: true)
-  } else {
-    // The flights that were planned without it may have its battery and its strips, so none stays.
-    @withdraw_unflown(keeps_next: false)
-    prove @kept().has(before) and @numbered().has(before)
-    @take_back(landed)
-  }
+  Flight { ..flight, is_flown: true, strips_flown }
 }
 
-// Puts a flight that had left the plan among the flown ones, which are all that the plan has.
-fn Survey.take_back(edit self, landed: Flight) {
-  require not @is_complete, landed.is_flown, landed.strips_flown is not none
-  proved require @flights.all(it => it.battery != landed.battery and it.number != landed.number)
-  proved require @numbered().any(it => it.number == landed.number and it.repeats(landed))
-  proved require landed.own_part().all(it => it.strip is not some(strip) or not @is_assigned(strip))
-  claim identical(self, Survey { ..old self, flights: @flights })
-  claim @flights == old @flights + [landed]
+// The flight keeps its place, and the first one that's still unflown stays too.
+fn Survey.land_in_plan(edit self, position: Int, landed: Flight) {
+  require not @is_complete, 0 <= position < @flights.size
+  proved require not @flights[position].is_flown
+  proved require landed
+    == Flight { ..@flights[position], is_flown: true, strips_flown: landed.strips_flown }
 
+  claim identical(self, Survey { ..old self, flights: @flights, withdrawn: @withdrawn })
+  claim @flights.has(landed) and @flights.all(it => it == landed or (old @flights).has(it))
+
+  spec next = (old @flights).first_where(it => not it.is_flown and it.number != landed.number)
+  claim @next_flight() == next and @flights.all(it => it.is_flown or it == next)
+
+  prove every strip: Int {
+    landed.own_part().count(it => it.strip == strip) <= landed.route.count(it => it.strip == strip)
+  }
+
+  @flights[position] = landed
+  prove every k, other in old @flights { (k == position) == (other.number == landed.number) }
+  prove @next_flight() == next
+  @withdraw_unflown(keeps_next: true)
+}
+
+// The flights that were planned without it may have its battery and its strips, so none stays.
+fn Survey.land_after_leaving(edit self, landed: Flight) {
+  require not @is_complete, landed.is_flown, landed.strips_flown is not none
+  proved require not @is_spent(landed.battery) and @flights.all(it => it.number != landed.number)
+  proved require @withdrawn.any(
+    it => it.flight.number == landed.number and it.flight.repeats(landed)
+  )
+  proved require landed.strips_flown is some(count) and not @repeats_pictures(landed, count)
+  claim identical(self, Survey { ..old self, flights: @flights, withdrawn: @withdrawn })
+  claim @flights == (old @flights).filter(it => it.is_flown) + [landed]
+
+  // It may have come from disk, where only the plan's own flights are checked as they're read.
   wind = landed.wind_at(@site)
   if not (0 <= landed.battery < @batteries.size and @is_flyable(wind, landed.route)) {
     panic("a flight that had left the plan breaks a rule")
   }
 
+  @withdraw_unflown(keeps_next: false)
   proof route.safe_route_stays_outside(@site.in_wind(wind), landed.route)
+  prove landed.own_part().all(it => it.strip is not some(strip) or not @is_assigned(strip))
   prove every strip: Int {
     landed.own_part().count(it => it.strip == strip) <= landed.route.count(it => it.strip == strip)
   }
@@ -471,7 +496,19 @@ fn Survey.take_back(edit self, landed: Flight) {
     landed.own_part().count(it => it.strip == strip) <= if @is_assigned(strip) { 0 } else { 1 }
   }
 
+  spec flown = @flights
+  prove every strip in 0..@strips.size {
+    flown.sum(flight => flight.own_part().count(it => it.strip == strip))
+        + landed.own_part().count(it => it.strip == strip)
+      <= 1
+  }
+
   @flights.push(landed)
+  prove every strip in 0..@strips.size {
+    @flights.sum(flight => flight.own_part().count(it => it.strip == strip))
+      == flown.sum(flight => flight.own_part().count(it => it.strip == strip))
+        + landed.own_part().count(it => it.strip == strip)
+  }
 }
 
 // Every report begins a replan.
@@ -497,12 +534,20 @@ fn Survey.withdraw_unflown(edit self, keeps_next: Bool) {
       .filter(it => not @flights.has(it))
       .map(it => Withdrawn { flight: Frozen.of(it), replan: @replans })
 
+  // The next flight gets its number back if it's planned again.
+  claim if not keeps_next and (old self).next_flight() is some(next) {
+    @withdrawn.last_where(it => it.flight.battery == next.battery) is some(latest)
+      and latest.flight.value == next
+      and latest.replan == @replans
+  }
+
   next = copy @next_flight()
   leaving = @flights.filter(it => not it.is_flown and not (keeps_next and it == next))
   @withdrawn.append(leaving.map(it => Withdrawn { flight: Frozen.of(it), replan: @replans }))
   @flights.retain(it => it.is_flown)
   if next is some(flight) {
     proof keeping_one_adds_nothing(old @flights, flight)
+    proof one_on_each_battery(old @flights, flight)
     if keeps_next { @flights.push(flight) }
   }
 
