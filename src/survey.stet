@@ -88,6 +88,12 @@ pub type Survey {
     }
   }
 
+  // No change makes a withdrawn flight unsound. A claim on the type itself would be tested whenever
+  // the store reads a survey, which is too slow for ten plans' worth of routes.
+  claim every method {
+    if withdrawn_are_sound(old self) { withdrawn_are_sound(self) }
+  }
+
   // While the drone can't outrun the wind, there's no flight to fly.
   claim every method {
     if not (old self).is_grounded() or (old self).next_flight() is none {
@@ -123,7 +129,7 @@ pub fn Survey.new(
   batteries: Batteries,
 ) -> Survey {
   claim result.site == site and result.strips == strips and result.batteries == batteries
-  claim result.flights.is_empty() and stays_outside(result)
+  claim result.flights.is_empty() and stays_outside(result) and withdrawn_are_sound(result)
 
   Survey { site, bearing_degrees, strips, batteries }
 }
@@ -135,6 +141,18 @@ pub fn keeps_flown(before: Survey, after: Survey) -> Bool {
 
 pub spec fn stays_outside(survey: Survey) -> Bool {
   every flight in survey.flights { route.stays_outside(survey.site, flight.route) }
+}
+
+// Each is on one of the survey's batteries, is safe in its own wind, and has whole strips, once
+// each.
+pub spec fn withdrawn_are_sound(survey: Survey) -> Bool {
+  every it in survey.withdrawn {
+    0 <= it.flight.battery < survey.batteries.size
+      and it.flight.is_sound(survey.site, survey.strips)
+      and every strip in 0..survey.strips.size {
+        it.flight.route.count(waypoint => waypoint.strip == strip) <= 1
+      }
+  }
 }
 
 spec fn flights_of(withdrawn: [Withdrawn]) -> [Flight] { withdrawn.map(it => it.flight.value) }
@@ -479,7 +497,8 @@ fn Survey.land_after_leaving(edit self, landed: Flight) {
   claim identical(self, Survey { ..old self, flights: @flights, withdrawn: @withdrawn })
   claim @flights == (old @flights).filter(it => it.is_flown) + [landed]
 
-  // It may have come from disk, where only the plan's own flights are checked as they're read.
+  // It was sound when it left. But it may have come from disk since, and only the plan's own
+  // flights are checked as they're read.
   wind = landed.wind_at(@site)
   if not (0 <= landed.battery < @batteries.size and @is_flyable(wind, landed.route)) {
     panic("a flight that had left the plan breaks a rule")
