@@ -5,13 +5,14 @@
 // plus the distance that the drone could have flown during its turns. Unlike a time in the wind,
 // that's the same in both directions.
 //
-// The way between the launch point and a place decides whether that place is in range, so there
-// it's the quickest in the wind that's wanted, and ways are compared by their effort. So it is when
-// a flight would otherwise go home, and there they're compared by their time.
+// Where a way decides whether a strip can be flown, it's the quickest in the wind that's wanted. So
+// the ways between the launch point and a place are compared by their effort, and the ways onward
+// for a flight that would otherwise go home are compared by their time.
 import graph
 import math { pi, tau }
 import ./geometry { Point, Segment }
 import ./plane { Vector }
+import ./search { Lead, Search, is_better }
 import ./site { Site }
 
 // A corner is rounded in steps of at most this angle.
@@ -272,96 +273,52 @@ pub fn Airspace.run_up(self, line: Segment) -> RunUp {
 
 // ## Between two places
 
-// A way to a bend that the search has yet to follow. `bound` is the least that it could cost in
-// all.
-data Lead { bound: Int, cost: Int, bend: Size, previous: Size? }
-
-fn is_better(a: Lead, b: Lead) -> Bool { a.bound < b.bound }
-
 // Returns the cheapest way, or none if there's none that costs less than `limit`. This is an A*
-// search, which puts off looking for obstacles on a first or a last leg until it's about to use it.
+// search, where a lead's score is the least that it could cost in all.
 pub fn Airspace.way(self, from: Point, to: Point, limit: Int) -> Way? {
   if @leg_cost(from, to) >= limit { return none }
   if @is_clear(from, to) { return Way { points: [from, to], cost: @leg_cost(from, to) } }
 
   remaining = @bends.map(bend => @leg_cost(bend.at, to))
-  first_legs = List.filled_by(@bends.size, bend => {
-    cost = @leg_cost(from, @bends[bend].at)
-    Lead { bound: cost + remaining[bend], cost, bend, previous: none }
-  })
-
-  var leads = Heap.of(first_legs.filter(it => it.bound < limit), is_better)
-  var followed = List<Lead?>.filled(@bends.size, none)
-  var least_bounds = List.filled(@bends.size, limit)
-  var near_start: Segment? = none, near_end: Segment? = none
-  while leads.pop(is_better) is some(lead) {
-    bend = @bends[lead.bend]
-    if followed[lead.bend] is not none { continue }
-    if lead.previous is none and not @is_next_clear(from, bend.at, edit near_start) { continue }
-
-    followed[lead.bend] = lead
-    if @is_next_clear(bend.at, to, edit near_end) {
-      return Way { points: [from] + @bends_up_to(lead, followed) + [to], cost: lead.bound }
-    }
+  scores = List.filled_by(@bends.size, i => @leg_cost(from, @bends[i].at) + remaining[i])
+  var search = Search(scores, limit), near_start: Segment? = none, near_end: Segment? = none
+  while search.follow(i => @is_next_clear(from, @bends[i].at, edit near_start)) is some(lead) {
+    (bend, cost) = (@bends[lead.bend], lead.score - remaining[lead.bend])
+    if @is_next_clear(bend.at, to, edit near_end) { return @way_by(from, search, lead.bend, to) }
 
     for next in bend.neighbors {
-      cost = lead.cost + @leg_cost(bend.at, @bends[next].at)
-      if cost + remaining[next] < least_bounds[next] {
-        least_bounds[next] = cost + remaining[next]
-        leads.push(
-          Lead { bound: least_bounds[next], cost, bend: next, previous: lead.bend },
-          is_better,
-        )
-      }
+      score = cost + @leg_cost(bend.at, @bends[next].at) + remaining[next]
+      search.offer(Lead { score, bend: next, previous: lead.bend })
     }
   }
 
   none
 }
 
-fn Airspace.bends_up_to(self, last: Lead, followed: [Lead?]) -> List<Point> {
-  var points: List<Point> = [@bends[last.bend].at], lead = last
-  while lead.previous is some(previous) {
-    lead = followed[previous] else panic("a lead comes from one that was followed")
-    points.push(@bends[previous].at)
-  }
-
-  points.reversed()
+fn Airspace.way_by(self, from: Point, search: Search, last_bend: Size, to: Point) -> Way {
+  @way_through([from] + search.path_to(last_bend).map(i => @bends[i].at) + [to])
 }
 
 // ## From one place to many
 
-// The quickest way in the wind from one place to each bend. Here a lead's cost is its time.
-pub type Reach { from: Point, leads: List<Lead?> }
+// The quickest way in the wind from one place to each bend, scored in milliseconds.
+pub type Reach { from: Point, by_ms: Search }
 
 // This is Dijkstra's search. It takes about as long as one long `way`, and then serves any number
 // of places.
 pub fn Airspace.reach(self, from: Point) -> Reach {
-  first_legs = List.filled_by(@bends.size, bend => {
-    ms = @leg_ms(from, @bends[bend].at)
-    Lead { bound: ms, cost: ms, bend, previous: none }
-  })
-
-  var leads = Heap.of(first_legs, is_better), suspect: Segment? = none
-  var followed = List<Lead?>.filled(@bends.size, none)
-  var least_ms = List.filled(@bends.size, Int.max_value())
-  while leads.pop(is_better) is some(lead) {
+  var search = Search(@bends.map(bend => @leg_ms(from, bend.at)), Int.max_value())
+  var near_start: Segment? = none
+  while search.follow(i => @is_next_clear(from, @bends[i].at, edit near_start)) is some(lead) {
     bend = @bends[lead.bend]
-    if followed[lead.bend] is not none { continue }
-    if lead.previous is none and not @is_next_clear(from, bend.at, edit suspect) { continue }
-
-    followed[lead.bend] = lead
     for next in bend.neighbors {
-      if followed[next] is not none { continue }
-      ms = lead.cost + @leg_ms(bend.at, @bends[next].at)
-      if ms < least_ms[next] {
-        least_ms[next] = ms
-        leads.push(Lead { bound: ms, cost: ms, bend: next, previous: lead.bend }, is_better)
-      }
+      if search.followed[next] is not none { continue }
+      ms = lead.score + @leg_ms(bend.at, @bends[next].at)
+      search.offer(Lead { score: ms, bend: next, previous: lead.bend })
     }
   }
 
-  Reach { from, leads: followed }
+  Reach { from, by_ms: search }
 }
 
 // Returns none if every way takes longer than `limit_ms`.
@@ -369,16 +326,16 @@ pub fn Airspace.quickest_way(self, reach: Reach, to: Point, limit_ms: Int) -> Wa
   if @leg_ms(reach.from, to) > limit_ms { return none }
   if @is_clear(reach.from, to) { return @way_through([reach.from, to]) }
 
-  last_legs = reach.leads.filter_map(found => {
+  last_legs = reach.by_ms.followed.filter_map(found => {
     lead = try found
-    bound = lead.cost + @leg_ms(@bends[lead.bend].at, to)
-    if bound <= limit_ms { Lead { ..lead, bound } } else { none }
+    ms = lead.score + @leg_ms(@bends[lead.bend].at, to)
+    if ms <= limit_ms { Lead { ..lead, score: ms } } else { none }
   })
 
-  var leads = Heap.of(last_legs, is_better), suspect: Segment? = none
+  var leads = Heap.of(last_legs, is_better), near_end: Segment? = none
   while leads.pop(is_better) is some(lead) {
-    if @is_next_clear(@bends[lead.bend].at, to, edit suspect) {
-      return @way_through([reach.from] + @bends_up_to(lead, reach.leads) + [to])
+    if @is_next_clear(@bends[lead.bend].at, to, edit near_end) {
+      return @way_by(reach.from, reach.by_ms, lead.bend, to)
     }
   }
 
