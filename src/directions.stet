@@ -80,6 +80,6 @@ fn candidate(
 // A strip is never shared between flights. So none is longer than an eighth of what a battery can
 // fly, or the near end of a long field would be lost along with its far end.
 fn longest_strip_cm(site: Site, battery: BatterySeconds) -> F64 {
-  moving_ms = site.drone.landing_deadline_ms(battery) - 1_000 * site.drone.takeoff_seconds
+  moving_ms = site.drone.landing_deadline_ms(battery) - site.drone.takeoff_ms()
   max(undivided_cm, F64(moving_ms) / 1_000.0 * site.drone.round_trip_speed(site.wind) / 8.0)
 }

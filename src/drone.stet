@@ -60,6 +60,8 @@ pub fn Drone.crosswind_cm(self, wind: Wind, leg: Segment) -> F64 {
     + F64(@turn_seconds) * surplus.sqrt()
 }
 
+pub fn Drone.takeoff_ms(self) -> Int { 1_000 * @takeoff_seconds }
+
 // Returns the latest time since takeoff at which the drone may start to land, which is negative if
 // the battery is too short even for that.
 pub fn Drone.landing_deadline_ms(self, battery: BatterySeconds) -> Int {

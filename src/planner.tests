@@ -2,15 +2,17 @@ import math { tau }
 import random
 import ./drone { Batteries, Wind }
 import ./flight { Flight }
-import ./geometry { RunUpLength }
+import ./geometry { Point, RunUpLength }
 import ./model
 import ./pilots { Pilots }
+import ./route { Waypoint }
 import ./samples {
   at, box, meadow, offset, random_pair, random_hedged_site, random_site, random_wired_site,
   random_wooded_site, with_any_run_up,
 }
 import ./site { Site }
 import ./sweep
+import ./waypoints { route_for }
 
 fn finish_planning(edit survey: Survey) {
   planner = Planner.for_survey(survey)
@@ -300,8 +302,12 @@ fn Planner.after_turns(self, start: Survey, batteries: [Int]) -> Survey {
   for battery in batteries {
     if survey.is_in_use(battery) { continue }
     deadline_ms = survey.site.drone.landing_deadline_ms(survey.batteries[battery])
-    visits = @tour(@passes.filter(pass => not survey.is_assigned(pass.strip)), deadline_ms)
-    if not visits.is_empty() { survey.add_flight(battery, @route(visits)) }
+    visits = tour.visits(
+      @airspace,
+      @passes.filter(pass => not survey.is_assigned(pass.strip)),
+      deadline_ms,
+    )
+    if not visits.is_empty() { survey.add_flight(battery, route_for(@airspace, visits)) }
   }
 
   survey

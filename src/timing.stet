@@ -9,7 +9,7 @@ import ./site { Site }
 pub fn retimed(site: Site, battery: BatterySeconds, waypoints: [Waypoint]) -> List<Waypoint>? {
   claim if result is some(timed) { route.path(timed) == route.path(waypoints) }
 
-  var timed = List<Waypoint>(), ms = 1_000 * site.drone.takeoff_seconds
+  var timed = List<Waypoint>(), ms = site.drone.takeoff_ms()
   for i, waypoint in waypoints {
     if i > 0 {
       ms += site.drone.leg_ms(site.wind, route.leg_to(waypoints, i))
