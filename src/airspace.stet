@@ -280,8 +280,8 @@ pub fn Airspace.way(self, from: Point, to: Point, limit: Int) -> Way? {
   if @is_clear(from, to) { return Way { points: [from, to], cost: @leg_cost(from, to) } }
 
   remaining = @bends.map(bend => @leg_cost(bend.at, to))
-  scores = List.filled_by(@bends.size, i => @leg_cost(from, @bends[i].at) + remaining[i])
-  var search = Search(scores, limit), near_start: Segment? = none, near_end: Segment? = none
+  var search = Search(@bends.size, limit, i => @leg_cost(from, @bends[i].at) + remaining[i])
+  var near_start: Segment? = none, near_end: Segment? = none
   while search.follow(i => @is_next_clear(from, @bends[i].at, edit near_start)) is some(lead) {
     (bend, cost) = (@bends[lead.bend], lead.score - remaining[lead.bend])
     if @is_next_clear(bend.at, to, edit near_end) { return @way_by(from, search, lead.bend, to) }
@@ -307,7 +307,7 @@ pub type Reach { from: Point, by_ms: Search }
 // This is Dijkstra's search. It takes about as long as one long `way`, and then serves any number
 // of places.
 pub fn Airspace.reach(self, from: Point) -> Reach {
-  var search = Search(@bends.map(bend => @leg_ms(from, bend.at)), Int.max_value())
+  var search = Search(@bends.size, Int.max_value(), i => @leg_ms(from, @bends[i].at))
   var near_start: Segment? = none
   while search.follow(i => @is_next_clear(from, @bends[i].at, edit near_start)) is some(lead) {
     bend = @bends[lead.bend]

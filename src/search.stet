@@ -14,13 +14,17 @@ pub type Search {
 
 // Starts from the score of a straight leg to each bend. A way that scores `limit` or more is
 // dropped.
-pub fn Search.new(scores: [Int], limit: Int) -> Search {
-  first_legs =
-    List.filled_by(scores.size, bend => Lead { score: scores[bend], bend, previous: none })
+pub inline fn Search.new(bends: Size, limit: Int, score_to: fn(Size) -> Int) -> Search {
+  var first_legs = List<Lead>()
+  for bend in 0..bends {
+    score = score_to(bend)
+    if score < limit { first_legs.push(Lead { score, bend, previous: none }) }
+  }
+
   Search {
-    waiting: Heap.of(first_legs.filter(it => it.score < limit), is_better),
-    followed: List.filled(scores.size, none),
-    scores_to_beat: List.filled(scores.size, limit),
+    waiting: Heap.of(first_legs, is_better),
+    followed: List.filled(bends, none),
+    scores_to_beat: List.filled(bends, limit),
   }
 }
 
