@@ -3,6 +3,7 @@ import ./drone { Batteries, Drone, Wind }
 import ./geometry { Point }
 import ./model
 import ./pilots { Pilots }
+import ./planning { audited }
 import ./samples {
   at, awkward_outline, box, hedged, meadow, random_hedged_site, random_site, random_wooded_site,
 }
@@ -12,13 +13,9 @@ fn chosen(site: Site, battery: BatterySeconds = 1_200) -> Candidate {
   best(Frozen.of(Airspace(site)), battery) else panic("there are too many strips")
 }
 
-fn planned(site: Site, batteries: Batteries = List.filled(8, 1_200)) -> Survey {
+fn chosen_plan(site: Site, batteries: Batteries = List.filled(8, 1_200)) -> Survey {
   winner = chosen(site, drone.longest(batteries))
-  var survey = Survey(site, winner.bearing_degrees, winner.strips, batteries)
-  flights = Planner(Frozen.of(Airspace(site)), survey.strips)
-  while not survey.is_complete { flights.next_step(survey).apply_to(edit survey) }
-  model.audit(survey)
-  survey
+  audited(Survey(site, winner.bearing_degrees, winner.strips, batteries))
 }
 
 test "a long field is swept along its length, at whatever angle it lies" {
@@ -69,24 +66,24 @@ test "a hedged field is swept on a slant" {
   large = hedged(384, 359, 25)
   westerly = Wind { to_east_cm_s: 500, to_north_cm_s: 0 }
   site = each(hedged(149, 189, 20), large, Site { ..large, wind: westerly })
-  expect planned(site).bearing_degrees is not 0 | 90
+  expect chosen_plan(site).bearing_degrees is not 0 | 90
 }
 
 test "strips that there's no battery for don't count against a direction" {
   site = hedged(384, 359, 25)
-  (ample, short) = (planned(site), planned(site, [300]))
+  (ample, short) = (chosen_plan(site), chosen_plan(site, [300]))
   expect short.bearing_degrees == ample.bearing_degrees and short.strips == ample.strips
   expect short.flights.size == 1 and short.unreachable.any(it => it.reason is :out_of_batteries)
 }
 
 test "a long hedged field is swept along its length" {
-  survey = planned(hedged(800, 100, 25))
+  survey = chosen_plan(hedged(800, 100, 25))
   expect survey.bearing_degrees == 90 and survey.strips.size == 12
   expect survey.unreachable.map(it => it.reason) == List.filled(8, :blocked)
 }
 
 test "a field without its hedges is swept along a side" {
-  survey = planned(Site { ..hedged(384, 359, 25), obstacles: [] })
+  survey = chosen_plan(Site { ..hedged(384, 359, 25), obstacles: [] })
   expect survey.bearing_degrees == 0 and survey.strips.size == 16
   expect survey.flights.size == 1 and survey.unreachable.is_empty()
 }
@@ -227,12 +224,13 @@ test "with no obstacles the quickest sweep wins, even where the grid distorts it
 }
 
 test "a site where every strip is blocked still gets a plan" {
-  survey = planned(Site { ..meadow(), obstacles: [box(-50, -50, 450, 150)], launch: at(-99, 0) })
+  survey =
+    chosen_plan(Site { ..meadow(), obstacles: [box(-50, -50, 450, 150)], launch: at(-99, 0) })
   expect survey.flights.is_empty() and survey.unreachable.all(it => it.reason is :blocked)
 }
 
 test "a strip isn't given up because the shortest detour to it is slow in the wind" {
-  _ = planned(
+  _ = chosen_plan(
     Site {
       outline: [at(300, 50), at(0, 50), at(0, 0)],
       obstacles: [[at(0, 0)], [at(50, 0), at(0, 150), at(100, 0)]],
@@ -253,7 +251,7 @@ test "a strip isn't given up because the shortest detour to it is slow in the wi
 }
 
 test "a strip isn't given up because one of its ends is in a nook" {
-  _ = planned(
+  _ = chosen_plan(
     Site {
       outline: [at(50, 100), at(150, 100), at(50, 0), at(200, 150)],
       obstacles: [[at(0, 0), at(100, 100)], [at(250, 100), at(200, 250)], [at(100, 150)]],
@@ -290,5 +288,5 @@ test "an awkward site is either refused or planned by the rules" (
   }
 
   site.check() catch _ { return }
-  _ = planned(site, [3_000, 0, 14_400])
+  _ = chosen_plan(site, [3_000, 0, 14_400])
 }

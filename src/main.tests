@@ -6,16 +6,14 @@ import server/scenarios {
   checkpoint, close, day, move_clock, wait, power_loss, read_file, send_sigterm, set_disk_fault,
   start, write_bytes, write_bytes_until, write_file,
 }
-import ./airspace { Airspace }
 import ./drone { Batteries, Drone, Wind }
 import ./flight { Flight, Reason, Unreachable }
 import ./geometry { Point }
-import ./planner { Planner }
+import ./planning { planned }
 import ./protocol { Event, Request }
 import ./samples { at, box, calm, hedged, meadow }
 import ./site { Site }
 import ./survey { Survey }
-import ./sweep
 
 with scenarios
 
@@ -236,18 +234,9 @@ fn main_with(survey: Survey) -> u8 {
   main()
 }
 
-fn flown_at_90_degrees() -> Survey {
-  site = hedged(149, 189, 20)
-  strips = sweep.strips(site, 90.0, 50_000.0) else panic("there are too many strips")
-  var survey = Survey(site, 90, strips, List.filled(8, 1_200))
-  planner = Planner(Frozen.of(Airspace(site)), strips)
-  while not survey.is_complete { planner.next_step(survey).apply_to(edit survey) }
-  survey.mark_flown(1)
-  survey
-}
-
 test "a saved survey keeps its direction, its strips and its flown flight" {
-  saved = flown_at_90_degrees()
+  var saved = planned(hedged(149, 189, 20), List.filled(8, 1_200), bearing: 90)
+  saved.mark_flown(1)
   expect saved.strips.size == 26 and saved.flights.map(it => it.is_flown) == [true]
 
   scenarios.run(() => main_with(saved), settings: ["--listen", "127.0.0.1:8090"], () => {
@@ -694,12 +683,8 @@ test "so does a replan, whether or not it keeps the next flight" {
 // The tired box's survey as it was before strips were shared, when it had only so many flights.
 fn saved_in_listed_order(flight_count: Int) -> Survey {
   site = Site { ..meadow(), outline: box(0, 0, 1_000, 575), picture_width_cm: 2_500 }
-  strips = sweep.strips(site, 90.0, 115_000.0) else panic("there are too many strips")
-  planner = Planner(Frozen.of(Airspace(site)), strips)
-  var good = Survey(site, 90, strips, [1_200, 1_200, 1_200])
-  while not good.is_complete { planner.next_step(good).apply_to(edit good) }
-
-  var survey = Survey(site, 90, strips, tired_box)
+  good = planned(site, [1_200, 1_200, 1_200], longest_cm: 115_000.0)
+  var survey = Survey(site, 90, good.strips, tired_box)
   for flight in good.flights[..flight_count] { survey.add_flight(flight.battery, flight.route) }
   survey
 }

@@ -1,8 +1,8 @@
 import ./drone { BatterySeconds, Wind }
 import ./flight { Flight, Unreachable }
 import ./planner { Planner }
+import ./planning { plan_to_end, strips_over }
 import ./samples { meadow }
-import ./sweep
 
 // What a tablet holds, if it follows the events as README.md says.
 type Tablet {
@@ -54,18 +54,7 @@ type Step =
   | land(number: Few, strips: Few)
   | tell
 
-fn meadow_survey() -> Survey {
-  strips = sweep.strips(meadow(), 90.0, 50_000.0) else panic("there are too many strips")
-  Survey(meadow(), 90, strips, [300, 300, 300])
-}
-
-fn plan_one(edit survey: Survey) {
-  Planner.for_survey(survey).next_step(survey).apply_to(edit survey)
-}
-
-fn plan_all(edit survey: Survey) {
-  while not survey.is_complete { plan_one(edit survey) }
-}
+fn meadow_survey() -> Survey { Survey(meadow(), 90, strips_over(meadow()), [300, 300, 300]) }
 
 fn blowing(force: Few) -> Wind { Wind { to_east_cm_s: 200 * force, to_north_cm_s: 0 } }
 
@@ -76,8 +65,10 @@ test "a tablet holds just what's saved, however much has happened since it was l
   var survey = meadow_survey(), told = Told(), tablet = Tablet {}
   for step in steps + [:tell] {
     match step {
-      :plan_one => if not survey.is_complete { plan_one(edit survey) }
-      :plan_all => plan_all(edit survey)
+      :plan_one => if not survey.is_complete {
+        Planner.for_survey(survey).next_step(survey).apply_to(edit survey)
+      }
+      :plan_all => plan_to_end(edit survey)
       :fly(position) => if survey.flights.get(position)?.number is some(number) {
         survey.mark_flown(number)
       }
@@ -98,11 +89,11 @@ test "a tablet holds just what's saved, however much has happened since it was l
 
 test "a flight that got new times before its mark is sent again, and the mark is confirmed" {
   var survey = meadow_survey(), told = Told()
-  plan_all(edit survey)
+  plan_to_end(edit survey)
   _ = told.catch_up("id", survey)
 
   survey.report_wind(blowing(1))
-  plan_all(edit survey)
+  plan_to_end(edit survey)
   survey.mark_flown(1)
   told.confirm_flown(1)
   expect told.catch_up("id", survey) is [:replan(replan), :flight(first), .., :flown(mark)]

@@ -5,33 +5,14 @@ import ./flight { Flight }
 import ./geometry { Point, RunUpLength }
 import ./model
 import ./pilots { Pilots }
+import ./planning { audited, plan_to_end, planned, strips_over }
 import ./route { Waypoint }
 import ./samples {
   at, box, meadow, offset, random_pair, random_hedged_site, random_site, random_wired_site,
   random_wooded_site, with_any_run_up,
 }
 import ./site { Site }
-import ./sweep
 import ./waypoints { route_for }
-
-fn finish_planning(edit survey: Survey) {
-  planner = Planner.for_survey(survey)
-  while not survey.is_complete { planner.next_step(survey).apply_to(edit survey) }
-  model.audit(survey)
-}
-
-fn planned(
-  site: Site,
-  batteries: Batteries,
-  bearing: Int = 90,
-  longest_cm: F64 = 50_000.0,
-) -> Survey {
-  strips = sweep.strips(site, F64(bearing), longest_cm) else panic("there are too many strips")
-  var survey = Survey(site, bearing, strips, batteries)
-  finish_planning(edit survey)
-  model.audit_room(survey)
-  survey
-}
 
 fn Survey.strips_by_battery(self) -> List<(Int, List<Int>)> {
   @flights.map(flight => (flight.battery, flight.route.filter_map(it => it.strip)))
@@ -125,15 +106,14 @@ fn fly_around_a_pair(edit rng: random.Rng, run_up_cm: RunUpLength = 0) {
   site.drone.run_up_cm = run_up_cm
   site.obstacles = random_pair(edit rng, site.drone.clearance_cm)
   places = places_in_nooks(site, edit rng)
-  lanes = sweep.strips(site, 180.0 * rng.float(), 50_000.0) else panic("there are too many strips")
+  lanes = strips_over(site, 180.0 * rng.float())
   strips = (lanes + model.ring(places)).filter(strip => {
     strip.from != strip.to
       and model.distance_to_obstacles(site, strip) > F64(site.drone.clearance_cm) + 1.0
   })
 
   for launch in places + [at(-300, 0)] {
-    var survey = Survey(Site { ..site, launch }, 0, strips, [drone.max_battery_seconds])
-    finish_planning(edit survey)
+    survey = audited(Survey(Site { ..site, launch }, 0, strips, [drone.max_battery_seconds]))
     expect survey.left_out() == []
   }
 }
@@ -171,8 +151,7 @@ fn reason_alone(
   battery: drone.BatterySeconds,
 ) -> Reason? {
   var survey = Survey(airspace.site, 0, [strip], [battery])
-  planner = Planner(airspace, [strip])
-  while not survey.is_complete { planner.next_step(survey).apply_to(edit survey) }
+  plan_to_end(edit survey, airspace)
   survey.unreachable.first()?.reason
 }
 
@@ -180,7 +159,7 @@ fn reason_alone(
 fn try_each_strip_alone(sample: Site, bearing: u8) {
   site = Site { ..sample, drone: drone.Drone { ..sample.drone, reserve_percent: 0 } }
   (airspace, pilots) = (Frozen.of(Airspace(site)), Pilots(site))
-  for strip in sweep.strips(site, F64(bearing), 50_000.0) else panic("there are too many strips") {
+  for strip in strips_over(site, F64(bearing)) {
     verdict = pilots.verdict(strip)
     if (verdict.most + 0.01).ceil().to_int(0, drone.max_battery_seconds) is some(enough) {
       expect reason_alone(airspace, strip, enough) is none
@@ -221,7 +200,7 @@ test "beside long wires, a flight only goes home when no strip would fit next" (
   }
 
   bearing = 80 + rng.below(20)
-  strips = sweep.strips(site, F64(bearing), 50_000.0) else panic("there are too many strips")
+  strips = strips_over(site, F64(bearing))
   pilots = Pilots(site)
   needed =
     rng.choice(strips.map(it => pilots.verdict(it).most).filter(it => it < 5_000.0)) else return
@@ -256,7 +235,7 @@ test "any day's reports keep the rules, and leave flown flights alone" (
       }
       :battery(position, seconds) => if not flown.any(it => it.battery == position) {
         survey.report_battery(position, seconds)
-        finish_planning(edit survey)
+        survey = audited(survey)
       }
     }
 
@@ -285,9 +264,7 @@ fn left_with_west_strip_of(cm: Int) -> List<(Int, Reason)> {
     Segment { from: at(-900, 0), to: Point { x: -90_000, y: cm } },
   ]
 
-  var survey = Survey(meadow(), 90, strips, [90, 400, 150])
-  finish_planning(edit survey)
-  survey.left_out()
+  audited(Survey(meadow(), 90, strips, [90, 400, 150])).left_out()
 }
 
 test "shortest first has to leave at least a metre less" {
@@ -342,7 +319,7 @@ fn Planner.finish_by_the_rules(self, edit survey: Survey) {
   first = begun.unflown_routes()
   later = better.unflown_routes()[first.size..].sorted_by(((battery, _)) => battery)
 
-  finish_planning(edit survey)
+  survey = audited(survey)
   expect survey.unflown_routes() == first + later
   expect survey.unflown_cm() <= listed.unflown_cm()
 }
@@ -355,7 +332,7 @@ fn good_or_tired(edit rng: random.Rng) -> Seconds {
 test "a day's plans share the strips by the rules, and keep the next flight" (seed: u32) {
   var rng = random.new(seed)
   site = Site { ..random_site(seed), picture_width_cm: 2_000 }
-  strips = sweep.strips(site, 180.0 * rng.float(), 50_000.0) else panic("there are too many strips")
+  strips = strips_over(site, 180.0 * rng.float())
   planner = Planner(Frozen.of(Airspace(site)), strips)
   var survey = Survey(site, 0, strips, List.filled_by(6, _ => good_or_tired(edit rng)))
   planner.finish_by_the_rules(edit survey)
@@ -394,7 +371,7 @@ fn Day.replan(edit self, next: Flight?) {
   expect @unflown().first() == next and @unflown().size <= 1 and @survey.wind() == @wind
 
   if model.is_gale(@survey.site, @wind) {
-    finish_planning(edit @survey)
+    @survey = audited(@survey)
   } else {
     airspace = Airspace(Site { ..@survey.site, wind: @wind })
     Planner(Frozen.of(airspace), @survey.strips).finish_by_the_rules(edit @survey)
@@ -510,7 +487,7 @@ test "so does a day that begins with a long run of reports" (seed: u32) {
 
 fn live_a_day(site: Site, seed: u32, early_reports: Size = 0) {
   var rng = random.new(seed)
-  strips = sweep.strips(site, 180.0 * rng.float(), 50_000.0) else panic("there are too many strips")
+  strips = strips_over(site, 180.0 * rng.float())
   survey = Survey(site, 0, strips, List.filled_by(6, _ => good_or_tired(edit rng)))
   var day = Day { survey, wind: site.wind }
   day.replan(none)
@@ -600,8 +577,7 @@ test "a strip after a gap in the lane has a run-up of its own" {
     Segment { from: at(0, 10), to: at(100, 10) },
     Segment { from: at(110, 10), to: at(400, 10) },
   ]
-  var survey = Survey(one_lane([]), 90, strips, [1_200])
-  finish_planning(edit survey)
+  survey = audited(Survey(one_lane([]), 90, strips, [1_200]))
   expect survey.approaches().map(it => it[0]) == [at(-30, 10), at(80, 10)]
 }
 
