@@ -6,14 +6,16 @@ import server/scenarios {
   checkpoint, close, day, move_clock, wait, power_loss, read_file, send_sigterm, set_disk_fault,
   start, write_bytes, write_bytes_until, write_file,
 }
+import /test/reading { approaches, flights_in, own_strips, strips_of }
 import ./drone { Batteries, Drone, Wind }
 import ./flight { Flight, Reason, Unreachable }
 import ./geometry { Point }
 import ./planning { planned }
 import ./protocol { Event, Request }
-import ./samples { at, box, calm, hedged, meadow }
+import ./samples { at, box, calm, fence, hedged, meadow }
 import ./site { Site }
 import ./survey { Survey }
+import ./tablet { held_after }
 
 with scenarios
 
@@ -51,9 +53,8 @@ fn id_in(events: [Event]) -> Text {
 fn brief(events: [Event]) -> List<Text> {
   events.map(event => match event {
     :survey(opened) => "{opened.strips.size} strips"
-    :flight(flight) =>
-      "flight {flight.number} on {flight.battery}: {flight.route.filter_map(it => it.strip)}"
-        + (flight.strips_flown.map(count => ", landed after {count}") else "")
+    :flight(flight) => "flight {flight.number} on {flight.battery}: {strips_of(flight)}"
+      + (flight.strips_flown.map(count => ", landed after {count}") else "")
     :done(done) => "done, leaving {done.unreachable.map(it => it.strip)}"
     :flown(report) => "flown {report.flight}"
     :replan(replan) => "withdrawn {replan.withdrawn}"
@@ -182,27 +183,6 @@ test "a report about a flown or unknown battery changes nothing" {
 
 fn resume(id: Str) -> Text { json.encode(Request.resume(protocol.Resume { id })) }
 
-fn flights_in(events: [Event]) -> List<Flight> {
-  events.filter_map(event => if event is :flight(flight) { flight } else { none })
-}
-
-// Returns the flights that a tablet is left with, after following these events.
-fn held_after(events: [Event]) -> List<Flight> {
-  var held = List<Flight>()
-  for event in events {
-    match event {
-      :flight(flight) => held.push(flight)
-      :flown(report) => for edit flight in held {
-        if flight.number == report.flight { flight.is_flown = true }
-      }
-      :replan(replan) => held.retain(it => not replan.withdrawn.has(it.number))
-      :survey(_) | :done(_) | :error(_) => {}
-    }
-  }
-
-  held.sorted_by(it => it.number)
-}
-
 test "a survey can be resumed after a power failure" {
   with_server(() => {
     first = send("a", plan)
@@ -298,8 +278,7 @@ test "calls that report at once end up with one plan, and a confirmed flight is 
     expect held_after(first + a + listen("a")) == truth
     expect held_after(for_b + b + listen("b")) == truth
     expect held_after(for_c + c + listen("c")) == truth
-    expect truth.flat_map(flight => flight.route.filter_map(it => it.strip)).sorted()
-      == [0, 1, 2, 3, 4]
+    expect truth.flat_map(strips_of).sorted() == [0, 1, 2, 3, 4]
 
     // Either the mark or the short battery came first, and the other was refused.
     was_marked = brief(a).has("flown 2")
@@ -396,7 +375,7 @@ fn check_what_was_told(disturb: fn() -> List<Event>) -> List<Event> {
   expect flights[0].route == flights_in(first)[0].route
   expect flights[0].is_flown or not brief(heard).has("flown 1")
   expect flights_in(heard).all(flight => flights.has(flight))
-  expect flights.flat_map(flight => flight.route.filter_map(it => it.strip)) == [0, 1, 2, 3, 4]
+  expect flights.flat_map(strips_of) == [0, 1, 2, 3, 4]
   if heard.any(event => event is :replan(_)) { expect flights.all(it => it.battery != 1) }
   resumed
 }
@@ -1461,13 +1440,8 @@ test "whatever fails, a wind and a landing that were answered still stand" {
     }
 
     expect flights_in(heard).all(it => not it.is_flown or flights.has(it))
-    photographed = flights.flat_map(flight => {
-      strips = flight.route.filter_map(it => it.strip)
-      copy strips[..(flight.strips_flown else strips.size)]
-    })
-
     some(:done(done)) = resumed.last() else panic("the plan didn't end")
-    expect (photographed + done.unreachable.map(it => it.strip)).sorted()
+    expect (flights.flat_map(own_strips) + done.unreachable.map(it => it.strip)).sorted()
       == List.filled_by(23, i => i)
   })
 }
@@ -1617,22 +1591,13 @@ test "a run-up outlasts a restart, and is in the replans for a wind and a landin
       "done, leaving [21, 22]",
     ]
 
-    for flight in flights_in(first + in_wind + after_landing) {
-      for i, end in flight.route {
-        if end.strip is none { continue }
-        expect flight.route[i - 2].at
-          == Point { x: if end.at.x == 0 { 103_000 } else { -3_000 }, y: end.at.y }
-      }
+    for it in approaches(flights_in(first + in_wind + after_landing)) {
+      expect it.from == Point { x: if it.end.x == 0 { 103_000 } else { -3_000 }, y: it.end.y }
     }
   })
 }
 
 // ## Run-ups beside hedges
-
-// Each is at that x, and runs between those y's, all in centimetres.
-fn hedges(xs: [Int], south: Int, north: Int) -> List<site.Corners> {
-  xs.map(x => site.Corners([Point { x, y: south }, Point { x, y: north }]))
-}
 
 fn bearing_in(events: [Event]) -> Int {
   [:survey(opened), ..] = events else panic("no survey was opened")
@@ -1640,20 +1605,13 @@ fn bearing_in(events: [Event]) -> Int {
 }
 
 // Returns each strip, with the x that the drone came from to start it.
-fn approaches_in(events: [Event]) -> List<(Int, Int)> {
-  var found = List<(Int, Int)>()
-  for flight in flights_in(events) {
-    for i, end in flight.route {
-      if end.strip is some(strip) { found.push((strip, flight.route[i - 2].at.x)) }
-    }
-  }
-
-  found.sorted()
+fn came_from(events: [Event]) -> List<(Int, Int)> {
+  approaches(flights_in(events)).map(it => (it.strip, Int(it.from.x))).sorted()
 }
 
 // The fences are 5.5 m from the field's west end, and at that x.
 fn fenced_field(east_fence: Int) -> Text {
-  obstacles = hedges([-550, east_fence], -1_000, 9_000)
+  obstacles = [-550, east_fence].map(x => fence(x, -1_000, 9_000))
   plan_for(Site { ..with_run_up(400, 80), obstacles, launch: at(0, -20) })
 }
 
@@ -1661,7 +1619,7 @@ test "a strip is flown from the end that has room for nearly all of its run-up, 
   (east_fence, from, end_ms) = each((43_450, 42_900, 411_455), (42_050, 41_500, 400_265))
   with_server(() => {
     events = send("a", fenced_field(east_fence))
-    expect approaches_in(events) == List.filled_by(4, strip => (strip, from))
+    expect came_from(events) == List.filled_by(4, strip => (strip, from))
     expect ends_in(events) == [end_ms]
   })
 }
@@ -1674,7 +1632,7 @@ test "whether a run-up is enough goes by its whole metres" {
   with_server(() => {
     site = Site {
       ..with_run_up(400, 20),
-      obstacles: hedges([hedge], -5_000, 15_000),
+      obstacles: [fence(hedge)],
       drone: Drone { run_up_cm: 2_500 },
     }
 
@@ -1686,18 +1644,22 @@ test "whether a run-up is enough goes by its whole metres" {
 test "with less than half at both ends, it's flown from either" {
   with_server(() => {
     events = send("a", fenced_field(41_950))
-    expect approaches_in(events) == [(0, 0), (1, 41_400), (2, 0), (3, 41_400)]
+    expect came_from(events) == [(0, 0), (1, 41_400), (2, 0), (3, 41_400)]
     expect ends_in(events) == [234_693]
   })
 }
 
 test "so it is with enough at both ends, though only one has room for it all" {
   with_server(() => {
-    obstacles = hedges([93_000], -5_000, 25_000)
-    site = Site { ..with_run_up(900, 150), obstacles, picture_width_cm: 2_500 }
+    site = Site {
+      ..with_run_up(900, 150),
+      obstacles: [fence(93_000, -5_000, 25_000)],
+      picture_width_cm: 2_500,
+    }
+
     events = send("a", plan_for(site, [1_200, 1_200]))
     expect bearing_in(events) == 90 and ends_in(events) == [668_424]
-    expect approaches_in(events)
+    expect came_from(events)
       == List.filled_by(6, strip => (strip, if strip % 2 == 0 { -3_000 } else { 92_400 }))
   })
 }
@@ -1706,16 +1668,14 @@ test "a square field is swept beside its hedges, where there's room for every ru
   xs = each([-550, 40_550], [0, 40_000])
   with_server(() => {
     open = Site { ..with_run_up(400, 400), launch: at(200, -40) }
-    events = send("a", plan_for(Site { ..open, obstacles: hedges(xs, 0, 40_000) }, [1_200, 1_200]))
+    events = send("a", plan_for(Site { ..open, obstacles: xs.map(x => fence(x, 0, 40_000)) }, [
+      1_200, 1_200,
+    ]))
     expect bearing_in(events) == 0 and ends_in(events) == [916_459, 356_408]
     expect brief(events).last() == "done, leaving []"
     expect flights_in(events) == flights_in(send("b", plan_for(open, [1_200, 1_200])))
-    for flight in flights_in(events) {
-      for i, end in flight.route {
-        if end.strip is none { continue }
-        expect flight.route[i - 2].at
-          == Point { x: end.at.x, y: if end.at.y == 0 { 43_000 } else { -3_000 } }
-      }
+    for it in approaches(flights_in(events)) {
+      expect it.from == Point { x: it.end.x, y: if it.end.y == 0 { 43_000 } else { -3_000 } }
     }
   })
 }
@@ -1733,24 +1693,20 @@ test "a long field that's hedged all round is flown as it is with no run-up" {
 
 // ## Beside a long wire
 
-fn wire(from: Point, to: Point) -> List<site.Corners> { [[from, to]] }
-
-fn strips_in(events: [Event]) -> List<List<Int>> {
-  flights_in(events).map(flight => flight.route.filter_map(it => it.strip))
-}
-
 test "a flight goes on to a strip on its own side of a wire, though those beyond it are nearer" {
   with_server(() => {
     site = Site {
       ..with_run_up(600, 100),
-      obstacles: wire(at(400, -2_000), at(400, 2_100)),
+      obstacles: [fence(40_000, -200_000, 210_000)],
       picture_width_cm: 1_000,
     }
 
     events = send("a", plan_for(site, List.filled(4, 1_200)))
-    expect strips_in(events)[..2] == [List.filled_by(9, i => 3 * i), [27]]
+    expect flights_in(events).map(strips_of)[..2] == [List.filled_by(9, i => 3 * i), [27]]
     expect ends_in(events)[0] == 870_007
-    expect strips_in(events)[2..] is [[third], [fourth]] and third % 3 == 2 and fourth % 3 == 2
+    expect flights_in(events).map(strips_of)[2..] is [[third], [fourth]]
+      and third % 3 == 2
+      and fourth % 3 == 2
   })
 }
 
@@ -1759,12 +1715,13 @@ test "so does one with no run-up, once it has finished the strips in one directi
     site = Site {
       ..meadow(),
       outline: box(0, 0, 1_500, 400),
-      obstacles: wire(at(50, -2_000), at(50, 1_400)),
+      obstacles: [fence(5_000, -200_000, 140_000)],
       launch: at(-20, 200),
     }
 
     events = send("a", plan_for(site, [900]))
-    expect strips_in(events).map(it => it.sorted()) == [List.filled_by(20, i => 4 * i)]
+    expect flights_in(events).map(strips_of).map(it => it.sorted())
+      == [List.filled_by(20, i => 4 * i)]
     expect ends_in(events) == [310_321]
   })
 }

@@ -1,5 +1,6 @@
 // A slow, plain account of the rules, for the tests to judge the real code by. It calls none of
 // that code, and works in floats where the code is exact.
+import /test/reading { own_strips, strips_of }
 import ./drone { Wind }
 import ./flight { Flight, Reason }
 import ./geometry { Point, Segment }
@@ -283,9 +284,8 @@ pub fn audit(survey: Survey) {
     audit_flight(survey, flight)
     expect survey.flights.count(it => it.battery == flight.battery or it.number == flight.number)
       == 1
-    strips = strips_of(flight)
     expect flight.is_flown or flight.strips_flown is none
-    mentions.extend(strips[..(flight.strips_flown else strips.size)])
+    mentions.extend(own_strips(flight))
   }
 
   expect mentions.sorted() == List.filled_by(survey.strips.size, i => i)
@@ -334,8 +334,6 @@ pub fn audit_room(survey: Survey) {
       > usable_seconds(survey.site, survey.batteries[flight.battery])
   }
 }
-
-fn strips_of(flight: Flight) -> List<Int> { flight.route.filter_map(it => it.strip) }
 
 fn audit_flight(survey: Survey, flight: Flight) {
   wind = flight.wind else survey.site.wind

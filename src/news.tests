@@ -1,47 +1,7 @@
-import ./drone { BatterySeconds, Wind }
-import ./flight { Flight, Unreachable }
 import ./planner { Planner }
 import ./planning { plan_to_end, strips_over }
 import ./samples { meadow }
-
-// What a tablet holds, if it follows the events as README.md says.
-type Tablet {
-  batteries: List<BatterySeconds> = [],
-  wind: Wind? = none,
-  flights: List<Flight> = [],
-  unreachable: List<Unreachable>? = none,  // none until the plan is done
-}
-
-fn Tablet.follow(edit self, event: Event) {
-  match event {
-    :survey(opened) => {
-      expect @batteries.is_empty()
-      @batteries = opened.battery_seconds
-      @wind = opened.wind
-    }
-    :flight(flight) => {
-      expect @unreachable is none and @flights.all(it => it.number != flight.number)
-      @flights.push(flight)
-    }
-    :flown(report) => {
-      edit flight =
-        @flights.first_where(it => it.number == report.flight) else panic("it was never sent")
-      flight.is_flown = true
-    }
-    :replan(replan) => {
-      expect @flights.all(it => not (it.is_flown and replan.withdrawn.has(it.number)))
-      @flights.retain(it => not replan.withdrawn.has(it.number))
-      @batteries = replan.battery_seconds
-      @wind = replan.wind
-      @unreachable = none
-    }
-    :done(done) => {
-      expect @unreachable is none
-      @unreachable = done.unreachable
-    }
-    :error(_) => panic("news is never an error")
-  }
-}
+import ./tablet { Tablet }
 
 type Few = Int where 0 <= it <= 4
 
@@ -76,7 +36,11 @@ test "a tablet holds just what's saved, however much has happened since it was l
       :wind(force) => survey.report_wind(blowing(force))
       :land(number, strips) => survey.report_landing(number, strips) catch _ {}
       :tell => {
-        for event in told.catch_up("id", survey) { tablet.follow(event) }
+        for event in told.catch_up("id", survey) {
+          expect event is not :error(_)
+          tablet.follow(event)
+        }
+
         expect tablet.batteries == survey.batteries and tablet.wind == survey.wind()
         expect tablet.flights.sorted_by(it => it.number)
           == survey.flights.sorted_by(it => it.number)

@@ -1,5 +1,6 @@
 import math { tau }
 import random
+import /test/reading { approaches, own_strips, strips_of }
 import ./drone { Batteries, Wind }
 import ./flight { Flight }
 import ./geometry { Point, RunUpLength }
@@ -8,14 +9,14 @@ import ./pilots { Pilots }
 import ./planning { audited, plan_to_end, planned, strips_over }
 import ./route { Waypoint }
 import ./samples {
-  at, box, meadow, offset, random_pair, random_hedged_site, random_site, random_wired_site,
+  at, box, fence, meadow, offset, random_pair, random_hedged_site, random_site, random_wired_site,
   random_wooded_site, with_any_run_up,
 }
 import ./site { Site }
 import ./waypoints { route_for }
 
 fn Survey.strips_by_battery(self) -> List<(Int, List<Int>)> {
-  @flights.map(flight => (flight.battery, flight.route.filter_map(it => it.strip)))
+  @flights.map(flight => (flight.battery, strips_of(flight)))
 }
 
 fn Survey.left_out(self) -> List<(Int, Reason)> { @unreachable.map(it => (it.strip, it.reason)) }
@@ -409,12 +410,8 @@ fn Day.report_wind(edit self, wind: Wind) {
 
 // Returns how many of a flight's strips come before the first that a flown flight photographed.
 fn Day.most_strips(self, flight: Flight) -> Int {
-  photographed = @flown.flat_map(other => {
-    theirs = other.route.filter_map(it => it.strip)
-    copy theirs[..(other.strips_flown else theirs.size)]
-  })
-
-  strips = flight.route.filter_map(it => it.strip)
+  photographed = @flown.flat_map(own_strips)
+  strips = strips_of(flight)
   strips.find_where(it => photographed.has(it)) else strips.size
 }
 
@@ -522,33 +519,22 @@ fn one_lane(obstacles: List<site.Corners>) -> Site {
   }
 }
 
-fn hedge_at(x: Int) -> site.Corners { [at(x, -50), at(x, 150)] }
-
 // Returns each strip's leg, after the place that the drone came from to start it.
-fn Survey.approaches(self) -> List<[Point; 3]> {
-  var found = List<[Point; 3]>()
-  for flight in @flights {
-    for i, end in flight.route {
-      if end.strip is not none {
-        found.push([flight.route[i - 2].at, flight.route[i - 1].at, end.at])
-      }
-    }
-  }
-
-  found
+fn legs_in(survey: Survey) -> List<[Point; 3]> {
+  approaches(survey.flights).map(it => [it.from, it.start, it.end])
 }
 
 test "a strip is flown from the end that has room for enough run-up, even if that's further" {
-  survey = planned(one_lane([hedge_at(each(-6, -20))]), [1_200])
-  expect survey.approaches() == [[at(430, 10), at(400, 10), at(0, 10)]]
+  survey = planned(one_lane([fence(each(-600, -2_000))]), [1_200])
+  expect legs_in(survey) == [[at(430, 10), at(400, 10), at(0, 10)]]
 
-  (hedge, start) = each((-21, -15), (-35, -29), (-36, -30))
-  expect planned(one_lane([hedge_at(hedge)]), [1_200]).approaches()
+  (hedge_cm, start) = each((-2_100, -15), (-3_500, -29), (-3_600, -30))
+  expect legs_in(planned(one_lane([fence(hedge_cm)]), [1_200]))
     == [[at(start, 10), at(0, 10), at(400, 10)]]
 }
 
 test "with room at neither end, a run-up is cut to the whole metres that are clear" {
-  expect planned(one_lane([hedge_at(-20), hedge_at(410)]), [1_200]).approaches()
+  expect legs_in(planned(one_lane([fence(-2_000), fence(41_000)]), [1_200]))
     == [[at(-14, 10), at(0, 10), at(400, 10)]]
 }
 
@@ -561,7 +547,7 @@ test "a field that's hedged all round is flown as it is with no run-up" {
 test "strips on both sides of a barn are flown toward it" {
   survey = planned(one_lane([box(180, 0, 220, 20)]), [1_200])
   expect survey.left_out() == [(1, :blocked)]
-  expect survey.approaches().map(it => it[0]) == [at(-30, 10), at(430, 10)]
+  expect approaches(survey.flights).map(it => it.from) == [at(-30, 10), at(430, 10)]
 }
 
 // The fences are too close together for a detour to turn between them, or to see in from outside.
@@ -578,12 +564,12 @@ test "a strip after a gap in the lane has a run-up of its own" {
     Segment { from: at(110, 10), to: at(400, 10) },
   ]
   survey = audited(Survey(one_lane([]), 90, strips, [1_200]))
-  expect survey.approaches().map(it => it[0]) == [at(-30, 10), at(80, 10)]
+  expect approaches(survey.flights).map(it => it.from) == [at(-30, 10), at(80, 10)]
 }
 
 test "a divided lane is flown straight through toward a hedge" {
-  site = Site { ..one_lane([hedge_at(1_006)]), outline: box(0, 0, 1_000, 20) }
-  expect planned(site, [1_200]).approaches()
+  site = Site { ..one_lane([fence(100_600)]), outline: box(0, 0, 1_000, 20) }
+  expect legs_in(planned(site, [1_200]))
     == [[at(-30, 10), at(0, 10), at(500, 10)], [at(0, 10), at(500, 10), at(1_000, 10)]]
 }
 

@@ -1,4 +1,4 @@
-// Sites for the tests. Lengths here are in metres.
+// Sites for the tests. Lengths here are in metres, unless their names say otherwise.
 import math { tau }
 import random
 import ./drone { Drone, Wind }
@@ -12,6 +12,11 @@ pub fn box(west: Int, south: Int, east: Int, north: Int) -> List<Point> {
 }
 
 pub const calm = Wind { to_east_cm_s: 0, to_north_cm_s: 0 }
+
+// A hedge or a wire that runs from south to north.
+pub fn fence(x_cm: Int, south_cm: Int = -5_000, north_cm: Int = 15_000) -> site.Corners {
+  [Point { x: x_cm, y: south_cm }, Point { x: x_cm, y: north_cm }]
+}
 
 // A field of 400 m by 100 m, with the launch point at its south-west corner.
 pub fn meadow() -> Site {

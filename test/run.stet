@@ -14,6 +14,7 @@ import /src/geometry { Point }
 import /src/plane { Vector }
 import /src/protocol { Battery, Event, Flown, Landed, NewWind, Plan, Request }
 import /src/site { Corners, Site }
+import ./reading { flights_in, own_strips }
 
 fn ring(centre: Point, radius_cm: F64, corners: Size) -> Corners {
   List.filled_by(corners, i => {
@@ -69,15 +70,7 @@ fn ask(edit call: listener.Connection, request: Request) -> List<Event> {
   }
 }
 
-fn strips_flown_in(events: [Event]) -> List<Int> {
-  events.flat_map(event => match event {
-    :flight(flight) => {
-      strips = flight.route.filter_map(it => it.strip)
-      copy strips[..(flight.strips_flown else strips.size)]
-    }
-    else => []
-  })
-}
+fn strips_flown_in(events: [Event]) -> List<Int> { flights_in(events).flat_map(own_strips) }
 
 fn check_accounted_for(strip_count: Int, flown: [Int], last: Event?) {
   some(:done(done)) = last else panic("the plan didn't end")
@@ -113,7 +106,7 @@ fn check_largest_sharing(port: net.Port) {
   var call = listener.wrap_outgoing(socket.id(), 2m)
   battery_seconds = List.filled_by(100, i => drone.BatterySeconds(if i < 30 { 1_800 } else { 600 }))
   events = ask(edit call, :plan(Plan { ..largest_plan(), battery_seconds }))
-  flights = events.filter_map(event => if event is :flight(flight) { flight } else { none })
+  flights = flights_in(events)
   if flights.map(it => it.battery) != List.filled_by(100, i => i) {
     panic("the batteries don't all fly, in the order of their positions")
   }
