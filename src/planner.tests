@@ -1,19 +1,16 @@
 import math { tau }
 import random
-import /test/reading { approaches, own_strips, strips_of }
+import /test/reading { approaches, strips_of }
 import ./drone { Batteries, Wind }
-import ./flight { Flight }
 import ./geometry { Point, RunUpLength }
 import ./model
 import ./pilots { Pilots }
 import ./planning { audited, plan_to_end, planned, strips_over }
-import ./route { Waypoint }
 import ./samples {
-  at, box, fence, meadow, offset, random_pair, random_hedged_site, random_site, random_wired_site,
-  random_wooded_site, with_any_run_up,
+  Seconds, Surroundings, at, box, fence, meadow, offset, random_pair, random_site, site_with_run_up,
+  random_wired_site, random_wooded_site, with_any_run_up,
 }
 import ./site { Site }
-import ./waypoints { route_for }
 
 fn Survey.strips_by_battery(self) -> List<(Int, List<Int>)> {
   @flights.map(flight => (flight.battery, strips_of(flight)))
@@ -124,8 +121,6 @@ test "one side of a power line is finished before the other" {
   expect survey.strips_by_battery() == [(0, [0, 3, 6, 9, 12, 14, 11, 8, 5, 2])]
 }
 
-type Seconds = Int where 0 <= it <= 600
-
 test "any site's plan keeps the rules" (seed: u32, bearing: u8, batteries: [Seconds; 4]) {
   site = random_site(seed)
   _ = planned(site, batteries.map(it => it), bearing)
@@ -218,295 +213,6 @@ test "beside long wires, a flight only goes home when no strip would fit next" (
   )
 }
 
-type Few = Int where 0 <= it <= 4
-type Report = fly(position: Few) | battery(position: Few, seconds: Seconds)
-
-test "any day's reports keep the rules, and leave flown flights alone" (
-  seed: u32,
-  reports: [Report; 6],
-) {
-  var survey = planned(random_site(seed), [400, 400, 400, 400]), flown = List<Flight>()
-  var issued = copy survey.flights
-  for report in reports {
-    match report {
-      :fly(position) => {
-        flight = survey.flights.get(position) else continue
-        survey.mark_flown(flight.number)
-        flown.push_unique(Flight { ..flight, is_flown: true })
-      }
-      :battery(position, seconds) => if not flown.any(it => it.battery == position) {
-        survey.report_battery(position, seconds)
-        survey = audited(survey)
-      }
-    }
-
-    // A number never comes to mean another flight.
-    issued.extend(survey.flights)
-    for now in survey.flights {
-      expect issued.all(
-        it => it.number != now.number or (it.battery == now.battery and it.route == now.route)
-      )
-    }
-
-    expect survey.flights.filter(it => it.is_flown).sorted_by(it => it.number)
-      == flown.sorted_by(it => it.number)
-  }
-}
-
-// ## Sharing the strips among the batteries
-
-// In the listed order the long battery goes east, and the west strip is left. If the short one
-// takes the near strip, the long one goes west, and the east strip is left, which is 100 m long.
-fn left_with_west_strip_of(cm: Int) -> List<(Int, Reason)> {
-  strips = [
-    Segment { from: at(0, 1), to: at(0, 5) },
-    Segment { from: at(10, 0), to: at(110, 0) },
-    Segment { from: at(1_000, 0), to: at(1_000, 100) },
-    Segment { from: at(-900, 0), to: Point { x: -90_000, y: cm } },
-  ]
-
-  audited(Survey(meadow(), 90, strips, [90, 400, 150])).left_out()
-}
-
-test "shortest first has to leave at least a metre less" {
-  expect left_with_west_strip_of(each(9_900, 10_000, 10_099)) == [(3, :out_of_batteries)]
-  expect left_with_west_strip_of(each(10_100, 10_101)) == [(2, :out_of_batteries)]
-}
-
-// A plain account of sharing, which only takes the planner's word for how one flight is made.
-// Returns the survey once these batteries have had their turns.
-fn Planner.after_turns(self, start: Survey, batteries: [Int]) -> Survey {
-  var survey = start
-  for battery in batteries {
-    if survey.is_in_use(battery) { continue }
-    deadline_ms = survey.site.drone.landing_deadline_ms(survey.batteries[battery])
-    visits = tour.visits(
-      @airspace,
-      @passes.filter(pass => not survey.is_assigned(pass.strip)),
-      deadline_ms,
-    )
-    if not visits.is_empty() { survey.add_flight(battery, route_for(@airspace, visits)) }
-  }
-
-  survey
-}
-
-fn Survey.unflown_cm(self) -> F64 {
-  var cm = 0.0
-  for i, strip in @strips {
-    if not @is_assigned(i) {
-      cm += model.distance(model.spot(strip.from), model.spot(strip.to))
-    }
-  }
-
-  cm
-}
-
-fn Survey.unflown_routes(self) -> List<(Int, List<Waypoint>)> {
-  @flights.filter(it => not it.is_flown).map(it => (it.battery, it.route))
-}
-
-// Finishes a plan, and expects it to be what the rules say.
-fn Planner.finish_by_the_rules(self, edit survey: Survey) {
-  positions = List.filled_by(survey.batteries.size, i => i)
-  var begun = copy survey
-  for battery in positions {
-    if begun.unflown_routes().is_empty() { begun = @after_turns(begun, [battery]) }
-  }
-
-  listed = @after_turns(begun, positions)
-  shortest = @after_turns(begun, positions.sorted_by(it => (survey.batteries[it], it)))
-  better = if shortest.unflown_cm() <= listed.unflown_cm() - 100.0 { shortest } else { listed }
-  first = begun.unflown_routes()
-  later = better.unflown_routes()[first.size..].sorted_by(((battery, _)) => battery)
-
-  survey = audited(survey)
-  expect survey.unflown_routes() == first + later
-  expect survey.unflown_cm() <= listed.unflown_cm()
-}
-
-// Drawn batteries seldom run out just so, and these often do.
-fn good_or_tired(edit rng: random.Rng) -> Seconds {
-  [0, 170, 200, 200, 450, 450, 600][rng.below(7)]
-}
-
-test "a day's plans share the strips by the rules, and keep the next flight" (seed: u32) {
-  var rng = random.new(seed)
-  site = Site { ..random_site(seed), picture_width_cm: 2_000 }
-  strips = strips_over(site, 180.0 * rng.float())
-  planner = Planner(Frozen.of(Airspace(site)), strips)
-  var survey = Survey(site, 0, strips, List.filled_by(6, _ => good_or_tired(edit rng)))
-  planner.finish_by_the_rules(edit survey)
-
-  for _ in 0..4 {
-    if survey.flights.get(rng.below(6))?.number is some(number) { survey.mark_flown(number) }
-    (before, battery) = (copy survey.flights, rng.below(survey.batteries.size + 1))
-    if before.any(it => it.is_flown and it.battery == battery) { continue }
-
-    survey.report_battery(battery, good_or_tired(edit rng))
-    planner.finish_by_the_rules(edit survey)
-    if before.first_where(it => not it.is_flown) is some(next) and next.battery != battery {
-      expect survey.flights.first_where(it => not it.is_flown) == next
-    }
-  }
-}
-
-// ## Winds and landings
-
-// What a surveyor knows of her day, going by README.md.
-type Day {
-  survey: Survey,
-  wind: Wind,
-  flown: List<Flight> = [],
-  issued: List<Flight> = [],
-  plan: List<Flight> = [],  // as it was last sent
-  gone: List<Flight> = [],  // the flights that have left the plan, in the order that they left
-}
-
-fn Flight.places(self) -> List<(Point, Int?)> { @route.map(it => (it.at, it.strip)) }
-
-fn Day.unflown(self) -> List<Flight> { @survey.flights.filter(it => not it.is_flown) }
-
-// Finishes the plan, which should so far have only that next flight.
-fn Day.replan(edit self, next: Flight?) {
-  expect @unflown().first() == next and @unflown().size <= 1 and @survey.wind() == @wind
-
-  if model.is_gale(@survey.site, @wind) {
-    @survey = audited(@survey)
-  } else {
-    airspace = Airspace(Site { ..@survey.site, wind: @wind })
-    Planner(Frozen.of(airspace), @survey.strips).finish_by_the_rules(edit @survey)
-  }
-
-  @gone.append(@plan.filter(was => @survey.flights.all(it => it.number != was.number)))
-  @plan = @survey.flights
-  @issued.extend(@survey.flights)
-}
-
-fn Day.report_wind(edit self, wind: Wind) {
-  before = @unflown()
-  @survey.report_wind(wind)
-  @wind = wind
-  kept = copy @unflown().first()
-  @replan(kept)
-
-  // Any flight that comes out the same keeps its number.
-  for was in before {
-    for now in @unflown() {
-      expect (now.number == was.number)
-        == (now.battery == was.battery and now.places() == was.places())
-    }
-  }
-
-  next = before.first() else return
-  if model.is_gale(@survey.site, wind) { return }
-  spare = model.spare_seconds(@survey, next, wind)
-  if kept is some(flight) {
-    expect flight.number == next.number and spare >= 0.0
-  } else {
-    expect spare < 0.001 * F64(next.route.size)
-  }
-}
-
-// Returns how many of a flight's strips come before the first that a flown flight photographed.
-fn Day.most_strips(self, flight: Flight) -> Int {
-  photographed = @flown.flat_map(own_strips)
-  strips = strips_of(flight)
-  strips.find_where(it => photographed.has(it)) else strips.size
-}
-
-fn Day.may_land(self, flight: Flight) -> Bool {
-  @flown.all(it => it.battery != flight.battery)
-    and @gone.filter(it => it.battery == flight.battery).last_items(10).has(flight)
-}
-
-fn Day.land(edit self, flight: Flight, edit rng: random.Rng) {
-  strips_flown = rng.below(@most_strips(flight) + 1)
-  others = @unflown().filter(it => it.number != flight.number)
-  @survey.report_landing(flight.number, strips_flown)
-  @flown.push(Flight { ..flight, is_flown: true, strips_flown })
-  @replan(if @gone.has(flight) { none } else { copy others.first() })
-}
-
-// Any flight that was ever sent may have been flown, so this tries each one that has left the plan.
-fn Day.try_late_landings(self) {
-  for flight in @gone {
-    if @flown.any(it => it.number == flight.number) { continue }
-
-    var survey = copy @survey
-    expect survey.mark_flown(flight.number) fails :no_such_flight
-    if @may_land(flight) {
-      strips_flown = @most_strips(flight)
-      expect survey.report_landing(flight.number, strips_flown + 1) fails :bad_count
-      survey.report_landing(flight.number, strips_flown)
-      expect survey.flights.has(Flight { ..flight, is_flown: true, strips_flown })
-    } else {
-      expect survey.report_landing(flight.number, 0) fails :no_such_flight
-    }
-  }
-}
-
-fn Day.report_any_battery(edit self, edit rng: random.Rng) {
-  (unflown, battery) = (@unflown(), rng.below(@survey.batteries.size + 1))
-  if @flown.any(it => it.battery == battery) { return }
-  @survey.report_battery(battery, good_or_tired(edit rng))
-  @replan(if unflown.first()?.battery == battery { none } else { copy unflown.first() })
-}
-
-fn Day.report_any_wind(edit self, edit rng: random.Rng) {
-  share = [0.0, 0.1, 0.5, 0.8, 0.99, 1.001, 2.5][rng.below(7)]
-  air = offset(at(0, 0), tau * rng.float(), share * F64(@survey.site.drone.airspeed_cm_s))
-  @report_wind(Wind { to_east_cm_s: air.x, to_north_cm_s: air.y })
-}
-
-fn Day.take_a_turn(edit self, edit rng: random.Rng) {
-  (unflown, landable) = (@unflown(), @gone.filter(it => @may_land(it)))
-  match rng.below(7) {
-    0 => if rng.choice(unflown) is some(flight) {
-      @survey.mark_flown(flight.number)
-      @flown.push(Flight { ..flight, is_flown: true })
-    }
-    1 => @report_any_battery(edit rng)
-    2 => if rng.choice(unflown) is some(flight) { @land(flight, edit rng) }
-    3 | 4 => if rng.choice(landable) is some(flight) { @land(flight, edit rng) }
-    else => @report_any_wind(edit rng)
-  }
-}
-
-test "a day of winds, landings and other reports keeps the rules, among obstacles" (seed: u32) {
-  live_a_day(random_site(seed), seed)
-}
-
-// It takes this many reports for more than ten flights to leave one battery.
-test "so does a day that begins with a long run of reports" (seed: u32) {
-  live_a_day(meadow(), seed, early_reports: 60)
-}
-
-fn live_a_day(site: Site, seed: u32, early_reports: Size = 0) {
-  var rng = random.new(seed)
-  strips = strips_over(site, 180.0 * rng.float())
-  survey = Survey(site, 0, strips, List.filled_by(6, _ => good_or_tired(edit rng)))
-  var day = Day { survey, wind: site.wind }
-  day.replan(none)
-
-  for _ in 0..early_reports {
-    if rng.below(3) == 0 { day.report_any_battery(edit rng) } else { day.report_any_wind(edit rng) }
-  }
-
-  for _ in 0..10 {
-    day.take_a_turn(edit rng)
-    day.try_late_landings()
-    expect day.survey.flights.filter(it => it.is_flown).sorted_by(it => it.number)
-      == day.flown.sorted_by(it => it.number)
-
-    for flight in day.issued {
-      if day.survey.flights.first_where(it => it.number == flight.number) is some(now) {
-        expect now.battery == flight.battery and now.places() == flight.places()
-      }
-    }
-  }
-}
-
 // ## Run-ups
 
 // A field of one strip, from (0, 10) to (400, 10), with a run-up of 30 m.
@@ -581,19 +287,6 @@ test "the nearest strip comes next, wherever its run-up starts" {
   expect survey.strips_by_battery() == [(0, List.filled_by(10, i => i))]
 }
 
-type Surroundings = open | scattered | hedged | wooded
-
-fn site_with_run_up(seed: u32, surroundings: Surroundings) -> Site {
-  site = match surroundings {
-    :open => Site { ..random_site(seed), obstacles: [] }
-    :scattered => random_site(seed)
-    :hedged => random_hedged_site(seed)
-    :wooded => random_wooded_site(seed)
-  }
-
-  with_any_run_up(site, seed)
-}
-
 test "a run-up costs no strip if there's battery to spare, and the estimate counts its time" (
   seed: u32,
   bearing: u8,
@@ -653,13 +346,4 @@ test "a strip is flown just if the battery is enough for it and its run-up" (
   surroundings: Surroundings,
 ) {
   try_each_strip_alone(site_with_run_up(seed, surroundings), bearing)
-}
-
-// Rounding can put a run-up within a tree's clearance, and a longer one just outside it.
-test "a run-up that grazes a tree is the longest that's clear" {
-  live_a_day(site_with_run_up(501, :wooded), 501)
-}
-
-test "every replan of a day has its run-ups" (seed: u32, surroundings: Surroundings) {
-  live_a_day(site_with_run_up(seed, surroundings), seed)
 }

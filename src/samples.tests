@@ -11,6 +11,8 @@ pub fn box(west: Int, south: Int, east: Int, north: Int) -> List<Point> {
   [at(west, south), at(east, south), at(east, north), at(west, north)]
 }
 
+pub type Seconds = Int where 0 <= it <= 600  // for a battery that a random site can use up
+
 pub const calm = Wind { to_east_cm_s: 0, to_north_cm_s: 0 }
 
 // A hedge or a wire that runs from south to north.
@@ -145,6 +147,19 @@ pub fn random_wooded_site(seed: u32) -> Site {
   while not site.has_clear_launch() { site.launch = anywhere(edit rng) }
   site.check()
   site
+}
+
+pub type Surroundings = open | scattered | hedged | wooded
+
+pub fn site_with_run_up(seed: u32, surroundings: Surroundings) -> Site {
+  site = match surroundings {
+    :open => Site { ..random_site(seed), obstacles: [] }
+    :scattered => random_site(seed)
+    :hedged => random_hedged_site(seed)
+    :wooded => random_wooded_site(seed)
+  }
+
+  with_any_run_up(site, seed)
 }
 
 // Two poles, wires or sheds that are about twice the clearance apart, or less, so that there's a
