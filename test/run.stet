@@ -10,6 +10,7 @@ import settings
 import tasks
 import server/listener
 import /src/drone { Wind }
+import /src/flight { Flight }
 import /src/geometry { Point }
 import /src/plane { Vector }
 import /src/protocol { Battery, Event, Flown, Landed, NewWind, Plan, Request }
@@ -58,25 +59,53 @@ fn largest_plan() -> Plan {
   }
 }
 
+// Once it has opened a survey, a call has its count of strips and the reply to its `plan`.
+type Call {
+  socket: net.Conn,
+  connection: listener.Connection,
+  strip_count: Int = 0,
+  plan: List<Event> = [],
+}
+
+fn connect(port: net.Port) -> Call {
+  socket = net.connect("127.0.0.1", port)
+  Call { connection: listener.wrap_outgoing(socket.id(), 2m), socket }
+}
+
+fn open_survey(port: net.Port, plan: Plan) -> Call {
+  var call = connect(port)
+  call.plan = call.ask(:plan(plan))
+  [:survey(opened), ..] = call.plan else panic("no survey was opened")
+  call.strip_count = opened.strips.size
+  call
+}
+
+fn Call.send(edit self, request: Request) { @connection.send("{json.encode(request)}\n") }
+
+fn Call.next_event(edit self) -> Event { json.decode_strict<Event>(@connection.read_line(1 << 20)) }
+
 // Sends a request, and returns the events up to the end of its reply.
-fn ask(edit call: listener.Connection, request: Request) -> List<Event> {
-  call.send("{json.encode(request)}\n")
+fn Call.ask(edit self, request: Request) -> List<Event> {
+  @send(request)
   var events = List<Event>()
   loop {
-    event = json.decode_strict<Event>(call.read_line(1 << 20))
+    event = @next_event()
     if event is :error(problem) { panic("a request was refused with {problem.code}") }
     events.push(event)
     if event is :done(_) | :flown(_) { return events }
   }
 }
 
-fn strips_flown_in(events: [Event]) -> List<Int> { flights_in(events).flat_map(own_strips) }
+fn Call.first_flight(self) -> Flight {
+  flights_in(@plan).first() else panic("there's no first flight")
+}
 
-fn check_accounted_for(strip_count: Int, flown: [Int], last: Event?) {
-  some(:done(done)) = last else panic("the plan didn't end")
+// Each strip has to be blocked, or be in one of the reply's flights or of those `flown` before it.
+fn Call.check_accounted_for(self, reply: [Event], flown: [Flight] = []) {
+  some(:done(done)) = reply.last() else panic("the plan didn't end")
   if done.unreachable.any(it => it.reason is not :blocked) { panic("there were enough batteries") }
-  if (flown + done.unreachable.map(it => it.strip)).sorted()
-      != List.filled_by(strip_count, i => i) {
+  strips = (flown + flights_in(reply)).flat_map(own_strips) + done.unreachable.map(it => it.strip)
+  if strips.sorted() != List.filled_by(@strip_count, i => i) {
     panic("a strip is missing or repeated")
   }
 }
@@ -84,29 +113,20 @@ fn check_accounted_for(strip_count: Int, flown: [Int], last: Event?) {
 // Plans a field, flies one flight, and finds that the next battery is flat. Returns how many strips
 // the field has.
 fn survey_field(port: net.Port, plan: Plan) -> Int {
-  socket = net.connect("127.0.0.1", port)
-  var call = listener.wrap_outgoing(socket.id(), 2m)
-  events = ask(edit call, :plan(plan))
-  [:survey(opened), :flight(first), ..] = events else panic("there's no first flight")
-  check_accounted_for(opened.strips.size, strips_flown_in(events), events.last())
+  var call = open_survey(port, plan)
+  call.check_accounted_for(call.plan)
 
-  _ = ask(edit call, :flown(Flown { flight: first.number }))
-  replanned = ask(edit call, :battery(Battery { battery: 1, seconds: 0 }))
-  check_accounted_for(
-    opened.strips.size,
-    strips_flown_in(events[..2] + replanned),
-    replanned.last(),
-  )
-  opened.strips.size
+  first = call.first_flight()
+  _ = call.ask(:flown(Flown { flight: first.number }))
+  replanned = call.ask(:battery(Battery { battery: 1, seconds: 0 }))
+  call.check_accounted_for(replanned, flown: [first])
+  call.strip_count
 }
 
 // The largest field, with a box that can't finish it, so that both orders are tried.
 fn check_largest_sharing(port: net.Port) {
-  socket = net.connect("127.0.0.1", port)
-  var call = listener.wrap_outgoing(socket.id(), 2m)
   battery_seconds = List.filled_by(100, i => drone.BatterySeconds(if i < 30 { 1_800 } else { 600 }))
-  events = ask(edit call, :plan(Plan { ..largest_plan(), battery_seconds }))
-  flights = flights_in(events)
+  flights = flights_in(open_survey(port, Plan { ..largest_plan(), battery_seconds }).plan)
   if flights.map(it => it.battery) != List.filled_by(100, i => i) {
     panic("the batteries don't all fly, in the order of their positions")
   }
@@ -122,42 +142,33 @@ fn check_largest_sharing(port: net.Port) {
 // The largest field, in a wind that's too much for its first flight. That one is called back, and
 // then the next lands early too.
 fn check_largest_call_back(port: net.Port) {
-  socket = net.connect("127.0.0.1", port)
-  var call = listener.wrap_outgoing(socket.id(), 2m)
-  [:survey(opened), :flight(first), ..] =
-    ask(edit call, :plan(largest_plan())) else panic("there's no first flight")
+  var call = open_survey(port, largest_plan())
+  first = call.first_flight()
+  windy = call.ask(:wind(NewWind { wind: Wind { to_east_cm_s: 450, to_north_cm_s: 300 } }))
+  call.check_accounted_for(windy)
+  if flights_in(windy).any(it => it.number == first.number) { panic("the first flight still fits") }
 
-  windy = ask(edit call, :wind(NewWind { wind: Wind { to_east_cm_s: 450, to_north_cm_s: 300 } }))
-  check_accounted_for(opened.strips.size, strips_flown_in(windy), windy.last())
-  if windy.any(it => it is :flight(flight) and flight.number == first.number) {
-    panic("the first flight still fits")
-  }
+  recalled = call.ask(:landed(Landed { flight: first.number, strips_flown: 3 }))
+  call.check_accounted_for(recalled)
 
-  recalled = ask(edit call, :landed(Landed { flight: first.number, strips_flown: 3 }))
-  check_accounted_for(opened.strips.size, strips_flown_in(recalled), recalled.last())
-
-  [_, _, :flight(next), ..] = recalled else panic("there's no next flight")
-  later = ask(edit call, :landed(Landed { flight: next.number, strips_flown: 1 }))
-  check_accounted_for(opened.strips.size, strips_flown_in(recalled[..2] + later), later.last())
+  [landed, next, ..] = flights_in(recalled) else panic("there's no next flight")
+  later = call.ask(:landed(Landed { flight: next.number, strips_flown: 1 }))
+  call.check_accounted_for(later, flown: [landed])
 }
 
 // The largest field, once gales have withdrawn ten whole plans. The very first flight then lands.
 fn check_largest_late_landing(port: net.Port) {
-  socket = net.connect("127.0.0.1", port)
-  var call = listener.wrap_outgoing(socket.id(), 2m)
   plan = largest_plan()
-  [:survey(opened), :flight(first), ..] =
-    ask(edit call, :plan(plan)) else panic("there's no first flight")
-
+  var call = open_survey(port, plan)
   gale = Wind { to_east_cm_s: 5_000, to_north_cm_s: -5_000 }
   for _ in 0..10 {
-    grounded = ask(edit call, :wind(NewWind { wind: gale }))
+    grounded = call.ask(:wind(NewWind { wind: gale }))
     if grounded is not [:replan(_), :done(_)] { panic("a flight was sent in a gale") }
-    _ = ask(edit call, :wind(NewWind { wind: plan.site.wind }))
+    _ = call.ask(:wind(NewWind { wind: plan.site.wind }))
   }
 
-  landed = ask(edit call, :landed(Landed { flight: first.number, strips_flown: 3 }))
-  check_accounted_for(opened.strips.size, strips_flown_in(landed), landed.last())
+  landed = call.ask(:landed(Landed { flight: call.first_flight().number, strips_flown: 3 }))
+  call.check_accounted_for(landed)
 }
 
 // The largest field, with the longest run-up. Most of its strips end at a barn.
@@ -190,17 +201,16 @@ fn busy_threads(pid: Int) -> Int {
 // Watches a server that has only one call, until it has chosen a direction. Comparing them takes
 // about half of that time, and nothing else keeps two threads busy.
 fn check_directions_overlap(port: net.Port, pid: Int) {
-  socket = net.connect("127.0.0.1", port)
-  var call = listener.wrap_outgoing(socket.id(), 2m), samples = List<Int>()
-  call.send("{json.encode(Request.plan(Plan { ..largest_plan(), battery_seconds: [1_800] }))}\n")
+  var call = connect(port), samples = List<Int>()
+  call.send(:plan(Plan { ..largest_plan(), battery_seconds: [1_800] }))
   reply = tasks.cancel_when_with(
     edit samples,
-    () => call.read_line(1 << 20),
+    () => call.next_event(),
     (edit seen) => while tasks.sleep(2ms) is :woke {
       seen.push(busy_threads(pid) catch e { panic("can't see the server's threads: {e}") })
     },
   )
-  if json.decode_strict<Event>(reply) is not :survey(_) { panic("no direction was chosen") }
+  if reply is not :survey(_) { panic("no direction was chosen") }
 
   overlapping = samples.count(it => it >= 2)
   if 5 * overlapping <= samples.size {
