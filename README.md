@@ -174,7 +174,7 @@ A saved survey is checked again when it's read from disk, with each flight of it
 - Shortest first is used just when it leaves at least a metre less, and the later flights are sent in the order of their batteries. The model for that takes the planner's word for how one flight is made.
 - A plan that a restart interrupts ends the same way once it's resumed.
 - A later flight that a replan leaves on the same battery and path keeps its number.
-- A survey resumes after any report, and one from before winds could be reported takes both new reports. test/old_data and test/one_recalled are folders that earlier servers wrote.
+- A survey resumes after any report, and one from before winds could be reported takes both new reports. test/before_winds and test/one_recalled are folders that earlier servers wrote.
 - Marks and reports that overlap, on two calls, end as they would one after the other.
 - The directions are compared on several threads at once. That test needs Linux and two cores.
 - The tablet is sent just what was saved, with the first flight ahead of the rest.

@@ -169,14 +169,14 @@ test "the quickest direction wins, of those that photograph 95% as much as the b
   judge_direction(if is_hedged { random_hedged_site(seed) } else { random_site(seed) }, battery)
 }
 
-test "the same goes for an awkward outline among rows of trees" (seed: u32) {
+test "the quickest thorough direction wins for an awkward outline among rows of trees" (seed: u32) {
   var rng = random.new(seed)
   site = Site { ..random_wooded_site(seed), outline: awkward_outline(edit rng, 2_000) }
   site.check() catch :bad_outline { return }
   judge_direction(site, 1_200)
 }
 
-test "the same goes for a drone with a run-up" (seed: u32, is_hedged: Bool) {
+test "the quickest thorough direction wins for a drone with a run-up" (seed: u32, is_hedged: Bool) {
   set_time_limit(120s)
   site = if is_hedged { random_hedged_site(seed) } else { random_site(seed) }
   judge_direction(samples.with_any_run_up(site, seed), 1_200)

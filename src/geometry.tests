@@ -35,7 +35,7 @@ test "a point behind a segment is in line with it, whichever way it runs" {
 
 type Near = Int where -max_site_coordinate <= it <= max_site_coordinate
 
-test "it's the nearest point of the grid, for a segment of any length" (
+test "a point behind a segment of any length is the nearest point of the grid" (
   small: SmallSegment,
   ends: [Near; 4],
   cm: RunUpLength,

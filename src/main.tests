@@ -19,13 +19,35 @@ import ./tablet { held_after }
 
 with scenarios
 
-fn with_server(scenario: fn()) {
-  scenarios.run(main, settings: ["--listen", "127.0.0.1:8090"], scenario)
+const arguments: [Str] = ["--listen", "127.0.0.1:8090"]
+
+fn with_server(scenario: fn()) { scenarios.run(main, settings: arguments, scenario) }
+
+// Cuts the power, and starts the server again on a disk that works.
+fn restart() {
+  power_loss()
+  set_disk_fault(:ok)
+  start([])
+}
+
+fn restart_and_resume(call: Str, id: Str) -> List<Event> {
+  restart()
+  send(call, resume(id))
 }
 
 // Sends a line on the named call, which stays open, and returns the events that follow.
 fn send(call: Str, line: Str) -> List<Event> {
   events_in(write_bytes(call, "{line}\n", 10s).bytes())
+}
+
+// This is `send` for a slow disk. It listens through pauses, until it has heard that text.
+fn send_until(call: Str, line: Str, text: Str) -> List<Event> {
+  events_in(write_bytes_until(call, "{line}\n", 1m, it => it.bytes().contains(text)).bytes())
+}
+
+// This listens for the whole time, whatever it hears.
+fn send_and_wait(call: Str, line: Str, patience: Duration = 1m) -> List<Event> {
+  events_in(write_bytes_until(call, "{line}\n", patience, _ => false).bytes())
 }
 
 fn listen(call: Str) -> List<Event> { events_in(write_bytes(call, "", 1s).bytes()) }
@@ -38,8 +60,9 @@ fn error_code(events: [Event]) -> Text? {
   if events is [:error(problem)] { problem.code } else { none }
 }
 
-// A field of 400 m by 100 m, which takes five strips. A battery is enough for two of them.
-const plan = `{"type":"plan","battery_seconds":[300,300,300,300],"site":{`
+// The meadow takes five strips, and each of these batteries is enough for two. This is spelled out,
+// like a mark, a wind and a landing, since that checks the protocol's spelling.
+const meadow_plan = `{"type":"plan","battery_seconds":[300,300,300,300],"site":{`
   + `"outline":[{"x":0,"y":0},{"x":40000,"y":0},{"x":40000,"y":10000},{"x":0,"y":10000}],`
   + `"obstacles":[],"launch":{"x":0,"y":0},"wind":{"to_east_cm_s":0,"to_north_cm_s":0},`
   + `"picture_width_cm":2000}}`
@@ -62,7 +85,7 @@ fn brief(events: [Event]) -> List<Text> {
   })
 }
 
-const whole_plan: List<Text> = [
+const meadow_reply: List<Text> = [
   "5 strips",
   "flight 1 on 0: [0, 1]",
   "flight 2 on 1: [2, 3]",
@@ -71,33 +94,33 @@ const whole_plan: List<Text> = [
 ]
 
 test "a plan is streamed in order" {
-  with_server(() => { expect brief(send("a", plan)) == whole_plan })
+  with_server(() => { expect brief(send("a", meadow_plan)) == meadow_reply })
 }
 
 test "the first flight arrives while the rest are still to come" {
   with_server(() => {
-    _ = send("warm-up", plan)
+    _ = send("warm-up", meadow_plan)
     set_disk_fault(:slow(1s))
-    begun = write_bytes_until("a", "{plan}\n", 1m, reply => reply.bytes().contains(`"flight"`))
-    expect brief(events_in(begun.bytes())) == whole_plan[..2]
+    begun = send_until("a", meadow_plan, `"flight"`)
+    expect brief(begun) == meadow_reply[..2]
 
     rest = write_bytes_until("a", "", 1m, reply => reply.bytes().contains(`"done"`))
-    expect brief(events_in(rest.bytes())) == whole_plan[2..]
+    expect brief(events_in(rest.bytes())) == meadow_reply[2..]
   })
 }
 
 test "fields that are planned at once each get a survey of their own" {
   with_server(() => {
-    replies = simulate(only: [], () => tasks.map_index(3, i => send("field-{i}", plan)))
-    expect replies.all(events => brief(events) == whole_plan)
+    replies = simulate(only: [], () => tasks.map_index(3, i => send("field-{i}", meadow_plan)))
+    expect replies.all(events => brief(events) == meadow_reply)
     expect Set.of(replies.map(events => id_in(events))).size == 3
   })
 }
 
 test "a call is about one field" {
   with_server(() => {
-    _ = send("a", plan)
-    expect error_code(send("a", plan)) == "already_open"
+    _ = send("a", meadow_plan)
+    expect error_code(send("a", meadow_plan)) == "already_open"
   })
 }
 
@@ -106,7 +129,7 @@ fn flown(number: Int) -> Text { `{"type":"flown","flight":` + "{number}}" }
 test "a flight can be marked as flown, in any order and more than once" {
   with_server(() => {
     expect error_code(send("a", flown(1))) == "no_survey"
-    _ = send("a", plan)
+    _ = send("a", meadow_plan)
     for number in [2, 1, 2] { expect brief(send("a", flown(number))) == ["flown {number}"] }
     for number in [0, 4] {
       expect error_code(send("a", flown(number))) == "no_such_flight"
@@ -120,7 +143,7 @@ fn battery(position: Int, seconds: Int) -> Text {
 
 test "a short battery replans just what hasn't been flown" {
   with_server(() => {
-    _ = send("a", plan)
+    _ = send("a", meadow_plan)
     _ = send("a", flown(1))
     expect brief(send("a", battery(1, 100)))
       == ["withdrawn [2, 3]", "flight 4 on 2: [2, 3]", "flight 5 on 3: [4]", "done, leaving []"]
@@ -130,7 +153,7 @@ test "a short battery replans just what hasn't been flown" {
 
 test "a flight that's in the air during a replan can still be marked, if it came out the same" {
   with_server(() => {
-    _ = send("a", plan)
+    _ = send("a", meadow_plan)
     expect brief(send("a", battery(2, 100))) == [
       "withdrawn [1, 2, 3]",
       "flight 1 on 0: [0, 1]",
@@ -144,7 +167,7 @@ test "a flight that's in the air during a replan can still be marked, if it came
 
 test "a battery that was passed over doesn't take the next flight's strips once it's charged" {
   with_server(() => {
-    first = send("a", plan.replace("[300,300,300,300]", "[100,300,300,300]"))
+    first = send("a", plan(meadow(), [100, 300, 300, 300]))
     replanned = send("a", battery(0, 600))
     expect brief(replanned) == [
       "withdrawn [1, 2, 3]",
@@ -159,7 +182,7 @@ test "a battery that was passed over doesn't take the next flight's strips once 
 
 test "strips that are left for want of a battery are planned once one is added" {
   with_server(() => {
-    _ = send("a", plan.replace("[300,300,300,300]", "[300,300,300]"))
+    _ = send("a", plan(meadow(), [300, 300, 300]))
     for number in [1, 2] { _ = send("a", flown(number)) }
     expect brief(send("a", battery(2, 0))) == ["withdrawn [3]", "done, leaving [4]"]
     expect brief(send("a", battery(3, 300)))
@@ -170,7 +193,7 @@ test "strips that are left for want of a battery are planned once one is added" 
 test "a report about a flown or unknown battery changes nothing" {
   with_server(() => {
     expect error_code(send("a", battery(0, 100))) == "no_survey"
-    _ = send("a", plan)
+    _ = send("a", meadow_plan)
     _ = send("a", flown(1))
     expect error_code(send("a", battery(0, 100))) == "battery_flown"
     for position in [-1, 5] {
@@ -185,10 +208,9 @@ fn resume(id: Str) -> Text { json.encode(Request.resume(protocol.Resume { id }))
 
 test "a survey can be resumed after a power failure" {
   with_server(() => {
-    first = send("a", plan)
+    first = send("a", meadow_plan)
     later = send("a", flown(1)) + send("a", battery(1, 100))
-    power_loss()
-    start([])
+    restart()
 
     expect error_code(send("b", resume("0123"))) == "no_such_survey"
     resumed = send("b", resume(id_in(first)))
@@ -202,6 +224,13 @@ test "a survey can be resumed after a power failure" {
     expect resumed is [:survey(opened), ..] and opened.battery_seconds == [300, 100, 300, 300]
     expect flights_in(resumed) == held_after(first + later)
     expect error_code(send("b", resume(id_in(first)))) == "already_open"
+  })
+}
+
+// Starts the server with that survey already saved, and gives the scenario its id.
+fn with_survey(survey: Survey, scenario: fn(Str)) {
+  scenarios.run(() => main_with(survey), settings: arguments, () => {
+    scenario(read_file("id") else panic("the survey wasn't saved"))
   })
 }
 
@@ -219,8 +248,7 @@ test "a saved survey keeps its direction, its strips and its flown flight" {
   saved.mark_flown(1)
   expect saved.strips.size == 26 and saved.flights.map(it => it.is_flown) == [true]
 
-  scenarios.run(() => main_with(saved), settings: ["--listen", "127.0.0.1:8090"], () => {
-    id = read_file("id") else panic("the survey wasn't saved")
+  with_survey(saved, id => {
     before = send("a", resume(id))
     expect brief(send("a", battery(1, 600))) == ["withdrawn []", brief(before)[2]]
     for events in [before, send("b", resume(id))] {
@@ -234,27 +262,21 @@ test "a saved survey keeps its direction, its strips and its flown flight" {
 test "a survey that was saved with its launch point inside an obstacle isn't resumed" {
   wood = box(-500, -500, 500, 500)
   saved = Survey(Site { ..meadow(), obstacles: [wood + wood] }, 90, [], [600])
-  scenarios.run(() => main_with(saved), settings: ["--listen", "127.0.0.1:8090"], () => {
-    id = read_file("id") else panic("the survey wasn't saved")
-    expect error_code(send("a", resume(id))) == "launch_blocked"
-  })
+  with_survey(saved, id => { expect error_code(send("a", resume(id))) == "launch_blocked" })
 }
 
 test "a plan that was cut off is finished when it's resumed" {
   with_server(() => {
-    _ = send("warm-up", plan)
+    _ = send("warm-up", meadow_plan)
     set_disk_fault(:slow(1s))
-    begun = write_bytes_until("a", "{plan}\n", 1m, reply => reply.bytes().contains(`"flight"`))
-    power_loss()
-    set_disk_fault(:ok)
-    start([])
-    expect brief(send("b", resume(id_in(events_in(begun.bytes()))))) == whole_plan
+    begun = send_until("a", meadow_plan, `"flight"`)
+    expect brief(restart_and_resume("b", id_in(begun))) == meadow_reply
   })
 }
 
 test "another call with the same survey is told when its flights are withdrawn" {
   with_server(() => {
-    _ = send("b", resume(id_in(send("a", plan))))
+    _ = send("b", resume(id_in(send("a", meadow_plan))))
     told = send("a", flown(1)) + send("a", battery(1, 100))
     expect listen("b") == told
   })
@@ -262,7 +284,7 @@ test "another call with the same survey is told when its flights are withdrawn" 
 
 test "calls that report at once end up with one plan, and a confirmed flight is in it" {
   with_server(() => {
-    first = send("a", plan)
+    first = send("a", meadow_plan)
     id = id_in(first)
     (for_b, for_c) = (send("b", resume(id)), send("c", resume(id)))
     (a, b, c) = simulate(
@@ -293,22 +315,22 @@ test "calls that report at once end up with one plan, and a confirmed flight is 
 fn send_overlapping(first: Str, delay: Duration, second: Str) -> (List<Event>, List<Event>) {
   set_disk_fault(:slow(1s), optional: true)  // Nothing is written if both are refused.
   heard = tasks.all(
-    () => write_bytes_until("a", "{first}\n", 1m, _ => false),
+    () => send_and_wait("a", first),
     () => {
       _ = tasks.sleep(delay)
-      write_bytes_until("b", "{second}\n", 1m, _ => false)
+      send_and_wait("b", second)
     },
   )
 
   set_disk_fault(:ok)
-  (events_in(heard.0.bytes()), events_in(heard.1.bytes()))
+  heard
 }
 
 test "a flight that comes out the same can be marked while another call's report is being saved" {
   with_server(() => {
-    _ = send("b", resume(id_in(send("a", plan))))
+    _ = send("b", resume(id_in(send("a", meadow_plan))))
     (_, b) = send_overlapping(battery(3, 100), 10ms, flown(1))
-    expect brief(b) == ["withdrawn [1, 2, 3]"] + whole_plan[1..] + ["flown 1"]
+    expect brief(b) == ["withdrawn [1, 2, 3]"] + meadow_reply[1..] + ["flown 1"]
   })
 }
 
@@ -317,7 +339,7 @@ data Outcome { refusals: (List<Text>, List<Text>), flights: List<Flight> }
 
 // Opens a new survey on calls "a" and "b". `talk` returns what each of them hears.
 fn outcome_of(talk: fn() -> (List<Event>, List<Event>)) -> Outcome {
-  id = id_in(send("a", plan))
+  id = id_in(send("a", meadow_plan))
   _ = send("b", resume(id))
   (a, b) = talk()
   flights = flights_in(send("c", resume(id)))
@@ -366,11 +388,11 @@ test "two calls' reports that overlap end as they would in one order or the othe
 // `disturb` marks flight 1 and reports battery 1, among faults. Returns what a call then hears when
 // it resumes.
 fn check_what_was_told(disturb: fn() -> List<Event>) -> List<Event> {
-  first = send("a", plan)
+  first = send("a", meadow_plan)
   heard = disturb()
 
   // A slow write may still be under way, so the stream can pause, or go on with a late replan.
-  resumed = events_in(write_bytes_until("b", "{resume(id_in(first))}\n", 1m, _ => false).bytes())
+  resumed = send_and_wait("b", resume(id_in(first)))
   flights = held_after(resumed)
   expect flights[0].route == flights_in(first)[0].route
   expect flights[0].is_flown or not brief(heard).has("flown 1")
@@ -391,10 +413,10 @@ test "whatever fails, what the tablet was told still stands" {
 fn mark_and_report_slowly(patience: Duration) -> List<Event> {
   marked = send("a", flown(1))
   set_disk_fault(:slow(1s))
-  marked + events_in(write_bytes_until("a", "{battery(1, 100)}\n", patience, _ => false).bytes())
+  marked + send_and_wait("a", battery(1, 100), patience)
 }
 
-test "it stands when a call resumes while a slow disk holds up the replan" {
+test "what a tablet was told stands if it resumes while a slow disk holds up the replan" {
   with_server(() => {
     _ = check_what_was_told(() => {
       heard = mark_and_report_slowly(1_500ms)
@@ -404,7 +426,7 @@ test "it stands when a call resumes while a slow disk holds up the replan" {
   })
 }
 
-test "it stands when a dropped call's report is saved after the tablet has resumed" {
+test "what a tablet was told stands if its dropped call's report is saved after it resumes" {
   with_server(() => {
     resumed = check_what_was_told(() => {
       heard = mark_and_report_slowly(100ms)
@@ -412,13 +434,13 @@ test "it stands when a dropped call's report is saved after the tablet has resum
       heard
     })
 
-    expect brief(resumed).first_items(6) == whole_plan + ["withdrawn [2, 3]"]
+    expect brief(resumed).first_items(6) == meadow_reply + ["withdrawn [2, 3]"]
   })
 }
 
 test "a survey is removed 30 days after its last change" {
   with_server(() => {
-    (idle, busy) = (id_in(send("idle", plan)), id_in(send("busy", plan)))
+    (idle, busy) = (id_in(send("idle", meadow_plan)), id_in(send("busy", meadow_plan)))
     move_clock(day * 29)
     wait(11m, jumps: 5)
     expect brief(send("busy", flown(1))) == ["flown 1"]
@@ -428,7 +450,7 @@ test "a survey is removed 30 days after its last change" {
     wait(11m, jumps: 5)
     expect error_code(listen("idle")) == "no_such_survey"
     expect error_code(send("later", resume(idle))) == "no_such_survey"
-    expect brief(send("later", resume(busy))) == whole_plan
+    expect brief(send("later", resume(busy))) == meadow_reply
   })
 }
 
@@ -436,14 +458,14 @@ test "a line that isn't a request is explained, and ends the call" {
   with_server(() => {
     for (line, mention) in [
       ("hello", "JSON"),
-      (plan.replace(`"obstacles":[],`, ""), "obstacles"),
-      (plan.replace(`"launch"`, `"drone":{"clearance":900},"launch"`), "clearance"),
-      (plan.replace(":2000", ":0"), "picture_width_cm"),
-      (plan.replace("[300,300,300,300]", "[]"), "battery_seconds"),
-      (plan.replace("[300,", "[-1,"), "battery_seconds"),
+      (meadow_plan.replace(`"obstacles":[],`, ""), "obstacles"),
+      (meadow_plan.replace(`"launch"`, `"drone":{"clearance":900},"launch"`), "clearance"),
+      (meadow_plan.replace(":2000", ":0"), "picture_width_cm"),
+      (meadow_plan.replace("[300,300,300,300]", "[]"), "battery_seconds"),
+      (meadow_plan.replace("[300,", "[-1,"), "battery_seconds"),
       (" ".repeat(protocol.max_line_size + 1), "too long"),
     ] {
-      reply = write_bytes("a-{line.size}", "{line}\n{plan}\n", 10s)
+      reply = write_bytes("a-{line.size}", "{line}\n{meadow_plan}\n", 10s)
       expect events_in(reply.bytes()) is [:error(problem)]
         and problem.code == "bad_request"
         and problem.message.contains(mention)
@@ -454,9 +476,9 @@ test "a line that isn't a request is explained, and ends the call" {
 
 test "a site that can't be flown is refused, and the call stays open" {
   with_server(() => {
-    gale = plan.replace(`"to_east_cm_s":0`, `"to_east_cm_s":1000`)
+    gale = meadow_plan.replace(`"to_east_cm_s":0`, `"to_east_cm_s":1000`)
     expect error_code(send("a", gale)) == "too_windy"
-    expect send("a", plan) is [:survey(_), ..]
+    expect send("a", meadow_plan) is [:survey(_), ..]
   })
 }
 
@@ -475,10 +497,10 @@ test "a call outlasts each kind of refused site, but not a whole number with a d
         "too_many_strips",
       ),
     ] {
-      expect error_code(send("a", plan_for(site))) == code
+      expect error_code(send("a", plan(site))) == code
     }
 
-    expect ends_in(send("a", plan_for(field))) == [121_005]
+    expect ends_in(send("a", plan(field))) == [121_005]
     reply = write_bytes("a", `{"type":"battery","battery":0,"seconds":900.0}` + "\n", 10s)
     expect error_code(events_in(reply.bytes())) == "bad_request" and reply.is_closed()
   })
@@ -486,15 +508,15 @@ test "a call outlasts each kind of refused site, but not a whole number with a d
 
 test "a survey that can't be saved isn't opened" {
   with_server(() => {
-    _ = send("a", plan)
+    _ = send("a", meadow_plan)
     set_disk_fault(:full)
-    expect error_code(send("b", plan)) == "down"
+    expect error_code(send("b", meadow_plan)) == "down"
   })
 }
 
 test "a shutdown doesn't wait for an idle tablet" {
   with_server(() => {
-    _ = send("a", plan)
+    _ = send("a", meadow_plan)
     since = checkpoint()
     send_sigterm()
     expect since.exit_codes() == [0]
@@ -505,15 +527,14 @@ test "a shutdown doesn't wait for an idle tablet" {
 // ## Sharing the strips among the batteries
 
 // A field that's 1,000 m long, with a strip for each 25 m north.
-fn long_field(batteries: Batteries, north: Int = 575) -> Text {
-  site = Site { ..meadow(), outline: box(0, 0, 1_000, north), picture_width_cm: 2_500 }
-  json.encode(Request.plan(protocol.Plan { site, battery_seconds: batteries }))
+fn long_field(north: Int = 575) -> Site {
+  Site { ..meadow(), outline: box(0, 0, 1_000, north), picture_width_cm: 2_500 }
 }
 
 const tired_box: Batteries = [1_200, 1_200, 1_200, 400, 400]
 const ample_box: Batteries = [1_200, 1_200, 1_200, 1_200, 400]
 
-const tired_plan: List<Text> = [
+const tired_reply: List<Text> = [
   "23 strips",
   "flight 1 on 0: [0, 1, 2, 3, 4, 5, 6, 7]",
   "flight 2 on 1: [10, 11, 12, 13, 14, 15, 16]",
@@ -532,13 +553,13 @@ fn shared_out(events: [Event]) -> List<Text> {
 
 test "tired batteries take the near strips if the listed order would leave some" {
   with_server(() => {
-    expect shared_out(send("a", long_field(tired_box))) == tired_plan
+    expect shared_out(send("a", plan(long_field(), tired_box))) == tired_reply
   })
 }
 
 test "the listed order is kept if it finishes the field" {
   with_server(() => {
-    expect shared_out(send("a", long_field(ample_box))) == [
+    expect shared_out(send("a", plan(long_field(), ample_box))) == [
       "23 strips",
       "flight 1 on 0: [0, 1, 2, 3, 4, 5, 6, 7]",
       "flight 2 on 1: [8, 9, 10, 11, 12, 13, 14]",
@@ -551,7 +572,7 @@ test "the listed order is kept if it finishes the field" {
 
 test "the listed order is kept if shortest first would leave more" {
   with_server(() => {
-    expect shared_out(send("a", long_field([1_200, 1_200, 500, 500], north: 500))) == [
+    expect shared_out(send("a", plan(long_field(north: 500), [1_200, 1_200, 500, 500]))) == [
       "20 strips",
       "flight 1 on 0: [0, 1, 2, 3, 4, 5, 6, 7]",
       "flight 2 on 1: [8, 9, 10, 11, 12, 13, 14]",
@@ -565,7 +586,7 @@ test "the listed order is kept if shortest first would leave more" {
 // Plans the long field, marks flight 1, and sends a report. Returns the first flights and the
 // reply.
 fn replan_long_field(batteries: Batteries, report: Str) -> (List<Flight>, List<Event>) {
-  first = flights_in(send("a", long_field(batteries)))
+  first = flights_in(send("a", plan(long_field(), batteries)))
   _ = send("a", flown(1))
   (first, send("a", report))
 }
@@ -632,36 +653,32 @@ test "a report about the next flight's own battery has it start from the nearest
 // resumed.
 fn resume_after_first_flight(request: Str, opening: [Event]) -> List<Event> {
   set_disk_fault(:slow(1s))
-  reply = write_bytes_until("a", "{request}\n", 1m, it => it.bytes().contains(`"flight"`))
-  heard = events_in(reply.bytes())
+  heard = send_until("a", request, `"flight"`)
   expect flights_in(heard).size == 1
-  power_loss()
-  set_disk_fault(:ok)
-  start([])
-  send("b", resume(id_in(opening + heard)))
+  restart_and_resume("b", id_in(opening + heard))
 }
 
 test "a shared plan that was cut off after its first flight ends the same way" {
   with_server(() => {
-    _ = send("warm-up", plan)
-    expect brief(resume_after_first_flight(long_field(tired_box), [])) == tired_plan
+    _ = send("warm-up", meadow_plan)
+    expect brief(resume_after_first_flight(plan(long_field(), tired_box), [])) == tired_reply
   })
 }
 
-test "so does a replan, whether or not it keeps the next flight" {
+test "a cut-off replan ends the same way, whether or not it keeps the next flight" {
   report = each(battery(4, 0), battery(5, 1_200), battery(1, 1_000))
   with_server(() => {
-    id = id_in(send("undisturbed", long_field(tired_box)))
+    id = id_in(send("undisturbed", plan(long_field(), tired_box)))
     for line in [flown(1), report] { _ = send("undisturbed", line) }
 
-    opening = send("a", long_field(tired_box)) + send("a", flown(1))
+    opening = send("a", plan(long_field(), tired_box)) + send("a", flown(1))
     expect resume_after_first_flight(report, opening)[1..] == send("c", resume(id))[1..]
   })
 }
 
 // The tired box's survey as it was before strips were shared, when it had only so many flights.
 fn saved_in_listed_order(flight_count: Int) -> Survey {
-  site = Site { ..meadow(), outline: box(0, 0, 1_000, 575), picture_width_cm: 2_500 }
+  site = long_field()
   good = planned(site, [1_200, 1_200, 1_200], longest_cm: 115_000.0)
   var survey = Survey(site, 90, good.strips, tired_box)
   for flight in good.flights[..flight_count] { survey.add_flight(flight.battery, flight.route) }
@@ -671,8 +688,8 @@ fn saved_in_listed_order(flight_count: Int) -> Survey {
 test "a survey that was finished in the listed order keeps its flights until its next report" {
   var saved = saved_in_listed_order(3)
   saved.finish(List.filled(23, :out_of_batteries))
-  scenarios.run(() => main_with(saved), settings: ["--listen", "127.0.0.1:8090"], () => {
-    resumed = send("a", resume(read_file("id") else panic("the survey wasn't saved")))
+  with_survey(saved, id => {
+    resumed = send("a", resume(id))
     expect flights_in(resumed) == saved.flights
     expect shared_out(resumed)[2..] == [
       "flight 2 on 1: [8, 9, 10, 11, 12, 13, 14]",
@@ -694,10 +711,10 @@ test "a survey that was finished in the listed order keeps its flights until its
   })
 }
 
-test "one that was left unfinished keeps the flights that it had, and shares the rest" {
+test "a survey that was begun in the listed order keeps its flights, and shares the rest" {
   saved = saved_in_listed_order(2)
-  scenarios.run(() => main_with(saved), settings: ["--listen", "127.0.0.1:8090"], () => {
-    resumed = send("a", resume(read_file("id") else panic("the survey wasn't saved")))
+  with_survey(saved, id => {
+    resumed = send("a", resume(id))
     expect flights_in(resumed)[..2] == saved.flights
     expect shared_out(resumed)[3..] == [
       "flight 3 on 2: [17, 18, 19, 20, 21, 22]",
@@ -727,7 +744,7 @@ fn ends_in(events: [Event]) -> List<Int> {
 
 test "a survey, a replan and each flight say which wind they're for" {
   with_server(() => {
-    breezy = plan.replace(`"to_north_cm_s":0`, `"to_north_cm_s":-50`)
+    breezy = meadow_plan.replace(`"to_north_cm_s":0`, `"to_north_cm_s":-50`)
     events = send("a", breezy) + send("a", battery(3, 100))
     expect winds_in(events) == List.filled(8, Wind { to_east_cm_s: 0, to_north_cm_s: -50 })
   })
@@ -735,15 +752,13 @@ test "a survey, a replan and each flight say which wind they're for" {
 
 // The server wrote this folder before a flight had a wind. It has two surveys of the long field,
 // each with five batteries of 1,200 s, and flight 1 marked.
-const old_data: [(Str, [u8])] = embed "../test/old_data/"
-const old_calm_id = "06649f10ffb4b8fc29be474c666f6b87"
-const old_windy_id = "06649f10ffc070fdd5400029e6608ed4"
-const old_wind = Wind { to_east_cm_s: 300, to_north_cm_s: -200 }
+const before_winds: [(Str, [u8])] = embed "../test/before_winds/"
+const calm_id = "06649f10ffb4b8fc29be474c666f6b87"
+const windy_id = "06649f10ffc070fdd5400029e6608ed4"
+const windy_site_wind = Wind { to_east_cm_s: 300, to_north_cm_s: -200 }
 
-fn with_old_data(scenario: fn()) { with_data(old_data, scenario) }
-
-fn with_data(folder: [(Str, [u8])], scenario: fn()) {
-  scenarios.run(main, autostart: false, settings: ["--listen", "127.0.0.1:8090"], () => {
+fn with_folder(folder: [(Str, [u8])], scenario: fn()) {
+  scenarios.run(main, autostart: false, settings: arguments, () => {
     for (name, contents) in folder { write_file("data/{name}", contents) }
     start([])
     scenario()
@@ -751,13 +766,13 @@ fn with_data(folder: [(Str, [u8])], scenario: fn()) {
 }
 
 test "a survey that an earlier server saved resumes with its flights, in its site's wind" {
-  with_old_data(() => {
-    in_calm = send("a", resume(old_calm_id))
+  with_folder(before_winds, () => {
+    in_calm = send("a", resume(calm_id))
     expect winds_in(in_calm) == List.filled(5, calm)
     expect ends_in(in_calm) == [908_517, 907_632, 761_513, 347_505]
 
-    in_wind = send("b", resume(old_windy_id))
-    expect winds_in(in_wind) == List.filled(5, old_wind)
+    in_wind = send("b", resume(windy_id))
+    expect winds_in(in_wind) == List.filled(5, windy_site_wind)
     expect ends_in(in_wind) == [918_466, 916_552, 854_152, 632_840]
   })
 }
@@ -781,14 +796,12 @@ const replan_for_500: List<Text> = [
 
 test "a rising wind replans what hasn't been flown, and a flown flight stays as it was" {
   with_server(() => {
-    first = send("a", long_field(full_box))
+    first = send("a", plan(long_field(), full_box))
     replanned = (send("a", flown(1)) + send("a", wind(500)))[1..]
     expect brief(replanned) == replan_for_500 and ends_in(replanned)[0] == 893_886
     expect winds_in(replanned) == List.filled(5, eastward(500))
 
-    power_loss()
-    start([])
-    resumed = send("b", resume(id_in(first)))
+    resumed = restart_and_resume("b", id_in(first))
     expect flights_in(resumed)
       == [Flight { ..flights_in(first)[0], is_flown: true }] + flights_in(replanned)
     expect winds_in(resumed)[..2] == [eastward(500), calm] and ends_in(resumed)[0] == 908_517
@@ -826,7 +839,7 @@ test "a next flight that would just touch its reserve is made afresh" {
 test "a report of the same wind is answered with the same flights" {
   with_server(() => {
     (first, replanned) = replan_long_field(tired_box, wind(0))
-    expect brief(replanned) == ["withdrawn [2, 3, 4, 5]"] + tired_plan[2..]
+    expect brief(replanned) == ["withdrawn [2, 3, 4, 5]"] + tired_reply[2..]
     expect flights_in(replanned) == first[1..]
   })
 }
@@ -850,7 +863,7 @@ test "strips are out of range in a gale, and are planned again once it's calm" {
 test "a wind is 50 m/s at most on each axis, and one that's refused changes nothing" {
   with_server(() => {
     expect error_code(send("a", wind(500))) == "no_survey"
-    id = id_in(send("a", long_field(full_box)))
+    id = id_in(send("a", plan(long_field(), full_box)))
     _ = send("a", flown(1))
     before = send("b", resume(id))
     expect error_code(send("a", wind(5_001))) == "bad_request"
@@ -859,8 +872,8 @@ test "a wind is 50 m/s at most on each axis, and one that's refused changes noth
 }
 
 test "an earlier server's survey takes a wind, which reaches every call and every later plan" {
-  with_old_data(() => {
-    for call in ["a", "b"] { _ = send(call, resume(old_calm_id)) }
+  with_folder(before_winds, () => {
+    for call in ["a", "b"] { _ = send(call, resume(calm_id)) }
     replanned = send("a", wind(500))
     expect brief(replanned) == replan_for_500 and listen("b") == replanned
 
@@ -884,7 +897,7 @@ fn landed(number: Int, strips_flown: Int) -> Text {
 
 test "a flight that lands early keeps the strips that it photographed, and gives up the rest" {
   with_server(() => {
-    first = send("a", long_field(full_box))
+    first = send("a", plan(long_field(), full_box))
     replanned = send("a", landed(1, 5))
     expect brief(replanned) == [
       "withdrawn [1, 2, 3, 4]",
@@ -899,8 +912,7 @@ test "a flight that lands early keeps the strips that it photographed, and gives
     expect error_code(send("a", battery(0, 600))) == "battery_flown"
     expect brief(send("a", flown(1))) == ["flown 1"]
 
-    power_loss()
-    start([])
+    restart()
     resumed = write_bytes("b", "{resume(id_in(first))}\n", 10s).bytes()
     expect events_in(resumed)[1..] == replanned[1..]
     expect resumed.utf8_lossy().count("strips_flown") == 1
@@ -909,7 +921,7 @@ test "a flight that lands early keeps the strips that it photographed, and gives
 
 test "a landed flight is sent ahead of an earlier one that's still to fly, and only once" {
   with_server(() => {
-    first = flights_in(send("a", long_field(full_box)))
+    first = flights_in(send("a", plan(long_field(), full_box)))
     replanned = send("a", landed(4, 2))
     expect brief(replanned)[..2]
       == ["withdrawn [1, 2, 3, 4]", "flight 4 on 3: [21, 22], landed after 2"]
@@ -922,7 +934,7 @@ test "a landed flight is sent ahead of an earlier one that's still to fly, and o
 
 test "a landing with no next flight has one made afresh, while there's a battery for it" {
   with_server(() => {
-    _ = send("a", long_field(full_box))
+    _ = send("a", plan(long_field(), full_box))
     for number in 1..=3 { _ = send("a", flown(number)) }
     expect brief(send("a", landed(4, 0))) == [
       "withdrawn [4]",
@@ -940,7 +952,7 @@ test "a landing with no next flight has one made afresh, while there's a battery
 test "a landing needs an unflown flight and a count that it could have, or changes nothing" {
   with_server(() => {
     expect error_code(send("a", landed(1, 0))) == "no_survey"
-    id = id_in(send("a", long_field(full_box)))
+    id = id_in(send("a", plan(long_field(), full_box)))
     _ = send("a", flown(1))
     before = send("b", resume(id))
     expect error_code(send("a", landed(9, 99))) == "no_such_flight"
@@ -960,7 +972,7 @@ test "a landing needs an unflown flight and a count that it could have, or chang
 // Marks the long field's flight 1, and reports a wind that flight 2 doesn't fit. Returns the first
 // plan.
 fn recall_flight_2() -> List<Event> {
-  first = send("a", long_field(full_box))
+  first = send("a", plan(long_field(), full_box))
   _ = send("a", flown(1))
   expect brief(send("a", wind(500))) == replan_for_500
   first
@@ -969,9 +981,7 @@ fn recall_flight_2() -> List<Event> {
 test "a next flight that the wind withdrew can't be marked, but can land, even after a restart" {
   with_server(() => {
     first = recall_flight_2()
-    power_loss()
-    start([])
-    _ = send("b", resume(id_in(first)))
+    _ = restart_and_resume("b", id_in(first))
     expect error_code(send("b", flown(2))) == "no_such_flight"
 
     replanned = send("b", landed(2, 3))
@@ -989,13 +999,11 @@ test "a next flight that the wind withdrew can't be marked, but can land, even a
     expect ends_in(replanned)[0] == 907_632
     expect brief(send("b", flown(2))) == ["flown 2"]
 
-    power_loss()
-    start([])
-    expect send("c", resume(id_in(first)))[2..] == replanned[1..]
+    expect restart_and_resume("c", id_in(first))[2..] == replanned[1..]
   })
 }
 
-test "refusals and a repeated mark leave it time to land, with all of its strips" {
+test "a withdrawn flight can land with all of its strips, after refusals and a repeated mark" {
   with_server(() => {
     _ = recall_flight_2()
     expect [landed(2, 8), battery(0, 600), flown(1)].flat_map(it => brief(send("a", it)))
@@ -1005,7 +1013,7 @@ test "refusals and a repeated mark leave it time to land, with all of its strips
   })
 }
 
-test "so do other reports and marks, until a flown flight has its battery" {
+test "a withdrawn flight can land after any report or mark, until a flown flight has its battery" {
   (line, refusal) = each<(Text, Text?)>(
     (battery(4, 1_200), none),
     (wind(500), none),
@@ -1023,7 +1031,7 @@ test "so do other reports and marks, until a flown flight has its battery" {
   })
 }
 
-test "it lands with the wind and the times that it was last sent with" {
+test "a withdrawn flight lands with the wind and the times that it was last sent with" {
   with_server(() => {
     last_sent = flights_in(replan_long_field(full_box, wind(122)).1)[0]
     expect flights_in(send("a", wind(900))).is_empty()
@@ -1034,8 +1042,8 @@ test "it lands with the wind and the times that it was last sent with" {
 
 test "an earlier server's flights land in the wind that they were planned for" {
   is_recalled = each(false, true)
-  with_old_data(() => {
-    before = flights_in(send("a", resume(old_windy_id)))
+  with_folder(before_winds, () => {
+    before = flights_in(send("a", resume(windy_id)))
     if is_recalled {
       expect flights_in(send("a", wind(900))).all(it => it.number != 2)
     }
@@ -1043,9 +1051,7 @@ test "an earlier server's flights land in the wind that they were planned for" {
     _ = send("a", landed(2, 3))
     _ = send("a", wind(-700))
 
-    power_loss()
-    start([])
-    expect flights_in(send("b", resume(old_windy_id)))[..2]
+    expect flights_in(restart_and_resume("b", windy_id))[..2]
       == [before[0], Flight { ..before[1], is_flown: true, strips_flown: 3 }]
   })
 }
@@ -1067,9 +1073,7 @@ test "a withdrawn flight can land after more winds, a battery report and a resta
   with_server(() => {
     first = recall_flight_2()
     _ = accepted([wind(500), wind(600), battery(4, 1_100)])
-    power_loss()
-    start([])
-    _ = send("b", resume(id_in(first)))
+    _ = restart_and_resume("b", id_in(first))
     expect error_code(send("b", flown(2))) == "no_such_flight"
 
     replanned = send("b", landed(2, 3))
@@ -1092,7 +1096,7 @@ const one_recalled: [(Str, [u8])] = embed "../test/one_recalled/"
 const one_recalled_id = "0664a130a43cb0cc6a6a15284e3a62a9"
 
 test "a flight that could land when an earlier server saved it still can" {
-  with_data(one_recalled, () => {
+  with_folder(one_recalled, () => {
     resumed = send("a", resume(one_recalled_id))
     expect brief(resumed)[1..] == ["flight 1 on 0: [0, 1, 2, 3, 4, 5, 6, 7]"] + replan_for_500[1..]
     expect brief(accepted([wind(500), landed(2, 3)]))[1..] == [
@@ -1107,7 +1111,7 @@ test "a flight that could land when an earlier server saved it still can" {
 
 test "a flight can land after its battery is reported short, and the survey still resumes" {
   with_server(() => {
-    first = send("a", long_field(full_box))
+    first = send("a", plan(long_field(), full_box))
     shortened = send("a", battery(0, 700))
     expect brief(shortened)[1] == "flight 5 on 0: [0, 1, 2, 3]" and flights_in(shortened).size == 4
 
@@ -1122,9 +1126,7 @@ test "a flight can land after its battery is reported short, and the survey stil
     ]
     expect ends_in(replanned)[0] == 908_517
 
-    power_loss()
-    start([])
-    resumed = send("b", resume(id_in(first)))
+    resumed = restart_and_resume("b", id_in(first))
     expect resumed[1..] == replanned[1..]
     expect resumed is [:survey(opened), ..] and opened.battery_seconds[0] == 700
     expect error_code(send("b", landed(5, 0))) == "no_such_flight"
@@ -1133,13 +1135,19 @@ test "a flight can land after its battery is reported short, and the survey stil
 
 test "a flight can land though the one before it wasn't marked in time" {
   with_server(() => {
-    expect brief(accepted([long_field(full_box), wind(500), landed(1, 8), landed(2, 3)]))[1..] == [
-      "flight 2 on 1: [8, 9, 10, 11, 12, 13, 14], landed after 3",
-      "flight 14 on 2: [11, 12, 13, 14, 15]",
-      "flight 15 on 3: [16, 17, 18, 19]",
-      "flight 16 on 4: [20, 21, 22]",
-      "done, leaving []",
-    ]
+    expect brief(accepted([
+      plan(long_field(), full_box),
+      wind(500),
+      landed(1, 8),
+      landed(2, 3),
+    ]))[1..]
+      == [
+        "flight 2 on 1: [8, 9, 10, 11, 12, 13, 14], landed after 3",
+        "flight 14 on 2: [11, 12, 13, 14, 15]",
+        "flight 15 on 3: [16, 17, 18, 19]",
+        "flight 16 on 4: [20, 21, 22]",
+        "done, leaving []",
+      ]
   })
 }
 
@@ -1161,7 +1169,7 @@ test "a landing can't have a flown flight's battery, or count one of its strips"
 
 // Plans the long field, and then has each of so many reports replace battery 0's flight.
 fn replace_first_flight(times: Size) {
-  _ = send("a", long_field(full_box))
+  _ = send("a", plan(long_field(), full_box))
   _ = accepted(List.filled_by(times, i => battery(0, if i % 2 == 0 { 700 } else { 1_200 })))
 }
 
@@ -1178,7 +1186,7 @@ test "the last ten flights to leave a battery can land" {
   })
 }
 
-test "an eleventh pushes out the first, and only that one" {
+test "an eleventh flight to leave a battery pushes out the first, and only that one" {
   with_server(() => {
     replace_first_flight(11)
     expect error_code(send("a", landed(1, 3))) == "no_such_flight"
@@ -1195,12 +1203,10 @@ test "a flight that comes back with its number hasn't left, and pushes out none"
 
 test "a flight can land though a later one has its path, which then can't" {
   with_server(() => {
-    first = send("a", long_field(full_box))
+    first = send("a", plan(long_field(), full_box))
     again = flights_in(accepted([battery(0, 700), battery(0, 1_200)]))[0]
     expect again == Flight { ..flights_in(first)[0], number: 9 }
-    power_loss()
-    start([])
-    _ = send("b", resume(id_in(first)))
+    _ = restart_and_resume("b", id_in(first))
     expect error_code(send("b", flown(1))) == "no_such_flight"
 
     expect brief(send("b", landed(1, 8))) == [
@@ -1218,7 +1224,7 @@ test "a flight can land though a later one has its path, which then can't" {
 
 test "a flight can land after its battery is reported as flat, which spends that battery" {
   with_server(() => {
-    id = id_in(send("a", long_field(full_box)))
+    id = id_in(send("a", plan(long_field(), full_box)))
     expect flights_in(send("a", battery(0, 0))).map(it => (it.number, it.battery))
       == [(5, 1), (6, 2), (7, 3), (8, 4)]
     expect error_code(send("a", landed(1, -1))) == "bad_count"
@@ -1232,9 +1238,7 @@ test "a flight can land after its battery is reported as flat, which spends that
       "done, leaving []",
     ]
 
-    power_loss()
-    start([])
-    resumed = send("b", resume(id))
+    resumed = restart_and_resume("b", id)
     expect resumed[1..] == replanned[1..]
     expect resumed is [:survey(opened), ..] and opened.battery_seconds[0] == 0
     expect error_code(send("b", battery(0, 1_200))) == "battery_flown"
@@ -1243,13 +1247,11 @@ test "a flight can land after its battery is reported as flat, which spends that
 
 test "the flight that an earlier server kept counts as the first of its battery's ten" {
   (reports, number, next_number) = each((9, 2, 45), (10, 5, 49))
-  with_data(one_recalled, () => {
+  with_folder(one_recalled, () => {
     _ = send("a", resume(one_recalled_id))
     expect error_code(send("a", landed(3, 0))) == "no_such_flight"
     _ = accepted(List.filled_by(reports, i => battery(1, if i % 2 == 0 { 700 } else { 1_200 })))
-    power_loss()
-    start([])
-    _ = send("b", resume(one_recalled_id))
+    _ = restart_and_resume("b", one_recalled_id)
     if reports == 10 {
       expect error_code(send("b", landed(2, 3))) == "no_such_flight"
     }
@@ -1264,13 +1266,11 @@ test "the flight that an earlier server kept counts as the first of its battery'
 }
 
 test "the flight that an earlier server kept can land in a wind of exactly the airspeed" {
-  with_data(one_recalled, () => {
+  with_folder(one_recalled, () => {
     _ = send("a", resume(one_recalled_id))
     grounded = send("a", `{"type":"wind","wind":{"to_east_cm_s":600,"to_north_cm_s":-800}}`)
     expect flights_in(grounded).is_empty() and is_out_of_range_from(8, grounded)
-    power_loss()
-    start([])
-    _ = send("b", resume(one_recalled_id))
+    _ = restart_and_resume("b", one_recalled_id)
 
     after_landing = send("b", landed(2, 3))
     expect flights_in(after_landing).map(it => (it.number, it.strips_flown)) == [(2, 3)]
@@ -1300,7 +1300,7 @@ test "a replan that an earlier server began ends with the same numbers, and the 
     // The second server took both.
     ("0664a263fb19c0273a3faf2eabd09579", [1, 5, 6, 9, 10], [2, 3, 4, 5, 6, 7, 8, 9, 10]),
   )
-  with_data(mid_replan, () => {
+  with_folder(mid_replan, () => {
     expect flights_in(send("a", resume(id))).map(it => it.number) == numbers
 
     // The count is only looked at if the flight could land, and a refusal changes nothing.
@@ -1324,7 +1324,7 @@ fn is_out_of_range_from(first: Int, events: [Event]) -> Bool {
 
 test "a gale grounds the survey, through other reports and a restart, until it's calm" {
   with_server(() => {
-    id = id_in(send("a", long_field(full_box)))
+    id = id_in(send("a", plan(long_field(), full_box)))
     _ = send("b", resume(id))
     grounded = send("a", wind(1_000))
     expect grounded is [:replan(replan), _]
@@ -1336,9 +1336,7 @@ test "a gale grounds the survey, through other reports and a restart, until it's
     expect flights_in(after_landing).map(it => it.is_flown) == [true]
     expect flights_in(send("a", battery(5, 1_200))).is_empty()
 
-    power_loss()
-    start([])
-    resumed = send("c", resume(id))
+    resumed = restart_and_resume("c", id)
     expect winds_in(resumed) == [eastward(1_000), calm]
     expect flights_in(resumed) == flights_in(after_landing) and is_out_of_range_from(3, resumed)
     expect brief(send("c", wind(0))) == [
@@ -1353,7 +1351,7 @@ test "a gale grounds the survey, through other reports and a restart, until it's
 
 test "a strip that's blocked is still blocked in a gale" {
   with_server(() => {
-    before = send("a", plan_for(Site { ..meadow(), obstacles: [box(180, 20, 220, 60)] }))
+    before = send("a", plan(Site { ..meadow(), obstacles: [box(180, 20, 220, 60)] }))
     expect brief(before).last() == "done, leaving [2, 5]"
     expect send("a", wind(-5_000)) is [:replan(_), :done(done)]
       and done.unreachable.map(it => it.reason)
@@ -1363,23 +1361,21 @@ test "a strip that's blocked is still blocked in a gale" {
 
 // ## Both reports, among other calls and faults
 
-test "the first flight of either replan arrives while the rest are still to come" {
+test "after a wind or a landing, the first flight arrives while the rest are still to come" {
   (report, first) = each(
     (wind(122), "flight 2 on 1: [8, 9, 10, 11, 12, 13, 14]"),
     (wind(500), "flight 5 on 1: [8, 9, 10, 11, 12]"),
     (landed(3, 1), "flight 2 on 1: [8, 9, 10, 11, 12, 13, 14]"),
   )
   with_server(() => {
-    opening = send("a", long_field(full_box)) + send("a", flown(1))
+    opening = send("a", plan(long_field(), full_box)) + send("a", flown(1))
     set_disk_fault(:slow(1s))
-    begun = write_bytes_until("a", "{report}\n", 1m, it => it.bytes().contains(`"is_flown":false`))
-    expect brief(events_in(begun.bytes())).last() == first
+    begun = send_until("a", report, `"is_flown":false`)
+    expect brief(begun).last() == first
 
     // If the power fails there, the replan ends as it would have.
-    power_loss()
-    set_disk_fault(:ok)
-    start([])
-    undisturbed = id_in(send("other", long_field(full_box)))
+    restart()
+    undisturbed = id_in(send("other", plan(long_field(), full_box)))
     for line in [flown(1), report] { _ = send("other", line) }
     expect send("b", resume(id_in(opening)))[1..] == send("c", resume(undisturbed))[1..]
   })
@@ -1413,7 +1409,7 @@ test "a withdrawn flight's landing races other news of its battery, and just one
 // In some orders, a call that's helping with one wind's plan finds that there's already another.
 test "calls that send several winds and a landing at once end up with one plan" {
   with_server(() => {
-    id = id_in(send("opener", plan))
+    id = id_in(send("opener", meadow_plan))
     calls = ["a", "b", "c"]
     opened = calls.map(call => send(call, resume(id)))
     lines = ["{wind(500)}\n{wind(100)}", "{wind(-300)}\n{wind(100)}", landed(1, 1)]
@@ -1430,9 +1426,9 @@ test "calls that send several winds and a landing at once end up with one plan" 
 // This runs many times, with a crash, a power loss or a bad disk at each write in turn.
 test "whatever fails, a wind and a landing that were answered still stand" {
   with_server(() => {
-    first = send("a", long_field(full_box))
+    first = send("a", plan(long_field(), full_box))
     heard = simulate(() => send("a", wind(500)) + send("a", landed(1, 3)))
-    resumed = events_in(write_bytes_until("b", "{resume(id_in(first))}\n", 1m, _ => false).bytes())
+    resumed = send_and_wait("b", resume(id_in(first)))
     flights = held_after(resumed)
 
     if heard.any(it => it is :replan(_)) {
@@ -1448,18 +1444,16 @@ test "whatever fails, a wind and a landing that were answered still stand" {
 
 // ## Run-ups
 
-fn plan_with_run_up(value: Str) -> Text {
-  plan.replace(`"launch"`, `"drone":{"run_up_cm":` + value + `},"launch"`)
-}
-
 test "a run-up is a whole number of centimetres, from 0 to 10,000" {
   with_server(() => {
-    for value in ["0", "10000"] {
-      expect send("good{value}", plan_with_run_up(value)) is [:survey(_), .., :done(_)]
-    }
-
-    for i, value in ["-1", "10001", "2.5", `"3000"`, "null", "true"] {
-      expect error_code(send("bad{i}", plan_with_run_up(value))) == "bad_request"
+    for i, value in ["0", "10000", "-1", "10001", "2.5", "3000.0", `"3000"`, "null", "true"] {
+      drone = `"drone":{"run_up_cm":` + value + "},"
+      events = send("call-{i}", meadow_plan.replace(`"launch"`, drone + `"launch"`))
+      if value is "0" | "10000" {
+        expect events is [:survey(_), .., :done(_)]
+      } else {
+        expect error_code(events) == "bad_request"
+      }
     }
   })
 }
@@ -1469,7 +1463,7 @@ test "a run-up is a whole number of centimetres, from 0 to 10,000" {
 const before_run_ups: [(Str, [u8])] = embed "../test/before_run_ups/"
 
 test "a survey that was saved before there were run-ups has none, even in a replan" {
-  with_data(before_run_ups, () => {
+  with_folder(before_run_ups, () => {
     resumed = send("a", resume("06649f987476b8b2eb023ced630fd9ad"))
     expect ends_in(resumed) == [121_005]
     expect flights_in(send("a", battery(0, 1_000))) == flights_in(resumed)
@@ -1481,7 +1475,7 @@ fn with_run_up(east: Int, north: Int) -> Site {
   Site { ..meadow(), outline: box(0, 0, east, north), drone: Drone { run_up_cm: 3_000 } }
 }
 
-fn plan_for(site: Site, battery_seconds: Batteries = [1_200]) -> Text {
+fn plan(site: Site, battery_seconds: Batteries = [1_200]) -> Text {
   json.encode(Request.plan(protocol.Plan { site, battery_seconds }))
 }
 
@@ -1495,14 +1489,14 @@ fn route_in(events: [Event]) -> Text {
 
 test "each strip has a run-up, which is timed like any other leg" {
   with_server(() => {
-    events = send("a", plan_for(with_run_up(400, 40)))
+    events = send("a", plan(with_run_up(400, 40)))
     expect route_in(events)
       == "(0, 0), (-3000, 1000), (0, 1000), (40000, 1000) s0, "
         + "(43000, 3000), (40000, 3000), (0, 3000) s1, (0, 0)"
     expect flights_in(events)[0].route.map(it => it.ms)
       == [20_000, 26_163, 32_164, 75_165, 81_771, 87_772, 130_773, 136_774]
 
-    zero = plan_for(Site { ..with_run_up(400, 40), drone: Drone { run_up_cm: 0 } })
+    zero = plan(Site { ..with_run_up(400, 40), drone: Drone { run_up_cm: 0 } })
     unsaid = zero.replace(`,"run_up_cm":0`, "")
     expect unsaid != zero
     for i, line in [zero, unsaid] {
@@ -1517,11 +1511,11 @@ test "each strip has a run-up, which is timed like any other leg" {
 
 test "a run-up's start isn't repeated if the drone is there, but a strip's start is" {
   with_server(() => {
-    behind = send("a", plan_for(Site { ..with_run_up(400, 20), launch: at(-30, 10) }))
+    behind = send("a", plan(Site { ..with_run_up(400, 20), launch: at(-30, 10) }))
     expect route_in(behind) == "(-3000, 1000), (0, 1000), (40000, 1000) s0, (-3000, 1000)"
     expect ends_in(behind) == [115_003]
 
-    on_it = send("b", plan_for(Site { ..with_run_up(400, 20), launch: at(0, 10) }))
+    on_it = send("b", plan(Site { ..with_run_up(400, 20), launch: at(0, 10) }))
     expect route_in(on_it) == "(0, 1000), (-3000, 1000), (0, 1000), (40000, 1000) s0, (0, 1000)"
     expect ends_in(on_it) == [118_004]
   })
@@ -1530,7 +1524,7 @@ test "a run-up's start isn't repeated if the drone is there, but a strip's start
 test "a run-up is in line with a slanted strip" {
   with_server(() => {
     outline: List<Point> = [at(0, 0), at(320, 240), at(308, 256), at(-12, 16)]
-    events = send("a", plan_for(Site { ..with_run_up(400, 20), outline }))
+    events = send("a", plan(Site { ..with_run_up(400, 20), outline }))
     expect route_in(events) == "(0, 0), (-3000, -1000), (-600, 800), (31400, 24800) s0, (0, 0)"
     expect ends_in(events) == [118_178]
   })
@@ -1538,7 +1532,7 @@ test "a run-up is in line with a slanted strip" {
 
 test "a strip that carries straight on from the last has no run-up" {
   with_server(() => {
-    events = send("a", plan_for(with_run_up(2_000, 20)))
+    events = send("a", plan(with_run_up(2_000, 20)))
     expect route_in(events)
       == "(0, 0), (-3000, 1000), (0, 1000), (100000, 1000) s0, (200000, 1000) s1, (0, 0)"
     expect ends_in(events) == [441_169]
@@ -1547,13 +1541,13 @@ test "a strip that carries straight on from the last has no run-up" {
 
 test "a strip is out of range if its run-up doesn't fit the battery" {
   with_server(() => {
-    expect send("a", plan_for(with_run_up(400, 20), [197])) is [:survey(_), :done(done)]
+    expect send("a", plan(with_run_up(400, 20), [197])) is [:survey(_), :done(done)]
       and done.unreachable == [Unreachable { strip: 0, reason: :out_of_range }]
     replanned = send("a", battery(0, 198))
     expect brief(replanned) == ["withdrawn []", "flight 1 on 0: [0]", "done, leaving []"]
     expect ends_in(replanned) == [118_178]
 
-    without = send("b", plan_for(Site { ..with_run_up(400, 20), drone: Drone {} }, [197]))
+    without = send("b", plan(Site { ..with_run_up(400, 20), drone: Drone {} }, [197]))
     expect brief(without)[1] == "flight 1 on 0: [0]"
   })
 }
@@ -1561,7 +1555,7 @@ test "a strip is out of range if its run-up doesn't fit the battery" {
 test "a run-up outlasts a restart, and is in the replans for a wind and a landing" {
   with_server(() => {
     site = Site { ..with_run_up(1_000, 575), picture_width_cm: 2_500 }
-    first = send("a", plan_for(site, full_box))
+    first = send("a", plan(site, full_box))
     expect shared_out(first)[1..] == [
       "flight 1 on 0: [0, 1, 2, 3, 4, 5]",
       "flight 2 on 1: [6, 7, 8, 9, 10, 11]",
@@ -1571,9 +1565,7 @@ test "a run-up outlasts a restart, and is in the replans for a wind and a landin
     ]
 
     _ = send("a", flown(1))
-    power_loss()
-    start([])
-    _ = send("b", resume(id_in(first)))
+    _ = restart_and_resume("b", id_in(first))
     in_wind = send("b", wind(500))
     expect shared_out(in_wind)[1..] == [
       "flight 5 on 1: [6, 7, 8, 9]",
@@ -1612,7 +1604,7 @@ fn came_from(events: [Event]) -> List<(Int, Int)> {
 // The fences are 5.5 m from the field's west end, and at that x.
 fn fenced_field(east_fence: Int) -> Text {
   obstacles = [-550, east_fence].map(x => fence(x, -1_000, 9_000))
-  plan_for(Site { ..with_run_up(400, 80), obstacles, launch: at(0, -20) })
+  plan(Site { ..with_run_up(400, 80), obstacles, launch: at(0, -20) })
 }
 
 test "a strip is flown from the end that has room for nearly all of its run-up, or just half" {
@@ -1636,12 +1628,12 @@ test "whether a run-up is enough goes by its whole metres" {
       drone: Drone { run_up_cm: 2_500 },
     }
 
-    events = send("a", plan_for(site))
+    events = send("a", plan(site))
     expect route_in(events) == route and ends_in(events) == [end_ms]
   })
 }
 
-test "with less than half at both ends, it's flown from either" {
+test "a strip with room for less than half of its run-up at both ends is flown from either" {
   with_server(() => {
     events = send("a", fenced_field(41_950))
     expect came_from(events) == [(0, 0), (1, 41_400), (2, 0), (3, 41_400)]
@@ -1649,7 +1641,7 @@ test "with less than half at both ends, it's flown from either" {
   })
 }
 
-test "so it is with enough at both ends, though only one has room for it all" {
+test "a strip with enough run-up at both ends is flown from either, though only one has it all" {
   with_server(() => {
     site = Site {
       ..with_run_up(900, 150),
@@ -1657,7 +1649,7 @@ test "so it is with enough at both ends, though only one has room for it all" {
       picture_width_cm: 2_500,
     }
 
-    events = send("a", plan_for(site, [1_200, 1_200]))
+    events = send("a", plan(site, [1_200, 1_200]))
     expect bearing_in(events) == 90 and ends_in(events) == [668_424]
     expect came_from(events)
       == List.filled_by(6, strip => (strip, if strip % 2 == 0 { -3_000 } else { 92_400 }))
@@ -1668,12 +1660,11 @@ test "a square field is swept beside its hedges, where there's room for every ru
   xs = each([-550, 40_550], [0, 40_000])
   with_server(() => {
     open = Site { ..with_run_up(400, 400), launch: at(200, -40) }
-    events = send("a", plan_for(Site { ..open, obstacles: xs.map(x => fence(x, 0, 40_000)) }, [
-      1_200, 1_200,
-    ]))
+    events =
+      send("a", plan(Site { ..open, obstacles: xs.map(x => fence(x, 0, 40_000)) }, [1_200, 1_200]))
     expect bearing_in(events) == 0 and ends_in(events) == [916_459, 356_408]
     expect brief(events).last() == "done, leaving []"
-    expect flights_in(events) == flights_in(send("b", plan_for(open, [1_200, 1_200])))
+    expect flights_in(events) == flights_in(send("b", plan(open, [1_200, 1_200])))
     for it in approaches(flights_in(events)) {
       expect it.from == Point { x: it.end.x, y: if it.end.y == 0 { 43_000 } else { -3_000 } }
     }
@@ -1683,9 +1674,9 @@ test "a square field is swept beside its hedges, where there's room for every ru
 test "a long field that's hedged all round is flown as it is with no run-up" {
   with_server(() => {
     site = hedged(1_300, 200, 25)
-    events = send("a", plan_for(Site { ..site, drone: Drone { run_up_cm: 3_000 } }, [1_200, 1_200]))
+    events = send("a", plan(Site { ..site, drone: Drone { run_up_cm: 3_000 } }, [1_200, 1_200]))
     expect bearing_in(events) == 90 and ends_in(events) == [877_001, 332_639]
-    expect events[1..] == send("b", plan_for(site, [1_200, 1_200]))[1..]
+    expect events[1..] == send("b", plan(site, [1_200, 1_200]))[1..]
     expect events.last() is some(:done(done))
       and done.unreachable.map(it => it.reason) == List.filled(16, :blocked)
   })
@@ -1701,7 +1692,7 @@ test "a flight goes on to a strip on its own side of a wire, though those beyond
       picture_width_cm: 1_000,
     }
 
-    events = send("a", plan_for(site, List.filled(4, 1_200)))
+    events = send("a", plan(site, List.filled(4, 1_200)))
     expect flights_in(events).map(strips_of)[..2] == [List.filled_by(9, i => 3 * i), [27]]
     expect ends_in(events)[0] == 870_007
     expect flights_in(events).map(strips_of)[2..] is [[third], [fourth]]
@@ -1710,7 +1701,7 @@ test "a flight goes on to a strip on its own side of a wire, though those beyond
   })
 }
 
-test "so does one with no run-up, once it has finished the strips in one direction" {
+test "a flight with no run-up turns back for the other strips on its own side of a wire" {
   with_server(() => {
     site = Site {
       ..meadow(),
@@ -1719,7 +1710,7 @@ test "so does one with no run-up, once it has finished the strips in one directi
       launch: at(-20, 200),
     }
 
-    events = send("a", plan_for(site, [900]))
+    events = send("a", plan(site, [900]))
     expect flights_in(events).map(strips_of).map(it => it.sorted())
       == [List.filled_by(20, i => 4 * i)]
     expect ends_in(events) == [310_321]
