@@ -15,6 +15,8 @@ pub type Seconds = Int where 0 <= it <= 600  // for a battery that a random site
 
 pub const calm = Wind { to_east_cm_s: 0, to_north_cm_s: 0 }
 
+pub fn eastward(cm_s: Int) -> Wind { Wind { to_east_cm_s: cm_s, to_north_cm_s: 0 } }
+
 // A hedge or a wire that runs from south to north.
 pub fn fence(x_cm: Int, south_cm: Int = -5_000, north_cm: Int = 15_000) -> site.Corners {
   [Point { x: x_cm, y: south_cm }, Point { x: x_cm, y: north_cm }]
