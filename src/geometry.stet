@@ -301,7 +301,8 @@ pub fn border(corners: [Point]) -> List<Segment> {
   pieces.filter_map((piece, times) => {
     (from, to) = (piece.from, piece.to)
 
-    // or north, if it's level
+    // This is the winding of the ground just east of the piece, or just north if the piece is
+    // level.
     east = winding(doubled, Point { x: from.x + to.x, y: from.y + to.y })
     (left, right) = if to.y <= from.y { (east, east - times) } else { (east + times, east) }
     if (left == 0) == (right == 0) { return none }

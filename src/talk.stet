@@ -75,37 +75,14 @@ fn next_line(edit connection: listener.Connection, edit call: Call?) -> List<u8>
   }
 }
 
-// A request only changes the survey. Its reply is the news of that change.
+// A request only opens or changes the survey. Its reply is the news of that.
 fn carry_out(edit connection: listener.Connection, edit call: Call?, request: Request) {
-  if call is not none and request is :plan(_) | :resume(_) { fail Refusal.already_open }
+  if edit call is some(open) { return open.take_report(edit connection, request) }
 
-  match request {
-    :plan(plan) => call = open_new(plan)
-    :resume(resume) => {
-      // An early survey may have been planned inside an obstacle whose corners were sent twice.
-      if not state.find(resume.id).survey.site.has_clear_launch() { fail Refusal.launch_blocked }
-      call = Call { id: resume.id }
-    }
-    :flown(report) => {
-      edit open = call else fail Refusal.no_survey
-      open.change(edit connection, survey => survey.mark_flown(report.flight))
-      open.told.confirm_flown(report.flight)
-    }
-    :battery(report) => {
-      edit open = call else fail Refusal.no_survey
-      open.change(edit connection, survey => survey.report_battery(report.battery, report.seconds))
-    }
-    :wind(report) => {
-      edit open = call else fail Refusal.no_survey
-      open.change(edit connection, survey => survey.report_wind(report.wind))
-    }
-    :landed(report) => {
-      edit open = call else fail Refusal.no_survey
-      open.change(
-        edit connection,
-        survey => survey.report_landing(report.flight, report.strips_flown),
-      )
-    }
+  call = match request {
+    :plan(plan) => open_new(plan)
+    :resume(resume) => open_saved(resume.id)
+    :flown(_) | :battery(_) | :wind(_) | :landed(_) => fail Refusal.no_survey
   }
 }
 
@@ -114,11 +91,32 @@ fn open_new(plan: protocol.Plan) -> Call {
 
   plan.site.check()
   airspace = compute(() => Frozen.of(Airspace(plan.site)))
-  sweep =
+  chosen =
     directions.best(airspace, drone.longest(plan.battery_seconds)) else fail Refusal.too_many_strips
-  planner = compute(() => Planner(airspace, sweep.strips))
-  survey = Survey(plan.site, sweep.bearing_degrees, sweep.strips, plan.battery_seconds)
+  planner = compute(() => Planner(airspace, chosen.strips))
+  survey = Survey(plan.site, chosen.bearing_degrees, chosen.strips, plan.battery_seconds)
   Call { id: state.add(survey), planner }
+}
+
+fn open_saved(id: Str) -> Call {
+  // An early survey may have been planned inside an obstacle whose corners were sent twice.
+  if not state.find(id).survey.site.has_clear_launch() { fail Refusal.launch_blocked }
+  Call { id }
+}
+
+fn Call.take_report(edit self, edit connection: listener.Connection, request: Request) {
+  match request {
+    :plan(_) | :resume(_) => fail Refusal.already_open
+    :flown(report) => {
+      @change(edit connection, survey => survey.mark_flown(report.flight))
+      @told.confirm_flown(report.flight)
+    }
+    :battery(report) =>
+      @change(edit connection, survey => survey.report_battery(report.battery, report.seconds))
+    :wind(report) => @change(edit connection, survey => survey.report_wind(report.wind))
+    :landed(report) =>
+      @change(edit connection, survey => survey.report_landing(report.flight, report.strips_flown))
+  }
 }
 
 // A replan takes flights out of the plan that it will put back, and may not have a next flight yet.

@@ -61,7 +61,7 @@ fn largest_plan() -> Plan {
 
 // Once it has opened a survey, a call has its count of strips and the reply to its `plan`.
 type Call {
-  socket: net.Conn,
+  socket: net.Conn,  // Dropping this would close the connection.
   connection: listener.Connection,
   strip_count: Int = 0,
   plan: List<Event> = [],
