@@ -32,10 +32,10 @@ pub type Survey {
   pub readonly replans: Size = 0,
   reported_wind: Wind? = none,
   last_number: Size = 0,
-  withdrawn: List<Withdrawn> = [],  // with the latest last, and none that has been put back
+  withdrawn: List<Withdrawn> = [],  // in the order that they left
 }
-  // Every flight is sound and fits its battery, except that one that's reported as landed needn't
-  // fit what its battery has since been said to hold.
+  // Every flight is sound, and fits its battery. But one that's reported as landed needn't fit what
+  // its battery has since been said to hold.
   claim every flight in @flights {
     0 <= flight.battery < @batteries.size
       and flight.is_sound(@site, @strips)
@@ -43,7 +43,8 @@ pub type Survey {
         or route.fits_battery(@site.drone, @batteries[flight.battery], flight.route))
   }
 
-  // Until it's flown, that's the wind that was last reported, and all of those strips are its own.
+  // Until it's flown, its wind is the one that was last reported, and all of its strips are its
+  // own.
   claim every flight in @flights {
     flight.is_flown
       or (flight.wind_at(@site) == (@reported_wind else @site.wind) and flight.strips_flown is none)
@@ -186,7 +187,7 @@ fn Survey.is_spent(self, battery: Int) -> Bool {
   @flights.any(it => it.is_flown and it.battery == battery)
 }
 
-fn Survey.may_land(self, withdrawn: Withdrawn) -> Bool {
+fn Survey.can_still_land(self, withdrawn: Withdrawn) -> Bool {
   withdrawn.can_land and not @is_spent(withdrawn.flight.battery)
 }
 
@@ -263,7 +264,7 @@ pub fn Survey.finish(edit self, reasons: [Reason]) {
   require reasons.size == @strips.size
   claim @is_complete and @flights == old @flights and @batteries == old @batteries
   claim @replans == old @replans and @wind() == (old self).wind()
-  claim @withdrawn == last_on_each_battery((old @withdrawn).filter(it => @may_land(it)))
+  claim @withdrawn == last_on_each_battery((old @withdrawn).filter(it => @can_still_land(it)))
 
   @forget_surplus()
   @unreachable = @unassigned(reasons)
@@ -286,7 +287,7 @@ fn Survey.unassigned(self, reasons: [Reason]) -> List<Unreachable> {
 // Forgets the withdrawn flights that can no longer land. This waits for the end of a replan, since
 // a flight that's put back doesn't count toward its battery's limit.
 fn Survey.forget_surplus(edit self) {
-  @withdrawn = last_on_each_battery(@withdrawn.filter(it => @may_land(it)))
+  @withdrawn = last_on_each_battery(@withdrawn.filter(it => @can_still_land(it)))
 }
 
 fn last_on_each_battery(all: [Withdrawn]) -> List<Withdrawn> {
@@ -415,7 +416,7 @@ pub fn Survey.report_wind(edit self, wind: Wind) {
 pub fn Survey.report_landing(edit self, number: Int, strips_flown: Int) fails Refusal {
   spec planned = (old @flights).first_where(it => it.number == number)
   spec kept =
-    (old @withdrawn).first_where(it => it.flight.number == number and (old self).may_land(it))
+    (old @withdrawn).first_where(it => it.flight.number == number and (old self).can_still_land(it))
   spec sent = planned else kept?.flight.value
 
   claim match sent {
@@ -454,7 +455,9 @@ pub fn Survey.report_landing(edit self, number: Int, strips_flown: Int) fails Re
 // Returns the flight as the landing would leave it, or says why it can't land.
 fn Survey.as_landed(self, number: Int, strips_flown: Int) -> Flight fails Refusal {
   flight = @flights.first_where(it => it.number == number)
-    else @withdrawn.first_where(it => it.flight.number == number and @may_land(it))?.flight.value
+    else @withdrawn.first_where(
+      it => it.flight.number == number and @can_still_land(it)
+    )?.flight.value
     else fail Refusal.no_such_flight
 
   if flight.is_flown { fail Refusal.already_flown }
