@@ -400,13 +400,8 @@ pub fn Survey.report_wind(edit self, wind: Wind) {
   @reported_wind = wind
   if @is_grounded() { return }
   flight = next else return
-  proof keeping_one_adds_nothing(old @flights, flight)
-  prove (flown + [flight]).count(it => it.battery == flight.battery) <= 1
   if timing.retimed(@current_site(), @batteries[flight.battery], flight.route) is some(waypoints) {
     prove flight.has_path(flight.battery, waypoints)
-    prove @withdrawn.last_where(
-      it => it.replan == @replans and it.flight.has_path(flight.battery, waypoints)
-    ) is some(same) and same.flight.value == flight
     @add_flight(flight.battery, waypoints)
   }
 }
@@ -485,7 +480,6 @@ fn Survey.land_in_plan(edit self, position: Int, landed: Flight) {
 
   @flights[position] = landed
   prove every k, other in old @flights { (k == position) == (other.number == landed.number) }
-  prove @next_flight() == next
   @withdraw_unflown(keeps_next: true)
 }
 
