@@ -190,6 +190,7 @@ Before each strip, it goes to the point that far behind the end that it starts f
 ## What earlier servers saved
 This server opens every data folder that an earlier one wrote. It doesn't work the other way, so keep a copy of the folder from before this server first opens it, if you may want to go back.
 
+- An old survey is converted at each start, until it next changes or expires. That takes about three times as long as reading a new one, so 2,000 ordinary surveys take 0.12 s and not 0.04 s.
 - A survey from before winds could be reported has its site's wind, and so does each of its flights. One from before there were run-ups has none.
 - A finished plan keeps its flights until its next report. An unfinished one keeps the flights that it had, and the free batteries share the rest.
 - A flight that could land when an earlier server saved it still can, and no other that had left the plan by then. Some of those servers kept only one such flight, or none.
